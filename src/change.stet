@@ -1,0 +1,18 @@
+// A change to a policy, as an insurer's form reports it.
+import time
+
+// A change takes effect at the start of its day, and cover ends at the start of its last date.
+pub type Day = time.DayNumber
+
+// Identifies a change within its policy. The records have three columns for it.
+pub type Number = Int where 1 <= it <= 999
+
+pub type Edit = set(Text) | remove
+
+// Only the fields that a change alters, by name.
+pub type Edits = Map<Text, Edit>
+
+// What a policy covers on some day: the value of each field that it has, by name.
+pub type Fields = Map<Text, Text>
+
+pub data Amendment { number: Number, effective: Day, edits: Edits }

@@ -1,0 +1,20 @@
+// Short ways to write the values that tests need.
+import time
+import ./change { Amendment, Day, Edit, Number }
+
+// Takes a date in 2026, such as "03-15", or a whole date.
+pub fn day(date: Str) -> Day {
+  whole: Text = if date.size == 5 { "2026-{date}" } else { date }
+  (time.Date.parse(whole) else panic("not a date: {date}")).day_number()
+}
+
+// Takes edits such as "AREA=CITY CAR2=", where an empty value removes the field.
+pub fn amendment(number: Number, effective: Str, edits: Str) -> Amendment {
+  var parsed = Map<Text, Edit>()
+  for word in edits.words() {
+    (field, some(value)) = word.cut('=') else panic("not an edit: {word}")
+    parsed[field] = if value.is_empty() { :remove } else { :set(value) }
+  }
+
+  Amendment { number, effective: day(effective), edits: parsed }
+}
