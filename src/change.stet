@@ -16,3 +16,5 @@ pub type Edits = Map<Text, Edit>
 pub type Fields = Map<Text, Text>
 
 pub data Amendment { number: Number, effective: Day, edits: Edits }
+
+pub data Cancellation { number: Number, effective: Day }

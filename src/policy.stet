@@ -1,15 +1,37 @@
 // A policy's changes in effective order, and the cover that they add up to.
-import ./change { Amendment, Day, Edit, Edits, Fields, Number }
+import ./change { Amendment, Cancellation, Day, Edit, Edits, Fields, Number }
 
 part proofs/policy
 
 // The first amendment is the one that opened the policy, and gives all of its fields.
-pub type Policy { pub readonly amendments: List<Amendment>, pub readonly expiry: Day }
+pub type Policy {
+  pub readonly amendments: List<Amendment>,
+  pub readonly expiry: Day,
+  pub readonly cancellation: Cancellation? = none,
+}
   claim not @amendments.is_empty()
   claim in_effective_order(@amendments)
   claim every amendment in @amendments { amendment.effective < @expiry }
 
-pub type Contradiction = empty_term | outside_term
+  // A cancellation is in the term, and leaves every later amendment on a covered day.
+  claim if @cancellation is some(cancellation) {
+    @amendments[0].effective <= cancellation.effective < @expiry
+      and every i in 1..@amendments.size { @amendments[i].effective < cancellation.effective }
+  }
+
+  // No field is changed in two different ways on one day.
+  claim every i in 1..@amendments.size {
+    every j in 1..@amendments.size { not disagree(@amendments[i], @amendments[j]) }
+  }
+
+// Why a change can't be true together with those that are in force. A Number names one of those.
+pub type Contradiction =
+  | empty_term
+  | outside_term
+  | canceled(Number)
+  | erases(Number)
+  | same_day(Number, field: Text)
+  | nothing_to_remove(field: Text)
 
 // The cover as one amendment left it. It has no days if the next takes effect on the same date.
 pub data Version { number: Number, from: Day, until: Day, fields: Fields }
@@ -34,20 +56,81 @@ pub spec fn value_on(amendments: [Amendment], field: Text, day: Int) -> Text? {
   value_on(amendments[..amendments.size - 1], field, day)
 }
 
+spec fn disagree(first: Amendment, second: Amendment) -> Bool {
+  first.effective == second.effective
+    and any field, made in first.edits { second.edits.get(field) is some(other) and other != made }
+}
+
+spec fn removes_missing_field(amendments: [Amendment], amendment: Amendment) -> Bool {
+  any field, made in amendment.edits {
+    made is :remove and value_on(amendments, field, amendment.effective) is none
+  }
+}
+
+fn has_field(amendments: [Amendment], field: Text, day: Day) -> Bool {
+  claim result == (value_on(amendments, field, day) is not none)
+
+  for at, amendment in reverse amendments {
+    invariant value_on(amendments, field, day) == value_on(amendments[..at], field, day)
+
+    if amendment.effective <= day and amendment.edits.get(field) is some(made) {
+      return made is :set(_)
+    }
+  }
+
+  false
+}
+
+fn check_removals(amendments: [Amendment], amendment: Amendment) {
+  claim fails == removes_missing_field(amendments, amendment)
+
+  for field, made in amendment.edits {
+    if made is :remove and not has_field(amendments, field, amendment.effective) {
+      fail Contradiction.nothing_to_remove(field)
+    }
+  }
+}
+
+fn check_agreement(amendment: Amendment, rival: Amendment) {
+  claim fails == disagree(amendment, rival)
+
+  if amendment.effective != rival.effective { return }
+  for field, made in amendment.edits {
+    if rival.edits.get(field) is some(other) and other != made {
+      fail Contradiction.same_day(rival.number, field)
+    }
+  }
+}
+
 pub fn Policy.open(take opening: Amendment, expiry: Day) -> Policy {
-  claim fails == (expiry <= opening.effective)
+  claim fails == (expiry <= opening.effective or removes_missing_field([], opening))
 
   if expiry <= opening.effective { fail Contradiction.empty_term }
+  check_removals([], opening)
   Policy { amendments: [opening], expiry }
 }
 
 pub fn Policy.start(self) -> Day { @amendments[0].effective }
 
-pub fn Policy.covers(self, day: Day) -> Bool { @start() <= day < @expiry }
+// Returns the first day after the cover.
+pub fn Policy.end(self) -> Day { @cancellation?.effective else @expiry }
+
+pub fn Policy.covers(self, day: Day) -> Bool { @start() <= day < @end() }
+
+fn Policy.check_date(self, day: Day) {
+  if not (@start() <= day < @expiry) { fail Contradiction.outside_term }
+  if @cancellation is some(cancellation) and cancellation.effective <= day {
+    fail Contradiction.canceled(cancellation.number)
+  }
+}
 
 // Puts an amendment in its place, which is after any others of the same date.
 pub fn Policy.amend(edit self, amendment: Amendment) {
-  claim fails == not (old self).covers(amendment.effective)
+  claim fails
+    == (not (old self).covers(amendment.effective)
+      or (old @amendments)[1..].any(rival => disagree(amendment, rival))
+      or removes_missing_field(old @amendments, amendment))
+  claim @start() == (old self).start() and @end() == (old self).end()
   claim if fails { identical(self, old self) }
 
   // It takes effect on its date.
@@ -64,7 +147,10 @@ pub fn Policy.amend(edit self, amendment: Amendment) {
     }
   }
 
-  if not @covers(amendment.effective) { fail Contradiction.outside_term }
+  @check_date(amendment.effective)
+  for rival in @amendments[1..] { check_agreement(amendment, rival) }
+  check_removals(@amendments, amendment)
+
   at = @amendments.partition_point(other => other.effective <= amendment.effective)
   spec before = @amendments
   @amendments.insert(at, amendment)
@@ -83,6 +169,24 @@ pub fn Policy.amend(edit self, amendment: Amendment) {
   } by {
     ignores_later_days(@amendments, at + 1, field, amendment.effective)
   }
+}
+
+pub fn Policy.cancel(edit self, cancellation: Cancellation) {
+  claim fails
+    == (old @cancellation is not none
+      or not (old self).covers(cancellation.effective)
+      or (old @amendments)[1..].any(amendment => amendment.effective >= cancellation.effective))
+  claim if fails { identical(self, old self) } else { @end() == cancellation.effective }
+  claim identical(@amendments, old @amendments)
+
+  @check_date(cancellation.effective)
+  if @cancellation is some(later) { fail Contradiction.erases(later.number) }
+  if @amendments[1..].first_where(amendment => amendment.effective >= cancellation.effective)
+      is some(later) {
+    fail Contradiction.erases(later.number)
+  }
+
+  @cancellation = cancellation
 }
 
 fn apply(edit fields: Fields, edits: Edits) {
@@ -116,7 +220,7 @@ pub fn Policy.versions(self) -> List<Version> {
 
   var versions = List<Version>(), fields = Fields()
   for at, amendment in @amendments {
-    spec reached = if at < @amendments.size { @amendments[at].effective } else { @expiry }
+    spec reached = if at < @amendments.size { @amendments[at].effective } else { @end() }
 
     invariant every day: Day {
       versions.count(version => version.from <= day < version.until)
@@ -138,7 +242,7 @@ pub fn Policy.versions(self) -> List<Version> {
     }
 
     apply(edit fields, amendment.edits)
-    until = @amendments.get(at + 1)?.effective else @expiry
+    until = @amendments.get(at + 1)?.effective else @end()
     prove every field: Text, day: Int {
       if amendment.effective <= day < until {
         fields.get(field) == value_on(@amendments, field, day)

@@ -48,3 +48,47 @@ test "a term has at least one day, and a change has to be in it" {
   expect policy.amend(amendment(2, "2027-01-01", "CAR2=SUV")) fails :outside_term
   policy.amend(amendment(2, "12-31", "CAR2=SUV"))
 }
+
+test "two changes on one day may not give a field different values" {
+  var policy = opened()
+  policy.amend(amendment(2, "05-01", "AREA=TOWN"))
+  expect policy.amend(amendment(3, "05-01", "CAR2=SUV AREA=CITY")) fails :same_day(2, "AREA")
+  expect policy.amend(amendment(3, "05-01", "AREA=")) fails :same_day(2, "AREA")
+
+  policy.amend(amendment(3, "05-01", "CAR2=SUV AREA=TOWN"))
+  expect policy.described().last() == "2026-05-01 2027-01-01 AREA=TOWN CAR1=SEDAN CAR2=SUV"
+}
+
+test "a field can only be removed on a day when the policy has it" {
+  expect Policy.open(amendment(1, "01-01", "CAR1="), day("02-01")) fails :nothing_to_remove("CAR1")
+
+  var policy = opened()
+  policy.amend(amendment(2, "05-01", "CAR2=SUV"))
+  expect policy.amend(amendment(3, "04-30", "CAR2=")) fails :nothing_to_remove("CAR2")
+  policy.amend(amendment(3, "06-01", "CAR2="))
+  expect policy.amend(amendment(4, "07-01", "CAR2=")) fails :nothing_to_remove("CAR2")
+}
+
+test "a cancellation ends the cover, and only earlier days can still be changed" {
+  var policy = opened()
+  policy.cancel(Cancellation { number: 2, effective: day("06-01") })
+  expect policy.amend(amendment(3, "06-01", "CAR2=SUV")) fails :canceled(2)
+  expect policy.cancel(Cancellation { number: 3, effective: day("07-01") }) fails :canceled(2)
+  expect policy.cancel(Cancellation { number: 3, effective: day("04-01") }) fails :erases(2)
+
+  policy.amend(amendment(3, "05-31", "CAR2=SUV"))
+  expect policy.described().last() == "2026-05-31 2026-06-01 AREA=RURAL CAR1=SEDAN CAR2=SUV"
+}
+
+test "a backdated cancellation may not erase a later change" {
+  var policy = opened()
+  policy.amend(amendment(2, "05-01", "CAR2=SUV"))
+  effective = day(each("01-01", "03-01", "05-01"))
+  expect policy.cancel(Cancellation { number: 3, effective }) fails :erases(2)
+}
+
+test "a policy that's canceled on its first day covers nothing" {
+  var policy = opened()
+  policy.cancel(Cancellation { number: 2, effective: day("01-01") })
+  expect not policy.covers(day("01-01"))
+}
