@@ -1,0 +1,42 @@
+fn table_of(rows: Str) -> Rates { Rates.read("field,value,charge,factor\n{rows}") }
+
+fn price(rows: Str, fields: List<(Text, Text)>) -> Annual {
+  table_of(rows).annual_premium(Map.of_pairs(fields))
+}
+
+test "the charges are added up, and then multiplied by every factor" {
+  rows = "CAR1,SEDAN,600,\nCAR2, SUV, 800.50, 1.1\nAREA,CITY,,1.5\n"
+  expect price(rows, []) == 0
+  expect price(rows, [("CAR1", "SEDAN")]) == 600_00
+  expect price(rows, [("AREA", "CITY"), ("CAR1", "SEDAN"), ("CAR2", "SUV")]) == 2310_83
+}
+
+test "the premium is rounded once, after all of the factors" {
+  rows = "A,*,0.01,\nB,*,,0.4\nC,*,,2.5\nD,*,,0.5\n"
+  expect price(rows, [("A", "x"), ("B", "x"), ("C", "x")]) == 1
+  expect price(rows, [("A", "x"), ("B", "x")]) == 0
+  expect price(rows, [("A", "x"), ("D", "x")]) == 1
+}
+
+test "a value's own row comes before the row for any value" {
+  rows = "CAR1,*,900,\nCAR1,SEDAN,600,\n"
+  expect price(rows, [("CAR1", "SEDAN")]) == 600_00
+  expect price(rows, [("CAR1", "TRACTOR")]) == 900_00
+}
+
+test "a field or a value that has no row isn't given away for nothing" {
+  expect price("CAR1,SEDAN,600,\n", [("CAR1", "SUV")]) fails :no_rate("CAR1", "SUV")
+  expect price("CAR1,SEDAN,600,\n", [("CARI", "SEDAN")]) fails :no_rate("CARI", "SEDAN")
+}
+
+test "a premium has to fit the records" {
+  rows = "A,*,99999999.99,\nB,*,0.01,\nC,*,,900000000000000\n"
+  expect price(rows, [("A", "x")]) == money.max_annual
+  expect price(rows, [("A", "x"), (each("B", "C"), "x")]) fails :too_large
+}
+
+test "a table with a doubtful row is refused" {
+  rows =
+    each("A,x,1,\nA,x,2,", "A,x,-1,", "A,x,1.005,", "A,x,,-1", "A,x,,1.00005", ",x,1,", "A,x,1")
+  expect table_of(rows) fails _
+}
