@@ -205,6 +205,8 @@ fn apply(edit fields: Fields, edits: Edits) {
 
 // Replays the amendments, and returns a version for each.
 pub fn Policy.versions(self) -> List<Version> {
+  claim result.last() is some(last) and last.from <= last.until and last.until == @end()
+
   // Every covered day is in exactly one version, and no other day is in any.
   claim every day: Day {
     result.count(version => version.from <= day < version.until) == if @covers(day) { 1 } else { 0 }

@@ -18,3 +18,17 @@ pub fn amendment(number: Number, effective: Str, edits: Str) -> Amendment {
 
   Amendment { number, effective: day(effective), edits: parsed }
 }
+
+// A sedan costs a dollar a day in the country, and an SUV two.
+pub const rate_table = """
+  field,value,charge,factor
+  AREA,RURAL,,1
+  AREA,TOWN,,1.1337
+  AREA,CITY,,1.5
+  CAR1,SEDAN,365.00,
+  CAR1,SUV,730.00,
+  CAR2,SEDAN,365.00,
+  CAR2,SUV,730.00,
+  CAR2,MOPED,100.00,
+  ADDRESS,*,,
+  """

@@ -1,0 +1,125 @@
+// Prices a policy in two ways that have to agree: by its periods of cover, and by its changes.
+import time
+import ./change { Day, Fields, Number }
+import ./money { Annual }
+import ./policy { Policy, value_on }
+import ./rates { Rates }
+
+pub data Period { from: Day, until: Day, fields: Fields, annual: Annual, premium: Int }
+
+// How much one change adds to the term's premium, given those that take effect before it.
+pub data Charge { number: Number, effective: Day, amount: Int }
+
+pub data Quote { periods: List<Period>, charges: List<Charge> }
+
+type YearLength = Int where 365 <= it <= 366
+
+// Returns the number of days that an annual premium pays for, which is 366 if the year from `start`
+// has a leap day.
+fn year_length(start: Day) -> YearLength {
+  date = time.Date.from_day_number(start)
+  year: Int = if date.month <= 2 { date.year } else { date.year + 1 }
+
+  // The calendar repeats every 400 years, and a Date can't be in the year after 9999.
+  if time.Date.of(year % 400, 2, 29) is none { 365 } else { 366 }
+}
+
+// Turns a sum of annual premiums, one for each day, into cents. Half a cent is rounded up.
+fn prorate(daily_sum: Int, year: YearLength) -> Int { (2 * daily_sum + year) / (2 * year) }
+
+// Whether `cents` is `daily_sum / year` to the nearest cent.
+spec fn is_nearest_cent(cents: Int, daily_sum: Int, year: Int) -> Bool {
+  -year < 2 * (cents * year - daily_sum) <= year
+}
+
+pub spec fn has_each_day_once(periods: [Period], policy: Policy) -> Bool {
+  every day: Day {
+    periods.count(period => period.from <= day < period.until)
+      == if policy.covers(day) { 1 } else { 0 }
+  }
+}
+
+// Whether a period has just the fields that the policy's changes give it, on each of its days.
+pub spec fn shows_cover(period: Period, policy: Policy) -> Bool {
+  every field: Text, day: Int {
+    if period.from <= day < period.until {
+      period.fields.get(field) == value_on(policy.amendments, field, day)
+    }
+  }
+}
+
+// Whether `cents` is what the periods' days cost at their annual premiums.
+pub spec fn is_premium(cents: Int, periods: [Period], policy: Policy) -> Bool {
+  is_nearest_cent(
+    cents,
+    periods.sum(period => period.annual * (period.until - period.from)),
+    year_length(policy.start()),
+  )
+}
+
+// Only running totals are rounded, and each amount is the difference between two of them. So
+// splitting a period never adds or loses a cent.
+pub fn quote(policy: Policy, rates: Rates) -> Quote {
+  claim if succeeds {
+    has_each_day_once(result.periods, policy)
+      and result.periods.all(period => shows_cover(period, policy))
+      and result.periods.all(period => period.from < period.until and period.premium >= 0)
+      and is_premium(result.periods.sum(period => period.premium), result.periods, policy)
+      and result.charges.sum(charge => charge.amount)
+        == result.periods.sum(period => period.premium)
+  }
+
+  year = year_length(policy.start())
+  var periods = List<Period>(), charges = List<Charge>(), daily_sum = 0, charged = 0
+  versions = policy.versions()
+  for at, version in versions {
+    invariant daily_sum >= 0
+      and daily_sum == periods.sum(period => period.annual * (period.until - period.from))
+    invariant periods.sum(period => period.premium) == prorate(daily_sum, year)
+    invariant charges.sum(charge => charge.amount) == charged
+    invariant every day: Day {
+      periods.count(period => period.from <= day < period.until)
+        == versions[..at].count(done => done.from <= day < done.until)
+    }
+
+    invariant if at == versions.size and policy.cancellation is none {
+      charged == prorate(daily_sum, year)
+    }
+
+    annual = rates.annual_premium(version.fields)
+
+    // A change is charged as if it were the last, and so would run until the policy expires.
+    total = prorate(daily_sum + annual * (policy.expiry - version.from), year)
+    charges.push(Charge {
+      number: version.number,
+      effective: version.from,
+      amount: total - charged,
+    })
+
+    charged = total
+
+    if version.from < version.until {
+      earned = prorate(daily_sum, year)
+      daily_sum += annual * (version.until - version.from)
+      premium = prorate(daily_sum, year) - earned
+      periods.push(Period {
+        from: version.from,
+        until: version.until,
+        fields: version.fields,
+        annual,
+        premium,
+      })
+    }
+  }
+
+  if policy.cancellation is some(cancellation) {
+    refund = prorate(daily_sum, year) - charged
+    charges.push(Charge {
+      number: cancellation.number,
+      effective: cancellation.effective,
+      amount: refund,
+    })
+  }
+
+  Quote { periods, charges }
+}

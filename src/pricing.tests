@@ -1,0 +1,56 @@
+import ./change { Cancellation }
+import ./samples { amendment, day, rate_table }
+
+// Returns the premium of each period, and the amount of each charge.
+fn amounts(policy: Policy) -> (List<Int>, List<Int>) {
+  priced = quote(policy, Rates.read(rate_table))
+  (priced.periods.map(period => period.premium), priced.charges.map(charge => charge.amount))
+}
+
+fn opened(edits: Str, start: Str = "01-01", expiry: Str = "2027-01-01") -> Policy {
+  Policy.open(amendment(1, start, edits), day(expiry))
+}
+
+test "a period is priced by its days, and a change by the days that are left" {
+  var policy = opened("AREA=RURAL CAR1=SEDAN")
+  policy.amend(amendment(2, "05-01", "CAR2=SUV"))
+  expect amounts(policy) == ([120_00, 735_00], [365_00, 490_00])
+
+  policy.amend(amendment(3, "03-01", "AREA=CITY"))
+  expect amounts(policy) == ([59_00, 91_50, 1102_50], [365_00, 153_00, 735_00])
+}
+
+test "a cancellation refunds the days that are left" {
+  var policy = opened("CAR1=SEDAN")
+  policy.cancel(Cancellation { number: 2, effective: day("02-01") })
+  expect amounts(policy) == ([31_00], [365_00, -334_00])
+}
+
+test "a cancellation on the first day refunds everything" {
+  var policy = opened("CAR2=MOPED")
+  policy.cancel(Cancellation { number: 2, effective: day("01-01") })
+  expect amounts(policy) == ([], [100_00, -100_00])
+}
+
+test "changes that don't alter the price cost nothing, however they split the term" {
+  var policy = opened("CAR2=MOPED")
+  policy.amend(amendment(2, "01-02", "ADDRESS=A"))
+  policy.amend(amendment(3, "01-03", "ADDRESS=B"))
+  expect amounts(policy) == ([27, 28, 99_45], [100_00, 0, 0])
+}
+
+test "a whole year costs the annual premium, with or without a leap day" {
+  (start, expiry) = each(
+    ("2027-02-28", "2028-02-28"),
+    ("2027-03-01", "2028-03-01"),
+    ("2028-02-28", "2029-02-28"),
+    ("2028-02-29", "2029-03-01"),
+    ("2028-03-01", "2029-03-01"),
+    ("2099-06-01", "2100-06-01"),
+  )
+  expect amounts(opened("CAR1=SEDAN", start, expiry)) == ([365_00], [365_00])
+}
+
+test "a term in the last year of the calendar is priced" {
+  expect amounts(opened("CAR1=SEDAN", "9999-12-01", "9999-12-31")).0 == [29_92]
+}
