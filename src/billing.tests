@@ -1,0 +1,27 @@
+import ./change { Number }
+
+fn charges(amounts: List<(Number, Int)>) -> List<Charge> {
+  amounts.map(((number, amount)) => Charge { number, effective: 0, amount })
+}
+
+fn rebilled(standing: List<(Number, Int)>, due: List<(Number, Int)>) -> List<Text> {
+  rebill(charges(standing), charges(due))
+    .map(posting => "{posting.kind.name} {posting.charge.number} {posting.amount()}")
+}
+
+test "a change that arrives in order is just issued" {
+  expect rebilled([(1, 500)], [(1, 500), (2, 70)]) == ["issue 2 70"]
+}
+
+test "later changes are reversed from the last one back, and reissued after the late one" {
+  expect rebilled([(1, 500), (2, 70), (3, -9)], [(1, 500), (4, 30), (2, 80), (3, -9)])
+    == ["reversal 3 9", "reversal 2 -70", "issue 4 30", "reissue 2 80", "reissue 3 -9"]
+}
+
+test "a charge whose price has changed is reissued" {
+  expect rebilled([(1, 500)], [(1, 600)]) == ["reversal 1 -500", "reissue 1 600"]
+}
+
+test "a bill that's right needs no postings" {
+  expect rebilled([(1, 500), (2, 70)], [(1, 500), (2, 70)]).is_empty()
+}
