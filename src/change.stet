@@ -18,3 +18,10 @@ pub type Fields = Map<Text, Text>
 pub data Amendment { number: Number, effective: Day, edits: Edits }
 
 pub data Cancellation { number: Number, effective: Day }
+
+pub type Action =
+  | open(effective: Day, expiry: Day, edits: Edits)
+  | amend(effective: Day, edits: Edits)
+  | cancel(effective: Day)
+
+pub data Change { policy: Text, number: Number, action: Action }

@@ -1,5 +1,5 @@
 // A policy's changes in effective order, and the cover that they add up to.
-import ./change { Amendment, Cancellation, Day, Edit, Edits, Fields, Number }
+import ./change { Amendment, Cancellation, Change, Day, Edit, Edits, Fields, Number }
 
 part proofs/policy
 
@@ -26,6 +26,8 @@ pub type Policy {
 
 // Why a change can't be true together with those that are in force. A Number names one of those.
 pub type Contradiction =
+  | no_policy
+  | already_open(Number)
   | empty_term
   | outside_term
   | canceled(Number)
@@ -187,6 +189,27 @@ pub fn Policy.cancel(edit self, cancellation: Cancellation) {
   }
 
   @cancellation = cancellation
+}
+
+// Returns the policy as it is with one more change. `current` is none until a change opens it.
+pub fn changed(take current: Policy?, change: Change) -> Policy {
+  number = change.number
+  match change.action {
+    :open(effective, expiry, edits) => {
+      if current is some(policy) { fail Contradiction.already_open(policy.amendments[0].number) }
+      Policy.open(Amendment { number, effective, edits }, expiry)
+    }
+    :amend(effective, edits) => {
+      var policy = current else fail Contradiction.no_policy
+      policy.amend(Amendment { number, effective, edits })
+      policy
+    }
+    :cancel(effective) => {
+      var policy = current else fail Contradiction.no_policy
+      policy.cancel(Cancellation { number, effective })
+      policy
+    }
+  }
 }
 
 fn apply(edit fields: Fields, edits: Edits) {

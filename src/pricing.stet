@@ -1,8 +1,8 @@
 // Prices a policy in two ways that have to agree: by its periods of cover, and by its changes.
 import time
-import ./change { Day, Fields, Number }
+import ./change { Cancellation, Day, Fields, Number }
 import ./money { Annual }
-import ./policy { Policy, value_on }
+import ./policy { Policy, Version, value_on }
 import ./rates { Rates }
 
 pub data Period { from: Day, until: Day, fields: Fields, annual: Annual, premium: Int }
@@ -69,6 +69,12 @@ pub fn quote(policy: Policy, rates: Rates) -> Quote {
         == result.periods.sum(period => period.premium)
   }
 
+  claim if succeeds {
+    every period in result.periods {
+      if rates.annual_premium(period.fields) returns rated { period.annual == rated }
+    }
+  }
+
   year = year_length(policy.start())
   var periods = List<Period>(), charges = List<Charge>(), daily_sum = 0, charged = 0
   versions = policy.versions()
@@ -86,39 +92,24 @@ pub fn quote(policy: Policy, rates: Rates) -> Quote {
       charged == prorate(daily_sum, year)
     }
 
-    annual = rates.annual_premium(version.fields)
+    Version { number, from, until, fields } = version
+    annual = rates.annual_premium(fields)
 
     // A change is charged as if it were the last, and so would run until the policy expires.
-    total = prorate(daily_sum + annual * (policy.expiry - version.from), year)
-    charges.push(Charge {
-      number: version.number,
-      effective: version.from,
-      amount: total - charged,
-    })
-
+    total = prorate(daily_sum + annual * (policy.expiry - from), year)
+    charges.push(Charge { number, effective: from, amount: total - charged })
     charged = total
 
-    if version.from < version.until {
+    if from < until {
       earned = prorate(daily_sum, year)
-      daily_sum += annual * (version.until - version.from)
+      daily_sum += annual * (until - from)
       premium = prorate(daily_sum, year) - earned
-      periods.push(Period {
-        from: version.from,
-        until: version.until,
-        fields: version.fields,
-        annual,
-        premium,
-      })
+      periods.push(Period { from, until, fields, annual, premium })
     }
   }
 
-  if policy.cancellation is some(cancellation) {
-    refund = prorate(daily_sum, year) - charged
-    charges.push(Charge {
-      number: cancellation.number,
-      effective: cancellation.effective,
-      amount: refund,
-    })
+  if policy.cancellation is some(Cancellation { number, effective }) {
+    charges.push(Charge { number, effective, amount: prorate(daily_sum, year) - charged })
   }
 
   Quote { periods, charges }

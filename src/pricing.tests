@@ -1,4 +1,3 @@
-import ./change { Cancellation }
 import ./samples { amendment, day, rate_table }
 
 // Returns the premium of each period, and the amount of each charge.

@@ -1,0 +1,113 @@
+// One policy's account: the changes that were accepted, and what has been charged for them.
+import ./billing { Posting, net, total }
+import ./change { Change, Number }
+import ./policy { Contradiction, Policy }
+import ./pricing { Charge, Period, has_each_day_once, is_premium, shows_cover }
+import ./rates { Rates, Unpriced }
+
+pub type Account {
+  policy: Policy? = none,
+  accepted: Map<Number, Change> = Map(),
+  standing: List<Charge> = [],  // These are the charges that haven't been reversed.
+}
+
+// Why a change is left for a person to look at.
+pub type Hold = number_reused | contradicts(Contradiction) | unpriced(Unpriced)
+
+pub type Outcome = posted(List<Posting>) | repeat | held(Hold)
+
+pub data Entry { change: Change, outcome: Outcome }
+
+pub data Balance { periods: List<Period>, earlier: Int, owed: Int, premium: Int }
+
+// What one run did to a policy. It has a balance if any change was accepted.
+pub data Statement { entries: List<Entry>, balance: Balance? }
+
+data Rebilled { postings: List<Posting>, periods: List<Period> }
+
+spec fn posted_total(entries: [Entry]) -> Int {
+  entries.sum(entry => if entry.outcome is :posted(postings) { net(postings) } else { 0 })
+}
+
+// Whether the periods are the policy's cover, and the charges that stand are their premium.
+spec fn Account.is_settled(self, periods: [Period]) -> Bool {
+  @policy is some(current)
+    and has_each_day_once(periods, current)
+    and periods.all(period => shows_cover(period, current))
+    and is_premium(total(@standing), periods, current)
+    and total(@standing) == periods.sum(period => period.premium)
+}
+
+pub fn Account.new() -> Account { Account {} }
+
+pub fn Account.billed(self) -> Int { @standing.sum(charge => charge.amount) }
+
+fn Account.accept(edit self, change: Change, rates: Rates) -> Rebilled {
+  // A change that's held alters nothing.
+  claim if fails { identical(self, old self) }
+
+  // A number is accepted only once, and is never forgotten.
+  claim if succeeds {
+    not (old @accepted).has(change.number) and @accepted.has(change.number)
+  }
+
+  claim every number, _ in old @accepted { @accepted.has(number) }
+
+  claim if succeeds {
+    total(old @standing) + net(result.postings) == total(@standing) and @is_settled(result.periods)
+  }
+
+  if @accepted.has(change.number) { fail Hold.number_reused }
+  next = policy.changed(@policy, change) catch reason { fail Hold.contradicts(reason) }
+  quote = pricing.quote(next, rates) catch reason { fail Hold.unpriced(reason) }
+  postings = billing.rebill(@standing, quote.charges)
+
+  @policy = next
+  @accepted[change.number] = change
+  @standing = quote.charges
+  Rebilled { postings, periods: quote.periods }
+}
+
+// Takes one policy's changes in the order that they arrived.
+pub fn Account.post(edit self, changes: [Change], rates: Rates) -> Statement {
+  claim result.entries.size == changes.size
+
+  // Earlier charges plus the new postings equal the recomputed premium.
+  claim if result.balance is some(balance) {
+    balance.earlier == total(old @standing)
+      and balance.owed == posted_total(result.entries)
+      and balance.earlier + balance.owed == balance.premium
+      and balance.premium == total(@standing)
+      and @is_settled(balance.periods)
+  } else {
+    identical(self, old self) and result.entries.all(entry => entry.outcome is not :posted(_))
+  }
+
+  earlier = @billed()
+  var entries = List<Entry>(), latest: List<Period>? = none
+  for change in changes {
+    invariant earlier + posted_total(entries) == total(@standing)
+    invariant if latest is some(periods) {
+      @is_settled(periods)
+    } else {
+      identical(self, old self) and entries.all(entry => entry.outcome is not :posted(_))
+    }
+
+    if @accepted.get(change.number) == change {
+      entries.push(Entry { change, outcome: :repeat })
+      continue
+    }
+
+    rebilled = @accept(change, rates) catch hold {
+      entries.push(Entry { change, outcome: :held(hold) })
+      continue
+    }
+
+    entries.push(Entry { change, outcome: :posted(rebilled.postings) })
+    latest = rebilled.periods
+  }
+
+  periods = latest else return Statement { entries, balance: none }
+  premium = @billed()
+  Statement { entries, balance: Balance { periods, earlier, owed: premium - earlier, premium } }
+}

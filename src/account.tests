@@ -1,0 +1,52 @@
+import ./samples { amendment, day, rate_table }
+
+fn opening(number: Number) -> Change {
+  edits = amendment(number, "01-01", "AREA=RURAL CAR1=SEDAN").edits
+  Change { policy: "P", number, action: :open(day("01-01"), day("2027-01-01"), edits) }
+}
+
+fn amending(number: Number, effective: Str, edits: Str) -> Change {
+  made = amendment(number, effective, edits)
+  Change { policy: "P", number, action: :amend(made.effective, made.edits) }
+}
+
+fn with_second_car() -> Account {
+  var account = Account.new()
+  _ = account.post([opening(1), amending(2, "05-01", "CAR2=SUV")], Rates.read(rate_table))
+  account
+}
+
+test "a late change reprices the later one, and the customer owes the difference" {
+  var account = with_second_car()
+  statement = account.post([amending(3, "03-01", "AREA=CITY")], Rates.read(rate_table))
+  expect statement.entries[0].outcome is :posted(postings)
+    and postings.map(posting => posting.amount()) == [-490_00, 153_00, 735_00]
+  expect statement.balance is some(Balance { earlier: 855_00, owed: 398_00, premium: 1253_00, .. })
+}
+
+test "a change that's sent again isn't charged again" {
+  var account = with_second_car()
+  statement = account.post([opening(1), amending(2, "05-01", "CAR2=SUV")], Rates.read(rate_table))
+  expect statement.entries.map(entry => entry.outcome) == [:repeat, :repeat]
+  expect statement.balance is none
+}
+
+test "a held change leaves the account as it was" {
+  (change, hold) = each(
+    (amending(2, "05-01", "CAR2=SEDAN"), Hold.number_reused),
+    (opening(3), Hold.contradicts(:already_open(1))),
+    (amending(3, "05-01", "CAR2=SEDAN"), Hold.contradicts(:same_day(2, "CAR2"))),
+    (amending(3, "03-01", "AREA=MOON"), Hold.unpriced(:no_rate("AREA", "MOON"))),
+  )
+  var account = with_second_car()
+  expect account.post([change], Rates.read(rate_table)).entries[0].outcome == :held(hold)
+  expect account == with_second_car()
+}
+
+test "a change that comes before its policy is held, and can be sent again" {
+  var account = Account.new()
+  early = amending(2, "05-01", "CAR2=SUV")
+  statement = account.post([early, opening(1), early], Rates.read(rate_table))
+  expect statement.entries[0].outcome == :held(:contradicts(:no_policy))
+  expect account == with_second_car()
+}
