@@ -1,0 +1,127 @@
+// Fixed-width records. A record is a line of cells with one space between them, and its first cell
+// is a tag that says which others follow. Widths are in bytes.
+import time
+import ./change { Day, Number }
+
+pub table Tag | code: Str {
+  header      | "HDR"
+  field       | "FLD"
+  removal     | "DEL"
+}
+
+pub table Column | width: Size | title: Str {
+  tag            | 3           | "a record type"
+  policy         | 12          | "a policy number"
+  number         | 3           | "a change number from 001 to 999"
+  action         | 6           | "NEW, CHANGE or CANCEL"
+  date           | 10          | "a date such as 2026-03-01"
+  field          | 12          | "a field name"
+  value          | 40          | "a value"
+}
+
+pub data BadRecord { line: Int, problem: Text }
+
+BadRecord is Shown {
+  fn text(self) -> Text { "line {@line}: {@problem}" }
+}
+
+// Reads a file's records in order, and each record's cells from left to right.
+pub type Reader {
+  lines: List<Str>,
+  pub readonly line: Size = 0,
+  pub readonly tag: Tag? = none,  // This is none at the end of the file.
+  rest: Str = "",
+  cell_start: Size = 0,
+  next_start: Size = 0,
+}
+
+pub fn Reader.new(text: Str) -> Reader {
+  var reader = Reader { lines: text.trim_prefix("\u{FEFF}").lines() }
+  reader.advance()
+  reader
+}
+
+pub fn Reader.error(self, problem: Str) -> BadRecord { BadRecord { line: @line, problem } }
+
+// Returns the error for the cell that was just read.
+pub fn Reader.expected(self, column: Column) -> BadRecord {
+  @error("expected {column.title} in columns {@cell_start + 1}-{@cell_start + column.width}")
+}
+
+// Moves to the next record, if all of this one has been read. Blank lines are skipped.
+pub fn Reader.advance(edit self) {
+  if not @rest.is_blank() {
+    fail @error("expected nothing after column {@next_start - 1}")
+  }
+
+  @tag = none
+  while @line < @lines.size and @tag is none {
+    @rest = @lines[@line]
+    @line += 1
+    @next_start = 0
+    if @rest.is_blank() { continue }
+    if @rest.chars.any(c => c.is_unsafe_to_print()) {
+      fail @error("has a tab or a control character")
+    }
+
+    code = @text(:tag)
+    @tag = Tag.all.first_where(tag => tag.code == code) else fail @expected(:tag)
+  }
+}
+
+// Reads a cell that starts in its first column, and returns it without its padding.
+pub fn Reader.text(edit self, column: Column) -> Text {
+  cell = @rest.first_bytes(column.width)
+  after = @rest[cell.size..]
+  @cell_start = @next_start
+  @next_start += column.width + 1
+
+  is_separated = after.is_empty() or after.starts_with(" ")
+  if cell.is_empty() or cell.starts_with(" ") or not is_separated { fail @expected(column) }
+  @rest = after.trim_prefix(" ")
+  cell.trim_end()
+}
+
+// Reads a cell that holds one word of ASCII.
+pub fn Reader.name(edit self, column: Column) -> Text {
+  name = @text(column)
+  if name.has(' ') or not name.is_ascii() { fail @expected(column) }
+  name
+}
+
+// Reads a cell that's filled with digits.
+pub fn Reader.digits(edit self, column: Column) -> Int {
+  digits = @text(column)
+  if digits.size != column.width { fail @expected(column) }
+  digits.parse_digits(10) else fail @expected(column)
+}
+
+pub fn Reader.number(edit self) -> Number {
+  Number.of(@digits(:number)) else fail @expected(:number)
+}
+
+pub fn Reader.day(edit self) -> Day {
+  date = time.Date.parse(@text(:date)) else fail @expected(:date)
+  date.day_number()
+}
+
+// Builds one record from left to right.
+pub type Record { line: Text }
+
+pub fn Record.new(tag: Tag) -> Record { Record { line: tag.code } }
+
+pub fn Record.text(take self, column: Column, text: Str) -> Record {
+  require text.size <= column.width
+
+  Record { line: "{@line} {text}{" ".repeat(column.width - text.size)}" }
+}
+
+pub fn Record.digits(take self, column: Column, number: Int) -> Record {
+  @text(column, number.zero_pad(column.width))
+}
+
+pub fn Record.day(take self, day: Day) -> Record {
+  @text(:date, "{time.Date.from_day_number(day)}")
+}
+
+pub fn Record.add_to(self, edit out: Text) { out.add("{@line.trim_end()}\n") }
