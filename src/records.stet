@@ -2,11 +2,20 @@
 // is a tag that says which others follow. Widths are in bytes.
 import time
 import ./change { Day, Number }
+import ./money
 
 pub table Tag | code: Str {
   header      | "HDR"
   field       | "FLD"
   removal     | "DEL"
+  issue       | "ISS"
+  reversal    | "REV"
+  reissue     | "REI"
+  repeat      | "DUP"
+  held        | "HLD"
+  period      | "PER"
+  value       | "VAL"
+  net         | "NET"
 }
 
 pub table Column | width: Size | title: Str {
@@ -17,6 +26,9 @@ pub table Column | width: Size | title: Str {
   date           | 10          | "a date such as 2026-03-01"
   field          | 12          | "a field name"
   value          | 40          | "a value"
+  amount         | 17          | "an amount"  // The largest annual premium for 10,000 years fits, with a sign.
+  code           | 9           | "a reason"
+  words          | 90          | "an explanation"
 }
 
 pub data BadRecord { line: Int, problem: Text }
@@ -122,6 +134,10 @@ pub fn Record.digits(take self, column: Column, number: Int) -> Record {
 
 pub fn Record.day(take self, day: Day) -> Record {
   @text(:date, "{time.Date.from_day_number(day)}")
+}
+
+pub fn Record.amount(take self, cents: Int) -> Record {
+  @text(:amount, money.dollars(cents).pad_start(Column.amount.width))
 }
 
 pub fn Record.add_to(self, edit out: Text) { out.add("{@line.trim_end()}\n") }

@@ -1,0 +1,2 @@
+HDR PA-1001      003 CHANGE 2026-03-01
+FLD AREA         CITY

@@ -1,0 +1,86 @@
+// Writes a policy's statement as records.
+import ./account { Balance, Hold, Statement }
+import ./billing { Kind, Posting }
+import ./change { Change, Number }
+import ./forms
+import ./money
+import ./policy { Contradiction }
+import ./records { Record, Tag }
+
+table posting_tag(kind: Kind) -> Tag {
+  :issue    => :issue
+  :reversal => :reversal
+  :reissue  => :reissue
+}
+
+pub fn write(edit out: Text, policy: Str, statement: Statement) {
+  for entry in statement.entries {
+    match entry.outcome {
+      :posted(postings) => {
+        forms.write(edit out, entry.change)
+        for posting in postings { posting_record(policy, posting).add_to(edit out) }
+      }
+      :repeat => about(:repeat, policy, entry.change.number).add_to(edit out)
+      :held(hold) => {
+        (code, words) = explain(hold)
+        about(:held, policy, entry.change.number)
+          .text(:code, code)
+          .text(:words, words)
+          .add_to(edit out)
+      }
+    }
+  }
+
+  if statement.balance is some(balance) { write_balance(edit out, policy, balance) }
+}
+
+fn about(tag: Tag, policy: Str, number: Number) -> Record {
+  Record(tag).text(:policy, policy).digits(:number, number)
+}
+
+fn posting_record(policy: Str, posting: Posting) -> Record {
+  about(posting_tag(posting.kind), policy, posting.charge.number)
+    .day(posting.charge.effective)
+    .amount(posting.amount())
+}
+
+fn write_balance(edit out: Text, policy: Str, balance: Balance) {
+  for period in balance.periods {
+    dates = Record(:period).text(:policy, policy).day(period.from).day(period.until)
+    dates.amount(period.annual).amount(period.premium).add_to(edit out)
+    for field in period.fields.keys().sorted() {
+      Record(:value).text(:field, field).text(:value, period.fields[field]).add_to(edit out)
+    }
+  }
+
+  net = Record(:net).text(:policy, policy)
+  net.amount(balance.earlier).amount(balance.owed).amount(balance.premium).add_to(edit out)
+}
+
+// Returns a code for programs, and words for the clerk.
+fn explain(hold: Hold) -> (Text, Text) {
+  match hold {
+    :number_reused => ("REUSED", "a different change already has this number")
+    :contradicts(reason) => explain_contradiction(reason)
+    :unpriced(:no_rate(field, value)) =>
+      ("NO-RATE", "the rate table has no row for {field} {value}")
+    :unpriced(:too_large) =>
+      ("TOO-LARGE", "the annual premium would be over {money.dollars(money.max_annual)}")
+  }
+}
+
+fn explain_contradiction(reason: Contradiction) -> (Text, Text) {
+  match reason {
+    :no_policy => ("NO-POLICY", "no NEW has opened this policy")
+    :already_open(other) => ("OPEN", "{named(other)} has already opened this policy")
+    :empty_term => ("TERM", "the policy has to expire after it starts")
+    :outside_term => ("TERM", "its date is outside the policy's term")
+    :canceled(other) => ("CANCELED", "{named(other)} has canceled the policy by that date")
+    :erases(other) => ("ERASES", "it would erase {named(other)}")
+    :same_day(other, field) =>
+      ("SAME-DAY", "{named(other)} alters {field} differently on that date")
+    :nothing_to_remove(field) => ("NO-FIELD", "the policy has no {field} to remove on that date")
+  }
+}
+
+fn named(number: Number) -> Text { "change {number.zero_pad(3)}" }
