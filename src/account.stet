@@ -111,3 +111,25 @@ pub fn Account.post(edit self, changes: [Change], rates: Rates) -> Statement {
   premium = @billed()
   Statement { entries, balance: Balance { periods, earlier, owed: premium - earlier, premium } }
 }
+
+// Enters a change that an earlier run accepted. Its charges come from that run's postings, and not
+// from today's rates. Returns false if no run could have accepted it.
+pub fn Account.restore_change(edit self, change: Change) -> Bool {
+  claim if result { @accepted.get(change.number) == change }
+  claim identical(@standing, old @standing)
+
+  if @accepted.has(change.number) { return false }
+  @policy = policy.changed(copy @policy, change) catch _ { return false }
+  @accepted[change.number] = change
+  true
+}
+
+// Enters a posting that an earlier run wrote. Returns false if no run could have written it.
+pub fn Account.restore_posting(edit self, posting: Posting) -> Bool {
+  claim if result { total(@standing) == total(old @standing) + net([posting]) }
+
+  if posting.kind is :reversal { return @standing.pop() == posting.charge }
+  if not @accepted.has(posting.charge.number) or @standing.size == @accepted.size { return false }
+  @standing.push(posting.charge)
+  true
+}

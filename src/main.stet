@@ -2,9 +2,9 @@
 import cli
 import io
 import system
-import ./account { Account }
 import ./change { Change }
 import ./forms
+import ./ledger { Ledger }
 import ./rates { Rates }
 import ./report
 
@@ -12,11 +12,14 @@ import ./report
 data Options {
   changes: cli.File?,  // the changes, in the order they arrived (default: standard input)
   rates: cli.File,     // the rate table, as CSV
+  ledger: cli.File?,   // the output of all earlier runs, joined in order
 }
 
-Options is cli.Cli { changes as "CHANGES", rates as "--rates FILE" }
+Options is cli.Cli {
+  changes as "CHANGES", rates as "--rates FILE", ledger as "--ledger FILE"
+}
 
-data Input { changes: List<Change>, rates: Rates }
+data Input { changes: List<Change>, rates: Rates, ledger: Ledger }
 
 type BadInput { message: Text }
 
@@ -34,21 +37,32 @@ fn load<T: Owned, E: Shown>(file: cli.File?, parse: fn(Str) -> T fails E) -> T {
 fn read_input(options: Options) -> Input {
   Input {
     rates: load(options.rates, text => Rates.read(text)),
+    ledger: if options.ledger is some(file) {
+      load(file, text => Ledger.read(text))
+    } else {
+      Ledger.new()
+    },
     changes: load(options.changes, text => forms.read_all(text)),
   }
 }
 
 // Prints a statement for each policy, and returns how many changes were held.
 fn print_run(take input: Input) -> Int {
-  var held = 0
+  var held = 0, records = 0
   io.with_stdout(print => {
     for policy, changes in input.changes.group_by(change => change.policy) {
-      var account = Account.new(), out = ""
-      statement = account.post(changes, input.rates)
+      statement = input.ledger.post(policy, changes, input.rates)
       held += statement.entries.count(entry => entry.outcome is :held(_))
+
+      var out = ""
       report.write(edit out, policy, statement)
+      records += out.count("\n")
       print(out)
     }
+
+    var end = ""
+    report.write_end(edit end, input.ledger.next_run(), records)
+    print(end)
   })
 
   held

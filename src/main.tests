@@ -50,6 +50,7 @@ test "she reports in June that she moved in March, after adding a car in May" wi
     VAL CAR1         SEDAN
     VAL CAR2         SUV
     NET PA-1001                   0.00           1253.00           1253.00
+    END 0000000001 0000000023
 
     """
   with_tool(() => {
@@ -116,6 +117,41 @@ test "the largest premium fits its columns, and a larger one is held" with scena
   })
 }
 
+test "a later run bills the difference from what the ledger says was charged" with scenarios {
+  with_tool(() => {
+    may = run_command("--rates rates", input: until_may).stdout
+    write_file("ledger", may)
+    june = run_command("--rates rates --ledger ledger", input: move).stdout
+    expect june.lines()[2..5] == [
+      "REV PA-1001      002 2026-05-01           -490.00",
+      "ISS PA-1001      003 2026-03-01            153.00",
+      "REI PA-1001      002 2026-05-01            735.00",
+    ]
+    expect tagged(june, "NET")
+      == ["NET PA-1001                 855.00            398.00           1253.00"]
+
+    write_file("ledger", may + june)
+    expect run_command("--rates rates --ledger ledger", input: until_may + move) == CommandResult {
+      stdout: "DUP PA-1001      001\nDUP PA-1001      002\nDUP PA-1001      003\nEND 0000000003 0000000003\n",
+    }
+  })
+}
+
+test "after the rates change, reversals are still for the amounts that were charged"
+    with scenarios {
+  with_tool(() => {
+    write_file("ledger", run_command("--rates rates", input: until_may).stdout)
+    write_file("rates", rate_table.replace("CAR1,SEDAN,365.00", "CAR1,SEDAN,730.00"))
+    expect run_command("--rates rates --ledger ledger", input: move).stdout.lines()[2..7] == [
+      "REV PA-1001      002 2026-05-01           -490.00",
+      "REV PA-1001      001 2026-01-01           -365.00",
+      "REI PA-1001      001 2026-01-01            730.00",
+      "ISS PA-1001      003 2026-03-01            306.00",
+      "REI PA-1001      002 2026-05-01            735.00",
+    ]
+  })
+}
+
 fn refused(message: Str) -> CommandResult {
   CommandResult { exit_code: 2, stderr: "sequencer: {message}\n" }
 }
@@ -126,6 +162,9 @@ test "nothing is billed if an input can't be read in full" with scenarios {
     expect run_command("--rates rates", input: "{until_may}HDR PA-1") == refused(
       "standard input: line 6: expected a change number from 001 to 999 in columns 18-20"
     )
+
+    expect run_command("--rates rates --ledger x", input: until_may)
+      == refused("x: no such file or folder")
 
     write_file("latin1", [0xFC])
     expect run_command("latin1 --rates rates") == refused("latin1: it isn't UTF-8 text")

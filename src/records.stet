@@ -2,7 +2,7 @@
 // is a tag that says which others follow. Widths are in bytes.
 import time
 import ./change { Day, Number }
-import ./money
+import ./money { Dollars }
 
 pub table Tag | code: Str {
   header      | "HDR"
@@ -16,6 +16,7 @@ pub table Tag | code: Str {
   period      | "PER"
   value       | "VAL"
   net         | "NET"
+  end         | "END"
 }
 
 pub table Column | width: Size | title: Str {
@@ -29,6 +30,7 @@ pub table Column | width: Size | title: Str {
   amount         | 17          | "an amount"  // The largest annual premium for 10,000 years fits, with a sign.
   code           | 9           | "a reason"
   words          | 90          | "an explanation"
+  count          | 10          | "a count"
 }
 
 pub data BadRecord { line: Int, problem: Text }
@@ -42,6 +44,7 @@ pub type Reader {
   lines: List<Str>,
   pub readonly line: Size = 0,
   pub readonly tag: Tag? = none,  // This is none at the end of the file.
+  pub readonly records_passed: Size = 0,
   rest: Str = "",
   cell_start: Size = 0,
   next_start: Size = 0,
@@ -66,6 +69,7 @@ pub fn Reader.advance(edit self) {
     fail @error("expected nothing after column {@next_start - 1}")
   }
 
+  if @tag is not none { @records_passed += 1 }
   @tag = none
   while @line < @lines.size and @tag is none {
     @rest = @lines[@line]
@@ -81,16 +85,27 @@ pub fn Reader.advance(edit self) {
   }
 }
 
-// Reads a cell that starts in its first column, and returns it without its padding.
-pub fn Reader.text(edit self, column: Column) -> Text {
+// Moves to the next record, without reading the rest of this one.
+pub fn Reader.skip(edit self) {
+  @rest = ""
+  @advance()
+}
+
+fn Reader.cell(edit self, column: Column) -> Text {
   cell = @rest.first_bytes(column.width)
   after = @rest[cell.size..]
   @cell_start = @next_start
   @next_start += column.width + 1
 
-  is_separated = after.is_empty() or after.starts_with(" ")
-  if cell.is_empty() or cell.starts_with(" ") or not is_separated { fail @expected(column) }
+  if not (after.is_empty() or after.starts_with(" ")) { fail @expected(column) }
   @rest = after.trim_prefix(" ")
+  cell
+}
+
+// Reads a cell that starts in its first column, and returns it without its padding.
+pub fn Reader.text(edit self, column: Column) -> Text {
+  cell = @cell(column)
+  if cell.is_empty() or cell.starts_with(" ") { fail @expected(column) }
   cell.trim_end()
 }
 
@@ -117,6 +132,16 @@ pub fn Reader.day(edit self) -> Day {
   date.day_number()
 }
 
+// Reads an amount that could be written again with either sign, and returns it in cents.
+pub fn Reader.amount(edit self) -> Int {
+  cell = @cell(:amount)
+  amount = Dollars.read(cell.trim_start()) else fail @expected(:amount)
+  if cell != amount_cell(amount.units) or cell[0] is not ' ' | '-' { fail @expected(:amount) }
+  amount.units
+}
+
+fn amount_cell(cents: Int) -> Text { money.dollars(cents).pad_start(Column.amount.width) }
+
 // Builds one record from left to right.
 pub type Record { line: Text }
 
@@ -136,8 +161,6 @@ pub fn Record.day(take self, day: Day) -> Record {
   @text(:date, "{time.Date.from_day_number(day)}")
 }
 
-pub fn Record.amount(take self, cents: Int) -> Record {
-  @text(:amount, money.dollars(cents).pad_start(Column.amount.width))
-}
+pub fn Record.amount(take self, cents: Int) -> Record { @text(:amount, amount_cell(cents)) }
 
 pub fn Record.add_to(self, edit out: Text) { out.add("{@line.trim_end()}\n") }

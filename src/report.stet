@@ -1,4 +1,4 @@
-// Writes a policy's statement as records.
+// Writes a run's output: a statement for each policy, and then an END record.
 import ./account { Balance, Hold, Statement }
 import ./billing { Kind, Posting }
 import ./change { Change, Number }
@@ -32,6 +32,11 @@ pub fn write(edit out: Text, policy: Str, statement: Statement) {
   }
 
   if statement.balance is some(balance) { write_balance(edit out, policy, balance) }
+}
+
+// Closes a run, so that a ledger shows whether it has each run once, and whole.
+pub fn write_end(edit out: Text, run: Int, records: Int) {
+  Record(:end).digits(:count, run).digits(:count, records).add_to(edit out)
 }
 
 fn about(tag: Tag, policy: Str, number: Number) -> Record {

@@ -7,6 +7,10 @@ cp "$(dirname "$0")"/../example/* .
 cat may.txt june.txt | "$PROGRAM" --rates rates.csv > out
 grep -qx 'NET PA-1001  *0.00  *1253.00  *1253.00' out
 
+"$PROGRAM" may.txt --rates rates.csv > ledger
+"$PROGRAM" june.txt --rates rates.csv --ledger ledger > out
+grep -qx 'NET PA-1001  *855.00  *398.00  *1253.00' out
+
 # Output that's lost mustn't look like a finished run.
 code=0
 "$PROGRAM" may.txt --rates rates.csv > /dev/full 2> err || code=$?

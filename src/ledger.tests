@@ -1,0 +1,70 @@
+const first_run = """
+  HDR P            001 NEW    2026-01-01 2027-01-01
+  FLD CAR1         SEDAN
+  ISS P            001 2026-01-01            365.00
+  HDR P            002 CANCEL 2026-02-01
+  ISS P            002 2026-02-01           -334.00
+  PER P            2026-01-01 2026-02-01            365.00             31.00
+  VAL CAR1         SEDAN
+  NET P                         0.00             31.00             31.00
+  END 0000000001 0000000008
+
+  """
+
+const second_run = """
+  DUP P            001
+  HDR P            003 CHANGE 2026-01-01
+  FLD CAR1         SUV
+  REV P            002 2026-02-01            334.00
+  ISS P            003 2026-01-01            365.00
+  REI P            002 2026-02-01           -668.00
+  HLD P            004 TERM      its date is outside the policy's term
+  PER P            2026-01-01 2026-02-01            730.00             62.00
+  VAL CAR1         SUV
+  NET P                        31.00             31.00             62.00
+  END 0000000002 0000000010
+
+  """
+
+const both_runs = first_run + second_run
+
+fn refusal(text: Str) -> Text {
+  _ = Ledger.read(text) catch e { return "{e}" }
+  "accepted"
+}
+
+test "a ledger gives what each policy has been charged, and the next run's number" {
+  ledger = Ledger.read(both_runs)
+  expect ledger.accounts["P"].billed() == 62_00 and ledger.next_run() == 3
+  expect Ledger.read("").next_run() == 1
+}
+
+test "a run that's cut short anywhere is refused" {
+  for size in 1..second_run.size - 1 { expect Ledger.read(first_run + second_run[..size]) fails _ }
+}
+
+test "a ledger that has lost or doubled any record is refused" {
+  for at, line in both_runs.lines() {
+    var shorter = both_runs.lines(), longer = both_runs.lines()
+    _ = shorter.remove(at)
+    longer.insert(at, line)
+    expect Ledger.read(shorter.join("\n")) fails _
+    expect Ledger.read(longer.join("\n")) fails _
+  }
+}
+
+test "a run that's missing or there twice is refused" {
+  expect refusal(second_run) == "line 2: this doesn't follow from the records before it"
+  expect refusal(first_run + first_run) == "line 10: this doesn't follow from the records before it"
+  expect refusal("END 0000000002 0000000000") == "line 1: expected run 1, but this is run 2"
+}
+
+test "an amount that was altered is refused" {
+  (was, now, problem) = each(
+    ("-668.00", "-668.01", "line 19: these amounts don't match the policy's postings"),
+    (" 334.00", " 334.01", "line 13: this doesn't follow from the records before it"),
+    ("-668.00", "   -668", "line 15: expected an amount in columns 33-49"),
+    ("          -668.00", "99999999999999.99", "line 15: expected an amount in columns 33-49"),
+  )
+  expect refusal(both_runs.replace(was, now)) == problem
+}
