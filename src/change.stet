@@ -23,5 +23,6 @@ pub type Action =
   | open(effective: Day, expiry: Day, edits: Edits)
   | amend(effective: Day, edits: Edits)
   | cancel(effective: Day)
+  | void(Number)  // This withdraws an amendment or a cancellation, as if it had never been made.
 
 pub data Change { policy: Text, number: Number, action: Action }

@@ -21,6 +21,11 @@ pub fn read(edit reader: Reader) -> Change {
       reader.advance()
       :cancel(effective)
     }
+    "VOID" => {
+      voided = reader.number()
+      reader.advance()
+      :void(voided)
+    }
     else => fail reader.expected(:action)
   }
 
@@ -59,6 +64,7 @@ pub fn write(edit out: Text, change: Change) {
       write_edits(edit out, edits)
     }
     :cancel(effective) => header.text(:action, "CANCEL").day(effective).add_to(edit out)
+    :void(voided) => header.text(:action, "VOID").digits(:number, voided).add_to(edit out)
   }
 }
 

@@ -8,6 +8,7 @@ const sample = """
   FLD CAR2         SUV
   DEL CAR1
   HDR 123456789012 999 CANCEL 2026-06-01
+  HDR PA-1001      003 VOID   002
 
   """
 
@@ -26,6 +27,7 @@ test "a header takes the fields that follow it" {
       action: :amend(day("05-01"), amendment(2, "05-01", "CAR2=SUV CAR1=").edits),
     },
     Change { policy: "123456789012", number: 999, action: :cancel(day("06-01")) },
+    Change { policy: "PA-1001", number: 3, action: :void(2) },
   ]
 }
 
@@ -48,7 +50,7 @@ test "a bad header is refused with its columns" {
     ("HDR  PA-1001     002 CANCEL 2026-05-01", "a policy number in columns 5-16"),
     ("HDR PA-1001      000 CANCEL 2026-05-01", "a change number from 001 to 999 in columns 18-20"),
     ("HDR PA-1001      2   CANCEL 2026-05-01", "a change number from 001 to 999 in columns 18-20"),
-    ("HDR PA-1001      002 RENEW  2026-05-01", "NEW, CHANGE or CANCEL in columns 22-27"),
+    ("HDR PA-1001      002 RENEW  2026-05-01", "NEW, CHANGE, CANCEL or VOID in columns 22-27"),
     ("HDR PA-1001      002 CANCEL 2026-02-29", "a date such as 2026-03-01 in columns 29-38"),
     ("HDR PA-1001      001 NEW    2026-05-01", "a date such as 2026-03-01 in columns 40-49"),
     ("HDR PA-1001      002 CANCEL 2026-05-01 2027-01-01", "nothing after column 38"),

@@ -152,6 +152,28 @@ test "after the rates change, reversals are still for the amounts that were char
   })
 }
 
+test "a held cancellation goes through once the later change is voided" with scenarios {
+  cancel = "HDR PA-1001      003 CANCEL 2026-03-01\n"
+  void = "HDR PA-1001      004 VOID   002\n"
+  with_tool(() => {
+    write_file("ledger", run_command("--rates rates", input: until_may + cancel).stdout)
+    input = "{void}{cancel}HDR PA-1001      005 VOID   002"
+    expect run_command("--rates rates --ledger ledger", input: input).stdout == """
+      HDR PA-1001      004 VOID   002
+      REV PA-1001      002 2026-05-01           -490.00
+      HDR PA-1001      003 CANCEL 2026-03-01
+      ISS PA-1001      003 2026-03-01           -306.00
+      HLD PA-1001      005 NO-CHANGE change 002 isn't a CHANGE or a CANCEL that's in force
+      PER PA-1001      2026-01-01 2026-03-01            365.00             59.00
+      VAL AREA         RURAL
+      VAL CAR1         SEDAN
+      NET PA-1001                 855.00           -796.00             59.00
+      END 0000000002 0000000009
+
+      """
+  })
+}
+
 fn refused(message: Str) -> CommandResult {
   CommandResult { exit_code: 2, stderr: "sequencer: {message}\n" }
 }

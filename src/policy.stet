@@ -34,6 +34,7 @@ pub type Contradiction =
   | erases(Number)
   | same_day(Number, field: Text)
   | nothing_to_remove(field: Text)
+  | nothing_to_void(Number)
 
 // The cover as one amendment left it. It has no days if the next takes effect on the same date.
 pub data Version { number: Number, from: Day, until: Day, fields: Fields }
@@ -191,6 +192,40 @@ pub fn Policy.cancel(edit self, cancellation: Cancellation) {
   @cancellation = cancellation
 }
 
+pub fn Policy.void(edit self, number: Number) {
+  claim succeeds
+    == (old @cancellation?.number == number
+      or (old @amendments)[1..].any(amendment => amendment.number == number))
+  claim if fails { identical(self, old self) }
+
+  // Only the fields that the voided change altered can have other values now.
+  claim every field: Text, day: Int {
+    if not (old @amendments).any(voided => voided.number == number and voided.edits.has(field)) {
+      value_on(@amendments, field, day) == value_on(old @amendments, field, day)
+    }
+  }
+
+  if @cancellation?.number == number {
+    @cancellation = none
+    return
+  }
+
+  after_opening = @amendments[1..].find_where(amendment => amendment.number == number)
+    else fail Contradiction.nothing_to_void(number)
+  at = after_opening + 1
+  spec before = @amendments
+  _ = @amendments.remove(at)
+
+  prove identical(before[..], @amendments[..at] + [before[at]] + @amendments[at..])
+  prove every field: Text, day: Int {
+    if not before[at].edits.has(field) {
+      value_on(@amendments, field, day) == value_on(before, field, day)
+    }
+  } by {
+    ignores_other_edits(@amendments, before[at], at, field, day)
+  }
+}
+
 // Returns the policy as it is with one more change. `current` is none until a change opens it.
 pub fn changed(take current: Policy?, change: Change) -> Policy {
   number = change.number
@@ -207,6 +242,11 @@ pub fn changed(take current: Policy?, change: Change) -> Policy {
     :cancel(effective) => {
       var policy = current else fail Contradiction.no_policy
       policy.cancel(Cancellation { number, effective })
+      policy
+    }
+    :void(voided) => {
+      var policy = current else fail Contradiction.no_policy
+      policy.void(voided)
       policy
     }
   }

@@ -92,3 +92,25 @@ test "a policy that's canceled on its first day covers nothing" {
   policy.cancel(Cancellation { number: 2, effective: day("01-01") })
   expect not policy.covers(day("01-01"))
 }
+
+test "voiding a change keeps the later ones" {
+  var policy = opened()
+  policy.amend(amendment(2, "03-01", "AREA=CITY"))
+  policy.amend(amendment(3, "05-01", "CAR2=SUV"))
+  policy.void(2)
+  expect policy.described() == [
+    "2026-01-01 2026-05-01 AREA=RURAL CAR1=SEDAN",
+    "2026-05-01 2027-01-01 AREA=RURAL CAR1=SEDAN CAR2=SUV",
+  ]
+
+  // The opening can't be voided, and nor can a change that's already void or was never made.
+  number: Number = each(1, 2, 4)
+  expect policy.void(number) fails :nothing_to_void(number)
+}
+
+test "voiding a cancellation restores the cover with no gap" {
+  var policy = opened()
+  policy.cancel(Cancellation { number: 2, effective: day("06-01") })
+  policy.void(2)
+  expect policy == opened()
+}

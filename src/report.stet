@@ -85,6 +85,8 @@ fn explain_contradiction(reason: Contradiction) -> (Text, Text) {
     :same_day(other, field) =>
       ("SAME-DAY", "{named(other)} alters {field} differently on that date")
     :nothing_to_remove(field) => ("NO-FIELD", "the policy has no {field} to remove on that date")
+    :nothing_to_void(other) =>
+      ("NO-CHANGE", "{named(other)} isn't a CHANGE or a CANCEL that's in force")
   }
 }
 
