@@ -1,5 +1,6 @@
 // These tests run the real main on a simulated machine.
 import server/scenarios { CommandResult, run_command, write_file }
+import ./model { Choice, Date, Form, Model, Request, Target }
 import ./samples { rate_table }
 
 fn with_tool(scene: fn()) {
@@ -194,5 +195,81 @@ test "nothing is billed if an input can't be read in full" with scenarios {
     write_file("rates", "{rate_table}\nAREA,CITY,,2")
     expect run_command("--rates rates", input: until_may)
       == refused("rates: AREA has two rows for CITY")
+  })
+}
+
+fn without_padding(line: Str) -> Text {
+  words = line.words().list()
+  (if line.starts_with("HLD") { words[..3] } else { words[..] }).join(" ")
+}
+
+// `resend` sends an earlier form again, and `end_run` leaves the later forms for the next run.
+type Step = send(Request) | amend(Date, Choice, Choice) | resend(Target) | end_run
+
+fn runs_of(steps: [Step]) -> List<List<Form>> {
+  var sent: List<Form> = [Form { number: 1, request: :open }], runs: List<List<Form>> = [sent]
+  for step in steps {
+    form = match step {
+      :send(request) => Form { number: sent.size + 1, request }
+      :amend(date, first, second) => Form {
+        number: sent.size + 1,
+        request: :amend(date, first, second),
+      }
+      :resend(target) => sent[target % sent.size]
+      :end_run => {
+        runs.push([])
+        continue
+      }
+    }
+
+    sent.push(form)
+    runs[runs.size - 1].push(form)
+  }
+
+  runs
+}
+
+type Steps = List<Step> where it.size <= 24
+
+test "run after run, two policies' records match a day-by-day model" (first: Steps, second: Steps)
+    with scenarios {
+  plans = [runs_of(first), runs_of(second)]
+  with_tool(() => {
+    var models = [Model { policy: "A" }, Model { policy: "B" }], ledger = ""
+    for run in 0..max(plans[0].size, plans[1].size) {
+      var input = "", expected = List<Text>()
+      for at, plan in plans {
+        forms_sent = plan.get(run) else continue
+        for form in forms_sent { input += form.records(models[at].policy) }
+        expected += models[at].run(forms_sent)
+      }
+
+      expected.push("END {(run + 1).zero_pad(10)} {expected.size.zero_pad(10)}")
+      write_file("ledger", ledger)
+      ran = run_command("--rates rates --ledger ledger", input: input)
+      expect ran.stdout.lines().map(line => without_padding(line)) == expected
+      expect ran.exit_code == if expected.any(line => line.starts_with("HLD")) { 1 } else { 0 }
+      ledger += ran.stdout
+    }
+  })
+}
+
+test "the cover and the premium are the same in whatever order the changes arrive" with scenarios {
+  late: List<Text> = [
+    "HDR PA-1001      003 CHANGE 2026-03-01\nFLD AREA         TOWN\n",
+    "HDR PA-1001      004 CHANGE 2026-03-01\nFLD CAR2         MOPED\n",
+    "HDR PA-1001      005 CHANGE 2026-07-13\nDEL CAR1\n",
+    "HDR PA-1001      006 CANCEL 2026-11-02\n",
+  ]
+  var left = copy late, shuffled = ""
+  while not left.is_empty() { shuffled += left.remove(each(0..left.size)) }
+
+  with_tool(() => {
+    in_order = run_command("--rates rates", input: until_may + late.join(""))
+    reordered = run_command("--rates rates", input: until_may + shuffled)
+    expect reordered.exit_code == 0
+    for tag in ["PER", "VAL", "NET"] {
+      expect tagged(reordered.stdout, tag) == tagged(in_order.stdout, tag)
+    }
   })
 }
