@@ -1,0 +1,38 @@
+#!/bin/sh
+# Runs the built program, $PROGRAM, on a large book and on the longest history that a policy can have.
+set -eu
+
+cp "$(dirname "$0")"/../example/rates.csv .
+
+# Each of these policies is the one in example/, and their changes are interleaved.
+awk 'BEGIN {
+  for (p = 0; p < 100000; p++)
+    printf "HDR %-12d 001 NEW    2026-01-01 2027-01-01\nFLD CAR1         SEDAN\nFLD AREA         RURAL\n", p
+  for (p = 0; p < 100000; p++) printf "HDR %-12d 002 CHANGE 2026-05-01\nFLD CAR2         SUV\n", p
+}' > may
+awk 'BEGIN {
+  for (p = 0; p < 100000; p++) printf "HDR %-12d 003 CHANGE 2026-03-01\nFLD AREA         CITY\n", p
+}' > june
+"$PROGRAM" may --rates rates.csv > ledger
+"$PROGRAM" june --rates rates.csv --ledger ledger > out
+[ "$(grep -c '^NET .* 855.00  *398.00  *1253.00$' out)" = 100000 ]
+
+# Each change is dated a year before the last, so it reverses and reissues all that came before it.
+awk 'BEGIN {
+  print "HDR LONG         001 NEW    2000-01-01 3000-01-01\nFLD CAR1         SEDAN"
+  for (n = 2; n <= 999; n++)
+    printf "HDR LONG         %03d CHANGE %d-01-01\nFLD AREA         %s\n", n, 3000 - n, n % 2 ? "CITY" : "RURAL"
+}' > backward
+"$PROGRAM" backward --rates rates.csv > ledger
+[ "$(grep -c '^REV' ledger)" = $((998 * 997 / 2)) ]
+[ "$(grep -c '^PER' ledger)" = 999 ]
+
+# The postings, the periods and the NET record all give the same premium.
+awk '{ cents = $NF; sub(/\./, "", cents) }
+  /^(ISS|REV|REI)/ { posted += cents }
+  /^PER/ { earned += cents }
+  /^NET/ { premium = cents + 0 }
+  END { exit !(premium > 0 && posted == premium && earned == premium) }' ledger
+
+"$PROGRAM" backward --rates rates.csv --ledger ledger > out
+[ "$(grep -c '^DUP' out)" = 999 ]
