@@ -1,7 +1,7 @@
 // One policy's account: the changes that were accepted, and what has been charged for them.
 import ./billing { Posting, net, total }
 import ./change { Change, Number }
-import ./policy { Contradiction, Policy }
+import ./policy { Contradiction, Policy, value_on }
 import ./pricing { Charge, Period, has_each_day_once, is_premium, shows_cover }
 import ./rates { Rates, Unpriced }
 
@@ -55,6 +55,17 @@ fn Account.accept(edit self, change: Change, rates: Rates) -> Rebilled {
 
   claim if succeeds {
     total(old @standing) + net(result.postings) == total(@standing) and @is_settled(result.periods)
+  }
+
+  // An amendment leaves every other field as it was, on every day, and the same days covered.
+  claim if change.action is :amend(_, edits) and old @policy is some(before) {
+    @policy is some(after)
+      and after.start() == before.start()
+      and after.end() == before.end()
+      and every field: Text, day: Int {
+        edits.has(field)
+          or value_on(after.amendments, field, day) == value_on(before.amendments, field, day)
+      }
   }
 
   if @accepted.has(change.number) { fail Hold.number_reused }
