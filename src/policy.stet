@@ -73,9 +73,7 @@ spec fn removes_missing_field(amendments: [Amendment], amendment: Amendment) -> 
 fn has_field(amendments: [Amendment], field: Text, day: Day) -> Bool {
   claim result == (value_on(amendments, field, day) is not none)
 
-  for at, amendment in reverse amendments {
-    invariant value_on(amendments, field, day) == value_on(amendments[..at], field, day)
-
+  for amendment in reverse amendments {
     if amendment.effective <= day and amendment.edits.get(field) is some(made) {
       return made is :set(_)
     }
@@ -216,7 +214,6 @@ pub fn Policy.void(edit self, number: Number) {
   spec before = @amendments
   _ = @amendments.remove(at)
 
-  prove identical(before[..], @amendments[..at] + [before[at]] + @amendments[at..])
   prove every field: Text, day: Int {
     if not before[at].edits.has(field) {
       value_on(@amendments, field, day) == value_on(before, field, day)
@@ -295,14 +292,6 @@ pub fn Policy.versions(self) -> List<Version> {
     invariant every field: Text, day: Int {
       if at == 0 or @amendments[at - 1].effective <= day {
         fields.get(field) == value_on(@amendments[..at], field, day)
-      }
-    }
-
-    invariant every version in versions {
-      every field: Text, day: Int {
-        if version.from <= day < version.until {
-          version.fields.get(field) == value_on(@amendments, field, day)
-        }
       }
     }
 

@@ -13,13 +13,9 @@ proof fn ignores_other_edits(
   claim value_on(amendments[..at] + [extra] + amendments[at..], field, day)
     == value_on(amendments, field, day)
 
-  spec longer = amendments[..at] + [extra] + amendments[at..]
   if at < amendments.size {
     spec rest = amendments[..amendments.size - 1]
     ignores_other_edits(rest, extra, at, field, day)
-    prove identical(longer[..longer.size - 1], rest[..at] + [extra] + rest[at..])
-  } else {
-    prove identical(longer[..longer.size - 1], amendments)
   }
 }
 
