@@ -19,5 +19,25 @@ SPEC.md is a brief, so these were decided here. The owner may want them otherwis
 3. Earlier charges plus the new records equal the recomputed premium, to the cent.
 4. A contradictory change is held, and a held change alters neither cover nor charges.
 5. Nobody is charged twice for a change that's sent twice.
-6. What a customer pays in all doesn't depend on how late her changes arrived.
+6. What a customer pays in all doesn't depend on how late her accepted changes arrived.
 7. Nothing is billed from a file that can't be read in full.
+
+## Other rules
+- A backdated value lasts until the next change to that same field.
+- Changes of one date are posted in the order they arrived, and the first to arrive wins a
+  disagreement. A CHANGE on the first day overrides the NEW, and isn't held for that.
+- A change that arrives before its policy's NEW is held, even if the NEW is later in the same file.
+- A NEW can't be voided. A CANCEL on the first day refunds it in full.
+- Cover has no gaps: voiding a CANCEL restores every day. A renewal needs its own policy number.
+- A DEL whose field is later voided away, or removed from an earlier date, stays and has no effect.
+- Every change that has a date starts a period, even if it alters no value.
+- Half a cent rounds up. Running totals are what's rounded, so equal periods may differ by a cent.
+- No field is compulsory: a policy without one just lacks its charge and its factor.
+- Policy numbers and field names are one word of ASCII. They and values are matched exactly, case
+  included.
+- One malformed record refuses the whole input. That includes a NEW or a CHANGE with no fields, and
+  a field that's given twice under one header.
+- A rate table is refused if it has a negative number, or two rows for one value.
+- A ledger is refused if a run in it is cut short, repeated or out of order, has lost or gained a
+  record, or has postings that don't match its NET. So of two runs that started from the same
+  ledger, only one can be added. An edited field value, or whole runs lost from the end, go unnoticed.
