@@ -39,5 +39,8 @@ SPEC.md is a brief, so these were decided here. The owner may want them otherwis
   a field that's given twice under one header.
 - A rate table is refused if it has a negative number, or two rows for one value.
 - A ledger is refused if a run in it is cut short, repeated or out of order, has lost or gained a
-  record, or has postings that don't match its NET. So of two runs that started from the same
-  ledger, only one can be added. An edited field value, or whole runs lost from the end, go unnoticed.
+  record, or has changes, postings, periods and a NET that don't match each other. So of two runs
+  that started from the same ledger, only one can be added.
+  It has no checksum, so these go unnoticed: whole runs lost from its end, an edit that's made alike
+  in every record that shows it, and an edit of what nothing else repeats. That's a value or an
+  expiry that no period shows, a VOID's own number, a period's annual premium, a DUP or an HLD.

@@ -144,3 +144,27 @@ pub fn Account.restore_posting(edit self, posting: Posting) -> Bool {
   @standing.push(posting.charge)
   true
 }
+
+// Whether just one charge stands for each change in force, with its number and its date.
+pub fn Account.has_charge_for_each_change(self) -> Bool {
+  current = @policy else return false
+  var due = current.amendments.map(amendment => (amendment.number, amendment.effective))
+  if current.cancellation is some(last) { due.push((last.number, last.effective)) }
+  @standing.map(charge => (charge.number, charge.effective)) == due
+}
+
+// Whether these periods, which an earlier run wrote, have the policy's dates and values, and add up
+// to what it has been charged.
+pub fn Account.has_periods(self, periods: [Period]) -> Bool {
+  current = @policy else return false
+  var found = 0
+  for version in current.versions() {
+    if version.from == version.until { continue }
+    period = periods.get(found) else return false
+    if period.from != version.from or period.until != version.until { return false }
+    if period.fields != version.fields { return false }
+    found += 1
+  }
+
+  found == periods.size and periods.sum(period => i128(period.premium)) == @billed()
+}

@@ -1,9 +1,10 @@
 // The output of earlier runs, read back into each policy's account.
 import ./account { Account, Statement }
 import ./billing { Kind, Posting }
-import ./change { Change }
+import ./change { Change, Fields }
 import ./forms
-import ./pricing { Charge }
+import ./money { Annual }
+import ./pricing { Charge, Period }
 import ./rates { Rates }
 import ./records { BadRecord, Reader }
 
@@ -58,7 +59,7 @@ fn Ledger.read_statement(edit self, edit reader: Reader) {
   earlier = account.billed()
   if not account.restore_change(first) { fail does_not_follow(first_line) }
 
-  while reader.tag is not :net {
+  while reader.tag is not :period | :net {
     line = reader.line
     follows = match reader.tag {
       :header => {
@@ -68,7 +69,7 @@ fn Ledger.read_statement(edit self, edit reader: Reader) {
       :issue => account.restore_posting(read_posting(edit reader, policy, :issue))
       :reversal => account.restore_posting(read_posting(edit reader, policy, :reversal))
       :reissue => account.restore_posting(read_posting(edit reader, policy, :reissue))
-      :repeat | :held | :period | :value => {
+      :repeat | :held => {
         reader.skip()
         continue
       }
@@ -78,7 +79,23 @@ fn Ledger.read_statement(edit self, edit reader: Reader) {
     if not follows { fail does_not_follow(line) }
   }
 
+  // The periods say again what the changes said, so an edit of either shows up here.
+  periods_line = reader.line
+  var periods = List<Period>()
+  while reader.tag is :period { periods.push(read_period(edit reader, policy)) }
+  if reader.tag is not :net { fail out_of_place(reader) }
   read_net(edit reader, policy, earlier, account.billed())
+
+  if not account.has_charge_for_each_change() {
+    fail BadRecord { line: first_line, problem: "this policy's postings don't match its changes" }
+  }
+
+  if not account.has_periods(periods) {
+    fail BadRecord {
+      line: periods_line,
+      problem: "these periods don't match the policy's changes and postings",
+    }
+  }
 }
 
 fn read_policy(edit reader: Reader, policy: Str) {
@@ -92,6 +109,26 @@ fn read_posting(edit reader: Reader, policy: Str, kind: Kind) -> Posting {
 
   if kind is :reversal { charge.amount = -charge.amount }
   Posting { kind, charge }
+}
+
+// Reads a PER record, and the VAL records below it.
+fn read_period(edit reader: Reader, policy: Str) -> Period {
+  read_policy(edit reader, policy)
+  from = reader.day()
+  until = reader.day()
+  annual = Annual.of(reader.amount()) else fail reader.expected(:amount)
+  premium = reader.amount()
+  reader.advance()
+
+  var fields = Fields()
+  while reader.tag is :value {
+    field = reader.name(:field)
+    if fields.has(field) { fail reader.error("{field} is given twice in one period") }
+    fields[field] = reader.text(:value)
+    reader.advance()
+  }
+
+  Period { from, until, fields, annual, premium }
 }
 
 fn read_net(edit reader: Reader, policy: Str, earlier: Int, premium: Int) {

@@ -68,3 +68,45 @@ test "an amount that was altered is refused" {
   )
   expect refusal(both_runs.replace(was, now)) == problem
 }
+
+const periods_differ = "these periods don't match the policy's changes and postings"
+
+test "a change or a period that was altered is refused" {
+  (was, now, problem) = each(
+    ("FLD CAR1         SUV", "FLD CAR1         SEDAN", "line 17: {periods_differ}"),
+    ("VAL CAR1         SUV", "VAL CAR1         SEDAN", "line 17: {periods_differ}"),
+    ("FLD CAR1         SUV", "FLD CAR2         SUV", "line 17: {periods_differ}"),
+    ("FLD CAR1         SUV", "DEL CAR1", "line 17: {periods_differ}"),
+    ("2026-01-01 2026-02-01", "2026-01-01 2026-02-02", "line 6: {periods_differ}"),
+    ("730.00             62.00", "730.00             62.01", "line 17: {periods_differ}"),
+    ("            730.00", "           -730.00", "line 17: expected an amount in columns 40-56"),
+    ("PER P", "PER Q", "line 6: expected a record of policy P"),
+    (
+      "CHANGE 2026-01-01",
+      "CHANGE 2026-01-02",
+      "line 11: this policy's postings don't match its changes",
+    ),
+    (
+      "REI P            002",
+      "REI P            001",
+      "line 11: this policy's postings don't match its changes",
+    ),
+  )
+  expect refusal(both_runs.replace(was, now)) == problem
+}
+
+test "a policy that's canceled on its first day has no periods" {
+  run = """
+    HDR P            001 NEW    2026-01-01 2027-01-01
+    FLD CAR1         SEDAN
+    ISS P            001 2026-01-01            365.00
+    HDR P            002 CANCEL 2026-01-01
+    ISS P            002 2026-01-01           -365.00
+    NET P                         0.00              0.00              0.00
+    END 0000000001 0000000006
+    """
+  expect refusal(run) == "accepted"
+
+  period = "PER P            2026-01-01 2026-01-01            365.00              0.00"
+  expect refusal(run.replace("NET", "{period}\nNET")) == "line 6: {periods_differ}"
+}

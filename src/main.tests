@@ -198,6 +198,29 @@ test "nothing is billed if an input can't be read in full" with scenarios {
   })
 }
 
+test "nothing is billed from a ledger whose change disagrees with its periods" with scenarios {
+  with_tool(() => {
+    may = run_command("--rates rates", input: until_may).stdout
+    write_file("ledger", may.replace("FLD CAR2         SUV", "FLD CAR2         SEDAN"))
+    expect run_command("--rates rates --ledger ledger", input: move)
+      == refused("ledger: line 8: these periods don't match the policy's changes and postings")
+  })
+}
+
+test "no one wrong character in May's ledger alters June's bill" with scenarios {
+  with_tool(() => {
+    may = run_command("--rates rates", input: until_may).stdout
+    write_file("ledger", may)
+    june = run_command("--rates rates --ledger ledger", input: move)
+    for at, byte in may.bytes {
+      wrong = if byte == '1' { "2" } else { "1" }
+      write_file("ledger", "{may[..at]}{wrong}{may[at + 1..]}")
+      ran = run_command("--rates rates --ledger ledger", input: move)
+      expect ran == june or (ran.exit_code == 2 and ran.stdout == "")
+    }
+  })
+}
+
 fn without_padding(line: Str) -> Text {
   words = line.words().list()
   (if line.starts_with("HLD") { words[..3] } else { words[..] }).join(" ")
