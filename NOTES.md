@@ -12,6 +12,10 @@ SPEC.md is a brief, so these were decided here. The owner may want them otherwis
    the difference is reversed and reissued. Other policies are left alone.
 4. **Where do the earlier charges come from?** From the output of earlier runs, given back as a
    ledger. Without one, nothing has been charged yet.
+5. **How is a file known to be whole?** Its last line has to have a line ending, even in the rate
+   table, where CSV doesn't ask for one. A file of changes or rates that's cut exactly at the end of
+   a line can't be told from a shorter one. To catch that, the forms would have to end with a
+   trailer record that counts the others. Can they?
 
 ## Rules that must always hold
 1. A backdated change never erases a later change to a different field.
@@ -20,7 +24,9 @@ SPEC.md is a brief, so these were decided here. The owner may want them otherwis
 4. A contradictory change is held, and a held change alters neither cover nor charges.
 5. Nobody is charged twice for a change that's sent twice.
 6. What a customer pays in all doesn't depend on how late her accepted changes arrived.
-7. Nothing is billed from a file that can't be read in full.
+7. Nothing is billed from a file that can't be read in full, or that's cut inside a line. A cut at
+   the end of a line is noticed only inside one of the ledger's runs, or where it leaves a header
+   with no fields (question 5).
 
 ## Other rules
 - A backdated value lasts until the next change to that same field.

@@ -18,6 +18,14 @@ what has been accepted and charged.
 | 2 | An option or an input is bad, and nothing was printed. |
 | any other | The output may be incomplete, so leave it out of the ledger. |
 
+Every line of every input has to have a line ending, or the file is refused as cut short. **A file
+of changes or rates that's cut exactly at the end of a line is billed as if it were whole**, unless
+that leaves a NEW or a CHANGE with no fields. So check that a transfer has finished before you run
+it. A change that lost some of its fields that way is held as REUSED when it's sent again in full.
+
+The ledger is checked against itself: its changes, postings, periods and totals have to agree. That
+catches a stray edit, but not a forgery, or whole runs lost from its end. NOTES.md has the details.
+
 ## An example
 
 A customer adds a car in May. In June she reports that she moved to the city in March.

@@ -31,7 +31,14 @@ fn load<T: Owned, E: Shown>(file: cli.File?, parse: fn(Str) -> T fails E) -> T {
   }
 
   text = bytes.utf8() else fail BadInput { message: "{name}: it isn't UTF-8 text" }
-  parse(text) catch e { fail BadInput { message: "{name}: {e}" } }
+  parsed = parse(text) catch e { fail BadInput { message: "{name}: {e}" } }
+
+  // What's left of a value or a factor that was cut still parses, so this is the only sign.
+  if not (text.is_empty() or text.ends_with("\n")) {
+    fail BadInput { message: "{name}: its last line has no line ending, so it may be cut short" }
+  }
+
+  parsed
 }
 
 fn read_input(options: Options) -> Input {

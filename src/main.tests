@@ -78,6 +78,7 @@ test "each held change gets its reason, and the others are still billed" with sc
     HDR PA-1001      010 CANCEL 2026-12-31
     HDR PA-2002      001 NEW    2026-04-01 2026-03-01
     FLD AREA         CITY
+
     """
   with_tool(() => {
     run = run_command("--rates rates", input: input)
@@ -106,6 +107,7 @@ test "the largest premium fits its columns, and a larger one is held" with scena
     HDR P            002 CHANGE 2026-01-01
     FLD B            x
     HDR P            003 CANCEL 0001-01-01
+
     """
   with_tool(() => {
     write_file("rates", "field,value,charge,factor\nA,*,99999999.99,\nB,*,0.01,\n")
@@ -158,7 +160,7 @@ test "a held cancellation goes through once the later change is voided" with sce
   void = "HDR PA-1001      004 VOID   002\n"
   with_tool(() => {
     write_file("ledger", run_command("--rates rates", input: until_may + cancel).stdout)
-    input = "{void}{cancel}HDR PA-1001      005 VOID   002"
+    input = "{void}{cancel}HDR PA-1001      005 VOID   002\n"
     expect run_command("--rates rates --ledger ledger", input: input).stdout == """
       HDR PA-1001      004 VOID   002
       REV PA-1001      002 2026-05-01           -490.00
@@ -192,9 +194,38 @@ test "nothing is billed if an input can't be read in full" with scenarios {
     write_file("latin1", [0xFC])
     expect run_command("latin1 --rates rates") == refused("latin1: it isn't UTF-8 text")
 
-    write_file("rates", "{rate_table}\nAREA,CITY,,2")
+    write_file("rates", "{rate_table}AREA,CITY,,2\n")
     expect run_command("--rates rates", input: until_may)
       == refused("rates: AREA has two rows for CITY")
+  })
+}
+
+test "nothing is billed from a file that's cut inside a line" with scenarios {
+  changes = "{until_may}FLD ADDRESS      7 Mill Road, Flat 2\n"
+  with_tool(() => {
+    expect run_command("--rates rates", input: changes.trim_suffix(", Flat 2\n"))
+      == refused("standard input: its last line has no line ending, so it may be cut short")
+
+    (name, whole) = each(("changes", changes), ("rates", "{rate_table}"))
+    write_file("changes", changes)
+    for size in 1..whole.size {
+      if whole[size - 1] == '\n' { continue }
+      write_file(name, whole[..size])
+      ran = run_command("changes --rates rates")
+      expect ran.exit_code == 2 and ran.stdout == ""
+    }
+  })
+}
+
+// Nothing marks the end of a file of changes, so this is a limit that README.md gives.
+test "a change that's cut between its fields is billed, and held when it's sent in full"
+    with scenarios {
+  with_tool(() => {
+    cut = run_command("--rates rates", input: until_may.lines()[..2].join("\n") + "\n")
+    expect cut.exit_code == 0
+    write_file("ledger", cut.stdout)
+    expect tagged(run_command("--rates rates --ledger ledger", input: until_may).stdout, "HLD")
+      == ["HLD PA-1001      001 REUSED    a different change already has this number"]
   })
 }
 

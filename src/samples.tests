@@ -31,4 +31,5 @@ pub const rate_table = """
   CAR2,SUV,730.00,
   CAR2,MOPED,100.00,
   ADDRESS,*,,
+
   """
