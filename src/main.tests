@@ -1,6 +1,6 @@
 // These tests run the real main on a simulated machine.
 import server/scenarios { CommandResult, run_command, write_file }
-import ./model { Choice, Date, Form, Model, Request, Target }
+import ./model { Choice, Date, Form, Model, Prices, Request, Start, Stretch, Target, Term }
 import ./samples { rate_table }
 
 fn with_tool(scene: fn()) {
@@ -252,23 +252,29 @@ test "no one wrong character in May's ledger alters June's bill" with scenarios 
   })
 }
 
-fn without_padding(line: Str) -> Text {
-  words = line.words().list()
-  (if line.starts_with("HLD") { words[..3] } else { words[..] }).join(" ")
-}
+// `reuse` sends a request under an earlier form's number, and `resend` sends that form again.
+// `end_run` leaves the later forms for the next run.
+type Step =
+  | send(Request)
+  | amend(Date, Choice, Choice)
+  | reuse(Target, Request)
+  | resend(Target)
+  | end_run
 
-// `resend` sends an earlier form again, and `end_run` leaves the later forms for the next run.
-type Step = send(Request) | amend(Date, Choice, Choice) | resend(Target) | end_run
+type Steps = List<Step> where it.size <= 24
 
-fn runs_of(steps: [Step]) -> List<List<Form>> {
+// What's sent for one policy. `early` comes before its NEW.
+data Plan { term: Term, early: Request? = none, steps: Steps }
+
+fn Plan.runs(self) -> List<List<Form>> {
   var sent: List<Form> = [Form { number: 1, request: :open }], runs: List<List<Form>> = [sent]
-  for step in steps {
+  if @early is some(request) { runs[0].insert(0, Form { number: 999, request }) }
+  for step in @steps {
+    number = sent.size + 1
     form = match step {
-      :send(request) => Form { number: sent.size + 1, request }
-      :amend(date, first, second) => Form {
-        number: sent.size + 1,
-        request: :amend(date, first, second),
-      }
+      :send(request) => Form { number, request }
+      :amend(date, first, second) => Form { number, request: :amend(date, first, second) }
+      :reuse(target, request) => Form { number: sent[target % sent.size].number, request }
       :resend(target) => sent[target % sent.size]
       :end_run => {
         runs.push([])
@@ -283,28 +289,69 @@ fn runs_of(steps: [Step]) -> List<List<Form>> {
   runs
 }
 
-type Steps = List<Step> where it.size <= 24
-
-test "run after run, two policies' records match a day-by-day model" (first: Steps, second: Steps)
-    with scenarios {
-  plans = [runs_of(first), runs_of(second)]
-  with_tool(() => {
-    var models = [Model { policy: "A" }, Model { policy: "B" }], ledger = ""
-    for run in 0..max(plans[0].size, plans[1].size) {
-      var input = "", expected = List<Text>()
-      for at, plan in plans {
-        forms_sent = plan.get(run) else continue
-        for form in forms_sent { input += form.records(models[at].policy) }
-        expected += models[at].run(forms_sent)
-      }
-
-      expected.push("END {(run + 1).zero_pad(10)} {expected.size.zero_pad(10)}")
-      write_file("ledger", ledger)
-      ran = run_command("--rates rates --ledger ledger", input: input)
-      expect ran.stdout.lines().map(line => without_padding(line)) == expected
-      expect ran.exit_code == if expected.any(line => line.starts_with("HLD")) { 1 } else { 0 }
-      ledger += ran.stdout
+// Sends the policies' forms by turns, with the next of `tables` in each run. It expects each run to
+// print just what the model does, and returns the ledger.
+fn compare_with_model(plans: [Plan], tables: [Prices]) -> Text {
+  var models = List<Model>(), ledger = ""
+  for at, plan in plans { models.push(Model { policy: "P{at}", term: plan.term }) }
+  for run in 0..(plans.map(plan => plan.runs().size).max() else 0) {
+    prices = tables.get(run) else :usual
+    var turns = List<(Int, Text)>(), expected = List<Text>()
+    for at, plan in plans {
+      sent = plan.runs().get(run) else continue
+      for turn, form in sent { turns.push((turn, models[at].records(form))) }
+      expected += models[at].run(sent, prices)
     }
+
+    expected.push("END {(run + 1).zero_pad(10)} {expected.size.zero_pad(10)}")
+    write_file("rates", prices.csv())
+    write_file("ledger", ledger)
+    input = turns.sorted().map(((_, records)) => records).join("")
+    ran = run_command("--rates rates --ledger ledger", input: input)
+    expect ran.stdout.lines().map(line => line.words().list().join(" ")) == expected
+    expect ran.exit_code == if expected.any(line => line.starts_with("HLD")) { 1 } else { 0 }
+    ledger += ran.stdout
+  }
+
+  ledger
+}
+
+test "run after run, two policies' records match a plain model" (
+  first: Plan,
+  second: Plan,
+  tables: List<Prices>,
+) with scenarios {
+  with_tool(() => _ = compare_with_model([first, second], tables))
+}
+
+// Generated steps can't be relied on to reach all of these.
+test "the model agrees on every kind of term, change of rates and hold" with scenarios {
+  term = Term { start: each(Start.all), stretch: each(Stretch.all) }
+  steps: Steps = [
+    :amend(6, :suv, :town),
+    :amend(6, :city, :city),
+    :amend(4, :no_moped, :no_moped),
+    :send(:cancel(5)),
+    :end_run,
+    :amend(4, :moped, :moped),
+    :send(:open),
+    :reuse(1, :cancel(7)),
+    :end_run,
+    :amend(3, :city, :city),
+    :end_run,
+    :send(:cancel(7)),
+    :send(:void(2)),
+    :send(:void(2)),
+    :end_run,
+    :send(:cancel(7)),
+    :amend(7, :suv, :suv),
+    :amend(1, :suv, :suv),
+  ]
+  with_tool(() => {
+    plan = Plan { term, early: :cancel(3), steps }
+    ledger = compare_with_model([plan], [:usual, :dearer_sedan, :no_town, :huge_moped, :dearer_suv])
+    expect tagged(ledger, "HLD").map(line => "{line[21..30].trim()}").join(" ")
+      == "NO-POLICY SAME-DAY NO-FIELD ERASES OPEN REUSED NO-RATE TOO-LARGE NO-CHANGE CANCELED TERM"
   })
 }
 

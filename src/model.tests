@@ -1,12 +1,63 @@
-// A slow, plain version of the rules, for one policy that runs from January 2 to January 8, 2026.
-// It looks up and prices each day by itself, and calls none of the program's code.
+// A slow, plain version of the rules for one policy. It looks up and prices each stretch of the
+// term by itself, has its own calendar, and calls none of the program's code.
 
-// A day in January. The first and the last are outside the term.
+// Terms begin on each side of a leap day, and in centuries with and without one.
+pub table Start | year: Int | month: Int | day: Int {
+  plain         | 2026      | 1          | 2
+  year_before   | 2027      | 2          | 28
+  under_a_year  | 2027      | 3          | 1
+  year_end      | 2027      | 12         | 29
+  week_before   | 2028      | 2          | 26
+  leap_day      | 2028      | 2          | 29
+  day_after     | 2028      | 3          | 1
+  plain_century | 2100      | 2          | 26
+  leap_century  | 2000      | 2          | 26
+}
+
+// A term is six stretches of this many days.
+pub table Stretch | days: Int {
+  day             | 1
+  two_months      | 61
+  five_months     | 150
+}
+
+pub data Term { start: Start, stretch: Stretch }
+
+// Dates are numbered by stretches. The first is the day before the term, and the last is its
+// expiry.
 pub type Date = Int where 1 <= it <= 8
 const start = 2
 const expiry = 8
 
-// These match samples.rate_table, in cents and ten-thousandths. An empty value removes the field.
+type CalendarDay = (Int, Int, Int)
+
+fn month_size(year: Int, month: Int) -> Int {
+  is_leap = year % 4 == 0 and (year % 100 != 0 or year % 400 == 0)
+  [31, if is_leap { 29 } else { 28 }, 31, 30, 31, 30, 31, 31, 30, 31, 30, 31][month - 1]
+}
+
+fn Term.after(self, days: Int) -> CalendarDay {
+  var year = @start.year, month = @start.month, day = @start.day + days
+  if day == 0 { return (year, month - 1, month_size(year, month - 1)) }
+  while day > month_size(year, month) {
+    day -= month_size(year, month)
+    year += month / 12
+    month = month % 12 + 1
+  }
+
+  (year, month, day)
+}
+
+fn Term.written(self, date: Int) -> Text {
+  (year, month, day) = @after(if date < start { -1 } else { (date - start) * @stretch.days })
+  "{year}-{month.zero_pad(2)}-{day.zero_pad(2)}"
+}
+
+fn Term.year_size(self) -> Int {
+  if @after(365) < (@start.year + 1, @start.month, @start.day) { 366 } else { 365 }
+}
+
+// Charges are in cents, and factors in ten-thousandths. An empty value removes the field.
 pub table Choice | field: Str | value: Str | charge: Int | factor: Int {
   rural          | "AREA"     | "RURAL"    | 0           | 10_000
   town           | "AREA"     | "TOWN"     | 0           | 11_337
@@ -18,7 +69,32 @@ pub table Choice | field: Str | value: Str | charge: Int | factor: Int {
   no_moped       | "CAR2"     | ""         | 0           | 10_000
 }
 
-pub type Request = open | amend(Date, Choice, Choice) | cancel(Date) | void(Target)
+// The rate tables that a run may be given.
+pub type Prices = usual | dearer_sedan | dearer_suv | no_town | no_sedan | huge_moped
+
+// Returns a choice's charge, or none if the table has no row for it.
+table charge_for(prices: Prices, choice: Choice) -> Int? {
+  :dearer_sedan | :sedan => 400_01
+  :dearer_suv   | :suv   => 999_99
+  :no_town      | :town  => none
+  :no_sedan     | :sedan => none
+  :huge_moped   | :moped => 99_999_634_99  // With a sedan in the country, this is the most that fits.
+  _             | _      => choice.charge
+}
+
+pub fn Prices.csv(self) -> Text {
+  var text = "field,value,charge,factor\n"
+  for choice in Choice.all.filter(choice => choice.value != "") {
+    charge = charge_for(self, choice) else continue
+    factor = "{choice.factor / 10_000}.{(choice.factor % 10_000).zero_pad(4)}"
+    text += "{choice.field},{choice.value},{dollars(charge)},{factor}\n"
+  }
+
+  text
+}
+
+// `open_empty` is a NEW whose term has no days.
+pub type Request = open | open_empty | amend(Date, Choice, Choice) | cancel(Date) | void(Target)
 pub type Target = Int where 1 <= it <= 6
 
 pub data Form { number: Int, request: Request }
@@ -26,28 +102,127 @@ pub data Form { number: Int, request: Request }
 fn Form.date(self) -> Int {
   match @request {
     :amend(date, _, _) | :cancel(date) => date
-    :open | :void(_) => start
+    :open | :open_empty | :void(_) => start
   }
 }
 
 fn Form.choices(self) -> List<Choice> {
   match @request {
-    :open => [:rural, :sedan]
+    :open | :open_empty => [:rural, :sedan]
     :amend(_, first, second) => if first.field == second.field { [first] } else { [first, second] }
     :cancel(_) | :void(_) => []
   }
 }
 
-pub fn Form.records(self, policy: Str) -> Text {
-  action = match @request {
-    :open => "NEW    2026-01-02 2026-01-08"
-    :amend(date, _, _) => "CHANGE 2026-01-0{date}"
-    :cancel(date) => "CANCEL 2026-01-0{date}"
+fn Form.name(self) -> Text { "change {@number.zero_pad(3)}" }
+
+// Returns the choices that the forms have made by a date.
+fn cover(forms: [Form], date: Int) -> List<Choice> {
+  made = forms
+    .filter(form => form.date() <= date)
+    .sorted_by(form => form.date())
+    .flat_map(form => form.choices())
+  Choice.all.filter(
+    choice => choice.value != "" and made.last_where(other => other.field == choice.field) == choice
+  )
+}
+
+fn is_covered(forms: [Form], date: Int) -> Bool {
+  start <= date < expiry
+    and not forms.is_empty()
+    and not forms.any(form => form.request is :cancel(from) and from <= date)
+}
+
+fn annual(choices: [Choice], prices: Prices) -> Int {
+  factor = choices.first_where(choice => choice.field == "AREA")?.factor else 10_000
+  charges = choices.sum(choice => charge_for(prices, choice) else panic("it would have been held"))
+  (charges * factor + 5_000) / 10_000
+}
+
+// Returns the code and the explanation, if a new form contradicts those in force.
+fn contradiction(forms: [Form], new: Form) -> Text? {
+  if new.request is :open | :open_empty {
+    if forms.first() is some(first) { return "OPEN {first.name()} has already opened this policy" }
+    if new.request is :open { return none }
+    return "TERM the policy has to expire after it starts"
+  }
+
+  if forms.is_empty() { return "NO-POLICY no NEW has opened this policy" }
+  others = forms[1..]
+  if new.request is :void(target) {
+    if others.any(form => form.number == target) { return none }
+    return "NO-CHANGE change 00{target} isn't a CHANGE or a CANCEL that's in force"
+  }
+
+  date = new.date()
+  if date < start or date >= expiry { return "TERM its date is outside the policy's term" }
+  cancel = others.first_where(form => form.request is :cancel(_))
+  if cancel is some(form) and form.date() <= date {
+    return "CANCELED {form.name()} has canceled the policy by that date"
+  }
+
+  if new.request is :cancel(_) {
+    erased = try (cancel else others.first_where(form => form.date() >= date))
+    return "ERASES it would erase {erased.name()}"
+  }
+
+  for rival in others.filter(form => form.date() == date) {
+    for choice in new.choices() {
+      if rival.choices().any(other => other.field == choice.field and other != choice) {
+        return "SAME-DAY {rival.name()} alters {choice.field} differently on that date"
+      }
+    }
+  }
+
+  had = cover(forms, date).map(choice => choice.field)
+  missing =
+    try new.choices().first_where(choice => choice.value == "" and not had.has(choice.field))
+  "NO-FIELD the policy has no {missing.field} to remove on that date"
+}
+
+// Each change is charged for the cover as it left it, so each of those covers needs a price.
+fn price_problem(forms: [Form], prices: Prices) -> Text? {
+  for at, form in forms {
+    choices = cover(forms[..at + 1], form.date())
+    if choices.first_where(choice => charge_for(prices, choice) is none) is some(unrated) {
+      return "NO-RATE the rate table has no row for {unrated.field} {unrated.value}"
+    }
+
+    if annual(choices, prices) > 99_999_999_99 {
+      return "TOO-LARGE the annual premium would be over 99999999.99"
+    }
+  }
+
+  none
+}
+
+// Returns the forms that are in force after a new one, in effective order.
+fn with_form(forms: [Form], new: Form) -> List<Form> {
+  if new.request is :void(target) { return forms.filter(form => form.number != target) }
+  (forms + [new]).sorted_by(form => form.date())
+}
+
+fn dollars(cents: Int) -> Text {
+  "{if cents < 0 { "-" } else { "" }}{cents.abs() / 100}.{(cents.abs() % 100).zero_pad(2)}"
+}
+
+pub data Billed { form: Form, amount: Int }
+
+// `billed` has the forms in force, in effective order, with what was last charged for each.
+pub data Model { policy: Text, term: Term, accepted: List<Form> = [], billed: List<Billed> = [] }
+
+pub fn Model.records(self, form: Form) -> Text {
+  date = @term.written(form.date())
+  action = match form.request {
+    :open => "NEW    {date} {@term.written(expiry)}"
+    :open_empty => "NEW    {date} {date}"
+    :amend(_, _, _) => "CHANGE {date}"
+    :cancel(_) => "CANCEL {date}"
     :void(target) => "VOID   00{target}"
   }
 
-  var text = "HDR {policy.pad_end(12)} {@number.zero_pad(3)} {action}\n"
-  for choice in @choices() {
+  var text = "HDR {@policy.pad_end(12)} {form.number.zero_pad(3)} {action}\n"
+  for choice in form.choices() {
     text += if choice.value == "" {
       "DEL {choice.field}\n"
     } else {
@@ -58,96 +233,58 @@ pub fn Form.records(self, policy: Str) -> Text {
   text
 }
 
-// Returns the choices that apply on a day, or none if it isn't covered.
-fn cover(forms: [Form], day: Int) -> List<Choice>? {
-  if forms.is_empty() or day < start or day >= expiry { return none }
-  if forms.any(form => form.request is :cancel(date) and date <= day) { return none }
+fn Model.in_force(self) -> List<Form> { @billed.map(charge => charge.form) }
 
-  made = forms
-    .filter(form => form.date() <= day)
-    .sorted_by(form => form.date())
-    .flat_map(form => form.choices())
-  Choice.all.filter(
-    choice => choice.value != "" and made.last_where(other => other.field == choice.field) == choice
-  )
-}
-
-fn annual(choices: [Choice]) -> Int {
-  factor = choices.first_where(choice => choice.field == "AREA")?.factor else 10_000
-  (choices.sum(choice => choice.charge) * factor + 5_000) / 10_000
-}
-
-fn premium_before(forms: [Form], until: Int) -> Int {
+fn Model.premium_before(self, forms: [Form], until: Int, prices: Prices) -> Int {
   var sum = 0
-  for day in 1..until {
-    if cover(forms, day) is some(choices) { sum += annual(choices) }
-  }
-
-  (sum + 182) / 365
-}
-
-fn contradicts(forms: [Form], new: Form) -> Bool {
-  match new.request {
-    :open => not forms.is_empty()
-    :void(target) => not forms.any(form => form.number == target and form.request is not :open)
-    :cancel(date) => cover(forms, date) is none
-      or forms.any(form => form.request is not :open and form.date() >= date)
-    :amend(date, _, _) => {
-      had = cover(forms, date) else return true
-      rivals = forms
-        .filter(form => form.request is not :open and form.date() == date)
-        .flat_map(form => form.choices())
-      new.choices().any(choice => {
-        rivals.any(rival => rival.field == choice.field and rival != choice)
-          or (choice.value == "" and not had.any(present => present.field == choice.field))
-      })
+  for date in 1..until {
+    if is_covered(forms, date) {
+      sum += annual(cover(forms, date), prices) * @term.stretch.days
     }
   }
+
+  year = @term.year_size()
+  sum / year + if 2 * (sum % year) >= year { 1 } else { 0 }
 }
 
-fn dollars(cents: Int) -> Text {
-  "{if cents < 0 { "-" } else { "" }}{cents.abs() / 100}.{(cents.abs() % 100).zero_pad(2)}"
+fn Model.posting(self, tag: Str, form: Form, amount: Int) -> Text {
+  "{tag} {@policy} {form.number.zero_pad(3)} {@term.written(form.date())} {dollars(amount)}"
 }
 
-pub data Model { policy: Text, accepted: List<Form> = [], in_force: List<Form> = [] }
-
-// Returns a record for the charge of each change in force, from the one at `first` on.
-fn Model.postings(self, tag: Str, first: Int) -> List<Text> {
-  var records = List<Text>()
-  for at in first..@in_force.size {
-    form = @in_force[at]
-    added = premium_before(@in_force[..at + 1], expiry) - premium_before(@in_force[..at], expiry)
-    amount = dollars(if tag == "REV" { -added } else { added })
-    records.push("{tag} {@policy} {form.number.zero_pad(3)} 2026-01-0{form.date()} {amount}")
+// Reverses and reissues every change after the new one, and from any whose price has changed.
+fn Model.accept(edit self, new: Form, prices: Prices) -> List<Text> {
+  forms = with_form(@in_force(), new)
+  var due = List<Billed>()
+  for at, form in forms {
+    premium = @premium_before(forms[..at + 1], expiry, prices)
+    due.push(Billed { form, amount: premium - due.sum(charge => charge.amount) })
   }
 
-  records
-}
+  var reversals = List<Text>()
+  while @billed.last() is some(last) and @billed != due.first_items(@billed.size) {
+    reversals.push(@posting("REV", last.form, -last.amount))
+    _ = @billed.pop()
+  }
 
-fn Model.accept(edit self, new: Form) -> List<Text> {
+  issues = due[@billed.size..].map(charge => {
+    @posting(if charge.form == new { "ISS" } else { "REI" }, charge.form, charge.amount)
+  })
+
   @accepted.push(new)
-  if new.request is :void(target) {
-    at = @in_force.find_where(form => form.number == target) else panic("it would have been held")
-    reversals = @postings("REV", at).reversed()
-    _ = @in_force.remove(at)
-    return reversals + @postings("REI", at)
-  }
-
-  at = @in_force.count(form => form.date() <= new.date())
-  reversals = @postings("REV", at).reversed()
-  @in_force.insert(at, new)
-  reversals + [@postings("ISS", at)[0]] + @postings("REI", at + 1)
+  @billed = due
+  reversals + issues
 }
 
-fn Model.periods(self) -> List<Text> {
+fn Model.periods(self, prices: Prices) -> List<Text> {
+  forms = @in_force()
   var records = List<Text>(), from = start
   for until in start + 1..=expiry {
-    if until < expiry and not @in_force.any(form => form.date() == until) { continue }
-    choices = cover(@in_force, from) else break
-    premium = premium_before(@in_force, until) - premium_before(@in_force, from)
-    records.push(
-      "PER {@policy} 2026-01-0{from} 2026-01-0{until} {dollars(annual(choices))} {dollars(premium)}"
-    )
+    if until < expiry and not forms.any(form => form.date() == until) { continue }
+    if not is_covered(forms, from) { break }
+    choices = cover(forms, from)
+    dates = "{@term.written(from)} {@term.written(until)}"
+    premium = @premium_before(forms, until, prices) - @premium_before(forms, from, prices)
+    records.push("PER {@policy} {dates} {dollars(annual(choices, prices))} {dollars(premium)}")
     for choice in choices { records.push("VAL {choice.field} {choice.value}") }
     from = until
   }
@@ -155,26 +292,34 @@ fn Model.periods(self) -> List<Text> {
   records
 }
 
-// Returns the policy's records for one run, without their padding or the reason for a hold.
-pub fn Model.run(edit self, forms: [Form]) -> List<Text> {
-  earlier = premium_before(@in_force, expiry)
+// Returns the policy's records for one run, without their padding.
+pub fn Model.run(edit self, forms: [Form], prices: Prices) -> List<Text> {
+  earlier = @billed.sum(charge => charge.amount)
   accepted_before = @accepted.size
   var records = List<Text>()
   for form in forms {
-    known = @accepted.filter(other => other.number == form.number)
-    if known.any(other => other.records("P") == form.records("P")) {
-      records.push("DUP {@policy} {form.number.zero_pad(3)}")
-    } else if not known.is_empty() or contradicts(@in_force, form) {
-      records.push("HLD {@policy} {form.number.zero_pad(3)}")
+    about = "{@policy} {form.number.zero_pad(3)}"
+    if @accepted.first_where(other => other.number == form.number) is some(known) {
+      records.push(
+        if @records(known).lines().sorted() == @records(form).lines().sorted() {
+          "DUP {about}"
+        } else {
+          "HLD {about} REUSED a different change already has this number"
+        }
+      )
+    } else if contradiction(@in_force(), form) is some(reason) {
+      records.push("HLD {about} {reason}")
+    } else if price_problem(with_form(@in_force(), form), prices) is some(reason) {
+      records.push("HLD {about} {reason}")
     } else {
-      records += form.records(@policy).lines().map(line => line.words().list().join(" "))
-      records += @accept(form)
+      records += @records(form).lines().map(line => line.words().list().join(" "))
+      records += @accept(form, prices)
     }
   }
 
   if @accepted.size == accepted_before { return records }
-  premium = premium_before(@in_force, expiry)
+  premium = @premium_before(@in_force(), expiry, prices)
   records
-    + @periods()
+    + @periods(prices)
     + ["NET {@policy} {dollars(earlier)} {dollars(premium - earlier)} {dollars(premium)}"]
 }
