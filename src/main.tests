@@ -1,4 +1,5 @@
 // These tests run the real main on a simulated machine.
+import random
 import server/scenarios { CommandResult, run_command, write_file }
 import ./model { Choice, Date, Form, Model, Prices, Request, Start, Stretch, Target, Term }
 import ./samples { rate_table }
@@ -372,5 +373,74 @@ test "the cover and the premium are the same in whatever order the changes arriv
     for tag in ["PER", "VAL", "NET"] {
       expect tagged(reordered.stdout, tag) == tagged(in_order.stdout, tag)
     }
+  })
+}
+
+// Where a policy ends up: the changes that were accepted, the sum of all its postings, and its last
+// periods.
+data Ending { accepted: List<Text>, paid: Int, cover: List<Text> }
+
+// Sends one policy's changes, `per_run` at a time. As a clerk would, it sends those that were held
+// again, for as long as that gets any accepted.
+fn deliver(changes: [Text], per_run: Int) -> Ending {
+  var ledger = "", accepted = List<Text>(), cover = List<Text>()
+  loop {
+    accepted_before = accepted.size
+    for batch in changes.filter(change => not accepted.has(change)).chunks(per_run) {
+      write_file("ledger", ledger)
+      ran = run_command("--rates rates --ledger ledger", input: batch.join(""))
+      expect ran.exit_code <= 1
+      ledger += ran.stdout
+      accepted += batch.filter(change => ran.stdout.contains(change))
+      if ran.stdout.contains("NET") {
+        cover = tagged(ran.stdout, "PER") + tagged(ran.stdout, "VAL")
+      }
+    }
+
+    if accepted.size == accepted_before { break }
+  }
+
+  postings = tagged(ledger, "ISS") + tagged(ledger, "REV") + tagged(ledger, "REI")
+  paid = postings.sum(line => line[32..].trim().replace(".", "").to_int() else panic("no amount"))
+  Ending { accepted: accepted.sorted(), paid, cover }
+}
+
+test "she pays the same in every order, with VOIDs, in one run or in many" with scenarios {
+  var left: List<Text> = [
+    "HDR PA-1001      003 CHANGE 2026-03-01\nFLD AREA         TOWN\n",
+    "HDR PA-1001      004 VOID   002\n",
+    "HDR PA-1001      005 CANCEL 2026-04-02\n",
+    "HDR PA-1001      006 VOID   005\n",
+    "HDR PA-1001      007 CHANGE 2026-05-01\nFLD CAR2         MOPED\n",
+  ]
+  var arrivals: List<Text> = [until_may]
+  while not left.is_empty() { arrivals.push(left.remove(each(0..left.size))) }
+
+  with_tool(() => {
+    ending = deliver(arrivals, each(1, 6))
+
+    // That's 59 days at 365.00 a year, 61 at 413.80 and 245 at 527.17.
+    expect ending.paid == 482_01
+    expect ending.cover.count(line => line.starts_with("PER")) == 3
+  })
+}
+
+type BatchSize = Int where 1 <= it <= 8
+
+test "the same accepted changes cost the same, however they're shuffled and split among runs" (
+  plan: Plan,
+  seed: u64,
+  per_run: BatchSize,
+) with scenarios {
+  model = Model { policy: "P", term: plan.term }
+  sent = plan.runs().flat_map(run => run.map(form => model.records(form)))
+  with_tool(() => {
+    first = deliver(Set.of(sent).keys(), sent.size)
+    var shuffled = copy first.accepted, rng = random.new(seed)
+    rng.shuffle(edit shuffled)
+
+    // In another order, a change may stay held. The rule is about those that were accepted.
+    second = deliver(shuffled, per_run)
+    if second.accepted == first.accepted { expect second == first }
   })
 }
