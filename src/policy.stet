@@ -59,6 +59,11 @@ pub spec fn value_on(amendments: [Amendment], field: Text, day: Int) -> Text? {
   value_on(amendments[..amendments.size - 1], field, day)
 }
 
+// Whether an amendment alters the field after one date, and on or before another.
+spec fn is_altered_between(amendments: [Amendment], field: Text, after: Int, day: Int) -> Bool {
+  any later in amendments { after < later.effective <= day and later.edits.has(field) }
+}
+
 spec fn disagree(first: Amendment, second: Amendment) -> Bool {
   first.effective == second.effective
     and any field, made in first.edits { second.edits.get(field) is some(other) and other != made }
@@ -141,6 +146,20 @@ pub fn Policy.amend(edit self, amendment: Amendment) {
     }
   }
 
+  // Each of its values lasts until the next change to that field, and leaves that change's alone.
+  claim if succeeds {
+    every field: Text, day: Int {
+      if amendment.effective <= day and amendment.edits.get(field) is some(made) {
+        value_on(@amendments, field, day)
+          == if is_altered_between(old @amendments, field, amendment.effective, day) {
+            value_on(old @amendments, field, day)
+          } else {
+            edited(made)
+          }
+      }
+    }
+  }
+
   // It erases nothing: other fields, and earlier days, keep the values that they had.
   claim every field: Text, day: Int {
     if not amendment.edits.has(field) or day < amendment.effective {
@@ -169,6 +188,19 @@ pub fn Policy.amend(edit self, amendment: Amendment) {
     value_on(@amendments, field, amendment.effective) == edited(made)
   } by {
     ignores_later_days(@amendments, at + 1, field, amendment.effective)
+  }
+
+  prove every field: Text, day: Int {
+    if amendment.effective <= day and amendment.edits.get(field) is some(made) {
+      value_on(@amendments, field, day)
+        == if is_altered_between(before, field, amendment.effective, day) {
+          value_on(before, field, day)
+        } else {
+          edited(made)
+        }
+    }
+  } by {
+    lasts_until_next_edit(before, amendment, at, field, day)
   }
 }
 

@@ -28,3 +28,27 @@ proof fn ignores_later_days(amendments: [Amendment], count: Int, field: Text, da
     ignores_later_days(amendments[..amendments.size - 1], count, field, day)
   }
 }
+
+proof fn lasts_until_next_edit(
+  amendments: [Amendment],
+  extra: Amendment,
+  at: Int,
+  field: Text,
+  day: Int,
+) {
+  require 0 <= at <= amendments.size
+  require extra.edits.has(field) and extra.effective <= day
+  claim value_on(amendments[..at] + [extra] + amendments[at..], field, day)
+    == if (any i in at..amendments.size {
+      amendments[i].effective <= day and amendments[i].edits.has(field)
+    }) {
+      value_on(amendments, field, day)
+    } else {
+      edited(extra.edits[field])
+    }
+
+  if at < amendments.size {
+    spec rest = amendments[..amendments.size - 1]
+    lasts_until_next_edit(rest, extra, at, field, day)
+  }
+}
