@@ -1,6 +1,7 @@
 // One policy's account: the changes that were accepted, and what has been charged for them.
 import ./billing { Posting, net, total }
 import ./change { Change, Number }
+import ./history { has_number, is_policy_of }
 import ./policy { Contradiction, Policy, value_on }
 import ./pricing { Charge, Period, has_each_day_once, is_premium, shows_cover }
 import ./rates { Rates, Unpriced }
@@ -10,6 +11,10 @@ pub type Account {
   accepted: Map<Number, Change> = Map(),
   standing: List<Charge> = [],  // These are the charges that haven't been reversed.
 }
+  claim every number, change in @accepted { change.number == number }
+
+  // Every accepted change has taken effect, unless it was voided, and no other has.
+  claim is_policy_of(@policy, changes_in(@accepted))
 
 // Why a change is left for a person to look at.
 pub type Hold = number_reused | contradicts(Contradiction) | unpriced(Unpriced)
@@ -24,6 +29,10 @@ pub data Balance { periods: List<Period>, earlier: Int, owed: Int, premium: Int 
 pub data Statement { entries: List<Entry>, balance: Balance? }
 
 data Rebilled { postings: List<Posting>, periods: List<Period> }
+
+spec fn changes_in(accepted: Map<Number, Change>) -> [Change] {
+  accepted.entry_list().map(entry => entry.value)
+}
 
 spec fn posted_total(entries: [Entry]) -> Int {
   entries.sum(entry => if entry.outcome is :posted(postings) { net(postings) } else { 0 })
@@ -41,6 +50,17 @@ spec fn Account.is_settled(self, periods: [Period]) -> Bool {
 pub fn Account.new() -> Account { Account {} }
 
 pub fn Account.billed(self) -> Int { @standing.sum(charge => charge.amount) }
+
+fn Account.record(edit self, change: Change, take next: Policy) {
+  proved require not @accepted.has(change.number) and policy.is_result_of(next, @policy, change)
+  claim identical(changes_in(@accepted), changes_in(old @accepted) + [change])
+
+  spec before = changes_in(@accepted)
+  proof history.stays_in_step(@policy, next, before, change)
+  @policy = next
+  @accepted[change.number] = change
+  prove identical(changes_in(@accepted), before + [change])
+}
 
 fn Account.accept(edit self, change: Change, rates: Rates) -> Rebilled {
   // A change that's held alters nothing.
@@ -73,8 +93,7 @@ fn Account.accept(edit self, change: Change, rates: Rates) -> Rebilled {
   quote = pricing.quote(next, rates) catch reason { fail Hold.unpriced(reason) }
   postings = billing.rebill(@standing, quote.charges)
 
-  @policy = next
-  @accepted[change.number] = change
+  @record(change, next)
   @standing = quote.charges
   Rebilled { postings, periods: quote.periods }
 }
@@ -130,8 +149,8 @@ pub fn Account.restore_change(edit self, change: Change) -> Bool {
   claim identical(@standing, old @standing)
 
   if @accepted.has(change.number) { return false }
-  @policy = policy.changed(copy @policy, change) catch _ { return false }
-  @accepted[change.number] = change
+  next = policy.changed(@policy, change) catch _ { return false }
+  @record(change, next)
   true
 }
 

@@ -255,8 +255,42 @@ pub fn Policy.void(edit self, number: Number) {
   }
 }
 
+// Whether `after` is `current` with this change made, and nothing else altered.
+pub spec fn is_result_of(after: Policy, current: Policy?, change: Change) -> Bool {
+  number = change.number
+  before = current
+    else return change.action is :open(effective, expiry, edits)
+      and identical(after.amendments[..], [Amendment { number, effective, edits }])
+      and after.expiry == expiry
+      and after.cancellation is none
+
+  had = before.amendments[..]
+  after.expiry == before.expiry and match change.action {
+    :open(_, _, _) => false
+    :amend(effective, edits) => after.cancellation == before.cancellation
+      and any at in 1..=had.size {
+        identical(
+          after.amendments[..],
+          had[..at] + [Amendment { number, effective, edits }] + had[at..],
+        )
+      }
+    :cancel(effective) => identical(after.amendments[..], had)
+      and before.cancellation is none
+      and after.cancellation == Cancellation { number, effective }
+    :void(voided) => if before.cancellation?.number == voided {
+      identical(after.amendments[..], had) and after.cancellation is none
+    } else {
+      after.cancellation == before.cancellation and any at in 1..had.size {
+        had[at].number == voided and identical(after.amendments[..], had.without(at))
+      }
+    }
+  }
+}
+
 // Returns the policy as it is with one more change. `current` is none until a change opens it.
 pub fn changed(take current: Policy?, change: Change) -> Policy {
+  claim if succeeds { is_result_of(result, old current, change) }
+
   number = change.number
   match change.action {
     :open(effective, expiry, edits) => {
