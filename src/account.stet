@@ -34,6 +34,35 @@ spec fn changes_in(accepted: Map<Number, Change>) -> [Change] {
   accepted.entry_list().map(entry => entry.value)
 }
 
+// Returns the accepted changes, followed by those that the entries report as posted.
+spec fn with_posted(accepted: [Change], entries: [Entry]) -> [Change] {
+  accepted + entries.filter(entry => entry.outcome is :posted(_)).map(entry => entry.change)
+}
+
+// Whether a change got the right outcome, given those that were accepted before it.
+spec fn is_right(entry: Entry, accepted: [Change]) -> Bool {
+  is_repeat = any earlier in accepted { earlier == entry.change }
+  is_new = not has_number(accepted, entry.change.number)
+  match entry.outcome {
+    :repeat => is_repeat
+    :held(:number_reused) => not is_new and not is_repeat
+    :held(_) | :posted(_) => is_new
+  }
+}
+
+// Whether a change could alter a field's value. A VOID alters those of the change that it voids.
+spec fn may_alter(change: Change, field: Text) -> Bool {
+  match change.action {
+    :open(_, _, edits) | :amend(_, edits) => edits.has(field)
+    :cancel(_) => false
+    :void(_) => true
+  }
+}
+
+spec fn Account.value(self, field: Text, day: Int) -> Text? {
+  value_on((try @policy).amendments, field, day)
+}
+
 spec fn posted_total(entries: [Entry]) -> Int {
   entries.sum(entry => if entry.outcome is :posted(postings) { net(postings) } else { 0 })
 }
@@ -72,6 +101,14 @@ fn Account.accept(edit self, change: Change, rates: Rates) -> Rebilled {
   }
 
   claim every number, _ in old @accepted { @accepted.has(number) }
+  claim if succeeds {
+    identical(changes_in(@accepted), changes_in(old @accepted) + [change])
+  }
+
+  claim (fails Hold.number_reused) == (old @accepted).has(change.number)
+  claim every field: Text, day: Int {
+    may_alter(change, field) or @value(field, day) == (old self).value(field, day)
+  }
 
   claim if succeeds {
     total(old @standing) + net(result.postings) == total(@standing) and @is_settled(result.periods)
@@ -100,7 +137,23 @@ fn Account.accept(edit self, change: Change, rates: Rates) -> Rebilled {
 
 // Takes one policy's changes in the order that they arrived.
 pub fn Account.post(edit self, changes: [Change], rates: Rates) -> Statement {
-  claim result.entries.size == changes.size
+  spec before = changes_in(old @accepted)
+
+  // Each change is reported once, in its turn, and with the right outcome.
+  claim identical(result.entries.map(entry => entry.change), changes)
+  claim every i, entry in result.entries {
+    is_right(entry, with_posted(before, result.entries[..i]))
+  }
+
+  // The account gains just the changes that are reported as posted, and none that's held or a
+  // repeat. By Account's claim, the policy is then made of those and the earlier ones.
+  claim identical(changes_in(@accepted), with_posted(before, result.entries))
+
+  // A field that no posted change names keeps its value on every day.
+  claim every field: Text, day: Int {
+    @value(field, day) == (old self).value(field, day)
+      or result.entries.any(entry => entry.outcome is :posted(_) and may_alter(entry.change, field))
+  }
 
   // Earlier charges plus the new postings equal the recomputed premium.
   claim if result.balance is some(balance) {
@@ -115,7 +168,15 @@ pub fn Account.post(edit self, changes: [Change], rates: Rates) -> Statement {
 
   earlier = @billed()
   var entries = List<Entry>(), latest: List<Period>? = none
-  for change in changes {
+  for at, change in changes {
+    invariant identical(entries.map(entry => entry.change), changes[..at])
+    invariant every i, entry in entries { is_right(entry, with_posted(before, entries[..i])) }
+    invariant identical(changes_in(@accepted), with_posted(before, entries))
+    invariant every field: Text, day: Int {
+      @value(field, day) == (old self).value(field, day)
+        or entries.any(entry => entry.outcome is :posted(_) and may_alter(entry.change, field))
+    }
+
     invariant earlier + posted_total(entries) == total(@standing)
     invariant if latest is some(periods) {
       @is_settled(periods)
