@@ -3,7 +3,7 @@ import ./billing { Posting, net, total }
 import ./change { Change, Number }
 import ./history { has_number, is_policy_of }
 import ./policy { Contradiction, Policy, value_on }
-import ./pricing { Charge, Period, has_each_day_once, is_premium, shows_cover }
+import ./pricing { Charge, Period, has_each_day_once, is_premium, is_rated, shows_cover }
 import ./rates { Rates, Unpriced }
 
 pub type Account {
@@ -68,10 +68,11 @@ spec fn posted_total(entries: [Entry]) -> Int {
 }
 
 // Whether the periods are the policy's cover, and the charges that stand are their premium.
-spec fn Account.is_settled(self, periods: [Period]) -> Bool {
+spec fn Account.is_settled(self, periods: [Period], rates: Rates) -> Bool {
   @policy is some(current)
     and has_each_day_once(periods, current)
-    and periods.all(period => shows_cover(period, current))
+    and periods.all(period => shows_cover(period, current) and is_rated(period, rates))
+    and periods.all(period => period.from < period.until and period.premium >= 0)
     and is_premium(total(@standing), periods, current)
     and total(@standing) == periods.sum(period => period.premium)
 }
@@ -111,7 +112,8 @@ fn Account.accept(edit self, change: Change, rates: Rates) -> Rebilled {
   }
 
   claim if succeeds {
-    total(old @standing) + net(result.postings) == total(@standing) and @is_settled(result.periods)
+    total(old @standing) + net(result.postings) == total(@standing)
+      and @is_settled(result.periods, rates)
   }
 
   // An amendment leaves every other field as it was, on every day, and the same days covered.
@@ -161,7 +163,7 @@ pub fn Account.post(edit self, changes: [Change], rates: Rates) -> Statement {
       and balance.owed == posted_total(result.entries)
       and balance.earlier + balance.owed == balance.premium
       and balance.premium == total(@standing)
-      and @is_settled(balance.periods)
+      and @is_settled(balance.periods, rates)
   } else {
     identical(self, old self) and result.entries.all(entry => entry.outcome is not :posted(_))
   }
@@ -179,7 +181,7 @@ pub fn Account.post(edit self, changes: [Change], rates: Rates) -> Statement {
 
     invariant earlier + posted_total(entries) == total(@standing)
     invariant if latest is some(periods) {
-      @is_settled(periods)
+      @is_settled(periods, rates)
     } else {
       identical(self, old self) and entries.all(entry => entry.outcome is not :posted(_))
     }

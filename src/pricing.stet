@@ -14,9 +14,18 @@ pub data Quote { periods: List<Period>, charges: List<Charge> }
 
 type YearLength = Int where 365 <= it <= 366
 
+spec fn is_leap(year: Int) -> Bool { year % 4 == 0 and (year % 100 != 0 or year % 400 == 0) }
+
+// Whether a February 29 is on or after the date, and before the same date a year later.
+spec fn has_leap_day(from: time.Date) -> Bool {
+  if (from.month, from.day) <= (2, 29) { is_leap(from.year) } else { is_leap(from.year + 1) }
+}
+
 // Returns the number of days that an annual premium pays for, which is 366 if the year from `start`
 // has a leap day.
 fn year_length(start: Day) -> YearLength {
+  claim (result == 366) == has_leap_day(time.Date.from_day_number(start))
+
   date = time.Date.from_day_number(start)
   year: Int = if date.month <= 2 { date.year } else { date.year + 1 }
 
@@ -48,6 +57,12 @@ pub spec fn shows_cover(period: Period, policy: Policy) -> Bool {
   }
 }
 
+// Whether a period's annual premium is what the table says for its fields.
+pub spec fn is_rated(period: Period, rates: Rates) -> Bool {
+  (every field, value in period.fields { rates.has_rate(field, value) })
+    and period.annual == rates.cost(period.fields)
+}
+
 // Whether `cents` is what the periods' days cost at their annual premiums.
 pub spec fn is_premium(cents: Int, periods: [Period], policy: Policy) -> Bool {
   is_nearest_cent(
@@ -69,11 +84,7 @@ pub fn quote(policy: Policy, rates: Rates) -> Quote {
         == result.periods.sum(period => period.premium)
   }
 
-  claim if succeeds {
-    every period in result.periods {
-      if rates.annual_premium(period.fields) returns rated { period.annual == rated }
-    }
-  }
+  claim if succeeds { result.periods.all(period => is_rated(period, rates)) }
 
   year = year_length(policy.start())
   var periods = List<Period>(), charges = List<Charge>(), daily_sum = 0, charged = 0
