@@ -1,7 +1,7 @@
 // One policy's account: the changes that were accepted, and what has been charged for them.
 import ./billing { Posting, net, total }
 import ./change { Change, Number }
-import ./history { has_number, is_policy_of }
+import ./history { has_number, is_cover_of, is_policy_of }
 import ./policy { Contradiction, Policy, value_on }
 import ./pricing { Charge, Period, has_each_day_once, is_premium, is_rated, shows_cover }
 import ./rates { Rates, Unpriced }
@@ -151,6 +151,11 @@ pub fn Account.post(edit self, changes: [Change], rates: Rates) -> Statement {
   // repeat. By Account's claim, the policy is then made of those and the earlier ones.
   claim identical(changes_in(@accepted), with_posted(before, result.entries))
 
+  // The periods show what all the accepted changes say, in whatever order those arrived.
+  claim if result.balance is some(balance) {
+    is_cover_of(balance.periods, with_posted(before, result.entries))
+  }
+
   // A field that no posted change names keeps its value on every day.
   claim every field: Text, day: Int {
     @value(field, day) == (old self).value(field, day)
@@ -201,6 +206,12 @@ pub fn Account.post(edit self, changes: [Change], rates: Rates) -> Statement {
   }
 
   periods = latest else return Statement { entries, balance: none }
+  prove is_cover_of(periods, changes_in(@accepted)) by {
+    if @policy is some(current) {
+      history.periods_are_as_sent(periods, current, changes_in(@accepted))
+    }
+  }
+
   premium = @billed()
   Statement { entries, balance: Balance { periods, earlier, owed: premium - earlier, premium } }
 }

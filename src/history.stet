@@ -1,7 +1,8 @@
 // What a policy's accepted changes mean, for claims. None of this runs. It's stated of the changes
 // as they were sent, and never asks in which order they arrived.
-import ./change { Amendment, Cancellation, Change }
-import ./policy { Policy, is_result_of }
+import ./change { Amendment, Cancellation, Change, Day, Edit }
+import ./policy { Policy, edited, is_result_of, value_on }
+import ./pricing { Period, has_each_day_once, shows_cover }
 
 part proofs/history
 
@@ -11,6 +12,59 @@ pub spec fn has_number(accepted: [Change], number: Int) -> Bool {
 
 pub spec fn is_voided(accepted: [Change], number: Int) -> Bool {
   any change in accepted { change.action is :void(voided) and voided == number }
+}
+
+// Whether an accepted change is dated by the day, and hasn't been voided.
+spec fn applies_on(change: Change, accepted: [Change], day: Int) -> Bool {
+  date_of(change) is some(date) and date <= day and not is_voided(accepted, change.number)
+}
+
+spec fn date_of(change: Change) -> Int? {
+  match change.action {
+    :open(effective, _, _) | :amend(effective, _) | :cancel(effective) => effective
+    :void(_) => none
+  }
+}
+
+spec fn edit_of(change: Change, field: Text) -> Edit? {
+  match change.action {
+    :open(_, _, edits) | :amend(_, edits) => edits.get(field)
+    :cancel(_) | :void(_) => none
+  }
+}
+
+// A day is covered if it's in the NEW's term, and no CANCEL applies by then.
+pub spec fn is_covered(accepted: [Change], day: Int) -> Bool {
+  (any change in accepted {
+    change.action is :open(start, expiry, _) and start <= day < expiry
+  })
+    and not any change in accepted {
+      change.action is :cancel(_) and applies_on(change, accepted, day)
+    }
+}
+
+// Any CHANGE overrides the NEW, and one with a later date overrides another.
+spec fn overrides(later: Change, earlier: Change) -> Bool {
+  later.action is :amend(effective, _)
+    and (earlier.action is :open(_, _, _)
+      or (earlier.action is :amend(from, _) and from < effective))
+}
+
+// Whether a change has the last word on a field, on some day.
+spec fn decides(change: Change, accepted: [Change], field: Text, day: Int) -> Bool {
+  edit_of(change, field) is not none
+    and applies_on(change, accepted, day)
+    and not any later in accepted {
+      edit_of(later, field) is not none
+        and applies_on(later, accepted, day)
+        and overrides(later, change)
+    }
+}
+
+pub spec fn has_value(accepted: [Change], field: Text, day: Int, value: Text) -> Bool {
+  any change in accepted {
+    edit_of(change, field) == Edit.set(value) and decides(change, accepted, field, day)
+  }
 }
 
 spec fn opens(change: Change, policy: Policy) -> Bool {
@@ -73,4 +127,20 @@ pub spec fn is_policy_of(current: Policy?, accepted: [Change]) -> Bool {
     and has_nothing_else(policy, accepted)
     and has_no_number_twice(accepted)
     and has_no_amendment_twice(policy.amendments)
+}
+
+// Whether the periods have each covered day once, and on it just the values that the changes give.
+pub spec fn is_cover_of(periods: [Period], accepted: [Change]) -> Bool {
+  opaque
+  (every day: Day {
+    periods.count(period => period.from <= day < period.until)
+      == if is_covered(accepted, day) { 1 } else { 0 }
+  })
+    and every period in periods {
+      every field: Text, day: Int, value: Text {
+        if period.from <= day < period.until {
+          (period.fields.get(field) == value) == has_value(accepted, field, day, value)
+        }
+      }
+    }
 }

@@ -45,7 +45,7 @@ spec fn in_effective_order(amendments: [Amendment]) -> Bool {
   }
 }
 
-spec fn edited(edit_made: Edit) -> Text? {
+pub spec fn edited(edit_made: Edit) -> Text? {
   match edit_made {
     :set(value) => value
     :remove => none

@@ -61,3 +61,77 @@ proof fn after_void(before: Policy, after: Policy, accepted: [Change], change: C
   prove is_applied(change, after, now)
   prove every other in accepted { is_applied(other, after, now) }
 }
+
+pub proof fn covers_as_sent(policy: Policy, accepted: [Change], day: Day) {
+  require is_policy_of(policy, accepted)
+  claim policy.covers(day) == is_covered(accepted, day)
+
+  prove every change in accepted { is_applied(change, policy, accepted) }
+  prove has_nothing_else(policy, accepted)
+}
+
+pub proof fn has_values_as_sent(policy: Policy, accepted: [Change], field: Text, day: Int) {
+  require is_policy_of(policy, accepted)
+  claim every value: Text {
+    (value_on(policy.amendments, field, day) == value) == has_value(accepted, field, day, value)
+  }
+
+  prove every change in accepted { is_applied(change, policy, accepted) }
+  prove has_nothing_else(policy, accepted)
+
+  spec at = last_edit(policy.amendments, field, day)
+  if at < 0 {
+    prove every change in accepted { not decides(change, accepted, field, day) }
+  } else {
+    spec made = policy.amendments[at].edits[field]
+    prove every change in accepted {
+      if decides(change, accepted, field, day) { edit_of(change, field) == made }
+    }
+
+    prove every change in accepted {
+      if (at == 0 and opens(change, policy)) or (at > 0 and amends(change, policy.amendments[at])) {
+        edit_of(change, field) == made and decides(change, accepted, field, day)
+      }
+    }
+
+    prove any change in accepted {
+      edit_of(change, field) == made and decides(change, accepted, field, day)
+    }
+  }
+}
+
+// Returns the position of the amendment that gives a field its value on a day, or -1 if none does.
+spec fn last_edit(amendments: [Amendment], field: Text, day: Int) -> Int {
+  claim -1 <= result < amendments.size
+  claim every i in result + 1..amendments.size {
+    day < amendments[i].effective or not amendments[i].edits.has(field)
+  }
+
+  claim if result < 0 {
+    value_on(amendments, field, day) is none
+  } else {
+    amendments[result].effective <= day
+      and amendments[result].edits.get(field) is some(made)
+      and value_on(amendments, field, day) == edited(made)
+  }
+
+  last = amendments.last() else return -1
+  if last.effective <= day and last.edits.has(field) { return amendments.size - 1 }
+  last_edit(amendments[..amendments.size - 1], field, day)
+}
+
+pub proof fn periods_are_as_sent(periods: [Period], policy: Policy, accepted: [Change]) {
+  require is_policy_of(policy, accepted) and has_each_day_once(periods, policy)
+  require every period in periods { shows_cover(period, policy) }
+  claim is_cover_of(periods, accepted)
+
+  prove every day: Day { policy.covers(day) == is_covered(accepted, day) } by {
+    covers_as_sent(policy, accepted, day)
+  }
+
+  prove every field: Text, day: Int, value: Text {
+    (value_on(policy.amendments, field, day) == value) == has_value(accepted, field, day, value)
+  } by {
+    has_values_as_sent(policy, accepted, field, day)
+  }
+}
