@@ -1,7 +1,7 @@
 // One policy's account: the changes that were accepted, and what has been charged for them.
 import ./billing { Posting, net, total }
 import ./change { Change, Number }
-import ./history { has_number, is_cover_of, is_policy_of }
+import ./history { contradicts, has_number, is_cover_of, is_policy_of, is_unpriced }
 import ./policy { Contradiction, Policy, value_on }
 import ./pricing { Charge, Period, has_each_day_once, is_premium, is_rated, shows_cover }
 import ./rates { Rates, Unpriced }
@@ -39,14 +39,27 @@ spec fn with_posted(accepted: [Change], entries: [Entry]) -> [Change] {
   accepted + entries.filter(entry => entry.outcome is :posted(_)).map(entry => entry.change)
 }
 
-// Whether a change got the right outcome, given those that were accepted before it.
-spec fn is_right(entry: Entry, accepted: [Change]) -> Bool {
+spec fn is_acceptable(change: Change, accepted: [Change]) -> Bool {
+  not has_number(accepted, change.number) and not contradicts(change, accepted)
+}
+
+spec fn is_true_reason(hold: Hold, change: Change, accepted: [Change], rates: Rates) -> Bool {
+  match hold {
+    :number_reused => has_number(accepted, change.number)
+    :contradicts(_) => not has_number(accepted, change.number) and contradicts(change, accepted)
+    :unpriced(reason) =>
+      is_acceptable(change, accepted) and is_unpriced(accepted + [change], rates, reason)
+  }
+}
+
+// Whether a change got the right outcome, given those that were accepted before it. One that isn't
+// a repeat, and gives no true reason for a hold, can only be posted.
+spec fn is_right(entry: Entry, accepted: [Change], rates: Rates) -> Bool {
   is_repeat = any earlier in accepted { earlier == entry.change }
-  is_new = not has_number(accepted, entry.change.number)
   match entry.outcome {
     :repeat => is_repeat
-    :held(:number_reused) => not is_new and not is_repeat
-    :held(_) | :posted(_) => is_new
+    :held(hold) => not is_repeat and is_true_reason(hold, entry.change, accepted, rates)
+    :posted(_) => is_acceptable(entry.change, accepted)
   }
 }
 
@@ -106,7 +119,11 @@ fn Account.accept(edit self, change: Change, rates: Rates) -> Rebilled {
     identical(changes_in(@accepted), changes_in(old @accepted) + [change])
   }
 
-  claim (fails Hold.number_reused) == (old @accepted).has(change.number)
+  claim if succeeds { is_acceptable(change, changes_in(old @accepted)) }
+  claim if fails hold {
+    is_true_reason(hold, change, changes_in(old @accepted), rates)
+  }
+
   claim every field: Text, day: Int {
     may_alter(change, field) or @value(field, day) == (old self).value(field, day)
   }
@@ -128,8 +145,15 @@ fn Account.accept(edit self, change: Change, rates: Rates) -> Rebilled {
   }
 
   if @accepted.has(change.number) { fail Hold.number_reused }
+  spec earlier = changes_in(@accepted)
+  proof history.conflicts_as_sent(@policy, earlier, change)
   next = policy.changed(@policy, change) catch reason { fail Hold.contradicts(reason) }
-  quote = pricing.quote(next, rates) catch reason { fail Hold.unpriced(reason) }
+  quote = pricing.quote(next, rates) catch reason {
+    proof history.stays_in_step(@policy, next, earlier, change)
+    proof history.is_unpriced_as_sent(next, earlier + [change], rates, reason)
+    fail Hold.unpriced(reason)
+  }
+
   postings = billing.rebill(@standing, quote.charges)
 
   @record(change, next)
@@ -144,7 +168,7 @@ pub fn Account.post(edit self, changes: [Change], rates: Rates) -> Statement {
   // Each change is reported once, in its turn, and with the right outcome.
   claim identical(result.entries.map(entry => entry.change), changes)
   claim every i, entry in result.entries {
-    is_right(entry, with_posted(before, result.entries[..i]))
+    is_right(entry, with_posted(before, result.entries[..i]), rates)
   }
 
   // The account gains just the changes that are reported as posted, and none that's held or a
@@ -177,7 +201,10 @@ pub fn Account.post(edit self, changes: [Change], rates: Rates) -> Statement {
   var entries = List<Entry>(), latest: List<Period>? = none
   for at, change in changes {
     invariant identical(entries.map(entry => entry.change), changes[..at])
-    invariant every i, entry in entries { is_right(entry, with_posted(before, entries[..i])) }
+    invariant every i, entry in entries {
+      is_right(entry, with_posted(before, entries[..i]), rates)
+    }
+
     invariant identical(changes_in(@accepted), with_posted(before, entries))
     invariant every field: Text, day: Int {
       @value(field, day) == (old self).value(field, day)

@@ -1,8 +1,10 @@
 // What a policy's accepted changes mean, for claims. None of this runs. It's stated of the changes
 // as they were sent, and never asks in which order they arrived.
-import ./change { Amendment, Cancellation, Change, Day, Edit }
-import ./policy { Policy, edited, is_result_of, value_on }
-import ./pricing { Period, has_each_day_once, shows_cover }
+import ./change { Amendment, Cancellation, Change, Day, Edit, Edits, Fields }
+import ./money
+import ./policy { Policy, conflicts_with, edited, is_given, is_result_of, value_on }
+import ./pricing { Period, cannot_price, has_each_day_once, shows_cover }
+import ./rates { Rates, Unpriced }
 
 part proofs/history
 
@@ -64,6 +66,66 @@ spec fn decides(change: Change, accepted: [Change], field: Text, day: Int) -> Bo
 pub spec fn has_value(accepted: [Change], field: Text, day: Int, value: Text) -> Bool {
   any change in accepted {
     edit_of(change, field) == Edit.set(value) and decides(change, accepted, field, day)
+  }
+}
+
+spec fn has_field(accepted: [Change], field: Text, day: Int) -> Bool {
+  any change in accepted {
+    edit_of(change, field) is some(:set(_)) and decides(change, accepted, field, day)
+  }
+}
+
+// Whether an accepted change is a CHANGE or a CANCEL that hasn't been voided.
+spec fn is_voidable(change: Change, accepted: [Change]) -> Bool {
+  change.action is :amend(_, _) | :cancel(_) and not is_voided(accepted, change.number)
+}
+
+spec fn clashes(edits: Edits, day: Int, accepted: [Change]) -> Bool {
+  any rival in accepted {
+    is_voidable(rival, accepted)
+      and date_of(rival) == day
+      and any field, made in edits { edit_of(rival, field) is some(other) and other != made }
+  }
+}
+
+spec fn removes_nothing(edits: Edits, day: Int, accepted: [Change]) -> Bool {
+  any field, made in edits { made is :remove and not has_field(accepted, field, day) }
+}
+
+// Whether a new change can't be true together with the accepted ones.
+pub spec fn contradicts(change: Change, accepted: [Change]) -> Bool {
+  opaque
+  match change.action {
+    :open(start, expiry, edits) =>
+      not accepted.is_empty() or expiry <= start or removes_nothing(edits, start, accepted)
+    :amend(day, edits) => not is_covered(accepted, day)
+      or clashes(edits, day, accepted)
+      or removes_nothing(edits, day, accepted)
+    :cancel(day) => not is_covered(accepted, day) or any later in accepted {
+      is_voidable(later, accepted) and date_of(later) is some(date) and day <= date
+    }
+    :void(voided) => not any other in accepted {
+      other.number == voided and is_voidable(other, accepted)
+    }
+  }
+}
+
+// Whether a change that hasn't been voided gives the field this value.
+spec fn is_in_use(accepted: [Change], field: Text, value: Text) -> Bool {
+  any change in accepted {
+    edit_of(change, field) == Edit.set(value) and not is_voided(accepted, change.number)
+  }
+}
+
+// Whether the table really has no row for a value in use, or prices some of them over the limit.
+pub spec fn is_unpriced(accepted: [Change], rates: Rates, reason: Unpriced) -> Bool {
+  opaque
+  match reason {
+    :no_rate(field, value) => is_in_use(accepted, field, value) and not rates.has_rate(field, value)
+    :too_large => any fields: Fields {
+      rates.cost(fields) > money.max_annual
+        and every field, value in fields { is_in_use(accepted, field, value) }
+    }
   }
 }
 

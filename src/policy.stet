@@ -64,6 +64,10 @@ spec fn is_altered_between(amendments: [Amendment], field: Text, after: Int, day
   any later in amendments { after < later.effective <= day and later.edits.has(field) }
 }
 
+pub spec fn is_given(amendments: [Amendment], field: Text, value: Text) -> Bool {
+  any amendment in amendments { amendment.edits.get(field) == Edit.set(value) }
+}
+
 spec fn disagree(first: Amendment, second: Amendment) -> Bool {
   first.effective == second.effective
     and any field, made in first.edits { second.edits.get(field) is some(other) and other != made }
@@ -287,8 +291,31 @@ pub spec fn is_result_of(after: Policy, current: Policy?, change: Change) -> Boo
   }
 }
 
+// Whether a change can't be true together with those in force.
+pub spec fn conflicts_with(current: Policy?, change: Change) -> Bool {
+  number = change.number
+  policy = current else {
+    :open(effective, expiry, edits) = change.action else return true
+    return expiry <= effective or removes_missing_field([], Amendment { number, effective, edits })
+  }
+
+  others = policy.amendments[1..]
+  match change.action {
+    :open(_, _, _) => true
+    :amend(effective, edits) => not policy.covers(effective)
+      or others.any(rival => disagree(Amendment { number, effective, edits }, rival))
+      or removes_missing_field(policy.amendments, Amendment { number, effective, edits })
+    :cancel(effective) => not policy.covers(effective)
+      or policy.cancellation is not none
+      or others.any(later => later.effective >= effective)
+    :void(voided) => policy.cancellation?.number != voided
+      and not others.any(amendment => amendment.number == voided)
+  }
+}
+
 // Returns the policy as it is with one more change. `current` is none until a change opens it.
 pub fn changed(take current: Policy?, change: Change) -> Policy {
+  claim fails == conflicts_with(old current, change)
   claim if succeeds { is_result_of(result, old current, change) }
 
   number = change.number
@@ -346,6 +373,10 @@ pub fn Policy.versions(self) -> List<Version> {
     }
   }
 
+  claim every version in result {
+    every field, value in version.fields { is_given(@amendments, field, value) }
+  }
+
   var versions = List<Version>(), fields = Fields()
   for at, amendment in @amendments {
     spec reached = if at < @amendments.size { @amendments[at].effective } else { @end() }
@@ -360,6 +391,8 @@ pub fn Policy.versions(self) -> List<Version> {
         fields.get(field) == value_on(@amendments[..at], field, day)
       }
     }
+
+    invariant every field, value in fields { is_given(@amendments, field, value) }
 
     apply(edit fields, amendment.edits)
     until = @amendments.get(at + 1)?.effective else @end()

@@ -2,8 +2,8 @@
 import time
 import ./change { Cancellation, Day, Fields, Number }
 import ./money { Annual }
-import ./policy { Policy, Version, value_on }
-import ./rates { Rates }
+import ./policy { Policy, Version, is_given, value_on }
+import ./rates { Rates, Unpriced }
 
 pub data Period { from: Day, until: Day, fields: Fields, annual: Annual, premium: Int }
 
@@ -72,6 +72,18 @@ pub spec fn is_premium(cents: Int, periods: [Period], policy: Policy) -> Bool {
   )
 }
 
+// Whether the table has no row for one of the policy's values, or prices some over the limit.
+pub spec fn cannot_price(policy: Policy, rates: Rates, reason: Unpriced) -> Bool {
+  match reason {
+    :no_rate(field, value) =>
+      is_given(policy.amendments, field, value) and not rates.has_rate(field, value)
+    :too_large => any fields: Fields {
+      rates.cost(fields) > money.max_annual
+        and every field, value in fields { is_given(policy.amendments, field, value) }
+    }
+  }
+}
+
 // Only running totals are rounded, and each amount is the difference between two of them. So
 // splitting a period never adds or loses a cent.
 pub fn quote(policy: Policy, rates: Rates) -> Quote {
@@ -85,6 +97,7 @@ pub fn quote(policy: Policy, rates: Rates) -> Quote {
   }
 
   claim if succeeds { result.periods.all(period => is_rated(period, rates)) }
+  claim if fails reason { cannot_price(policy, rates, reason) }
 
   year = year_length(policy.start())
   var periods = List<Period>(), charges = List<Charge>(), daily_sum = 0, charged = 0

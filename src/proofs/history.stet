@@ -72,6 +72,7 @@ pub proof fn covers_as_sent(policy: Policy, accepted: [Change], day: Day) {
 
 pub proof fn has_values_as_sent(policy: Policy, accepted: [Change], field: Text, day: Int) {
   require is_policy_of(policy, accepted)
+  claim (value_on(policy.amendments, field, day) is not none) == has_field(accepted, field, day)
   claim every value: Text {
     (value_on(policy.amendments, field, day) == value) == has_value(accepted, field, day, value)
   }
@@ -133,5 +134,44 @@ pub proof fn periods_are_as_sent(periods: [Period], policy: Policy, accepted: [C
     (value_on(policy.amendments, field, day) == value) == has_value(accepted, field, day, value)
   } by {
     has_values_as_sent(policy, accepted, field, day)
+  }
+}
+
+pub proof fn conflicts_as_sent(current: Policy?, accepted: [Change], change: Change) {
+  require is_policy_of(current, accepted)
+  claim conflicts_with(current, change) == contradicts(change, accepted)
+
+  if current is some(policy) {
+    prove every other in accepted { is_applied(other, policy, accepted) }
+    prove has_nothing_else(policy, accepted)
+    match change.action {
+      :open(_, _, _) => {}
+      :amend(day, edits) => {
+        covers_as_sent(policy, accepted, day)
+        prove every field: Text {
+          (value_on(policy.amendments, field, day) is not none) == has_field(accepted, field, day)
+        } by {
+          has_values_as_sent(policy, accepted, field, day)
+        }
+      }
+      :cancel(day) => covers_as_sent(policy, accepted, day)
+      :void(_) => {}
+    }
+  }
+}
+
+pub proof fn is_unpriced_as_sent(
+  policy: Policy,
+  accepted: [Change],
+  rates: Rates,
+  reason: Unpriced,
+) {
+  require is_policy_of(policy, accepted) and cannot_price(policy, rates, reason)
+  claim is_unpriced(accepted, rates, reason)
+
+  prove every change in accepted { is_applied(change, policy, accepted) }
+  prove has_nothing_else(policy, accepted)
+  prove every field: Text, value: Text {
+    if is_given(policy.amendments, field, value) { is_in_use(accepted, field, value) }
   }
 }
