@@ -243,6 +243,25 @@ pub fn Account.post(edit self, changes: [Change], rates: Rates) -> Statement {
   Statement { entries, balance: Balance { periods, earlier, owed: premium - earlier, premium } }
 }
 
+// What a customer pays in all doesn't depend on the order in which her accepted changes arrived, or
+// on how they were split among runs. `post` leaves an account settled whenever it accepts a change.
+pub proof fn order_makes_no_difference(
+  first: Account,
+  first_periods: [Period],
+  second: Account,
+  second_periods: [Period],
+  rates: Rates,
+) {
+  require first.is_settled(first_periods, rates) and second.is_settled(second_periods, rates)
+  require is_permutation(changes_in(first.accepted), changes_in(second.accepted))
+  claim total(first.standing) == total(second.standing)
+
+  if first.policy is some(one) and second.policy is some(other) {
+    history.cover_ignores_order(one, changes_in(first.accepted), other, changes_in(second.accepted))
+    pricing.same_cover_costs_the_same(one, first_periods, other, second_periods, rates)
+  }
+}
+
 // Enters a change that an earlier run accepted. Its charges come from that run's postings, and not
 // from today's rates. Returns false if no run could have accepted it.
 pub fn Account.restore_change(edit self, change: Change) -> Bool {

@@ -2,7 +2,7 @@
 // as they were sent, and never asks in which order they arrived.
 import ./change { Amendment, Cancellation, Change, Day, Edit, Edits, Fields }
 import ./money
-import ./policy { Policy, conflicts_with, edited, is_given, is_result_of, value_on }
+import ./policy { Policy, conflicts_with, edited, has_same_cover, is_given, is_result_of, value_on }
 import ./pricing { Period, cannot_price, has_each_day_once, shows_cover }
 import ./rates { Rates, Unpriced }
 

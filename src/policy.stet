@@ -68,6 +68,14 @@ pub spec fn is_given(amendments: [Amendment], field: Text, value: Text) -> Bool 
   any amendment in amendments { amendment.edits.get(field) == Edit.set(value) }
 }
 
+pub spec fn has_same_cover(first: Policy, second: Policy) -> Bool {
+  first.start() == second.start()
+    and (every day: Day { first.covers(day) == second.covers(day) })
+    and every field: Text, day: Int {
+      value_on(first.amendments, field, day) == value_on(second.amendments, field, day)
+    }
+}
+
 spec fn disagree(first: Amendment, second: Amendment) -> Bool {
   first.effective == second.effective
     and any field, made in first.edits { second.edits.get(field) is some(other) and other != made }

@@ -2,8 +2,10 @@
 import time
 import ./change { Cancellation, Day, Fields, Number }
 import ./money { Annual }
-import ./policy { Policy, Version, is_given, value_on }
-import ./rates { Rates, Unpriced }
+import ./policy { Policy, Version, has_same_cover, is_given, value_on }
+import ./rates { Rates, Unpriced, cost_ignores_order }
+
+part proofs/pricing
 
 pub data Period { from: Day, until: Day, fields: Fields, annual: Annual, premium: Int }
 

@@ -73,6 +73,12 @@ pub proof fn covers_as_sent(policy: Policy, accepted: [Change], day: Day) {
 pub proof fn has_values_as_sent(policy: Policy, accepted: [Change], field: Text, day: Int) {
   require is_policy_of(policy, accepted)
   claim (value_on(policy.amendments, field, day) is not none) == has_field(accepted, field, day)
+  claim every change in accepted {
+    if decides(change, accepted, field, day) and edit_of(change, field) is some(made) {
+      value_on(policy.amendments, field, day) == edited(made)
+    }
+  }
+
   claim every value: Text {
     (value_on(policy.amendments, field, day) == value) == has_value(accepted, field, day, value)
   }
@@ -173,5 +179,45 @@ pub proof fn is_unpriced_as_sent(
   prove has_nothing_else(policy, accepted)
   prove every field: Text, value: Text {
     if is_given(policy.amendments, field, value) { is_in_use(accepted, field, value) }
+  }
+}
+
+pub proof fn cover_ignores_order(
+  first: Policy,
+  in_order: [Change],
+  second: Policy,
+  reordered: [Change],
+) {
+  require is_policy_of(first, in_order) and is_policy_of(second, reordered)
+  require is_permutation(in_order, reordered)
+  claim has_same_cover(first, second)
+
+  prove every change in in_order {
+    any other in reordered { identical(change, other) }
+  }
+
+  prove every change in reordered {
+    any other in in_order { identical(change, other) }
+  }
+
+  prove every number: Int { is_voided(in_order, number) == is_voided(reordered, number) }
+  prove first.start() == second.start() by {
+    prove has_nothing_else(first, in_order)
+    prove every change in reordered { is_applied(change, second, reordered) }
+  }
+
+  prove every day: Day { first.covers(day) == second.covers(day) } by {
+    covers_as_sent(first, in_order, day)
+    covers_as_sent(second, reordered, day)
+  }
+
+  prove every field: Text, day: Int {
+    value_on(first.amendments, field, day) == value_on(second.amendments, field, day)
+  } by {
+    has_values_as_sent(first, in_order, field, day)
+    has_values_as_sent(second, reordered, field, day)
+    prove every change in in_order + reordered {
+      decides(change, in_order, field, day) == decides(change, reordered, field, day)
+    }
   }
 }

@@ -1,0 +1,107 @@
+// Lemmas that add up a premium day by day, so that it doesn't depend on where the periods split.
+part of pricing
+
+// The sum of the annual premiums of all the days before one.
+spec fn sum_before(periods: [Period], day: Int) -> Int {
+  periods.sum(period => period.annual * (max(min(day, period.until), period.from) - period.from))
+}
+
+spec fn annual_on(periods: [Period], day: Int) -> Int {
+  periods.sum(period => if period.from <= day < period.until { period.annual } else { 0 })
+}
+
+pub proof fn same_cover_costs_the_same(
+  first: Policy,
+  first_periods: [Period],
+  second: Policy,
+  second_periods: [Period],
+  rates: Rates,
+) {
+  require has_same_cover(first, second)
+  require has_each_day_once(first_periods, first) and has_each_day_once(second_periods, second)
+  require every period in first_periods {
+    period.from < period.until and shows_cover(period, first) and is_rated(period, rates)
+  }
+
+  require every period in second_periods {
+    period.from < period.until and shows_cover(period, second) and is_rated(period, rates)
+  }
+
+  claim first_periods.sum(period => period.annual * (period.until - period.from))
+    == second_periods.sum(period => period.annual * (period.until - period.from))
+
+  prove every day: Day {
+    annual_on(first_periods, day) == annual_on(second_periods, day)
+  } by {
+    one_period_sets_the_day(first_periods, day)
+    one_period_sets_the_day(second_periods, day)
+    if first_periods.first_where(period => period.from <= day < period.until) is some(one)
+        and second_periods.first_where(period => period.from <= day < period.until) is some(other) {
+      prove shows_cover(one, first) and shows_cover(other, second)
+      same_fields(first, one, second, other, day)
+      cost_ignores_order(rates, one.fields, other.fields)
+    }
+  }
+
+  sums_agree(first_periods, second_periods, last_day)
+  prove sum_before(first_periods, last_day)
+    == first_periods.sum(period => period.annual * (period.until - period.from))
+  prove sum_before(second_periods, last_day)
+    == second_periods.sum(period => period.annual * (period.until - period.from))
+}
+
+proof fn same_fields(first: Policy, one: Period, second: Policy, other: Period, day: Day) {
+  require has_same_cover(first, second) and shows_cover(one, first) and shows_cover(other, second)
+  require one.from <= day < one.until and other.from <= day < other.until
+  claim one.fields == other.fields
+
+  prove every field: Text {
+    one.fields.get(field) == value_on(first.amendments, field, day)
+  }
+
+  prove every field: Text {
+    other.fields.get(field) == value_on(second.amendments, field, day)
+  }
+
+  prove every field: Text {
+    value_on(first.amendments, field, day) == value_on(second.amendments, field, day)
+  }
+
+  prove every field: Text { one.fields.get(field) == other.fields.get(field) }
+  prove every field, value in one.fields { other.fields.get(field) == value }
+  prove every field, value in other.fields { one.fields.get(field) == value }
+}
+
+// The range of a Day.
+const first_day = -719_528
+const last_day = 2_932_896
+
+proof fn one_period_sets_the_day(periods: [Period], day: Int) {
+  spec count = periods.count(period => period.from <= day < period.until)
+  claim if count == 0 { annual_on(periods, day) == 0 }
+  claim if count == 1 {
+    every period in periods {
+      if period.from <= day < period.until { annual_on(periods, day) == period.annual }
+    }
+  }
+
+  if not periods.is_empty() { one_period_sets_the_day(periods[..periods.size - 1], day) }
+}
+
+proof fn sums_agree(first: [Period], second: [Period], until: Day) {
+  require every day: Day { annual_on(first, day) == annual_on(second, day) }
+  claim sum_before(first, until) == sum_before(second, until)
+  decreases until - first_day
+
+  if until > first_day {
+    sums_agree(first, second, until - 1)
+    adds_one_day(first, until - 1)
+    adds_one_day(second, until - 1)
+  }
+}
+
+proof fn adds_one_day(periods: [Period], day: Int) {
+  claim sum_before(periods, day + 1) == sum_before(periods, day) + annual_on(periods, day)
+
+  if not periods.is_empty() { adds_one_day(periods[..periods.size - 1], day) }
+}
