@@ -1,6 +1,6 @@
 // One policy's account: the changes that were accepted, and what has been charged for them.
 import ./billing { Posting, net, total }
-import ./change { Change, Number }
+import ./change { Change, Day, Number }
 import ./history { contradicts, has_number, is_cover_of, is_policy_of, is_unpriced }
 import ./policy { Contradiction, Policy, value_on }
 import ./pricing { Charge, Period, has_each_day_once, is_premium, is_rated, shows_cover }
@@ -93,6 +93,8 @@ spec fn Account.is_settled(self, periods: [Period], rates: Rates) -> Bool {
 pub fn Account.new() -> Account { Account {} }
 
 pub fn Account.billed(self) -> Int { @standing.sum(charge => charge.amount) }
+
+pub spec fn Account.charged(self) -> Int { total(@standing) }
 
 fn Account.record(edit self, change: Change, take next: Policy) {
   proved require not @accepted.has(change.number) and policy.is_result_of(next, @policy, change)
@@ -265,10 +267,16 @@ pub proof fn order_makes_no_difference(
 // Enters a change that an earlier run accepted. Its charges come from that run's postings, and not
 // from today's rates. Returns false if no run could have accepted it.
 pub fn Account.restore_change(edit self, change: Change) -> Bool {
+  claim result == is_acceptable(change, changes_in(old @accepted))
   claim if result { @accepted.get(change.number) == change }
+  claim identical(
+    changes_in(@accepted),
+    changes_in(old @accepted) + if result { [change] } else { [] },
+  )
   claim identical(@standing, old @standing)
 
   if @accepted.has(change.number) { return false }
+  proof history.conflicts_as_sent(@policy, changes_in(@accepted), change)
   next = policy.changed(@policy, change) catch _ { return false }
   @record(change, next)
   true
@@ -295,9 +303,22 @@ pub fn Account.has_charge_for_each_change(self) -> Bool {
 // Whether these periods, which an earlier run wrote, have the policy's dates and values, and add up
 // to what it has been charged.
 pub fn Account.has_periods(self, periods: [Period]) -> Bool {
+  claim if result {
+    is_cover_of(periods, changes_in(@accepted))
+      and periods.sum(period => period.premium) == total(@standing)
+  }
+
   current = @policy else return false
+  versions = current.versions()
   var found = 0
-  for version in current.versions() {
+  for at, version in versions {
+    invariant 0 <= found <= periods.size
+      and periods[..found].all(period => shows_cover(period, current))
+    invariant every day: Day {
+      periods[..found].count(period => period.from <= day < period.until)
+        == versions[..at].count(done => done.from <= day < done.until)
+    }
+
     if version.from == version.until { continue }
     period = periods.get(found) else return false
     if period.from != version.from or period.until != version.until { return false }
@@ -305,5 +326,7 @@ pub fn Account.has_periods(self, periods: [Period]) -> Bool {
     found += 1
   }
 
-  found == periods.size and periods.sum(period => i128(period.premium)) == @billed()
+  if found != periods.size { return false }
+  proof history.periods_are_as_sent(periods, current, changes_in(@accepted))
+  periods.sum(period => i128(period.premium)) == @billed()
 }

@@ -15,6 +15,17 @@ pub fn Ledger.new() -> Ledger { Ledger { accounts: Map(), runs: 0 } }
 pub fn Ledger.next_run(self) -> Int { @runs + 1 }
 
 pub fn Ledger.post(edit self, policy: Str, changes: [Change], rates: Rates) -> Statement {
+  // It bills from this policy's own account, and keeps the result there.
+  claim if result.balance is some(balance) {
+    balance.earlier == ((old @accounts).get(policy)?.charged() else 0)
+      and @accounts.get(policy)?.charged() == balance.premium
+  }
+
+  // No other policy is touched.
+  claim every other: Text {
+    other == policy or identical(@accounts.get(other), (old @accounts).get(other))
+  }
+
   @accounts.get_or_insert(policy, Account.new()).post(changes, rates)
 }
 
