@@ -50,3 +50,16 @@ test "a change that comes before its policy is held, and can be sent again" {
   expect statement.entries[0].outcome == :held(:contradicts(:no_policy))
   expect account == with_second_car()
 }
+
+test "a change is a repeat whatever order its fields are sent in" {
+  var account = with_second_car()
+  changes = [amending(3, "03-01", "AREA=CITY CAR1="), amending(3, "03-01", "CAR1= AREA=CITY")]
+  expect account.post(changes, Rates.read(rate_table)).entries[1].outcome == :repeat
+}
+
+test "a removal stays, with no effect, when the change that added its field is voided" {
+  var account = with_second_car()
+  changes = [amending(3, "06-01", "CAR2="), Change { policy: "P", number: 4, action: :void(2) }]
+  expect account.post(changes, Rates.read(rate_table)).balance is some(balance)
+    and balance.periods.map(period => period.premium) == [151_00, 214_00]
+}

@@ -50,6 +50,9 @@ test "a bad header is refused with its columns" {
     ("HDR  PA-1001     002 CANCEL 2026-05-01", "a policy number in columns 5-16"),
     ("HDR PA-1001      000 CANCEL 2026-05-01", "a change number from 001 to 999 in columns 18-20"),
     ("HDR PA-1001      2   CANCEL 2026-05-01", "a change number from 001 to 999 in columns 18-20"),
+    ("HDR PA-1001      +02 CANCEL 2026-05-01", "a change number from 001 to 999 in columns 18-20"),
+    ("HDR PA 1001      002 CANCEL 2026-05-01", "a policy number in columns 5-16"),
+    ("HDR PÄ-1001     002 CANCEL 2026-05-01", "a policy number in columns 5-16"),
     ("HDR PA-1001      002 RENEW  2026-05-01", "NEW, CHANGE, CANCEL or VOID in columns 22-27"),
     ("HDR PA-1001      002 CANCEL 2026-02-29", "a date such as 2026-03-01 in columns 29-38"),
     ("HDR PA-1001      001 NEW    2026-05-01", "a date such as 2026-03-01 in columns 40-49"),

@@ -110,3 +110,14 @@ test "a policy that's canceled on its first day has no periods" {
   period = "PER P            2026-01-01 2026-01-01            365.00              0.00"
   expect refusal(run.replace("NET", "{period}\nNET")) == "line 6: {periods_differ}"
 }
+
+test "a period or a value that's lost or doubled is refused, even if the END record agrees" {
+  period = "PER P            2026-01-01 2026-02-01            365.00             31.00\n"
+  value = "VAL CAR1         SEDAN\n"
+  (was, now, count, problem) = each(
+    ("{period}{value}", "", 6, "line 6: {periods_differ}"),
+    ("{value}", "", 7, "line 6: {periods_differ}"),
+    ("{value}", "{value}{value}", 9, "line 8: CAR1 is given twice in one period"),
+  )
+  expect refusal(first_run.replace(was, now).replace("0008", "000{count}")) == problem
+}

@@ -121,6 +121,31 @@ test "the largest premium fits its columns, and a larger one is held" with scena
   })
 }
 
+test "names and values that fill their columns survive a hold and the ledger" with scenarios {
+  value = "ü".repeat(20)
+  input = """
+    HDR 123456789012 001 NEW    2026-01-01 2027-01-01
+    FLD ABCDEFGHIJKL {value}
+    HDR 123456789012 002 CHANGE 2026-02-01
+    FLD abcdefghijkl {value}
+
+    """
+  held = "HLD 123456789012 002 NO-RATE   the rate table has no row for abcdefghijkl {value}"
+  with_tool(() => {
+    write_file("rates", "field,value,charge,factor\nABCDEFGHIJKL,{value},365,\n")
+    write_file("ledger", run_command("--rates rates", input: input).stdout)
+    expect run_command("--rates rates --ledger ledger", input: input).stdout
+      == "DUP 123456789012 001\n{held}\nEND 0000000002 0000000002\n"
+  })
+}
+
+test "nothing is billed without a rate table" with scenarios {
+  with_tool(() => {
+    ran = run_command("", input: until_may)
+    expect ran.exit_code == 2 and ran.stdout == ""
+  })
+}
+
 test "a later run bills the difference from what the ledger says was charged" with scenarios {
   with_tool(() => {
     may = run_command("--rates rates", input: until_may).stdout
