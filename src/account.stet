@@ -104,7 +104,6 @@ fn Account.record(edit self, change: Change, take next: Policy) {
   proof history.stays_in_step(@policy, next, before, change)
   @policy = next
   @accepted[change.number] = change
-  prove identical(changes_in(@accepted), before + [change])
 }
 
 fn Account.accept(edit self, change: Change, rates: Rates) -> Rebilled {

@@ -6,68 +6,12 @@ pub proof fn stays_in_step(before: Policy?, after: Policy, accepted: [Change], c
   require is_result_of(after, before, change)
   claim is_policy_of(after, accepted + [change])
 
-  match change.action {
-    :open(_, _, _) => {}
-    :amend(_, _) => if before is some(policy) { after_amend(policy, after, accepted, change) }
-    :cancel(_) => if before is some(policy) { after_cancel(policy, after, accepted, change) }
-    :void(_) => if before is some(policy) { after_void(policy, after, accepted, change) }
-  }
-}
-
-proof fn after_amend(before: Policy, after: Policy, accepted: [Change], change: Change) {
-  require is_policy_of(before, accepted) and not has_number(accepted, change.number)
-  require change.action is :amend(_, _) and is_result_of(after, before, change)
-  claim is_policy_of(after, accepted + [change])
-
-  spec now = accepted + [change]
-  prove every other in accepted { is_applied(other, before, accepted) }
-  prove has_nothing_else(before, accepted)
-  prove not is_voided(accepted, change.number)
-  prove has_no_number_twice(now)
-  prove has_no_amendment_twice(after.amendments)
-  prove has_nothing_else(after, now)
-  prove is_applied(change, after, now)
-  prove every other in accepted { is_applied(other, after, now) }
-}
-
-proof fn after_cancel(before: Policy, after: Policy, accepted: [Change], change: Change) {
-  require is_policy_of(before, accepted) and not has_number(accepted, change.number)
-  require change.action is :cancel(_) and is_result_of(after, before, change)
-  claim is_policy_of(after, accepted + [change])
-
-  spec now = accepted + [change]
-  prove every other in accepted { is_applied(other, before, accepted) }
-  prove has_nothing_else(before, accepted)
-  prove not is_voided(accepted, change.number)
-  prove has_no_number_twice(now)
-  prove has_no_amendment_twice(after.amendments)
-  prove has_nothing_else(after, now)
-  prove is_applied(change, after, now)
-  prove every other in accepted { is_applied(other, after, now) }
-}
-
-proof fn after_void(before: Policy, after: Policy, accepted: [Change], change: Change) {
-  require is_policy_of(before, accepted) and not has_number(accepted, change.number)
-  require change.action is :void(_) and is_result_of(after, before, change)
-  claim is_policy_of(after, accepted + [change])
-
-  spec now = accepted + [change]
-  prove every other in accepted { is_applied(other, before, accepted) }
-  prove has_nothing_else(before, accepted)
-  prove not is_voided(accepted, change.number)
-  prove has_no_number_twice(now)
-  prove has_no_amendment_twice(after.amendments)
-  prove has_nothing_else(after, now)
-  prove is_applied(change, after, now)
-  prove every other in accepted { is_applied(other, after, now) }
+  prove is_policy_of(after, accepted + [change]) by { cases change.action }
 }
 
 pub proof fn covers_as_sent(policy: Policy, accepted: [Change], day: Day) {
   require is_policy_of(policy, accepted)
   claim policy.covers(day) == is_covered(accepted, day)
-
-  prove every change in accepted { is_applied(change, policy, accepted) }
-  prove has_nothing_else(policy, accepted)
 }
 
 pub proof fn has_values_as_sent(policy: Policy, accepted: [Change], field: Text, day: Int) {
@@ -83,13 +27,8 @@ pub proof fn has_values_as_sent(policy: Policy, accepted: [Change], field: Text,
     (value_on(policy.amendments, field, day) == value) == has_value(accepted, field, day, value)
   }
 
-  prove every change in accepted { is_applied(change, policy, accepted) }
-  prove has_nothing_else(policy, accepted)
-
   spec at = last_edit(policy.amendments, field, day)
-  if at < 0 {
-    prove every change in accepted { not decides(change, accepted, field, day) }
-  } else {
+  if at >= 0 {
     spec made = policy.amendments[at].edits[field]
     prove every change in accepted {
       if decides(change, accepted, field, day) { edit_of(change, field) == made }
@@ -99,10 +38,6 @@ pub proof fn has_values_as_sent(policy: Policy, accepted: [Change], field: Text,
       if (at == 0 and opens(change, policy)) or (at > 0 and amends(change, policy.amendments[at])) {
         edit_of(change, field) == made and decides(change, accepted, field, day)
       }
-    }
-
-    prove any change in accepted {
-      edit_of(change, field) == made and decides(change, accepted, field, day)
     }
   }
 }
@@ -131,10 +66,6 @@ pub proof fn periods_are_as_sent(periods: [Period], policy: Policy, accepted: [C
   require is_policy_of(policy, accepted) and has_each_day_once(periods, policy)
   require every period in periods { shows_cover(period, policy) }
   claim is_cover_of(periods, accepted)
-
-  prove every day: Day { policy.covers(day) == is_covered(accepted, day) } by {
-    covers_as_sent(policy, accepted, day)
-  }
 
   prove every field: Text, day: Int, value: Text {
     (value_on(policy.amendments, field, day) == value) == has_value(accepted, field, day, value)
@@ -175,8 +106,6 @@ pub proof fn is_unpriced_as_sent(
   require is_policy_of(policy, accepted) and cannot_price(policy, rates, reason)
   claim is_unpriced(accepted, rates, reason)
 
-  prove every change in accepted { is_applied(change, policy, accepted) }
-  prove has_nothing_else(policy, accepted)
   prove every field: Text, value: Text {
     if is_given(policy.amendments, field, value) { is_in_use(accepted, field, value) }
   }
@@ -201,11 +130,9 @@ pub proof fn cover_ignores_order(
   }
 
   prove every number: Int { is_voided(in_order, number) == is_voided(reordered, number) }
-  prove first.start() == second.start() by {
-    prove has_nothing_else(first, in_order)
-    prove every change in reordered { is_applied(change, second, reordered) }
-  }
+  prove first.start() == second.start() by { prove has_nothing_else(first, in_order) }
 
+  // Each policy is what its changes say, and both have the same changes.
   prove every day: Day { first.covers(day) == second.covers(day) } by {
     covers_as_sent(first, in_order, day)
     covers_as_sent(second, reordered, day)

@@ -1,6 +1,10 @@
 // Lemmas that add up a premium day by day, so that it doesn't depend on where the periods split.
 part of pricing
 
+// The range of a Day.
+const first_day = -719_528
+const last_day = 2_932_896
+
 // The sum of the annual premiums of all the days before one.
 spec fn sum_before(periods: [Period], day: Int) -> Int {
   periods.sum(period => period.annual * (max(min(day, period.until), period.from) - period.from))
@@ -37,7 +41,6 @@ pub proof fn same_cover_costs_the_same(
     one_period_sets_the_day(second_periods, day)
     if first_periods.first_where(period => period.from <= day < period.until) is some(one)
         and second_periods.first_where(period => period.from <= day < period.until) is some(other) {
-      prove shows_cover(one, first) and shows_cover(other, second)
       same_fields(first, one, second, other, day)
       cost_ignores_order(rates, one.fields, other.fields)
     }
@@ -46,8 +49,6 @@ pub proof fn same_cover_costs_the_same(
   sums_agree(first_periods, second_periods, last_day)
   prove sum_before(first_periods, last_day)
     == first_periods.sum(period => period.annual * (period.until - period.from))
-  prove sum_before(second_periods, last_day)
-    == second_periods.sum(period => period.annual * (period.until - period.from))
 }
 
 proof fn same_fields(first: Policy, one: Period, second: Policy, other: Period, day: Day) {
@@ -58,23 +59,7 @@ proof fn same_fields(first: Policy, one: Period, second: Policy, other: Period, 
   prove every field: Text {
     one.fields.get(field) == value_on(first.amendments, field, day)
   }
-
-  prove every field: Text {
-    other.fields.get(field) == value_on(second.amendments, field, day)
-  }
-
-  prove every field: Text {
-    value_on(first.amendments, field, day) == value_on(second.amendments, field, day)
-  }
-
-  prove every field: Text { one.fields.get(field) == other.fields.get(field) }
-  prove every field, value in one.fields { other.fields.get(field) == value }
-  prove every field, value in other.fields { one.fields.get(field) == value }
 }
-
-// The range of a Day.
-const first_day = -719_528
-const last_day = 2_932_896
 
 proof fn one_period_sets_the_day(periods: [Period], day: Int) {
   spec count = periods.count(period => period.from <= day < period.until)
@@ -95,6 +80,8 @@ proof fn sums_agree(first: [Period], second: [Period], until: Day) {
 
   if until > first_day {
     sums_agree(first, second, until - 1)
+
+    // The last day adds the same to both sums.
     adds_one_day(first, until - 1)
     adds_one_day(second, until - 1)
   }

@@ -8,11 +8,6 @@ proof fn rounds_alike(cents: Int, charges: Int, product: Int, scale: Int, unscal
   require -scale < 2 * (cents * scale - charges * product) <= scale
   claim cents >= 0
   claim cents == (2 * charges * (product * unscaled) + scale * unscaled) / (2 * (scale * unscaled))
-
-  spec over = 2 * charges * product + scale - 2 * cents * scale
-  prove 0 <= over * unscaled < 2 * scale * unscaled
-  prove 2 * charges * (product * unscaled) + scale * unscaled
-    == cents * (2 * (scale * unscaled)) + over * unscaled
 }
 
 // The order in which a policy gained its fields makes no difference.
@@ -21,8 +16,6 @@ pub proof fn cost_ignores_order(rates: Rates, first: Fields, second: Fields) {
   claim rates.cost(first) == rates.cost(second)
 
   permutation_of_equal_maps(first, second)
-  permutation_size(first.entry_list(), second.entry_list())
-  permutation_sum(first.entry_list(), second.entry_list(), entry => rates.cents(entry))
   factors_ignore_order(rates, first.entry_list(), second.entry_list())
 }
 
@@ -30,9 +23,7 @@ proof fn factors_ignore_order(rates: Rates, first: [Entry], second: [Entry]) {
   require is_permutation(first, second)
   claim rates.factors(first) == rates.factors(second)
 
-  permutation_size(first, second)
   if first.last() is some(last) {
-    permutation_count_of(first, second, last)
     if second.find_where(entry => identical(entry, last)) is some(at) {
       factor_comes_out(rates, second, at)
       factors_ignore_order(rates, first[..first.size - 1], second.without(at))
