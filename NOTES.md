@@ -9,7 +9,9 @@ SPEC.md is a brief, so these were decided here. The owner may want them otherwis
    would erase that change. A clerk who means it voids the later change first.
 3. **What if the rate table differs from the one that a policy was billed under?** The table has no
    dates, so the next accepted change reprices that policy's whole term from the table supplied, and
-   the difference is reversed and reissued. Other policies are left alone.
+   the difference is reversed and reissued. Other policies are left alone. So a change that
+   arrives after the rates have changed can cost more or less than if it had been on time, against
+   rule 6. To mend that, the rates would need effective dates. Should they have them?
 4. **Where do the earlier charges come from?** From the output of earlier runs, given back as a
    ledger. Without one, nothing has been charged yet.
 5. **How is a file known to be whole?** Its last line has to have a line ending, even in the rate
@@ -23,7 +25,8 @@ SPEC.md is a brief, so these were decided here. The owner may want them otherwis
 3. Earlier charges plus the new records equal the recomputed premium, to the cent.
 4. A contradictory change is held, and a held change alters neither cover nor charges.
 5. Nobody is charged twice for a change that's sent twice.
-6. What a customer pays in all doesn't depend on how late her accepted changes arrived.
+6. What a customer pays in all doesn't depend on how late her accepted changes arrived. (A change of
+   rates between runs can break this today. See question 3.)
 7. Nothing is billed from a file that can't be read in full, or that's cut inside a line. A cut at
    the end of a line is noticed only inside one of the ledger's runs, or where it leaves a header
    with no fields (question 5).

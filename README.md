@@ -112,16 +112,40 @@ A held change isn't applied or kept. Correct it, or VOID the one that it contrad
 
 ## What's proved, and what's tested
 
-These are proved of the calculation, between reading the records and writing them:
-- A CHANGE, however late, leaves every field that it doesn't name as it was, on every day. Each
-  period shows the values that were last given on or before its days.
-- Every covered day is in exactly one period, and no other day is in any.
-- Earlier charges plus the new postings equal the recomputed premium. That's the sum of the periods'
-  premiums, none of which is negative, and is the cost of their days to the nearest cent.
-- A policy never has two CHANGEs that disagree on one date, or a CHANGE on a day that isn't covered.
-- A held change alters neither cover nor charges, and no change number is accepted twice.
+These are proved of what the command does with one policy's changes, from when the records have been
+read until its statement is written. src/history.stet defines the terms, and `Account.post` has most
+of the claims.
+- **Every change gets the right outcome.** It's skipped just when the same change was already
+  accepted. It's held if its number is taken or it contradicts the accepted changes. Otherwise it's
+  accepted, unless one of the policy's values has no rate, or some of them together cost too much.
+- **The policy is made of just the accepted changes** that haven't been voided. So a held or repeated
+  change alters no cover, it has no postings, and no change number is accepted twice.
+- **Nothing is erased.** A CHANGE, however late, leaves every field that it doesn't name as it was,
+  on every day. Each of its values lasts from its date until the next change to that same field,
+  and leaves that change's value alone. The periods show just those values.
+- **Every covered day is in exactly one period**, and no other day is in any.
+- **Earlier charges plus the new postings equal the recomputed premium.** That's the sum of the
+  periods' premiums, none of which is negative, and is the cost of their days to the nearest cent.
+  The annual premiums and the length of the year are as "Rates" says.
+- **The order of arrival doesn't change the total.** The same accepted changes, VOIDs included, cost
+  the same in any order and over any number of runs, if the last was priced from the same table.
+  Which changes are accepted can depend on the order.
+- Billing one policy doesn't touch another's account.
 
-The rest is only tested: reading and writing the records and the ledger, working out the annual
-premium and the length of the year, how the total is split among postings and periods, which reason
-a hold gets, and that the order of arrival doesn't change the premium. Whole runs are compared with
-a day-by-day model, and the built program is run on 100,000 policies, which takes about a second.
+Of the ledger, it's proved that changes are restored under the same rules of contradiction, and that
+periods pass their check only if they show the cover that those changes give, and add up to the
+charges. That the reader makes this check on every statement is only tested.
+
+The rest is only tested:
+- reading and writing the records, the rate table and the ledger, and refusing a cut or damaged file
+- sorting the changes by policy, and the exit codes
+- which changes are reversed and reissued, and how the total is split among postings and periods
+- which reason and explanation a contradictory change gets, and that TOO-LARGE is only given for
+  values that the policy has at the same time
+
+Whole runs are compared with a plain model, through the ledger, with leap days, changes of rates and
+every reason for a hold. Others are shuffled and split among runs. The built program is run on
+100,000 policies, which takes about a second.
+
+It isn't proved that the program can't panic. Overflow, and that each value fits its columns, are
+checked at run time, and a failure there exits with 101.
