@@ -226,6 +226,17 @@ test "nothing is billed if an input can't be read in full" with scenarios {
   })
 }
 
+test "nothing is billed if a second ledger or rate table would be ignored" with scenarios {
+  with_tool(() => {
+    write_file("north", run_command("--rates rates", input: until_may).stdout)
+    write_file("south", run_command("--rates rates", input: "").stdout)
+    expect run_command("--rates rates --ledger north --ledger south", input: until_may)
+      == refused("--ledger was given twice (see --help)")
+    expect run_command("--rates north --rates rates", input: until_may)
+      == refused("--rates was given twice (see --help)")
+  })
+}
+
 test "nothing is billed from a file that's cut inside a line" with scenarios {
   changes = "{until_may}FLD ADDRESS      7 Mill Road, Flat 2\n"
   with_tool(() => {
