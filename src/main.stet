@@ -80,7 +80,7 @@ fn exit_with(exit_code: u8, message: Str) -> u8 {
 }
 
 fn main() -> u8 {
-  options = cli.read<Options>("sequencer") catch e { return cli.report(e) }
+  options = cli.read<Options>("sequencer", reject_repeats: true) catch e { return cli.report(e) }
   input = read_input(options) catch e { return exit_with(2, e.message) }
   held = print_run(input) catch e { return exit_with(101, "the output is incomplete: {e}") }
   if held > 0 {
