@@ -275,6 +275,18 @@ test "nothing is billed from a ledger whose change disagrees with its periods" w
   })
 }
 
+test "a wrong digit in a canceled policy's expiry isn't billed when the cover is restored"
+    with scenarios {
+  cancel = "HDR PA-1001      003 CANCEL 2026-09-01\n"
+  void = "HDR PA-1001      004 VOID   003\n"
+  with_tool(() => {
+    ledger = run_command("--rates rates", input: until_may + cancel).stdout
+    write_file("ledger", ledger.replace("2027-01-01", "8027-01-01"))
+    expect run_command("--rates rates --ledger ledger", input: void)
+      == refused("ledger: line 16: the records above this one don't match its checksum")
+  })
+}
+
 test "no one wrong character in May's ledger alters June's bill" with scenarios {
   with_tool(() => {
     may = run_command("--rates rates", input: until_may).stdout
