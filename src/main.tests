@@ -373,6 +373,29 @@ test "run after run, two policies' records match a plain model" (
   with_tool(() => _ = compare_with_model([first, second], tables))
 }
 
+type Printable = u8 where ' ' <= it <= '~'
+
+// Returns the ledger with one character of one record replaced.
+fn mistyped(ledger: Str, line: Int, column: Int, wrong: Printable) -> Text {
+  var lines = ledger.lines().map(record => "{record}")
+  lines[line] = "{lines[line][..column]}{Char(wrong)}{lines[line][column + 1..]}"
+  lines.join("\n") + "\n"
+}
+
+test "a ledger is refused if a character is wrong in any of its records" (
+  plan: Plan,
+  column: u8,
+  wrong: Printable,
+) with scenarios {
+  with_tool(() => {
+    ledger = compare_with_model([plan], [])
+    for line, record in ledger.lines() {
+      damaged = mistyped(ledger, line, Int(column) % record.size, wrong)
+      if damaged != ledger { expect Ledger.read(damaged) fails _ }
+    }
+  })
+}
+
 // Generated steps can't be relied on to reach all of these.
 test "the model agrees on every kind of term, change of rates and hold" with scenarios {
   term = Term { start: each(Start.all), stretch: each(Stretch.all) }
