@@ -50,6 +50,6 @@ SPEC.md is a brief, so these were decided here. The owner may want them otherwis
 - A ledger is refused if a run in it is cut short, repeated or out of order, has lost or gained a
   record, or has changes, postings, periods and a NET that don't match each other. So of two runs
   that started from the same ledger, only one can be added.
-  It has no checksum, so these go unnoticed: whole runs lost from its end, an edit that's made alike
-  in every record that shows it, and an edit of what nothing else repeats. That's a value or an
-  expiry that no period shows, a VOID's own number, a period's annual premium, a DUP or an HLD.
+- A ledger is also refused if a checksum is wrong. An END with no checksum, as earlier versions
+  wrote, is accepted, and the next run's checksum covers that run. So to correct a ledger by hand,
+  delete the checksums from the edit onward.

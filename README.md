@@ -23,8 +23,9 @@ of changes or rates that's cut exactly at the end of a line is billed as if it w
 that leaves a NEW or a CHANGE with no fields. So check that a transfer has finished before you run
 it. A change that lost some of its fields that way is held as REUSED when it's sent again in full.
 
-The ledger is checked against itself: its changes, postings, periods and totals have to agree. That
-catches a stray edit, but not a forgery, or whole runs lost from its end. NOTES.md has the details.
+The ledger's changes, postings, periods and totals have to agree, and each run ends with a checksum.
+That catches a stray edit, but not a forgery. **Nor does it catch whole runs lost from the ledger's
+end**, or an empty ledger, and their changes are charged again if they're sent again.
 
 ## An example
 
@@ -52,7 +53,7 @@ run.txt then says that she was charged 855.00 before, and owes 398.00 more:
     VAL CAR1         SEDAN
     VAL CAR2         SUV
     NET PA-1001                 855.00            398.00           1253.00
-    END 0000000002 0000000016
+    END 0000000002 0000000016 0500992388
 
 ## Changes
 
@@ -95,7 +96,10 @@ was accepted, the policy's periods and its net follow. A negative amount is due 
 | PER | A period of cover | 5-16 policy, 18-27 start, 29-38 end, 40-56 annual premium, 58-74 the period's premium |
 | VAL | A field of that period | 5-16 field, 18-57 value |
 | NET | The policy's totals | 5-16 policy, 18-34 earlier charges, 36-52 **net amount owed**, 54-70 recomputed premium |
-| END | The end of the run | 5-14 run number, 16-25 how many records it has above this one |
+| END | The end of the run | 5-14 run number, 16-25 how many records it has above this one, 27-36 checksum |
+
+The checksum is the CRC-32, in decimal, of all the ledger's records above it, earlier runs included.
+Each record counts without trailing spaces, and with one LF.
 
 A held change isn't applied or kept. Correct it, or VOID the one that it contradicts, and send it again.
 

@@ -8,9 +8,9 @@ import ./pricing { Charge, Period }
 import ./rates { Rates }
 import ./records { BadRecord, Reader }
 
-pub type Ledger { accounts: Map<Text, Account>, runs: Size }
+pub type Ledger { accounts: Map<Text, Account>, runs: Size, pub readonly checksum: u32 }
 
-pub fn Ledger.new() -> Ledger { Ledger { accounts: Map(), runs: 0 } }
+pub fn Ledger.new() -> Ledger { Ledger { accounts: Map(), runs: 0, checksum: 0 } }
 
 pub fn Ledger.next_run(self) -> Int { @runs + 1 }
 
@@ -57,8 +57,14 @@ fn Ledger.read_run(edit self, edit reader: Reader) {
     fail reader.error("run {run} wrote {written} records, but has {found}")
   }
 
+  // Earlier versions wrote no checksum. Their runs are covered by the next one that has it.
+  if reader.has_more_cells() and reader.digits(:checksum) != reader.checksum {
+    fail reader.error("the records above this one don't match its checksum")
+  }
+
   reader.advance()
   @runs += 1
+  @checksum = reader.checksum
 }
 
 // Reads from a policy's first accepted change to its NET record.

@@ -1,5 +1,6 @@
 // The command. It reads all of its input before it writes anything, so a damaged file bills nobody.
 import cli
+import crc
 import io
 import system
 import ./change { Change }
@@ -55,7 +56,7 @@ fn read_input(options: Options) -> Input {
 
 // Prints a statement for each policy, and returns how many changes were held.
 fn print_run(take input: Input) -> Int {
-  var held = 0, records = 0
+  var held = 0, records = 0, checksum = input.ledger.checksum
   io.with_stdout(print => {
     for policy, changes in input.changes.group_by(change => change.policy) {
       statement = input.ledger.post(policy, changes, input.rates)
@@ -64,11 +65,12 @@ fn print_run(take input: Input) -> Int {
       var out = ""
       report.write(edit out, policy, statement)
       records += out.count("\n")
+      checksum = crc.crc32(checksum, out)
       print(out)
     }
 
     var end = ""
-    report.write_end(edit end, input.ledger.next_run(), records)
+    report.write_end(edit end, input.ledger.next_run(), records, checksum)
     print(end)
   })
 

@@ -1,4 +1,5 @@
 // These tests run the real main on a simulated machine.
+import crc
 import random
 import server/scenarios { CommandResult, run_command, write_file }
 import ./model { Choice, Date, Form, Model, Prices, Request, Start, Stretch, Target, Term }
@@ -52,7 +53,7 @@ test "she reports in June that she moved in March, after adding a car in May" wi
     VAL CAR1         SEDAN
     VAL CAR2         SUV
     NET PA-1001                   0.00           1253.00           1253.00
-    END 0000000001 0000000023
+    END 0000000001 0000000023 0004638125
 
     """
   with_tool(() => {
@@ -135,7 +136,7 @@ test "names and values that fill their columns survive a hold and the ledger" wi
     write_file("rates", "field,value,charge,factor\nABCDEFGHIJKL,{value},365,\n")
     write_file("ledger", run_command("--rates rates", input: input).stdout)
     expect run_command("--rates rates --ledger ledger", input: input).stdout
-      == "DUP 123456789012 001\n{held}\nEND 0000000002 0000000002\n"
+      == "DUP 123456789012 001\n{held}\nEND 0000000002 0000000002 3734449990\n"
   })
 }
 
@@ -161,7 +162,7 @@ test "a later run bills the difference from what the ledger says was charged" wi
 
     write_file("ledger", may + june)
     expect run_command("--rates rates --ledger ledger", input: until_may + move) == CommandResult {
-      stdout: "DUP PA-1001      001\nDUP PA-1001      002\nDUP PA-1001      003\nEND 0000000003 0000000003\n",
+      stdout: "DUP PA-1001      001\nDUP PA-1001      002\nDUP PA-1001      003\nEND 0000000003 0000000003 0553288554\n",
     }
   })
 }
@@ -197,7 +198,7 @@ test "a held cancellation goes through once the later change is voided" with sce
       VAL AREA         RURAL
       VAL CAR1         SEDAN
       NET PA-1001                 855.00           -796.00             59.00
-      END 0000000002 0000000009
+      END 0000000002 0000000009 0818082690
 
       """
   })
@@ -283,7 +284,33 @@ test "a wrong digit in a canceled policy's expiry isn't billed when the cover is
     ledger = run_command("--rates rates", input: until_may + cancel).stdout
     write_file("ledger", ledger.replace("2027-01-01", "8027-01-01"))
     expect run_command("--rates rates --ledger ledger", input: void)
-      == refused("ledger: line 16: the records above this one don't match its checksum")
+      == refused("ledger: line 18: the records above this one don't match its checksum")
+  })
+}
+
+test "padding, CR LF and blank lines don't upset a ledger's checksum" with scenarios {
+  with_tool(() => {
+    may = run_command("--rates rates", input: until_may).stdout
+    write_file("ledger", may)
+    june = run_command("--rates rates --ledger ledger", input: move)
+    write_file("ledger", may.lines().map(line => "{line.pad_end(132)}\r\n\r\n").join(""))
+    expect run_command("--rates rates --ledger ledger", input: move) == june
+  })
+}
+
+test "a run with no checksum is accepted, and the next run's checksum covers it" with scenarios {
+  with_tool(() => {
+    may = run_command("--rates rates", input: until_may).stdout
+    unchecked = "{may.cut_last(' ').0}\n"
+    write_file("ledger", unchecked)
+    june = run_command("--rates rates --ledger ledger", input: move).stdout
+    expect tagged(june, "NET")
+      == ["NET PA-1001                 855.00            398.00           1253.00"]
+    expect Ledger.read(unchecked + june).next_run() == 3
+
+    write_file("ledger", unchecked.replace("1095.00", "1095.01") + june)
+    expect run_command("--rates rates --ledger ledger", input: move)
+      == refused("ledger: line 33: the records above this one don't match its checksum")
   })
 }
 
@@ -352,11 +379,15 @@ fn compare_with_model(plans: [Plan], tables: [Prices]) -> Text {
       expected += models[at].run(sent, prices)
     }
 
-    expected.push("END {(run + 1).zero_pad(10)} {expected.size.zero_pad(10)}")
     write_file("rates", prices.csv())
     write_file("ledger", ledger)
     input = turns.sorted().map(((_, records)) => records).join("")
     ran = run_command("--rates rates --ledger ledger", input: input)
+    above_end = ran.stdout.lines().filter(line => not line.starts_with("END"))
+    checksum = Int(crc.crc32(0, ledger + above_end.map(line => "{line}\n").join("")))
+    expected.push(
+      "END {(run + 1).zero_pad(10)} {expected.size.zero_pad(10)} {checksum.zero_pad(10)}"
+    )
     expect ran.stdout.lines().map(line => line.words().list().join(" ")) == expected
     expect ran.exit_code == if expected.any(line => line.starts_with("HLD")) { 1 } else { 0 }
     ledger += ran.stdout

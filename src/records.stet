@@ -1,5 +1,6 @@
 // Fixed-width records. A record is a line of cells with one space between them, and its first cell
 // is a tag that says which others follow. Widths are in bytes.
+import crc
 import time
 import ./change { Day, Number }
 import ./money { Dollars }
@@ -31,6 +32,7 @@ pub table Column | width: Size | title: Str {
   code           | 9           | "a reason"
   words          | 90          | "an explanation"
   count          | 10          | "a count"
+  checksum       | 10          | "a checksum"
 }
 
 pub data BadRecord { line: Int, problem: Text }
@@ -45,6 +47,7 @@ pub type Reader {
   pub readonly line: Size = 0,
   pub readonly tag: Tag? = none,  // This is none at the end of the file.
   pub readonly records_passed: Size = 0,
+  pub readonly checksum: u32 = 0,  // This is the CRC-32 of those records, as Record writes them.
   rest: Str = "",
   cell_start: Size = 0,
   next_start: Size = 0,
@@ -63,13 +66,19 @@ pub fn Reader.expected(self, column: Column) -> BadRecord {
   @error("expected {column.title} in columns {@cell_start + 1}-{@cell_start + column.width}")
 }
 
+pub fn Reader.has_more_cells(self) -> Bool { not @rest.is_blank() }
+
 // Moves to the next record, if all of this one has been read. Blank lines are skipped.
 pub fn Reader.advance(edit self) {
-  if not @rest.is_blank() {
+  if @has_more_cells() {
     fail @error("expected nothing after column {@next_start - 1}")
   }
 
-  if @tag is not none { @records_passed += 1 }
+  if @tag is not none {
+    @records_passed += 1
+    @checksum = crc.crc32(crc.crc32(@checksum, @lines[@line - 1].trim_end()), "\n")
+  }
+
   @tag = none
   while @line < @lines.size and @tag is none {
     @rest = @lines[@line]

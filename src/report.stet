@@ -34,9 +34,10 @@ pub fn write(edit out: Text, policy: Str, statement: Statement) {
   if statement.balance is some(balance) { write_balance(edit out, policy, balance) }
 }
 
-// Closes a run, so that a ledger shows whether it has each run once, and whole.
-pub fn write_end(edit out: Text, run: Int, records: Int) {
-  Record(:end).digits(:count, run).digits(:count, records).add_to(edit out)
+// Closes a run, so that a ledger shows whether it has each run once, whole and unaltered.
+pub fn write_end(edit out: Text, run: Int, records: Int, checksum: u32) {
+  counts = Record(:end).digits(:count, run).digits(:count, records)
+  counts.digits(:checksum, checksum).add_to(edit out)
 }
 
 fn about(tag: Tag, policy: Str, number: Number) -> Record {
