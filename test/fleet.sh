@@ -1,20 +1,48 @@
 #!/bin/sh
-# Runs the built program, $PROGRAM, on a fleet of 1,000 cars with as many changes as a policy can have.
+# Runs the built program, $PROGRAM, on a fleet of 1,000 cars with as many changes as a policy can
+# have. Whatever the rates and the order of arrival, that takes seconds and costs the same.
 set -eu
 
-awk 'BEGIN {
-  print "field,value,charge,factor"
-  for (car = 1; car <= 1000; car++) printf "CAR%d,SEDAN,365,1\nCAR%d,SUV,730,1\n", car, car
-}' > rates.csv
-awk 'BEGIN {
-  print "HDR FLEET        001 NEW    2026-01-01 2027-01-01"
-  for (car = 1; car <= 1000; car++) printf "FLD CAR%-9d SEDAN\n", car
-  for (n = 2; n <= 999; n++) {
-    day = int(n / 3)
-    printf "HDR FLEET        %03d CHANGE 2026-%02d-%02d\n", n, day / 28 + 1, day % 28 + 1
-    printf "FLD CAR%-9d SUV\n", n
-  }
-}' > changes
+# Takes a sedan's factor and an SUV's.
+rates() {
+  awk -v sedan="$1" -v suv="$2" 'BEGIN {
+    print "field,value,charge,factor"
+    for (car = 1; car <= 1000; car++)
+      printf "CAR%d,SEDAN,365,%s\nCAR%d,SUV,730,%s\n", car, sedan, car, suv
+  }'
+}
 
-timeout 20 "$PROGRAM" changes --rates rates.csv > out
-grep -q '^PER FLEET  *2026-12-26 2027-01-01  *729270.00 ' out
+# Takes how far each change's place in effective order is from the last one's, modulo 998.
+changes() {
+  awk -v stride="$1" 'BEGIN {
+    print "HDR FLEET        001 NEW    2026-01-01 2027-01-01"
+    for (car = 1; car <= 1000; car++) printf "FLD CAR%-9d SEDAN\n", car
+    for (turn = 0; turn < 998; turn++) {
+      n = 2 + turn * stride % 998
+      day = int(n / 3)
+      printf "HDR FLEET        %03d CHANGE 2026-%02d-%02d\n", n, day / 28 + 1, day % 28 + 1
+      printf "FLD CAR%-9d SUV\n", n
+    }
+  }'
+}
+
+changes 1 > in_order
+changes 381 > scattered
+changes 997 > backward
+
+# Takes the two factors, and the annual premium that the fleet ends up with.
+bill() {
+  rates "$1" "$2" > rates.csv
+  for order in in_order scattered backward; do
+    timeout 30 "$PROGRAM" "$order" --rates rates.csv > ledger
+    grep -q "^PER FLEET  *2026-12-26 2027-01-01  *$3 " ledger
+    grep -E '^(PER|NET)' ledger > "$order.out"
+    cmp in_order.out "$order.out"
+  done
+
+  timeout 30 "$PROGRAM" in_order --rates rates.csv --ledger ledger > out
+  [ "$(grep -c '^DUP' out)" = 999 ]
+}
+
+bill 1 1 729270.00
+bill 0.9999 1.0001 805641.64
