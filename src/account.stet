@@ -3,7 +3,9 @@ import ./billing { Posting, net, total }
 import ./change { Change, Day, Number }
 import ./history { contradicts, has_number, is_cover_of, is_policy_of, is_unpriced }
 import ./policy { Contradiction, Policy, value_on }
-import ./pricing { Charge, Period, has_each_day_once, is_premium, is_rated, shows_cover }
+import ./pricing {
+  Charge, Period, Quote, has_each_day_once, is_premium, is_quote_for, is_rated, shows_cover,
+}
 import ./rates { Rates, Unpriced }
 
 pub type Account {
@@ -28,7 +30,7 @@ pub data Balance { periods: List<Period>, earlier: Int, owed: Int, premium: Int 
 // What one run did to a policy. It has a balance if any change was accepted.
 pub data Statement { entries: List<Entry>, balance: Balance? }
 
-data Rebilled { postings: List<Posting>, periods: List<Period> }
+data Rebilled { postings: List<Posting>, quote: Quote }
 
 spec fn changes_in(accepted: Map<Number, Change>) -> [Change] {
   accepted.entry_list().map(entry => entry.value)
@@ -90,6 +92,11 @@ spec fn Account.is_settled(self, periods: [Period], rates: Rates) -> Bool {
     and total(@standing) == periods.sum(period => period.premium)
 }
 
+// Whether the quote is for the policy as it is, and its charges are the ones that stand.
+spec fn Account.is_billed_by(self, quote: Quote, rates: Rates) -> Bool {
+  @policy is some(current) and is_quote_for(quote, current, rates) and @standing == quote.charges
+}
+
 pub fn Account.new() -> Account { Account {} }
 
 pub fn Account.billed(self) -> Int { @standing.sum(charge => charge.amount) }
@@ -131,7 +138,7 @@ fn Account.accept(edit self, change: Change, rates: Rates) -> Rebilled {
 
   claim if succeeds {
     total(old @standing) + net(result.postings) == total(@standing)
-      and @is_settled(result.periods, rates)
+      and @is_billed_by(result.quote, rates)
   }
 
   // An amendment leaves every other field as it was, on every day, and the same days covered.
@@ -159,7 +166,7 @@ fn Account.accept(edit self, change: Change, rates: Rates) -> Rebilled {
 
   @record(change, next)
   @standing = quote.charges
-  Rebilled { postings, periods: quote.periods }
+  Rebilled { postings, quote }
 }
 
 // Takes one policy's changes in the order that they arrived.
@@ -199,7 +206,7 @@ pub fn Account.post(edit self, changes: [Change], rates: Rates) -> Statement {
   }
 
   earlier = @billed()
-  var entries = List<Entry>(), latest: List<Period>? = none
+  var entries = List<Entry>(), latest: Quote? = none
   for at, change in changes {
     invariant identical(entries.map(entry => entry.change), changes[..at])
     invariant every i, entry in entries {
@@ -213,8 +220,8 @@ pub fn Account.post(edit self, changes: [Change], rates: Rates) -> Statement {
     }
 
     invariant earlier + posted_total(entries) == total(@standing)
-    invariant if latest is some(periods) {
-      @is_settled(periods, rates)
+    invariant if latest is some(quote) {
+      @is_billed_by(quote, rates)
     } else {
       identical(self, old self) and entries.all(entry => entry.outcome is not :posted(_))
     }
@@ -230,15 +237,13 @@ pub fn Account.post(edit self, changes: [Change], rates: Rates) -> Statement {
     }
 
     entries.push(Entry { change, outcome: :posted(rebilled.postings) })
-    latest = rebilled.periods
+    latest = rebilled.quote
   }
 
-  periods = latest else return Statement { entries, balance: none }
-  prove is_cover_of(periods, changes_in(@accepted)) by {
-    if @policy is some(current) {
-      history.periods_are_as_sent(periods, current, changes_in(@accepted))
-    }
-  }
+  quote = latest else return Statement { entries, balance: none }
+  current = @policy else panic("a change was accepted")
+  periods = quote.periods(current)
+  proof history.periods_are_as_sent(periods, current, changes_in(@accepted))
 
   premium = @billed()
   Statement { entries, balance: Balance { periods, earlier, owed: premium - earlier, premium } }

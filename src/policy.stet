@@ -37,7 +37,7 @@ pub type Contradiction =
   | nothing_to_void(Number)
 
 // The cover as one amendment left it. It has no days if the next takes effect on the same date.
-pub data Version { number: Number, from: Day, until: Day, fields: Fields }
+pub data Version { from: Day, until: Day, fields: Fields }
 
 spec fn in_effective_order(amendments: [Amendment]) -> Bool {
   every i in 0..amendments.size {
@@ -132,6 +132,9 @@ pub fn Policy.start(self) -> Day { @amendments[0].effective }
 
 // Returns the first day after the cover.
 pub fn Policy.end(self) -> Day { @cancellation?.effective else @expiry }
+
+// Returns the first day after those that an amendment decides, given its position.
+pub fn Policy.until(self, at: Size) -> Day { @amendments.get(at + 1)?.effective else @end() }
 
 pub fn Policy.covers(self, day: Day) -> Bool { @start() <= day < @end() }
 
@@ -364,9 +367,22 @@ fn apply(edit fields: Fields, edits: Edits) {
   }
 }
 
+// Whether these are the fields as an amendment left them, given its position.
+pub spec fn Policy.is_left_by(self, at: Int, fields: Fields) -> Bool {
+  0 <= at < @amendments.size and every field: Text {
+    fields.get(field) == value_on(@amendments[..at + 1], field, @amendments[at].effective)
+  }
+}
+
 // Replays the amendments, and returns a version for each.
 pub fn Policy.versions(self) -> List<Version> {
   claim result.last() is some(last) and last.from <= last.until and last.until == @end()
+  claim result.size == @amendments.size
+  claim every at, version in result {
+    version.from == @amendments[at].effective
+      and version.until == @until(at)
+      and @is_left_by(at, version.fields)
+  }
 
   // Every covered day is in exactly one version, and no other day is in any.
   claim every day: Day {
@@ -403,7 +419,7 @@ pub fn Policy.versions(self) -> List<Version> {
     invariant every field, value in fields { is_given(@amendments, field, value) }
 
     apply(edit fields, amendment.edits)
-    until = @amendments.get(at + 1)?.effective else @end()
+    until = @until(at)
     prove every field: Text, day: Int {
       if amendment.effective <= day < until {
         fields.get(field) == value_on(@amendments, field, day)
@@ -412,7 +428,7 @@ pub fn Policy.versions(self) -> List<Version> {
       ignores_later_days(@amendments, at + 1, field, day)
     }
 
-    versions.push(Version { number: amendment.number, from: amendment.effective, until, fields })
+    versions.push(Version { from: amendment.effective, until, fields })
   }
 
   versions

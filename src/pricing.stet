@@ -3,7 +3,7 @@ import time
 import ./change { Cancellation, Day, Fields, Number }
 import ./money { Annual }
 import ./policy { Policy, Version, has_same_cover, is_given, value_on }
-import ./rates { Rates, Unpriced, cost_ignores_order }
+import ./rates { Rates, Tally, Unpriced, cost_ignores_order }
 
 part proofs/pricing
 
@@ -12,7 +12,8 @@ pub data Period { from: Day, until: Day, fields: Fields, annual: Annual, premium
 // How much one change adds to the term's premium, given those that take effect before it.
 pub data Charge { number: Number, effective: Day, amount: Int }
 
-pub data Quote { periods: List<Period>, charges: List<Charge> }
+// `annuals` has the annual premium of the cover as each amendment left it.
+pub data Quote { annuals: List<Annual>, charges: List<Charge> }
 
 type YearLength = Int where 365 <= it <= 366
 
@@ -61,8 +62,7 @@ pub spec fn shows_cover(period: Period, policy: Policy) -> Bool {
 
 // Whether a period's annual premium is what the table says for its fields.
 pub spec fn is_rated(period: Period, rates: Rates) -> Bool {
-  (every field, value in period.fields { rates.has_rate(field, value) })
-    and period.annual == rates.cost(period.fields)
+  rates.prices(period.fields, period.annual)
 }
 
 // Whether `cents` is what the periods' days cost at their annual premiums.
@@ -86,47 +86,145 @@ pub spec fn cannot_price(policy: Policy, rates: Rates, reason: Unpriced) -> Bool
   }
 }
 
-// Only running totals are rounded, and each amount is the difference between two of them. So
-// splitting a period never adds or loses a cent.
-pub fn quote(policy: Policy, rates: Rates) -> Quote {
-  claim if succeeds {
-    has_each_day_once(result.periods, policy)
-      and result.periods.all(period => shows_cover(period, policy))
-      and result.periods.all(period => period.from < period.until and period.premium >= 0)
-      and is_premium(result.periods.sum(period => period.premium), result.periods, policy)
-      and result.charges.sum(charge => charge.amount)
-        == result.periods.sum(period => period.premium)
-  }
+// Whether these are the annual premiums of the cover as each amendment left it.
+spec fn are_annual_premiums(annuals: [Annual], policy: Policy, rates: Rates) -> Bool {
+  annuals.size == policy.amendments.size
+    and every at in 0..annuals.size { is_annual_premium(annuals[at], policy, at, rates) }
+}
 
-  claim if succeeds { result.periods.all(period => is_rated(period, rates)) }
+spec fn is_annual_premium(annual: Int, policy: Policy, at: Int, rates: Rates) -> Bool {
+  opaque
+  any fields: Fields {
+    policy.is_left_by(at, fields) and rates.prices(fields, annual)
+  }
+}
+
+// The sum of the annual premiums of all the days that the first amendments decide.
+spec fn sum_of_days(policy: Policy, annuals: [Annual], count: Int) -> Int {
+  claim result >= 0
+
+  at = count - 1
+  if not (0 <= at < min(annuals.size, policy.amendments.size)) { return 0 }
+  sum_of_days(policy, annuals, at)
+    + annuals[at] * (policy.until(at) - policy.amendments[at].effective)
+}
+
+// Whether the annual premiums are the table's, and the charges add up to what their days cost.
+pub spec fn is_quote_for(quote: Quote, policy: Policy, rates: Rates) -> Bool {
+  opaque
+  are_annual_premiums(quote.annuals, policy, rates)
+    and is_nearest_cent(
+      quote.charges.sum(charge => charge.amount),
+      sum_of_days(policy, quote.annuals, quote.annuals.size),
+      year_length(policy.start()),
+    )
+}
+
+// This runs for every change that arrives, so it lists no period's fields.
+pub fn quote(policy: Policy, rates: Rates) -> Quote {
+  claim if succeeds { is_quote_for(result, policy, rates) }
   claim if fails reason { cannot_price(policy, rates, reason) }
 
+  annuals = annual_premiums(policy, rates)
+  Quote { charges: charges_of(policy, annuals), annuals }
+}
+
+fn annual_premiums(policy: Policy, rates: Rates) -> List<Annual> {
+  claim if succeeds { are_annual_premiums(result, policy, rates) }
+  claim if fails reason { cannot_price(policy, rates, reason) }
+
+  var annuals = List<Annual>(), tally = Tally.new()
+  for at, amendment in policy.amendments {
+    invariant tally.is_right(rates) and annuals.size == at
+    invariant every i in 0..at { is_annual_premium(annuals[i], policy, i, rates) }
+    invariant every field: Text, day: Int {
+      if at == 0 or policy.amendments[at - 1].effective <= day {
+        tally.fields.get(field) == value_on(policy.amendments[..at], field, day)
+      }
+    }
+
+    invariant every field, value in tally.fields { is_given(policy.amendments, field, value) }
+
+    tally.apply(amendment.edits, rates)
+    annuals.push(tally.annual_premium())
+  }
+
+  annuals
+}
+
+// Only running totals are rounded, and each amount is the difference between two of them. So
+// splitting a period never adds or loses a cent, here or in `Quote.periods`.
+fn charges_of(policy: Policy, annuals: [Annual]) -> List<Charge> {
+  require annuals.size == policy.amendments.size
+  claim is_nearest_cent(
+    result.sum(charge => charge.amount),
+    sum_of_days(policy, annuals, annuals.size),
+    year_length(policy.start()),
+  )
+
   year = year_length(policy.start())
-  var periods = List<Period>(), charges = List<Charge>(), daily_sum = 0, charged = 0
+  var charges = List<Charge>(), daily_sum = 0, charged = 0
+  for at, amendment in policy.amendments {
+    invariant daily_sum == sum_of_days(policy, annuals, at)
+    invariant charges.sum(charge => charge.amount) == charged
+    invariant if at == annuals.size and policy.cancellation is none {
+      charged == prorate(daily_sum, year)
+    }
+
+    // A change is charged as if it were the last, and so would run until the policy expires.
+    from = amendment.effective
+    total = prorate(daily_sum + annuals[at] * (policy.expiry - from), year)
+    charges.push(Charge { number: amendment.number, effective: from, amount: total - charged })
+    charged = total
+    daily_sum += annuals[at] * (policy.until(at) - from)
+  }
+
+  if policy.cancellation is some(Cancellation { number, effective }) {
+    charges.push(Charge { number, effective, amount: prorate(daily_sum, year) - charged })
+  }
+
+  charges
+}
+
+// Takes the policy that was quoted for.
+pub fn Quote.periods(self, policy: Policy) -> List<Period> {
+  require @annuals.size == policy.amendments.size
+  claim has_each_day_once(result, policy)
+    and result.all(period => shows_cover(period, policy))
+    and result.all(period => period.from < period.until and period.premium >= 0)
+    and is_premium(result.sum(period => period.premium), result, policy)
+  claim every rates: Rates {
+    if is_quote_for(self, policy, rates) {
+      result.all(period => is_rated(period, rates))
+        and result.sum(period => period.premium) == @charges.sum(charge => charge.amount)
+    }
+  }
+
+  year = year_length(policy.start())
+  var periods = List<Period>(), daily_sum = 0
   versions = policy.versions()
   for at, version in versions {
-    invariant daily_sum >= 0
+    invariant daily_sum == sum_of_days(policy, @annuals, at)
       and daily_sum == periods.sum(period => period.annual * (period.until - period.from))
     invariant periods.sum(period => period.premium) == prorate(daily_sum, year)
-    invariant charges.sum(charge => charge.amount) == charged
     invariant every day: Day {
       periods.count(period => period.from <= day < period.until)
         == versions[..at].count(done => done.from <= day < done.until)
     }
 
-    invariant if at == versions.size and policy.cancellation is none {
-      charged == prorate(daily_sum, year)
+    invariant every rates: Rates {
+      if is_quote_for(self, policy, rates) { periods.all(period => is_rated(period, rates)) }
     }
 
-    Version { number, from, until, fields } = version
-    annual = rates.annual_premium(fields)
-
-    // A change is charged as if it were the last, and so would run until the policy expires.
-    total = prorate(daily_sum + annual * (policy.expiry - from), year)
-    charges.push(Charge { number, effective: from, amount: total - charged })
-    charged = total
-
+    Version { from, until, fields } = version
     if from < until {
+      annual = @annuals[at]
+      prove every rates: Rates {
+        if is_quote_for(self, policy, rates) { rates.prices(fields, annual) }
+      } by {
+        prices_version(annual, policy, at, fields, rates)
+      }
+
       earned = prorate(daily_sum, year)
       daily_sum += annual * (until - from)
       premium = prorate(daily_sum, year) - earned
@@ -134,9 +232,5 @@ pub fn quote(policy: Policy, rates: Rates) -> Quote {
     }
   }
 
-  if policy.cancellation is some(Cancellation { number, effective }) {
-    charges.push(Charge { number, effective, amount: prorate(daily_sum, year) - charged })
-  }
-
-  Quote { periods, charges }
+  periods
 }

@@ -3,7 +3,10 @@ import ./samples { amendment, day, rate_table }
 // Returns the premium of each period, and the amount of each charge.
 fn amounts(policy: Policy) -> (List<Int>, List<Int>) {
   priced = quote(policy, Rates.read(rate_table))
-  (priced.periods.map(period => period.premium), priced.charges.map(charge => charge.amount))
+  (
+    priced.periods(policy).map(period => period.premium),
+    priced.charges.map(charge => charge.amount),
+  )
 }
 
 fn opened(edits: Str, start: Str = "01-01", expiry: Str = "2027-01-01") -> Policy {

@@ -1,8 +1,9 @@
 // The rate table, which prices a year of cover from a policy's fields.
 import big { Integer }
 import csv
-import ./change { Fields }
+import ./change { Edit, Edits, Fields }
 import ./money { Annual, Dollars }
+import ./policy { edited }
 
 part proofs/rates
 
@@ -13,6 +14,9 @@ type Name = Text where not it.is_empty(), "can't be blank"
 type Charge = Dollars where it >= 0, "can't be negative"
 type Multiplier = Decimal(4)
 type Factor = Multiplier where it >= 0, "can't be negative"
+
+// A factor of 1, in ten-thousandths.
+const unit = Multiplier(1).units
 
 data Row { field: Name, value: Name, charge: Charge?, factor: Factor? }
 Row is csv.Csv
@@ -82,44 +86,158 @@ pub spec fn Rates.cost(self, fields: Fields) -> Int {
   (2 * entries.sum(entry => @cents(entry)) * @factors(entries) + scale) / (2 * scale)
 }
 
-// Returns the sum of the fields' charges, times all of their factors. It's rounded only once, so
-// that the order in which the fields were added can't move it by a cent.
-pub fn Rates.annual_premium(self, fields: Fields) -> Annual {
-  claim if succeeds { result == @cost(fields) }
-  claim succeeds
-    == ((every field, value in fields { @has_rate(field, value) })
-      and @cost(fields) <= money.max_annual)
-  claim if fails Unpriced.no_rate(field, value) {
-    fields.get(field) == value and not @has_rate(field, value)
-  }
+// Whether the table has a rate for each field, and gives this annual premium for them all.
+pub spec fn Rates.prices(self, fields: Fields, annual: Int) -> Bool {
+  (every field, value in fields { @has_rate(field, value) }) and annual == @cost(fields)
+}
 
-  claim if fails Unpriced.too_large { @cost(fields) > money.max_annual }
+// A policy's fields, with running totals of their rates. So pricing a change takes time for the
+// fields that it alters, and not for all those that the policy has.
+pub type Tally { pub readonly fields: Fields, totals: Totals }
 
-  spec entries = fields.entry_list()
-  spec var done = 0, unscaled = 1
-  var charges = Integer.from_int(0), product = Integer.from_int(1), scale = Integer.from_int(1)
-  for field, value in fields {
-    invariant 0 <= done <= entries.size and identical(_rest.entry_list(), entries[done..])
-    invariant charges.value() == entries[..done].sum(entry => @cents(entry))
-    invariant unscaled > 0 and scale.value() > 0 and product.value() >= 0
-    invariant product.value() * unscaled == @factors(entries[..done])
-    invariant scale.value() * unscaled == 10_000.power(done)
+// `product / scale` is the product of the factors, apart from those that are 0, which are counted
+// so that they can be taken out again. A factor of 1 is left out, to keep the numbers small.
+type Totals { charges: Integer, product: Integer, scale: Integer, zeros: Int }
 
-    row = @row(field, value) else fail Unpriced.no_rate(field, value)
-    spec done += 1
-    spec unscaled *= if row.factor is none { 10_000 } else { 1 }
-    if row.charge is some(charge) { charges = charges.add_int(charge.units) }
-    if row.factor is some(factor) {
-      product = product.mul_int(factor.units)
-      scale = scale.mul_int(Multiplier(1).units)
+// Whether each field has a rate, and the totals are those of the fields' rates.
+pub spec fn Tally.is_right(self, rates: Rates) -> Bool {
+  (every field, value in @fields { rates.has_rate(field, value) })
+    and @totals.are_of(@fields.entry_list(), rates)
+}
+
+spec fn Totals.are_of(self, entries: [Entry], rates: Rates) -> Bool {
+  @charges.value() == entries.sum(entry => rates.cents(entry))
+    and @product.value() == rates.weights(entries)
+    and @scale.value() == 10_000.power(entries.count(entry => rates.is_weighted(entry)))
+    and @zeros == entries.count(entry => rates.factor(entry) == 0)
+}
+
+spec fn Rates.is_weighted(self, entry: Entry) -> Bool { @factor(entry) is not 0 | 10_000 }
+
+spec fn Rates.weight(self, entry: Entry) -> Int {
+  if @is_weighted(entry) { @factor(entry) } else { 1 }
+}
+
+spec fn Rates.weights(self, entries: [Entry]) -> Int {
+  claim result >= 1
+
+  last = entries.last() else return 1
+  @weights(entries[..entries.size - 1]) * @weight(last)
+}
+
+pub fn Tally.new() -> Tally {
+  claim result.fields.is_empty()
+  claim every rates: Rates { result.is_right(rates) }
+
+  one = Integer.from_int(1)
+  totals = Totals { charges: Integer.from_int(0), product: one, scale: one, zeros: 0 }
+  Tally { fields: Fields(), totals }
+}
+
+// Fails if the table has no rate for a new value.
+pub fn Tally.apply(edit self, edits: Edits, rates: Rates) {
+  proved require @is_right(rates)
+  claim @is_right(rates)
+  claim if succeeds {
+    every field: Text {
+      @fields.get(field)
+        == if edits.get(field) is some(made) { edited(made) } else { (old @fields).get(field) }
     }
   }
 
-  rounded = charges.mul(product).div_rounded(scale, :half_up) else panic("the scale isn't zero")
-  prove rounded.value() == @cost(fields) by {
-    prove identical(entries[..done], entries)
-    rounds_alike(rounded.value(), charges.value(), product.value(), scale.value(), unscaled)
-    unfold @cost(fields)
+  claim if fails reason {
+    reason is :no_rate(field, value)
+      and edits.get(field) == Edit.set(value)
+      and not rates.has_rate(field, value)
+  }
+
+  for field, made in edits {
+    invariant @is_right(rates)
+
+    @remove(field, rates)
+    if made is :set(value) { @add(field, value, rates) }
+  }
+}
+
+fn Tally.add(edit self, field: Text, value: Text, rates: Rates) {
+  proved require @is_right(rates) and not @fields.has(field)
+  claim @is_right(rates)
+  claim succeeds == rates.has_rate(field, value)
+  claim if fails reason { reason == Unpriced.no_rate(field, value) }
+  claim if succeeds { @fields.get(field) == value }
+  claim every other: Text {
+    other == field or @fields.get(other) == (old @fields).get(other)
+  }
+
+  row = rates.row(field, value) else fail Unpriced.no_rate(field, value)
+  @fields[field] = value
+  @totals.add(row)
+}
+
+fn Tally.remove(edit self, field: Text, rates: Rates) {
+  proved require @is_right(rates)
+  claim @is_right(rates) and not @fields.has(field)
+  claim every other: Text {
+    other == field or @fields.get(other) == (old @fields).get(other)
+  }
+
+  proof field_comes_out(rates, @fields.entry_list(), field)
+  value = @fields.swap_remove(field) else return
+  @totals.remove(rates.row(field, value) else panic("it had a rate when it was added"))
+}
+
+fn Totals.add(edit self, row: Row) {
+  if row.charge is some(charge) { @charges = @charges.add_int(charge.units) }
+  factor = row.factor?.units else unit
+  if factor == 0 {
+    @zeros += 1
+  } else if factor != unit {
+    @product = @product.mul_int(factor)
+    @scale = @scale.mul_int(unit)
+  }
+}
+
+fn Totals.remove(edit self, row: Row) {
+  if row.charge is some(charge) { @charges = @charges.sub_int(charge.units) }
+  factor = row.factor?.units else unit
+  if factor == 0 {
+    @zeros -= 1
+  } else if factor != unit {
+    @product = divided(@product, factor)
+    @scale = divided(@scale, unit)
+  }
+}
+
+fn divided(number: Integer, divisor: Int) -> Integer {
+  claim if divisor > 0 { result.value() == number.value().floor_div(divisor) }
+
+  (number.div_rem_floor(Integer.from_int(divisor)) else panic("the divisor isn't zero")).quotient
+}
+
+// Returns the sum of the fields' charges, times all of their factors. It's rounded only once, so
+// that the order in which the fields were added can't move it by a cent.
+pub fn Tally.annual_premium(self) -> Annual {
+  claim every rates: Rates {
+    if @is_right(rates) {
+      if succeeds { rates.prices(@fields, result) } else { rates.cost(@fields) > money.max_annual }
+    }
+  }
+
+  claim if fails reason { reason is :too_large }
+
+  Totals { charges, product, scale, zeros } = @totals
+  rounded = if zeros > 0 {
+    Integer.from_int(0)
+  } else {
+    charges.mul(product).div_rounded(scale, :half_up) else panic("the scale isn't zero")
+  }
+
+  prove every rates: Rates {
+    if @is_right(rates) {
+      rounded.value() == rates.cost(@fields) and rounded.value() >= 0
+    }
+  } by {
+    totals_give_cost(@totals, @fields, rates, rounded.value())
   }
 
   cents = rounded.to_int() else fail Unpriced.too_large

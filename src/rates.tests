@@ -1,7 +1,9 @@
 fn table_of(rows: Str) -> Rates { Rates.read("field,value,charge,factor\n{rows}") }
 
 fn price(rows: Str, fields: List<(Text, Text)>) -> Annual {
-  table_of(rows).annual_premium(Map.of_pairs(fields))
+  var tally = Tally.new()
+  tally.apply(Map.of(fields, ((field, value)) => (field, Edit.set(value))), table_of(rows))
+  tally.annual_premium()
 }
 
 test "the charges are added up, and then multiplied by every factor" {
@@ -16,6 +18,17 @@ test "the premium is rounded once, after all of the factors" {
   expect price(rows, [("A", "x"), ("B", "x"), ("C", "x")]) == 1
   expect price(rows, [("A", "x"), ("B", "x")]) == 0
   expect price(rows, [("A", "x"), ("D", "x")]) == 1
+}
+
+test "a rate that's replaced or removed leaves no trace, even if its factor is 0" {
+  rates =
+    table_of("A,*,100,1.1337\nB,zero,7,0\nB,one,7,1\nB,tiny,7,0.0003\nB,free,,\nB,double,1,2\n")
+  var tally = Tally.new()
+  first = each("zero", "one", "tiny", "free")
+  tally.apply(Map.of_pairs([("B", Edit.set(first)), ("A", Edit.set("x"))]), rates)
+  (made, annual) = each((Edit.remove, 113_37), (Edit.set("double"), 229_01), (Edit.set("zero"), 0))
+  tally.apply(Map.of_pairs([("B", made)]), rates)
+  expect tally.annual_premium() == annual
 }
 
 test "a value's own row comes before the row for any value" {

@@ -92,3 +92,16 @@ proof fn adds_one_day(periods: [Period], day: Int) {
 
   if not periods.is_empty() { adds_one_day(periods[..periods.size - 1], day) }
 }
+
+// An amendment's annual premium is that of its fields, in whatever order they're listed.
+proof fn prices_version(annual: Int, policy: Policy, at: Int, fields: Fields, rates: Rates) {
+  require is_annual_premium(annual, policy, at, rates) and policy.is_left_by(at, fields)
+  claim rates.prices(fields, annual)
+
+  prove every other: Fields {
+    if policy.is_left_by(at, other) and rates.prices(other, annual) { rates.prices(fields, annual) }
+  } by {
+    prove other == fields
+    cost_ignores_order(rates, other, fields)
+  }
+}

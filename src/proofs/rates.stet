@@ -1,13 +1,81 @@
 // Lemmas about what a year of cover costs.
 part of rates
 
-// The code leaves a missing factor out of both the product and the scale, which can't alter the
-// cent.
+// The code leaves a factor of 1 out of both the product and the scale, which can't alter the cent.
 proof fn rounds_alike(cents: Int, charges: Int, product: Int, scale: Int, unscaled: Int) {
   require scale > 0 and unscaled > 0 and charges >= 0 and product >= 0
   require -scale < 2 * (cents * scale - charges * product) <= scale
   claim cents >= 0
   claim cents == (2 * charges * (product * unscaled) + scale * unscaled) / (2 * (scale * unscaled))
+}
+
+// The totals give the cost of the fields.
+proof fn totals_give_cost(totals: Totals, fields: Fields, rates: Rates, cents: Int) {
+  require totals.are_of(fields.entry_list(), rates)
+
+  spec scale = totals.scale.value()
+
+  require if totals.zeros > 0 {
+    cents == 0
+  } else {
+    -scale < 2 * (cents * scale - totals.charges.value() * totals.product.value()) <= scale
+  }
+
+  claim cents == rates.cost(fields) and cents >= 0
+
+  spec entries = fields.entry_list()
+  spec unscaled = 10_000.power(entries.count(entry => not rates.is_weighted(entry)))
+  weights_give_factors(rates, entries)
+  if totals.zeros == 0 {
+    rounds_alike(cents, totals.charges.value(), totals.product.value(), scale, unscaled)
+  }
+
+  prove cents == rates.cost(fields) by { unfold rates.cost(fields) }
+}
+
+proof fn weights_give_factors(rates: Rates, entries: [Entry]) {
+  spec unscaled = 10_000.power(entries.count(entry => not rates.is_weighted(entry)))
+  claim 10_000.power(entries.count(entry => rates.is_weighted(entry))) * unscaled
+    == 10_000.power(entries.size)
+  claim rates.factors(entries)
+    == if entries.count(entry => rates.factor(entry) == 0) > 0 {
+      0
+    } else {
+      rates.weights(entries) * unscaled
+    }
+
+  if not entries.is_empty() { weights_give_factors(rates, entries[..entries.size - 1]) }
+}
+
+// Removing a field takes its rate out of each total, although the last field moves into its place.
+proof fn field_comes_out(rates: Rates, entries: [Entry], field: Text) {
+  spec at = map_index(entries, field)
+  spec rest = map_without_key(entries, field)
+  claim if at >= 0 {
+    rates.weights(entries).floor_div(rates.weight(entries[at])) == rates.weights(rest)
+  }
+
+  claim if at >= 0 {
+    scale = 10_000.power(entries.count(entry => rates.is_weighted(entry)))
+    10_000.power(rest.count(entry => rates.is_weighted(entry)))
+      == if rates.is_weighted(entries[at]) { scale.floor_div(10_000) } else { scale }
+  }
+
+  if at >= 0 {
+    weight_comes_out(rates, entries, at)
+    if at < rest.size { weight_comes_out(rates, rest, at) }
+    prove rates.weights(entries) == rates.weights(rest) * rates.weight(entries[at])
+    prove entries.count(entry => rates.is_weighted(entry))
+      == rest.count(entry => rates.is_weighted(entry))
+        + if rates.is_weighted(entries[at]) { 1 } else { 0 }
+  }
+}
+
+proof fn weight_comes_out(rates: Rates, entries: [Entry], at: Int) {
+  require 0 <= at < entries.size
+  claim rates.weights(entries) == rates.weights(entries.without(at)) * rates.weight(entries[at])
+
+  if at < entries.size - 1 { weight_comes_out(rates, entries[..entries.size - 1], at) }
 }
 
 // The order in which a policy gained its fields makes no difference.
