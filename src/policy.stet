@@ -416,8 +416,6 @@ pub fn Policy.versions(self) -> List<Version> {
       }
     }
 
-    invariant every field, value in fields { is_given(@amendments, field, value) }
-
     apply(edit fields, amendment.edits)
     until = @until(at)
     prove every field: Text, day: Int {

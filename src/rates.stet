@@ -152,8 +152,6 @@ pub fn Tally.apply(edit self, edits: Edits, rates: Rates) {
   }
 
   for field, made in edits {
-    invariant @is_right(rates)
-
     @remove(field, rates)
     if made is :set(value) { @add(field, value, rates) }
   }

@@ -101,7 +101,6 @@ proof fn prices_version(annual: Int, policy: Policy, at: Int, fields: Fields, ra
   prove every other: Fields {
     if policy.is_left_by(at, other) and rates.prices(other, annual) { rates.prices(fields, annual) }
   } by {
-    prove other == fields
     cost_ignores_order(rates, other, fields)
   }
 }

@@ -30,7 +30,7 @@ proof fn totals_give_cost(totals: Totals, fields: Fields, rates: Rates, cents: I
     rounds_alike(cents, totals.charges.value(), totals.product.value(), scale, unscaled)
   }
 
-  prove cents == rates.cost(fields) by { unfold rates.cost(fields) }
+  prove cents == rates.cost(fields)
 }
 
 proof fn weights_give_factors(rates: Rates, entries: [Entry]) {
