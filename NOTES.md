@@ -11,20 +11,28 @@ SPEC.md is a brief, so these were decided here. The owner may want them otherwis
    dates, so the next accepted change reprices that policy's whole term from the table supplied, and
    the difference is reversed and reissued. Other policies are left alone. So a change that
    arrives after the rates have changed can cost more or less than if it had been on time, against
-   rule 6. To mend that, the rates would need effective dates. Should they have them?
+   rule 6. Once a 365.00 rate has doubled, a new address on the term's last day costs 365.00. And if
+   a row is dropped, a policy that ever had that value can't be changed or canceled until it's put
+   back. To mend these, the rates would need effective dates. Should they have them?
 4. **Where do the earlier charges come from?** From the output of earlier runs, given back as a
-   ledger. Without one, nothing has been charged yet.
+   ledger. Without one, nothing has been charged yet. So if `--ledger` is forgotten, or the ledger
+   has been emptied or has lost its last runs, a change that's sent again is charged again, against
+   rule 5. The only sign is the run's number in END. Should the caller have to give that number?
 5. **How is a file known to be whole?** Its last line has to have a line ending, even in the rate
    table, where CSV doesn't ask for one. A file of changes or rates that's cut exactly at the end of
    a line can't be told from a shorter one. To catch that, the forms would have to end with a
    trailer record that counts the others. Can they?
+6. **Should a term of whole years cost just that many annual premiums?** Every day is priced by the
+   length of the first year, so 2027 and 2028 at 365.00 cost 731.00. The alternative is to price
+   each policy year by its own length.
 
 ## Rules that must always hold
 1. A backdated change never erases a later change to a different field.
 2. Every covered day belongs to exactly one period, and no other day belongs to any.
 3. Earlier charges plus the new records equal the recomputed premium, to the cent.
 4. A contradictory change is held, and a held change alters neither cover nor charges.
-5. Nobody is charged twice for a change that's sent twice.
+5. Nobody is charged twice for a change that's sent twice. (This needs the whole ledger. See
+   question 4.)
 6. What a customer pays in all doesn't depend on how late her accepted changes arrived. (A change of
    rates between runs can break this today. See question 3.)
 7. Nothing is billed from a file that can't be read in full, or that's cut inside a line. A cut at
@@ -37,6 +45,9 @@ SPEC.md is a brief, so these were decided here. The owner may want them otherwis
   disagreement. A CHANGE on the first day overrides the NEW, and isn't held for that.
 - A change that arrives before its policy's NEW is held, even if the NEW is later in the same file.
 - A NEW can't be voided. A CANCEL on the first day refunds it in full.
+- A voided change that's sent again is a DUP, and stays voided. To reinstate it, use a new number.
+- Each change is priced for the cover as it left it, even if another replaces that on the same date.
+  So NO-RATE or TOO-LARGE can be given for cover that's in no period.
 - Cover has no gaps: voiding a CANCEL restores every day. A renewal needs its own policy number.
 - A DEL whose field is later voided away, or removed from an earlier date, stays and has no effect.
 - Every change that has a date starts a period, even if it alters no value.
@@ -46,7 +57,9 @@ SPEC.md is a brief, so these were decided here. The owner may want them otherwis
   included.
 - One malformed record refuses the whole input. That includes a NEW or a CHANGE with no fields, and
   a field that's given twice under one header.
-- A rate table is refused if it has a negative number, or two rows for one value.
+- A rate table is refused if it has a negative number, or two rows for one value. Its columns may
+  be in any order, and others are ignored.
+- An option that's given twice is refused.
 - A ledger is refused if a run in it is cut short, repeated or out of order, has lost or gained a
   record, or has changes, postings, periods and a NET that don't match each other. So of two runs
   that started from the same ledger, only one can be added.

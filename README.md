@@ -114,10 +114,14 @@ A held change isn't applied or kept. Correct it, or VOID the one that it contrad
 | REUSED | a different change was accepted under its number |
 | NO-RATE, TOO-LARGE | a value on the policy has no rate, or a year would cost over 99,999,999.99 |
 
+Each accepted change reprices the whole term, past days included, from the table supplied. So **keep
+a row for every value that a policy has had**, even one that was replaced on the day it was set.
+Without it, that policy's changes are held as NO-RATE, and that includes a CANCEL.
+
 ## What's proved, and what's tested
 
-These are proved of what the command does with one policy's changes, from when the records have been
-read until its statement is written. src/history.stet defines the terms, and `Account.post` has most
+These are proved of one policy's account, from when it's handed its changes and the rate table until
+it returns a statement. src/history.stet defines the terms, and `Account.post` has most
 of the claims.
 - **Every change gets the right outcome.** It's skipped just when the same change was already
   accepted. It's held if its number is taken or it contradicts the accepted changes. Otherwise it's
@@ -142,14 +146,15 @@ charges. That the reader makes this check on every statement is only tested.
 
 The rest is only tested:
 - reading and writing the records, the rate table and the ledger, and refusing a cut or damaged file
-- sorting the changes by policy, and the exit codes
+- the ledger's checksum
+- sorting the changes by policy, handing them to the right account, and the exit codes
 - which changes are reversed and reissued, and how the total is split among postings and periods
 - which reason and explanation a contradictory change gets, and that TOO-LARGE is only given for
-  values that the policy has at the same time
+  the cover as one of the changes left it
 
 Whole runs are compared with a plain model, through the ledger, with leap days, changes of rates and
 every reason for a hold. Others are shuffled and split among runs. The built program is run on
-100,000 policies, which takes about a second.
+100,000 policies, and on a fleet of 1,000 cars with 999 changes. Each takes a second or two.
 
 It isn't proved that the program can't panic. Overflow, and that each value fits its columns, are
 checked at run time, and a failure there exits with 101.
