@@ -182,6 +182,128 @@ test "after the rates change, reversals are still for the amounts that were char
   })
 }
 
+// A year of a sedan at 365.00, as an earlier run billed it.
+const sold_2026 = """
+  HDR PA-1         001 NEW    2026-01-01 2027-01-01
+  FLD CAR1         SEDAN
+  ISS PA-1         001 2026-01-01            365.00
+  PER PA-1         2026-01-01 2027-01-01            365.00            365.00
+  VAL CAR1         SEDAN
+  NET PA-1                      0.00            365.00            365.00
+  END 0000000001 0000000006 1703049368
+
+  """
+
+// A sedan's rate doubles in July.
+const risen_rates = """
+  field,value,charge,factor,from
+  CAR1,SEDAN,730.00,,2026-07-01
+  CAR1,SEDAN,365.00,,
+  AREA,CITY,,1.5,
+  ADDRESS,*,,,
+
+  """
+
+test "a rate rise reaches only the policies that start on or after its date" with scenarios {
+  input = """
+    HDR PA-1         002 CHANGE 2026-12-31
+    FLD ADDRESS      2 Low Rd
+    HDR PA-2         001 NEW    2026-07-01 2027-07-01
+    FLD CAR1         SEDAN
+    HDR PA-3         001 NEW    2026-06-30 2027-06-30
+    FLD CAR1         SEDAN
+
+    """
+  expected = """
+    HDR PA-1         002 CHANGE 2026-12-31
+    FLD ADDRESS      2 Low Rd
+    ISS PA-1         002 2026-12-31              0.00
+    PER PA-1         2026-01-01 2026-12-31            365.00            364.00
+    VAL CAR1         SEDAN
+    PER PA-1         2026-12-31 2027-01-01            365.00              1.00
+    VAL ADDRESS      2 Low Rd
+    VAL CAR1         SEDAN
+    NET PA-1                    365.00              0.00            365.00
+    HDR PA-2         001 NEW    2026-07-01 2027-07-01
+    FLD CAR1         SEDAN
+    ISS PA-2         001 2026-07-01            730.00
+    PER PA-2         2026-07-01 2027-07-01            730.00            730.00
+    VAL CAR1         SEDAN
+    NET PA-2                      0.00            730.00            730.00
+    HDR PA-3         001 NEW    2026-06-30 2027-06-30
+    FLD CAR1         SEDAN
+    ISS PA-3         001 2026-06-30            365.00
+    PER PA-3         2026-06-30 2027-06-30            365.00            365.00
+    VAL CAR1         SEDAN
+    NET PA-3                      0.00            365.00            365.00
+    END 0000000002 0000000021 3014220956
+
+    """
+  with_tool(() => {
+    write_file("rates", risen_rates)
+    write_file("ledger", sold_2026)
+    expect run_command("--rates rates --ledger ledger", input: input)
+      == CommandResult { stdout: expected }
+  })
+}
+
+test "a value whose rows are all from after the start gets the * row, or is held" with scenarios {
+  dated = """
+    field,value,charge,factor,from
+    CAR1,*,365.00,,2025-01-01
+    CAR1,*,500.00,,2026-09-01
+    CAR1,VAN,730.00,,2026-07-01
+    AREA,CITY,,1.5,2026-07-01
+
+    """
+  input = """
+    HDR PA-1         001 NEW    2026-01-01 2027-01-01
+    FLD CAR1         VAN
+    HDR PA-1         002 CHANGE 2026-08-01
+    FLD AREA         CITY
+    HDR PA-2         001 NEW    2026-10-01 2027-10-01
+    FLD CAR1         VAN
+
+    """
+  expected = """
+    HDR PA-1         001 NEW    2026-01-01 2027-01-01
+    FLD CAR1         VAN
+    ISS PA-1         001 2026-01-01            365.00
+    HLD PA-1         002 NO-RATE   the rate table has no row for AREA CITY
+    PER PA-1         2026-01-01 2027-01-01            365.00            365.00
+    VAL CAR1         VAN
+    NET PA-1                      0.00            365.00            365.00
+    HDR PA-2         001 NEW    2026-10-01 2027-10-01
+    FLD CAR1         VAN
+    ISS PA-2         001 2026-10-01            730.00
+    PER PA-2         2026-10-01 2027-10-01            730.00            730.00
+    VAL CAR1         VAN
+    NET PA-2                      0.00            730.00            730.00
+    END 0000000001 0000000013 1801871484
+
+    """
+  with_tool(() => {
+    write_file("rates", dated)
+    ran = run_command("--rates rates", input: input)
+    expect ran.exit_code == 1 and ran.stdout == expected
+  })
+}
+
+test "nothing is billed from a table with a bad date, or two rows from one date" with scenarios {
+  bad_date = "from: must be a date such as 2026-03-01, on line 6"
+  (row, problem) = each(
+    ("CAR1,SUV,730.00,,2026-02-30", bad_date),
+    ("CAR1,SUV,730.00,,2026-7-1", bad_date),
+    ("CAR1,SUV,730.00,,2026-07-01 00:00:00", bad_date),
+    ("CAR1,SEDAN,730.00,,2026-07-01", "CAR1 has two rows for SEDAN from 2026-07-01"),
+    ("CAR1,SEDAN,365.00,,", "CAR1 has two rows for SEDAN"),
+  )
+  with_tool(() => {
+    write_file("rates", "{risen_rates}{row}\n")
+    expect run_command("--rates rates", input: until_may) == refused("rates: {problem}")
+  })
+}
+
 test "a held cancellation goes through once the later change is voided" with scenarios {
   cancel = "HDR PA-1001      003 CANCEL 2026-03-01\n"
   void = "HDR PA-1001      004 VOID   002\n"
