@@ -2,7 +2,9 @@
 import crc
 import random
 import server/scenarios { CommandResult, run_command, write_file }
-import ./model { Choice, Date, Form, Model, Prices, Request, Start, Stretch, Target, Term }
+import ./model {
+  Choice, Date, Dated, Form, Model, Prices, Request, Sheet, Start, Stretch, Target, Term,
+}
 import ./samples { rate_table }
 
 fn with_tool(scene: fn()) {
@@ -489,19 +491,19 @@ fn Plan.runs(self) -> List<List<Form>> {
 
 // Sends the policies' forms by turns, with the next of `tables` in each run. It expects each run to
 // print just what the model does, and returns the ledger.
-fn compare_with_model(plans: [Plan], tables: [Prices]) -> Text {
+fn compare_with_model(plans: [Plan], tables: [Sheet]) -> Text {
   var models = List<Model>(), ledger = ""
   for at, plan in plans { models.push(Model { policy: "P{at}", term: plan.term }) }
   for run in 0..(plans.map(plan => plan.runs().size).max() else 0) {
-    prices = tables.get(run) else :usual
+    sheet = tables.get(run) else Sheet {}
     var turns = List<(Int, Text)>(), expected = List<Text>()
     for at, plan in plans {
       sent = plan.runs().get(run) else continue
       for turn, form in sent { turns.push((turn, models[at].records(form))) }
-      expected += models[at].run(sent, prices)
+      expected += models[at].run(sent, sheet)
     }
 
-    write_file("rates", prices.csv())
+    write_file("rates", sheet.csv())
     write_file("ledger", ledger)
     input = turns.sorted().map(((_, records)) => records).join("")
     ran = run_command("--rates rates --ledger ledger", input: input)
@@ -521,9 +523,24 @@ fn compare_with_model(plans: [Plan], tables: [Prices]) -> Text {
 test "run after run, two policies' records match a plain model" (
   first: Plan,
   second: Plan,
-  tables: List<Prices>,
+  tables: List<Sheet>,
 ) with scenarios {
   with_tool(() => _ = compare_with_model([first, second], tables))
+}
+
+test "rows from after a policy's start alter none of its records, whenever they're added" (
+  plan: Plan,
+  additions: List<List<Dated>>,
+) with scenarios {
+  tables = additions.map(rows => Sheet {
+    dated: rows.map(row => {
+      Dated { ..row, start: plan.term.start, days_later: max(row.days_later, 1) }
+    }),
+  })
+
+  with_tool(() => {
+    expect compare_with_model([plan], tables) == compare_with_model([plan], [])
+  })
 }
 
 type Printable = u8 where ' ' <= it <= '~'
@@ -574,7 +591,8 @@ test "the model agrees on every kind of term, change of rates and hold" with sce
   ]
   with_tool(() => {
     plan = Plan { term, early: :cancel(3), steps }
-    ledger = compare_with_model([plan], [:usual, :dearer_sedan, :no_town, :huge_moped, :dearer_suv])
+    tables: List<Prices> = [:usual, :dearer_sedan, :no_town, :huge_moped, :dearer_suv]
+    ledger = compare_with_model([plan], tables.map(prices => Sheet { prices }))
     expect tagged(ledger, "HLD").map(line => "{line[21..30].trim()}").join(" ")
       == "NO-POLICY SAME-DAY NO-FIELD ERASES OPEN REUSED NO-RATE TOO-LARGE NO-CHANGE CANCELED TERM"
   })

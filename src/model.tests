@@ -48,9 +48,10 @@ fn Term.after(self, days: Int) -> CalendarDay {
   (year, month, day)
 }
 
+fn written(date: CalendarDay) -> Text { "{date.0}-{date.1.zero_pad(2)}-{date.2.zero_pad(2)}" }
+
 fn Term.written(self, date: Int) -> Text {
-  (year, month, day) = @after(if date < start { -1 } else { (date - start) * @stretch.days })
-  "{year}-{month.zero_pad(2)}-{day.zero_pad(2)}"
+  written(@after(if date < start { -1 } else { (date - start) * @stretch.days }))
 }
 
 fn Term.year_size(self) -> Int {
@@ -69,7 +70,7 @@ pub table Choice | field: Str | value: Str | charge: Int | factor: Int {
   no_moped       | "CAR2"     | ""         | 0           | 10_000
 }
 
-// The rate tables that a run may be given.
+// The undated rows that a run may be given.
 pub type Prices = usual | dearer_sedan | dearer_suv | no_town | no_sedan | huge_moped
 
 // Returns a choice's charge, or none if the table has no row for it.
@@ -82,15 +83,53 @@ table charge_for(prices: Prices, choice: Choice) -> Int? {
   _             | _      => choice.charge
 }
 
-pub fn Prices.csv(self) -> Text {
-  var text = "field,value,charge,factor\n"
+// A row for a choice, or for any value of its field, that's dated around the start of some term.
+pub data Dated { choice: Choice, is_for_any: Bool, charge: u16, start: Start, days_later: Offset }
+pub type Offset = Int where -1 <= it <= 400
+
+pub data Sheet { prices: Prices = :usual, dated: List<Dated> = [] }
+
+// Dates sort as they're written, and an empty one comes first.
+data Row { field: Text, value: Text, charge: Int, factor: Int, from: Text }
+
+fn Sheet.rows(self) -> List<Row> {
+  var rows = List<Row>()
   for choice in Choice.all.filter(choice => choice.value != "") {
-    charge = charge_for(self, choice) else continue
-    factor = "{choice.factor / 10_000}.{(choice.factor % 10_000).zero_pad(4)}"
-    text += "{choice.field},{choice.value},{dollars(charge)},{factor}\n"
+    charge = charge_for(@prices, choice) else continue
+    rows.push(Row {
+      field: choice.field,
+      value: choice.value,
+      charge,
+      factor: choice.factor,
+      from: "",
+    })
+  }
+
+  for Dated { choice, is_for_any, charge, start: near, days_later } in @dated {
+    field: Text = choice.field
+    value: Text = if is_for_any or choice.value == "" { "*" } else { choice.value }
+    from = written(Term { start: near, stretch: :day }.after(days_later))
+    if rows.any(row => row.field == field and row.value == value and row.from == from) { continue }
+    rows.insert(Int(charge) % rows.size, Row { field, value, charge, factor: choice.factor, from })
+  }
+
+  rows
+}
+
+pub fn Sheet.csv(self) -> Text {
+  var text = "field,value,charge,factor,from\n"
+  for row in @rows() {
+    factor = "{row.factor / 10_000}.{(row.factor % 10_000).zero_pad(4)}"
+    text += "{row.field},{row.value},{dollars(row.charge)},{factor},{row.from}\n"
   }
 
   text
+}
+
+// Takes the rows that aren't from after the policy's start, earliest first.
+fn row_for(rows: [Row], choice: Choice) -> Row? {
+  rows.last_where(row => row.field == choice.field and row.value == choice.value)
+    else rows.last_where(row => row.field == choice.field and row.value == "*")
 }
 
 // `open_empty` is a NEW whose term has no days.
@@ -133,10 +172,10 @@ fn is_covered(forms: [Form], date: Int) -> Bool {
     and not forms.any(form => form.request is :cancel(from) and from <= date)
 }
 
-fn annual(choices: [Choice], prices: Prices) -> Int {
-  factor = choices.first_where(choice => choice.field == "AREA")?.factor else 10_000
-  charges = choices.sum(choice => charge_for(prices, choice) else panic("it would have been held"))
-  (charges * factor + 5_000) / 10_000
+fn annual(choices: [Choice], rows: [Row]) -> Int {
+  used = choices.map(choice => row_for(rows, choice) else panic("it would have been held"))
+  factor = used.first_where(row => row.field == "AREA")?.factor else 10_000
+  (used.sum(row => row.charge) * factor + 5_000) / 10_000
 }
 
 // Returns the code and the explanation, if a new form contradicts those in force.
@@ -181,14 +220,14 @@ fn contradiction(forms: [Form], new: Form) -> Text? {
 }
 
 // Each change is charged for the cover as it left it, so each of those covers needs a price.
-fn price_problem(forms: [Form], prices: Prices) -> Text? {
+fn price_problem(forms: [Form], rows: [Row]) -> Text? {
   for at, form in forms {
     choices = cover(forms[..at + 1], form.date())
-    if choices.first_where(choice => charge_for(prices, choice) is none) is some(unrated) {
+    if choices.first_where(choice => row_for(rows, choice) is none) is some(unrated) {
       return "NO-RATE the rate table has no row for {unrated.field} {unrated.value}"
     }
 
-    if annual(choices, prices) > 99_999_999_99 {
+    if annual(choices, rows) > 99_999_999_99 {
       return "TOO-LARGE the annual premium would be over 99999999.99"
     }
   }
@@ -235,12 +274,10 @@ pub fn Model.records(self, form: Form) -> Text {
 
 fn Model.in_force(self) -> List<Form> { @billed.map(charge => charge.form) }
 
-fn Model.premium_before(self, forms: [Form], until: Int, prices: Prices) -> Int {
+fn Model.premium_before(self, forms: [Form], until: Int, rows: [Row]) -> Int {
   var sum = 0
   for date in 1..until {
-    if is_covered(forms, date) {
-      sum += annual(cover(forms, date), prices) * @term.stretch.days
-    }
+    if is_covered(forms, date) { sum += annual(cover(forms, date), rows) * @term.stretch.days }
   }
 
   year = @term.year_size()
@@ -252,11 +289,11 @@ fn Model.posting(self, tag: Str, form: Form, amount: Int) -> Text {
 }
 
 // Reverses and reissues every change after the new one, and from any whose price has changed.
-fn Model.accept(edit self, new: Form, prices: Prices) -> List<Text> {
+fn Model.accept(edit self, new: Form, rows: [Row]) -> List<Text> {
   forms = with_form(@in_force(), new)
   var due = List<Billed>()
   for at, form in forms {
-    premium = @premium_before(forms[..at + 1], expiry, prices)
+    premium = @premium_before(forms[..at + 1], expiry, rows)
     due.push(Billed { form, amount: premium - due.sum(charge => charge.amount) })
   }
 
@@ -275,7 +312,7 @@ fn Model.accept(edit self, new: Form, prices: Prices) -> List<Text> {
   reversals + issues
 }
 
-fn Model.periods(self, prices: Prices) -> List<Text> {
+fn Model.periods(self, rows: [Row]) -> List<Text> {
   forms = @in_force()
   var records = List<Text>(), from = start
   for until in start + 1..=expiry {
@@ -283,8 +320,8 @@ fn Model.periods(self, prices: Prices) -> List<Text> {
     if not is_covered(forms, from) { break }
     choices = cover(forms, from)
     dates = "{@term.written(from)} {@term.written(until)}"
-    premium = @premium_before(forms, until, prices) - @premium_before(forms, from, prices)
-    records.push("PER {@policy} {dates} {dollars(annual(choices, prices))} {dollars(premium)}")
+    premium = @premium_before(forms, until, rows) - @premium_before(forms, from, rows)
+    records.push("PER {@policy} {dates} {dollars(annual(choices, rows))} {dollars(premium)}")
     for choice in choices { records.push("VAL {choice.field} {choice.value}") }
     from = until
   }
@@ -293,7 +330,8 @@ fn Model.periods(self, prices: Prices) -> List<Text> {
 }
 
 // Returns the policy's records for one run, without their padding.
-pub fn Model.run(edit self, forms: [Form], prices: Prices) -> List<Text> {
+pub fn Model.run(edit self, forms: [Form], sheet: Sheet) -> List<Text> {
+  rows = sheet.rows().filter(row => row.from <= @term.written(start)).sorted_by(row => row.from[..])
   earlier = @billed.sum(charge => charge.amount)
   accepted_before = @accepted.size
   var records = List<Text>()
@@ -309,17 +347,17 @@ pub fn Model.run(edit self, forms: [Form], prices: Prices) -> List<Text> {
       )
     } else if contradiction(@in_force(), form) is some(reason) {
       records.push("HLD {about} {reason}")
-    } else if price_problem(with_form(@in_force(), form), prices) is some(reason) {
+    } else if price_problem(with_form(@in_force(), form), rows) is some(reason) {
       records.push("HLD {about} {reason}")
     } else {
       records += @records(form).lines().map(line => line.words().list().join(" "))
-      records += @accept(form, prices)
+      records += @accept(form, rows)
     }
   }
 
   if @accepted.size == accepted_before { return records }
-  premium = @premium_before(@in_force(), expiry, prices)
+  premium = @premium_before(@in_force(), expiry, rows)
   records
-    + @periods(prices)
+    + @periods(rows)
     + ["NET {@policy} {dollars(earlier)} {dollars(premium - earlier)} {dollars(premium)}"]
 }
