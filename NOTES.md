@@ -7,22 +7,15 @@ SPEC.md is a brief, so these were decided here. The owner may want them otherwis
    and reissued, even if its price comes out the same, since the cover that it describes has changed.
 2. **Is a cancellation that's dated before a later change contradictory?** Yes, so it's held: it
    would erase that change. A clerk who means it voids the later change first.
-3. **What if the rate table differs from the one that a policy was billed under?** The table has no
-   dates, so the next accepted change reprices that policy's whole term from the table supplied, and
-   the difference is reversed and reissued. Other policies are left alone. So a change that
-   arrives after the rates have changed can cost more or less than if it had been on time, against
-   rule 6. Once a 365.00 rate has doubled, a new address on the term's last day costs 365.00. And if
-   a row is dropped, a policy that ever had that value can't be changed or canceled until it's put
-   back. To mend these, the rates would need effective dates. Should they have them?
-4. **Where do the earlier charges come from?** From the output of earlier runs, given back as a
+3. **Where do the earlier charges come from?** From the output of earlier runs, given back as a
    ledger. Without one, nothing has been charged yet. So if `--ledger` is forgotten, or the ledger
    has been emptied or has lost its last runs, a change that's sent again is charged again, against
    rule 5. The only sign is the run's number in END. Should the caller have to give that number?
-5. **How is a file known to be whole?** Its last line has to have a line ending, even in the rate
+4. **How is a file known to be whole?** Its last line has to have a line ending, even in the rate
    table, where CSV doesn't ask for one. A file of changes or rates that's cut exactly at the end of
    a line can't be told from a shorter one. To catch that, the forms would have to end with a
    trailer record that counts the others. Can they?
-6. **Should a term of whole years cost just that many annual premiums?** Every day is priced by the
+5. **Should a term of whole years cost just that many annual premiums?** Every day is priced by the
    length of the first year, so 2027 and 2028 at 365.00 cost 731.00. The alternative is to price
    each policy year by its own length.
 
@@ -32,12 +25,14 @@ SPEC.md is a brief, so these were decided here. The owner may want them otherwis
 3. Earlier charges plus the new records equal the recomputed premium, to the cent.
 4. A contradictory change is held, and a held change alters neither cover nor charges.
 5. Nobody is charged twice for a change that's sent twice. (This needs the whole ledger. See
-   question 4.)
-6. What a customer pays in all doesn't depend on how late her accepted changes arrived. (A change of
-   rates between runs can break this today. See question 3.)
+   question 3.)
+6. What a customer pays in all doesn't depend on how late her accepted changes arrived. (A correction
+   to the rate table is the exception: it reaches a policy only with its next accepted change.)
 7. Nothing is billed from a file that can't be read in full, or that's cut inside a line. A cut at
    the end of a line is noticed only inside one of the ledger's runs, or where it leaves a header
-   with no fields (question 5).
+   with no fields (question 4).
+8. Adding rows dated after a policy's start never alters what it's billed, however late its changes
+   arrive.
 
 ## Other rules
 - A backdated value lasts until the next change to that same field.
@@ -57,8 +52,8 @@ SPEC.md is a brief, so these were decided here. The owner may want them otherwis
   included.
 - One malformed record refuses the whole input. That includes a NEW or a CHANGE with no fields, and
   a field that's given twice under one header.
-- A rate table is refused if it has a negative number, or two rows for one value. Its columns may
-  be in any order, and others are ignored.
+- A rate table is refused if it has a negative number. Its columns may be in any order, and others
+  are ignored.
 - An option that's given twice is refused.
 - A ledger is refused if a run in it is cut short, repeated or out of order, has lost or gained a
   record, or has changes, postings, periods and a NET that don't match each other. So of two runs

@@ -81,6 +81,26 @@ cover costs the sum of the charges for the policy's fields, times all of their f
 to the cent. A charge has up to 2 decimal places and a factor up to 4, and either may be empty. The
 value `*` stands for any that has no row of its own. Every field needs a row, even a free one.
 
+The table may also have a column `from`, with a YYYY-MM-DD date. An empty cell, or no such column,
+means earlier than every date. **A policy's whole term is priced as of its start date**, whatever the
+date of a change. Rows from after that start are ignored. Of a value's remaining rows, the latest
+applies, and if it has none, its field's latest remaining `*` row does. The order of rows doesn't
+matter. A bad date, or two rows with the same field, value and `from`, refuses the table.
+
+To raise a rate, keep the old row and add a dated one. Here a sedan costs 730.00 on a policy that
+starts on July 1, 2026 or later, and still 365.00 on one that started before:
+
+    field,value,charge,factor,from
+    CAR1,SEDAN,365.00,,
+    CAR1,SEDAN,730.00,,2026-07-01
+
+**Editing or dropping a row that applies to a policy, or adding one that does, is a correction.** The
+policy's next accepted change reprices its whole term, past days included, and bills the difference
+by reversal and reissue. So date a rise after the start of every policy that's already sold, even
+one that hasn't begun yet. And **keep a row for every value that a policy has had**, even one that
+was replaced on the day it was set. Without it, that policy's changes are held as NO-RATE, and that
+includes a CANCEL.
+
 A day costs 1/365 of the annual premium, or 1/366 if the year from the policy's start has a leap day.
 
 ## Output
@@ -114,10 +134,6 @@ A held change isn't applied or kept. Correct it, or VOID the one that it contrad
 | REUSED | a different change was accepted under its number |
 | NO-RATE, TOO-LARGE | a value on the policy has no rate, or a year would cost over 99,999,999.99 |
 
-Each accepted change reprices the whole term, past days included, from the table supplied. So **keep
-a row for every value that a policy has had**, even one that was replaced on the day it was set.
-Without it, that policy's changes are held as NO-RATE, and that includes a CANCEL.
-
 ## What's proved, and what's tested
 
 These are proved of one policy's account, from when it's handed its changes and the rate table until
@@ -134,10 +150,12 @@ of the claims.
 - **Every covered day is in exactly one period**, and no other day is in any.
 - **Earlier charges plus the new postings equal the recomputed premium.** That's the sum of the
   periods' premiums, none of which is negative, and is the cost of their days to the nearest cent.
-  The annual premiums and the length of the year are as "Rates" says.
+  The rows that apply, the annual premiums and the length of the year are as "Rates" says.
 - **The order of arrival doesn't change the total.** The same accepted changes, VOIDs included, cost
   the same in any order and over any number of runs, if the last was priced from the same table.
   Which changes are accepted can depend on the order.
+- **Rows from after a policy's start don't change its total.** The last rule still holds if the
+  tables differ in such rows. That they alter none of its other records is only tested.
 - Billing one policy doesn't touch another's account.
 
 Of the ledger, it's proved that changes are restored under the same rules of contradiction, and that
@@ -152,9 +170,9 @@ The rest is only tested:
 - which reason and explanation a contradictory change gets, and that TOO-LARGE is only given for
   the cover as one of the changes left it
 
-Whole runs are compared with a plain model, through the ledger, with leap days, changes of rates and
-every reason for a hold. Others are shuffled and split among runs. The built program is run on
-100,000 policies, and on a fleet of 1,000 cars with 999 changes. Each takes a second or two.
+Whole runs are compared with a plain model, through the ledger, with leap days, dated and corrected
+rates, and every reason for a hold. Others are shuffled and split among runs. The built program is
+run on 100,000 policies, and on a fleet of 1,000 cars with 999 changes. Each takes a second or two.
 
 It isn't proved that the program can't panic. Overflow, and that each value fits its columns, are
 checked at run time, and a failure there exits with 101.

@@ -6,7 +6,7 @@ import ./policy { Contradiction, Policy, value_on }
 import ./pricing {
   Charge, Period, Quote, has_each_day_once, is_premium, is_quote_for, is_rated, shows_cover,
 }
-import ./rates { Rates, Unpriced }
+import ./rates { RateTable, Unpriced }
 
 pub type Account {
   policy: Policy? = none,
@@ -45,7 +45,7 @@ spec fn is_acceptable(change: Change, accepted: [Change]) -> Bool {
   not has_number(accepted, change.number) and not contradicts(change, accepted)
 }
 
-spec fn is_true_reason(hold: Hold, change: Change, accepted: [Change], rates: Rates) -> Bool {
+spec fn is_true_reason(hold: Hold, change: Change, accepted: [Change], rates: RateTable) -> Bool {
   match hold {
     :number_reused => has_number(accepted, change.number)
     :contradicts(_) => not has_number(accepted, change.number) and contradicts(change, accepted)
@@ -56,7 +56,7 @@ spec fn is_true_reason(hold: Hold, change: Change, accepted: [Change], rates: Ra
 
 // Whether a change got the right outcome, given those that were accepted before it. One that isn't
 // a repeat, and gives no true reason for a hold, can only be posted.
-spec fn is_right(entry: Entry, accepted: [Change], rates: Rates) -> Bool {
+spec fn is_right(entry: Entry, accepted: [Change], rates: RateTable) -> Bool {
   is_repeat = any earlier in accepted { earlier == entry.change }
   match entry.outcome {
     :repeat => is_repeat
@@ -83,18 +83,21 @@ spec fn posted_total(entries: [Entry]) -> Int {
 }
 
 // Whether the periods are the policy's cover, and the charges that stand are their premium.
-spec fn Account.is_settled(self, periods: [Period], rates: Rates) -> Bool {
+spec fn Account.is_settled(self, periods: [Period], rates: RateTable) -> Bool {
   @policy is some(current)
     and has_each_day_once(periods, current)
-    and periods.all(period => shows_cover(period, current) and is_rated(period, rates))
+    and periods.all(period => shows_cover(period, current))
+    and periods.all(period => is_rated(period, rates.as_of(current.start())))
     and periods.all(period => period.from < period.until and period.premium >= 0)
     and is_premium(total(@standing), periods, current)
     and total(@standing) == periods.sum(period => period.premium)
 }
 
 // Whether the quote is for the policy as it is, and its charges are the ones that stand.
-spec fn Account.is_billed_by(self, quote: Quote, rates: Rates) -> Bool {
-  @policy is some(current) and is_quote_for(quote, current, rates) and @standing == quote.charges
+spec fn Account.is_billed_by(self, quote: Quote, rates: RateTable) -> Bool {
+  @policy is some(current)
+    and is_quote_for(quote, current, rates.as_of(current.start()))
+    and @standing == quote.charges
 }
 
 pub fn Account.new() -> Account { Account {} }
@@ -113,7 +116,7 @@ fn Account.record(edit self, change: Change, take next: Policy) {
   @accepted[change.number] = change
 }
 
-fn Account.accept(edit self, change: Change, rates: Rates) -> Rebilled {
+fn Account.accept(edit self, change: Change, rates: RateTable) -> Rebilled {
   // A change that's held alters nothing.
   claim if fails { identical(self, old self) }
 
@@ -170,7 +173,7 @@ fn Account.accept(edit self, change: Change, rates: Rates) -> Rebilled {
 }
 
 // Takes one policy's changes in the order that they arrived.
-pub fn Account.post(edit self, changes: [Change], rates: Rates) -> Statement {
+pub fn Account.post(edit self, changes: [Change], rates: RateTable) -> Statement {
   spec before = changes_in(old @accepted)
 
   // Each change is reported once, in its turn, and with the right outcome.
@@ -249,22 +252,31 @@ pub fn Account.post(edit self, changes: [Change], rates: Rates) -> Statement {
   Statement { entries, balance: Balance { periods, earlier, owed: premium - earlier, premium } }
 }
 
-// What a customer pays in all doesn't depend on the order in which her accepted changes arrived, or
-// on how they were split among runs. `post` leaves an account settled whenever it accepts a change.
-pub proof fn order_makes_no_difference(
+// What a customer pays in all doesn't depend on the order in which her accepted changes arrived, on
+// how they were split among runs, or on rows of the table that are from after her policy's start.
+// `post` leaves an account settled whenever it accepts a change.
+pub proof fn order_and_later_rates_make_no_difference(
   first: Account,
   first_periods: [Period],
+  first_rates: RateTable,
   second: Account,
   second_periods: [Period],
-  rates: Rates,
+  second_rates: RateTable,
 ) {
-  require first.is_settled(first_periods, rates) and second.is_settled(second_periods, rates)
+  require first.is_settled(first_periods, first_rates)
+  require second.is_settled(second_periods, second_rates)
   require is_permutation(changes_in(first.accepted), changes_in(second.accepted))
+  require first.policy is some(current) and first_rates.agrees_until(second_rates, current.start())
   claim total(first.standing) == total(second.standing)
 
   if first.policy is some(one) and second.policy is some(other) {
     history.cover_ignores_order(one, changes_in(first.accepted), other, changes_in(second.accepted))
-    pricing.same_cover_costs_the_same(one, first_periods, other, second_periods, rates)
+    spec as_sold = first_rates.as_of(one.start())
+    prove every period in second_periods { is_rated(period, as_sold) } by {
+      rates.later_rows_alter_no_price(first_rates, second_rates, one.start(), period.fields)
+    }
+
+    pricing.same_cover_costs_the_same(one, first_periods, other, second_periods, as_sold)
   }
 }
 

@@ -12,13 +12,13 @@ fn amending(number: Number, effective: Str, edits: Str) -> Change {
 
 fn with_second_car() -> Account {
   var account = Account.new()
-  _ = account.post([opening(1), amending(2, "05-01", "CAR2=SUV")], Rates.read(rate_table))
+  _ = account.post([opening(1), amending(2, "05-01", "CAR2=SUV")], RateTable.read(rate_table))
   account
 }
 
 test "a late change reprices the later one, and the customer owes the difference" {
   var account = with_second_car()
-  statement = account.post([amending(3, "03-01", "AREA=CITY")], Rates.read(rate_table))
+  statement = account.post([amending(3, "03-01", "AREA=CITY")], RateTable.read(rate_table))
   expect statement.entries[0].outcome is :posted(postings)
     and postings.map(posting => posting.amount()) == [-490_00, 153_00, 735_00]
   expect statement.balance is some(Balance { earlier: 855_00, owed: 398_00, premium: 1253_00, .. })
@@ -26,7 +26,8 @@ test "a late change reprices the later one, and the customer owes the difference
 
 test "a change that's sent again isn't charged again" {
   var account = with_second_car()
-  statement = account.post([opening(1), amending(2, "05-01", "CAR2=SUV")], Rates.read(rate_table))
+  statement =
+    account.post([opening(1), amending(2, "05-01", "CAR2=SUV")], RateTable.read(rate_table))
   expect statement.entries.map(entry => entry.outcome) == [:repeat, :repeat]
   expect statement.balance is none
 }
@@ -39,14 +40,14 @@ test "a held change leaves the account as it was" {
     (amending(3, "03-01", "AREA=MOON"), Hold.unpriced(:no_rate("AREA", "MOON"))),
   )
   var account = with_second_car()
-  expect account.post([change], Rates.read(rate_table)).entries[0].outcome == :held(hold)
+  expect account.post([change], RateTable.read(rate_table)).entries[0].outcome == :held(hold)
   expect account == with_second_car()
 }
 
 test "a change that comes before its policy is held, and can be sent again" {
   var account = Account.new()
   early = amending(2, "05-01", "CAR2=SUV")
-  statement = account.post([early, opening(1), early], Rates.read(rate_table))
+  statement = account.post([early, opening(1), early], RateTable.read(rate_table))
   expect statement.entries[0].outcome == :held(:contradicts(:no_policy))
   expect account == with_second_car()
 }
@@ -54,12 +55,12 @@ test "a change that comes before its policy is held, and can be sent again" {
 test "a change is a repeat whatever order its fields are sent in" {
   var account = with_second_car()
   changes = [amending(3, "03-01", "AREA=CITY CAR1="), amending(3, "03-01", "CAR1= AREA=CITY")]
-  expect account.post(changes, Rates.read(rate_table)).entries[1].outcome == :repeat
+  expect account.post(changes, RateTable.read(rate_table)).entries[1].outcome == :repeat
 }
 
 test "a removal stays, with no effect, when the change that added its field is voided" {
   var account = with_second_car()
   changes = [amending(3, "06-01", "CAR2="), Change { policy: "P", number: 4, action: :void(2) }]
-  expect account.post(changes, Rates.read(rate_table)).balance is some(balance)
+  expect account.post(changes, RateTable.read(rate_table)).balance is some(balance)
     and balance.periods.map(period => period.premium) == [151_00, 214_00]
 }

@@ -4,7 +4,7 @@ import ./change { Amendment, Cancellation, Change, Day, Edit, Edits, Fields }
 import ./money
 import ./policy { Policy, conflicts_with, edited, has_same_cover, is_given, is_result_of, value_on }
 import ./pricing { Period, cannot_price, has_each_day_once, shows_cover }
-import ./rates { Rates, Unpriced }
+import ./rates { RateTable, Rates, Unpriced }
 
 part proofs/history
 
@@ -117,9 +117,16 @@ spec fn is_in_use(accepted: [Change], field: Text, value: Text) -> Bool {
   }
 }
 
-// Whether the table really has no row for a value in use, or prices some of them over the limit.
-pub spec fn is_unpriced(accepted: [Change], rates: Rates, reason: Unpriced) -> Bool {
+// Whether the table, as of the NEW's start, really has no row for a value in use, or prices some of
+// them over the limit.
+pub spec fn is_unpriced(accepted: [Change], rates: RateTable, reason: Unpriced) -> Bool {
   opaque
+  any change in accepted {
+    change.action is :open(start, _, _) and is_unpriced_by(accepted, rates.as_of(start), reason)
+  }
+}
+
+spec fn is_unpriced_by(accepted: [Change], rates: Rates, reason: Unpriced) -> Bool {
   match reason {
     :no_rate(field, value) => is_in_use(accepted, field, value) and not rates.has_rate(field, value)
     :too_large => any fields: Fields {

@@ -5,7 +5,7 @@ import ./change { Change, Fields }
 import ./forms
 import ./money { Annual }
 import ./pricing { Charge, Period }
-import ./rates { Rates }
+import ./rates { RateTable }
 import ./records { BadRecord, Reader }
 
 pub type Ledger { accounts: Map<Text, Account>, runs: Size, pub readonly checksum: u32 }
@@ -14,7 +14,7 @@ pub fn Ledger.new() -> Ledger { Ledger { accounts: Map(), runs: 0, checksum: 0 }
 
 pub fn Ledger.next_run(self) -> Int { @runs + 1 }
 
-pub fn Ledger.post(edit self, policy: Str, changes: [Change], rates: Rates) -> Statement {
+pub fn Ledger.post(edit self, policy: Str, changes: [Change], rates: RateTable) -> Statement {
   // It bills from this policy's own account, and keeps the result there.
   claim if result.balance is some(balance) {
     balance.earlier == ((old @accounts).get(policy)?.charged() else 0)

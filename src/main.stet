@@ -6,7 +6,7 @@ import system
 import ./change { Change }
 import ./forms
 import ./ledger { Ledger }
-import ./rates { Rates }
+import ./rates { RateTable }
 import ./report
 
 // Replays policy changes in effective order, and prints the records that bill them.
@@ -20,7 +20,7 @@ Options is cli.Cli {
   changes as "CHANGES", rates as "--rates FILE", ledger as "--ledger FILE"
 }
 
-data Input { changes: List<Change>, rates: Rates, ledger: Ledger }
+data Input { changes: List<Change>, rates: RateTable, ledger: Ledger }
 
 type BadInput { message: Text }
 
@@ -44,7 +44,7 @@ fn load<T: Owned, E: Shown>(file: cli.File?, parse: fn(Str) -> T fails E) -> T {
 
 fn read_input(options: Options) -> Input {
   Input {
-    rates: load(options.rates, text => Rates.read(text)),
+    rates: load(options.rates, text => RateTable.read(text)),
     ledger: if options.ledger is some(file) {
       load(file, text => Ledger.read(text))
     } else {

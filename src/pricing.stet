@@ -3,7 +3,7 @@ import time
 import ./change { Cancellation, Day, Fields, Number }
 import ./money { Annual }
 import ./policy { Policy, Version, has_same_cover, is_given, value_on }
-import ./rates { Rates, Tally, Unpriced, cost_ignores_order }
+import ./rates { RateTable, Rates, Tally, Unpriced, cost_ignores_order }
 
 part proofs/pricing
 
@@ -120,12 +120,18 @@ pub spec fn is_quote_for(quote: Quote, policy: Policy, rates: Rates) -> Bool {
     )
 }
 
+// The whole term is priced as of its start, whatever the date of a change.
 // This runs for every change that arrives, so it lists no period's fields.
-pub fn quote(policy: Policy, rates: Rates) -> Quote {
-  claim if succeeds { is_quote_for(result, policy, rates) }
-  claim if fails reason { cannot_price(policy, rates, reason) }
+pub fn quote(policy: Policy, rate_table: RateTable) -> Quote {
+  claim if succeeds {
+    is_quote_for(result, policy, rate_table.as_of(policy.start()))
+  }
 
-  annuals = annual_premiums(policy, rates)
+  claim if fails reason {
+    cannot_price(policy, rate_table.as_of(policy.start()), reason)
+  }
+
+  annuals = annual_premiums(policy, rate_table.as_of(policy.start()))
   Quote { charges: charges_of(policy, annuals), annuals }
 }
 

@@ -2,7 +2,7 @@ import ./samples { amendment, day, rate_table }
 
 // Returns the premium of each period, and the amount of each charge.
 fn amounts(policy: Policy) -> (List<Int>, List<Int>) {
-  priced = quote(policy, Rates.read(rate_table))
+  priced = quote(policy, RateTable.read(rate_table))
   (
     priced.periods(policy).map(period => period.premium),
     priced.charges.map(charge => charge.amount),

@@ -1,13 +1,14 @@
 // The rate table, which prices a year of cover from a policy's fields.
 import big { Integer }
 import csv
-import ./change { Edit, Edits, Fields }
+import time
+import ./change { Day, Edit, Edits, Fields }
 import ./money { Annual, Dollars }
 import ./policy { edited }
 
 part proofs/rates
 
-// A row with this value applies to any value of its field that has no row of its own.
+// A row with this value applies to any value of its field that has no row of its own yet.
 const any_value = "*"
 
 type Name = Text where not it.is_empty(), "can't be blank"
@@ -18,38 +19,99 @@ type Factor = Multiplier where it >= 0, "can't be negative"
 // A factor of 1, in ten-thousandths.
 const unit = Multiplier(1).units
 
-data Row { field: Name, value: Name, charge: Charge?, factor: Factor? }
+// In CSV, a plain time.Date would also accept other forms than YYYY-MM-DD.
+data RowDate { day: Day }
+
+RowDate is Shown {
+  fn text(self) -> Text { "{time.Date.from_day_number(@day)}" }
+}
+
+RowDate is FromText {
+  misfit = "must be a date such as 2026-03-01"
+
+  fn read(text: Str) -> RowDate? { RowDate { day: (try time.Date.parse(text)).day_number() } }
+}
+
+data Row { field: Name, value: Name, charge: Charge?, factor: Factor?, from: RowDate? }
 Row is csv.Csv
 
-pub type Rates { rows: Map<Text, Map<Text, Row>> }
+// A row with no date is earlier than every day.
+fn Row.first_day(self) -> Int { @from?.day else Int.min_value() }
 
-type RepeatedRow { field: Text, value: Text }
+// The rows for one value of one field, earliest first.
+type Series { rows: List<Row> = [] }
+  claim every i in 0..@rows.size {
+    every j in 0..i { @rows[j].first_day() < @rows[i].first_day() }
+  }
+
+pub type RateTable { series: Map<Text, Map<Text, Series>> }
+
+// The table as it stands on one day. Nothing can be priced until that day is chosen.
+pub type Rates { source: read RateTable, day: Day }
+
+type RepeatedRow { row: Row }
 
 RepeatedRow is Shown {
-  fn text(self) -> Text { "{@field} has two rows for {@value}" }
+  fn text(self) -> Text {
+    dated: Text = if @row.from is some(date) { " from {date}" } else { "" }
+    "{@row.field} has two rows for {@row.value}{dated}"
+  }
 }
 
 pub type Unpriced = no_rate(field: Text, value: Text) | too_large
 
-pub fn Rates.read(text: Str) -> Rates {
-  var rows = Map<Text, Map<Text, Row>>()
-  for row in csv.decode<Row>(text, ',', csv.RecordOptions { trim_cells: true }) {
-    edit by_value = rows.get_or_insert(row.field, Map())
-    if by_value.has(row.value) { fail RepeatedRow { field: row.field, value: row.value } }
-    by_value[row.value] = row
+pub fn RateTable.read(text: Str) -> RateTable {
+  options = csv.RecordOptions { trim_cells: true, allow_missing: ["from"] }
+  var rows = csv.decode<Row>(text, ',', options), series = Map<Text, Map<Text, Series>>()
+
+  // This way each row goes at the end of its series, and moves no others.
+  rows.sort_by_int(row => row.first_day())
+  for row in rows {
+    series.get_or_insert(row.field, Map()).get_or_insert(row.value, Series {}).add(row)
   }
 
-  Rates { rows }
+  RateTable { series }
 }
 
+fn Series.add(edit self, row: Row) {
+  at = @rows.partition_point(other => other.first_day() < row.first_day())
+  if @rows.get(at)?.first_day() == row.first_day() { fail RepeatedRow { row } }
+  @rows.insert(at, row)
+}
+
+fn Series.latest(self, day: Day) -> read Row? {
+  claim result == @rows_by(day).last()
+
+  @rows.get(@rows.partition_point(row => row.first_day() <= day) - 1)
+}
+
+spec fn Series.rows_by(self, day: Int) -> [Row] {
+  @rows.filter(row => row.from is none or (row.from is some(date) and date.day <= day))
+}
+
+// Returns a value's own rows, earliest first, apart from those that are from after the day.
+spec fn RateTable.rows_by(self, field: Text, value: Text, day: Int) -> [Row] {
+  by_value = @series.get(field) else return []
+  own = by_value.get(value) else return []
+  own.rows_by(day)
+}
+
+// Whether two tables differ only in rows that are from after the day.
+pub spec fn RateTable.agrees_until(self, other: RateTable, day: Int) -> Bool {
+  every field: Text, value: Text {
+    @rows_by(field, value, day) == other.rows_by(field, value, day)
+  }
+}
+
+pub fn RateTable.as_of(self, day: Day) -> Rates { Rates { source: self, day } }
+
 fn Rates.row(self, field: Str, value: Str) -> read Row? {
-  by_value = try @rows.get(field)
-  by_value.get(value) else by_value.get(any_value)
+  by_value = try @source.series.get(field)
+  by_value.get(value)?.latest(@day) else by_value.get(any_value)?.latest(@day)
 }
 
 spec fn Rates.row_for(self, field: Text, value: Text) -> Row? {
-  by_value = try @rows.get(field)
-  if by_value.has(value) { by_value[value] } else { by_value.get("*") }
+  @source.rows_by(field, value, @day).last() else @source.rows_by(field, "*", @day).last()
 }
 
 pub spec fn Rates.has_rate(self, field: Text, value: Text) -> Bool {

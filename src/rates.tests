@@ -1,8 +1,8 @@
-fn table_of(rows: Str) -> Rates { Rates.read("field,value,charge,factor\n{rows}") }
+fn table_of(rows: Str) -> RateTable { RateTable.read("field,value,charge,factor\n{rows}") }
 
 fn price(rows: Str, fields: List<(Text, Text)>) -> Annual {
   var tally = Tally.new()
-  tally.apply(Map.of(fields, ((field, value)) => (field, Edit.set(value))), table_of(rows))
+  tally.apply(Map.of(fields, ((field, value)) => (field, Edit.set(value))), table_of(rows).as_of(0))
   tally.annual_premium()
 }
 
@@ -21,8 +21,9 @@ test "the premium is rounded once, after all of the factors" {
 }
 
 test "a rate that's replaced or removed leaves no trace, even if its factor is 0" {
-  rates =
+  rate_table =
     table_of("A,*,100,1.1337\nB,zero,7,0\nB,one,7,1\nB,tiny,7,0.0003\nB,free,,\nB,double,1,2\n")
+  rates = rate_table.as_of(0)
   var tally = Tally.new()
   first = each("zero", "one", "tiny", "free")
   tally.apply(Map.of_pairs([("B", Edit.set(first)), ("A", Edit.set("x"))]), rates)

@@ -100,10 +100,11 @@ pub proof fn conflicts_as_sent(current: Policy?, accepted: [Change], change: Cha
 pub proof fn is_unpriced_as_sent(
   policy: Policy,
   accepted: [Change],
-  rates: Rates,
+  rates: RateTable,
   reason: Unpriced,
 ) {
-  require is_policy_of(policy, accepted) and cannot_price(policy, rates, reason)
+  require is_policy_of(policy, accepted)
+    and cannot_price(policy, rates.as_of(policy.start()), reason)
   claim is_unpriced(accepted, rates, reason)
 
   prove every field: Text, value: Text {

@@ -105,3 +105,31 @@ proof fn factor_comes_out(rates: Rates, entries: [Entry], at: Int) {
 
   if at < entries.size - 1 { factor_comes_out(rates, entries[..entries.size - 1], at) }
 }
+
+pub proof fn later_rows_alter_no_price(
+  first: RateTable,
+  second: RateTable,
+  day: Day,
+  fields: Fields,
+) {
+  require first.agrees_until(second, day)
+  claim every annual: Int {
+    first.as_of(day).prices(fields, annual) == second.as_of(day).prices(fields, annual)
+  }
+
+  same_rows_give_same_totals(first.as_of(day), second.as_of(day), fields.entry_list())
+  prove first.as_of(day).cost(fields) == second.as_of(day).cost(fields)
+}
+
+proof fn same_rows_give_same_totals(first: Rates, second: Rates, entries: [Entry]) {
+  require every field: Text, value: Text {
+    first.row_for(field, value) == second.row_for(field, value)
+  }
+
+  claim entries.sum(entry => first.cents(entry)) == entries.sum(entry => second.cents(entry))
+  claim first.factors(entries) == second.factors(entries)
+
+  if not entries.is_empty() {
+    same_rows_give_same_totals(first, second, entries[..entries.size - 1])
+  }
+}
