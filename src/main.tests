@@ -362,6 +362,32 @@ test "nothing is billed if a second ledger or rate table would be ignored" with 
   })
 }
 
+test "a NEW isn't charged again from a ledger that was emptied, if the run is numbered"
+    with scenarios {
+  input = "HDR PA-1         001 NEW    2026-01-01 2027-01-01\nFLD CAR1         SEDAN\n"
+  with_tool(() => {
+    expect run_command("--rates rates --run 1", input: input) == CommandResult { stdout: sold_2026 }
+    write_file("ledger", "")
+    expect run_command("--rates rates --ledger ledger --run 2", input: input)
+      == refused("--run is 2, but the ledger makes this run 1")
+  })
+}
+
+test "a run's number has to be one positive whole number" with scenarios {
+  (option, problem) = each(
+    ("--run 0", "--run: has to be a positive whole number"),
+    ("--run -1", "--run: has to be a positive whole number"),
+    ("--run 1.0", "--run has to be an integer"),
+    ("--run one", "--run has to be an integer"),
+    ("--run 99999999999999999999", "--run is out of range"),
+    ("--run 2 --run 1", "--run was given twice"),
+  )
+  with_tool(() => {
+    expect run_command("--rates rates {option}", input: until_may)
+      == refused("{problem} (see --help)")
+  })
+}
+
 test "nothing is billed from a file that's cut inside a line" with scenarios {
   changes = "{until_may}FLD ADDRESS      7 Mill Road, Flat 2\n"
   with_tool(() => {
