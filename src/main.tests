@@ -569,6 +569,35 @@ test "rows from after a policy's start alter none of its records, whenever they'
   })
 }
 
+test "whichever runs a ledger has lost, only the number that END would have is accepted" (
+  plan: Plan,
+) with scenarios {
+  input = Model { policy: "P0", term: plan.term }.records(Form { number: 1, request: :open })
+  with_tool(() => {
+    var cuts: List<Text> = [""], kept = ""
+    for line in compare_with_model([plan], []).lines() {
+      kept += "{line}\n"
+      if line.starts_with("END") { cuts.push(kept) }
+    }
+
+    for runs, ledger in cuts {
+      write_file("ledger", ledger)
+      unnumbered = run_command("--rates rates --ledger ledger", input: input)
+      for run in Set.of([1, max(runs, 1), runs + 1, runs + 2, cuts.size]) {
+        expect run_command("--rates rates --ledger ledger --run {run.zero_pad(10)}", input: input)
+          == if run == runs + 1 {
+            unnumbered
+          } else {
+            refused("--run is {run}, but the ledger makes this run {runs + 1}")
+          }
+      }
+    }
+
+    expect run_command("--rates rates --run {cuts.size}", input: input)
+      == refused("--run is {cuts.size}, but with no --ledger this is run 1")
+  })
+}
+
 type Printable = u8 where ' ' <= it <= '~'
 
 // Returns the ledger with one character of one record replaced.
