@@ -7,15 +7,11 @@ SPEC.md is a brief, so these were decided here. The owner may want them otherwis
    and reissued, even if its price comes out the same, since the cover that it describes has changed.
 2. **Is a cancellation that's dated before a later change contradictory?** Yes, so it's held: it
    would erase that change. A clerk who means it voids the later change first.
-3. **Where do the earlier charges come from?** From the output of earlier runs, given back as a
-   ledger. Without one, nothing has been charged yet. So if `--ledger` is forgotten, or the ledger
-   has been emptied or has lost its last runs, a change that's sent again is charged again, against
-   rule 5. The only sign is the run's number in END. Should the caller have to give that number?
-4. **How is a file known to be whole?** Its last line has to have a line ending, even in the rate
+3. **How is a file known to be whole?** Its last line has to have a line ending, even in the rate
    table, where CSV doesn't ask for one. A file of changes or rates that's cut exactly at the end of
    a line can't be told from a shorter one. To catch that, the forms would have to end with a
    trailer record that counts the others. Can they?
-5. **Should a term of whole years cost just that many annual premiums?** Every day is priced by the
+4. **Should a term of whole years cost just that many annual premiums?** Every day is priced by the
    length of the first year, so 2027 and 2028 at 365.00 cost 731.00. The alternative is to price
    each policy year by its own length.
 
@@ -24,13 +20,13 @@ SPEC.md is a brief, so these were decided here. The owner may want them otherwis
 2. Every covered day belongs to exactly one period, and no other day belongs to any.
 3. Earlier charges plus the new records equal the recomputed premium, to the cent.
 4. A contradictory change is held, and a held change alters neither cover nor charges.
-5. Nobody is charged twice for a change that's sent twice. (This needs the whole ledger. See
-   question 3.)
+5. Nobody is charged twice for a change that's sent twice. This needs the whole ledger, so a run
+   whose `--run` is wrong bills nobody.
 6. What a customer pays in all doesn't depend on how late her accepted changes arrived. (A correction
    to the rate table is the exception: it reaches a policy only with its next accepted change.)
 7. Nothing is billed from a file that can't be read in full, or that's cut inside a line. A cut at
    the end of a line is noticed only inside one of the ledger's runs, or where it leaves a header
-   with no fields (question 4).
+   with no fields (question 3).
 8. Adding rows dated after a policy's start never alters what it's billed, however late its changes
    arrive.
 

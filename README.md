@@ -5,7 +5,7 @@ and reissues the later ones, and prints the policy's periods of cover and the ne
 
 Build it with `stet release -o out/sequencer`.
 
-    sequencer [CHANGES] --rates FILE [--ledger FILE]
+    sequencer [CHANGES] --rates FILE [--ledger FILE] [--run N]
 
 It reads the changes in the order they arrived, from standard input if no file is named. It keeps
 nothing itself: add each run's output to a ledger, and give that to the next run, so that it knows
@@ -24,15 +24,19 @@ that leaves a NEW or a CHANGE with no fields. So check that a transfer has finis
 it. A change that lost some of its fields that way is held as REUSED when it's sent again in full.
 
 The ledger's changes, postings, periods and totals have to agree, and each run ends with a checksum.
-That catches a stray edit, but not a forgery. **Nor does it catch whole runs lost from the ledger's
-end**, or an empty ledger, and their changes are charged again if they're sent again.
+That catches a stray edit, but not a forgery.
+
+`--run N` gives the number that this run's END should have, and the run is refused if it would have
+another. With no ledger, or an empty one, the run is 1. Count the runs yourself, and don't take N from
+the ledger. **Without `--run`, a ledger that's forgotten, emptied or has lost its last runs goes
+unnoticed**, and their changes are charged again if they're sent again.
 
 ## An example
 
 A customer adds a car in May. In June she reports that she moved to the city in March.
 
-    out/sequencer example/may.txt --rates example/rates.csv > ledger.txt
-    out/sequencer example/june.txt --rates example/rates.csv --ledger ledger.txt > run.txt
+    out/sequencer example/may.txt --rates example/rates.csv --run 1 > ledger.txt
+    out/sequencer example/june.txt --rates example/rates.csv --ledger ledger.txt --run 2 > run.txt
     cat run.txt >> ledger.txt
 
 run.txt then says that she was charged 855.00 before, and owes 398.00 more:
@@ -161,6 +165,9 @@ of the claims.
 Of the ledger, it's proved that changes are restored under the same rules of contradiction, and that
 periods pass their check only if they show the cover that those changes give, and add up to the
 charges. That the reader makes this check on every statement is only tested.
+
+Of the command, it's proved that billing doesn't begin if `--run` differs from the ledger's next run.
+Counting the ledger's runs, and printing that number in END, are only tested.
 
 The rest is only tested:
 - reading and writing the records, the rate table and the ledger, and refusing a cut or damaged file

@@ -9,15 +9,18 @@ import ./ledger { Ledger }
 import ./rates { RateTable }
 import ./report
 
+type RunNumber = Int where it >= 1, "has to be a positive whole number"
+
 // Replays policy changes in effective order, and prints the records that bill them.
 data Options {
   changes: cli.File?,  // the changes, in the order they arrived (default: standard input)
   rates: cli.File,     // the rate table, as CSV
   ledger: cli.File?,   // the output of all earlier runs, joined in order
+  run: RunNumber?,     // the number that this run's END should have
 }
 
 Options is cli.Cli {
-  changes as "CHANGES", rates as "--rates FILE", ledger as "--ledger FILE"
+  changes as "CHANGES", rates as "--rates FILE", ledger as "--ledger FILE", run as "--run N"
 }
 
 data Input { changes: List<Change>, rates: RateTable, ledger: Ledger }
@@ -43,7 +46,7 @@ fn load<T: Owned, E: Shown>(file: cli.File?, parse: fn(Str) -> T fails E) -> T {
 }
 
 fn read_input(options: Options) -> Input {
-  Input {
+  input = Input {
     rates: load(options.rates, text => RateTable.read(text)),
     ledger: if options.ledger is some(file) {
       load(file, text => Ledger.read(text))
@@ -52,6 +55,20 @@ fn read_input(options: Options) -> Input {
     },
     changes: load(options.changes, text => forms.read_all(text)),
   }
+
+  // A ledger that has lost its last runs is still a valid one, so only the caller can tell.
+  run = input.ledger.next_run()
+  if options.run is some(given) and given != run {
+    reason = if options.ledger is none {
+      "with no --ledger this is"
+    } else {
+      "the ledger makes this"
+    }
+
+    fail BadInput { message: "--run is {given}, but {reason} run {run}" }
+  }
+
+  input
 }
 
 // Prints a statement for each policy, and returns how many changes were held.
@@ -82,6 +99,13 @@ fn exit_with(exit_code: u8, message: Str) -> u8 {
 }
 
 fn main() -> u8 {
+  // Nobody is billed unless the ledger leads up to the run that was asked for.
+  claim before print_run(billed) {
+    any cli.read<Options>(_, _, _, _, _) returned asked {
+      asked.run is none or asked.run == billed.ledger.next_run()
+    }
+  }
+
   options = cli.read<Options>("sequencer", reject_repeats: true) catch e { return cli.report(e) }
   input = read_input(options) catch e { return exit_with(2, e.message) }
   held = print_run(input) catch e { return exit_with(101, "the output is incomplete: {e}") }
