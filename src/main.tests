@@ -405,7 +405,110 @@ test "nothing is billed from a file that's cut inside a line" with scenarios {
   })
 }
 
-// Nothing marks the end of a file of changes, so this is a limit that README.md gives.
+const sedan_rates = """
+  field,value,charge,factor
+  CAR1,SEDAN,365.00,
+  AREA,CITY,,1.5
+  ADDRESS,*,,
+
+  """
+
+test "a NEW that has lost its last line isn't billed under --trailers" with scenarios {
+  cut = "HDR PA-1         001 NEW    2026-01-01 2027-01-01\nFLD CAR1         SEDAN\n"
+  with_tool(() => {
+    write_file("rates", "{sedan_rates}TRL 0000000004\n")
+    expect run_command("--rates rates --trailers", input: each(cut, ""))
+      == refused("standard input: it has no trailer, so it may be cut short")
+
+    whole = "{cut}FLD AREA         CITY\nTRL 0000000003\n"
+    expect tagged(run_command("--rates rates --trailers", input: whole).stdout, "NET")
+      == ["NET PA-1                      0.00            547.50            547.50"]
+  })
+}
+
+test "trailers are checked and left out of the output" with scenarios {
+  input = """
+    HDR PA-1         001 NEW    2026-01-01 2027-01-01
+    FLD CAR1         SEDAN
+    HDR PA-1         002 CHANGE 2026-03-01
+    FLD AREA         CITY
+    TRL 0000000004
+
+    """
+  expected = """
+    DUP PA-1         001
+    HDR PA-1         002 CHANGE 2026-03-01
+    FLD AREA         CITY
+    ISS PA-1         002 2026-03-01            153.00
+    PER PA-1         2026-01-01 2026-03-01            365.00             59.00
+    VAL CAR1         SEDAN
+    PER PA-1         2026-03-01 2027-01-01            547.50            459.00
+    VAL AREA         CITY
+    VAL CAR1         SEDAN
+    NET PA-1                    365.00            153.00            518.00
+    END 0000000002 0000000010 0539267481
+
+    """
+  with_tool(() => {
+    write_file("rates", "{risen_rates}TRL 0000000005\n")
+    write_file("ledger", sold_2026)
+    expect run_command("--rates rates --ledger ledger --run 2 --trailers", input: input)
+      == CommandResult { stdout: expected }
+  })
+}
+
+test "a bad trailer is refused, with or without --trailers" with scenarios {
+  malformed = "line 5: expected a trailer: TRL, a space and ten digits"
+  (ending, problem) = each(
+    ("TRL 0000000005\n", "line 5: the trailer's count is 5, but should be 4"),
+    ("\nTRL 0000000004\n", "line 6: the trailer's count is 4, but should be 5"),
+    ("TRL 0000000004\n\nx\n", "line 5: only blank lines may follow the trailer"),
+    ("TRL 0000000004\nTRL 0000000005\n", "line 5: only blank lines may follow the trailer"),
+    ("TRL 4\n", malformed),
+    ("TRL +000000004\n", malformed),
+    ("TRL 0000000004 x\n", malformed),
+    ("TRL\n", malformed),
+    ("TRL 0000000004", "its last line has no line ending, so it may be cut short"),
+  )
+  changes = "{until_may.lines()[..3].join("\n")}\nFLD ADDRESS      The 5\" Nail, Low Rd\n"
+  with_tool(() => {
+    write_file("changes", "{changes}TRL 0000000004\n")
+    write_file("rates", "{sedan_rates}TRL 0000000004\n")
+    (name, above) = each(("changes", changes), ("rates", "{sedan_rates}"))
+    write_file(name, above + ending)
+    expect run_command("changes --rates rates{each("", " --trailers")}")
+      == refused("{name}: {problem}")
+  })
+}
+
+test "a row for a field called TRL, or a line of a quoted cell, isn't a trailer" with scenarios {
+  (row, count) = each(
+    ("TRL,x,365,,", 2),
+    ("TRL , x, 365,,", 2),
+    ("TRL,x,365,,\"see\nTRL 0000000002\nabove\"", 4),
+  )
+  input = "HDR P            001 NEW    2026-01-01 2027-01-01\nFLD TRL          x\n"
+  with_tool(() => {
+    trailer = each("", "TRL 000000000{count}\n")
+    write_file("rates", "field,value,charge,factor,note\n{row}\n{trailer}")
+    expect tagged(run_command("--rates rates", input: input).stdout, "ISS")
+      == ["ISS P            001 2026-01-01            365.00"]
+  })
+}
+
+test "a run with no changes has just a trailer, and a ledger has none" with scenarios {
+  with_tool(() => {
+    write_file("rates", "{sedan_rates}TRL 0000000004\n")
+    expect run_command("--rates rates --trailers", input: "{each("", "\u{FEFF}")}TRL 0000000000\n")
+      == CommandResult { stdout: "END 0000000001 0000000000 0000000000\n" }
+
+    write_file("ledger", "{sold_2026}TRL 0000000007\n")
+    expect run_command("--rates rates --ledger ledger", input: "")
+      == refused("ledger: line 8: expected a record type in columns 1-3")
+  })
+}
+
+// Without a trailer, nothing marks the end of a file, so this is a limit that README.md gives.
 test "a change that's cut between its fields is billed, and held when it's sent in full"
     with scenarios {
   with_tool(() => {
