@@ -701,6 +701,53 @@ test "whichever runs a ledger has lost, only the number that END would have is a
   })
 }
 
+test "under --trailers, a whole file is billed as usual, and one that has lost its end isn't" (
+  plan: Plan,
+  sheet: Sheet,
+  is_spaced: Bool,
+  is_crlf: Bool,
+  column: u8,
+) with scenarios {
+  model = Model { policy: "P", term: plan.term }
+  changes = plan.runs()[0].first_items(4).map(form => model.records(form)).join("")
+  line_end = if is_crlf { "\r\n" } else { "\n" }
+  gap = line_end.repeat(if is_spaced { 2 } else { 1 })
+  with_tool(() => {
+    write_file("rates", sheet.csv())
+    usual = run_command("--rates rates", input: changes)
+
+    var files = List<(Text, Text, Text)>()
+    for (name, text) in [("changes", changes), ("rates", sheet.csv())] {
+      body = text.replace("\n", gap)
+      trailer = "TRL {body.count("\n").zero_pad(10)}{gap.replace(line_end, "  {line_end}")}"
+      write_file(name, body + trailer)
+      files.push((name, body, trailer))
+    }
+
+    expect run_command("changes --rates rates") == usual
+    expect run_command("changes --rates rates --trailers") == usual
+    for (name, body, trailer) in files {
+      // It's cut after a line, or inside one, or has lost its last records but kept its trailer.
+      for size in 0..=body.size {
+        if size > 0 and body[size - 1] != '\n' { continue }
+        var damaged: List<Text> = [
+          body[..size],
+          (body + trailer).first_bytes(size + Int(column) % 14),
+        ]
+        if size < body.size { damaged.push(body[..size] + trailer) }
+        for text in damaged {
+          write_file(name, text)
+          ran = run_command("changes --rates rates --trailers")
+          expect ran.exit_code == 2 and ran.stdout == ""
+          expect ran.stderr.starts_with("sequencer: {name}: ") and ran.stderr.contains("trailer")
+        }
+      }
+
+      write_file(name, body + trailer)
+    }
+  })
+}
+
 type Printable = u8 where ' ' <= it <= '~'
 
 // Returns the ledger with one character of one record replaced.
