@@ -7,11 +7,7 @@ SPEC.md is a brief, so these were decided here. The owner may want them otherwis
    and reissued, even if its price comes out the same, since the cover that it describes has changed.
 2. **Is a cancellation that's dated before a later change contradictory?** Yes, so it's held: it
    would erase that change. A clerk who means it voids the later change first.
-3. **How is a file known to be whole?** Its last line has to have a line ending, even in the rate
-   table, where CSV doesn't ask for one. A file of changes or rates that's cut exactly at the end of
-   a line can't be told from a shorter one. To catch that, the forms would have to end with a
-   trailer record that counts the others. Can they?
-4. **Should a term of whole years cost just that many annual premiums?** Every day is priced by the
+3. **Should a term of whole years cost just that many annual premiums?** Every day is priced by the
    length of the first year, so 2027 and 2028 at 365.00 cost 731.00. The alternative is to price
    each policy year by its own length.
 
@@ -24,9 +20,8 @@ SPEC.md is a brief, so these were decided here. The owner may want them otherwis
    whose `--run` is wrong bills nobody.
 6. What a customer pays in all doesn't depend on how late her accepted changes arrived. (A correction
    to the rate table is the exception: it reaches a policy only with its next accepted change.)
-7. Nothing is billed from a file that can't be read in full, or that's cut inside a line. A cut at
-   the end of a line is noticed only inside one of the ledger's runs, or where it leaves a header
-   with no fields (question 3).
+7. Nothing is billed from a file that can't be read in full, or that's cut inside a line. Under
+   `--trailers`, nobody is billed if the changes or the rates have lost records from their end.
 8. Adding rows dated after a policy's start never alters what it's billed, however late its changes
    arrive.
 
@@ -50,6 +45,8 @@ SPEC.md is a brief, so these were decided here. The owner may want them otherwis
   a field that's given twice under one header.
 - A rate table is refused if it has a negative number. Its columns may be in any order, and others
   are ignored.
+- A line that begins with TRL is taken for a trailer, and may have trailing spaces. In the rate table,
+  one that has a comma, or is inside a quoted cell, is part of a row. Each line of such a cell counts.
 - An option that's given twice is refused.
 - A ledger is refused if a run in it is cut short, repeated or out of order, has lost or gained a
   record, or has changes, postings, periods and a NET that don't match each other. So of two runs

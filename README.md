@@ -5,7 +5,7 @@ and reissues the later ones, and prints the policy's periods of cover and the ne
 
 Build it with `stet release -o out/sequencer`.
 
-    sequencer [CHANGES] --rates FILE [--ledger FILE] [--run N]
+    sequencer [CHANGES] --rates FILE [--ledger FILE] [--run N] [--trailers]
 
 It reads the changes in the order they arrived, from standard input if no file is named. It keeps
 nothing itself: add each run's output to a ledger, and give that to the next run, so that it knows
@@ -18,10 +18,15 @@ what has been accepted and charged.
 | 2 | An option or an input is bad, and nothing was printed. |
 | any other | The output may be incomplete, so leave it out of the ledger. |
 
-Every line of every input has to have a line ending, or the file is refused as cut short. **A file
-of changes or rates that's cut exactly at the end of a line is billed as if it were whole**, unless
-that leaves a NEW or a CHANGE with no fields. So check that a transfer has finished before you run
-it. A change that lost some of its fields that way is held as REUSED when it's sent again in full.
+Every line of every input has to have a line ending, or the file is refused as cut short.
+
+The changes and the rate table may each end with a trailer: `TRL`, a space, and ten digits that count
+all the lines above it, blank lines and the table's heading included. A wrong count, or anything but
+blank lines after it, refuses the file. With `--trailers` both must have one, even an empty file or
+standard input. The ledger has none. **Without `--trailers`, a file that's cut exactly at the end of a
+line loses its trailer too, and is billed as if it were whole**, unless that leaves a NEW or a CHANGE
+with no fields. A change that lost some of its fields that way is held as REUSED when it's sent again
+in full.
 
 The ledger's changes, postings, periods and totals have to agree, and each run ends with a checksum.
 That catches a stray edit, but not a forgery.
@@ -35,8 +40,9 @@ unnoticed**, and their changes are charged again if they're sent again.
 
 A customer adds a car in May. In June she reports that she moved to the city in March.
 
-    out/sequencer example/may.txt --rates example/rates.csv --run 1 > ledger.txt
-    out/sequencer example/june.txt --rates example/rates.csv --ledger ledger.txt --run 2 > run.txt
+    out/sequencer example/may.txt --rates example/rates.csv --run 1 --trailers > ledger.txt
+    out/sequencer example/june.txt --rates example/rates.csv --ledger ledger.txt \
+      --run 2 --trailers > run.txt
     cat run.txt >> ledger.txt
 
 run.txt then says that she was charged 855.00 before, and owes 398.00 more:
@@ -171,7 +177,7 @@ Counting the ledger's runs, and printing that number in END, are only tested.
 
 The rest is only tested:
 - reading and writing the records, the rate table and the ledger, and refusing a cut or damaged file
-- the ledger's checksum
+- the trailers, and the ledger's checksum
 - sorting the changes by policy, handing them to the right account, and the exit codes
 - which changes are reversed and reissued, and how the total is split among postings and periods
 - which reason and explanation a contradictory change gets, and that TOO-LARGE is only given for

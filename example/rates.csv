@@ -6,3 +6,4 @@ CAR2,SUV,730.00,
 AREA,RURAL,,1
 AREA,CITY,,1.5
 ADDRESS,*,,
+TRL 0000000008

@@ -8,6 +8,7 @@ import ./forms
 import ./ledger { Ledger }
 import ./rates { RateTable }
 import ./report
+import ./trailer
 
 type RunNumber = Int where it >= 1, "has to be a positive whole number"
 
@@ -17,6 +18,7 @@ data Options {
   rates: cli.File,     // the rate table, as CSV
   ledger: cli.File?,   // the output of all earlier runs, joined in order
   run: RunNumber?,     // the number that this run's END should have
+  trailers: Bool,      // require a trailer at the end of the changes and of the rate table
 }
 
 Options is cli.Cli {
@@ -37,7 +39,7 @@ fn load<T: Owned, E: Shown>(file: cli.File?, parse: fn(Str) -> T fails E) -> T {
   text = bytes.utf8() else fail BadInput { message: "{name}: it isn't UTF-8 text" }
   parsed = parse(text) catch e { fail BadInput { message: "{name}: {e}" } }
 
-  // What's left of a value or a factor that was cut still parses, so this is the only sign.
+  // What's left of a value or a factor that was cut still parses, so this may be the only sign.
   if not (text.is_empty() or text.ends_with("\n")) {
     fail BadInput { message: "{name}: its last line has no line ending, so it may be cut short" }
   }
@@ -47,13 +49,16 @@ fn load<T: Owned, E: Shown>(file: cli.File?, parse: fn(Str) -> T fails E) -> T {
 
 fn read_input(options: Options) -> Input {
   input = Input {
-    rates: load(options.rates, text => RateTable.read(text)),
+    rates: load(options.rates, text => RateTable.read(trailer.strip(text, :csv, options.trailers))),
     ledger: if options.ledger is some(file) {
       load(file, text => Ledger.read(text))
     } else {
       Ledger.new()
     },
-    changes: load(options.changes, text => forms.read_all(text)),
+    changes: load(
+      options.changes,
+      text => forms.read_all(trailer.strip(text, :records, options.trailers)),
+    ),
   }
 
   // A ledger that has lost its last runs is still a valid one, so only the caller can tell.
@@ -107,6 +112,12 @@ fn main() -> u8 {
   }
 
   options = cli.read<Options>("sequencer", reject_repeats: true) catch e { return cli.report(e) }
+
+  // reject_repeats only covers the options that take a value.
+  if Env.args().count(arg => arg == "--trailers") > 1 {
+    return cli.report(cli.invalid("sequencer", "--trailers was given twice"))
+  }
+
   input = read_input(options) catch e { return exit_with(2, e.message) }
   held = print_run(input) catch e { return exit_with(101, "the output is incomplete: {e}") }
   if held > 0 {

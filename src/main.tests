@@ -496,6 +496,13 @@ test "a row for a field called TRL, or a line of a quoted cell, isn't a trailer"
   })
 }
 
+test "--trailers is refused if it's given twice, like any other option" with scenarios {
+  with_tool(() => {
+    expect run_command("--rates rates --trailers --trailers")
+      == refused("--trailers was given twice (see --help)")
+  })
+}
+
 test "a run with no changes has just a trailer, and a ledger has none" with scenarios {
   with_tool(() => {
     write_file("rates", "{sedan_rates}TRL 0000000004\n")

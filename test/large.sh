@@ -9,11 +9,12 @@ awk 'BEGIN {
   for (p = 0; p < 100000; p++)
     printf "HDR %-12d 001 NEW    2026-01-01 2027-01-01\nFLD CAR1         SEDAN\nFLD AREA         RURAL\n", p
   for (p = 0; p < 100000; p++) printf "HDR %-12d 002 CHANGE 2026-05-01\nFLD CAR2         SUV\n", p
+  print "TRL 0000500000"
 }' > may
 awk 'BEGIN {
   for (p = 0; p < 100000; p++) printf "HDR %-12d 003 CHANGE 2026-03-01\nFLD AREA         CITY\n", p
 }' > june
-"$PROGRAM" may --rates rates.csv > ledger
+"$PROGRAM" may --rates rates.csv --run 1 --trailers > ledger
 "$PROGRAM" june --rates rates.csv --ledger ledger > out
 [ "$(grep -c '^NET .* 855.00  *398.00  *1253.00$' out)" = 100000 ]
 
