@@ -306,6 +306,74 @@ test "nothing is billed from a table with a bad date, or two rows from one date"
   })
 }
 
+test "each policy year is priced by its own length" with scenarios {
+  input = """
+    HDR PA-1         001 NEW    2027-01-01 2029-01-01
+    FLD CAR1         SEDAN
+    HDR PA-1         002 CHANGE 2027-12-01
+    FLD AREA         CITY
+    HDR PA-2         001 NEW    2028-02-29 2030-03-01
+    FLD CAR1         SEDAN
+    HDR PA-2         002 CANCEL 2029-03-11
+
+    """
+  expected = """
+    HDR PA-1         001 NEW    2027-01-01 2029-01-01
+    FLD CAR1         SEDAN
+    ISS PA-1         001 2027-01-01            730.00
+    HDR PA-1         002 CHANGE 2027-12-01
+    FLD AREA         CITY
+    ISS PA-1         002 2027-12-01            198.00
+    PER PA-1         2027-01-01 2027-12-01            365.00            334.00
+    VAL CAR1         SEDAN
+    PER PA-1         2027-12-01 2029-01-01            547.50            594.00
+    VAL AREA         CITY
+    VAL CAR1         SEDAN
+    NET PA-1                      0.00            928.00            928.00
+    HDR PA-2         001 NEW    2028-02-29 2030-03-01
+    FLD CAR1         SEDAN
+    ISS PA-2         001 2028-02-29            730.00
+    HDR PA-2         002 CANCEL 2029-03-11
+    ISS PA-2         002 2029-03-11           -355.00
+    PER PA-2         2028-02-29 2029-03-11            365.00            375.00
+    VAL CAR1         SEDAN
+    NET PA-2                      0.00            375.00            375.00
+    END 0000000001 0000000020 0379447406
+
+    """
+  with_tool(() => {
+    write_file("rates", sedan_rates)
+    expect run_command("--rates rates", input: input) == CommandResult { stdout: expected }
+  })
+}
+
+test "two years that an earlier version billed at 731.00 are corrected by the next change"
+    with scenarios {
+  ledger = """
+    HDR PA-1         001 NEW    2027-01-01 2029-01-01
+    FLD CAR1         SEDAN
+    ISS PA-1         001 2027-01-01            731.00
+    PER PA-1         2027-01-01 2029-01-01            365.00            731.00
+    VAL CAR1         SEDAN
+    NET PA-1                      0.00            731.00            731.00
+    END 0000000001 0000000006 4088679273
+
+    """
+  input = "HDR PA-1         002 CHANGE 2028-06-01\nFLD ADDRESS      2 Low Rd\n"
+  with_tool(() => {
+    write_file("ledger", ledger)
+    ran = run_command("--rates rates --ledger ledger", input: input)
+    expect ran.stdout.lines()[2..5] == [
+      "REV PA-1         001 2027-01-01           -731.00",
+      "REI PA-1         001 2027-01-01            730.00",
+      "ISS PA-1         002 2028-06-01              0.00",
+    ]
+    expect tagged(ran.stdout, "NET")
+      == ["NET PA-1                    731.00             -1.00            730.00"]
+    expect Ledger.read(ledger + ran.stdout).next_run() == 3
+  })
+}
+
 test "a held cancellation goes through once the later change is voided" with scenarios {
   cancel = "HDR PA-1001      003 CANCEL 2026-03-01\n"
   void = "HDR PA-1001      004 VOID   002\n"
