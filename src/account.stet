@@ -4,7 +4,8 @@ import ./change { Change, Day, Number }
 import ./history { contradicts, has_number, is_cover_of, is_policy_of, is_unpriced }
 import ./policy { Contradiction, Policy, value_on }
 import ./pricing {
-  Charge, Period, Quote, has_each_day_once, is_premium, is_quote_for, is_rated, shows_cover,
+  Charge, Period, Quote, has_each_day_once, is_premium, is_quote_for, is_rated, prices_whole_years,
+  shows_cover,
 }
 import ./rates { RateTable, Unpriced }
 
@@ -89,6 +90,7 @@ spec fn Account.is_settled(self, periods: [Period], rates: RateTable) -> Bool {
     and periods.all(period => shows_cover(period, current))
     and periods.all(period => is_rated(period, rates.as_of(current.start())))
     and periods.all(period => period.from < period.until and period.premium >= 0)
+    and periods.all(period => prices_whole_years(period, current))
     and is_premium(total(@standing), periods, current)
     and total(@standing) == periods.sum(period => period.premium)
 }

@@ -19,6 +19,7 @@ pub table Stretch | days: Int {
   day             | 1
   two_months      | 61
   five_months     | 150
+  ten_months      | 300
 }
 
 pub data Term { start: Start, stretch: Stretch }
@@ -54,8 +55,15 @@ fn Term.written(self, date: Int) -> Text {
   written(@after(if date < start { -1 } else { (date - start) * @stretch.days }))
 }
 
-fn Term.year_size(self) -> Int {
-  if @after(365) < (@start.year + 1, @start.month, @start.day) { 366 } else { 365 }
+// Returns the length of each policy year, for as many as the longest term touches.
+fn Term.year_sizes(self) -> List<Int> {
+  var sizes = List<Int>()
+  for years in 1..=5 {
+    is_early = @after(sizes.sum() + 365) < (@start.year + years, @start.month, @start.day)
+    sizes.push(if is_early { 366 } else { 365 })
+  }
+
+  sizes
 }
 
 // Charges are in cents, and factors in ten-thousandths. An empty value removes the field.
@@ -275,13 +283,22 @@ pub fn Model.records(self, form: Form) -> Text {
 fn Model.in_force(self) -> List<Form> { @billed.map(charge => charge.form) }
 
 fn Model.premium_before(self, forms: [Form], until: Int, rows: [Row]) -> Int {
-  var sum = 0
-  for date in 1..until {
-    if is_covered(forms, date) { sum += annual(cover(forms, date), rows) * @term.stretch.days }
+  // This is in parts of a cent that both lengths of year divide.
+  parts = 365 * 366
+  var sum = 0, year_start = 0
+  for size in @term.year_sizes() {
+    for date in 1..until {
+      from = (date - start) * @term.stretch.days
+      days = min(from + @term.stretch.days, year_start + size) - max(from, year_start)
+      if days > 0 and is_covered(forms, date) {
+        sum += annual(cover(forms, date), rows) * days * (parts / size)
+      }
+    }
+
+    year_start += size
   }
 
-  year = @term.year_size()
-  sum / year + if 2 * (sum % year) >= year { 1 } else { 0 }
+  sum / parts + if 2 * (sum % parts) >= parts { 1 } else { 0 }
 }
 
 fn Model.posting(self, tag: Str, form: Form, amount: Int) -> Text {

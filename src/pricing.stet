@@ -4,6 +4,7 @@ import ./change { Cancellation, Day, Fields, Number }
 import ./money { Annual }
 import ./policy { Policy, Version, has_same_cover, is_given, value_on }
 import ./rates { RateTable, Rates, Tally, Unpriced, cost_ignores_order }
+import ./years { anniversary }
 
 part proofs/pricing
 
@@ -72,6 +73,17 @@ pub spec fn is_premium(cents: Int, periods: [Period], policy: Policy) -> Bool {
     periods.sum(period => period.annual * (period.until - period.from)),
     year_length(policy.start()),
   )
+}
+
+// Whether a period costs exactly as many annual premiums as it has policy years, if those are
+// whole.
+pub spec fn prices_whole_years(period: Period, policy: Policy) -> Bool {
+  every first: Size, last: Size {
+    if period.from == anniversary(policy.start(), first)
+        and period.until == anniversary(policy.start(), last) {
+      period.premium == (last - first) * period.annual
+    }
+  }
 }
 
 // Whether the table has no row for one of the policy's values, or prices some over the limit.
@@ -199,6 +211,7 @@ pub fn Quote.periods(self, policy: Policy) -> List<Period> {
     and result.all(period => shows_cover(period, policy))
     and result.all(period => period.from < period.until and period.premium >= 0)
     and is_premium(result.sum(period => period.premium), result, policy)
+  claim result.all(period => prices_whole_years(period, policy))
   claim every rates: Rates {
     if is_quote_for(self, policy, rates) {
       result.all(period => is_rated(period, rates))

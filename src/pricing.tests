@@ -1,3 +1,4 @@
+import time
 import ./samples { amendment, day, rate_table }
 
 // Returns the premium of each period, and the amount of each charge.
@@ -55,4 +56,22 @@ test "a whole year costs the annual premium, with or without a leap day" {
 
 test "a term in the last year of the calendar is priced" {
   expect amounts(opened("CAR1=SEDAN", "9999-12-01", "9999-12-31")).0 == [29_92]
+}
+
+test "whole policy years cost just that many annual premiums, however a free change splits them" (
+  start: time.Date,
+  years: u16,
+  split: u32,
+) {
+  // The day after February 28 is February 29's anniversary in any year.
+  (day_of_month, extra) = if (start.month, start.day) == (2, 29) { (28, 1) } else { (start.day, 0) }
+  count = 1 + Int(years) % 400
+  last = time.Date.of(start.year + count, start.month, day_of_month) else return
+  expiry = last.day_number() + extra
+
+  var policy = Policy.open(amendment(1, "{start}", "CAR2=MOPED"), expiry)
+  moved = time.Date.from_day_number(policy.start() + Int(split) % (expiry - policy.start()))
+  policy.amend(amendment(2, "{moved}", "ADDRESS=A"))
+  (premiums, charges) = amounts(policy)
+  expect premiums.sum() == count * 100_00 and charges == [count * 100_00, 0]
 }
