@@ -7,9 +7,6 @@ SPEC.md is a brief, so these were decided here. The owner may want them otherwis
    and reissued, even if its price comes out the same, since the cover that it describes has changed.
 2. **Is a cancellation that's dated before a later change contradictory?** Yes, so it's held: it
    would erase that change. A clerk who means it voids the later change first.
-3. **Should a term of whole years cost just that many annual premiums?** Every day is priced by the
-   length of the first year, so 2027 and 2028 at 365.00 cost 731.00. The alternative is to price
-   each policy year by its own length.
 
 ## Rules that must always hold
 1. A backdated change never erases a later change to a different field.
@@ -24,6 +21,7 @@ SPEC.md is a brief, so these were decided here. The owner may want them otherwis
    `--trailers`, nobody is billed if the changes or the rates have lost records from their end.
 8. Adding rows dated after a policy's start never alters what it's billed, however late its changes
    arrive.
+9. Whole policy years of unchanged cover cost exactly that many annual premiums.
 
 ## Other rules
 - A backdated value lasts until the next change to that same field.

@@ -111,7 +111,10 @@ one that hasn't begun yet. And **keep a row for every value that a policy has ha
 was replaced on the day it was set. Without it, that policy's changes are held as NO-RATE, and that
 includes a CANCEL.
 
-A day costs 1/365 of the annual premium, or 1/366 if the year from the policy's start has a leap day.
+A day costs the annual premium divided by the length of its own policy year. A policy year runs from
+one anniversary of the start to the next, even if the term ends sooner. In a common year, February
+29's anniversary is March 1. Earlier versions divided every day by the first year's length. A policy
+that they billed that way is corrected, by reversal and reissue, with its next accepted change.
 
 ## Output
 
@@ -160,7 +163,9 @@ of the claims.
 - **Every covered day is in exactly one period**, and no other day is in any.
 - **Earlier charges plus the new postings equal the recomputed premium.** That's the sum of the
   periods' premiums, none of which is negative, and is the cost of their days to the nearest cent.
-  The rows that apply, the annual premiums and the length of the year are as "Rates" says.
+  The rows that apply, the annual premiums and the cost of a day are as "Rates" says.
+- **A period of whole policy years costs exactly that many annual premiums.** That it's still so
+  when a free change splits it into two periods is only tested.
 - **The order of arrival doesn't change the total.** The same accepted changes, VOIDs included, cost
   the same in any order and over any number of runs, if the last was priced from the same table.
   Which changes are accepted can depend on the order.

@@ -116,10 +116,10 @@ test "the largest premium fits its columns, and a larger one is held" with scena
   with_tool(() => {
     write_file("rates", "field,value,charge,factor\nA,*,99999999.99,\nB,*,0.01,\n")
     expect run_command("--rates rates", input: input).stdout.lines()[2..6] == [
-      "ISS P            001 0001-01-01  1000563835516.38",
+      "ISS P            001 0001-01-01   999899725927.41",
       "HLD P            002 TOO-LARGE the annual premium would be over 99999999.99",
       "HDR P            003 CANCEL 0001-01-01",
-      "ISS P            003 0001-01-01 -1000563835516.38",
+      "ISS P            003 0001-01-01  -999899725927.41",
     ]
   })
 }

@@ -1,10 +1,9 @@
 // Prices a policy in two ways that have to agree: by its periods of cover, and by its changes.
-import time
 import ./change { Cancellation, Day, Fields, Number }
 import ./money { Annual }
 import ./policy { Policy, Version, has_same_cover, is_given, value_on }
 import ./rates { RateTable, Rates, Tally, Unpriced, cost_ignores_order }
-import ./years { anniversary }
+import ./years { anniversary, elapsed, parts_before, parts_per_year }
 
 part proofs/pricing
 
@@ -16,33 +15,31 @@ pub data Charge { number: Number, effective: Day, amount: Int }
 // `annuals` has the annual premium of the cover as each amendment left it.
 pub data Quote { annuals: List<Annual>, charges: List<Charge> }
 
-type YearLength = Int where 365 <= it <= 366
+// Returns what some days cost, in units of 1 / parts_per_year of a cent. For the largest premium
+// and the longest term, that's too much for an Int.
+fn exact_cost(policy: Policy, annual: Annual, from: Day, until: Day) -> i128 {
+  require policy.start() <= from <= until
+  claim result == cost_of_days(policy.start(), annual, from, until) and result >= 0
 
-spec fn is_leap(year: Int) -> Bool { year % 4 == 0 and (year % 100 != 0 or year % 400 == 0) }
-
-// Whether a February 29 is on or after the date, and before the same date a year later.
-spec fn has_leap_day(from: time.Date) -> Bool {
-  if (from.month, from.day) <= (2, 29) { is_leap(from.year) } else { is_leap(from.year + 1) }
+  proof years.never_goes_back(policy.start(), from, until)
+  i128(annual) * (elapsed(policy.start(), until) - elapsed(policy.start(), from))
 }
 
-// Returns the number of days that an annual premium pays for, which is 366 if the year from `start`
-// has a leap day.
-fn year_length(start: Day) -> YearLength {
-  claim (result == 366) == has_leap_day(time.Date.from_day_number(start))
+// Turns an exact cost into cents. Half a cent is rounded up.
+fn to_cents(exact: i128) -> Int { Int((2 * exact + parts_per_year) / (2 * parts_per_year)) }
 
-  date = time.Date.from_day_number(start)
-  year: Int = if date.month <= 2 { date.year } else { date.year + 1 }
-
-  // The calendar repeats every 400 years, and a Date can't be in the year after 9999.
-  if time.Date.of(year % 400, 2, 29) is none { 365 } else { 366 }
+// Each day costs the annual premium, divided by the length of its own policy year.
+spec fn cost_of_days(start: Day, annual: Int, from: Int, until: Int) -> Int {
+  annual * (parts_before(start, until) - parts_before(start, from))
 }
 
-// Turns a sum of annual premiums, one for each day, into cents. Half a cent is rounded up.
-fn prorate(daily_sum: Int, year: YearLength) -> Int { (2 * daily_sum + year) / (2 * year) }
+spec fn cost_of_periods(start: Day, periods: [Period]) -> Int {
+  periods.sum(period => cost_of_days(start, period.annual, period.from, period.until))
+}
 
-// Whether `cents` is `daily_sum / year` to the nearest cent.
-spec fn is_nearest_cent(cents: Int, daily_sum: Int, year: Int) -> Bool {
-  -year < 2 * (cents * year - daily_sum) <= year
+// Whether `cents` is an exact cost to the nearest cent.
+spec fn is_nearest_cent(cents: Int, exact: Int) -> Bool {
+  -parts_per_year < 2 * (cents * parts_per_year - exact) <= parts_per_year
 }
 
 pub spec fn has_each_day_once(periods: [Period], policy: Policy) -> Bool {
@@ -68,11 +65,7 @@ pub spec fn is_rated(period: Period, rates: Rates) -> Bool {
 
 // Whether `cents` is what the periods' days cost at their annual premiums.
 pub spec fn is_premium(cents: Int, periods: [Period], policy: Policy) -> Bool {
-  is_nearest_cent(
-    cents,
-    periods.sum(period => period.annual * (period.until - period.from)),
-    year_length(policy.start()),
-  )
+  is_nearest_cent(cents, cost_of_periods(policy.start(), periods))
 }
 
 // Whether a period costs exactly as many annual premiums as it has policy years, if those are
@@ -111,14 +104,12 @@ spec fn is_annual_premium(annual: Int, policy: Policy, at: Int, rates: Rates) ->
   }
 }
 
-// The sum of the annual premiums of all the days that the first amendments decide.
+// The exact cost of all the days that the first amendments decide.
 spec fn sum_of_days(policy: Policy, annuals: [Annual], count: Int) -> Int {
-  claim result >= 0
-
   at = count - 1
   if not (0 <= at < min(annuals.size, policy.amendments.size)) { return 0 }
   sum_of_days(policy, annuals, at)
-    + annuals[at] * (policy.until(at) - policy.amendments[at].effective)
+    + cost_of_days(policy.start(), annuals[at], policy.amendments[at].effective, policy.until(at))
 }
 
 // Whether the annual premiums are the table's, and the charges add up to what their days cost.
@@ -128,7 +119,6 @@ pub spec fn is_quote_for(quote: Quote, policy: Policy, rates: Rates) -> Bool {
     and is_nearest_cent(
       quote.charges.sum(charge => charge.amount),
       sum_of_days(policy, quote.annuals, quote.annuals.size),
-      year_length(policy.start()),
     )
 }
 
@@ -177,28 +167,24 @@ fn charges_of(policy: Policy, annuals: [Annual]) -> List<Charge> {
   claim is_nearest_cent(
     result.sum(charge => charge.amount),
     sum_of_days(policy, annuals, annuals.size),
-    year_length(policy.start()),
   )
 
-  year = year_length(policy.start())
-  var charges = List<Charge>(), daily_sum = 0, charged = 0
+  var charges = List<Charge>(), exact: i128 = 0, charged = 0
   for at, amendment in policy.amendments {
-    invariant daily_sum == sum_of_days(policy, annuals, at)
+    invariant 0 <= exact == sum_of_days(policy, annuals, at)
     invariant charges.sum(charge => charge.amount) == charged
-    invariant if at == annuals.size and policy.cancellation is none {
-      charged == prorate(daily_sum, year)
-    }
+    invariant if at == annuals.size and policy.cancellation is none { charged == to_cents(exact) }
 
     // A change is charged as if it were the last, and so would run until the policy expires.
     from = amendment.effective
-    total = prorate(daily_sum + annuals[at] * (policy.expiry - from), year)
+    total = to_cents(exact + exact_cost(policy, annuals[at], from, policy.expiry))
     charges.push(Charge { number: amendment.number, effective: from, amount: total - charged })
     charged = total
-    daily_sum += annuals[at] * (policy.until(at) - from)
+    exact += exact_cost(policy, annuals[at], from, policy.until(at))
   }
 
   if policy.cancellation is some(Cancellation { number, effective }) {
-    charges.push(Charge { number, effective, amount: prorate(daily_sum, year) - charged })
+    charges.push(Charge { number, effective, amount: to_cents(exact) - charged })
   }
 
   charges
@@ -219,13 +205,13 @@ pub fn Quote.periods(self, policy: Policy) -> List<Period> {
     }
   }
 
-  year = year_length(policy.start())
-  var periods = List<Period>(), daily_sum = 0
+  var periods = List<Period>(), exact: i128 = 0
   versions = policy.versions()
   for at, version in versions {
-    invariant daily_sum == sum_of_days(policy, @annuals, at)
-      and daily_sum == periods.sum(period => period.annual * (period.until - period.from))
-    invariant periods.sum(period => period.premium) == prorate(daily_sum, year)
+    invariant 0 <= exact == sum_of_days(policy, @annuals, at)
+      and exact == cost_of_periods(policy.start(), periods)
+    invariant periods.all(period => prices_whole_years(period, policy))
+    invariant periods.sum(period => period.premium) == to_cents(exact)
     invariant every day: Day {
       periods.count(period => period.from <= day < period.until)
         == versions[..at].count(done => done.from <= day < done.until)
@@ -244,10 +230,12 @@ pub fn Quote.periods(self, policy: Policy) -> List<Period> {
         prices_version(annual, policy, at, fields, rates)
       }
 
-      earned = prorate(daily_sum, year)
-      daily_sum += annual * (until - from)
-      premium = prorate(daily_sum, year) - earned
-      periods.push(Period { from, until, fields, annual, premium })
+      earned = to_cents(exact)
+      exact += exact_cost(policy, annual, from, until)
+      premium = to_cents(exact) - earned
+      period = Period { from, until, fields, annual, premium }
+      proof whole_years_round_away(period, policy)
+      periods.push(period)
     }
   }
 

@@ -5,9 +5,16 @@ part of pricing
 const first_day = -719_528
 const last_day = 2_932_896
 
-// The sum of the annual premiums of all the days before one.
-spec fn sum_before(periods: [Period], day: Int) -> Int {
-  periods.sum(period => period.annual * (max(min(day, period.until), period.from) - period.from))
+// The exact cost of all the days before one.
+spec fn sum_before(start: Day, periods: [Period], day: Int) -> Int {
+  periods.sum(
+    period => cost_of_days(
+      start,
+      period.annual,
+      period.from,
+      max(min(day, period.until), period.from),
+    )
+  )
 }
 
 spec fn annual_on(periods: [Period], day: Int) -> Int {
@@ -31,8 +38,8 @@ pub proof fn same_cover_costs_the_same(
     period.from < period.until and shows_cover(period, second) and is_rated(period, rates)
   }
 
-  claim first_periods.sum(period => period.annual * (period.until - period.from))
-    == second_periods.sum(period => period.annual * (period.until - period.from))
+  claim cost_of_periods(first.start(), first_periods)
+    == cost_of_periods(second.start(), second_periods)
 
   prove every day: Day {
     annual_on(first_periods, day) == annual_on(second_periods, day)
@@ -46,9 +53,11 @@ pub proof fn same_cover_costs_the_same(
     }
   }
 
-  sums_agree(first_periods, second_periods, last_day)
-  prove sum_before(first_periods, last_day)
-    == first_periods.sum(period => period.annual * (period.until - period.from))
+  sums_agree(first.start(), first_periods, second_periods, last_day)
+  prove sum_before(first.start(), first_periods, last_day)
+    == cost_of_periods(first.start(), first_periods)
+  prove sum_before(first.start(), second_periods, last_day)
+    == cost_of_periods(first.start(), second_periods)
 }
 
 proof fn same_fields(first: Policy, one: Period, second: Policy, other: Period, day: Day) {
@@ -73,24 +82,46 @@ proof fn one_period_sets_the_day(periods: [Period], day: Int) {
   if not periods.is_empty() { one_period_sets_the_day(periods[..periods.size - 1], day) }
 }
 
-proof fn sums_agree(first: [Period], second: [Period], until: Day) {
+proof fn sums_agree(start: Day, first: [Period], second: [Period], until: Day) {
   require every day: Day { annual_on(first, day) == annual_on(second, day) }
-  claim sum_before(first, until) == sum_before(second, until)
+  claim sum_before(start, first, until) == sum_before(start, second, until)
   decreases until - first_day
 
   if until > first_day {
-    sums_agree(first, second, until - 1)
+    sums_agree(start, first, second, until - 1)
 
     // The last day adds the same to both sums.
-    adds_one_day(first, until - 1)
-    adds_one_day(second, until - 1)
+    adds_one_day(start, first, until - 1)
+    adds_one_day(start, second, until - 1)
   }
 }
 
-proof fn adds_one_day(periods: [Period], day: Int) {
-  claim sum_before(periods, day + 1) == sum_before(periods, day) + annual_on(periods, day)
+proof fn adds_one_day(start: Day, periods: [Period], day: Int) {
+  spec parts = parts_before(start, day + 1) - parts_before(start, day)
+  claim sum_before(start, periods, day + 1)
+    == sum_before(start, periods, day) + annual_on(periods, day) * parts
 
-  if not periods.is_empty() { adds_one_day(periods[..periods.size - 1], day) }
+  if not periods.is_empty() { adds_one_day(start, periods[..periods.size - 1], day) }
+}
+
+// Whole years cost a whole number of cents, so the totals on each side of them are rounded alike.
+proof fn whole_years_round_away(period: Period, policy: Policy) {
+  spec exact = cost_of_days(policy.start(), period.annual, period.from, period.until)
+
+  require -parts_per_year < period.premium * parts_per_year - exact < parts_per_year
+
+  claim prices_whole_years(period, policy)
+
+  prove every first: Size, last: Size {
+    if period.from == anniversary(policy.start(), first)
+        and period.until == anniversary(policy.start(), last) {
+      period.premium == (last - first) * period.annual
+    }
+  } by {
+    years.years_are_whole(policy.start(), first)
+    years.years_are_whole(policy.start(), last)
+    prove exact == (last - first) * period.annual * parts_per_year
+  }
 }
 
 // An amendment's annual premium is that of its fields, in whatever order they're listed.
