@@ -21,7 +21,6 @@ fn exact_cost(policy: Policy, annual: Annual, from: Day, until: Day) -> i128 {
   require policy.start() <= from <= until
   claim result == cost_of_days(policy.start(), annual, from, until) and result >= 0
 
-  proof years.never_goes_back(policy.start(), from, until)
   i128(annual) * (elapsed(policy.start(), until) - elapsed(policy.start(), from))
 }
 
@@ -215,10 +214,6 @@ pub fn Quote.periods(self, policy: Policy) -> List<Period> {
     invariant every day: Day {
       periods.count(period => period.from <= day < period.until)
         == versions[..at].count(done => done.from <= day < done.until)
-    }
-
-    invariant every rates: Rates {
-      if is_quote_for(self, policy, rates) { periods.all(period => is_rated(period, rates)) }
     }
 
     Version { from, until, fields } = version

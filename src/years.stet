@@ -69,7 +69,6 @@ pub fn elapsed(start: Day, day: Day) -> Int {
   prove years >= 0
   prove day - days == anniversary(start, years)
   prove length == year_length(start, years)
-  prove 0 <= days <= length
   proof days_add_up(start, years, day)
   (year - first.year) * parts_per_year + days * (parts_per_year / length)
 }

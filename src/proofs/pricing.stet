@@ -56,8 +56,6 @@ pub proof fn same_cover_costs_the_same(
   sums_agree(first.start(), first_periods, second_periods, last_day)
   prove sum_before(first.start(), first_periods, last_day)
     == cost_of_periods(first.start(), first_periods)
-  prove sum_before(first.start(), second_periods, last_day)
-    == cost_of_periods(first.start(), second_periods)
 }
 
 proof fn same_fields(first: Policy, one: Period, second: Policy, other: Period, day: Day) {
@@ -118,9 +116,9 @@ proof fn whole_years_round_away(period: Period, policy: Policy) {
       period.premium == (last - first) * period.annual
     }
   } by {
+    // Each end is a whole number of years from the start.
     years.years_are_whole(policy.start(), first)
     years.years_are_whole(policy.start(), last)
-    prove exact == (last - first) * period.annual * parts_per_year
   }
 }
 

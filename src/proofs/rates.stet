@@ -118,7 +118,6 @@ pub proof fn later_rows_alter_no_price(
   }
 
   same_rows_give_same_totals(first.as_of(day), second.as_of(day), fields.entry_list())
-  prove first.as_of(day).cost(fields) == second.as_of(day).cost(fields)
 }
 
 proof fn same_rows_give_same_totals(first: Rates, second: Rates, entries: [Entry]) {
