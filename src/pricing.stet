@@ -15,16 +15,8 @@ pub data Charge { number: Number, effective: Day, amount: Int }
 // `annuals` has the annual premium of the cover as each amendment left it.
 pub data Quote { annuals: List<Annual>, charges: List<Charge> }
 
-// Returns what some days cost, in units of 1 / parts_per_year of a cent. For the largest premium
-// and the longest term, that's too much for an Int.
-fn exact_cost(policy: Policy, annual: Annual, from: Day, until: Day) -> i128 {
-  require policy.start() <= from <= until
-  claim result == cost_of_days(policy.start(), annual, from, until) and result >= 0
-
-  i128(annual) * (elapsed(policy.start(), until) - elapsed(policy.start(), from))
-}
-
-// Turns an exact cost into cents. Half a cent is rounded up.
+// An exact cost is an annual premium times some parts of a year. For the largest premium and the
+// longest term, that's too much for an Int. Half a cent is rounded up.
 fn to_cents(exact: i128) -> Int { Int((2 * exact + parts_per_year) / (2 * parts_per_year)) }
 
 // Each day costs the annual premium, divided by the length of its own policy year.
@@ -168,18 +160,25 @@ fn charges_of(policy: Policy, annuals: [Annual]) -> List<Charge> {
     sum_of_days(policy, annuals, annuals.size),
   )
 
-  var charges = List<Charge>(), exact: i128 = 0, charged = 0
+  term = elapsed(policy.start(), policy.expiry)
+  var charges = List<Charge>(), exact: i128 = 0, charged = 0, passed = 0
   for at, amendment in policy.amendments {
+    invariant passed
+      == parts_before(policy.start(), policy.amendments.get(at)?.effective else policy.end())
     invariant 0 <= exact == sum_of_days(policy, annuals, at)
     invariant charges.sum(charge => charge.amount) == charged
     invariant if at == annuals.size and policy.cancellation is none { charged == to_cents(exact) }
 
     // A change is charged as if it were the last, and so would run until the policy expires.
-    from = amendment.effective
-    total = to_cents(exact + exact_cost(policy, annuals[at], from, policy.expiry))
-    charges.push(Charge { number: amendment.number, effective: from, amount: total - charged })
+    annual = i128(annuals[at])
+    total = to_cents(exact + annual * (term - passed))
+    amount = total - charged
+    charges.push(Charge { number: amendment.number, effective: amendment.effective, amount })
     charged = total
-    exact += exact_cost(policy, annuals[at], from, policy.until(at))
+
+    until = elapsed(policy.start(), policy.until(at))
+    exact += annual * (until - passed)
+    passed = until
   }
 
   if policy.cancellation is some(Cancellation { number, effective }) {
@@ -226,7 +225,7 @@ pub fn Quote.periods(self, policy: Policy) -> List<Period> {
       }
 
       earned = to_cents(exact)
-      exact += exact_cost(policy, annual, from, until)
+      exact += i128(annual) * (elapsed(policy.start(), until) - elapsed(policy.start(), from))
       premium = to_cents(exact) - earned
       period = Period { from, until, fields, annual, premium }
       proof whole_years_round_away(period, policy)
