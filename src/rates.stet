@@ -103,7 +103,11 @@ pub spec fn RateTable.agrees_until(self, other: RateTable, day: Int) -> Bool {
   }
 }
 
-pub fn RateTable.as_of(self, day: Day) -> Rates { Rates { source: self, day } }
+pub fn RateTable.as_of(self, day: Day) -> Rates {
+  claim result.day == day and identical(result.source, self)
+
+  Rates { source: self, day }
+}
 
 fn Rates.row(self, field: Str, value: Str) -> read Row? {
   by_value = try @source.series.get(field)

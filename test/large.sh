@@ -37,3 +37,13 @@ awk '{ cents = $NF; sub(/\./, "", cents) }
 
 "$PROGRAM" backward --rates rates.csv --ledger ledger > out
 [ "$(grep -c '^DUP' out)" = 999 ]
+
+# A sedan has a new rate on each of 336,000 dates, newest first. It's as many dollars as the year.
+awk 'BEGIN {
+  print "field,value,charge,factor,from\nAREA,*,,,\nCAR2,*,,,"
+  for (y = 2999; y >= 2000; y--) for (m = 12; m >= 1; m--) for (d = 28; d >= 1; d--)
+    printf "CAR1,SEDAN,%d,,%d-%02d-%02d\n", y, y, m, d
+  print "TRL 0000336003"
+}' > dated.csv
+timeout 30 "$PROGRAM" may --rates dated.csv --trailers > out
+[ "$(grep -c '^NET .* 2026.00$' out)" = 100000 ]
