@@ -97,6 +97,8 @@ spec fn is_annual_premium(annual: Int, policy: Policy, at: Int, rates: Rates) ->
 
 // The exact cost of all the days that the first amendments decide.
 spec fn sum_of_days(policy: Policy, annuals: [Annual], count: Int) -> Int {
+  claim result >= 0
+
   at = count - 1
   if not (0 <= at < min(annuals.size, policy.amendments.size)) { return 0 }
   sum_of_days(policy, annuals, at)
@@ -165,7 +167,7 @@ fn charges_of(policy: Policy, annuals: [Annual]) -> List<Charge> {
   for at, amendment in policy.amendments {
     invariant passed
       == parts_before(policy.start(), policy.amendments.get(at)?.effective else policy.end())
-    invariant 0 <= exact == sum_of_days(policy, annuals, at)
+    invariant exact == sum_of_days(policy, annuals, at)
     invariant charges.sum(charge => charge.amount) == charged
     invariant if at == annuals.size and policy.cancellation is none { charged == to_cents(exact) }
 
@@ -206,7 +208,7 @@ pub fn Quote.periods(self, policy: Policy) -> List<Period> {
   var periods = List<Period>(), exact: i128 = 0
   versions = policy.versions()
   for at, version in versions {
-    invariant 0 <= exact == sum_of_days(policy, @annuals, at)
+    invariant exact == sum_of_days(policy, @annuals, at)
       and exact == cost_of_periods(policy.start(), periods)
     invariant periods.all(period => prices_whole_years(period, policy))
     invariant periods.sum(period => period.premium) == to_cents(exact)
