@@ -1,12 +1,7 @@
 # Notes
 
 ## Open questions
-SPEC.md is a brief, so these were decided here. The owner may want them otherwise.
-
-1. **Which later changes are "affected"?** All that take effect after the late one. Each is reversed
-   and reissued, even if its price comes out the same, since the cover that it describes has changed.
-2. **Is a cancellation that's dated before a later change contradictory?** Yes, so it's held: it
-   would erase that change. A clerk who means it voids the later change first.
+None.
 
 ## Rules that must always hold
 1. A backdated change never erases a later change to a different field.
@@ -15,8 +10,9 @@ SPEC.md is a brief, so these were decided here. The owner may want them otherwis
 4. A contradictory change is held, and a held change alters neither cover nor charges.
 5. Nobody is charged twice for a change that's sent twice. This needs the whole ledger, so a run
    whose `--run` is wrong bills nobody.
-6. What a customer pays in all doesn't depend on how late her accepted changes arrived. (A correction
-   to the rate table is the exception: it reaches a policy only with its next accepted change.)
+6. What a customer pays in all doesn't depend on how late her accepted changes arrived. (A
+   correction to the rate table is the exception: it reaches a policy only with its next accepted
+   change.)
 7. Nothing is billed from a file that can't be read in full, or that's cut inside a line. Under
    `--trailers`, nobody is billed if the changes or the rates have lost records from their end.
 8. Adding rows dated after a policy's start never alters what it's billed, however late its changes
@@ -24,6 +20,9 @@ SPEC.md is a brief, so these were decided here. The owner may want them otherwis
 9. Whole policy years of unchanged cover cost exactly that many annual premiums.
 
 ## Other rules
+- A late change affects all that take effect after it. Each is reversed and reissued, even if its
+  price comes out the same, since the cover that it describes has changed.
+- A CANCEL that's dated before a later change is held. A clerk who means it voids that change first.
 - A backdated value lasts until the next change to that same field.
 - Changes of one date are posted in the order they arrived, and the first to arrive wins a
   disagreement. A CHANGE on the first day overrides the NEW, and isn't held for that.
@@ -42,9 +41,10 @@ SPEC.md is a brief, so these were decided here. The owner may want them otherwis
 - One malformed record refuses the whole input. That includes a NEW or a CHANGE with no fields, and
   a field that's given twice under one header.
 - A rate table is refused if it has a negative number. Its columns may be in any order, and others
-  are ignored.
-- A line that begins with TRL is taken for a trailer, and may have trailing spaces. In the rate table,
-  one that has a comma, or is inside a quoted cell, is part of a row. Each line of such a cell counts.
+  are ignored. That includes a misspelled `from`, such as `From`, whose rows then count as undated.
+- A line that begins with TRL is taken for a trailer, and may have trailing spaces. In the rate
+  table, one that has a comma, or is inside a quoted cell, is part of a row. Each line of such a
+  cell counts.
 - An option that's given twice is refused.
 - A ledger is refused if a run in it is cut short, repeated or out of order, has lost or gained a
   record, or has changes, postings, periods and a NET that don't match each other. So of two runs

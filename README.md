@@ -20,21 +20,21 @@ what has been accepted and charged.
 
 Every line of every input has to have a line ending, or the file is refused as cut short.
 
-The changes and the rate table may each end with a trailer: `TRL`, a space, and ten digits that count
-all the lines above it, blank lines and the table's heading included. A wrong count, or anything but
-blank lines after it, refuses the file. With `--trailers` both must have one, even an empty file or
-standard input. The ledger has none. **Without `--trailers`, a file that's cut exactly at the end of a
-line loses its trailer too, and is billed as if it were whole**, unless that leaves a NEW or a CHANGE
-with no fields. A change that lost some of its fields that way is held as REUSED when it's sent again
-in full.
+The changes and the rate table may each end with a trailer: `TRL`, a space, and ten digits that
+count all the lines above it, blank lines and the table's heading included. A wrong count, or
+anything but blank lines after it, refuses the file. With `--trailers` both must have one, even an
+empty file or standard input. The ledger has none. **Without `--trailers`, a file that's cut exactly
+at the end of a line loses its trailer too, and is billed as if it were whole**, unless that leaves
+a NEW or a CHANGE with no fields. A change that lost some of its fields that way is held as REUSED
+when it's sent again in full.
 
 The ledger's changes, postings, periods and totals have to agree, and each run ends with a checksum.
 That catches a stray edit, but not a forgery.
 
 `--run N` gives the number that this run's END should have, and the run is refused if it would have
-another. With no ledger, or an empty one, the run is 1. Count the runs yourself, and don't take N from
-the ledger. **Without `--run`, a ledger that's forgotten, emptied or has lost its last runs goes
-unnoticed**, and their changes are charged again if they're sent again.
+another. With no ledger, or an empty one, the run is 1. Count the runs yourself, and don't take N
+from the ledger. **Without `--run`, a ledger that's forgotten, emptied or has lost its last runs
+goes unnoticed**, and their changes are charged again if they're sent again.
 
 ## An example
 
@@ -92,10 +92,10 @@ to the cent. A charge has up to 2 decimal places and a factor up to 4, and eithe
 value `*` stands for any that has no row of its own. Every field needs a row, even a free one.
 
 The table may also have a column `from`, with a YYYY-MM-DD date. An empty cell, or no such column,
-means earlier than every date. **A policy's whole term is priced as of its start date**, whatever the
-date of a change. Rows from after that start are ignored. Of a value's remaining rows, the latest
-applies, and if it has none, its field's latest remaining `*` row does. The order of rows doesn't
-matter. A bad date, or two rows with the same field, value and `from`, refuses the table.
+means earlier than every date. **A policy's whole term is priced as of its start date**, whatever
+the date of a change. Rows from after that start are ignored. Of a value's remaining rows, the
+latest applies, and if it has none, its field's latest remaining `*` row does. The order of rows
+doesn't matter. A bad date, or two rows with the same field, value and `from`, refuses the table.
 
 To raise a rate, keep the old row and add a dated one. Here a sedan costs 730.00 on a policy that
 starts on July 1, 2026 or later, and still 365.00 on one that started before:
@@ -104,12 +104,12 @@ starts on July 1, 2026 or later, and still 365.00 on one that started before:
     CAR1,SEDAN,365.00,,
     CAR1,SEDAN,730.00,,2026-07-01
 
-**Editing or dropping a row that applies to a policy, or adding one that does, is a correction.** The
-policy's next accepted change reprices its whole term, past days included, and bills the difference
-by reversal and reissue. So date a rise after the start of every policy that's already sold, even
-one that hasn't begun yet. And **keep a row for every value that a policy has had**, even one that
-was replaced on the day it was set. Without it, that policy's changes are held as NO-RATE, and that
-includes a CANCEL.
+**Editing or dropping a row that applies to a policy, or adding one that does, is a correction.**
+The policy's next accepted change reprices its whole term, past days included, and bills the
+difference by reversal and reissue. So date a rise after the start of every policy that's already
+sold, even one that hasn't begun yet. And **keep a row for every value that a policy has had**, even
+one that was replaced on the day it was set. Without it, that policy's changes are held as NO-RATE,
+and that includes a CANCEL.
 
 A day costs the annual premium divided by the length of its own policy year. A policy year runs from
 one anniversary of the start to the next, even if the term ends sooner. In a common year, February
@@ -134,7 +134,8 @@ was accepted, the policy's periods and its net follow. A negative amount is due 
 The checksum is the CRC-32, in decimal, of all the ledger's records above it, earlier runs included.
 Each record counts without trailing spaces, and with one LF.
 
-A held change isn't applied or kept. Correct it, or VOID the one that it contradicts, and send it again.
+A held change isn't applied or kept. Correct it, or VOID the one that it contradicts, and send it
+again.
 
 | Reason | The change is held because |
 |-|-|
@@ -155,8 +156,8 @@ of the claims.
 - **Every change gets the right outcome.** It's skipped just when the same change was already
   accepted. It's held if its number is taken or it contradicts the accepted changes. Otherwise it's
   accepted, unless one of the policy's values has no rate, or some of them together cost too much.
-- **The policy is made of just the accepted changes** that haven't been voided. So a held or repeated
-  change alters no cover, it has no postings, and no change number is accepted twice.
+- **The policy is made of just the accepted changes** that haven't been voided. So a held or
+  repeated change alters no cover, it has no postings, and no change number is accepted twice.
 - **Nothing is erased.** A CHANGE, however late, leaves every field that it doesn't name as it was,
   on every day. Each of its values lasts from its date until the next change to that same field,
   and leaves that change's value alone. The periods show just those values.
@@ -169,16 +170,17 @@ of the claims.
 - **The order of arrival doesn't change the total.** The same accepted changes, VOIDs included, cost
   the same in any order and over any number of runs, if the last was priced from the same table.
   Which changes are accepted can depend on the order.
-- **Rows from after a policy's start don't change its total.** The last rule still holds if the
-  tables differ in such rows. That they alter none of its other records is only tested.
+- **Rows from after a policy's start don't change its total.** The same accepted changes cost the
+  same from two tables that differ only in such rows. That those rows alter none of its other
+  records is only tested.
 - Billing one policy doesn't touch another's account.
 
 Of the ledger, it's proved that changes are restored under the same rules of contradiction, and that
 periods pass their check only if they show the cover that those changes give, and add up to the
 charges. That the reader makes this check on every statement is only tested.
 
-Of the command, it's proved that billing doesn't begin if `--run` differs from the ledger's next run.
-Counting the ledger's runs, and printing that number in END, are only tested.
+Of the command, it's proved that billing doesn't begin if `--run` differs from the ledger's next
+run. Counting the ledger's runs, and printing that number in END, are only tested.
 
 The rest is only tested:
 - reading and writing the records, the rate table and the ledger, and refusing a cut or damaged file
@@ -189,8 +191,10 @@ The rest is only tested:
   the cover as one of the changes left it
 
 Whole runs are compared with a plain model, through the ledger, with leap days, dated and corrected
-rates, and every reason for a hold. Others are shuffled and split among runs. The built program is
-run on 100,000 policies, and on a fleet of 1,000 cars with 999 changes. Each takes a second or two.
+rates, and every reason for a hold. Others are shuffled and split among runs, given a ledger that
+has lost its last runs, or cut at each line. The built program is run on 100,000 policies, and on a
+fleet of 1,000 cars with 999 changes. Each takes a second or two. It's also run on a table of
+336,000 dated rows.
 
 It isn't proved that the program can't panic. Overflow, and that each value fits its columns, are
 checked at run time, and a failure there exits with 101.
