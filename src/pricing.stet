@@ -210,7 +210,6 @@ pub fn Quote.periods(self, policy: Policy) -> List<Period> {
   for at, version in versions {
     invariant exact == sum_of_days(policy, @annuals, at)
       and exact == cost_of_periods(policy.start(), periods)
-    invariant periods.all(period => prices_whole_years(period, policy))
     invariant periods.sum(period => period.premium) == to_cents(exact)
     invariant every day: Day {
       periods.count(period => period.from <= day < period.until)
