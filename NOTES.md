@@ -4,9 +4,11 @@
 None.
 
 ## Rules that must always hold
-1. A backdated change never erases a later change to a different field.
-2. Every covered day belongs to exactly one period, and no other day belongs to any.
-3. Earlier charges plus the new records equal the recomputed premium, to the cent.
+1. A backdated change never erases a later change to a different field, in whichever term.
+2. Every covered day belongs to exactly one period, and no other day belongs to any. A day in a
+   lapse isn't covered.
+3. Earlier charges plus the new records equal the recomputed premium, to the cent. The TRM amounts
+   add up to NET's, to the cent.
 4. A contradictory change is held, and a held change alters neither cover nor charges.
 5. Nobody is charged twice for a change that's sent twice. This needs the whole ledger, so a run
    whose `--run` is wrong bills nobody.
@@ -15,23 +17,34 @@ None.
    change.)
 7. Nothing is billed from a file that can't be read in full, or that's cut inside a line. Under
    `--trailers`, nobody is billed if the changes or the rates have lost records from their end.
-8. Adding rows dated after a policy's start never alters what it's billed, however late its changes
-   arrive.
-9. Whole policy years of unchanged cover cost exactly that many annual premiums.
+8. Adding rows dated after a term's start never alters what that term is billed, however late its
+   changes arrive.
+9. Whole policy years of unchanged cover cost exactly that many annual premiums. Each term counts
+   them from its own start.
+10. From the same table, each term costs exactly what a separate policy with its dates and cover
+    would.
 
 ## Other rules
 - A late change affects all that take effect after it. Each is reversed and reissued, even if its
-  price comes out the same, since the cover that it describes has changed.
-- A CANCEL that's dated before a later change is held. A clerk who means it voids that change first.
-- A backdated value lasts until the next change to that same field.
-- Changes of one date are posted in the order they arrived, and the first to arrive wins a
-  disagreement. A CHANGE on the first day overrides the NEW, and isn't held for that.
+  price comes out the same, since the cover that it describes has changed. That includes RENEWs, and
+  a late RENEW or the VOID of one does the same to those after it.
+- A CANCEL that's dated before a later change or RENEW is held. A clerk who means it voids that
+  first.
+- A backdated value lasts until the next change to that same field, across terms and lapses.
+- Changes of one date are posted in the order they arrived, after a RENEW of that date, and the
+  first to arrive wins a disagreement. A CHANGE on a term's first day overrides the NEW or the cover
+  that was carried in, and isn't held for that.
 - A change that arrives before its policy's NEW is held, even if the NEW is later in the same file.
-- A NEW can't be voided. A CANCEL on the first day refunds it in full.
+- A NEW can't be voided. A CANCEL on a term's first day refunds that term in full.
 - A voided change that's sent again is a DUP, and stays voided. To reinstate it, use a new number.
 - Each change is priced for the cover as it left it, even if another replaces that on the same date.
-  So NO-RATE or TOO-LARGE can be given for cover that's in no period.
-- Cover has no gaps: voiding a CANCEL restores every day. A renewal needs its own policy number.
+  So NO-RATE or TOO-LARGE can be given for cover that's in no period. That includes the cover that's
+  carried into a RENEW.
+- Voiding a CANCEL restores every day of its term.
+- A canceled term keeps its dates. So a RENEW that starts before the CANCEL is held as OVERLAP even
+  if it shares only canceled days, and a CHANGE or a CANCEL outside every term is TERM, not CANCELED.
+- A RENEW that's accepted and voided in one run gets no TRM record. The policy's other terms get
+  theirs, then and in every later run that has its NET.
 - A DEL whose field is later voided away, or removed from an earlier date, stays and has no effect.
 - Every change that has a date starts a period, even if it alters no value.
 - Half a cent rounds up. Running totals are what's rounded, so equal periods may differ by a cent.
@@ -47,8 +60,9 @@ None.
   cell counts.
 - An option that's given twice is refused.
 - A ledger is refused if a run in it is cut short, repeated or out of order, has lost or gained a
-  record, or has changes, postings, periods and a NET that don't match each other. So of two runs
-  that started from the same ledger, only one can be added.
+  record, or has changes, postings, periods, TRM records and a NET that don't match each other. So
+  of two runs that started from the same ledger, only one can be added. A TRM record that's missing,
+  extra or out of order refuses it too.
 - A ledger is also refused if a checksum is wrong. An END with no checksum, as earlier versions
   wrote, is accepted, and the next run's checksum covers that run. So to correct a ledger by hand,
   delete the checksums from the edit onward.
