@@ -1,11 +1,11 @@
 // One policy's account: the changes that were accepted, and what has been charged for them.
 import ./billing { Posting, net, total }
-import ./change { Change, Day, Number }
+import ./change { Change, Day, Number, Term }
 import ./history { contradicts, has_number, is_cover_of, is_policy_of, is_unpriced }
 import ./policy { Contradiction, Policy, value_on }
 import ./pricing {
-  Charge, Period, Quote, has_each_day_once, is_premium, is_quote_for, is_rated, prices_whole_years,
-  shows_cover,
+  Charge, Period, Quote, charged_in, has_each_day_once, is_priced, is_quote_for, is_rated,
+  premium_in, shows_cover,
 }
 import ./rates { RateTable, Unpriced }
 
@@ -88,18 +88,20 @@ spec fn Account.is_settled(self, periods: [Period], rates: RateTable) -> Bool {
   @policy is some(current)
     and has_each_day_once(periods, current)
     and periods.all(period => shows_cover(period, current))
-    and periods.all(period => is_rated(period, rates.as_of(current.start())))
     and periods.all(period => period.from < period.until and period.premium >= 0)
-    and periods.all(period => prices_whole_years(period, current))
-    and is_premium(total(@standing), periods, current)
     and total(@standing) == periods.sum(period => period.premium)
+    and every term: Term {
+      if current.has_term(term) {
+        is_rated(term, periods, rates)
+          and is_priced(term, periods)
+          and charged_in(term, @standing) == premium_in(term, periods)
+      }
+    }
 }
 
 // Whether the quote is for the policy as it is, and its charges are the ones that stand.
 spec fn Account.is_billed_by(self, quote: Quote, rates: RateTable) -> Bool {
-  @policy is some(current)
-    and is_quote_for(quote, current, rates.as_of(current.start()))
-    and @standing == quote.charges
+  @policy is some(current) and is_quote_for(quote, current, rates) and @standing == quote.charges
 }
 
 pub fn Account.new() -> Account { Account {} }
@@ -149,8 +151,8 @@ fn Account.accept(edit self, change: Change, rates: RateTable) -> Rebilled {
   // An amendment leaves every other field as it was, on every day, and the same days covered.
   claim if change.action is :amend(_, edits) and old @policy is some(before) {
     @policy is some(after)
-      and after.start() == before.start()
-      and after.end() == before.end()
+      and (every term: Term { after.has_term(term) == before.has_term(term) })
+      and (every day: Day { after.covers(day) == before.covers(day) })
       and every field: Text, day: Int {
         edits.has(field)
           or value_on(after.amendments, field, day) == value_on(before.amendments, field, day)
@@ -255,7 +257,7 @@ pub fn Account.post(edit self, changes: [Change], rates: RateTable) -> Statement
 }
 
 // What a customer pays in all doesn't depend on the order in which her accepted changes arrived, on
-// how they were split among runs, or on rows of the table that are from after her policy's start.
+// how they were split among runs, or on rows of the table that are from after her terms' starts.
 // `post` leaves an account settled whenever it accepts a change.
 pub proof fn order_and_later_rates_make_no_difference(
   first: Account,
@@ -268,17 +270,25 @@ pub proof fn order_and_later_rates_make_no_difference(
   require first.is_settled(first_periods, first_rates)
   require second.is_settled(second_periods, second_rates)
   require is_permutation(changes_in(first.accepted), changes_in(second.accepted))
-  require first.policy is some(current) and first_rates.agrees_until(second_rates, current.start())
+  require every term: Term {
+    if history.has_term(changes_in(first.accepted), term) {
+      first_rates.agrees_until(second_rates, term.start)
+    }
+  }
+
   claim total(first.standing) == total(second.standing)
 
   if first.policy is some(one) and second.policy is some(other) {
     history.cover_ignores_order(one, changes_in(first.accepted), other, changes_in(second.accepted))
-    spec as_sold = first_rates.as_of(one.start())
-    prove every period in second_periods { is_rated(period, as_sold) } by {
-      rates.later_rows_alter_no_price(first_rates, second_rates, one.start(), period.fields)
+    prove every term: Term {
+      if one.has_term(term) {
+        premium_in(term, first_periods) == premium_in(term, second_periods)
+      }
+    } by {
+      pricing.same_cover_costs_the_same(
+        one, first_periods, first_rates, term, other, second_periods, second_rates, term,
+      )
     }
-
-    pricing.same_cover_costs_the_same(one, first_periods, other, second_periods, as_sold)
   }
 }
 

@@ -15,7 +15,17 @@ pub type Edits = Map<Text, Edit>
 // What a policy covers on some day: the value of each field that it has, by name.
 pub type Fields = Map<Text, Text>
 
-pub data Amendment { number: Number, effective: Day, edits: Edits }
+// The days that a NEW or a RENEW adds to a policy, under that change's number.
+pub data Term { number: Number, start: Day, expiry: Day }
+
+pub fn Term.has(self, day: Int) -> Bool { @start <= day < @expiry }
+
+// An amendment that has an expiry begins a term.
+pub data Amendment { number: Number, effective: Day, edits: Edits, expiry: Day? = none }
+
+pub fn Amendment.term(self) -> Term? {
+  Term { number: @number, start: @effective, expiry: try @expiry }
+}
 
 pub data Cancellation { number: Number, effective: Day }
 

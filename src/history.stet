@@ -1,9 +1,9 @@
 // What a policy's accepted changes mean, for claims. None of this runs. It's stated of the changes
 // as they were sent, and never asks in which order they arrived.
-import ./change { Amendment, Cancellation, Change, Day, Edit, Edits, Fields }
+import ./change { Amendment, Cancellation, Change, Day, Edit, Edits, Fields, Term }
 import ./money
 import ./policy { Policy, conflicts_with, edited, has_same_cover, is_given, is_result_of, value_on }
-import ./pricing { Period, cannot_price, has_each_day_once, shows_cover }
+import ./pricing { Period, cannot_price, has_each_day_once, has_unpriced_term, shows_cover }
 import ./rates { RateTable, Rates, Unpriced }
 
 part proofs/history
@@ -35,10 +35,23 @@ spec fn edit_of(change: Change, field: Text) -> Edit? {
   }
 }
 
-// A day is covered if it's in the NEW's term, and no CANCEL applies by then.
+spec fn term_of(change: Change) -> Term? {
+  :open(start, expiry, _) = change.action else return none
+  Term { number: change.number, start, expiry }
+}
+
+pub spec fn has_term(accepted: [Change], term: Term) -> Bool {
+  any change in accepted {
+    term_of(change) == term and not is_voided(accepted, change.number)
+  }
+}
+
+// A day is covered if it's in a term that's in force, and no CANCEL applies by then.
 pub spec fn is_covered(accepted: [Change], day: Int) -> Bool {
   (any change in accepted {
-    change.action is :open(start, expiry, _) and start <= day < expiry
+    term_of(change) is some(term)
+      and term.start <= day < term.expiry
+      and not is_voided(accepted, change.number)
   })
     and not any change in accepted {
       change.action is :cancel(_) and applies_on(change, accepted, day)
@@ -110,36 +123,40 @@ pub spec fn contradicts(change: Change, accepted: [Change]) -> Bool {
   }
 }
 
-// Whether a change that hasn't been voided gives the field this value.
-spec fn is_in_use(accepted: [Change], field: Text, value: Text) -> Bool {
+// Whether a change that hasn't been voided gives the field this value, before the term expires.
+spec fn is_in_use(accepted: [Change], term: Term, field: Text, value: Text) -> Bool {
   any change in accepted {
-    edit_of(change, field) == Edit.set(value) and not is_voided(accepted, change.number)
+    edit_of(change, field) == Edit.set(value) and applies_on(change, accepted, term.expiry - 1)
   }
 }
 
-// Whether the table, as of the NEW's start, really has no row for a value in use, or prices some of
-// them over the limit.
+// Whether the table, as of some term's start, really has no row for a value in use, or prices some
+// of them over the limit.
 pub spec fn is_unpriced(accepted: [Change], rates: RateTable, reason: Unpriced) -> Bool {
   opaque
-  any change in accepted {
-    change.action is :open(start, _, _) and is_unpriced_by(accepted, rates.as_of(start), reason)
+  any term: Term {
+    has_term(accepted, term) and is_unpriced_by(accepted, term, rates.as_of(term.start), reason)
   }
 }
 
-spec fn is_unpriced_by(accepted: [Change], rates: Rates, reason: Unpriced) -> Bool {
+spec fn is_unpriced_by(accepted: [Change], term: Term, rates: Rates, reason: Unpriced) -> Bool {
   match reason {
-    :no_rate(field, value) => is_in_use(accepted, field, value) and not rates.has_rate(field, value)
+    :no_rate(field, value) =>
+      is_in_use(accepted, term, field, value) and not rates.has_rate(field, value)
     :too_large => any fields: Fields {
       rates.cost(fields) > money.max_annual
-        and every field, value in fields { is_in_use(accepted, field, value) }
+        and every field, value in fields { is_in_use(accepted, term, field, value) }
     }
   }
 }
 
 spec fn opens(change: Change, policy: Policy) -> Bool {
-  change.action is :open(effective, expiry, edits)
-    and identical(policy.amendments[0], Amendment { number: change.number, effective, edits })
-    and policy.expiry == expiry
+  change.action is :open(effective, expiry, edits) and identical(policy.amendments[0], Amendment {
+    number: change.number,
+    effective,
+    edits,
+    expiry,
+  })
 }
 
 spec fn amends(change: Change, amendment: Amendment) -> Bool {

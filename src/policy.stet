@@ -1,22 +1,25 @@
 // A policy's changes in effective order, and the cover that they add up to.
-import ./change { Amendment, Cancellation, Change, Day, Edit, Edits, Fields, Number }
+import ./change { Amendment, Cancellation, Change, Day, Edit, Edits, Fields, Number, Term }
 
 part proofs/policy
 
-// The first amendment is the one that opened the policy, and gives all of its fields.
+// The first amendment is the one that opened the policy, and gives all of its fields. Each later
+// term begins with an amendment that alters none, so that they carry on.
 pub type Policy {
   pub readonly amendments: List<Amendment>,
-  pub readonly expiry: Day,
   pub readonly cancellation: Cancellation? = none,
 }
-  claim not @amendments.is_empty()
+  claim not @amendments.is_empty() and @amendments[0].expiry is not none
   claim in_effective_order(@amendments)
-  claim every amendment in @amendments { amendment.effective < @expiry }
+  claim has_terms_apart(@amendments)
+  claim every amendment in @amendments {
+    amendment.expiry is not none or is_in_term(@amendments, amendment.effective)
+  }
 
-  // A cancellation is in the term, and leaves every later amendment on a covered day.
+  // A cancellation is in the last term, and leaves every other change on a covered day.
   claim if @cancellation is some(cancellation) {
-    @amendments[0].effective <= cancellation.effective < @expiry
-      and every i in 1..@amendments.size { @amendments[i].effective < cancellation.effective }
+    is_in_term(@amendments, cancellation.effective)
+      and every amendment in @amendments { not is_erased_by(amendment, cancellation.effective) }
   }
 
   // No field is changed in two different ways on one day.
@@ -37,12 +40,44 @@ pub type Contradiction =
   | nothing_to_void(Number)
 
 // The cover as one amendment left it. It has no days if the next takes effect on the same date.
-pub data Version { from: Day, until: Day, fields: Fields }
+pub data Version { term: Term, from: Day, until: Day, fields: Fields }
 
 spec fn in_effective_order(amendments: [Amendment]) -> Bool {
   every i in 0..amendments.size {
     every j in i..amendments.size { amendments[i].effective <= amendments[j].effective }
   }
+}
+
+// Whether each term has a day, and begins after all the amendments and terms that are before it.
+spec fn has_terms_apart(amendments: [Amendment]) -> Bool {
+  every i in 0..amendments.size {
+    if amendments[i].expiry is some(expiry) {
+      amendments[i].effective < expiry and every j in 0..i {
+        amendments[j].effective < amendments[i].effective
+          and if amendments[j].expiry is some(earlier) { earlier <= amendments[i].effective }
+      }
+    }
+  }
+}
+
+pub spec fn is_in_term(amendments: [Amendment], day: Int) -> Bool {
+  any amendment in amendments {
+    amendment.expiry is some(expiry) and amendment.effective <= day < expiry
+  }
+}
+
+pub spec fn Policy.has_term(self, term: Term) -> Bool {
+  any amendment in @amendments { amendment.term() == term }
+}
+
+pub spec fn Policy.covers(self, day: Int) -> Bool {
+  is_in_term(@amendments, day)
+    and if @cancellation is some(cancellation) { day < cancellation.effective }
+}
+
+// A term may be canceled on its first day, but any other change needs a day of cover.
+fn is_erased_by(amendment: Amendment, canceled: Day) -> Bool {
+  canceled < amendment.effective or (canceled == amendment.effective and amendment.expiry is none)
 }
 
 pub spec fn edited(edit_made: Edit) -> Text? {
@@ -64,16 +99,29 @@ spec fn is_altered_between(amendments: [Amendment], field: Text, after: Int, day
   any later in amendments { after < later.effective <= day and later.edits.has(field) }
 }
 
-pub spec fn is_given(amendments: [Amendment], field: Text, value: Text) -> Bool {
-  any amendment in amendments { amendment.edits.get(field) == Edit.set(value) }
+pub spec fn is_given(amendments: [Amendment], field: Text, value: Text, before: Int) -> Bool {
+  any amendment in amendments {
+    amendment.effective < before and amendment.edits.get(field) == Edit.set(value)
+  }
 }
 
 pub spec fn has_same_cover(first: Policy, second: Policy) -> Bool {
-  first.start() == second.start()
+  (every term: Term { first.has_term(term) == second.has_term(term) })
     and (every day: Day { first.covers(day) == second.covers(day) })
     and every field: Text, day: Int {
       value_on(first.amendments, field, day) == value_on(second.amendments, field, day)
     }
+}
+
+// Whether two terms have the same dates, and their policies give the same cover on those days.
+pub spec fn is_same_term(first: Policy, one: Term, second: Policy, other: Term) -> Bool {
+  one.start == other.start and one.expiry == other.expiry and every day: Day {
+    if one.has(day) {
+      first.covers(day) == second.covers(day) and every field: Text {
+        value_on(first.amendments, field, day) == value_on(second.amendments, field, day)
+      }
+    }
+  }
 }
 
 spec fn disagree(first: Amendment, second: Amendment) -> Bool {
@@ -125,21 +173,36 @@ pub fn Policy.open(take opening: Amendment, expiry: Day) -> Policy {
 
   if expiry <= opening.effective { fail Contradiction.empty_term }
   check_removals([], opening)
-  Policy { amendments: [opening], expiry }
+  Policy { amendments: [Amendment { ..opening, expiry }] }
 }
 
 pub fn Policy.start(self) -> Day { @amendments[0].effective }
 
-// Returns the first day after the cover.
-pub fn Policy.end(self) -> Day { @cancellation?.effective else @expiry }
+pub fn Policy.first_term(self) -> Term { @amendments[0].term() else panic("a NEW has a term") }
 
-// Returns the first day after those that an amendment decides, given its position.
-pub fn Policy.until(self, at: Size) -> Day { @amendments.get(at + 1)?.effective else @end() }
+// Returns none for a day that's in a lapse, or before or after every term.
+pub fn Policy.term_on(self, day: Day) -> Term? {
+  claim if result is some(term) {
+    @has_term(term) and term.has(day)
+  } else {
+    not is_in_term(@amendments, day)
+  }
 
-pub fn Policy.covers(self, day: Day) -> Bool { @start() <= day < @end() }
+  for amendment in @amendments {
+    if amendment.term() is some(term) and term.has(day) { return term }
+  }
+
+  none
+}
+
+// Returns the first day after those that an amendment decides, given its position and its term.
+pub fn Policy.until(self, at: Size, term: Term) -> Day {
+  next = @amendments.get(at + 1)?.effective else @cancellation?.effective else term.expiry
+  min(next, term.expiry)
+}
 
 fn Policy.check_date(self, day: Day) {
-  if not (@start() <= day < @expiry) { fail Contradiction.outside_term }
+  if @term_on(day) is none { fail Contradiction.outside_term }
   if @cancellation is some(cancellation) and cancellation.effective <= day {
     fail Contradiction.canceled(cancellation.number)
   }
@@ -147,11 +210,13 @@ fn Policy.check_date(self, day: Day) {
 
 // Puts an amendment in its place, which is after any others of the same date.
 pub fn Policy.amend(edit self, amendment: Amendment) {
+  require amendment.expiry is none
   claim fails
     == (not (old self).covers(amendment.effective)
       or (old @amendments)[1..].any(rival => disagree(amendment, rival))
       or removes_missing_field(old @amendments, amendment))
-  claim @start() == (old self).start() and @end() == (old self).end()
+  claim every term: Term { @has_term(term) == (old self).has_term(term) }
+  claim every day: Day { @covers(day) == (old self).covers(day) }
   claim if fails { identical(self, old self) }
 
   // It takes effect on its date.
@@ -223,13 +288,13 @@ pub fn Policy.cancel(edit self, cancellation: Cancellation) {
   claim fails
     == (old @cancellation is not none
       or not (old self).covers(cancellation.effective)
-      or (old @amendments)[1..].any(amendment => amendment.effective >= cancellation.effective))
-  claim if fails { identical(self, old self) } else { @end() == cancellation.effective }
+      or (old @amendments).any(amendment => is_erased_by(amendment, cancellation.effective)))
+  claim if fails { identical(self, old self) } else { @cancellation == cancellation }
   claim identical(@amendments, old @amendments)
 
   @check_date(cancellation.effective)
   if @cancellation is some(later) { fail Contradiction.erases(later.number) }
-  if @amendments[1..].first_where(amendment => amendment.effective >= cancellation.effective)
+  if @amendments.first_where(amendment => is_erased_by(amendment, cancellation.effective))
       is some(later) {
     fail Contradiction.erases(later.number)
   }
@@ -275,12 +340,11 @@ pub spec fn is_result_of(after: Policy, current: Policy?, change: Change) -> Boo
   number = change.number
   before = current
     else return change.action is :open(effective, expiry, edits)
-      and identical(after.amendments[..], [Amendment { number, effective, edits }])
-      and after.expiry == expiry
+      and identical(after.amendments[..], [Amendment { number, effective, edits, expiry }])
       and after.cancellation is none
 
   had = before.amendments[..]
-  after.expiry == before.expiry and match change.action {
+  match change.action {
     :open(_, _, _) => false
     :amend(effective, edits) => after.cancellation == before.cancellation
       and any at in 1..=had.size {
@@ -318,7 +382,7 @@ pub spec fn conflicts_with(current: Policy?, change: Change) -> Bool {
       or removes_missing_field(policy.amendments, Amendment { number, effective, edits })
     :cancel(effective) => not policy.covers(effective)
       or policy.cancellation is not none
-      or others.any(later => later.effective >= effective)
+      or others.any(later => is_erased_by(later, effective))
     :void(voided) => policy.cancellation?.number != voided
       and not others.any(amendment => amendment.number == voided)
   }
@@ -376,11 +440,15 @@ pub spec fn Policy.is_left_by(self, at: Int, fields: Fields) -> Bool {
 
 // Replays the amendments, and returns a version for each.
 pub fn Policy.versions(self) -> List<Version> {
-  claim result.last() is some(last) and last.from <= last.until and last.until == @end()
+  claim result.last() is some(last)
+    and last.from <= last.until
+    and last.until == (@cancellation?.effective else last.term.expiry)
   claim result.size == @amendments.size
   claim every at, version in result {
     version.from == @amendments[at].effective
-      and version.until == @until(at)
+      and @has_term(version.term)
+      and version.term.has(version.from)
+      and version.until == @until(at, version.term)
       and @is_left_by(at, version.fields)
   }
 
@@ -398,16 +466,20 @@ pub fn Policy.versions(self) -> List<Version> {
   }
 
   claim every version in result {
-    every field, value in version.fields { is_given(@amendments, field, value) }
+    every field, value in version.fields {
+      is_given(@amendments, field, value, version.term.expiry)
+    }
   }
 
-  var versions = List<Version>(), fields = Fields()
+  var versions = List<Version>(), fields = Fields(), term = @first_term()
   for at, amendment in @amendments {
-    spec reached = if at < @amendments.size { @amendments[at].effective } else { @end() }
-
     invariant every day: Day {
       versions.count(version => version.from <= day < version.until)
-        == if @start() <= day < reached { 1 } else { 0 }
+        == if @covers(day) and (at == @amendments.size or day < @amendments[at].effective) {
+          1
+        } else {
+          0
+        }
     }
 
     invariant every field: Text, day: Int {
@@ -417,7 +489,8 @@ pub fn Policy.versions(self) -> List<Version> {
     }
 
     apply(edit fields, amendment.edits)
-    until = @until(at)
+    if amendment.term() is some(next) { term = next }
+    until = @until(at, term)
     prove every field: Text, day: Int {
       if amendment.effective <= day < until {
         fields.get(field) == value_on(@amendments, field, day)
@@ -426,7 +499,7 @@ pub fn Policy.versions(self) -> List<Version> {
       ignores_later_days(@amendments, at + 1, field, day)
     }
 
-    versions.push(Version { from: amendment.effective, until, fields })
+    versions.push(Version { term, from: amendment.effective, until, fields })
   }
 
   versions

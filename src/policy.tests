@@ -90,7 +90,7 @@ test "a backdated cancellation may not erase a later change" {
 test "a policy that's canceled on its first day covers nothing" {
   var policy = opened()
   policy.cancel(Cancellation { number: 2, effective: day("01-01") })
-  expect not policy.covers(day("01-01"))
+  claim not policy.covers(day("01-01"))
 }
 
 test "voiding a change keeps the later ones" {

@@ -1,7 +1,7 @@
 // Prices a policy in two ways that have to agree: by its periods of cover, and by its changes.
-import ./change { Cancellation, Day, Fields, Number }
+import ./change { Cancellation, Day, Fields, Number, Term }
 import ./money { Annual }
-import ./policy { Policy, Version, has_same_cover, is_given, value_on }
+import ./policy { Policy, Version, is_given, is_in_term, value_on }
 import ./rates { RateTable, Rates, Tally, Unpriced, cost_ignores_order }
 import ./years { anniversary, elapsed, parts_before, parts_per_year }
 
@@ -9,7 +9,7 @@ part proofs/pricing
 
 pub data Period { from: Day, until: Day, fields: Fields, annual: Annual, premium: Int }
 
-// How much one change adds to the term's premium, given those that take effect before it.
+// How much one change adds to its own term's premium, given those that take effect before it.
 pub data Charge { number: Number, effective: Day, amount: Int }
 
 // `annuals` has the annual premium of the cover as each amendment left it.
@@ -24,8 +24,20 @@ spec fn cost_of_days(start: Day, annual: Int, from: Int, until: Int) -> Int {
   annual * (parts_before(start, until) - parts_before(start, from))
 }
 
-spec fn cost_of_periods(start: Day, periods: [Period]) -> Int {
-  periods.sum(period => cost_of_days(start, period.annual, period.from, period.until))
+spec fn cost_of_periods(term: Term, periods: [Period]) -> Int {
+  periods.sum(period => if term.has(period.from) {
+    cost_of_days(term.start, period.annual, period.from, period.until)
+  } else {
+    0
+  })
+}
+
+pub spec fn premium_in(term: Term, periods: [Period]) -> Int {
+  periods.sum(period => if term.has(period.from) { period.premium } else { 0 })
+}
+
+pub spec fn charged_in(term: Term, charges: [Charge]) -> Int {
+  charges.sum(charge => if term.has(charge.effective) { charge.amount } else { 0 })
 }
 
 // Whether `cents` is an exact cost to the nearest cent.
@@ -49,43 +61,73 @@ pub spec fn shows_cover(period: Period, policy: Policy) -> Bool {
   }
 }
 
-// Whether a period's annual premium is what the table says for its fields.
-pub spec fn is_rated(period: Period, rates: Rates) -> Bool {
-  rates.prices(period.fields, period.annual)
+// Whether a period has days, and is either wholly in the term or wholly outside it.
+spec fn respects(period: Period, term: Term) -> Bool {
+  period.from < period.until
+    and if term.has(period.from) {
+      period.until <= term.expiry
+    } else {
+      period.until <= term.start or term.expiry <= period.from
+    }
 }
 
-// Whether `cents` is what the periods' days cost at their annual premiums.
-pub spec fn is_premium(cents: Int, periods: [Period], policy: Policy) -> Bool {
-  is_nearest_cent(cents, cost_of_periods(policy.start(), periods))
+// Whether each of a term's periods has the annual premium that the table gives on the term's start.
+pub spec fn is_rated(term: Term, periods: [Period], rate_table: RateTable) -> Bool {
+  every period in periods {
+    if term.has(period.from) {
+      rate_table.as_of(term.start).prices(period.fields, period.annual)
+    }
+  }
+}
+
+// Whether a term has its own periods, and their premiums add up to what their days cost.
+pub spec fn is_priced(term: Term, periods: [Period]) -> Bool {
+  (every period in periods { respects(period, term) })
+    and (every period in periods {
+      if term.has(period.from) { prices_whole_years(period, term) }
+    })
+    and is_nearest_cent(premium_in(term, periods), cost_of_periods(term, periods))
 }
 
 // Whether a period costs exactly as many annual premiums as it has policy years, if those are
 // whole.
-pub spec fn prices_whole_years(period: Period, policy: Policy) -> Bool {
+spec fn prices_whole_years(period: Period, term: Term) -> Bool {
   every first: Size, last: Size {
-    if period.from == anniversary(policy.start(), first)
-        and period.until == anniversary(policy.start(), last) {
+    if period.from == anniversary(term.start, first)
+        and period.until == anniversary(term.start, last) {
       period.premium == (last - first) * period.annual
     }
   }
 }
 
-// Whether the table has no row for one of the policy's values, or prices some over the limit.
-pub spec fn cannot_price(policy: Policy, rates: Rates, reason: Unpriced) -> Bool {
+// Whether the table, as of a term's start, has no row for one of the values that the policy has had
+// by that term's end, or prices some of them over the limit.
+pub spec fn cannot_price(policy: Policy, term: Term, rates: Rates, reason: Unpriced) -> Bool {
   match reason {
     :no_rate(field, value) =>
-      is_given(policy.amendments, field, value) and not rates.has_rate(field, value)
+      is_given(policy.amendments, field, value, term.expiry) and not rates.has_rate(field, value)
     :too_large => any fields: Fields {
       rates.cost(fields) > money.max_annual
-        and every field, value in fields { is_given(policy.amendments, field, value) }
+        and every field, value in fields { is_given(policy.amendments, field, value, term.expiry) }
     }
   }
 }
 
+pub spec fn has_unpriced_term(policy: Policy, rate_table: RateTable, reason: Unpriced) -> Bool {
+  any term: Term {
+    policy.has_term(term) and cannot_price(policy, term, rate_table.as_of(term.start), reason)
+  }
+}
+
 // Whether these are the annual premiums of the cover as each amendment left it.
-spec fn are_annual_premiums(annuals: [Annual], policy: Policy, rates: Rates) -> Bool {
-  annuals.size == policy.amendments.size
-    and every at in 0..annuals.size { is_annual_premium(annuals[at], policy, at, rates) }
+spec fn are_annual_premiums(annuals: [Annual], policy: Policy, rate_table: RateTable) -> Bool {
+  annuals.size <= policy.amendments.size and every at in 0..annuals.size {
+    every term: Term {
+      if policy.has_term(term) and term.has(policy.amendments[at].effective) {
+        is_annual_premium(annuals[at], policy, at, rate_table.as_of(term.start))
+      }
+    }
+  }
 }
 
 spec fn is_annual_premium(annual: Int, policy: Policy, at: Int, rates: Rates) -> Bool {
@@ -95,90 +137,106 @@ spec fn is_annual_premium(annual: Int, policy: Policy, at: Int, rates: Rates) ->
   }
 }
 
-// The exact cost of all the days that the first amendments decide.
-spec fn sum_of_days(policy: Policy, annuals: [Annual], count: Int) -> Int {
+// The exact cost of all the days of a term that the first amendments decide.
+spec fn sum_of_days(policy: Policy, annuals: [Annual], term: Term, count: Int) -> Int {
   claim result >= 0
 
   at = count - 1
   if not (0 <= at < min(annuals.size, policy.amendments.size)) { return 0 }
-  sum_of_days(policy, annuals, at)
-    + cost_of_days(policy.start(), annuals[at], policy.amendments[at].effective, policy.until(at))
+  from = policy.amendments[at].effective
+  sum_of_days(policy, annuals, term, at)
+    + if term.has(from) {
+      cost_of_days(term.start, annuals[at], from, policy.until(at, term))
+    } else {
+      0
+    }
 }
 
-// Whether the annual premiums are the table's, and the charges add up to what their days cost.
-pub spec fn is_quote_for(quote: Quote, policy: Policy, rates: Rates) -> Bool {
+// Whether each charge is in a term, and each term's charges add up to what its days cost.
+spec fn are_charges_for(charges: [Charge], policy: Policy, annuals: [Annual]) -> Bool {
+  (every charge in charges { is_in_term(policy.amendments, charge.effective) })
+    and every term: Term {
+      if policy.has_term(term) {
+        is_nearest_cent(charged_in(term, charges), sum_of_days(policy, annuals, term, annuals.size))
+      }
+    }
+}
+
+pub spec fn is_quote_for(quote: Quote, policy: Policy, rate_table: RateTable) -> Bool {
   opaque
-  are_annual_premiums(quote.annuals, policy, rates)
-    and is_nearest_cent(
-      quote.charges.sum(charge => charge.amount),
-      sum_of_days(policy, quote.annuals, quote.annuals.size),
-    )
+  quote.annuals.size == policy.amendments.size
+    and are_annual_premiums(quote.annuals, policy, rate_table)
+    and are_charges_for(quote.charges, policy, quote.annuals)
 }
 
-// The whole term is priced as of its start, whatever the date of a change.
 // This runs for every change that arrives, so it lists no period's fields.
 pub fn quote(policy: Policy, rate_table: RateTable) -> Quote {
-  claim if succeeds {
-    is_quote_for(result, policy, rate_table.as_of(policy.start()))
-  }
+  claim if succeeds { is_quote_for(result, policy, rate_table) }
+  claim if fails reason { has_unpriced_term(policy, rate_table, reason) }
 
-  claim if fails reason {
-    cannot_price(policy, rate_table.as_of(policy.start()), reason)
-  }
-
-  annuals = annual_premiums(policy, rate_table.as_of(policy.start()))
+  annuals = annual_premiums(policy, rate_table)
   Quote { charges: charges_of(policy, annuals), annuals }
 }
 
-fn annual_premiums(policy: Policy, rates: Rates) -> List<Annual> {
-  claim if succeeds { are_annual_premiums(result, policy, rates) }
-  claim if fails reason { cannot_price(policy, rates, reason) }
+// Each whole term is priced as of its start, whatever the date of a change.
+fn annual_premiums(policy: Policy, rate_table: RateTable) -> List<Annual> {
+  claim if succeeds {
+    result.size == policy.amendments.size and are_annual_premiums(result, policy, rate_table)
+  }
 
-  var annuals = List<Annual>(), tally = Tally.new()
+  claim if fails reason { has_unpriced_term(policy, rate_table, reason) }
+
+  var annuals = List<Annual>(), tally = Tally.new(), term = policy.first_term()
   for at, amendment in policy.amendments {
-    invariant tally.is_right(rates) and annuals.size == at
-    invariant every i in 0..at { is_annual_premium(annuals[i], policy, i, rates) }
+    invariant tally.is_right(rate_table.as_of(term.start)) and annuals.size == at
+    invariant are_annual_premiums(annuals, policy, rate_table)
     invariant every field: Text, day: Int {
       if at == 0 or policy.amendments[at - 1].effective <= day {
         tally.fields.get(field) == value_on(policy.amendments[..at], field, day)
       }
     }
 
-    invariant every field, value in tally.fields { is_given(policy.amendments, field, value) }
+    invariant every field, value in tally.fields {
+      is_given(policy.amendments, field, value, term.expiry)
+    }
 
-    tally.apply(amendment.edits, rates)
+    if amendment.term() is some(next) {
+      term = next
+      tally = Tally.of(tally.fields, rate_table.as_of(term.start))
+    }
+
+    tally.apply(amendment.edits, rate_table.as_of(term.start))
     annuals.push(tally.annual_premium())
   }
 
   annuals
 }
 
-// Only running totals are rounded, and each amount is the difference between two of them. So
-// splitting a period never adds or loses a cent, here or in `Quote.periods`.
+// Only a term's running totals are rounded, and each amount is the difference between two of them.
+// So splitting a period never adds or loses a cent, here or in `Quote.periods`.
 fn charges_of(policy: Policy, annuals: [Annual]) -> List<Charge> {
   require annuals.size == policy.amendments.size
-  claim is_nearest_cent(
-    result.sum(charge => charge.amount),
-    sum_of_days(policy, annuals, annuals.size),
-  )
+  claim are_charges_for(result, policy, annuals)
 
-  term = elapsed(policy.start(), policy.expiry)
-  var charges = List<Charge>(), exact: i128 = 0, charged = 0, passed = 0
+  var charges = List<Charge>(), term = policy.first_term(), length = 0
+  var exact: i128 = 0, charged = 0, passed = 0
   for at, amendment in policy.amendments {
-    invariant passed
-      == parts_before(policy.start(), policy.amendments.get(at)?.effective else policy.end())
-    invariant exact == sum_of_days(policy, annuals, at)
-    invariant charges.sum(charge => charge.amount) == charged
-    invariant if at == annuals.size and policy.cancellation is none { charged == to_cents(exact) }
+    if amendment.term() is some(next) {
+      term = next
+      length = elapsed(term.start, term.expiry)
+      exact = 0
+      charged = 0
+      passed = 0
+    }
 
-    // A change is charged as if it were the last, and so would run until the policy expires.
+    // A change is charged as if it were the last, and so would run until its term expires.
     annual = i128(annuals[at])
-    total = to_cents(exact + annual * (term - passed))
+    total = to_cents(exact + annual * (length - passed))
     amount = total - charged
     charges.push(Charge { number: amendment.number, effective: amendment.effective, amount })
     charged = total
 
-    until = elapsed(policy.start(), policy.until(at))
+    until = elapsed(term.start, policy.until(at, term))
     exact += annual * (until - passed)
     passed = until
   }
@@ -196,40 +254,47 @@ pub fn Quote.periods(self, policy: Policy) -> List<Period> {
   claim has_each_day_once(result, policy)
     and result.all(period => shows_cover(period, policy))
     and result.all(period => period.from < period.until and period.premium >= 0)
-    and is_premium(result.sum(period => period.premium), result, policy)
-  claim result.all(period => prices_whole_years(period, policy))
-  claim every rates: Rates {
-    if is_quote_for(self, policy, rates) {
-      result.all(period => is_rated(period, rates))
-        and result.sum(period => period.premium) == @charges.sum(charge => charge.amount)
+  claim every term: Term {
+    if policy.has_term(term) { is_priced(term, result) }
+  }
+
+  claim every rate_table: RateTable {
+    if is_quote_for(self, policy, rate_table) {
+      result.sum(period => period.premium) == @charges.sum(charge => charge.amount)
+        and every term: Term {
+          if policy.has_term(term) {
+            is_rated(term, result, rate_table)
+              and premium_in(term, result) == charged_in(term, @charges)
+          }
+        }
     }
   }
 
   var periods = List<Period>(), exact: i128 = 0
   versions = policy.versions()
   for at, version in versions {
-    invariant exact == sum_of_days(policy, @annuals, at)
-      and exact == cost_of_periods(policy.start(), periods)
-    invariant periods.sum(period => period.premium) == to_cents(exact)
     invariant every day: Day {
       periods.count(period => period.from <= day < period.until)
         == versions[..at].count(done => done.from <= day < done.until)
     }
 
-    Version { from, until, fields } = version
+    Version { term, from, until, fields } = version
+    if from == term.start { exact = 0 }
     if from < until {
       annual = @annuals[at]
-      prove every rates: Rates {
-        if is_quote_for(self, policy, rates) { rates.prices(fields, annual) }
+      prove every rate_table: RateTable {
+        if is_quote_for(self, policy, rate_table) {
+          rate_table.as_of(term.start).prices(fields, annual)
+        }
       } by {
-        prices_version(annual, policy, at, fields, rates)
+        prices_version(annual, policy, at, fields, rate_table.as_of(term.start))
       }
 
       earned = to_cents(exact)
-      exact += i128(annual) * (elapsed(policy.start(), until) - elapsed(policy.start(), from))
+      exact += i128(annual) * (elapsed(term.start, until) - elapsed(term.start, from))
       premium = to_cents(exact) - earned
       period = Period { from, until, fields, annual, premium }
-      proof whole_years_round_away(period, policy)
+      proof whole_years_round_away(period, term)
       periods.push(period)
     }
   }

@@ -200,6 +200,23 @@ pub fn Tally.new() -> Tally {
   Tally { fields: Fields(), totals }
 }
 
+// Fails if the table has no rate for one of the values.
+pub fn Tally.of(fields: Fields, rates: Rates) -> Tally {
+  claim if succeeds {
+    result.is_right(rates) and every field: Text { result.fields.get(field) == fields.get(field) }
+  }
+
+  claim if fails reason {
+    reason is :no_rate(field, value)
+      and fields.get(field) == value
+      and not rates.has_rate(field, value)
+  }
+
+  var tally = Tally.new()
+  for field, value in fields { tally.add(field, value, rates) }
+  tally
+}
+
 // Fails if the table has no rate for a new value.
 pub fn Tally.apply(edit self, edits: Edits, rates: Rates) {
   proved require @is_right(rates)

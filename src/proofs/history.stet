@@ -103,12 +103,13 @@ pub proof fn is_unpriced_as_sent(
   rates: RateTable,
   reason: Unpriced,
 ) {
-  require is_policy_of(policy, accepted)
-    and cannot_price(policy, rates.as_of(policy.start()), reason)
+  require is_policy_of(policy, accepted) and has_unpriced_term(policy, rates, reason)
   claim is_unpriced(accepted, rates, reason)
 
-  prove every field: Text, value: Text {
-    if is_given(policy.amendments, field, value) { is_in_use(accepted, field, value) }
+  prove every term: Term, field: Text, value: Text {
+    if is_given(policy.amendments, field, value, term.expiry) {
+      is_in_use(accepted, term, field, value)
+    }
   }
 }
 
@@ -131,7 +132,6 @@ pub proof fn cover_ignores_order(
   }
 
   prove every number: Int { is_voided(in_order, number) == is_voided(reordered, number) }
-  prove first.start() == second.start() by { prove has_nothing_else(first, in_order) }
 
   // Each policy is what its changes say, and both have the same changes.
   prove every day: Day { first.covers(day) == second.covers(day) } by {

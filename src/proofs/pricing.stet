@@ -1,10 +1,6 @@
 // Lemmas that add up a premium day by day, so that it doesn't depend on where the periods split.
 part of pricing
 
-// The range of a Day.
-const first_day = -719_528
-const last_day = 2_932_896
-
 // The exact cost of all the days before one.
 spec fn sum_before(start: Day, periods: [Period], day: Int) -> Int {
   periods.sum(
@@ -24,43 +20,50 @@ spec fn annual_on(periods: [Period], day: Int) -> Int {
 pub proof fn same_cover_costs_the_same(
   first: Policy,
   first_periods: [Period],
+  first_rates: RateTable,
+  one: Term,
   second: Policy,
   second_periods: [Period],
-  rates: Rates,
+  second_rates: RateTable,
+  other: Term,
 ) {
-  require has_same_cover(first, second)
+  require policy.is_same_term(first, one, second, other)
+  require first_rates.agrees_until(second_rates, one.start)
   require has_each_day_once(first_periods, first) and has_each_day_once(second_periods, second)
-  require every period in first_periods {
-    period.from < period.until and shows_cover(period, first) and is_rated(period, rates)
-  }
-
-  require every period in second_periods {
-    period.from < period.until and shows_cover(period, second) and is_rated(period, rates)
-  }
-
-  claim cost_of_periods(first.start(), first_periods)
-    == cost_of_periods(second.start(), second_periods)
+  require every period in first_periods { shows_cover(period, first) }
+  require every period in second_periods { shows_cover(period, second) }
+  require is_priced(one, first_periods) and is_rated(one, first_periods, first_rates)
+  require is_priced(other, second_periods) and is_rated(other, second_periods, second_rates)
+  claim premium_in(one, first_periods) == premium_in(other, second_periods)
 
   prove every day: Day {
-    annual_on(first_periods, day) == annual_on(second_periods, day)
+    if one.has(day) {
+      annual_on(first_periods, day) == annual_on(second_periods, day)
+    }
   } by {
     one_period_sets_the_day(first_periods, day)
     one_period_sets_the_day(second_periods, day)
-    if first_periods.first_where(period => period.from <= day < period.until) is some(one)
-        and second_periods.first_where(period => period.from <= day < period.until) is some(other) {
-      same_fields(first, one, second, other, day)
-      cost_ignores_order(rates, one.fields, other.fields)
+    if first_periods.first_where(period => period.from <= day < period.until) is some(ours)
+        and second_periods.first_where(period => period.from <= day < period.until)
+          is some(theirs) {
+      same_fields(first, ours, second, theirs, day)
+      cost_ignores_order(first_rates.as_of(one.start), ours.fields, theirs.fields)
+      rates.later_rows_alter_no_price(first_rates, second_rates, one.start, theirs.fields)
     }
   }
 
-  sums_agree(first.start(), first_periods, second_periods, last_day)
-  prove sum_before(first.start(), first_periods, last_day)
-    == cost_of_periods(first.start(), first_periods)
+  sums_agree(one.start, first_periods, second_periods, one.expiry)
+  prove sum_before(one.start, first_periods, one.expiry) == cost_of_periods(one, first_periods)
+  prove sum_before(one.start, second_periods, one.expiry) == cost_of_periods(other, second_periods)
 }
 
 proof fn same_fields(first: Policy, one: Period, second: Policy, other: Period, day: Day) {
-  require has_same_cover(first, second) and shows_cover(one, first) and shows_cover(other, second)
+  require shows_cover(one, first) and shows_cover(other, second)
   require one.from <= day < one.until and other.from <= day < other.until
+  require every field: Text {
+    value_on(first.amendments, field, day) == value_on(second.amendments, field, day)
+  }
+
   claim one.fields == other.fields
 
   prove every field: Text {
@@ -81,11 +84,14 @@ proof fn one_period_sets_the_day(periods: [Period], day: Int) {
 }
 
 proof fn sums_agree(start: Day, first: [Period], second: [Period], until: Day) {
-  require every day: Day { annual_on(first, day) == annual_on(second, day) }
-  claim sum_before(start, first, until) == sum_before(start, second, until)
-  decreases until - first_day
+  require every day: Day {
+    if start <= day < until { annual_on(first, day) == annual_on(second, day) }
+  }
 
-  if until > first_day {
+  claim sum_before(start, first, until) == sum_before(start, second, until)
+  decreases until - start
+
+  if until > start {
     sums_agree(start, first, second, until - 1)
 
     // The last day adds the same to both sums.
@@ -103,22 +109,22 @@ proof fn adds_one_day(start: Day, periods: [Period], day: Int) {
 }
 
 // Whole years cost a whole number of cents, so the totals on each side of them are rounded alike.
-proof fn whole_years_round_away(period: Period, policy: Policy) {
-  spec exact = cost_of_days(policy.start(), period.annual, period.from, period.until)
+proof fn whole_years_round_away(period: Period, term: Term) {
+  spec exact = cost_of_days(term.start, period.annual, period.from, period.until)
 
   require -parts_per_year < period.premium * parts_per_year - exact < parts_per_year
 
-  claim prices_whole_years(period, policy)
+  claim prices_whole_years(period, term)
 
   prove every first: Size, last: Size {
-    if period.from == anniversary(policy.start(), first)
-        and period.until == anniversary(policy.start(), last) {
+    if period.from == anniversary(term.start, first)
+        and period.until == anniversary(term.start, last) {
       period.premium == (last - first) * period.annual
     }
   } by {
     // Each end is a whole number of years from the start.
-    years.years_are_whole(policy.start(), first)
-    years.years_are_whole(policy.start(), last)
+    years.years_are_whole(term.start, first)
+    years.years_are_whole(term.start, last)
   }
 }
 
