@@ -35,6 +35,7 @@ pub type Contradiction =
   | outside_term
   | canceled(Number)
   | erases(Number)
+  | overlaps(Number)
   | same_day(Number, field: Text)
   | nothing_to_remove(field: Text)
   | nothing_to_void(Number)
@@ -78,6 +79,33 @@ pub spec fn Policy.covers(self, day: Int) -> Bool {
 // A term may be canceled on its first day, but any other change needs a day of cover.
 fn is_erased_by(amendment: Amendment, canceled: Day) -> Bool {
   canceled < amendment.effective or (canceled == amendment.effective and amendment.expiry is none)
+}
+
+fn renewal(term: Term) -> Amendment {
+  Amendment { number: term.number, effective: term.start, edits: Edits(), expiry: term.expiry }
+}
+
+fn overlaps(amendment: Amendment, term: Term) -> Bool {
+  amendment.expiry is some(expiry) and amendment.effective < term.expiry and term.start < expiry
+}
+
+spec fn Policy.refuses(self, term: Term) -> Bool {
+  term.expiry <= term.start
+    or term.start < @start()
+    or (@cancellation is some(cancellation) and cancellation.effective <= term.start)
+    or @amendments.any(other => overlaps(other, term))
+}
+
+// Whether a change other than the one that begins the term is in force in it.
+spec fn Policy.has_change_in(self, term: Term) -> Bool {
+  (@cancellation is some(cancellation) and term.has(cancellation.effective))
+    or @amendments.any(other => other.expiry is none and term.has(other.effective))
+}
+
+spec fn Policy.can_void(self, number: Int) -> Bool {
+  if @cancellation?.number == number { return true }
+  voided = @amendments[1..].first_where(amendment => amendment.number == number) else return false
+  if voided.term() is some(term) { not @has_change_in(term) } else { true }
 }
 
 pub spec fn edited(edit_made: Edit) -> Text? {
@@ -203,6 +231,10 @@ pub fn Policy.until(self, at: Size, term: Term) -> Day {
 
 fn Policy.check_date(self, day: Day) {
   if @term_on(day) is none { fail Contradiction.outside_term }
+  @check_not_canceled(day)
+}
+
+fn Policy.check_not_canceled(self, day: Day) {
   if @cancellation is some(cancellation) and cancellation.effective <= day {
     fail Contradiction.canceled(cancellation.number)
   }
@@ -284,6 +316,33 @@ pub fn Policy.amend(edit self, amendment: Amendment) {
   }
 }
 
+// Adds a term, which the fields are carried into.
+pub fn Policy.renew(edit self, term: Term) {
+  claim fails == (old self).refuses(term)
+  claim if fails { identical(self, old self) }
+
+  // It adds just this term, and alters no value on any day.
+  claim if succeeds {
+    every other: Term {
+      @has_term(other) == (other == term or (old self).has_term(other))
+    }
+  }
+
+  claim every field: Text, day: Int {
+    value_on(@amendments, field, day) == value_on(old @amendments, field, day)
+  }
+
+  if term.expiry <= term.start { fail Contradiction.empty_term }
+  if term.start < @start() { fail Contradiction.outside_term }
+  @check_not_canceled(term.start)
+  if @amendments.first_where(other => overlaps(other, term)) is some(other) {
+    fail Contradiction.overlaps(other.number)
+  }
+
+  at = @amendments.partition_point(other => other.effective < term.start)
+  @amendments.insert(at, renewal(term))
+}
+
 pub fn Policy.cancel(edit self, cancellation: Cancellation) {
   claim fails
     == (old @cancellation is not none
@@ -302,10 +361,21 @@ pub fn Policy.cancel(edit self, cancellation: Cancellation) {
   @cancellation = cancellation
 }
 
+fn Policy.check_unchanged(self, term: Term) {
+  claim fails == @has_change_in(term)
+
+  if @cancellation is some(cancellation) and term.has(cancellation.effective) {
+    fail Contradiction.erases(cancellation.number)
+  }
+
+  if @amendments.first_where(other => other.expiry is none and term.has(other.effective))
+      is some(other) {
+    fail Contradiction.erases(other.number)
+  }
+}
+
 pub fn Policy.void(edit self, number: Number) {
-  claim succeeds
-    == (old @cancellation?.number == number
-      or (old @amendments)[1..].any(amendment => amendment.number == number))
+  claim succeeds == (old self).can_void(number)
   claim if fails { identical(self, old self) }
 
   // Only the fields that the voided change altered can have other values now.
@@ -323,6 +393,7 @@ pub fn Policy.void(edit self, number: Number) {
   after_opening = @amendments[1..].find_where(amendment => amendment.number == number)
     else fail Contradiction.nothing_to_void(number)
   at = after_opening + 1
+  if @amendments[at].term() is some(term) { @check_unchanged(term) }
   spec before = @amendments
   _ = @amendments.remove(at)
 
@@ -383,8 +454,7 @@ pub spec fn conflicts_with(current: Policy?, change: Change) -> Bool {
     :cancel(effective) => not policy.covers(effective)
       or policy.cancellation is not none
       or others.any(later => is_erased_by(later, effective))
-    :void(voided) => policy.cancellation?.number != voided
-      and not others.any(amendment => amendment.number == voided)
+    :void(voided) => not policy.can_void(voided)
   }
 }
 

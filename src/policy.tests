@@ -1,5 +1,5 @@
 import time
-import ./samples { amendment, day }
+import ./samples { amendment, day, term }
 
 fn opened() -> Policy {
   Policy.open(amendment(1, "01-01", "AREA=RURAL CAR1=SEDAN"), day("2027-01-01"))
@@ -113,4 +113,82 @@ test "voiding a cancellation restores the cover with no gap" {
   policy.cancel(Cancellation { number: 2, effective: day("06-01") })
   policy.void(2)
   expect policy == opened()
+}
+
+// It covers 2026 and 2028, with a lapse between them.
+fn renewed() -> Policy {
+  var policy = opened()
+  policy.renew(term(2, "2028-01-01", "2029-01-01"))
+  policy
+}
+
+test "a late value is carried across a lapse, until the next change to that field" {
+  var policy = renewed()
+  policy.amend(amendment(3, "2028-05-01", "AREA=TOWN"))
+  policy.amend(amendment(4, "11-01", "AREA=CITY CAR2=SUV"))
+  expect policy.described() == [
+    "2026-01-01 2026-11-01 AREA=RURAL CAR1=SEDAN",
+    "2026-11-01 2027-01-01 AREA=CITY CAR1=SEDAN CAR2=SUV",
+    "2028-01-01 2028-05-01 AREA=CITY CAR1=SEDAN CAR2=SUV",
+    "2028-05-01 2029-01-01 AREA=TOWN CAR1=SEDAN CAR2=SUV",
+  ]
+}
+
+test "nothing may be dated in a lapse until a late renewal fills it" {
+  var policy = renewed()
+  date = each("2027-01-01", "2027-12-31")
+  expect policy.amend(amendment(3, date, "AREA=CITY")) fails :outside_term
+  expect policy.cancel(Cancellation { number: 3, effective: day(date) }) fails :outside_term
+
+  policy.renew(term(4, "2027-01-01", "2028-01-01"))
+  policy.amend(amendment(3, date, "AREA=CITY"))
+  expect policy.described().last() == "2028-01-01 2029-01-01 AREA=CITY CAR1=SEDAN"
+}
+
+test "a renewal is held for the first reason that applies" {
+  (start, expiry, reason) = each(
+    ("2025-01-01", "2025-01-01", Contradiction.empty_term),
+    ("2028-06-01", "2028-05-01", Contradiction.empty_term),
+    ("2025-01-01", "2025-06-01", Contradiction.outside_term),
+    ("2025-12-31", "2030-01-01", Contradiction.outside_term),
+    ("2028-01-01", "2028-02-01", Contradiction.canceled(3)),
+    ("2029-01-01", "2030-01-01", Contradiction.canceled(3)),
+    ("2026-01-01", "2026-01-02", Contradiction.overlaps(1)),
+    ("2026-12-31", "2030-01-01", Contradiction.overlaps(1)),
+    ("2027-01-01", "2028-01-02", Contradiction.overlaps(2)),
+  )
+  var policy = renewed()
+  policy.cancel(Cancellation { number: 3, effective: day("2028-01-01") })
+  expect policy.renew(term(4, start, expiry)) fails reason
+  policy.renew(term(4, "2027-01-01", "2028-01-01"))
+}
+
+test "a cancellation names the CANCEL that it would erase, or else the first change" {
+  var policy = renewed()
+  policy.amend(amendment(3, "11-01", "AREA=CITY"))
+  policy.amend(amendment(4, "2028-01-01", "AREA=TOWN"))
+  (date, erased) = each(("11-01", 3), ("12-31", 2), ("2028-01-01", 4))
+  cancellation = Cancellation { number: 6, effective: day(date) }
+  expect policy.cancel(cancellation) fails e and e is :erases(named) and named == erased
+
+  policy.cancel(Cancellation { number: 5, effective: day("2028-06-01") })
+  expect policy.cancel(cancellation) fails :erases(5)
+}
+
+test "a renewal can be voided, even between two others, once its own term has no changes" {
+  var policy = renewed()
+  policy.renew(term(3, "2027-01-01", "2028-01-01"))
+  policy.amend(amendment(4, "2027-06-01", "AREA=CITY"))
+  policy.amend(amendment(5, "2027-01-01", "AREA=TOWN"))
+  policy.amend(amendment(6, "2028-01-01", "CAR2=SUV"))
+  policy.cancel(Cancellation { number: 7, effective: day("2028-06-01") })
+  expect policy.void(2) fails :erases(7)
+  expect policy.void(3) fails :erases(5)
+
+  for number in [4, 5, 3] { policy.void(Number(number)) }
+  expect policy.described() == [
+    "2026-01-01 2027-01-01 AREA=RURAL CAR1=SEDAN",
+    "2028-01-01 2028-01-01 AREA=RURAL CAR1=SEDAN",
+    "2028-01-01 2028-06-01 AREA=RURAL CAR1=SEDAN CAR2=SUV",
+  ]
 }

@@ -1,9 +1,9 @@
 import time
-import ./samples { amendment, day, rate_table }
+import ./samples { amendment, day, rate_table, term }
 
 // Returns the premium of each period, and the amount of each charge.
-fn amounts(policy: Policy) -> (List<Int>, List<Int>) {
-  priced = quote(policy, RateTable.read(rate_table))
+fn amounts(policy: Policy, csv: Str = rate_table) -> (List<Int>, List<Int>) {
+  priced = quote(policy, RateTable.read(csv))
   (
     priced.periods(policy).map(period => period.premium),
     priced.charges.map(charge => charge.amount),
@@ -74,4 +74,34 @@ test "whole policy years cost just that many annual premiums, however a free cha
   policy.amend(amendment(2, "{moved}", "ADDRESS=A"))
   (premiums, charges) = amounts(policy)
   expect premiums.sum() == count * 100_00 and charges == [count * 100_00, 0]
+}
+
+test "a change is charged for its own term, and a renewal for the cover that's carried into it" {
+  var policy = opened("AREA=RURAL CAR1=SEDAN")
+  policy.renew(term(2, "2027-02-01", "2028-02-01"))
+  policy.amend(amendment(3, "11-01", "AREA=CITY"))
+  expect amounts(policy) == ([304_00, 91_50, 547_50], [365_00, 30_50, 547_50])
+
+  policy.cancel(Cancellation { number: 4, effective: day("2027-02-01") })
+  expect amounts(policy) == ([304_00, 91_50], [365_00, 30_50, 547_50, -547_50])
+}
+
+test "each term is priced as of its own start, and rounds its own totals" {
+  csv = "field,value,charge,factor,from\nCAR1,*,100.00,,\nCAR1,*,200.00,,2026-01-04\n"
+  var policy = opened("CAR1=SEDAN", "01-01", "01-02")
+  policy.renew(term(2, "01-02", "01-03"))
+  policy.renew(term(3, "01-03", "01-05"))
+  policy.renew(term(4, "01-05", "01-06"))
+  expect amounts(policy, csv) == ([27, 27, 55, 55], [27, 27, 55, 55])
+}
+
+test "a value needs no rate in the terms before it's set" {
+  csv = "field,value,charge,factor,from\nCAR1,SEDAN,365,,\nCAR1,VAN,730,,2027-01-01\n"
+  var policy = opened("CAR1=SEDAN")
+  policy.renew(term(2, "2027-01-01", "2028-01-01"))
+  policy.amend(amendment(3, "2027-01-01", "CAR1=VAN"))
+  expect amounts(policy, csv) == ([365_00, 730_00], [365_00, 365_00, 365_00])
+
+  policy.amend(amendment(4, "12-31", "CAR1=VAN"))
+  expect amounts(policy, csv) fails :no_rate("CAR1", "VAN")
 }

@@ -83,6 +83,7 @@ fn explain_contradiction(reason: Contradiction) -> (Text, Text) {
     :outside_term => ("TERM", "its date is outside the policy's term")
     :canceled(other) => ("CANCELED", "{named(other)} has canceled the policy by that date")
     :erases(other) => ("ERASES", "it would erase {named(other)}")
+    :overlaps(other) => ("OVERLAP", "it overlaps the term of {named(other)}")
     :same_day(other, field) =>
       ("SAME-DAY", "{named(other)} alters {field} differently on that date")
     :nothing_to_remove(field) => ("NO-FIELD", "the policy has no {field} to remove on that date")

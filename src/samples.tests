@@ -1,6 +1,6 @@
 // Short ways to write the values that tests need.
 import time
-import ./change { Amendment, Day, Edit, Number }
+import ./change { Amendment, Day, Edit, Number, Term }
 
 // Takes a date in 2026, such as "03-15", or a whole date.
 pub fn day(date: Str) -> Day {
@@ -17,6 +17,10 @@ pub fn amendment(number: Number, effective: Str, edits: Str) -> Amendment {
   }
 
   Amendment { number, effective: day(effective), edits: parsed }
+}
+
+pub fn term(number: Number, start: Str, expiry: Str) -> Term {
+  Term { number, start: day(start), expiry: day(expiry) }
 }
 
 // A sedan costs a dollar a day in the country, and an SUV two.
