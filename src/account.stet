@@ -70,7 +70,7 @@ spec fn is_right(entry: Entry, accepted: [Change], rates: RateTable) -> Bool {
 spec fn may_alter(change: Change, field: Text) -> Bool {
   match change.action {
     :open(_, _, edits) | :amend(_, edits) => edits.has(field)
-    :cancel(_) => false
+    :renew(_, _) | :cancel(_) => false
     :void(_) => true
   }
 }

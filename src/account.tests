@@ -24,6 +24,16 @@ test "a late change reprices the later one, and the customer owes the difference
   expect statement.balance is some(Balance { earlier: 855_00, owed: 398_00, premium: 1253_00, .. })
 }
 
+test "a late change reverses and reissues a later RENEW" {
+  var account = with_second_car()
+  renewal = Change { policy: "P", number: 3, action: :renew(day("2027-01-01"), day("2028-01-01")) }
+  changes = [renewal, amending(4, "11-01", "AREA=CITY"), renewal]
+  statement = account.post(changes, RateTable.read(rate_table))
+  expect statement.entries[1].outcome is :posted(postings)
+    and postings.map(posting => posting.amount()) == [-1095_00, 91_50, 1642_50]
+  expect statement.entries[2].outcome == :repeat
+}
+
 test "a change that's sent again isn't charged again" {
   var account = with_second_car()
   statement =

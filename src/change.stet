@@ -31,8 +31,9 @@ pub data Cancellation { number: Number, effective: Day }
 
 pub type Action =
   | open(effective: Day, expiry: Day, edits: Edits)
+  | renew(start: Day, expiry: Day)
   | amend(effective: Day, edits: Edits)
   | cancel(effective: Day)
-  | void(Number)  // This withdraws an amendment or a cancellation, as if it had never been made.
+  | void(Number)  // This withdraws any of the three above, as if it had never been made.
 
 pub data Change { policy: Text, number: Number, action: Action }

@@ -15,6 +15,11 @@ pub fn read(edit reader: Reader) -> Change {
   number = reader.number()
   action: Action = match reader.text(:action) {
     "NEW" => :open(reader.day(), reader.day(), read_edits(edit reader))
+    "RENEW" => {
+      renewal = Action.renew(reader.day(), reader.day())
+      reader.advance()
+      renewal
+    }
     "CHANGE" => :amend(reader.day(), read_edits(edit reader))
     "CANCEL" => {
       effective = reader.day()
@@ -59,6 +64,7 @@ pub fn write(edit out: Text, change: Change) {
       header.text(:action, "NEW").day(effective).day(expiry).add_to(edit out)
       write_edits(edit out, edits)
     }
+    :renew(start, expiry) => header.text(:action, "RENEW").day(start).day(expiry).add_to(edit out)
     :amend(effective, edits) => {
       header.text(:action, "CHANGE").day(effective).add_to(edit out)
       write_edits(edit out, edits)

@@ -9,6 +9,7 @@ const sample = """
   DEL CAR1
   HDR 123456789012 999 CANCEL 2026-06-01
   HDR PA-1001      003 VOID   002
+  HDR PA-1001      004 RENEW  2027-01-01 2028-01-01
 
   """
 
@@ -28,6 +29,7 @@ test "a header takes the fields that follow it" {
     },
     Change { policy: "123456789012", number: 999, action: :cancel(day("06-01")) },
     Change { policy: "PA-1001", number: 3, action: :void(2) },
+    Change { policy: "PA-1001", number: 4, action: :renew(day("2027-01-01"), day("2028-01-01")) },
   ]
 }
 
@@ -53,7 +55,11 @@ test "a bad header is refused with its columns" {
     ("HDR PA-1001      +02 CANCEL 2026-05-01", "a change number from 001 to 999 in columns 18-20"),
     ("HDR PA 1001      002 CANCEL 2026-05-01", "a policy number in columns 5-16"),
     ("HDR PÄ-1001     002 CANCEL 2026-05-01", "a policy number in columns 5-16"),
-    ("HDR PA-1001      002 RENEW  2026-05-01", "NEW, CHANGE, CANCEL or VOID in columns 22-27"),
+    (
+      "HDR PA-1001      002 EXTEND 2026-05-01",
+      "NEW, RENEW, CHANGE, CANCEL or VOID in columns 22-27",
+    ),
+    ("HDR PA-1001      002 RENEW  2026-05-01", "a date such as 2026-03-01 in columns 40-49"),
     ("HDR PA-1001      002 CANCEL 2026-02-29", "a date such as 2026-03-01 in columns 29-38"),
     ("HDR PA-1001      001 NEW    2026-05-01", "a date such as 2026-03-01 in columns 40-49"),
     ("HDR PA-1001      002 CANCEL 2026-05-01 2027-01-01", "nothing after column 38"),
@@ -67,6 +73,12 @@ test "a bad field is refused with its line" {
   expect refusal("{header}\nFLD CAR2") == "line 2: expected a value in columns 18-57"
   expect refusal("{header}\nFLD CAR2\tSUV") == "line 2: has a tab or a control character"
   expect refusal("{header}\nDEL CAR2\nDEL CAR2") == "line 3: CAR2 is given twice under one header"
+}
+
+test "a RENEW takes no fields" {
+  renewal = "HDR PA-1001      002 RENEW  2027-01-01 2028-01-01"
+  expect refusal("{renewal}\n{each("FLD AREA         CITY", "DEL AREA")}")
+    == "line 2: expected a HDR record"
 }
 
 test "a value may fill its 40 bytes, and is never cut short" {

@@ -23,7 +23,8 @@ spec fn applies_on(change: Change, accepted: [Change], day: Int) -> Bool {
 
 spec fn date_of(change: Change) -> Int? {
   match change.action {
-    :open(effective, _, _) | :amend(effective, _) | :cancel(effective) => effective
+    :open(effective, _, _) | :renew(effective, _) | :amend(effective, _) | :cancel(effective) =>
+      effective
     :void(_) => none
   }
 }
@@ -31,13 +32,15 @@ spec fn date_of(change: Change) -> Int? {
 spec fn edit_of(change: Change, field: Text) -> Edit? {
   match change.action {
     :open(_, _, edits) | :amend(_, edits) => edits.get(field)
-    :cancel(_) | :void(_) => none
+    :renew(_, _) | :cancel(_) | :void(_) => none
   }
 }
 
 spec fn term_of(change: Change) -> Term? {
-  :open(start, expiry, _) = change.action else return none
-  Term { number: change.number, start, expiry }
+  match change.action {
+    :open(start, expiry, _) | :renew(start, expiry) => Term { number: change.number, start, expiry }
+    :amend(_, _) | :cancel(_) | :void(_) => none
+  }
 }
 
 pub spec fn has_term(accepted: [Change], term: Term) -> Bool {
@@ -52,10 +55,13 @@ pub spec fn is_covered(accepted: [Change], day: Int) -> Bool {
     term_of(change) is some(term)
       and term.start <= day < term.expiry
       and not is_voided(accepted, change.number)
-  })
-    and not any change in accepted {
-      change.action is :cancel(_) and applies_on(change, accepted, day)
-    }
+  }) and not is_canceled(accepted, day)
+}
+
+spec fn is_canceled(accepted: [Change], day: Int) -> Bool {
+  any change in accepted {
+    change.action is :cancel(_) and applies_on(change, accepted, day)
+  }
 }
 
 // Any CHANGE overrides the NEW, and one with a later date overrides another.
@@ -88,9 +94,10 @@ spec fn has_field(accepted: [Change], field: Text, day: Int) -> Bool {
   }
 }
 
-// Whether an accepted change is a CHANGE or a CANCEL that hasn't been voided.
+// Whether an accepted change is a RENEW, a CHANGE or a CANCEL that hasn't been voided.
 spec fn is_voidable(change: Change, accepted: [Change]) -> Bool {
-  change.action is :amend(_, _) | :cancel(_) and not is_voided(accepted, change.number)
+  change.action is :renew(_, _) | :amend(_, _) | :cancel(_)
+    and not is_voided(accepted, change.number)
 }
 
 spec fn clashes(edits: Edits, day: Int, accepted: [Change]) -> Bool {
@@ -105,20 +112,46 @@ spec fn removes_nothing(edits: Edits, day: Int, accepted: [Change]) -> Bool {
   any field, made in edits { made is :remove and not has_field(accepted, field, day) }
 }
 
+// Whether a term that's in force has any of the days from `start` until `expiry`.
+spec fn is_taken(accepted: [Change], start: Int, expiry: Int) -> Bool {
+  any change in accepted {
+    term_of(change) is some(term)
+      and max(start, term.start) < min(expiry, term.expiry)
+      and not is_voided(accepted, change.number)
+  }
+}
+
+// Whether a CHANGE or a CANCEL that hasn't been voided is dated in the term.
+spec fn is_changed(accepted: [Change], term: Term) -> Bool {
+  any change in accepted {
+    change.action is :amend(day, _) | :cancel(day)
+      and term.start <= day < term.expiry
+      and not is_voided(accepted, change.number)
+  }
+}
+
 // Whether a new change can't be true together with the accepted ones.
 pub spec fn contradicts(change: Change, accepted: [Change]) -> Bool {
   opaque
   match change.action {
     :open(start, expiry, edits) =>
       not accepted.is_empty() or expiry <= start or removes_nothing(edits, start, accepted)
+    :renew(start, expiry) => expiry <= start
+      or not (any first in accepted { first.action is :open(opened, _, _) and opened <= start })
+      or is_canceled(accepted, start)
+      or is_taken(accepted, start, expiry)
     :amend(day, edits) => not is_covered(accepted, day)
       or clashes(edits, day, accepted)
       or removes_nothing(edits, day, accepted)
     :cancel(day) => not is_covered(accepted, day) or any later in accepted {
-      is_voidable(later, accepted) and date_of(later) is some(date) and day <= date
+      is_voidable(later, accepted)
+        and date_of(later) is some(date)
+        and if later.action is :renew(_, _) { day < date } else { day <= date }
     }
     :void(voided) => not any other in accepted {
-      other.number == voided and is_voidable(other, accepted)
+      other.number == voided
+        and is_voidable(other, accepted)
+        and if term_of(other) is some(term) { not is_changed(accepted, term) }
     }
   }
 }
@@ -160,8 +193,13 @@ spec fn opens(change: Change, policy: Policy) -> Bool {
 }
 
 spec fn amends(change: Change, amendment: Amendment) -> Bool {
-  change.action is :amend(effective, edits)
-    and identical(amendment, Amendment { number: change.number, effective, edits })
+  number = change.number
+  match change.action {
+    :renew(effective, expiry) =>
+      identical(amendment, Amendment { number, effective, edits: Edits(), expiry })
+    :amend(effective, edits) => identical(amendment, Amendment { number, effective, edits })
+    :open(_, _, _) | :cancel(_) | :void(_) => false
+  }
 }
 
 spec fn cancels(change: Change, cancellation: Cancellation?) -> Bool {
@@ -173,7 +211,7 @@ spec fn cancels(change: Change, cancellation: Cancellation?) -> Bool {
 spec fn is_applied(change: Change, policy: Policy, accepted: [Change]) -> Bool {
   match change.action {
     :open(_, _, _) => opens(change, policy) and not is_voided(accepted, change.number)
-    :amend(_, _) => is_voided(accepted, change.number)
+    :renew(_, _) | :amend(_, _) => is_voided(accepted, change.number)
       or any i in 1..policy.amendments.size { amends(change, policy.amendments[i]) }
     :cancel(_) => is_voided(accepted, change.number) or cancels(change, policy.cancellation)
     :void(voided) => has_number(accepted, voided)

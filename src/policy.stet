@@ -406,6 +406,13 @@ pub fn Policy.void(edit self, number: Number) {
   }
 }
 
+spec fn is_added(amendment: Amendment, before: Policy, after: Policy) -> Bool {
+  had = before.amendments[..]
+  after.cancellation == before.cancellation and any at in 1..=had.size {
+    identical(after.amendments[..], had[..at] + [amendment] + had[at..])
+  }
+}
+
 // Whether `after` is `current` with this change made, and nothing else altered.
 pub spec fn is_result_of(after: Policy, current: Policy?, change: Change) -> Bool {
   number = change.number
@@ -417,13 +424,8 @@ pub spec fn is_result_of(after: Policy, current: Policy?, change: Change) -> Boo
   had = before.amendments[..]
   match change.action {
     :open(_, _, _) => false
-    :amend(effective, edits) => after.cancellation == before.cancellation
-      and any at in 1..=had.size {
-        identical(
-          after.amendments[..],
-          had[..at] + [Amendment { number, effective, edits }] + had[at..],
-        )
-      }
+    :renew(start, expiry) => is_added(renewal(Term { number, start, expiry }), before, after)
+    :amend(effective, edits) => is_added(Amendment { number, effective, edits }, before, after)
     :cancel(effective) => identical(after.amendments[..], had)
       and before.cancellation is none
       and after.cancellation == Cancellation { number, effective }
@@ -448,6 +450,7 @@ pub spec fn conflicts_with(current: Policy?, change: Change) -> Bool {
   others = policy.amendments[1..]
   match change.action {
     :open(_, _, _) => true
+    :renew(start, expiry) => policy.refuses(Term { number, start, expiry })
     :amend(effective, edits) => not policy.covers(effective)
       or others.any(rival => disagree(Amendment { number, effective, edits }, rival))
       or removes_missing_field(policy.amendments, Amendment { number, effective, edits })
@@ -468,6 +471,11 @@ pub fn changed(take current: Policy?, change: Change) -> Policy {
     :open(effective, expiry, edits) => {
       if current is some(policy) { fail Contradiction.already_open(policy.amendments[0].number) }
       Policy.open(Amendment { number, effective, edits }, expiry)
+    }
+    :renew(start, expiry) => {
+      var policy = current else fail Contradiction.no_policy
+      policy.renew(Term { number, start, expiry })
+      policy
     }
     :amend(effective, edits) => {
       var policy = current else fail Contradiction.no_policy

@@ -24,7 +24,7 @@ pub table Column | width: Size | title: Str {
   tag            | 3           | "a record type"
   policy         | 12          | "a policy number"
   number         | 3           | "a change number from 001 to 999"
-  action         | 6           | "NEW, CHANGE, CANCEL or VOID"
+  action         | 6           | "NEW, RENEW, CHANGE, CANCEL or VOID"
   date           | 10          | "a date such as 2026-03-01"
   field          | 12          | "a field name"
   value          | 40          | "a value"

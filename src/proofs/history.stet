@@ -82,7 +82,7 @@ pub proof fn conflicts_as_sent(current: Policy?, accepted: [Change], change: Cha
     prove every other in accepted { is_applied(other, policy, accepted) }
     prove has_nothing_else(policy, accepted)
     match change.action {
-      :open(_, _, _) => {}
+      :open(_, _, _) | :renew(_, _) => {}
       :amend(day, edits) => {
         covers_as_sent(policy, accepted, day)
         prove every field: Text {
