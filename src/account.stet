@@ -1,7 +1,7 @@
 // One policy's account: the changes that were accepted, and what has been charged for them.
-import ./billing { Posting, net, total }
+import ./billing { Posting, TermTotal, net, total }
 import ./change { Change, Day, Number, Term }
-import ./history { contradicts, has_number, is_cover_of, is_policy_of, is_unpriced }
+import ./history { contradicts, has_number, has_term, is_cover_of, is_policy_of, is_unpriced }
 import ./policy { Contradiction, Policy, value_on }
 import ./pricing {
   Charge, Period, Quote, charged_in, has_each_day_once, is_priced, is_quote_for, is_rated,
@@ -26,7 +26,14 @@ pub type Outcome = posted(List<Posting>) | repeat | held(Hold)
 
 pub data Entry { change: Change, outcome: Outcome }
 
-pub data Balance { periods: List<Period>, earlier: Int, owed: Int, premium: Int }
+// `terms` is empty for a policy that has never been renewed.
+pub data Balance {
+  periods: List<Period>,
+  terms: List<TermTotal>,
+  earlier: Int,
+  owed: Int,
+  premium: Int,
+}
 
 // What one run did to a policy. It has a balance if any change was accepted.
 pub data Statement { entries: List<Entry>, balance: Balance? }
@@ -83,6 +90,13 @@ spec fn posted_total(entries: [Entry]) -> Int {
   entries.sum(entry => if entry.outcome is :posted(postings) { net(postings) } else { 0 })
 }
 
+spec fn has_each_term_once(shares: [TermTotal], before: [Change], after: [Change]) -> Bool {
+  every term: Term {
+    shares.count(share => share.term == term)
+      == if has_term(before, term) or has_term(after, term) { 1 } else { 0 }
+  }
+}
+
 // Whether the periods are the policy's cover, and the charges that stand are their premium.
 spec fn Account.is_settled(self, periods: [Period], rates: RateTable) -> Bool {
   @policy is some(current)
@@ -109,6 +123,39 @@ pub fn Account.new() -> Account { Account {} }
 pub fn Account.billed(self) -> Int { @standing.sum(charge => charge.amount) }
 
 pub spec fn Account.charged(self) -> Int { total(@standing) }
+
+pub fn Account.billed_by_term(self) -> Map<Term, Int> {
+  claim every term: Term {
+    result.get(term)
+      == if @policy is some(current) and current.has_term(term) {
+        charged_in(term, @standing)
+      } else {
+        none
+      }
+  }
+
+  claim result.values().sum() == total(@standing)
+
+  var billed = Map<Term, Int>()
+  if @policy is some(current) {
+    for amendment in current.amendments {
+      if amendment.term() is some(term) { billed[term] = 0 }
+    }
+  }
+
+  for charge in @standing {
+    term = @policy?.term_on(charge.effective) else panic("each charge is dated in a term")
+    billed[term] += charge.amount
+  }
+
+  billed
+}
+
+// Takes what `billed_by_term` gave when the run began.
+pub fn Account.term_totals(self, earlier: Map<Term, Int>) -> List<TermTotal> {
+  if not @accepted.any((_, change) => change.action is :renew(_, _)) { return [] }
+  billing.term_totals(earlier, @billed_by_term())
+}
 
 fn Account.record(edit self, change: Change, take next: Policy) {
   proved require not @accepted.has(change.number) and policy.is_result_of(next, @policy, change)
@@ -212,7 +259,37 @@ pub fn Account.post(edit self, changes: [Change], rates: RateTable) -> Statement
     identical(self, old self) and result.entries.all(entry => entry.outcome is not :posted(_))
   }
 
+  // Once a RENEW has been accepted, each term that's in force or was has its own total, and those
+  // add up to the policy's.
+  claim if result.balance is some(balance) {
+    after = with_posted(before, result.entries)
+    if after.any(change => change.action is :renew(_, _)) {
+      has_each_term_once(balance.terms, before, after)
+        and (every share in balance.terms {
+          share.earlier
+              == if has_term(before, share.term) {
+                charged_in(share.term, old @standing)
+              } else {
+                0
+              }
+            and share.premium
+              == if has_term(after, share.term) {
+                premium_in(share.term, balance.periods)
+              } else {
+                0
+              }
+            and share.earlier + share.owed == share.premium
+        })
+        and balance.terms.sum(share => share.earlier) == balance.earlier
+        and balance.terms.sum(share => share.owed) == balance.owed
+        and balance.terms.sum(share => share.premium) == balance.premium
+    } else {
+      balance.terms.is_empty()
+    }
+  }
+
   earlier = @billed()
+  earlier_by_term = @billed_by_term()
   var entries = List<Entry>(), latest: Quote? = none
   for at, change in changes {
     invariant identical(entries.map(entry => entry.change), changes[..at])
@@ -253,7 +330,11 @@ pub fn Account.post(edit self, changes: [Change], rates: RateTable) -> Statement
   proof history.periods_are_as_sent(periods, current, changes_in(@accepted))
 
   premium = @billed()
-  Statement { entries, balance: Balance { periods, earlier, owed: premium - earlier, premium } }
+  terms = @term_totals(earlier_by_term)
+  Statement {
+    entries,
+    balance: Balance { periods, terms, earlier, owed: premium - earlier, premium },
+  }
 }
 
 // What a customer pays in all doesn't depend on the order in which her accepted changes arrived, on
@@ -271,7 +352,7 @@ pub proof fn order_and_later_rates_make_no_difference(
   require second.is_settled(second_periods, second_rates)
   require is_permutation(changes_in(first.accepted), changes_in(second.accepted))
   require every term: Term {
-    if history.has_term(changes_in(first.accepted), term) {
+    if has_term(changes_in(first.accepted), term) {
       first_rates.agrees_until(second_rates, term.start)
     }
   }
@@ -329,7 +410,7 @@ pub fn Account.has_charge_for_each_change(self) -> Bool {
 }
 
 // Whether these periods, which an earlier run wrote, have the policy's dates and values, and add up
-// to what it has been charged.
+// to what it has been charged, in each term and in all.
 pub fn Account.has_periods(self, periods: [Period]) -> Bool {
   claim if result {
     is_cover_of(periods, changes_in(@accepted))
@@ -357,4 +438,7 @@ pub fn Account.has_periods(self, periods: [Period]) -> Bool {
   if found != periods.size { return false }
   proof history.periods_are_as_sent(periods, current, changes_in(@accepted))
   periods.sum(period => i128(period.premium)) == @billed()
+    and @billed_by_term().all((term, billed) => {
+      periods.sum(period => i128(if term.has(period.from) { period.premium } else { 0 })) == billed
+    })
 }

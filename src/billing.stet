@@ -1,4 +1,5 @@
 // The postings that take a customer's bill from the charges that stand to the ones that are due.
+import ./change { Term }
 import ./pricing { Charge }
 
 // An issue charges for a change for the first time. A reversal undoes a charge, and a reissue
@@ -7,6 +8,9 @@ pub type Kind = issue | reversal | reissue
 
 // A reversal's charge is the one that it undoes.
 pub data Posting { kind: Kind, charge: Charge }
+
+// What a term had been charged when a run began, what the run adds, and what it comes to.
+pub data TermTotal { term: Term, earlier: Int, owed: Int, premium: Int }
 
 // Returns what the posting adds to the bill.
 pub fn Posting.amount(self) -> Int {
@@ -49,4 +53,34 @@ pub fn rebill(standing: [Charge], due: [Charge]) -> List<Posting> {
   reversals + due[kept..].map(charge => {
     Posting { kind: if undone_numbers.has(charge.number) { :reissue } else { :issue }, charge }
   })
+}
+
+// Takes what's charged for each term that's in force, at the start of a run and at its end.
+pub fn term_totals(before: Map<Term, Int>, after: Map<Term, Int>) -> List<TermTotal> {
+  claim every term: Term {
+    result.count(total => total.term == term)
+      == if before.has(term) or after.has(term) { 1 } else { 0 }
+  }
+
+  claim every total in result {
+    total.earlier == (before.get(total.term) else 0)
+      and total.premium == (after.get(total.term) else 0)
+      and total.earlier + total.owed == total.premium
+  }
+
+  claim result.sum(total => total.earlier) == before.values().sum()
+    and result.sum(total => total.premium) == after.values().sum()
+    and result.sum(total => total.owed) == after.values().sum() - before.values().sum()
+
+  var totals = Map<Term, TermTotal>()
+  for term, earlier in before {
+    totals[term] = TermTotal { term, earlier, owed: -earlier, premium: 0 }
+  }
+
+  for term, premium in after {
+    earlier = before.get(term) else 0
+    totals[term] = TermTotal { term, earlier, owed: premium - earlier, premium }
+  }
+
+  totals.values().sorted_by(total => (total.term.start, total.term.number))
 }

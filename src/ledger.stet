@@ -1,7 +1,7 @@
 // The output of earlier runs, read back into each policy's account.
 import ./account { Account, Statement }
-import ./billing { Kind, Posting }
-import ./change { Change, Fields }
+import ./billing { Kind, Posting, TermTotal }
+import ./change { Change, Fields, Term }
 import ./forms
 import ./money { Annual }
 import ./pricing { Charge, Period }
@@ -74,9 +74,10 @@ fn Ledger.read_statement(edit self, edit reader: Reader) {
   policy = first.policy
   edit account = @accounts.get_or_insert(policy, Account.new())
   earlier = account.billed()
+  earlier_by_term = account.billed_by_term()
   if not account.restore_change(first) { fail does_not_follow(first_line) }
 
-  while reader.tag is not :period | :net {
+  while reader.tag is not :period | :term | :net {
     line = reader.line
     follows = match reader.tag {
       :header => {
@@ -100,11 +101,22 @@ fn Ledger.read_statement(edit self, edit reader: Reader) {
   periods_line = reader.line
   var periods = List<Period>()
   while reader.tag is :period { periods.push(read_period(edit reader, policy)) }
+
+  terms_line = reader.line
+  var terms = List<TermTotal>()
+  while reader.tag is :term { terms.push(read_term(edit reader, policy)) }
   if reader.tag is not :net { fail out_of_place(reader) }
   read_net(edit reader, policy, earlier, account.billed())
 
   if not account.has_charge_for_each_change() {
     fail BadRecord { line: first_line, problem: "this policy's postings don't match its changes" }
+  }
+
+  if terms != account.term_totals(earlier_by_term) {
+    fail BadRecord {
+      line: terms_line,
+      problem: "this policy's TRM records are missing, or don't match its changes and postings",
+    }
   }
 
   if not account.has_periods(periods) {
@@ -146,6 +158,21 @@ fn read_period(edit reader: Reader, policy: Str) -> Period {
   }
 
   Period { from, until, fields, annual, premium }
+}
+
+fn read_term(edit reader: Reader, policy: Str) -> TermTotal {
+  read_policy(edit reader, policy)
+  term = Term { number: reader.number(), start: reader.day(), expiry: reader.day() }
+  total = TermTotal {
+    term,
+    earlier: reader.amount(),
+    owed: reader.amount(),
+    premium: reader.amount(),
+  }
+
+  if total.premium < 0 { fail reader.expected(:amount) }
+  reader.advance()
+  total
 }
 
 fn read_net(edit reader: Reader, policy: Str, earlier: Int, premium: Int) {

@@ -121,3 +121,83 @@ test "a period or a value that's lost or doubled is refused, even if the END rec
   )
   expect refusal(first_run.replace(was, now).replace("0008", "000{count}")) == problem
 }
+
+// 2027 is renewed, and then that's voided for a shorter term.
+const renewed_runs = """
+  HDR P            001 NEW    2026-01-01 2027-01-01
+  FLD CAR1         SEDAN
+  ISS P            001 2026-01-01            365.00
+  HDR P            002 RENEW  2027-01-01 2028-01-01
+  ISS P            002 2027-01-01            730.00
+  PER P            2026-01-01 2027-01-01            365.00            365.00
+  VAL CAR1         SEDAN
+  PER P            2027-01-01 2028-01-01            730.00            730.00
+  VAL CAR1         SEDAN
+  TRM P            001 2026-01-01 2027-01-01              0.00            365.00            365.00
+  TRM P            002 2027-01-01 2028-01-01              0.00            730.00            730.00
+  NET P                         0.00           1095.00           1095.00
+  END 0000000001 0000000012
+  HDR P            003 VOID   002
+  REV P            002 2027-01-01           -730.00
+  HDR P            004 RENEW  2027-01-01 2027-02-01
+  ISS P            004 2027-01-01             62.00
+  PER P            2026-01-01 2027-01-01            365.00            365.00
+  VAL CAR1         SEDAN
+  PER P            2027-01-01 2027-02-01            730.00             62.00
+  VAL CAR1         SEDAN
+  TRM P            001 2026-01-01 2027-01-01            365.00              0.00            365.00
+  TRM P            002 2027-01-01 2028-01-01            730.00           -730.00              0.00
+  TRM P            004 2027-01-01 2027-02-01              0.00             62.00             62.00
+  NET P                      1095.00           -668.00            427.00
+  END 0000000002 0000000012
+
+  """
+
+const terms_differ =
+  "this policy's TRM records are missing, or don't match its changes and postings"
+
+test "a TRM record that's lost, doubled or out of order is refused" {
+  expect refusal(renewed_runs) == "accepted"
+
+  var lines = renewed_runs.lines()
+  at = each(21..24)
+  match each(0..4) {
+    0 => _ = lines.remove(at)
+    1 => lines.insert(at, lines[at])
+    2 => lines.swap(at, if at == 21 { 23 } else { at - 1 })
+    else => lines.remove_range(21, 24)
+  }
+
+  expect refusal(lines.join("\n")) == "line 22: {terms_differ}"
+}
+
+test "a TRM record that was altered is refused" {
+  (was, now, problem) = each(
+    ("TRM P            004", "TRM P            003", "line 22: {terms_differ}"),
+    ("TRM P            004", "TRM Q            004", "line 24: expected a record of policy P"),
+    ("004 2027-01-01 2027-02-01", "004 2027-01-02 2027-02-01", "line 22: {terms_differ}"),
+    ("004 2027-01-01 2027-02-01", "004 2027-01-01 2027-02-02", "line 22: {terms_differ}"),
+    ("730.00           -730.00", "731.00           -731.00", "line 22: {terms_differ}"),
+    (" 0.00             62.00", " 0.00             62.01", "line 22: {terms_differ}"),
+    ("62.00             62.00", "62.00             62.01", "line 22: {terms_differ}"),
+    (
+      "62.00             62.00",
+      "62.00            -62.00",
+      "line 24: expected an amount in columns 80-96",
+    ),
+  )
+  expect refusal(renewed_runs.replace(was, now)) == problem
+}
+
+test "a cent that's moved to another term is refused, though the NET still agrees" {
+  (lines, problem) = each(([2, 4], "line 10: {terms_differ}"), ([5, 7], "line 6: {periods_differ}"))
+  var moved = renewed_runs.lines().map(line => "{line}")
+  moved[lines[0]] = "{moved[lines[0]].trim_suffix("365.00")}365.01"
+  moved[lines[1]] = "{moved[lines[1]].trim_suffix("730.00")}729.99"
+  expect refusal(moved.join("\n")) == problem
+}
+
+test "a policy that was never renewed may have no TRM record" {
+  term = "TRM P            001 2026-01-01 2027-01-01              0.00             31.00             31.00"
+  expect refusal(first_run.replace("NET", "{term}\nNET")) == "line 8: {terms_differ}"
+}

@@ -16,6 +16,7 @@ pub table Tag | code: Str {
   held        | "HLD"
   period      | "PER"
   value       | "VAL"
+  term        | "TRM"
   net         | "NET"
   end         | "END"
 }

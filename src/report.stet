@@ -59,6 +59,11 @@ fn write_balance(edit out: Text, policy: Str, balance: Balance) {
     }
   }
 
+  for total in balance.terms {
+    dates = about(:term, policy, total.term.number).day(total.term.start).day(total.term.expiry)
+    dates.amount(total.earlier).amount(total.owed).amount(total.premium).add_to(edit out)
+  }
+
   net = Record(:net).text(:policy, policy)
   net.amount(balance.earlier).amount(balance.owed).amount(balance.premium).add_to(edit out)
 }
