@@ -656,6 +656,372 @@ test "no one wrong character in May's ledger alters June's bill" with scenarios 
   })
 }
 
+// A sedan's rate doubles in July 2026, between a policy's first term and its second.
+const renewal_rates = """
+  field,value,charge,factor,from
+  CAR1,SEDAN,365.00,,
+  CAR1,SEDAN,730.00,,2026-07-01
+  CAR2,SUV,730.00,,
+  AREA,RURAL,,1,
+  AREA,TOWN,,1.2,
+  AREA,CITY,,1.5,
+  ADDRESS,*,,,
+
+  """
+
+// Four runs on one policy, each of which is in the next one's ledger.
+const sold_run = """
+  HDR PA-1         001 NEW    2026-01-01 2027-01-01
+  FLD CAR1         SEDAN
+  FLD AREA         RURAL
+  ISS PA-1         001 2026-01-01            365.00
+  PER PA-1         2026-01-01 2027-01-01            365.00            365.00
+  VAL AREA         RURAL
+  VAL CAR1         SEDAN
+  NET PA-1                      0.00            365.00            365.00
+  END 0000000001 0000000008 0655761040
+
+  """
+
+const renewed_run = """
+  HDR PA-1         002 RENEW  2027-01-01 2028-01-01
+  ISS PA-1         002 2027-01-01            730.00
+  HDR PA-1         003 CHANGE 2027-02-01
+  FLD CAR2         SUV
+  ISS PA-1         003 2027-02-01            668.00
+  PER PA-1         2026-01-01 2027-01-01            365.00            365.00
+  VAL AREA         RURAL
+  VAL CAR1         SEDAN
+  PER PA-1         2027-01-01 2027-02-01            730.00             62.00
+  VAL AREA         RURAL
+  VAL CAR1         SEDAN
+  PER PA-1         2027-02-01 2028-01-01           1460.00           1336.00
+  VAL AREA         RURAL
+  VAL CAR1         SEDAN
+  VAL CAR2         SUV
+  TRM PA-1         001 2026-01-01 2027-01-01            365.00              0.00            365.00
+  TRM PA-1         002 2027-01-01 2028-01-01              0.00           1398.00           1398.00
+  NET PA-1                    365.00           1398.00           1763.00
+  END 0000000002 0000000018 4286682308
+
+  """
+
+const moved_run = """
+  HDR PA-1         004 CHANGE 2026-11-01
+  FLD AREA         CITY
+  REV PA-1         003 2027-02-01           -668.00
+  REV PA-1         002 2027-01-01           -730.00
+  ISS PA-1         004 2026-11-01             30.50
+  REI PA-1         002 2027-01-01           1095.00
+  REI PA-1         003 2027-02-01           1002.00
+  PER PA-1         2026-01-01 2026-11-01            365.00            304.00
+  VAL AREA         RURAL
+  VAL CAR1         SEDAN
+  PER PA-1         2026-11-01 2027-01-01            547.50             91.50
+  VAL AREA         CITY
+  VAL CAR1         SEDAN
+  PER PA-1         2027-01-01 2027-02-01           1095.00             93.00
+  VAL AREA         CITY
+  VAL CAR1         SEDAN
+  PER PA-1         2027-02-01 2028-01-01           2190.00           2004.00
+  VAL AREA         CITY
+  VAL CAR1         SEDAN
+  VAL CAR2         SUV
+  TRM PA-1         001 2026-01-01 2027-01-01            365.00             30.50            395.50
+  TRM PA-1         002 2027-01-01 2028-01-01           1398.00            699.00           2097.00
+  NET PA-1                   1763.00            729.50           2492.50
+  END 0000000003 0000000023 1480019919
+
+  """
+
+const voided_run = """
+  HLD PA-1         005 ERASES    it would erase change 003
+  HDR PA-1         006 VOID   003
+  REV PA-1         003 2027-02-01          -1002.00
+  HDR PA-1         007 VOID   002
+  REV PA-1         002 2027-01-01          -1095.00
+  DUP PA-1         002
+  HDR PA-1         008 RENEW  2027-01-01 2027-07-01
+  ISS PA-1         008 2027-01-01            543.00
+  PER PA-1         2026-01-01 2026-11-01            365.00            304.00
+  VAL AREA         RURAL
+  VAL CAR1         SEDAN
+  PER PA-1         2026-11-01 2027-01-01            547.50             91.50
+  VAL AREA         CITY
+  VAL CAR1         SEDAN
+  PER PA-1         2027-01-01 2027-07-01           1095.00            543.00
+  VAL AREA         CITY
+  VAL CAR1         SEDAN
+  TRM PA-1         001 2026-01-01 2027-01-01            395.50              0.00            395.50
+  TRM PA-1         002 2027-01-01 2028-01-01           2097.00          -2097.00              0.00
+  TRM PA-1         008 2027-01-01 2027-07-01              0.00            543.00            543.00
+  NET PA-1                   2492.50          -1554.00            938.50
+  END 0000000004 0000000021 3235219834
+
+  """
+
+test "a renewal is priced as of its own start, for the cover that's carried into it"
+    with scenarios {
+  input = """
+    HDR PA-1         002 RENEW  2027-01-01 2028-01-01
+    HDR PA-1         003 CHANGE 2027-02-01
+    FLD CAR2         SUV
+
+    """
+  with_tool(() => {
+    write_file("rates", renewal_rates)
+    write_file("ledger", sold_run)
+    expect run_command("--rates rates --ledger ledger --run 2", input: input)
+      == CommandResult { stdout: renewed_run }
+  })
+}
+
+test "a November move that's reported after the renewal reaches the new term too" with scenarios {
+  input = """
+    HDR PA-1         004 CHANGE 2026-11-01
+    FLD AREA         CITY
+
+    """
+  with_tool(() => {
+    write_file("rates", renewal_rates)
+    write_file("ledger", sold_run + renewed_run)
+    expect run_command("--rates rates --ledger ledger --run 3", input: input)
+      == CommandResult { stdout: moved_run }
+  })
+}
+
+test "a RENEW is voided once its term has no changes, and another takes its days" with scenarios {
+  input = """
+    HDR PA-1         005 VOID   002
+    HDR PA-1         006 VOID   003
+    HDR PA-1         007 VOID   002
+    HDR PA-1         002 RENEW  2027-01-01 2028-01-01
+    HDR PA-1         008 RENEW  2027-01-01 2027-07-01
+
+    """
+  with_tool(() => {
+    write_file("rates", renewal_rates)
+    write_file("ledger", sold_run + renewed_run + moved_run)
+    ran = run_command("--rates rates --ledger ledger --run 4", input: input)
+    expect ran.exit_code == 1 and ran.stdout == voided_run
+  })
+}
+
+test "a change in a lapse is held, until a late RENEW fills it" with scenarios {
+  input = """
+    HDR PA-2         001 NEW    2026-01-01 2027-01-01
+    FLD CAR1         SEDAN
+    FLD AREA         RURAL
+    HDR PA-2         002 RENEW  2028-01-01 2029-01-01
+    HDR PA-2         003 CHANGE 2028-01-01
+    FLD AREA         TOWN
+    HDR PA-2         004 CHANGE 2027-06-01
+    FLD AREA         CITY
+    HDR PA-2         005 RENEW  2027-01-11 2028-01-01
+    HDR PA-2         004 CHANGE 2027-06-01
+    FLD AREA         CITY
+
+    """
+  expected = """
+    HDR PA-2         001 NEW    2026-01-01 2027-01-01
+    FLD CAR1         SEDAN
+    FLD AREA         RURAL
+    ISS PA-2         001 2026-01-01            365.00
+    HDR PA-2         002 RENEW  2028-01-01 2029-01-01
+    ISS PA-2         002 2028-01-01            730.00
+    HDR PA-2         003 CHANGE 2028-01-01
+    FLD AREA         TOWN
+    ISS PA-2         003 2028-01-01            146.00
+    HLD PA-2         004 TERM      its date is outside the policy's term
+    HDR PA-2         005 RENEW  2027-01-11 2028-01-01
+    REV PA-2         003 2028-01-01           -146.00
+    REV PA-2         002 2028-01-01           -730.00
+    ISS PA-2         005 2027-01-11            710.00
+    REI PA-2         002 2028-01-01            730.00
+    REI PA-2         003 2028-01-01            146.00
+    HDR PA-2         004 CHANGE 2027-06-01
+    FLD AREA         CITY
+    REV PA-2         003 2028-01-01           -146.00
+    REV PA-2         002 2028-01-01           -730.00
+    ISS PA-2         004 2027-06-01            214.00
+    REI PA-2         002 2028-01-01           1095.00
+    REI PA-2         003 2028-01-01           -219.00
+    PER PA-2         2026-01-01 2027-01-01            365.00            365.00
+    VAL AREA         RURAL
+    VAL CAR1         SEDAN
+    PER PA-2         2027-01-11 2027-06-01            730.00            282.00
+    VAL AREA         RURAL
+    VAL CAR1         SEDAN
+    PER PA-2         2027-06-01 2028-01-01           1095.00            642.00
+    VAL AREA         CITY
+    VAL CAR1         SEDAN
+    PER PA-2         2028-01-01 2029-01-01            876.00            876.00
+    VAL AREA         TOWN
+    VAL CAR1         SEDAN
+    TRM PA-2         001 2026-01-01 2027-01-01              0.00            365.00            365.00
+    TRM PA-2         005 2027-01-11 2028-01-01              0.00            924.00            924.00
+    TRM PA-2         002 2028-01-01 2029-01-01              0.00            876.00            876.00
+    NET PA-2                      0.00           2165.00           2165.00
+    END 0000000001 0000000039 1996830044
+
+    """
+  with_tool(() => {
+    write_file("rates", renewal_rates)
+    ran = run_command("--rates rates", input: input)
+    expect ran.exit_code == 1 and ran.stdout == expected
+  })
+}
+
+test "a CANCEL may not erase a RENEW, and one on its start refunds its term" with scenarios {
+  input = """
+    HDR PA-3         001 NEW    2026-01-01 2027-01-01
+    FLD CAR1         SEDAN
+    FLD AREA         RURAL
+    HDR PA-3         002 RENEW  2027-01-01 2028-01-01
+    HDR PA-3         003 CANCEL 2026-12-01
+    HDR PA-3         004 CANCEL 2027-01-01
+    HDR PA-3         005 RENEW  2028-01-01 2029-01-01
+
+    """
+  expected = """
+    HDR PA-3         001 NEW    2026-01-01 2027-01-01
+    FLD CAR1         SEDAN
+    FLD AREA         RURAL
+    ISS PA-3         001 2026-01-01            365.00
+    HDR PA-3         002 RENEW  2027-01-01 2028-01-01
+    ISS PA-3         002 2027-01-01            730.00
+    HLD PA-3         003 ERASES    it would erase change 002
+    HDR PA-3         004 CANCEL 2027-01-01
+    ISS PA-3         004 2027-01-01           -730.00
+    HLD PA-3         005 CANCELED  change 004 has canceled the policy by that date
+    PER PA-3         2026-01-01 2027-01-01            365.00            365.00
+    VAL AREA         RURAL
+    VAL CAR1         SEDAN
+    TRM PA-3         001 2026-01-01 2027-01-01              0.00            365.00            365.00
+    TRM PA-3         002 2027-01-01 2028-01-01              0.00              0.00              0.00
+    NET PA-3                      0.00            365.00            365.00
+    END 0000000001 0000000016 2783553108
+
+    """
+  with_tool(() => {
+    write_file("rates", renewal_rates)
+    ran = run_command("--rates rates", input: input)
+    expect ran.exit_code == 1 and ran.stdout == expected
+  })
+}
+
+test "a RENEW is held for each of its reasons, and a change for the price of any term"
+    with scenarios {
+  input = """
+    HDR PA-4         002 RENEW  2027-01-01 2028-01-01
+    HDR PA-4         001 NEW    2026-01-01 2027-01-01
+    FLD CAR1         SEDAN
+    FLD AREA         RURAL
+    HDR PA-4         002 RENEW  2027-01-01 2027-01-01
+    HDR PA-4         002 RENEW  2025-06-01 2026-06-01
+    HDR PA-4         002 RENEW  2027-01-01 2028-01-01
+    HDR PA-4         003 RENEW  2026-12-31 2029-01-01
+    HDR PA-4         003 CHANGE 2026-03-01
+    FLD CAR2         JET
+    HDR PA-4         003 CHANGE 2026-03-01
+    FLD CAR2         VAN
+
+    """
+  expected = """
+    HLD PA-4         002 NO-POLICY no NEW has opened this policy
+    HDR PA-4         001 NEW    2026-01-01 2027-01-01
+    FLD CAR1         SEDAN
+    FLD AREA         RURAL
+    ISS PA-4         001 2026-01-01            365.00
+    HLD PA-4         002 TERM      the policy has to expire after it starts
+    HLD PA-4         002 TERM      its date is outside the policy's term
+    HDR PA-4         002 RENEW  2027-01-01 2028-01-01
+    ISS PA-4         002 2027-01-01            730.00
+    HLD PA-4         003 OVERLAP   it overlaps the term of change 001
+    HLD PA-4         003 TOO-LARGE the annual premium would be over 99999999.99
+    HLD PA-4         003 NO-RATE   the rate table has no row for CAR2 VAN
+    PER PA-4         2026-01-01 2027-01-01            365.00            365.00
+    VAL AREA         RURAL
+    VAL CAR1         SEDAN
+    PER PA-4         2027-01-01 2028-01-01            730.00            730.00
+    VAL AREA         RURAL
+    VAL CAR1         SEDAN
+    TRM PA-4         001 2026-01-01 2027-01-01              0.00            365.00            365.00
+    TRM PA-4         002 2027-01-01 2028-01-01              0.00            730.00            730.00
+    NET PA-4                      0.00           1095.00           1095.00
+    END 0000000001 0000000021 3154793917
+
+    """
+  more_rates = """
+    CAR2,JET,1000.00,,
+    CAR2,JET,99999999.99,,2027-01-01
+    CAR2,VAN,500.00,,2027-01-01
+
+    """
+  with_tool(() => {
+    write_file("rates", renewal_rates + more_rates)
+    ran = run_command("--rates rates", input: input)
+    expect ran.exit_code == 1 and ran.stdout == expected
+  })
+}
+
+test "each term counts its own policy years, and rounds its own totals" with scenarios {
+  input = """
+    HDR PA-5         001 NEW    2026-07-01 2027-01-01
+    FLD CAR1         SEDAN
+    HDR PA-5         002 RENEW  2027-01-01 2027-07-01
+    HDR PA-5         003 RENEW  2027-07-01 2028-01-01
+    HDR PA-5         004 RENEW  2028-01-01 2028-03-01
+
+    """
+  expected = """
+    HDR PA-5         001 NEW    2026-07-01 2027-01-01
+    FLD CAR1         SEDAN
+    ISS PA-5         001 2026-07-01             50.42
+    HDR PA-5         002 RENEW  2027-01-01 2027-07-01
+    ISS PA-5         002 2027-01-01             49.59
+    HDR PA-5         003 RENEW  2027-07-01 2028-01-01
+    ISS PA-5         003 2027-07-01             50.28
+    HDR PA-5         004 RENEW  2028-01-01 2028-03-01
+    ISS PA-5         004 2028-01-01             16.40
+    PER PA-5         2026-07-01 2027-01-01            100.01             50.42
+    VAL CAR1         SEDAN
+    PER PA-5         2027-01-01 2027-07-01            100.01             49.59
+    VAL CAR1         SEDAN
+    PER PA-5         2027-07-01 2028-01-01            100.01             50.28
+    VAL CAR1         SEDAN
+    PER PA-5         2028-01-01 2028-03-01            100.01             16.40
+    VAL CAR1         SEDAN
+    TRM PA-5         001 2026-07-01 2027-01-01              0.00             50.42             50.42
+    TRM PA-5         002 2027-01-01 2027-07-01              0.00             49.59             49.59
+    TRM PA-5         003 2027-07-01 2028-01-01              0.00             50.28             50.28
+    TRM PA-5         004 2028-01-01 2028-03-01              0.00             16.40             16.40
+    NET PA-5                      0.00            166.69            166.69
+    END 0000000001 0000000022 2657901468
+
+    """
+  with_tool(() => {
+    write_file("rates", "field,value,charge,factor\nCAR1,SEDAN,100.01,\n")
+    expect run_command("--rates rates", input: input) == CommandResult { stdout: expected }
+  })
+}
+
+test "nothing is billed if a RENEW has a field" with scenarios {
+  input = """
+    HDR PA-6         001 NEW    2026-01-01 2027-01-01
+    FLD CAR1         SEDAN
+    FLD AREA         RURAL
+    HDR PA-6         002 RENEW  2027-01-01 2028-01-01
+    FLD AREA         CITY
+
+    """
+  with_tool(() => {
+    write_file("rates", renewal_rates)
+    expect run_command("--rates rates", input: input)
+      == refused("standard input: line 5: expected a HDR record")
+  })
+}
+
 // `reuse` sends a request under an earlier form's number, and `resend` sends that form again.
 // `end_run` leaves the later forms for the next run.
 type Step =
