@@ -3,7 +3,8 @@ import crc
 import random
 import server/scenarios { CommandResult, run_command, write_file }
 import ./model {
-  Choice, Date, Dated, Form, Model, Prices, Request, Sheet, Start, Stretch, Target, Term,
+  AnyDate, Choice, Date, Dated, Form, LaterDate, Model, Prices, Request, Sheet, Start, Stretch,
+  Target, Term,
 }
 import ./samples { rate_table }
 
@@ -1027,10 +1028,13 @@ test "nothing is billed if a RENEW has a field" with scenarios {
 type Step =
   | send(Request)
   | amend(Date, Choice, Choice)
+  | renew(LaterDate, Stretches)
+  | amend_later(LaterDate, Choice, Choice)
   | reuse(Target, Request)
   | resend(Target)
   | end_run
 
+type Stretches = Int where 1 <= it <= 4
 type Steps = List<Step> where it.size <= 24
 
 // What's sent for one policy. `early` comes before its NEW.
@@ -1044,6 +1048,8 @@ fn Plan.runs(self) -> List<List<Form>> {
     form = match step {
       :send(request) => Form { number, request }
       :amend(date, first, second) => Form { number, request: :amend(date, first, second) }
+      :renew(date, length) => Form { number, request: :renew(date, min(date + length, 14)) }
+      :amend_later(date, first, second) => Form { number, request: :amend(date, first, second) }
       :reuse(target, request) => Form { number: sent[target % sent.size].number, request }
       :resend(target) => sent[target % sent.size]
       :end_run => {
@@ -1098,13 +1104,21 @@ test "run after run, two policies' records match a plain model" (
   with_tool(() => _ = compare_with_model([first, second], tables))
 }
 
-test "rows from after a policy's start alter none of its records, whenever they're added" (
+test "rows from after a policy's last start alter none of its records, whenever they're added" (
   plan: Plan,
   additions: List<List<Dated>>,
 ) with scenarios {
+  renewal = plan.runs()
+    .flat_map(run => run.filter_map(form => if form.request is :renew(date, _) {
+      date
+    } else {
+      none
+    }))
+    .max()
+    .map(date => (plan.term.stretch, date))
   tables = additions.map(rows => Sheet {
     dated: rows.map(row => {
-      Dated { ..row, start: plan.term.start, days_later: max(row.days_later, 1) }
+      Dated { ..row, start: plan.term.start, days_later: max(row.days_later, 1), renewal }
     }),
   })
 
@@ -1241,6 +1255,121 @@ test "the model agrees on every kind of term, change of rates and hold" with sce
     ledger = compare_with_model([plan], tables.map(prices => Sheet { prices }))
     expect tagged(ledger, "HLD").map(line => "{line[21..30].trim()}").join(" ")
       == "NO-POLICY SAME-DAY NO-FIELD ERASES OPEN REUSED NO-RATE TOO-LARGE NO-CHANGE CANCELED TERM"
+  })
+}
+
+// The rates rise on the second term's first day, and on the day after the third's.
+fn risen_sheet(term: Term, prices: Prices) -> Sheet {
+  rise = Dated {
+    choice: :sedan,
+    is_for_any: false,
+    charge: 500_01,
+    start: term.start,
+    days_later: 0,
+  }
+
+  Sheet {
+    prices,
+    dated: [
+      Dated { ..rise, renewal: (term.stretch, 9) },
+      Dated { ..rise, charge: 600_00, days_later: 1, renewal: (term.stretch, 11) },
+    ],
+  }
+}
+
+const renewal_steps: Steps = [
+  :renew(11, 3),
+  :amend_later(11, :moped, :town),
+  :amend_later(9, :city, :city),
+  :end_run,
+  :renew(9, 2),
+  :amend(5, :city, :city),
+  :renew(8, 4),
+  :send(:cancel(10)),
+  :send(:void(2)),
+  :end_run,
+  :amend_later(12, :suv, :no_moped),
+  :end_run,
+  :send(:void(5)),
+  :renew(8, 3),
+  :amend_later(12, :suv, :no_moped),
+  :send(:cancel(13)),
+  :send(:renew(13, 14)),
+]
+
+test "the model agrees on every kind of renewal, lapse and hold" with scenarios {
+  term = Term { start: each(Start.all), stretch: each(Stretch.all) }
+  with_tool(() => {
+    tables: List<Prices> = [:usual, :dearer_sedan, :huge_moped, :dearer_suv]
+    ledger = compare_with_model(
+      [Plan { term, early: :renew(8, 9), steps: renewal_steps }],
+      tables.map(prices => risen_sheet(term, prices)),
+    )
+    expect tagged(ledger, "HLD").map(line => "{line[21..30].trim()}").join(" ")
+      == "NO-POLICY TERM OVERLAP ERASES ERASES TOO-LARGE CANCELED"
+  })
+}
+
+// Takes the periods of one term, each a PER record and its VAL records. Returns the changes that
+// give a policy of its own the same cover.
+fn as_separate_policy(periods: [List<Str>], expiry: Str) -> Text {
+  var input = "", had = List<Str>()
+  for at, period in periods {
+    from = period[0][17..27]
+    action = if at == 0 { "NEW    {from} {expiry}" } else { "CHANGE {from}" }
+    input += "HDR ALONE        {(at + 1).zero_pad(3)} {action}\n"
+    fields = period[1..].map(record => record[4..16])
+    for record in period[1..] { input += "FLD{record[3..]}\n" }
+    for field in had.filter(field => not fields.has(field)) { input += "DEL {field}\n" }
+    had = fields
+  }
+
+  end = periods[periods.size - 1][0][28..38]
+  if end != expiry { input += "HDR ALONE        999 CANCEL {end}\n" }
+  input
+}
+
+// Sends a plan in one run, and then each of its terms as a policy of its own.
+fn compare_with_separate_policies(plan: Plan, sheet: Sheet) {
+  model = Model { policy: "P", term: plan.term }
+  write_file("rates", sheet.csv())
+  sent = plan.runs().flat_map(run => run.map(form => model.records(form)))
+  output = run_command("--rates rates", input: sent.join("")).stdout
+
+  var periods = List<List<Str>>()
+  for record in output.lines() {
+    if record.starts_with("PER") { periods.push([]) }
+    if record[..3] is "PER" | "VAL" { periods[periods.size - 1].push(record) }
+  }
+
+  for total in tagged(output, "TRM") {
+    (start, expiry) = (total[21..31], total[32..42])
+    own = periods.filter(period => start <= period[0][17..27] < expiry)
+    if own.is_empty() {
+      expect total[79..].trim() == "0.00"
+      continue
+    }
+
+    // The separate policy isn't even shown the rows from after its start.
+    rows = sheet.csv().lines().filter(row => (row.cut_last(',').1 else "") <= start)
+    write_file("rates", "field,value,charge,factor,from\n{rows.join("\n")}\n")
+    alone = run_command("--rates rates", input: as_separate_policy(own, expiry)).stdout
+    expect tagged(alone, "PER").map(record => "{record[17..]}")
+      == own.map(period => "{period[0][17..]}")
+    expect tagged(alone, "NET")[0][53..] == total[79..]
+  }
+}
+
+test "each term costs what a separate policy would, whatever rows come after its start" (
+  plan: Plan,
+  sheet: Sheet,
+) with scenarios {
+  with_tool(() => {
+    compare_with_separate_policies(plan, sheet)
+    compare_with_separate_policies(
+      Plan { ..plan, steps: renewal_steps },
+      risen_sheet(plan.term, sheet.prices),
+    )
   })
 }
 

@@ -1,4 +1,4 @@
-// A slow, plain version of the rules for one policy. It looks up and prices each stretch of the
+// A slow, plain version of the rules for one policy. It looks up and prices each stretch of a
 // term by itself, has its own calendar, and calls none of the program's code.
 
 // Terms begin on each side of a leap day, and in centuries with and without one.
@@ -14,7 +14,7 @@ pub table Start | year: Int | month: Int | day: Int {
   leap_century  | 2000      | 2          | 26
 }
 
-// A term is six stretches of this many days.
+// The NEW's term is six stretches of this many days.
 pub table Stretch | days: Int {
   day             | 1
   two_months      | 61
@@ -24,9 +24,11 @@ pub table Stretch | days: Int {
 
 pub data Term { start: Start, stretch: Stretch }
 
-// Dates are numbered by stretches. The first is the day before the term, and the last is its
-// expiry.
+// Dates are numbered by stretches. The first is the day before the NEW's term, and the last is its
+// expiry. Renewals can use the later ones.
 pub type Date = Int where 1 <= it <= 8
+pub type LaterDate = Int where 8 <= it <= 14
+pub type AnyDate = Int where 1 <= it <= 14
 const start = 2
 const expiry = 8
 
@@ -51,15 +53,18 @@ fn Term.after(self, days: Int) -> CalendarDay {
 
 fn written(date: CalendarDay) -> Text { "{date.0}-{date.1.zero_pad(2)}-{date.2.zero_pad(2)}" }
 
-fn Term.written(self, date: Int) -> Text {
-  written(@after(if date < start { -1 } else { (date - start) * @stretch.days }))
+fn Term.days_to(self, date: Int) -> Int {
+  if date < start { -1 } else { (date - start) * @stretch.days }
 }
 
-// Returns the length of each policy year, for as many as the longest term touches.
-fn Term.year_sizes(self) -> List<Int> {
+fn Term.written(self, date: Int) -> Text { written(@after(@days_to(date))) }
+
+// Returns the length of each policy year from a date, for as many as the longest term touches.
+fn Term.year_sizes(self, from: Int) -> List<Int> {
+  (year, month, day) = @after(@days_to(from))
   var sizes = List<Int>()
   for years in 1..=5 {
-    is_early = @after(sizes.sum() + 365) < (@start.year + years, @start.month, @start.day)
+    is_early = @after(@days_to(from) + sizes.sum() + 365) < (year + years, month, day)
     sizes.push(if is_early { 366 } else { 365 })
   }
 
@@ -92,7 +97,16 @@ table charge_for(prices: Prices, choice: Choice) -> Int? {
 }
 
 // A row for a choice, or for any value of its field, that's dated around the start of some term.
-pub data Dated { choice: Choice, is_for_any: Bool, charge: u16, start: Start, days_later: Offset }
+// With `renewal`, that's a later term's.
+pub data Dated {
+  choice: Choice,
+  is_for_any: Bool,
+  charge: u16,
+  start: Start,
+  days_later: Offset,
+  renewal: (Stretch, AnyDate)? = none,
+}
+
 pub type Offset = Int where -1 <= it <= 400
 
 pub data Sheet { prices: Prices = :usual, dated: List<Dated> = [] }
@@ -113,10 +127,11 @@ fn Sheet.rows(self) -> List<Row> {
     })
   }
 
-  for Dated { choice, is_for_any, charge, start: near, days_later } in @dated {
+  for Dated { choice, is_for_any, charge, start: near, days_later, renewal } in @dated {
     field: Text = choice.field
     value: Text = if is_for_any or choice.value == "" { "*" } else { choice.value }
-    from = written(Term { start: near, stretch: :day }.after(days_later))
+    term = Term { start: near, stretch: renewal?.0 else :day }
+    from = written(term.after(max(term.days_to(renewal?.1 else start), 0) + days_later))
     if rows.any(row => row.field == field and row.value == value and row.from == from) { continue }
     rows.insert(Int(charge) % rows.size, Row { field, value, charge, factor: choice.factor, from })
   }
@@ -134,30 +149,50 @@ pub fn Sheet.csv(self) -> Text {
   text
 }
 
-// Takes the rows that aren't from after the policy's start, earliest first.
+// Takes the rows that aren't from after a term's start, earliest first.
 fn row_for(rows: [Row], choice: Choice) -> Row? {
   rows.last_where(row => row.field == choice.field and row.value == choice.value)
     else rows.last_where(row => row.field == choice.field and row.value == "*")
 }
 
 // `open_empty` is a NEW whose term has no days.
-pub type Request = open | open_empty | amend(Date, Choice, Choice) | cancel(Date) | void(Target)
+pub type Request =
+  | open
+  | open_empty
+  | renew(AnyDate, AnyDate)
+  | amend(AnyDate, Choice, Choice)
+  | cancel(AnyDate)
+  | void(Target)
+
 pub type Target = Int where 1 <= it <= 6
 
 pub data Form { number: Int, request: Request }
 
 fn Form.date(self) -> Int {
   match @request {
-    :amend(date, _, _) | :cancel(date) => date
+    :renew(date, _) | :amend(date, _, _) | :cancel(date) => date
     :open | :open_empty | :void(_) => start
   }
 }
+
+// Returns the expiry of the term that a form begins, or else its own date.
+fn Form.expiry(self) -> Int {
+  match @request {
+    :open => expiry
+    :renew(_, until) => until
+    else => @date()
+  }
+}
+
+fn Form.begins_term(self) -> Bool { @request is :open | :renew(_, _) }
+
+fn Form.has(self, date: Int) -> Bool { @date() <= date < @expiry() }
 
 fn Form.choices(self) -> List<Choice> {
   match @request {
     :open | :open_empty => [:rural, :sedan]
     :amend(_, first, second) => if first.field == second.field { [first] } else { [first, second] }
-    :cancel(_) | :void(_) => []
+    :renew(_, _) | :cancel(_) | :void(_) => []
   }
 }
 
@@ -174,9 +209,13 @@ fn cover(forms: [Form], date: Int) -> List<Choice> {
   )
 }
 
+// Returns the NEW or the RENEW whose term a form is in.
+fn term_of(forms: [Form], form: Form) -> Form {
+  forms.first_where(term => term.has(form.date())) else panic("it would have been held")
+}
+
 fn is_covered(forms: [Form], date: Int) -> Bool {
-  start <= date < expiry
-    and not forms.is_empty()
+  forms.any(term => term.has(date))
     and not forms.any(form => form.request is :cancel(from) and from <= date)
 }
 
@@ -184,6 +223,11 @@ fn annual(choices: [Choice], rows: [Row]) -> Int {
   used = choices.map(choice => row_for(rows, choice) else panic("it would have been held"))
   factor = used.first_where(row => row.field == "AREA")?.factor else 10_000
   (used.sum(row => row.charge) * factor + 5_000) / 10_000
+}
+
+fn erasure(erased: [Form]) -> Text? {
+  named = try (erased.first_where(form => form.request is :cancel(_)) else erased.first())
+  "ERASES it would erase {named.name()}"
 }
 
 // Returns the code and the explanation, if a new form contradicts those in force.
@@ -197,20 +241,34 @@ fn contradiction(forms: [Form], new: Form) -> Text? {
   if forms.is_empty() { return "NO-POLICY no NEW has opened this policy" }
   others = forms[1..]
   if new.request is :void(target) {
-    if others.any(form => form.number == target) { return none }
-    return "NO-CHANGE change 00{target} isn't a CHANGE or a CANCEL that's in force"
+    voided = others.first_where(form => form.number == target)
+      else return "NO-CHANGE change 00{target} isn't a CHANGE or a CANCEL that's in force"
+    return erasure(others.filter(form => form != voided and voided.has(form.date())))
   }
 
   date = new.date()
-  if date < start or date >= expiry { return "TERM its date is outside the policy's term" }
+  if new.begins_term() and new.expiry() <= date {
+    return "TERM the policy has to expire after it starts"
+  }
+
+  if date < start or not (new.begins_term() or forms.any(term => term.has(date))) {
+    return "TERM its date is outside the policy's term"
+  }
+
   cancel = others.first_where(form => form.request is :cancel(_))
   if cancel is some(form) and form.date() <= date {
     return "CANCELED {form.name()} has canceled the policy by that date"
   }
 
+  if new.begins_term() {
+    for shared in date..new.expiry() {
+      term = forms.first_where(form => form.has(shared)) else continue
+      return "OVERLAP it overlaps the term of {term.name()}"
+    }
+  }
+
   if new.request is :cancel(_) {
-    erased = try (cancel else others.first_where(form => form.date() >= date))
-    return "ERASES it would erase {erased.name()}"
+    return erasure(others.filter(form => form.date() >= date and not form.has(date)))
   }
 
   for rival in others.filter(form => form.date() == date) {
@@ -228,8 +286,9 @@ fn contradiction(forms: [Form], new: Form) -> Text? {
 }
 
 // Each change is charged for the cover as it left it, so each of those covers needs a price.
-fn price_problem(forms: [Form], rows: [Row]) -> Text? {
+fn Model.price_problem(self, forms: [Form], all_rows: [Row]) -> Text? {
   for at, form in forms {
+    rows = @rows_for(term_of(forms, form), all_rows)
     choices = cover(forms[..at + 1], form.date())
     if choices.first_where(choice => row_for(rows, choice) is none) is some(unrated) {
       return "NO-RATE the rate table has no row for {unrated.field} {unrated.value}"
@@ -246,7 +305,7 @@ fn price_problem(forms: [Form], rows: [Row]) -> Text? {
 // Returns the forms that are in force after a new one, in effective order.
 fn with_form(forms: [Form], new: Form) -> List<Form> {
   if new.request is :void(target) { return forms.filter(form => form.number != target) }
-  (forms + [new]).sorted_by(form => form.date())
+  (forms + [new]).sorted_by(form => (form.date(), not form.begins_term()))
 }
 
 fn dollars(cents: Int) -> Text {
@@ -263,6 +322,7 @@ pub fn Model.records(self, form: Form) -> Text {
   action = match form.request {
     :open => "NEW    {date} {@term.written(expiry)}"
     :open_empty => "NEW    {date} {date}"
+    :renew(_, until) => "RENEW  {date} {@term.written(until)}"
     :amend(_, _, _) => "CHANGE {date}"
     :cancel(_) => "CANCEL {date}"
     :void(target) => "VOID   00{target}"
@@ -282,13 +342,25 @@ pub fn Model.records(self, form: Form) -> Text {
 
 fn Model.in_force(self) -> List<Form> { @billed.map(charge => charge.form) }
 
-fn Model.premium_before(self, forms: [Form], until: Int, rows: [Row]) -> Int {
+fn Model.rows_for(self, term: Form, all_rows: [Row]) -> List<Row> {
+  from = @term.written(term.date())
+  all_rows.filter(row => row.from <= from)
+}
+
+fn billed_in(term: Form, billed: [Billed]) -> Int {
+  billed.filter(charge => term.has(charge.form.date())).sum(charge => charge.amount)
+}
+
+// Returns what a term's days cost, up to a date.
+fn Model.premium_before(self, forms: [Form], term: Form, until: Int, all_rows: [Row]) -> Int {
+  rows = @rows_for(term, all_rows)
+
   // This is in parts of a cent that both lengths of year divide.
   parts = 365 * 366
   var sum = 0, year_start = 0
-  for size in @term.year_sizes() {
-    for date in 1..until {
-      from = (date - start) * @term.stretch.days
+  for size in @term.year_sizes(term.date()) {
+    for date in term.date()..until {
+      from = (date - term.date()) * @term.stretch.days
       days = min(from + @term.stretch.days, year_start + size) - max(from, year_start)
       if days > 0 and is_covered(forms, date) {
         sum += annual(cover(forms, date), rows) * days * (parts / size)
@@ -310,8 +382,9 @@ fn Model.accept(edit self, new: Form, rows: [Row]) -> List<Text> {
   forms = with_form(@in_force(), new)
   var due = List<Billed>()
   for at, form in forms {
-    premium = @premium_before(forms[..at + 1], expiry, rows)
-    due.push(Billed { form, amount: premium - due.sum(charge => charge.amount) })
+    term = term_of(forms, form)
+    premium = @premium_before(forms[..at + 1], term, term.expiry(), rows)
+    due.push(Billed { form, amount: premium - billed_in(term, due) })
   }
 
   var reversals = List<Text>()
@@ -329,15 +402,16 @@ fn Model.accept(edit self, new: Form, rows: [Row]) -> List<Text> {
   reversals + issues
 }
 
-fn Model.periods(self, rows: [Row]) -> List<Text> {
+fn Model.periods(self, term: Form, all_rows: [Row]) -> List<Text> {
   forms = @in_force()
-  var records = List<Text>(), from = start
-  for until in start + 1..=expiry {
-    if until < expiry and not forms.any(form => form.date() == until) { continue }
+  rows = @rows_for(term, all_rows)
+  var records = List<Text>(), from = term.date()
+  for until in term.date() + 1..=term.expiry() {
+    if until < term.expiry() and not forms.any(form => form.date() == until) { continue }
     if not is_covered(forms, from) { break }
     choices = cover(forms, from)
     dates = "{@term.written(from)} {@term.written(until)}"
-    premium = @premium_before(forms, until, rows) - @premium_before(forms, from, rows)
+    premium = @premium_before(forms, term, until, rows) - @premium_before(forms, term, from, rows)
     records.push("PER {@policy} {dates} {dollars(annual(choices, rows))} {dollars(premium)}")
     for choice in choices { records.push("VAL {choice.field} {choice.value}") }
     from = until
@@ -346,10 +420,33 @@ fn Model.periods(self, rows: [Row]) -> List<Text> {
   records
 }
 
+// Takes what was billed when the run began.
+fn Model.term_totals(self, before: [Billed], rows: [Row]) -> List<Text> {
+  if not @accepted.any(form => form.request is :renew(_, _)) { return [] }
+  var records = List<Text>()
+  for term in @accepted
+      .filter(form => form.begins_term())
+      .sorted_by(form => (form.date(), form.number)) {
+    was_in_force = before.any(charge => charge.form == term)
+    is_in_force = @in_force().has(term)
+    if not (was_in_force or is_in_force) { continue }
+    earlier = if was_in_force { billed_in(term, before) } else { 0 }
+    premium = if is_in_force { @premium_before(@in_force(), term, term.expiry(), rows) } else { 0 }
+    dates = "{@term.written(term.date())} {@term.written(term.expiry())}"
+    records.push("TRM {@policy} {term.number.zero_pad(3)} {dates} {amounts(earlier, premium)}")
+  }
+
+  records
+}
+
+fn amounts(earlier: Int, premium: Int) -> Text {
+  "{dollars(earlier)} {dollars(premium - earlier)} {dollars(premium)}"
+}
+
 // Returns the policy's records for one run, without their padding.
 pub fn Model.run(edit self, forms: [Form], sheet: Sheet) -> List<Text> {
-  rows = sheet.rows().filter(row => row.from <= @term.written(start)).sorted_by(row => row.from[..])
-  earlier = @billed.sum(charge => charge.amount)
+  rows = sheet.rows().sorted_by(row => row.from[..])
+  before = copy @billed
   accepted_before = @accepted.size
   var records = List<Text>()
   for form in forms {
@@ -364,7 +461,7 @@ pub fn Model.run(edit self, forms: [Form], sheet: Sheet) -> List<Text> {
       )
     } else if contradiction(@in_force(), form) is some(reason) {
       records.push("HLD {about} {reason}")
-    } else if price_problem(with_form(@in_force(), form), rows) is some(reason) {
+    } else if @price_problem(with_form(@in_force(), form), rows) is some(reason) {
       records.push("HLD {about} {reason}")
     } else {
       records += @records(form).lines().map(line => line.words().list().join(" "))
@@ -373,8 +470,10 @@ pub fn Model.run(edit self, forms: [Form], sheet: Sheet) -> List<Text> {
   }
 
   if @accepted.size == accepted_before { return records }
-  premium = @premium_before(@in_force(), expiry, rows)
+  terms = @in_force().filter(form => form.begins_term())
+  premium = terms.sum(term => @premium_before(@in_force(), term, term.expiry(), rows))
   records
-    + @periods(rows)
-    + ["NET {@policy} {dollars(earlier)} {dollars(premium - earlier)} {dollars(premium)}"]
+    + terms.flat_map(term => @periods(term, rows))
+    + @term_totals(before, rows)
+    + ["NET {@policy} {amounts(before.sum(charge => charge.amount), premium)}"]
 }
