@@ -200,9 +200,9 @@ fn annual_premiums(policy: Policy, rate_table: RateTable) -> List<Annual> {
       is_given(policy.amendments, field, value, term.expiry)
     }
 
-    if amendment.term() is some(next) {
+    if at > 0 and amendment.term() is some(next) {
+      tally.reprice(rate_table, term.start, next.start)
       term = next
-      tally = Tally.of(tally.fields, rate_table.as_of(term.start))
     }
 
     tally.apply(amendment.edits, rate_table.as_of(term.start))

@@ -105,3 +105,24 @@ test "a value needs no rate in the terms before it's set" {
   policy.amend(amendment(4, "12-31", "CAR1=VAN"))
   expect amounts(policy, csv) fails :no_rate("CAR1", "VAN")
 }
+
+test "a renewal picks up each row since the last term, whether they're few or many" {
+  csv = """
+    field,value,charge,factor,from
+    CAR1,*,100,,
+    CAR2,*,200,,
+    CAR3,*,400,,
+    CAR4,*,800,,
+    AREA,*,,2,
+    CAR1,A,101,,2026-01-02
+    CAR1,A,102,,2027-01-01
+    AREA,*,,3,2026-06-01
+    CAR2,*,220,,2027-01-02
+
+    """
+  others = List.filled_by(each(0..4), i => "OTHER{i},*,1,,2026-06-01\n").join("")
+  var policy = opened("CAR1=A CAR2=A CAR3=A CAR4=A AREA=A")
+  policy.renew(term(2, "2027-01-01", "2028-01-01"))
+  policy.renew(term(3, "2028-01-01", "2029-01-01"))
+  expect amounts(policy, csv + others).0 == [3000_00, 4506_00, 4566_00]
+}

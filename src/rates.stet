@@ -44,7 +44,21 @@ type Series { rows: List<Row> = [] }
     every j in 0..i { @rows[j].first_day() < @rows[i].first_day() }
   }
 
-pub type RateTable { series: Map<Text, Map<Text, Series>> }
+// `rows` has them all again, earliest first, to show which fields a renewal has to price again.
+pub type RateTable { series: Map<Text, Map<Text, Series>>, rows: List<Row> }
+  claim every i in 0..@rows.size {
+    every j in 0..i { @rows[j].first_day() <= @rows[i].first_day() }
+  }
+
+  claim are_listed(@series, @rows)
+
+spec fn are_listed(series: Map<Text, Map<Text, Series>>, rows: [Row]) -> Bool {
+  every field: Text, value: Text {
+    if series.get(field)?.get(value) is some(own) {
+      every row in own.rows { row.field == field and rows.has(row) }
+    }
+  }
+}
 
 // The table as it stands on one day. Nothing can be priced until that day is chosen.
 pub type Rates { source: read RateTable, day: Day }
@@ -70,7 +84,7 @@ pub fn RateTable.read(text: Str) -> RateTable {
     series.get_or_insert(row.field, Map()).get_or_insert(row.value, Series {}).add(row)
   }
 
-  RateTable { series }
+  RateTable { series, rows }
 }
 
 fn Series.add(edit self, row: Row) {
@@ -107,6 +121,17 @@ pub fn RateTable.as_of(self, day: Day) -> Rates {
   claim result.day == day and identical(result.source, self)
 
   Rates { source: self, day }
+}
+
+// Returns the rows that are from after one day, and on or before another.
+fn RateTable.rows_between(self, after: Day, day: Day) -> [Row] {
+  require after <= day
+  claim every row in @rows {
+    if after < row.first_day() <= day { result.has(row) }
+  }
+
+  first = @rows.partition_point(row => row.first_day() <= after)
+  @rows[first..@rows.partition_point(row => row.first_day() <= day)]
 }
 
 fn Rates.row(self, field: Str, value: Str) -> read Row? {
@@ -200,21 +225,33 @@ pub fn Tally.new() -> Tally {
   Tally { fields: Fields(), totals }
 }
 
-// Fails if the table has no rate for one of the values.
-pub fn Tally.of(fields: Fields, rates: Rates) -> Tally {
+// Moves the totals from one day's rates to a later day's. Only the fields that have gained a row
+// are priced again, or a fleet would take minutes over its renewals.
+pub fn Tally.reprice(edit self, rate_table: RateTable, from: Day, to: Day) {
+  proved require from <= to and @is_right(rate_table.as_of(from))
   claim if succeeds {
-    result.is_right(rates) and every field: Text { result.fields.get(field) == fields.get(field) }
+    @is_right(rate_table.as_of(to))
+      and every field: Text { @fields.get(field) == (old @fields).get(field) }
   }
 
   claim if fails reason {
     reason is :no_rate(field, value)
-      and fields.get(field) == value
-      and not rates.has_rate(field, value)
+      and (old @fields).get(field) == value
+      and not rate_table.as_of(to).has_rate(field, value)
   }
 
-  var tally = Tally.new()
-  for field, value in fields { tally.add(field, value, rates) }
-  tally
+  var stale = Fields()
+  newer = rate_table.rows_between(from, to)
+  if newer.size < @fields.size {
+    for row in newer {
+      stale[row.field] = @fields.get(row.field) else continue
+      @remove(row.field, rate_table.as_of(from))
+    }
+  } else {
+    stale = replace(edit self, Tally.new()).fields
+  }
+
+  for field, value in stale { @add(field, value, rate_table.as_of(to)) }
 }
 
 // Fails if the table has no rate for a new value.

@@ -46,3 +46,22 @@ bill() {
 
 bill 1 1 729270.00
 bill 0.9999 1.0001 805641.64
+
+# The fleet is renewed 998 times, and each year one more car's rate rises by a dollar.
+rates 1 1 | awk 'NR == 1 { print $0 ",from"; next } { print $0 "," } END {
+  for (n = 2; n <= 999; n++) printf "CAR%d,SEDAN,366,1,%d-01-01\n", n, 2025 + n
+}' > rising.csv
+head -n 1001 in_order > renewals
+awk 'BEGIN {
+  for (turn = 0; turn < 998; turn++) {
+    n = 2 + turn * 381 % 998
+    printf "HDR FLEET        %03d RENEW  %d-01-01 %d-01-01\n", n, 2025 + n, 2026 + n
+  }
+}' >> renewals
+timeout 30 "$PROGRAM" renewals --rates rising.csv > ledger
+[ "$(grep -c '^TRM' ledger)" = 999 ]
+grep -q '^TRM FLEET  *999 3024-01-01 3025-01-01 .* 365998.00$' ledger
+grep -q "^NET .* $((999 * 365000 + 998 * 999 / 2)).00$" ledger
+
+timeout 30 "$PROGRAM" renewals --rates rising.csv --ledger ledger > out
+[ "$(grep -c '^DUP' out)" = 999 ]
