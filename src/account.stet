@@ -2,7 +2,7 @@
 import ./billing { Posting, TermTotal, net, total }
 import ./change { Change, Day, Number, Term }
 import ./history { contradicts, has_number, has_term, is_cover_of, is_policy_of, is_unpriced }
-import ./policy { Contradiction, Policy, value_on }
+import ./policy { Contradiction, Policy, is_in_term, is_same_term, value_on }
 import ./pricing {
   Charge, Period, Quote, charged_in, has_each_day_once, is_priced, is_quote_for, is_rated,
   premium_in, shows_cover,
@@ -86,6 +86,10 @@ spec fn Account.value(self, field: Text, day: Int) -> Text? {
   value_on((try @policy).amendments, field, day)
 }
 
+spec fn Account.has_term(self, term: Term) -> Bool {
+  @policy is some(current) and current.has_term(term)
+}
+
 spec fn posted_total(entries: [Entry]) -> Int {
   entries.sum(entry => if entry.outcome is :posted(postings) { net(postings) } else { 0 })
 }
@@ -104,6 +108,7 @@ spec fn Account.is_settled(self, periods: [Period], rates: RateTable) -> Bool {
     and periods.all(period => shows_cover(period, current))
     and periods.all(period => period.from < period.until and period.premium >= 0)
     and total(@standing) == periods.sum(period => period.premium)
+    and @standing.all(charge => is_in_term(current.amendments, charge.effective))
     and every term: Term {
       if current.has_term(term) {
         is_rated(term, periods, rates)
@@ -126,25 +131,41 @@ pub spec fn Account.charged(self) -> Int { total(@standing) }
 
 pub fn Account.billed_by_term(self) -> Map<Term, Int> {
   claim every term: Term {
-    result.get(term)
-      == if @policy is some(current) and current.has_term(term) {
-        charged_in(term, @standing)
-      } else {
-        none
-      }
+    result.get(term) == if @has_term(term) { charged_in(term, @standing) } else { none }
   }
 
   claim result.values().sum() == total(@standing)
 
   var billed = Map<Term, Int>()
   if @policy is some(current) {
-    for amendment in current.amendments {
+    for at, amendment in current.amendments {
+      invariant every term: Term {
+        billed.get(term)
+          == if (any i in 0..at { current.amendments[i].term() == term }) { 0 } else { none }
+      }
+
+      invariant billed.values().sum() == 0
+
       if amendment.term() is some(term) { billed[term] = 0 }
     }
   }
 
-  for charge in @standing {
+  for at, charge in @standing {
+    invariant every term: Term {
+      billed.get(term) == if @has_term(term) { charged_in(term, @standing[..at]) } else { none }
+    }
+
+    invariant billed.values().sum() == total(@standing[..at])
+
     term = @policy?.term_on(charge.effective) else panic("each charge is dated in a term")
+    prove if @policy is some(current) {
+      every other: Term {
+        if current.has_term(other) and other != term { not other.has(charge.effective) }
+      }
+    } by {
+      if @policy is some(current) { policy.terms_share_no_day(current, term) }
+    }
+
     billed[term] += charge.amount
   }
 
@@ -153,6 +174,26 @@ pub fn Account.billed_by_term(self) -> Map<Term, Int> {
 
 // Takes what `billed_by_term` gave when the run began.
 pub fn Account.term_totals(self, earlier: Map<Term, Int>) -> List<TermTotal> {
+  spec accepted = changes_in(@accepted)
+  claim if accepted.any(change => change.action is :renew(_, _)) {
+    (every term: Term {
+      result.count(share => share.term == term)
+        == if earlier.has(term) or has_term(accepted, term) { 1 } else { 0 }
+    })
+      and (every share in result {
+        share.earlier == (earlier.get(share.term) else 0)
+          and share.premium
+            == if has_term(accepted, share.term) { charged_in(share.term, @standing) } else { 0 }
+          and share.earlier + share.owed == share.premium
+      })
+      and result.sum(share => share.earlier) == earlier.values().sum()
+      and result.sum(share => share.owed) == total(@standing) - earlier.values().sum()
+      and result.sum(share => share.premium) == total(@standing)
+  } else {
+    result.is_empty()
+  }
+
+  proof history.has_terms_as_sent(@policy, accepted)
   if not @accepted.any((_, change) => change.action is :renew(_, _)) { return [] }
   billing.term_totals(earlier, @billed_by_term())
 }
@@ -290,6 +331,12 @@ pub fn Account.post(edit self, changes: [Change], rates: RateTable) -> Statement
 
   earlier = @billed()
   earlier_by_term = @billed_by_term()
+  proof history.has_terms_as_sent(@policy, before)
+  prove every term: Term {
+    earlier_by_term.get(term)
+      == if has_term(before, term) { charged_in(term, old @standing) } else { none }
+  }
+
   var entries = List<Entry>(), latest: Quote? = none
   for at, change in changes {
     invariant identical(entries.map(entry => entry.change), changes[..at])
@@ -330,10 +377,44 @@ pub fn Account.post(edit self, changes: [Change], rates: RateTable) -> Statement
   proof history.periods_are_as_sent(periods, current, changes_in(@accepted))
 
   premium = @billed()
+  proof history.has_terms_as_sent(@policy, changes_in(@accepted))
+  prove every term: Term {
+    if has_term(changes_in(@accepted), term) {
+      charged_in(term, @standing) == premium_in(term, periods)
+    }
+  }
+
   terms = @term_totals(earlier_by_term)
   Statement {
     entries,
     balance: Balance { periods, terms, earlier, owed: premium - earlier, premium },
+  }
+}
+
+// A term costs what any other would that has its dates and its cover, even as a separate policy.
+// The two tables may differ in the rows that are from after its start.
+pub proof fn each_term_stands_alone(
+  first: Account,
+  first_periods: [Period],
+  first_rates: RateTable,
+  one: Term,
+  second: Account,
+  second_periods: [Period],
+  second_rates: RateTable,
+  other: Term,
+) {
+  require first.is_settled(first_periods, first_rates) and first.has_term(one)
+  require second.is_settled(second_periods, second_rates) and second.has_term(other)
+  require first.policy is some(ours)
+    and second.policy is some(theirs)
+    and is_same_term(ours, one, theirs, other)
+  require first_rates.agrees_until(second_rates, one.start)
+  claim charged_in(one, first.standing) == charged_in(other, second.standing)
+
+  if first.policy is some(ours) and second.policy is some(theirs) {
+    pricing.same_cover_costs_the_same(
+      ours, first_periods, first_rates, one, theirs, second_periods, second_rates, other,
+    )
   }
 }
 
@@ -361,15 +442,23 @@ pub proof fn order_and_later_rates_make_no_difference(
 
   if first.policy is some(one) and second.policy is some(other) {
     history.cover_ignores_order(one, changes_in(first.accepted), other, changes_in(second.accepted))
+    history.has_terms_as_sent(one, changes_in(first.accepted))
     prove every term: Term {
       if one.has_term(term) {
-        premium_in(term, first_periods) == premium_in(term, second_periods)
+        charged_in(term, first.standing) == charged_in(term, second.standing)
       }
     } by {
-      pricing.same_cover_costs_the_same(
-        one, first_periods, first_rates, term, other, second_periods, second_rates, term,
+      prove other.has_term(term) and is_same_term(one, term, other, term)
+      each_term_stands_alone(
+        first, first_periods, first_rates, term, second, second_periods, second_rates, term,
       )
     }
+
+    prove every charge in second.standing { is_in_term(one.amendments, charge.effective) } by {
+      policy.has_same_days(one, other, charge.effective)
+    }
+
+    pricing.same_terms_cost_the_same(one, first.standing, second.standing)
   }
 }
 
@@ -415,6 +504,9 @@ pub fn Account.has_periods(self, periods: [Period]) -> Bool {
   claim if result {
     is_cover_of(periods, changes_in(@accepted))
       and periods.sum(period => period.premium) == total(@standing)
+      and every term: Term {
+        if @has_term(term) { premium_in(term, periods) == charged_in(term, @standing) }
+      }
   }
 
   current = @policy else return false

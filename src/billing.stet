@@ -2,6 +2,8 @@
 import ./change { Term }
 import ./pricing { Charge }
 
+part proofs/billing
+
 // An issue charges for a change for the first time. A reversal undoes a charge, and a reissue
 // charges for that change again.
 pub type Kind = issue | reversal | reissue
@@ -74,13 +76,52 @@ pub fn term_totals(before: Map<Term, Int>, after: Map<Term, Int>) -> List<TermTo
 
   var totals = Map<Term, TermTotal>()
   for term, earlier in before {
+    invariant every other: Term {
+      totals.has(other) == (before.has(other) and not _rest.has(other))
+    }
+
+    invariant every other, total in totals {
+      total.term == other
+        and total.earlier == before[other]
+        and total.premium == 0
+        and total.owed == -total.earlier
+    }
+
+    invariant totals.values().sum(total => total.earlier)
+        + _rest.entry_list().sum(entry => entry.value)
+      == before.values().sum()
+    invariant totals.values().sum(total => total.premium) == 0
+
     totals[term] = TermTotal { term, earlier, owed: -earlier, premium: 0 }
   }
 
   for term, premium in after {
+    invariant every other: Term {
+      totals.has(other) == (before.has(other) or (after.has(other) and not _rest.has(other)))
+    }
+
+    invariant every other, total in totals {
+      total.term == other
+        and total.earlier == (before.get(other) else 0)
+        and total.premium == if _rest.has(other) { 0 } else { after.get(other) else 0 }
+        and total.earlier + total.owed == total.premium
+    }
+
+    invariant totals.values().sum(total => total.earlier) == before.values().sum()
+    invariant totals.values().sum(total => total.premium)
+        + _rest.entry_list().sum(entry => entry.value)
+      == after.values().sum()
+
     earlier = before.get(term) else 0
     totals[term] = TermTotal { term, earlier, owed: premium - earlier, premium }
   }
 
+  proof has_each_key_once(totals.entry_list())
+  prove every term: Term {
+    totals.values().count(total => total.term == term) == if totals.has(term) { 1 } else { 0 }
+  }
+
+  prove totals.values().sum(total => total.owed)
+    == totals.values().sum(total => total.premium) - totals.values().sum(total => total.earlier)
   totals.values().sorted_by(total => (total.term.start, total.term.number))
 }

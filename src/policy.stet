@@ -71,6 +71,11 @@ pub spec fn Policy.has_term(self, term: Term) -> Bool {
   any amendment in @amendments { amendment.term() == term }
 }
 
+// Whether this is the term that an amendment is in, given its position.
+pub spec fn Policy.is_term_at(self, at: Int, term: Term) -> Bool {
+  0 <= at < @amendments.size and @has_term(term) and term.has(@amendments[at].effective)
+}
+
 pub spec fn Policy.covers(self, day: Int) -> Bool {
   is_in_term(@amendments, day)
     and if @cancellation is some(cancellation) { day < cancellation.effective }
@@ -340,7 +345,15 @@ pub fn Policy.renew(edit self, term: Term) {
   }
 
   at = @amendments.partition_point(other => other.effective < term.start)
+  spec before = @amendments
   @amendments.insert(at, renewal(term))
+
+  prove identical(@amendments[..], before[..at] + [renewal(term)] + before[at..])
+  prove every field: Text, day: Int {
+    value_on(@amendments, field, day) == value_on(before, field, day)
+  } by {
+    ignores_other_edits(before, renewal(term), at, field, day)
+  }
 }
 
 pub fn Policy.cancel(edit self, cancellation: Cancellation) {
@@ -524,8 +537,7 @@ pub fn Policy.versions(self) -> List<Version> {
   claim result.size == @amendments.size
   claim every at, version in result {
     version.from == @amendments[at].effective
-      and @has_term(version.term)
-      and version.term.has(version.from)
+      and @is_term_at(at, version.term)
       and version.until == @until(at, version.term)
       and @is_left_by(at, version.fields)
   }
@@ -551,6 +563,26 @@ pub fn Policy.versions(self) -> List<Version> {
 
   var versions = List<Version>(), fields = Fields(), term = @first_term()
   for at, amendment in @amendments {
+    invariant versions.size == at and @is_term_at(max(at - 1, 0), term)
+    invariant every i, version in versions {
+      version.from == @amendments[i].effective
+        and @is_term_at(i, version.term)
+        and version.until == @until(i, version.term)
+        and @is_left_by(i, version.fields)
+    }
+
+    invariant every version in versions { version.from <= version.until }
+    invariant if at == @amendments.size {
+      versions[at - 1].until == (@cancellation?.effective else versions[at - 1].term.expiry)
+    }
+
+    invariant every field, value in fields { is_given(@amendments, field, value, term.expiry) }
+    invariant every version in versions {
+      every field, value in version.fields {
+        is_given(@amendments, field, value, version.term.expiry)
+      }
+    }
+
     invariant every day: Day {
       versions.count(version => version.from <= day < version.until)
         == if @covers(day) and (at == @amendments.size or day < @amendments[at].effective) {
@@ -567,7 +599,11 @@ pub fn Policy.versions(self) -> List<Version> {
     }
 
     apply(edit fields, amendment.edits)
+    proof leads_to_next(self, max(at - 1, 0), term)
     if amendment.term() is some(next) { term = next }
+    prove @is_term_at(at, term)
+    proof leads_to_next(self, at, term)
+    proof covers_until(self, at, term)
     until = @until(at, term)
     prove every field: Text, day: Int {
       if amendment.effective <= day < until {

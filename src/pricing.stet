@@ -1,7 +1,9 @@
 // Prices a policy in two ways that have to agree: by its periods of cover, and by its changes.
-import ./change { Cancellation, Day, Fields, Number, Term }
+import ./change { Amendment, Cancellation, Day, Fields, Number, Term }
 import ./money { Annual }
-import ./policy { Policy, Version, is_given, is_in_term, value_on }
+import ./policy {
+  Policy, Version, is_given, is_in_term, leads_to_next, terms_share_no_day, value_on,
+}
 import ./rates { RateTable, Rates, Tally, Unpriced, cost_ignores_order }
 import ./years { anniversary, elapsed, parts_before, parts_per_year }
 
@@ -123,7 +125,7 @@ pub spec fn has_unpriced_term(policy: Policy, rate_table: RateTable, reason: Unp
 spec fn are_annual_premiums(annuals: [Annual], policy: Policy, rate_table: RateTable) -> Bool {
   annuals.size <= policy.amendments.size and every at in 0..annuals.size {
     every term: Term {
-      if policy.has_term(term) and term.has(policy.amendments[at].effective) {
+      if policy.is_term_at(at, term) {
         is_annual_premium(annuals[at], policy, at, rate_table.as_of(term.start))
       }
     }
@@ -140,6 +142,10 @@ spec fn is_annual_premium(annual: Int, policy: Policy, at: Int, rates: Rates) ->
 // The exact cost of all the days of a term that the first amendments decide.
 spec fn sum_of_days(policy: Policy, annuals: [Annual], term: Term, count: Int) -> Int {
   claim result >= 0
+  claim if 0 < count <= policy.amendments.size
+      and policy.amendments[count - 1].effective < term.start {
+    result == 0
+  }
 
   at = count - 1
   if not (0 <= at < min(annuals.size, policy.amendments.size)) { return 0 }
@@ -189,6 +195,7 @@ fn annual_premiums(policy: Policy, rate_table: RateTable) -> List<Annual> {
   var annuals = List<Annual>(), tally = Tally.new(), term = policy.first_term()
   for at, amendment in policy.amendments {
     invariant tally.is_right(rate_table.as_of(term.start)) and annuals.size == at
+    invariant policy.is_term_at(max(at - 1, 0), term)
     invariant are_annual_premiums(annuals, policy, rate_table)
     invariant every field: Text, day: Int {
       if at == 0 or policy.amendments[at - 1].effective <= day {
@@ -200,13 +207,22 @@ fn annual_premiums(policy: Policy, rate_table: RateTable) -> List<Annual> {
       is_given(policy.amendments, field, value, term.expiry)
     }
 
+    proof leads_to_next(policy, max(at - 1, 0), term)
     if at > 0 and amendment.term() is some(next) {
       tally.reprice(rate_table, term.start, next.start)
       term = next
     }
 
+    prove policy.is_term_at(at, term)
     tally.apply(amendment.edits, rate_table.as_of(term.start))
+    prove policy.is_left_by(at, tally.fields)
+    prove every field, value in tally.fields {
+      is_given(policy.amendments, field, value, term.expiry)
+    }
+
     annuals.push(tally.annual_premium())
+    prove is_annual_premium(annuals[at], policy, at, rate_table.as_of(term.start))
+    proof terms_share_no_day(policy, term)
   }
 
   annuals
@@ -221,13 +237,44 @@ fn charges_of(policy: Policy, annuals: [Annual]) -> List<Charge> {
   var charges = List<Charge>(), term = policy.first_term(), length = 0
   var exact: i128 = 0, charged = 0, passed = 0
   for at, amendment in policy.amendments {
+    invariant policy.is_term_at(max(at - 1, 0), term)
+    invariant every charge in charges { is_in_term(policy.amendments, charge.effective) }
+    invariant exact == sum_of_days(policy, annuals, term, at)
+      and charged == charged_in(term, charges)
+    invariant if at > 0 {
+      length == parts_before(term.start, term.expiry)
+        and passed == parts_before(term.start, policy.until(at - 1, term))
+        and (passed != length or is_nearest_cent(charged, exact))
+    } else {
+      charges.is_empty()
+    }
+
+    invariant every other: Term {
+      if policy.has_term(other) and other != term {
+        is_nearest_cent(charged_in(other, charges), sum_of_days(policy, annuals, other, at))
+      }
+    }
+
+    proof leads_to_next(policy, max(at - 1, 0), term)
     if amendment.term() is some(next) {
+      prove sum_of_days(policy, annuals, next, at) == 0
+      prove charged_in(next, charges) == 0
       term = next
       length = elapsed(term.start, term.expiry)
       exact = 0
       charged = 0
       passed = 0
     }
+
+    prove policy.is_term_at(at, term) and passed == parts_before(term.start, amendment.effective)
+    prove every other: Term {
+      if policy.has_term(other) and other != term {
+        is_nearest_cent(charged_in(other, charges), sum_of_days(policy, annuals, other, at))
+      }
+    }
+
+    proof terms_share_no_day(policy, term)
+    proof leads_to_next(policy, at, term)
 
     // A change is charged as if it were the last, and so would run until its term expires.
     annual = i128(annuals[at])
@@ -241,6 +288,8 @@ fn charges_of(policy: Policy, annuals: [Annual]) -> List<Charge> {
     passed = until
   }
 
+  proof terms_share_no_day(policy, term)
+  proof leads_to_next(policy, annuals.size - 1, term)
   if policy.cancellation is some(Cancellation { number, effective }) {
     charges.push(Charge { number, effective, amount: to_cents(exact) - charged })
   }
@@ -261,6 +310,7 @@ pub fn Quote.periods(self, policy: Policy) -> List<Period> {
   claim every rate_table: RateTable {
     if is_quote_for(self, policy, rate_table) {
       result.sum(period => period.premium) == @charges.sum(charge => charge.amount)
+        and @charges.all(charge => is_in_term(policy.amendments, charge.effective))
         and every term: Term {
           if policy.has_term(term) {
             is_rated(term, result, rate_table)
@@ -278,8 +328,38 @@ pub fn Quote.periods(self, policy: Policy) -> List<Period> {
         == versions[..at].count(done => done.from <= day < done.until)
     }
 
+    invariant every period in periods {
+      shows_cover(period, policy)
+        and period.from < period.until
+        and period.premium >= 0
+        and is_in_term(policy.amendments, period.from)
+    }
+
+    invariant if at > 0 {
+      exact == sum_of_days(policy, @annuals, versions[at - 1].term, at)
+    }
+
+    invariant every term: Term {
+      if policy.has_term(term) {
+        is_priced(term, periods)
+          and cost_of_periods(term, periods) == sum_of_days(policy, @annuals, term, at)
+      }
+    }
+
+    invariant every rate_table: RateTable, term: Term {
+      if is_quote_for(self, policy, rate_table) and policy.has_term(term) {
+        is_rated(term, periods, rate_table)
+      }
+    }
+
     Version { term, from, until, fields } = version
-    if from == term.start { exact = 0 }
+    proof terms_share_no_day(policy, term)
+    proof leads_to_next(policy, at, term)
+    if at == 0 or term != versions[at - 1].term { exact = 0 }
+    prove exact == sum_of_days(policy, @annuals, term, at) by {
+      if at > 0 { leads_to_next(policy, at - 1, versions[at - 1].term) }
+    }
+
     if from < until {
       annual = @annuals[at]
       prove every rate_table: RateTable {
@@ -294,9 +374,26 @@ pub fn Quote.periods(self, policy: Policy) -> List<Period> {
       exact += i128(annual) * (elapsed(term.start, until) - elapsed(term.start, from))
       premium = to_cents(exact) - earned
       period = Period { from, until, fields, annual, premium }
-      proof whole_years_round_away(period, term)
+      prove is_nearest_cent(earned, cost_of_periods(term, periods))
+      prove is_nearest_cent(earned + premium, cost_of_periods(term, periods + [period]))
+      proof stays_priced(periods, period, term, earned)
+      prove every other: Term {
+        if policy.has_term(other) and other != term { is_priced(other, periods + [period]) }
+      }
+
       periods.push(period)
     }
+  }
+
+  prove every rate_table: RateTable {
+    if is_quote_for(self, policy, rate_table) {
+      periods.sum(period => period.premium) == @charges.sum(charge => charge.amount)
+        and every term: Term {
+          if policy.has_term(term) { premium_in(term, periods) == charged_in(term, @charges) }
+        }
+    }
+  } by {
+    charges_match_periods(self, policy, rate_table, periods)
   }
 
   periods

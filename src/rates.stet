@@ -243,15 +243,31 @@ pub fn Tally.reprice(edit self, rate_table: RateTable, from: Day, to: Day) {
   var stale = Fields()
   newer = rate_table.rows_between(from, to)
   if newer.size < @fields.size {
-    for row in newer {
+    for at, row in newer {
+      invariant @is_right(rate_table.as_of(from))
+      invariant every done in newer[..at] { not @fields.has(done.field) }
+      invariant every field: Text {
+        (old @fields).get(field) == (@fields.get(field) else stale.get(field))
+          and not (@fields.has(field) and stale.has(field))
+      }
+
       stale[row.field] = @fields.get(row.field) else continue
       @remove(row.field, rate_table.as_of(from))
     }
+
+    proof other_fields_keep_their_rates(self, rate_table, from, to)
   } else {
     stale = replace(edit self, Tally.new()).fields
   }
 
-  for field, value in stale { @add(field, value, rate_table.as_of(to)) }
+  for field, value in stale {
+    invariant @is_right(rate_table.as_of(to))
+    invariant every other: Text {
+      @fields.get(other) == if _rest.has(other) { none } else { (old @fields).get(other) }
+    }
+
+    @add(field, value, rate_table.as_of(to))
+  }
 }
 
 // Fails if the table has no rate for a new value.

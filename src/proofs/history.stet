@@ -14,6 +14,13 @@ pub proof fn covers_as_sent(policy: Policy, accepted: [Change], day: Day) {
   claim policy.covers(day) == is_covered(accepted, day)
 }
 
+pub proof fn has_terms_as_sent(current: Policy?, accepted: [Change]) {
+  require is_policy_of(current, accepted)
+  claim every term: Term {
+    (current is some(policy) and policy.has_term(term)) == has_term(accepted, term)
+  }
+}
+
 pub proof fn has_values_as_sent(policy: Policy, accepted: [Change], field: Text, day: Int) {
   require is_policy_of(policy, accepted)
   claim (value_on(policy.amendments, field, day) is not none) == has_field(accepted, field, day)

@@ -1,4 +1,4 @@
-// Lemmas about `value_on`.
+// Lemmas about `value_on`, and about which term each amendment is in.
 part of policy
 
 proof fn ignores_other_edits(
@@ -50,5 +50,53 @@ proof fn lasts_until_next_edit(
   if at < amendments.size {
     spec rest = amendments[..amendments.size - 1]
     lasts_until_next_edit(rest, extra, at, field, day)
+  }
+}
+
+pub proof fn terms_share_no_day(policy: Policy, term: Term) {
+  require policy.has_term(term)
+  claim term.start < term.expiry
+  claim every other: Term {
+    if policy.has_term(other) {
+      other == term or other.expiry <= term.start or term.expiry <= other.start
+    }
+  }
+}
+
+// An amendment's days end where the next change to its term begins, or else at the term's expiry.
+pub proof fn leads_to_next(policy: Policy, at: Size, term: Term) {
+  require policy.is_term_at(at, term)
+
+  spec until = policy.until(at, term)
+  claim policy.amendments[at].effective <= until <= term.expiry
+  claim if policy.amendments.get(at + 1) is some(next) {
+    if next.term() is some(renewed) {
+      until == term.expiry and until <= renewed.start and policy.is_term_at(at + 1, renewed)
+    } else {
+      until == next.effective and policy.is_term_at(at + 1, term)
+    }
+  } else if policy.cancellation is some(cancellation) {
+    until == cancellation.effective and term.has(until)
+  } else {
+    until == term.expiry
+  }
+}
+
+proof fn covers_until(policy: Policy, at: Size, term: Term) {
+  require policy.is_term_at(at, term)
+  claim every day: Day {
+    if policy.amendments[at].effective <= day
+        and (at + 1 == policy.amendments.size or day < policy.amendments[at + 1].effective) {
+      policy.covers(day) == (day < policy.until(at, term))
+    }
+  }
+}
+
+pub proof fn has_same_days(first: Policy, second: Policy, day: Day) {
+  require has_same_cover(first, second) and is_in_term(second.amendments, day)
+  claim is_in_term(first.amendments, day)
+
+  prove every amendment in second.amendments {
+    if amendment.term() is some(term) { second.has_term(term) and first.has_term(term) }
   }
 }

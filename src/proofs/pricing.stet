@@ -139,3 +139,136 @@ proof fn prices_version(annual: Int, policy: Policy, at: Int, fields: Fields, ra
     cost_ignores_order(rates, other, fields)
   }
 }
+
+proof fn stays_priced(periods: [Period], next: Period, term: Term, earned: Int) {
+  require is_priced(term, periods) and term.has(next.from) and next.from < next.until <= term.expiry
+  require is_nearest_cent(earned, cost_of_periods(term, periods))
+  require is_nearest_cent(earned + next.premium, cost_of_periods(term, periods + [next]))
+  claim is_priced(term, periods + [next])
+
+  prove earned == premium_in(term, periods)
+
+  whole_years_round_away(next, term)
+}
+
+// Adds up an amount once for each term that has the day.
+spec fn once_per_term(amendments: [Amendment], day: Int, amount: Int) -> Int {
+  amendments.sum(amendment => if amendment.term() is some(term) and term.has(day) {
+    amount
+  } else {
+    0
+  })
+}
+
+proof fn is_counted_once(policy: Policy, count: Int, day: Int, amount: Int) {
+  require 0 <= count <= policy.amendments.size
+  claim once_per_term(policy.amendments[..count], day, amount)
+    == if is_in_term(policy.amendments[..count], day) { amount } else { 0 }
+
+  if count > 0 { is_counted_once(policy, count - 1, day, amount) }
+}
+
+spec fn premiums_by_term(amendments: [Amendment], periods: [Period]) -> Int {
+  amendments.sum(amendment => if amendment.term() is some(term) {
+    premium_in(term, periods)
+  } else {
+    0
+  })
+}
+
+spec fn charges_by_term(amendments: [Amendment], charges: [Charge]) -> Int {
+  amendments.sum(amendment => if amendment.term() is some(term) {
+    charged_in(term, charges)
+  } else {
+    0
+  })
+}
+
+proof fn periods_add_up(policy: Policy, periods: [Period]) {
+  require every period in periods { is_in_term(policy.amendments, period.from) }
+  claim premiums_by_term(policy.amendments, periods) == periods.sum(period => period.premium)
+
+  if periods.last() is some(last) {
+    spec rest = periods[..periods.size - 1]
+    periods_add_up(policy, rest)
+    is_counted_once(policy, policy.amendments.size, last.from, last.premium)
+    prove premiums_by_term(policy.amendments, periods)
+      == premiums_by_term(policy.amendments, rest)
+        + once_per_term(policy.amendments, last.from, last.premium)
+  }
+}
+
+proof fn charges_add_up(policy: Policy, charges: [Charge]) {
+  require every charge in charges { is_in_term(policy.amendments, charge.effective) }
+  claim charges_by_term(policy.amendments, charges) == charges.sum(charge => charge.amount)
+
+  if charges.last() is some(last) {
+    spec rest = charges[..charges.size - 1]
+    charges_add_up(policy, rest)
+    is_counted_once(policy, policy.amendments.size, last.effective, last.amount)
+    prove charges_by_term(policy.amendments, charges)
+      == charges_by_term(policy.amendments, rest)
+        + once_per_term(policy.amendments, last.effective, last.amount)
+  }
+}
+
+// Periods and charges that agree in every term agree in all.
+proof fn terms_add_up(policy: Policy, periods: [Period], charges: [Charge]) {
+  require every period in periods { is_in_term(policy.amendments, period.from) }
+  require every charge in charges { is_in_term(policy.amendments, charge.effective) }
+  require every term: Term {
+    if policy.has_term(term) { premium_in(term, periods) == charged_in(term, charges) }
+  }
+
+  claim periods.sum(period => period.premium) == charges.sum(charge => charge.amount)
+
+  periods_add_up(policy, periods)
+  charges_add_up(policy, charges)
+  prove premiums_by_term(policy.amendments, periods) == charges_by_term(policy.amendments, charges)
+}
+
+proof fn charges_match_periods(
+  priced: Quote,
+  policy: Policy,
+  rate_table: RateTable,
+  periods: [Period],
+) {
+  require is_quote_for(priced, policy, rate_table)
+  require every period in periods { is_in_term(policy.amendments, period.from) }
+  require every term: Term {
+    if policy.has_term(term) {
+      is_nearest_cent(
+        premium_in(term, periods),
+        sum_of_days(policy, priced.annuals, term, priced.annuals.size),
+      )
+    }
+  }
+
+  claim every term: Term {
+    if policy.has_term(term) {
+      premium_in(term, periods) == charged_in(term, priced.charges)
+    }
+  }
+
+  claim periods.sum(period => period.premium) == priced.charges.sum(charge => charge.amount)
+
+  prove are_charges_for(priced.charges, policy, priced.annuals) by {
+    unfold is_quote_for(priced, policy, rate_table)
+  }
+
+  terms_add_up(policy, periods, priced.charges)
+}
+
+pub proof fn same_terms_cost_the_same(policy: Policy, first: [Charge], second: [Charge]) {
+  require every charge in first { is_in_term(policy.amendments, charge.effective) }
+  require every charge in second { is_in_term(policy.amendments, charge.effective) }
+  require every term: Term {
+    if policy.has_term(term) { charged_in(term, first) == charged_in(term, second) }
+  }
+
+  claim first.sum(charge => charge.amount) == second.sum(charge => charge.amount)
+
+  charges_add_up(policy, first)
+  charges_add_up(policy, second)
+  prove charges_by_term(policy.amendments, first) == charges_by_term(policy.amendments, second)
+}

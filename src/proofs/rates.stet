@@ -121,14 +121,61 @@ pub proof fn later_rows_alter_no_price(
 }
 
 proof fn same_rows_give_same_totals(first: Rates, second: Rates, entries: [Entry]) {
-  require every field: Text, value: Text {
-    first.row_for(field, value) == second.row_for(field, value)
+  require every entry in entries {
+    first.row_for(entry.key, entry.value) == second.row_for(entry.key, entry.value)
   }
 
   claim entries.sum(entry => first.cents(entry)) == entries.sum(entry => second.cents(entry))
   claim first.factors(entries) == second.factors(entries)
+  claim first.weights(entries) == second.weights(entries)
+  claim entries.count(entry => first.is_weighted(entry))
+    == entries.count(entry => second.is_weighted(entry))
+  claim entries.count(entry => first.factor(entry) == 0)
+    == entries.count(entry => second.factor(entry) == 0)
 
   if not entries.is_empty() {
     same_rows_give_same_totals(first, second, entries[..entries.size - 1])
   }
+}
+
+// Fields that have gained no row between two days have the same totals on both.
+proof fn other_fields_keep_their_rates(tally: Tally, rate_table: RateTable, from: Day, to: Day) {
+  require from <= to and tally.is_right(rate_table.as_of(from))
+  require every row in rate_table.rows {
+    if from < row.first_day() <= to { not tally.fields.has(row.field) }
+  }
+
+  claim tally.is_right(rate_table.as_of(to))
+
+  prove every field, value in tally.fields {
+    rate_table.as_of(from).row_for(field, value) == rate_table.as_of(to).row_for(field, value)
+  } by {
+    gains_no_row(rate_table, field, value, from, to)
+    gains_no_row(rate_table, field, "*", from, to)
+  }
+
+  same_rows_give_same_totals(
+    rate_table.as_of(from),
+    rate_table.as_of(to),
+    tally.fields.entry_list(),
+  )
+}
+
+proof fn gains_no_row(rate_table: RateTable, field: Text, value: Text, from: Day, to: Day) {
+  require from <= to
+  require every row in rate_table.rows {
+    if from < row.first_day() <= to { row.field != field }
+  }
+
+  claim rate_table.rows_by(field, value, from) == rate_table.rows_by(field, value, to)
+
+  if rate_table.series.get(field)?.get(value) is some(own) {
+    prove every row in own.rows { not (from < row.first_day() <= to) }
+    keeps_its_rows(own, from, to)
+  }
+}
+
+proof fn keeps_its_rows(own: Series, from: Day, to: Day) {
+  require from <= to and every row in own.rows { not (from < row.first_day() <= to) }
+  claim own.rows_by(from) == own.rows_by(to)
 }
