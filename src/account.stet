@@ -448,7 +448,6 @@ pub proof fn order_and_later_rates_make_no_difference(
         charged_in(term, first.standing) == charged_in(term, second.standing)
       }
     } by {
-      prove other.has_term(term) and is_same_term(one, term, other, term)
       each_term_stands_alone(
         first, first_periods, first_rates, term, second, second_periods, second_rates, term,
       )

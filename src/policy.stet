@@ -348,7 +348,6 @@ pub fn Policy.renew(edit self, term: Term) {
   spec before = @amendments
   @amendments.insert(at, renewal(term))
 
-  prove identical(@amendments[..], before[..at] + [renewal(term)] + before[at..])
   prove every field: Text, day: Int {
     value_on(@amendments, field, day) == value_on(before, field, day)
   } by {

@@ -237,7 +237,6 @@ fn charges_of(policy: Policy, annuals: [Annual]) -> List<Charge> {
   var charges = List<Charge>(), term = policy.first_term(), length = 0
   var exact: i128 = 0, charged = 0, passed = 0
   for at, amendment in policy.amendments {
-    invariant policy.is_term_at(max(at - 1, 0), term)
     invariant every charge in charges { is_in_term(policy.amendments, charge.effective) }
     invariant exact == sum_of_days(policy, annuals, term, at)
       and charged == charged_in(term, charges)
@@ -258,7 +257,6 @@ fn charges_of(policy: Policy, annuals: [Annual]) -> List<Charge> {
     proof leads_to_next(policy, max(at - 1, 0), term)
     if amendment.term() is some(next) {
       prove sum_of_days(policy, annuals, next, at) == 0
-      prove charged_in(next, charges) == 0
       term = next
       length = elapsed(term.start, term.expiry)
       exact = 0
@@ -267,11 +265,6 @@ fn charges_of(policy: Policy, annuals: [Annual]) -> List<Charge> {
     }
 
     prove policy.is_term_at(at, term) and passed == parts_before(term.start, amendment.effective)
-    prove every other: Term {
-      if policy.has_term(other) and other != term {
-        is_nearest_cent(charged_in(other, charges), sum_of_days(policy, annuals, other, at))
-      }
-    }
 
     proof terms_share_no_day(policy, term)
     proof leads_to_next(policy, at, term)
@@ -289,7 +282,6 @@ fn charges_of(policy: Policy, annuals: [Annual]) -> List<Charge> {
   }
 
   proof terms_share_no_day(policy, term)
-  proof leads_to_next(policy, annuals.size - 1, term)
   if policy.cancellation is some(Cancellation { number, effective }) {
     charges.push(Charge { number, effective, amount: to_cents(exact) - charged })
   }
@@ -356,9 +348,7 @@ pub fn Quote.periods(self, policy: Policy) -> List<Period> {
     proof terms_share_no_day(policy, term)
     proof leads_to_next(policy, at, term)
     if at == 0 or term != versions[at - 1].term { exact = 0 }
-    prove exact == sum_of_days(policy, @annuals, term, at) by {
-      if at > 0 { leads_to_next(policy, at - 1, versions[at - 1].term) }
-    }
+    prove exact == sum_of_days(policy, @annuals, term, at)
 
     if from < until {
       annual = @annuals[at]
@@ -374,7 +364,6 @@ pub fn Quote.periods(self, policy: Policy) -> List<Period> {
       exact += i128(annual) * (elapsed(term.start, until) - elapsed(term.start, from))
       premium = to_cents(exact) - earned
       period = Period { from, until, fields, annual, premium }
-      prove is_nearest_cent(earned, cost_of_periods(term, periods))
       prove is_nearest_cent(earned + premium, cost_of_periods(term, periods + [period]))
       proof stays_priced(periods, period, term, earned)
       prove every other: Term {

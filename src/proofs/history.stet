@@ -5,8 +5,6 @@ pub proof fn stays_in_step(before: Policy?, after: Policy, accepted: [Change], c
   require is_policy_of(before, accepted) and not has_number(accepted, change.number)
   require is_result_of(after, before, change)
   claim is_policy_of(after, accepted + [change])
-
-  prove is_policy_of(after, accepted + [change]) by { cases change.action }
 }
 
 pub proof fn covers_as_sent(policy: Policy, accepted: [Change], day: Day) {

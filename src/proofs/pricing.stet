@@ -65,10 +65,6 @@ proof fn same_fields(first: Policy, one: Period, second: Policy, other: Period, 
   }
 
   claim one.fields == other.fields
-
-  prove every field: Text {
-    one.fields.get(field) == value_on(first.amendments, field, day)
-  }
 }
 
 proof fn one_period_sets_the_day(periods: [Period], day: Int) {
@@ -146,8 +142,6 @@ proof fn stays_priced(periods: [Period], next: Period, term: Term, earned: Int) 
   require is_nearest_cent(earned + next.premium, cost_of_periods(term, periods + [next]))
   claim is_priced(term, periods + [next])
 
-  prove earned == premium_in(term, periods)
-
   whole_years_round_away(next, term)
 }
 
@@ -160,12 +154,10 @@ spec fn once_per_term(amendments: [Amendment], day: Int, amount: Int) -> Int {
   })
 }
 
-proof fn is_counted_once(policy: Policy, count: Int, day: Int, amount: Int) {
-  require 0 <= count <= policy.amendments.size
-  claim once_per_term(policy.amendments[..count], day, amount)
-    == if is_in_term(policy.amendments[..count], day) { amount } else { 0 }
-
-  if count > 0 { is_counted_once(policy, count - 1, day, amount) }
+// Terms share no day, which is why the totals by term add up to the whole.
+proof fn is_counted_once(policy: Policy, day: Int, amount: Int) {
+  require is_in_term(policy.amendments, day)
+  claim once_per_term(policy.amendments, day, amount) == amount
 }
 
 spec fn premiums_by_term(amendments: [Amendment], periods: [Period]) -> Int {
@@ -191,7 +183,9 @@ proof fn periods_add_up(policy: Policy, periods: [Period]) {
   if periods.last() is some(last) {
     spec rest = periods[..periods.size - 1]
     periods_add_up(policy, rest)
-    is_counted_once(policy, policy.amendments.size, last.from, last.premium)
+
+    // The last period adds its premium to just one term.
+    is_counted_once(policy, last.from, last.premium)
     prove premiums_by_term(policy.amendments, periods)
       == premiums_by_term(policy.amendments, rest)
         + once_per_term(policy.amendments, last.from, last.premium)
@@ -205,7 +199,9 @@ proof fn charges_add_up(policy: Policy, charges: [Charge]) {
   if charges.last() is some(last) {
     spec rest = charges[..charges.size - 1]
     charges_add_up(policy, rest)
-    is_counted_once(policy, policy.amendments.size, last.effective, last.amount)
+
+    // The last charge adds its amount to just one term.
+    is_counted_once(policy, last.effective, last.amount)
     prove charges_by_term(policy.amendments, charges)
       == charges_by_term(policy.amendments, rest)
         + once_per_term(policy.amendments, last.effective, last.amount)
@@ -224,7 +220,6 @@ proof fn terms_add_up(policy: Policy, periods: [Period], charges: [Charge]) {
 
   periods_add_up(policy, periods)
   charges_add_up(policy, charges)
-  prove premiums_by_term(policy.amendments, periods) == charges_by_term(policy.amendments, charges)
 }
 
 proof fn charges_match_periods(
@@ -252,10 +247,6 @@ proof fn charges_match_periods(
 
   claim periods.sum(period => period.premium) == priced.charges.sum(charge => charge.amount)
 
-  prove are_charges_for(priced.charges, policy, priced.annuals) by {
-    unfold is_quote_for(priced, policy, rate_table)
-  }
-
   terms_add_up(policy, periods, priced.charges)
 }
 
@@ -270,5 +261,4 @@ pub proof fn same_terms_cost_the_same(policy: Policy, first: [Charge], second: [
 
   charges_add_up(policy, first)
   charges_add_up(policy, second)
-  prove charges_by_term(policy.amendments, first) == charges_by_term(policy.amendments, second)
 }

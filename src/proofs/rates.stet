@@ -169,10 +169,7 @@ proof fn gains_no_row(rate_table: RateTable, field: Text, value: Text, from: Day
 
   claim rate_table.rows_by(field, value, from) == rate_table.rows_by(field, value, to)
 
-  if rate_table.series.get(field)?.get(value) is some(own) {
-    prove every row in own.rows { not (from < row.first_day() <= to) }
-    keeps_its_rows(own, from, to)
-  }
+  if rate_table.series.get(field)?.get(value) is some(own) { keeps_its_rows(own, from, to) }
 }
 
 proof fn keeps_its_rows(own: Series, from: Day, to: Day) {
