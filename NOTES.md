@@ -42,7 +42,8 @@ None.
   carried into a RENEW.
 - Voiding a CANCEL restores every day of its term.
 - A canceled term keeps its dates. So a RENEW that starts before the CANCEL is held as OVERLAP even
-  if it shares only canceled days, and a CHANGE or a CANCEL outside every term is TERM, not CANCELED.
+  if it shares only canceled days, and a CHANGE or a CANCEL outside every term is held as TERM,
+  even after the CANCEL.
 - A RENEW that's accepted and voided in one run gets no TRM record. The policy's other terms get
   theirs, then and in every later run that has its NET.
 - A DEL whose field is later voided away, or removed from an earlier date, stays and has no effect.

@@ -65,6 +65,47 @@ run.txt then says that she was charged 855.00 before, and owes 398.00 more:
     NET PA-1001                 855.00            398.00           1253.00
     END 0000000002 0000000016 0500992388
 
+In December she renews for 2027. In January she reports that she moved back to the country in
+November.
+
+    out/sequencer example/december.txt --rates example/rates.csv --ledger ledger.txt \
+      --run 3 --trailers > run.txt
+    cat run.txt >> ledger.txt
+    out/sequencer example/january.txt --rates example/rates.csv --ledger ledger.txt \
+      --run 4 --trailers > run.txt
+    cat run.txt >> ledger.txt
+
+The move crosses the renewal, which is reversed and reissued. She's due 91.50 for 2026, and 547.50
+for 2027:
+
+    HDR PA-1001      005 CHANGE 2026-11-01
+    FLD AREA         RURAL
+    REV PA-1001      004 2027-01-01          -1642.50
+    ISS PA-1001      005 2026-11-01            -91.50
+    REI PA-1001      004 2027-01-01           1095.00
+    PER PA-1001      2026-01-01 2026-03-01            365.00             59.00
+    VAL AREA         RURAL
+    VAL CAR1         SEDAN
+    PER PA-1001      2026-03-01 2026-05-01            547.50             91.50
+    VAL AREA         CITY
+    VAL CAR1         SEDAN
+    PER PA-1001      2026-05-01 2026-11-01           1642.50            828.00
+    VAL AREA         CITY
+    VAL CAR1         SEDAN
+    VAL CAR2         SUV
+    PER PA-1001      2026-11-01 2027-01-01           1095.00            183.00
+    VAL AREA         RURAL
+    VAL CAR1         SEDAN
+    VAL CAR2         SUV
+    PER PA-1001      2027-01-01 2028-01-01           1095.00           1095.00
+    VAL AREA         RURAL
+    VAL CAR1         SEDAN
+    VAL CAR2         SUV
+    TRM PA-1001      001 2026-01-01 2027-01-01           1253.00            -91.50           1161.50
+    TRM PA-1001      004 2027-01-01 2028-01-01           1642.50           -547.50           1095.00
+    NET PA-1001                2895.50           -639.00           2256.50
+    END 0000000004 0000000026 1172470025
+
 ## Changes
 
 A record is a line of UTF-8 with its type in columns 1-3. Columns count bytes, cells have a space
@@ -80,9 +121,19 @@ start of its date, and a term or a period stops at the start of its end date.
 | Action | Columns | What it does |
 |-|-|-|
 | NEW | 29-38 start, 40-49 expiry | Opens the policy, with the FLD records that follow. |
+| RENEW | 29-38 start, 40-49 expiry | Adds a term. No FLD or DEL record may follow it. |
 | CHANGE | 29-38 effective date | Alters just the fields in the FLD and DEL records that follow. |
 | CANCEL | 29-38 effective date | Ends the cover early. |
-| VOID | 29-31 change number | Withdraws a CHANGE or a CANCEL, as if it had never been made. |
+| VOID | 29-31 change number | Withdraws a RENEW, a CHANGE or a CANCEL, as if it had never been made. |
+
+Renewals may arrive in any order, and may leave a lapse between terms. A lapse has no cover and no
+charge, and a late RENEW may fill it. Fields carry on across terms and lapses, so a value lasts
+until the next change to that same field, in whichever term. Each term starts a period. A CHANGE or
+a CANCEL may be dated on any day of any term, and a CANCEL on a term's start refunds it in full.
+
+A RENEW comes before the other changes of its date, and is charged its whole term, for the cover
+that's carried into it. A CHANGE's or a CANCEL's own amount is for its own term only, so a late one
+reaches later terms by reversing and reissuing their RENEWs.
 
 ## Rates
 
@@ -92,29 +143,30 @@ to the cent. A charge has up to 2 decimal places and a factor up to 4, and eithe
 value `*` stands for any that has no row of its own. Every field needs a row, even a free one.
 
 The table may also have a column `from`, with a YYYY-MM-DD date. An empty cell, or no such column,
-means earlier than every date. **A policy's whole term is priced as of its start date**, whatever
-the date of a change. Rows from after that start are ignored. Of a value's remaining rows, the
+means earlier than every date. **Each whole term is priced as of its own start date**, whatever the
+date of a change. Rows from after that start are ignored. Of a value's remaining rows, the
 latest applies, and if it has none, its field's latest remaining `*` row does. The order of rows
 doesn't matter. A bad date, or two rows with the same field, value and `from`, refuses the table.
 
-To raise a rate, keep the old row and add a dated one. Here a sedan costs 730.00 on a policy that
-starts on July 1, 2026 or later, and still 365.00 on one that started before:
+To raise a rate, keep the old row and add a dated one. Here a sedan costs 730.00 in a term that
+starts on July 1, 2026 or later, and still 365.00 in one that started before:
 
     field,value,charge,factor,from
     CAR1,SEDAN,365.00,,
     CAR1,SEDAN,730.00,,2026-07-01
 
-**Editing or dropping a row that applies to a policy, or adding one that does, is a correction.**
-The policy's next accepted change reprices its whole term, past days included, and bills the
-difference by reversal and reissue. So date a rise after the start of every policy that's already
+**Editing or dropping a row that applies to a term, or adding one that does, is a correction.**
+The policy's next accepted change reprices all its terms, past days included, and bills the
+difference by reversal and reissue. So date a rise after the start of every term that's already
 sold, even one that hasn't begun yet. And **keep a row for every value that a policy has had**, even
 one that was replaced on the day it was set. Without it, that policy's changes are held as NO-RATE,
-and that includes a CANCEL.
+and that includes a RENEW or a CANCEL.
 
 A day costs the annual premium divided by the length of its own policy year. A policy year runs from
-one anniversary of the start to the next, even if the term ends sooner. In a common year, February
-29's anniversary is March 1. Earlier versions divided every day by the first year's length. A policy
-that they billed that way is corrected, by reversal and reissue, with its next accepted change.
+one anniversary of its term's start to the next, even if the term ends sooner. In a common year,
+February 29's anniversary is March 1. Each term rounds its own running totals. Earlier versions
+divided every day by the first year's length. A policy that they billed that way is corrected, by
+reversal and reissue, with its next accepted change.
 
 ## Output
 
@@ -128,8 +180,13 @@ was accepted, the policy's periods and its net follow. A negative amount is due 
 | HLD | A held change | 5-16 policy, 18-20 change, 22-30 reason, 32-121 explanation |
 | PER | A period of cover | 5-16 policy, 18-27 start, 29-38 end, 40-56 annual premium, 58-74 the period's premium |
 | VAL | A field of that period | 5-16 field, 18-57 value |
+| TRM | One term's totals | 5-16 policy, 18-20 its NEW or RENEW, 22-31 start, 33-42 expiry, 44-60 earlier charges, 62-78 owed, 80-96 premium |
 | NET | The policy's totals | 5-16 policy, 18-34 earlier charges, 36-52 **net amount owed**, 54-70 recomputed premium |
 | END | The end of the run | 5-14 run number, 16-25 how many records it has above this one, 27-36 checksum |
+
+Once a policy has had a RENEW accepted, TRM records come between its periods and its NET, and add up
+to the NET. There's one for each term that's in force, or was when the run began, ordered by start
+and then by number. A canceled term shows its expiry, and a voided term's premium is 0.00.
 
 The checksum is the CRC-32, in decimal, of all the ledger's records above it, earlier runs included.
 Each record counts without trailing spaces, and with one LF.
@@ -140,13 +197,17 @@ again.
 | Reason | The change is held because |
 |-|-|
 | SAME-DAY | another CHANGE alters one of its fields differently on the same date |
-| ERASES | it's a CANCEL, and a CHANGE or a CANCEL is in force on or after its date |
+| ERASES | it's a CANCEL, and a CHANGE or a CANCEL is in force on or after its date, or a RENEW after it; or it voids a RENEW, and a CHANGE or a CANCEL is in force in that term |
 | CANCELED | the policy is canceled by its date |
-| TERM | its date is outside the term, or it's a NEW whose term has no days |
+| TERM | its date is in no term, or it's a NEW or a RENEW whose term has no days, or a RENEW that starts before the NEW |
+| OVERLAP | it's a RENEW that shares a day with a term in force, and the earliest such term is named |
 | NO-POLICY, OPEN | the policy hasn't been opened, or it's a second NEW |
 | NO-FIELD, NO-CHANGE | the field that it removes, or the change that it voids, isn't there |
 | REUSED | a different change was accepted under its number |
-| NO-RATE, TOO-LARGE | a value on the policy has no rate, or a year would cost over 99,999,999.99 |
+| NO-RATE, TOO-LARGE | a value on the policy has no rate, or a year would cost over 99,999,999.99, in any term |
+
+A RENEW is held for the first of NO-POLICY, TERM, CANCELED and OVERLAP, and only then for its price.
+ERASES names the CANCEL if one would be erased, and otherwise the first change in effective order.
 
 ## What's proved, and what's tested
 
@@ -155,29 +216,38 @@ it returns a statement. src/history.stet defines the terms, and `Account.post` h
 of the claims.
 - **Every change gets the right outcome.** It's skipped just when the same change was already
   accepted. It's held if its number is taken or it contradicts the accepted changes. Otherwise it's
-  accepted, unless one of the policy's values has no rate, or some of them together cost too much.
+  accepted, unless, as of some term's start, one of the values that the policy has had by that
+  term's end has no rate, or some of them together cost too much.
 - **The policy is made of just the accepted changes** that haven't been voided. So a held or
   repeated change alters no cover, it has no postings, and no change number is accepted twice.
 - **Nothing is erased.** A CHANGE, however late, leaves every field that it doesn't name as it was,
   on every day. Each of its values lasts from its date until the next change to that same field,
-  and leaves that change's value alone. The periods show just those values.
-- **Every covered day is in exactly one period**, and no other day is in any.
+  in whichever term, and leaves that change's value alone. A RENEW alters no value. The periods show
+  just those values.
+- **Every covered day is in exactly one period**, and no other day is in any, so none in a lapse.
+  No period crosses from one term into another.
 - **Earlier charges plus the new postings equal the recomputed premium.** That's the sum of the
-  periods' premiums, none of which is negative, and is the cost of their days to the nearest cent.
-  The rows that apply, the annual premiums and the cost of a day are as "Rates" says.
+  periods' premiums, none of which is negative. Each term's share is the cost of its days to the
+  nearest cent. The rows that apply, the annual premiums and the cost of a day are as "Rates" says.
+- **Each term costs what a separate policy with its dates and cover would**, from the same table, or
+  from one that differs only in rows from after that term's start.
+- **The totals by term add up to the policy's**, in all three amounts. A renewed policy has one for
+  each term that's in force or was when the run began, with what was charged in that term before and
+  what its periods cost now. A policy that was never renewed has none. Their order is only tested.
 - **A period of whole policy years costs exactly that many annual premiums.** That it's still so
   when a free change splits it into two periods is only tested.
 - **The order of arrival doesn't change the total.** The same accepted changes, VOIDs included, cost
   the same in any order and over any number of runs, if the last was priced from the same table.
   Which changes are accepted can depend on the order.
-- **Rows from after a policy's start don't change its total.** The same accepted changes cost the
-  same from two tables that differ only in such rows. That those rows alter none of its other
-  records is only tested.
+- **Rows from after the start of a policy's last term don't change its total.** The same accepted
+  changes cost the same from two tables that differ only in such rows. That those rows alter none of
+  its other records is only tested.
 - Billing one policy doesn't touch another's account.
 
 Of the ledger, it's proved that changes are restored under the same rules of contradiction, and that
 periods pass their check only if they show the cover that those changes give, and add up to the
-charges. That the reader makes this check on every statement is only tested.
+charges, term by term. That the reader makes this check on every statement, and checks the TRM
+records, is only tested.
 
 Of the command, it's proved that billing doesn't begin if `--run` differs from the ledger's next
 run. Counting the ledger's runs, and printing that number in END, are only tested.
@@ -186,15 +256,16 @@ The rest is only tested:
 - reading and writing the records, the rate table and the ledger, and refusing a cut or damaged file
 - the trailers, and the ledger's checksum
 - sorting the changes by policy, handing them to the right account, and the exit codes
-- which changes are reversed and reissued, and how the total is split among postings and periods
+- which changes are reversed and reissued, and how a term's cost is split among postings and periods
 - which reason and explanation a contradictory change gets, and that TOO-LARGE is only given for
   the cover as one of the changes left it
 
-Whole runs are compared with a plain model, through the ledger, with leap days, dated and corrected
-rates, and every reason for a hold. Others are shuffled and split among runs, given a ledger that
-has lost its last runs, or cut at each line. The built program is run on 100,000 policies, and on a
-fleet of 1,000 cars with 999 changes. Each takes a second or two. It's also run on a table of
-336,000 dated rows.
+Whole runs are compared with a plain model, through the ledger, with leap days, renewals, lapses,
+dated and corrected rates, and every reason for a hold. Others are shuffled and split among runs,
+given a ledger that has lost its last runs, or cut at each line. The built program is run on 100,000
+policies, and on a fleet of 1,000 cars with 999 changes or 999 terms. Each takes a second or two.
+It's also run on a table of 336,000 dated rows.
 
-It isn't proved that the program can't panic. Overflow, and that each value fits its columns, are
-checked at run time, and a failure there exits with 101.
+It isn't proved that the program can't panic. Overflow, that each value fits its columns, and that
+each charge from the ledger is dated in a term are checked at run time, and a failure there exits
+with 101.

@@ -18,6 +18,13 @@ awk 'BEGIN {
 "$PROGRAM" june --rates rates.csv --ledger ledger > out
 [ "$(grep -c '^NET .* 855.00  *398.00  *1253.00$' out)" = 100000 ]
 
+# They're all renewed, and then the same move is reported.
+awk 'BEGIN {
+  for (p = 0; p < 100000; p++) printf "HDR %-12d 004 RENEW  2027-01-01 2028-01-01\n", p
+}' | cat - june | "$PROGRAM" --rates rates.csv --ledger ledger > out
+[ "$(grep -c '^TRM .* 004 .* 0.00  *1642.50  *1642.50$' out)" = 100000 ]
+[ "$(grep -c '^NET .* 855.00  *2040.50  *2895.50$' out)" = 100000 ]
+
 # Each change is dated a year before the last, so it reverses and reissues all that came before it.
 awk 'BEGIN {
   print "HDR LONG         001 NEW    2000-01-01 3000-01-01\nFLD CAR1         SEDAN"

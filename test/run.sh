@@ -11,6 +11,14 @@ grep -qx 'NET PA-1001  *0.00  *1253.00  *1253.00' out
 "$PROGRAM" june.txt --rates rates.csv --ledger ledger --run 2 --trailers > out
 grep -qx 'NET PA-1001  *855.00  *398.00  *1253.00' out
 
+cat out >> ledger
+"$PROGRAM" december.txt --rates rates.csv --ledger ledger --run 3 --trailers > out
+cat out >> ledger
+"$PROGRAM" january.txt --rates rates.csv --ledger ledger --run 4 --trailers > out
+grep -qx 'TRM PA-1001  *001 2026-01-01 2027-01-01  *1253.00  *-91.50  *1161.50' out
+grep -qx 'TRM PA-1001  *004 2027-01-01 2028-01-01  *1642.50  *-547.50  *1095.00' out
+grep -qx 'NET PA-1001  *2895.50  *-639.00  *2256.50' out
+
 # Output that's lost mustn't look like a finished run.
 code=0
 "$PROGRAM" may.txt --rates rates.csv > /dev/full 2> err || code=$?
