@@ -264,7 +264,8 @@ Whole runs are compared with a plain model, through the ledger, with leap days, 
 dated and corrected rates, and every reason for a hold. Others are shuffled and split among runs,
 given a ledger that has lost its last runs, or cut at each line. The built program is run on 100,000
 policies, and on a fleet of 1,000 cars with 999 changes or 999 terms. Each takes a second or two.
-It's also run on a table of 336,000 dated rows.
+It's also run on a table of 336,000 dated rows. If every car's rate also changes in every term, that
+fleet takes about 40 seconds over 400 renewals in one run, and several minutes over 998.
 
 It isn't proved that the program can't panic. Overflow, that each value fits its columns, and that
 each charge from the ledger is dated in a term are checked at run time, and a failure there exits
