@@ -1,7 +1,10 @@
 # Notes
 
 ## Open questions
-None.
+- Should the VOID of a CANCEL bring back the RENEWs that it withdrew? Here it does, though the
+  ticket says that a withdrawn RENEW is like a voided one "from then on". Rule 6 decides it: a
+  CANCEL, its VOID and then a RENEW leave the customer renewed, so the same three must cost the same
+  when the RENEW comes first. To keep such a RENEW withdrawn, rule 6 would need an exception.
 
 ## Rules that must always hold
 1. A backdated change never erases a later change to a different field, in whichever term.
@@ -23,13 +26,18 @@ None.
    them from its own start.
 10. From the same table, each term costs exactly what a separate policy with its dates and cover
     would.
+11. While a CANCEL is in force, no day from its date onward is covered or charged, in any term.
+12. The total after an accepted CANCEL is just what voiding each later RENEW first, and then
+    canceling, gives.
 
 ## Other rules
 - A late change affects all that take effect after it. Each is reversed and reissued, even if its
   price comes out the same, since the cover that it describes has changed. That includes RENEWs, and
-  a late RENEW or the VOID of one does the same to those after it.
-- A CANCEL that's dated before a later change or RENEW is held. A clerk who means it voids that
-  first.
+  a late RENEW or the VOID of one does the same to those after it. But a CANCEL withdraws the RENEWs
+  that start after its date, so they're only reversed.
+- A CANCEL is held if a CHANGE or a CANCEL is in force on or after its date, even in a term that it
+  would withdraw. The hold names that change, and not the RENEW. A clerk who means it voids that
+  change first.
 - A backdated value lasts until the next change to that same field, across terms and lapses.
 - Changes of one date are posted in the order they arrived, after a RENEW of that date, and the
   first to arrive wins a disagreement. A CHANGE on a term's first day overrides the NEW or the cover
@@ -40,12 +48,14 @@ None.
 - Each change is priced for the cover as it left it, even if another replaces that on the same date.
   So NO-RATE or TOO-LARGE can be given for cover that's in no period. That includes the cover that's
   carried into a RENEW.
-- Voiding a CANCEL restores every day of its term.
+- Voiding a CANCEL restores every day of its term, and reissues the RENEWs that it withdrew, for the
+  cover that's now carried into them. If one of those can't be priced, the VOID is held. A RENEW
+  that was itself voided stays voided.
 - A canceled term keeps its dates. So a RENEW that starts before the CANCEL is held as OVERLAP even
   if it shares only canceled days, and a CHANGE or a CANCEL outside every term is held as TERM,
   even after the CANCEL.
-- A RENEW that's accepted and voided in one run gets no TRM record. The policy's other terms get
-  theirs, then and in every later run that has its NET.
+- A RENEW that's accepted and then voided or withdrawn in one run gets no TRM record. The policy's
+  other terms get theirs, then and in every later run that has its NET.
 - A DEL whose field is later voided away, or removed from an earlier date, stays and has no effect.
 - Every change that has a date starts a period, even if it alters no value.
 - Half a cent rounds up. Running totals are what's rounded, so equal periods may differ by a cent.
