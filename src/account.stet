@@ -257,7 +257,7 @@ fn Account.accept(edit self, change: Change, rates: RateTable) -> Rebilled {
     fail Hold.unpriced(reason)
   }
 
-  postings = billing.rebill(@standing, quote.charges)
+  postings = billing.rebill(@standing, quote.charges, change.number)
 
   @record(change, next)
   @standing = quote.charges

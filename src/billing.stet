@@ -1,5 +1,5 @@
 // The postings that take a customer's bill from the charges that stand to the ones that are due.
-import ./change { Term }
+import ./change { Number, Term }
 import ./pricing { Charge }
 
 part proofs/billing
@@ -30,8 +30,8 @@ pub spec fn net(postings: [Posting]) -> Int {
 }
 
 // Both lists are in effective order. From the first place where they differ, this reverses what
-// stands, latest first, and then posts what's due.
-pub fn rebill(standing: [Charge], due: [Charge]) -> List<Posting> {
+// stands, latest first, and then posts what's due. Every change but `new` has been charged before.
+pub fn rebill(standing: [Charge], due: [Charge], new: Number) -> List<Posting> {
   claim total(standing) + net(result) == total(due)
 
   // Nothing is reversed that wasn't charged, and nothing is charged that isn't due.
@@ -49,11 +49,9 @@ pub fn rebill(standing: [Charge], due: [Charge]) -> List<Posting> {
     kept += 1
   }
 
-  undone = standing[kept..]
-  undone_numbers = Set.of(undone.map(charge => charge.number))
-  reversals = undone.reversed().map(charge => Posting { kind: :reversal, charge })
+  reversals = standing[kept..].reversed().map(charge => Posting { kind: :reversal, charge })
   reversals + due[kept..].map(charge => {
-    Posting { kind: if undone_numbers.has(charge.number) { :reissue } else { :issue }, charge }
+    Posting { kind: if charge.number == new { :issue } else { :reissue }, charge }
   })
 }
 
