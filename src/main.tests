@@ -873,7 +873,7 @@ test "a change in a lapse is held, until a late RENEW fills it" with scenarios {
   })
 }
 
-test "a CANCEL may not erase a RENEW, and one on its start refunds its term" with scenarios {
+test "a CANCEL withdraws a RENEW from the same run, which then has no TRM" with scenarios {
   input = """
     HDR PA-3         001 NEW    2026-01-01 2027-01-01
     FLD CAR1         SEDAN
@@ -891,17 +891,17 @@ test "a CANCEL may not erase a RENEW, and one on its start refunds its term" wit
     ISS PA-3         001 2026-01-01            365.00
     HDR PA-3         002 RENEW  2027-01-01 2028-01-01
     ISS PA-3         002 2027-01-01            730.00
-    HLD PA-3         003 ERASES    it would erase change 002
-    HDR PA-3         004 CANCEL 2027-01-01
-    ISS PA-3         004 2027-01-01           -730.00
-    HLD PA-3         005 CANCELED  change 004 has canceled the policy by that date
-    PER PA-3         2026-01-01 2027-01-01            365.00            365.00
+    HDR PA-3         003 CANCEL 2026-12-01
+    REV PA-3         002 2027-01-01           -730.00
+    ISS PA-3         003 2026-12-01            -31.00
+    HLD PA-3         004 TERM      its date is outside the policy's term
+    HLD PA-3         005 CANCELED  change 003 has canceled the policy by that date
+    PER PA-3         2026-01-01 2026-12-01            365.00            334.00
     VAL AREA         RURAL
     VAL CAR1         SEDAN
-    TRM PA-3         001 2026-01-01 2027-01-01              0.00            365.00            365.00
-    TRM PA-3         002 2027-01-01 2028-01-01              0.00              0.00              0.00
-    NET PA-3                      0.00            365.00            365.00
-    END 0000000001 0000000016 2783553108
+    TRM PA-3         001 2026-01-01 2027-01-01              0.00            334.00            334.00
+    NET PA-3                      0.00            334.00            334.00
+    END 0000000001 0000000016 1915763074
 
     """
   with_tool(() => {

@@ -214,9 +214,12 @@ fn term_of(forms: [Form], form: Form) -> Form {
   forms.first_where(term => term.has(form.date())) else panic("it would have been held")
 }
 
+fn is_canceled(forms: [Form], date: Int) -> Bool {
+  forms.any(form => form.request is :cancel(from) and from <= date)
+}
+
 fn is_covered(forms: [Form], date: Int) -> Bool {
-  forms.any(term => term.has(date))
-    and not forms.any(form => form.request is :cancel(from) and from <= date)
+  forms.any(term => term.has(date)) and not is_canceled(forms, date)
 }
 
 fn annual(choices: [Choice], rows: [Row]) -> Int {
@@ -268,7 +271,7 @@ fn contradiction(forms: [Form], new: Form) -> Text? {
   }
 
   if new.request is :cancel(_) {
-    return erasure(others.filter(form => form.date() >= date and not form.has(date)))
+    return erasure(others.filter(form => form.date() >= date and not form.begins_term()))
   }
 
   for rival in others.filter(form => form.date() == date) {
@@ -302,10 +305,17 @@ fn Model.price_problem(self, forms: [Form], all_rows: [Row]) -> Text? {
   none
 }
 
-// Returns the forms that are in force after a new one, in effective order.
-fn with_form(forms: [Form], new: Form) -> List<Form> {
-  if new.request is :void(target) { return forms.filter(form => form.number != target) }
-  (forms + [new]).sorted_by(form => (form.date(), not form.begins_term()))
+// Returns the accepted forms that are in force, in effective order. A voided form is as if it had
+// never been made, and a CANCEL withdraws every term that starts after its date.
+fn in_force(accepted: [Form]) -> List<Form> {
+  made = accepted.filter(form => {
+    form.request is not :void(_)
+      and not accepted.any(other => other.request is :void(target) and target == form.number)
+  })
+
+  made
+    .filter(form => not (form.begins_term() and is_canceled(made, form.date() - 1)))
+    .sorted_by(form => (form.date(), not form.begins_term()))
 }
 
 fn dollars(cents: Int) -> Text {
@@ -379,7 +389,7 @@ fn Model.posting(self, tag: Str, form: Form, amount: Int) -> Text {
 
 // Reverses and reissues every change after the new one, and from any whose price has changed.
 fn Model.accept(edit self, new: Form, rows: [Row]) -> List<Text> {
-  forms = with_form(@in_force(), new)
+  forms = in_force(@accepted + [new])
   var due = List<Billed>()
   for at, form in forms {
     term = term_of(forms, form)
@@ -461,7 +471,7 @@ pub fn Model.run(edit self, forms: [Form], sheet: Sheet) -> List<Text> {
       )
     } else if contradiction(@in_force(), form) is some(reason) {
       records.push("HLD {about} {reason}")
-    } else if @price_problem(with_form(@in_force(), form), rows) is some(reason) {
+    } else if @price_problem(in_force(@accepted + [form]), rows) is some(reason) {
       records.push("HLD {about} {reason}")
     } else {
       records += @records(form).lines().map(line => line.words().list().join(" "))

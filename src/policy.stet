@@ -8,6 +8,9 @@ part proofs/policy
 pub type Policy {
   pub readonly amendments: List<Amendment>,
   pub readonly cancellation: Cancellation? = none,
+
+  // The renewals that start after the cancellation. They come back if it's voided.
+  pub readonly withdrawn: List<Amendment> = [],
 }
   claim not @amendments.is_empty() and @amendments[0].expiry is not none
   claim in_effective_order(@amendments)
@@ -81,9 +84,9 @@ pub spec fn Policy.covers(self, day: Int) -> Bool {
     and if @cancellation is some(cancellation) { day < cancellation.effective }
 }
 
-// A term may be canceled on its first day, but any other change needs a day of cover.
+// A term may be canceled on its first day, or withdrawn, but any other change needs a day of cover.
 fn is_erased_by(amendment: Amendment, canceled: Day) -> Bool {
-  canceled < amendment.effective or (canceled == amendment.effective and amendment.expiry is none)
+  amendment.expiry is none and canceled <= amendment.effective
 }
 
 fn renewal(term: Term) -> Amendment {
@@ -355,13 +358,14 @@ pub fn Policy.renew(edit self, term: Term) {
   }
 }
 
+// Ends the cover, and withdraws the terms that start after that date.
 pub fn Policy.cancel(edit self, cancellation: Cancellation) {
   claim fails
     == (old @cancellation is not none
       or not (old self).covers(cancellation.effective)
       or (old @amendments).any(amendment => is_erased_by(amendment, cancellation.effective)))
   claim if fails { identical(self, old self) } else { @cancellation == cancellation }
-  claim identical(@amendments, old @amendments)
+  claim identical(@amendments + @withdrawn, old @amendments + old @withdrawn)
 
   @check_date(cancellation.effective)
   if @cancellation is some(later) { fail Contradiction.erases(later.number) }
@@ -370,6 +374,8 @@ pub fn Policy.cancel(edit self, cancellation: Cancellation) {
     fail Contradiction.erases(later.number)
   }
 
+  at = @amendments.partition_point(other => other.effective <= cancellation.effective)
+  @withdrawn = @amendments.split_off(at)
   @cancellation = cancellation
 }
 
@@ -399,6 +405,7 @@ pub fn Policy.void(edit self, number: Number) {
 
   if @cancellation?.number == number {
     @cancellation = none
+    @amendments.append(replace(edit @withdrawn, []))
     return
   }
 

@@ -163,11 +163,11 @@ test "a renewal is held for the first reason that applies" {
   policy.renew(term(4, "2027-01-01", "2028-01-01"))
 }
 
-test "a cancellation names the CANCEL that it would erase, or else the first change" {
+test "a cancellation names the CANCEL that it would erase, or else the first CHANGE" {
   var policy = renewed()
   policy.amend(amendment(3, "11-01", "AREA=CITY"))
   policy.amend(amendment(4, "2028-01-01", "AREA=TOWN"))
-  (date, erased) = each(("11-01", 3), ("12-31", 2), ("2028-01-01", 4))
+  (date, erased) = each(("11-01", 3), ("12-31", 4), ("2028-01-01", 4))
   cancellation = Cancellation { number: 6, effective: day(date) }
   expect policy.cancel(cancellation) fails e and e is :erases(named) and named == erased
 
@@ -191,4 +191,24 @@ test "a renewal can be voided, even between two others, once its own term has no
     "2028-01-01 2028-01-01 AREA=RURAL CAR1=SEDAN",
     "2028-01-01 2028-06-01 AREA=RURAL CAR1=SEDAN CAR2=SUV",
   ]
+}
+
+test "a cancellation withdraws the terms that start after its date, across a lapse" {
+  var policy = renewed()
+  policy.renew(term(3, "2029-01-01", "2030-01-01"))
+  policy.cancel(Cancellation { number: 4, effective: day("12-31") })
+  expect policy.described() == ["2026-01-01 2026-12-31 AREA=RURAL CAR1=SEDAN"]
+
+  expect policy.void(2) fails :nothing_to_void(2)
+  expect policy.amend(amendment(5, "2029-06-01", "AREA=CITY")) fails :outside_term
+  expect policy.renew(term(5, "2028-01-01", "2029-01-01")) fails :canceled(4)
+}
+
+test "voiding a cancellation brings back the terms that it withdrew, but not a voided one" {
+  var policy = renewed()
+  policy.renew(term(3, "2027-01-01", "2028-01-01"))
+  policy.void(3)
+  policy.cancel(Cancellation { number: 4, effective: day(each("01-01", "12-31", "2028-01-01")) })
+  policy.void(4)
+  expect policy == renewed()
 }
