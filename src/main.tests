@@ -1023,6 +1023,219 @@ test "nothing is billed if a RENEW has a field" with scenarios {
   })
 }
 
+// A policy is renewed early, and in the next run it's canceled in its first term.
+const early_renewal_run = """
+  HDR PB-1         001 NEW    2026-01-01 2027-01-01
+  FLD CAR1         SEDAN
+  FLD AREA         RURAL
+  ISS PB-1         001 2026-01-01            365.00
+  HDR PB-1         002 RENEW  2027-01-01 2028-01-01
+  ISS PB-1         002 2027-01-01            730.00
+  PER PB-1         2026-01-01 2027-01-01            365.00            365.00
+  VAL AREA         RURAL
+  VAL CAR1         SEDAN
+  PER PB-1         2027-01-01 2028-01-01            730.00            730.00
+  VAL AREA         RURAL
+  VAL CAR1         SEDAN
+  TRM PB-1         001 2026-01-01 2027-01-01              0.00            365.00            365.00
+  TRM PB-1         002 2027-01-01 2028-01-01              0.00            730.00            730.00
+  NET PB-1                      0.00           1095.00           1095.00
+  END 0000000001 0000000015 0415448981
+
+  """
+
+const canceled_run = """
+  HDR PB-1         003 CANCEL 2026-12-01
+  REV PB-1         002 2027-01-01           -730.00
+  ISS PB-1         003 2026-12-01            -31.00
+  PER PB-1         2026-01-01 2026-12-01            365.00            334.00
+  VAL AREA         RURAL
+  VAL CAR1         SEDAN
+  TRM PB-1         001 2026-01-01 2027-01-01            365.00            -31.00            334.00
+  TRM PB-1         002 2027-01-01 2028-01-01            730.00           -730.00              0.00
+  NET PB-1                   1095.00           -761.00            334.00
+  END 0000000002 0000000009 0410609999
+
+  """
+
+test "a December CANCEL reverses the renewal that was sent out early" with scenarios {
+  input = "HDR PB-1         003 CANCEL 2026-12-01\n"
+  with_tool(() => {
+    write_file("rates", renewal_rates)
+    write_file("ledger", early_renewal_run)
+    expect run_command("--rates rates --ledger ledger --run 2", input: input)
+      == CommandResult { stdout: canceled_run }
+  })
+}
+
+test "a withdrawn RENEW is treated like a voided one" with scenarios {
+  input = """
+    HDR PB-1         003 CANCEL 2026-12-01
+    HDR PB-1         002 RENEW  2027-01-01 2028-01-01
+    HDR PB-1         004 RENEW  2027-01-01 2028-01-01
+    HDR PB-1         005 CHANGE 2027-02-01
+    FLD AREA         CITY
+    HDR PB-1         006 VOID   002
+
+    """
+  expected = """
+    DUP PB-1         003
+    DUP PB-1         002
+    HLD PB-1         004 CANCELED  change 003 has canceled the policy by that date
+    HLD PB-1         005 TERM      its date is outside the policy's term
+    HLD PB-1         006 NO-CHANGE change 002 isn't a CHANGE or a CANCEL that's in force
+    END 0000000003 0000000005 3591389436
+
+    """
+  with_tool(() => {
+    write_file("rates", renewal_rates)
+    write_file("ledger", early_renewal_run + canceled_run)
+    ran = run_command("--rates rates --ledger ledger --run 3", input: input)
+    expect ran.exit_code == 1 and ran.stdout == expected
+  })
+}
+
+test "a late change doesn't reverse or reissue a withdrawn RENEW" with scenarios {
+  input = """
+    HDR PB-1         004 CHANGE 2026-11-01
+    FLD AREA         CITY
+
+    """
+  expected = """
+    HDR PB-1         004 CHANGE 2026-11-01
+    FLD AREA         CITY
+    REV PB-1         003 2026-12-01             31.00
+    ISS PB-1         004 2026-11-01             30.50
+    REI PB-1         003 2026-12-01            -46.50
+    PER PB-1         2026-01-01 2026-11-01            365.00            304.00
+    VAL AREA         RURAL
+    VAL CAR1         SEDAN
+    PER PB-1         2026-11-01 2026-12-01            547.50             45.00
+    VAL AREA         CITY
+    VAL CAR1         SEDAN
+    TRM PB-1         001 2026-01-01 2027-01-01            334.00             15.00            349.00
+    NET PB-1                    334.00             15.00            349.00
+    END 0000000003 0000000013 3101006623
+
+    """
+  with_tool(() => {
+    write_file("rates", renewal_rates)
+    write_file("ledger", early_renewal_run + canceled_run)
+    expect run_command("--rates rates --ledger ledger --run 3", input: input)
+      == CommandResult { stdout: expected }
+  })
+}
+
+// This policy has three terms, and a lapse in July 2027.
+const three_terms_run = """
+  HDR PB-2         001 NEW    2026-01-01 2027-01-01
+  FLD CAR1         SEDAN
+  FLD AREA         RURAL
+  ISS PB-2         001 2026-01-01            365.00
+  HDR PB-2         002 CHANGE 2026-05-01
+  FLD CAR2         SUV
+  ISS PB-2         002 2026-05-01            490.00
+  HDR PB-2         003 RENEW  2027-08-01 2028-08-01
+  ISS PB-2         003 2027-08-01           1460.00
+  HDR PB-2         004 RENEW  2027-01-01 2027-07-01
+  REV PB-2         003 2027-08-01          -1460.00
+  ISS PB-2         004 2027-01-01            724.00
+  REI PB-2         003 2027-08-01           1460.00
+  PER PB-2         2026-01-01 2026-05-01            365.00            120.00
+  VAL AREA         RURAL
+  VAL CAR1         SEDAN
+  PER PB-2         2026-05-01 2027-01-01           1095.00            735.00
+  VAL AREA         RURAL
+  VAL CAR1         SEDAN
+  VAL CAR2         SUV
+  PER PB-2         2027-01-01 2027-07-01           1460.00            724.00
+  VAL AREA         RURAL
+  VAL CAR1         SEDAN
+  VAL CAR2         SUV
+  PER PB-2         2027-08-01 2028-08-01           1460.00           1460.00
+  VAL AREA         RURAL
+  VAL CAR1         SEDAN
+  VAL CAR2         SUV
+  TRM PB-2         001 2026-01-01 2027-01-01              0.00            855.00            855.00
+  TRM PB-2         004 2027-01-01 2027-07-01              0.00            724.00            724.00
+  TRM PB-2         003 2027-08-01 2028-08-01              0.00           1460.00           1460.00
+  NET PB-2                      0.00           3039.00           3039.00
+  END 0000000001 0000000032 0293192636
+
+  """
+
+test "a CANCEL reverses every later RENEW, latest first and across a lapse" with scenarios {
+  input = "HDR PB-2         005 CANCEL 2026-12-31\n"
+  expected = """
+    HDR PB-2         005 CANCEL 2026-12-31
+    REV PB-2         003 2027-08-01          -1460.00
+    REV PB-2         004 2027-01-01           -724.00
+    ISS PB-2         005 2026-12-31             -3.00
+    PER PB-2         2026-01-01 2026-05-01            365.00            120.00
+    VAL AREA         RURAL
+    VAL CAR1         SEDAN
+    PER PB-2         2026-05-01 2026-12-31           1095.00            732.00
+    VAL AREA         RURAL
+    VAL CAR1         SEDAN
+    VAL CAR2         SUV
+    TRM PB-2         001 2026-01-01 2027-01-01            855.00             -3.00            852.00
+    TRM PB-2         004 2027-01-01 2027-07-01            724.00           -724.00              0.00
+    TRM PB-2         003 2027-08-01 2028-08-01           1460.00          -1460.00              0.00
+    NET PB-2                   3039.00          -2187.00            852.00
+    END 0000000002 0000000015 3259716309
+
+    """
+  with_tool(() => {
+    write_file("rates", renewal_rates)
+    write_file("ledger", three_terms_run)
+    expect run_command("--rates rates --ledger ledger --run 2", input: input)
+      == CommandResult { stdout: expected }
+  })
+}
+
+test "a CANCEL on a term's first day keeps that term, and withdraws the next" with scenarios {
+  input = "HDR PB-2         005 CANCEL 2027-01-01\n"
+  expected = """
+    HDR PB-2         005 CANCEL 2027-01-01
+    REV PB-2         003 2027-08-01          -1460.00
+    ISS PB-2         005 2027-01-01           -724.00
+    PER PB-2         2026-01-01 2026-05-01            365.00            120.00
+    VAL AREA         RURAL
+    VAL CAR1         SEDAN
+    PER PB-2         2026-05-01 2027-01-01           1095.00            735.00
+    VAL AREA         RURAL
+    VAL CAR1         SEDAN
+    VAL CAR2         SUV
+    TRM PB-2         001 2026-01-01 2027-01-01            855.00              0.00            855.00
+    TRM PB-2         004 2027-01-01 2027-07-01            724.00           -724.00              0.00
+    TRM PB-2         003 2027-08-01 2028-08-01           1460.00          -1460.00              0.00
+    NET PB-2                   3039.00          -2184.00            855.00
+    END 0000000002 0000000014 2288164929
+
+    """
+  with_tool(() => {
+    write_file("rates", renewal_rates)
+    write_file("ledger", three_terms_run)
+    expect run_command("--rates rates --ledger ledger --run 2", input: input)
+      == CommandResult { stdout: expected }
+  })
+}
+
+test "a CANCEL in a lapse is held, and withdraws nothing" with scenarios {
+  input = "HDR PB-2         005 CANCEL 2027-07-15\n"
+  expected = """
+    HLD PB-2         005 TERM      its date is outside the policy's term
+    END 0000000002 0000000001 3720987409
+
+    """
+  with_tool(() => {
+    write_file("rates", renewal_rates)
+    write_file("ledger", three_terms_run)
+    ran = run_command("--rates rates --ledger ledger --run 2", input: input)
+    expect ran.exit_code == 1 and ran.stdout == expected
+  })
+}
+
 // `reuse` sends a request under an earlier form's number, and `resend` sends that form again.
 // `end_run` leaves the later forms for the next run.
 type Step =
