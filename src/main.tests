@@ -1236,6 +1236,41 @@ test "a CANCEL in a lapse is held, and withdraws nothing" with scenarios {
   })
 }
 
+test "a CANCEL is held until a CHANGE in the term that it would withdraw is voided" with scenarios {
+  cancel = "HDR PA-1         004 CANCEL 2026-12-01\n"
+  with_tool(() => {
+    write_file("rates", renewal_rates)
+    write_file("ledger", sold_run + renewed_run)
+    input = "{cancel}HDR PA-1         005 VOID   003\n{cancel}"
+    expect run_command("--rates rates --ledger ledger", input: input).stdout.lines()[..6] == [
+      "HLD PA-1         004 ERASES    it would erase change 003",
+      "HDR PA-1         005 VOID   003",
+      "REV PA-1         003 2027-02-01           -668.00",
+      "HDR PA-1         004 CANCEL 2026-12-01",
+      "REV PA-1         002 2027-01-01           -730.00",
+      "ISS PA-1         004 2026-12-01            -31.00",
+    ]
+  })
+}
+
+test "voiding a CANCEL reissues the RENEW that it withdrew" with scenarios {
+  ledger = early_renewal_run + canceled_run
+  with_tool(() => {
+    write_file("rates", renewal_rates)
+    write_file("ledger", ledger)
+    ran = run_command("--rates rates --ledger ledger", input: "HDR PB-1         004 VOID   003\n")
+    expect ran.stdout.lines()[1..3] == [
+      "REV PB-1         003 2026-12-01             31.00",
+      "REI PB-1         002 2027-01-01            730.00",
+    ]
+    expect tagged(ran.stdout, "TRM") == [
+      "TRM PB-1         001 2026-01-01 2027-01-01            334.00             31.00            365.00",
+      "TRM PB-1         002 2027-01-01 2028-01-01              0.00            730.00            730.00",
+    ]
+    expect Ledger.read(ledger + ran.stdout).next_run() == 4
+  })
+}
+
 // `reuse` sends a request under an earlier form's number, and `resend` sends that form again.
 // `end_run` leaves the later forms for the next run.
 type Step =
@@ -1523,6 +1558,84 @@ test "the model agrees on every kind of renewal, lapse and hold" with scenarios 
   })
 }
 
+// The moped is added while the renewals are withdrawn, and is carried into them when they return.
+const withdrawal_steps: Steps = [
+  :renew(11, 3),
+  :renew(8, 2),
+  :end_run,
+  :send(:cancel(6)),
+  :send(:void(2)),
+  :resend(1),
+  :amend_later(12, :city, :city),
+  :renew(10, 1),
+  :amend(4, :moped, :moped),
+  :end_run,
+  :send(:void(4)),
+  :end_run,
+  :send(:void(4)),
+  :end_run,
+  :send(:cancel(10)),
+]
+
+test "the model agrees on withdrawing renewals, and on bringing them back" with scenarios {
+  term = Term { start: each(Start.all), stretch: each(Stretch.all) }
+  with_tool(() => {
+    tables: List<Prices> = [:usual, :dearer_sedan, :huge_moped]
+    ledger = compare_with_model(
+      [Plan { term, steps: withdrawal_steps }],
+      tables.map(prices => risen_sheet(term, prices)),
+    )
+    expect tagged(ledger, "HLD").map(line => "{line[21..30].trim()}").join(" ")
+      == "NO-CHANGE TERM CANCELED TOO-LARGE TERM"
+  })
+}
+
+// Sends a plan, and then a CANCEL on each date: by itself, and after a VOID of each later RENEW.
+fn compare_with_voiding_first(plan: Plan, sheet: Sheet) {
+  model = Model { policy: "P0", term: plan.term }
+  ledger = compare_with_model([plan], [])
+  accepted = plan.runs().flat_map(run => run.filter(form => ledger.contains(model.records(form))))
+  write_file("ledger", ledger)
+  write_file("rates", sheet.csv())
+
+  for date in 2..14 {
+    cancel = model.records(Form { number: 500, request: :cancel(date) })
+    var voids = ""
+    for at, form in accepted {
+      if form.request is :renew(start, _) and date < start {
+        voids += "HDR P0           {100 + at} VOID   {form.number.zero_pad(3)}\n"
+      }
+    }
+
+    at_once = run_command("--rates rates --ledger ledger", input: cancel).stdout
+    by_hand = run_command("--rates rates --ledger ledger", input: voids + cancel).stdout
+    if not by_hand.contains(cancel) {
+      expect at_once.starts_with("HLD")
+      continue
+    }
+
+    for tag in ["PER", "VAL", "TRM", "NET"] { expect tagged(at_once, tag) == tagged(by_hand, tag) }
+    canceled = cancel[28..38]
+    expect tagged(at_once, "PER").all(period => period[28..38] <= canceled)
+    expect tagged(at_once, "TRM").all(term => term[21..31] < canceled or term.ends_with(" 0.00"))
+  }
+}
+
+test "a CANCEL costs what it would after voiding each later RENEW, and no later day is charged" (
+  plan: Plan,
+  dated: List<Dated>,
+) with scenarios {
+  with_tool(() => compare_with_voiding_first(plan, Sheet { dated }))
+}
+
+// Generated steps often leave a CHANGE in the last term, which holds most of those CANCELs.
+test "a CANCEL in any of three terms costs what voiding first does, at corrected rates too"
+    with scenarios {
+  term = Term { start: each(Start.all), stretch: each(Stretch.all) }
+  plan = Plan { term, steps: withdrawal_steps }
+  with_tool(() => compare_with_voiding_first(plan, risen_sheet(term, :dearer_sedan)))
+}
+
 // Takes the periods of one term, each a PER record and its VAL records. Returns the changes that
 // give a policy of its own the same cover.
 fn as_separate_policy(periods: [List<Str>], expiry: Str) -> Text {
@@ -1652,6 +1765,23 @@ test "she pays the same in every order, with VOIDs, in one run or in many" with 
     // That's 59 days at 365.00 a year, 61 at 413.80 and 245 at 527.17.
     expect ending.paid == 482_01
     expect ending.cover.count(line => line.starts_with("PER")) == 3
+  })
+}
+
+test "she pays the same whether a RENEW arrives before a CANCEL and its VOID, or after"
+    with scenarios {
+  var left: List<Text> = [
+    "HDR PA-1001      003 RENEW  2027-01-01 2028-01-01\n",
+    "HDR PA-1001      004 CANCEL 2026-12-01\n",
+    "HDR PA-1001      005 VOID   004\n",
+    "HDR PA-1001      006 CHANGE 2026-11-01\nFLD AREA         CITY\n",
+  ]
+  var arrivals: List<Text> = [until_may]
+  while not left.is_empty() { arrivals.push(left.remove(each(0..left.size))) }
+
+  with_tool(() => {
+    // That's 946.50 for 2026, and 1642.50 for 2027.
+    expect deliver(arrivals, each(1, 5)).paid == 2589_00
   })
 }
 
