@@ -16,6 +16,15 @@ pub spec fn is_voided(accepted: [Change], number: Int) -> Bool {
   any change in accepted { change.action is :void(voided) and voided == number }
 }
 
+// Whether a change is a RENEW that starts after the date of a CANCEL that hasn't been voided.
+spec fn is_withdrawn(change: Change, accepted: [Change]) -> Bool {
+  change.action is :renew(start, _) and is_canceled(accepted, start - 1)
+}
+
+pub spec fn is_in_force(change: Change, accepted: [Change]) -> Bool {
+  not is_voided(accepted, change.number) and not is_withdrawn(change, accepted)
+}
+
 // Whether an accepted change is dated by the day, and hasn't been voided.
 spec fn applies_on(change: Change, accepted: [Change], day: Int) -> Bool {
   date_of(change) is some(date) and date <= day and not is_voided(accepted, change.number)
@@ -44,9 +53,7 @@ spec fn term_of(change: Change) -> Term? {
 }
 
 pub spec fn has_term(accepted: [Change], term: Term) -> Bool {
-  any change in accepted {
-    term_of(change) == term and not is_voided(accepted, change.number)
-  }
+  any change in accepted { term_of(change) == term and is_in_force(change, accepted) }
 }
 
 // A day is covered if it's in a term that's in force, and no CANCEL applies by then.
@@ -94,10 +101,9 @@ spec fn has_field(accepted: [Change], field: Text, day: Int) -> Bool {
   }
 }
 
-// Whether an accepted change is a RENEW, a CHANGE or a CANCEL that hasn't been voided.
+// Whether an accepted change is a RENEW, a CHANGE or a CANCEL that's in force.
 spec fn is_voidable(change: Change, accepted: [Change]) -> Bool {
-  change.action is :renew(_, _) | :amend(_, _) | :cancel(_)
-    and not is_voided(accepted, change.number)
+  change.action is :renew(_, _) | :amend(_, _) | :cancel(_) and is_in_force(change, accepted)
 }
 
 spec fn clashes(edits: Edits, day: Int, accepted: [Change]) -> Bool {
@@ -117,7 +123,7 @@ spec fn is_taken(accepted: [Change], start: Int, expiry: Int) -> Bool {
   any change in accepted {
     term_of(change) is some(term)
       and max(start, term.start) < min(expiry, term.expiry)
-      and not is_voided(accepted, change.number)
+      and is_in_force(change, accepted)
   }
 }
 
@@ -144,9 +150,9 @@ pub spec fn contradicts(change: Change, accepted: [Change]) -> Bool {
       or clashes(edits, day, accepted)
       or removes_nothing(edits, day, accepted)
     :cancel(day) => not is_covered(accepted, day) or any later in accepted {
-      is_voidable(later, accepted)
-        and date_of(later) is some(date)
-        and if later.action is :renew(_, _) { day < date } else { day <= date }
+      later.action is :amend(date, _) | :cancel(date)
+        and day <= date
+        and is_in_force(later, accepted)
     }
     :void(voided) => not any other in accepted {
       other.number == voided
@@ -212,7 +218,8 @@ spec fn is_applied(change: Change, policy: Policy, accepted: [Change]) -> Bool {
   match change.action {
     :open(_, _, _) => opens(change, policy) and not is_voided(accepted, change.number)
     :renew(_, _) | :amend(_, _) => is_voided(accepted, change.number)
-      or any i in 1..policy.amendments.size { amends(change, policy.amendments[i]) }
+      or (any i in 1..policy.amendments.size { amends(change, policy.amendments[i]) })
+      or any later in policy.withdrawn { amends(change, later) }
     :cancel(_) => is_voided(accepted, change.number) or cancels(change, policy.cancellation)
     :void(voided) => has_number(accepted, voided)
   }
@@ -224,6 +231,9 @@ spec fn has_nothing_else(policy: Policy, accepted: [Change]) -> Bool {
     and (every i in 1..policy.amendments.size {
       not is_voided(accepted, policy.amendments[i].number)
         and any change in accepted { amends(change, policy.amendments[i]) }
+    })
+    and (every later in policy.withdrawn {
+      not is_voided(accepted, later.number) and any change in accepted { amends(change, later) }
     })
     and if policy.cancellation is some(cancellation) {
       not is_voided(accepted, cancellation.number)
@@ -243,7 +253,7 @@ spec fn has_no_amendment_twice(amendments: [Amendment]) -> Bool {
   }
 }
 
-// Whether the policy is made of just the accepted changes that are in force, each once.
+// Whether the policy is made of just the accepted changes that haven't been voided, each once.
 pub spec fn is_policy_of(current: Policy?, accepted: [Change]) -> Bool {
   opaque
   policy = current else return accepted.is_empty()

@@ -19,10 +19,28 @@ pub type Policy {
     amendment.expiry is not none or is_in_term(@amendments, amendment.effective)
   }
 
+  claim every i in 1..@amendments.size {
+    @amendments[i].expiry is none or @amendments[i].edits.is_empty()
+  }
+
   // A cancellation is in the last term, and leaves every other change on a covered day.
   claim if @cancellation is some(cancellation) {
-    is_in_term(@amendments, cancellation.effective)
-      and every amendment in @amendments { not is_erased_by(amendment, cancellation.effective) }
+    is_in_term(@amendments, cancellation.effective) and every amendment in @amendments {
+      amendment.effective <= cancellation.effective
+        and not is_erased_by(amendment, cancellation.effective)
+    }
+  }
+
+  // The withdrawn terms still fit after those that are in force.
+  claim has_terms_apart(@withdrawn)
+  claim every later in @withdrawn {
+    later.expiry is not none
+      and later.edits.is_empty()
+      and @cancellation is some(cancellation)
+      and cancellation.effective < later.effective
+      and every amendment in @amendments {
+        if amendment.expiry is some(expiry) { expiry <= later.effective }
+      }
   }
 
   // No field is changed in two different ways on one day.
@@ -365,7 +383,12 @@ pub fn Policy.cancel(edit self, cancellation: Cancellation) {
       or not (old self).covers(cancellation.effective)
       or (old @amendments).any(amendment => is_erased_by(amendment, cancellation.effective)))
   claim if fails { identical(self, old self) } else { @cancellation == cancellation }
-  claim identical(@amendments + @withdrawn, old @amendments + old @withdrawn)
+  claim if succeeds { identical(@amendments + @withdrawn, old @amendments) }
+
+  // It alters no value on any day.
+  claim every field: Text, day: Int {
+    value_on(@amendments, field, day) == value_on(old @amendments, field, day)
+  }
 
   @check_date(cancellation.effective)
   if @cancellation is some(later) { fail Contradiction.erases(later.number) }
@@ -377,6 +400,12 @@ pub fn Policy.cancel(edit self, cancellation: Cancellation) {
   at = @amendments.partition_point(other => other.effective <= cancellation.effective)
   @withdrawn = @amendments.split_off(at)
   @cancellation = cancellation
+
+  prove every field: Text, day: Int {
+    value_on(@amendments + @withdrawn, field, day) == value_on(@amendments, field, day)
+  } by {
+    ignores_renewals(@amendments, @withdrawn, field, day)
+  }
 }
 
 fn Policy.check_unchanged(self, term: Term) {
@@ -404,6 +433,12 @@ pub fn Policy.void(edit self, number: Number) {
   }
 
   if @cancellation?.number == number {
+    prove every field: Text, day: Int {
+      value_on(@amendments + @withdrawn, field, day) == value_on(@amendments, field, day)
+    } by {
+      ignores_renewals(@amendments, @withdrawn, field, day)
+    }
+
     @cancellation = none
     @amendments.append(replace(edit @withdrawn, []))
     return
@@ -425,9 +460,13 @@ pub fn Policy.void(edit self, number: Number) {
   }
 }
 
+spec fn keeps_cancellation(before: Policy, after: Policy) -> Bool {
+  after.cancellation == before.cancellation and identical(after.withdrawn, before.withdrawn)
+}
+
 spec fn is_added(amendment: Amendment, before: Policy, after: Policy) -> Bool {
   had = before.amendments[..]
-  after.cancellation == before.cancellation and any at in 1..=had.size {
+  keeps_cancellation(before, after) and any at in 1..=had.size {
     identical(after.amendments[..], had[..at] + [amendment] + had[at..])
   }
 }
@@ -445,13 +484,13 @@ pub spec fn is_result_of(after: Policy, current: Policy?, change: Change) -> Boo
     :open(_, _, _) => false
     :renew(start, expiry) => is_added(renewal(Term { number, start, expiry }), before, after)
     :amend(effective, edits) => is_added(Amendment { number, effective, edits }, before, after)
-    :cancel(effective) => identical(after.amendments[..], had)
+    :cancel(effective) => identical(after.amendments[..] + after.withdrawn[..], had)
       and before.cancellation is none
       and after.cancellation == Cancellation { number, effective }
     :void(voided) => if before.cancellation?.number == voided {
-      identical(after.amendments[..], had) and after.cancellation is none
+      identical(after.amendments[..], had + before.withdrawn[..]) and after.cancellation is none
     } else {
-      after.cancellation == before.cancellation and any at in 1..had.size {
+      keeps_cancellation(before, after) and any at in 1..had.size {
         had[at].number == voided and identical(after.amendments[..], had.without(at))
       }
     }

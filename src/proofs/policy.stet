@@ -29,6 +29,15 @@ proof fn ignores_later_days(amendments: [Amendment], count: Int, field: Text, da
   }
 }
 
+proof fn ignores_renewals(amendments: [Amendment], renewals: [Amendment], field: Text, day: Int) {
+  require every later in renewals { later.edits.is_empty() }
+  claim value_on(amendments + renewals, field, day) == value_on(amendments, field, day)
+
+  if not renewals.is_empty() {
+    ignores_renewals(amendments, renewals[..renewals.size - 1], field, day)
+  }
+}
+
 proof fn lasts_until_next_edit(
   amendments: [Amendment],
   extra: Amendment,
