@@ -1,8 +1,11 @@
 // One policy's account: the changes that were accepted, and what has been charged for them.
 import ./billing { Posting, TermTotal, net, total }
 import ./change { Change, Day, Number, Term }
-import ./history { contradicts, has_number, has_term, is_cover_of, is_policy_of, is_unpriced }
-import ./policy { Contradiction, Policy, is_in_term, is_same_term, value_on }
+import ./history {
+  contradicts, has_number, has_term, is_canceled, is_cover_of, is_policy_of, is_unpriced, is_voided,
+  voids_later_renewal,
+}
+import ./policy { Contradiction, Policy, has_same_cover, is_in_term, is_same_term, value_on }
 import ./pricing {
   Charge, Period, Quote, charged_in, has_each_day_once, is_priced, is_quote_for, is_rated,
   premium_in, shows_cover,
@@ -329,6 +332,16 @@ pub fn Account.post(edit self, changes: [Change], rates: RateTable) -> Statement
     }
   }
 
+  // While a CANCEL is in force, no day from its date onward is covered or charged, in any term.
+  claim if result.balance is some(balance) {
+    every day: Day {
+      if is_canceled(with_posted(before, result.entries), day) {
+        (every period in balance.periods { period.until <= day })
+          and every share in balance.terms { share.term.start < day or share.premium == 0 }
+      }
+    }
+  }
+
   earlier = @billed()
   earlier_by_term = @billed_by_term()
   proof history.has_terms_as_sent(@policy, before)
@@ -376,6 +389,14 @@ pub fn Account.post(edit self, changes: [Change], rates: RateTable) -> Statement
   periods = quote.periods(current)
   proof history.periods_are_as_sent(periods, current, changes_in(@accepted))
 
+  prove every day: Day {
+    if is_canceled(changes_in(@accepted), day) {
+      every period in periods { period.until <= day }
+    }
+  } by {
+    history.ends_when_canceled(periods, current, changes_in(@accepted), day)
+  }
+
   premium = @billed()
   proof history.has_terms_as_sent(@policy, changes_in(@accepted))
   prove every term: Term {
@@ -418,6 +439,42 @@ pub proof fn each_term_stands_alone(
   }
 }
 
+proof fn same_cover_same_total(
+  first: Account,
+  first_periods: [Period],
+  first_rates: RateTable,
+  second: Account,
+  second_periods: [Period],
+  second_rates: RateTable,
+) {
+  require first.is_settled(first_periods, first_rates)
+  require second.is_settled(second_periods, second_rates)
+  require first.policy is some(one) and second.policy is some(other) and has_same_cover(one, other)
+  require every term: Term {
+    if first.has_term(term) { first_rates.agrees_until(second_rates, term.start) }
+  }
+
+  claim total(first.standing) == total(second.standing)
+
+  if first.policy is some(one) and second.policy is some(other) {
+    prove every term: Term {
+      if one.has_term(term) {
+        charged_in(term, first.standing) == charged_in(term, second.standing)
+      }
+    } by {
+      each_term_stands_alone(
+        first, first_periods, first_rates, term, second, second_periods, second_rates, term,
+      )
+    }
+
+    prove every charge in second.standing { is_in_term(one.amendments, charge.effective) } by {
+      policy.has_same_days(one, other, charge.effective)
+    }
+
+    pricing.same_terms_cost_the_same(one, first.standing, second.standing)
+  }
+}
+
 // What a customer pays in all doesn't depend on the order in which her accepted changes arrived, on
 // how they were split among runs, or on rows of the table that are from after her terms' starts.
 // `post` leaves an account settled whenever it accepts a change.
@@ -443,21 +500,32 @@ pub proof fn order_and_later_rates_make_no_difference(
   if first.policy is some(one) and second.policy is some(other) {
     history.cover_ignores_order(one, changes_in(first.accepted), other, changes_in(second.accepted))
     history.has_terms_as_sent(one, changes_in(first.accepted))
-    prove every term: Term {
-      if one.has_term(term) {
-        charged_in(term, first.standing) == charged_in(term, second.standing)
-      }
-    } by {
-      each_term_stands_alone(
-        first, first_periods, first_rates, term, second, second_periods, second_rates, term,
-      )
-    }
+    same_cover_same_total(first, first_periods, first_rates, second, second_periods, second_rates)
+  }
+}
 
-    prove every charge in second.standing { is_in_term(one.amendments, charge.effective) } by {
-      policy.has_same_days(one, other, charge.effective)
-    }
+// A CANCEL leaves the same total whether or not the later RENEWs were voided before it.
+pub proof fn voiding_first_makes_no_difference(
+  at_once: Account,
+  at_once_periods: [Period],
+  by_hand: Account,
+  by_hand_periods: [Period],
+  rates: RateTable,
+  earlier: [Change],
+  voids: [Change],
+  cancel: Change,
+) {
+  require at_once.is_settled(at_once_periods, rates) and by_hand.is_settled(by_hand_periods, rates)
+  require identical(changes_in(at_once.accepted), earlier + [cancel])
+  require identical(changes_in(by_hand.accepted), earlier + voids + [cancel])
+  require cancel.action is :cancel(date)
+    and not is_voided(earlier, cancel.number)
+    and every void in voids { voids_later_renewal(void, earlier, date) }
+  claim total(at_once.standing) == total(by_hand.standing)
 
-    pricing.same_terms_cost_the_same(one, first.standing, second.standing)
+  if at_once.policy is some(one) and by_hand.policy is some(other) {
+    history.cover_ignores_withdrawn_voids(one, other, earlier, voids, cancel)
+    same_cover_same_total(at_once, at_once_periods, rates, by_hand, by_hand_periods, rates)
   }
 }
 

@@ -21,7 +21,7 @@ spec fn is_withdrawn(change: Change, accepted: [Change]) -> Bool {
   change.action is :renew(start, _) and is_canceled(accepted, start - 1)
 }
 
-pub spec fn is_in_force(change: Change, accepted: [Change]) -> Bool {
+spec fn is_in_force(change: Change, accepted: [Change]) -> Bool {
   not is_voided(accepted, change.number) and not is_withdrawn(change, accepted)
 }
 
@@ -65,9 +65,16 @@ pub spec fn is_covered(accepted: [Change], day: Int) -> Bool {
   }) and not is_canceled(accepted, day)
 }
 
-spec fn is_canceled(accepted: [Change], day: Int) -> Bool {
+pub spec fn is_canceled(accepted: [Change], day: Int) -> Bool {
   any change in accepted {
     change.action is :cancel(_) and applies_on(change, accepted, day)
+  }
+}
+
+// Whether a change is the VOID of an accepted RENEW that starts after the day.
+pub spec fn voids_later_renewal(change: Change, accepted: [Change], day: Int) -> Bool {
+  change.action is :void(voided) and any later in accepted {
+    later.number == voided and later.action is :renew(start, _) and day < start
   }
 }
 

@@ -154,3 +154,54 @@ pub proof fn cover_ignores_order(
     }
   }
 }
+
+pub proof fn ends_when_canceled(periods: [Period], policy: Policy, accepted: [Change], day: Day) {
+  require is_policy_of(policy, accepted) and is_canceled(accepted, day)
+  require has_each_day_once(periods, policy)
+  require every period in periods { period.from < period.until }
+  claim every period in periods { period.until <= day }
+
+  prove every period in periods { policy.covers(period.until - 1) }
+}
+
+pub proof fn cover_ignores_withdrawn_voids(
+  first: Policy,
+  second: Policy,
+  earlier: [Change],
+  voids: [Change],
+  cancel: Change,
+) {
+  spec at_once = earlier + [cancel]
+  spec by_hand = earlier + voids + [cancel]
+
+  require is_policy_of(first, at_once) and is_policy_of(second, by_hand)
+  require cancel.action is :cancel(date)
+    and not is_voided(earlier, cancel.number)
+    and every void in voids { voids_later_renewal(void, earlier, date) }
+
+  claim has_same_cover(first, second)
+
+  // The VOIDs reach only the RENEWs that the CANCEL withdraws anyway.
+  prove every change in at_once {
+    is_voided(at_once, change.number) == is_voided(by_hand, change.number)
+      or is_withdrawn(change, at_once)
+  }
+
+  prove every day: Int { is_canceled(at_once, day) == is_canceled(by_hand, day) }
+  has_terms_as_sent(first, at_once)
+  has_terms_as_sent(second, by_hand)
+  prove every day: Day { first.covers(day) == second.covers(day) } by {
+    covers_as_sent(first, at_once, day)
+    covers_as_sent(second, by_hand, day)
+  }
+
+  prove every field: Text, day: Int {
+    value_on(first.amendments, field, day) == value_on(second.amendments, field, day)
+  } by {
+    has_values_as_sent(first, at_once, field, day)
+    has_values_as_sent(second, by_hand, field, day)
+    prove every change in at_once {
+      decides(change, at_once, field, day) == decides(change, by_hand, field, day)
+    }
+  }
+}
