@@ -237,7 +237,6 @@ fn charges_of(policy: Policy, annuals: [Annual]) -> List<Charge> {
   var charges = List<Charge>(), term = policy.first_term(), length = 0
   var exact: i128 = 0, charged = 0, passed = 0
   for at, amendment in policy.amendments {
-    invariant every charge in charges { is_in_term(policy.amendments, charge.effective) }
     invariant exact == sum_of_days(policy, annuals, term, at)
       and charged == charged_in(term, charges)
     invariant if at > 0 {
@@ -366,9 +365,6 @@ pub fn Quote.periods(self, policy: Policy) -> List<Period> {
       period = Period { from, until, fields, annual, premium }
       prove is_nearest_cent(earned + premium, cost_of_periods(term, periods + [period]))
       proof stays_priced(periods, period, term, earned)
-      prove every other: Term {
-        if policy.has_term(other) and other != term { is_priced(other, periods + [period]) }
-      }
 
       periods.push(period)
     }

@@ -140,6 +140,7 @@ pub proof fn cover_ignores_order(
 
   // Each policy is what its changes say, and both have the same changes.
   prove every day: Day { first.covers(day) == second.covers(day) } by {
+    // A day is covered in either just if the changes cover it.
     covers_as_sent(first, in_order, day)
     covers_as_sent(second, reordered, day)
   }
@@ -161,6 +162,7 @@ pub proof fn ends_when_canceled(periods: [Period], policy: Policy, accepted: [Ch
   require every period in periods { period.from < period.until }
   claim every period in periods { period.until <= day }
 
+  // A period's last day is covered, so it comes before the CANCEL.
   prove every period in periods { policy.covers(period.until - 1) }
 }
 
