@@ -25,6 +25,13 @@ awk 'BEGIN {
 [ "$(grep -c '^TRM .* 004 .* 0.00  *1642.50  *1642.50$' out)" = 100000 ]
 [ "$(grep -c '^NET .* 855.00  *2040.50  *2895.50$' out)" = 100000 ]
 
+# Then they all cancel in December, which withdraws the renewal.
+cat out >> ledger
+awk 'BEGIN { for (p = 0; p < 100000; p++) printf "HDR %-12d 005 CANCEL 2026-12-01\n", p }' > cancels
+"$PROGRAM" cancels --rates rates.csv --ledger ledger > out
+[ "$(grep -c '^TRM .* 004 .* 1642.50  *-1642.50  *0.00$' out)" = 100000 ]
+[ "$(grep -c '^NET .* 2895.50  *-1782.00  *1113.50$' out)" = 100000 ]
+
 # Each change is dated a year before the last, so it reverses and reissues all that came before it.
 awk 'BEGIN {
   print "HDR LONG         001 NEW    2000-01-01 3000-01-01\nFLD CAR1         SEDAN"
