@@ -123,7 +123,7 @@ start of its date, and a term or a period stops at the start of its end date.
 | NEW | 29-38 start, 40-49 expiry | Opens the policy, with the FLD records that follow. |
 | RENEW | 29-38 start, 40-49 expiry | Adds a term. No FLD or DEL record may follow it. |
 | CHANGE | 29-38 effective date | Alters just the fields in the FLD and DEL records that follow. |
-| CANCEL | 29-38 effective date | Ends the cover early. |
+| CANCEL | 29-38 effective date | Ends the cover early, and withdraws every term that starts after its date. |
 | VOID | 29-31 change number | Withdraws a RENEW, a CHANGE or a CANCEL, as if it had never been made. |
 
 Renewals may arrive in any order, and may leave a lapse between terms. A lapse has no cover and no
@@ -132,8 +132,25 @@ until the next change to that same field, in whichever term. Each term starts a 
 a CANCEL may be dated on any day of any term, and a CANCEL on a term's start refunds it in full.
 
 A RENEW comes before the other changes of its date, and is charged its whole term, for the cover
-that's carried into it. A CHANGE's or a CANCEL's own amount is for its own term only, so a late one
+that's carried into it. A CHANGE's or a CANCEL's own amount is for its own term only, so a late CHANGE
 reaches later terms by reversing and reissuing their RENEWs.
+
+**A CANCEL withdraws every term that starts after its date**, across lapses too. Their RENEWs are
+reversed, latest first, and aren't reissued. Then comes the CANCEL's own ISS, and no VOID record is
+written. Here a customer who has been renewed for 2027 sells her car on December 1:
+
+    HDR PB-1         003 CANCEL 2026-12-01
+    REV PB-1         002 2027-01-01           -730.00
+    ISS PB-1         003 2026-12-01            -31.00
+
+A CANCEL on a term's first day keeps that term, at 0.00, and withdraws those after it. One that's
+held withdraws nothing, as when it's dated in a lapse, or would erase a CHANGE in a later term.
+
+A withdrawn RENEW is treated like a voided one. It's a DUP if it's sent again, a VOID of it is held
+as NO-CHANGE, a change in its term is held as TERM, and a late change doesn't reissue it. But
+**voiding the CANCEL brings back the terms that it withdrew**, and reissues their RENEWs, since a
+customer's total mustn't depend on whether her RENEW arrived before that mistake or after it. To
+leave such a term out, void its RENEW once it's back.
 
 ## Rates
 
@@ -186,7 +203,8 @@ was accepted, the policy's periods and its net follow. A negative amount is due 
 
 Once a policy has had a RENEW accepted, TRM records come between its periods and its NET, and add up
 to the NET. There's one for each term that's in force, or was when the run began, ordered by start
-and then by number. A canceled term shows its expiry, and a voided term's premium is 0.00.
+and then by number. A canceled term shows its expiry, and a voided or withdrawn term's premium is
+0.00.
 
 The checksum is the CRC-32, in decimal, of all the ledger's records above it, earlier runs included.
 Each record counts without trailing spaces, and with one LF.
@@ -197,7 +215,7 @@ again.
 | Reason | The change is held because |
 |-|-|
 | SAME-DAY | another CHANGE alters one of its fields differently on the same date |
-| ERASES | it's a CANCEL, and a CHANGE or a CANCEL is in force on or after its date, or a RENEW after it; or it voids a RENEW, and a CHANGE or a CANCEL is in force in that term |
+| ERASES | it's a CANCEL, and a CHANGE or a CANCEL is in force on or after its date, in any term; or it voids a RENEW, and a CHANGE or a CANCEL is in force in that term |
 | CANCELED | the policy is canceled by its date |
 | TERM | its date is in no term, or it's a NEW or a RENEW whose term has no days, or a RENEW that starts before the NEW |
 | OVERLAP | it's a RENEW that shares a day with a term in force, and the earliest such term is named |
@@ -207,7 +225,7 @@ again.
 | NO-RATE, TOO-LARGE | a value on the policy has no rate, or a year would cost over 99,999,999.99, in any term |
 
 A RENEW is held for the first of NO-POLICY, TERM, CANCELED and OVERLAP, and only then for its price.
-ERASES names the CANCEL if one would be erased, and otherwise the first change in effective order.
+ERASES names the CANCEL if one would be erased, and otherwise the first CHANGE in effective order.
 
 ## What's proved, and what's tested
 
@@ -218,14 +236,19 @@ of the claims.
   accepted. It's held if its number is taken or it contradicts the accepted changes. Otherwise it's
   accepted, unless, as of some term's start, one of the values that the policy has had by that
   term's end has no rate, or some of them together cost too much.
-- **The policy is made of just the accepted changes** that haven't been voided. So a held or
-  repeated change alters no cover, it has no postings, and no change number is accepted twice.
+- **The policy is made of just the accepted changes** that haven't been voided, less the RENEWs
+  that start after a CANCEL in force. So a held or repeated change alters no cover, it has no
+  postings, and no change number is accepted twice.
 - **Nothing is erased.** A CHANGE, however late, leaves every field that it doesn't name as it was,
   on every day. Each of its values lasts from its date until the next change to that same field,
-  in whichever term, and leaves that change's value alone. A RENEW alters no value. The periods show
-  just those values.
+  in whichever term, and leaves that change's value alone. A RENEW or a CANCEL alters no value. The
+  periods show just those values.
 - **Every covered day is in exactly one period**, and no other day is in any, so none in a lapse.
   No period crosses from one term into another.
+- **While a CANCEL is in force, no day from its date onward is covered or charged.** No period runs
+  past that date, and each term that starts on or after it has a premium of 0.00.
+- **A CANCEL leaves the same total whether or not the later RENEWs were voided first**, if both are
+  priced from the same table. That its periods and TRM records are the same too is only tested.
 - **Earlier charges plus the new postings equal the recomputed premium.** That's the sum of the
   periods' premiums, none of which is negative. Each term's share is the cost of its days to the
   nearest cent. The rows that apply, the annual premiums and the cost of a day are as "Rates" says.
@@ -261,9 +284,10 @@ The rest is only tested:
   the cover as one of the changes left it
 
 Whole runs are compared with a plain model, through the ledger, with leap days, renewals, lapses,
-dated and corrected rates, and every reason for a hold. Others are shuffled and split among runs,
-given a ledger that has lost its last runs, or cut at each line. The built program is run on 100,000
-policies, and on a fleet of 1,000 cars with 999 changes or 999 terms. Each takes a second or two.
+withdrawn terms, dated and corrected rates, and every reason for a hold. Others are shuffled and
+split among runs, given a ledger that has lost its last runs, or cut at each line. The built program
+is run on 100,000 policies, and on a fleet of 1,000 cars with 999 changes, 999 terms or a CANCEL
+that withdraws 996. Each takes a second or two.
 It's also run on a table of 336,000 dated rows. If every car's rate also changes in every term, that
 fleet takes about 40 seconds over 400 renewals in one run, and several minutes over 998.
 
