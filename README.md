@@ -132,8 +132,8 @@ until the next change to that same field, in whichever term. Each term starts a 
 a CANCEL may be dated on any day of any term, and a CANCEL on a term's start refunds it in full.
 
 A RENEW comes before the other changes of its date, and is charged its whole term, for the cover
-that's carried into it. A CHANGE's or a CANCEL's own amount is for its own term only, so a late CHANGE
-reaches later terms by reversing and reissuing their RENEWs.
+that's carried into it. A CHANGE's or a CANCEL's own amount is for its own term only, so a late
+CHANGE reaches later terms by reversing and reissuing their RENEWs.
 
 **A CANCEL withdraws every term that starts after its date**, across lapses too. Their RENEWs are
 reversed, latest first, and aren't reissued. Then comes the CANCEL's own ISS, and no VOID record is

@@ -66,7 +66,7 @@ grep -q "^NET .* $((999 * 365000 + 998 * 999 / 2)).00$" ledger
 timeout 30 "$PROGRAM" renewals --rates rising.csv --ledger ledger > out
 [ "$(grep -c '^DUP' out)" = 999 ]
 
-# With two numbers left, a CANCEL withdraws 996 renewals, and in the next run its VOID restores them.
+# With two numbers left, a CANCEL withdraws 996 renewals, and then its VOID restores them.
 grep -v '^HDR FLEET  *99[89] ' renewals | timeout 30 "$PROGRAM" --rates rising.csv > ledger
 echo 'HDR FLEET        998 CANCEL 2026-12-01' > cancel
 timeout 30 "$PROGRAM" cancel --rates rising.csv --ledger ledger > out
