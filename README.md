@@ -229,16 +229,16 @@ ERASES names the CANCEL if one would be erased, and otherwise the first CHANGE i
 
 ## What's proved, and what's tested
 
-These are proved of one policy's account, from when it's handed its changes and the rate table until
-it returns a statement. src/history.stet defines the terms, and `Account.post` has most
-of the claims.
+These rules are proved of the billing of one policy, once its changes, its earlier charges and the
+rate table have been read. **Reading those and printing the records are only tested**, so a rule
+holds across runs only if the ledger is written and read back rightly. Most of the claims are on
+`Account.post`, and src/history.stet defines the words that they use.
 - **Every change gets the right outcome.** It's skipped just when the same change was already
   accepted. It's held if its number is taken or it contradicts the accepted changes. Otherwise it's
-  accepted, unless, as of some term's start, one of the values that the policy has had by that
-  term's end has no rate, or some of them together cost too much.
-- **The policy is made of just the accepted changes** that haven't been voided, less the RENEWs
-  that start after a CANCEL in force. So a held or repeated change alters no cover, it has no
-  postings, and no change number is accepted twice.
+  accepted, unless a term can't be priced. That takes a value with no rate, or values that together
+  cost too much, among those that the policy has had by that term's end.
+- **The policy is made of just the accepted changes** that haven't been voided or withdrawn. A held
+  or repeated change alters no cover and has no postings, and no change number is accepted twice.
 - **Nothing is erased.** A CHANGE, however late, leaves every field that it doesn't name as it was,
   on every day. Each of its values lasts from its date until the next change to that same field,
   in whichever term, and leaves that change's value alone. A RENEW or a CANCEL alters no value. The
@@ -256,21 +256,23 @@ of the claims.
   from one that differs only in rows from after that term's start.
 - **The totals by term add up to the policy's**, in all three amounts. A renewed policy has one for
   each term that's in force or was when the run began, with what was charged in that term before and
-  what its periods cost now. A policy that was never renewed has none. Their order is only tested.
+  what its periods cost now. A policy that was never renewed has none. That they're in order, and
+  that a term's own postings add up to what it shows as owed, is only tested.
 - **A period of whole policy years costs exactly that many annual premiums.** That it's still so
   when a free change splits it into two periods is only tested.
 - **The order of arrival doesn't change the total.** The same accepted changes, VOIDs included, cost
-  the same in any order and over any number of runs, if the last was priced from the same table.
-  Which changes are accepted can depend on the order.
+  the same in any order and over any number of runs, if the last to arrive is priced from the same
+  table. But the order can decide which changes are held, and so what's billed: a CHANGE that
+  arrives before its term's RENEW is held until it's sent again.
 - **Rows from after the start of a policy's last term don't change its total.** The same accepted
   changes cost the same from two tables that differ only in such rows. That those rows alter none of
   its other records is only tested.
 - Billing one policy doesn't touch another's account.
 
-Of the ledger, it's proved that changes are restored under the same rules of contradiction, and that
-periods pass their check only if they show the cover that those changes give, and add up to the
-charges, term by term. That the reader makes this check on every statement, and checks the TRM
-records, is only tested.
+Two checks on the ledger are proved. A change in it passes just when its number is free and it
+contradicts none before it. A policy's periods pass only if they show the cover that its changes
+give, and add up to its charges, term by term. It's only tested that these checks are made on the
+whole ledger, that its TRM records are checked, and that a sound ledger always opens.
 
 Of the command, it's proved that billing doesn't begin if `--run` differs from the ledger's next
 run. Counting the ledger's runs, and printing that number in END, are only tested.
