@@ -41,3 +41,48 @@ is a sedan at 365.00 a year, opened for 2026.
    CANCEL on its first day, the right NEW is held as OPEN. A customer who cancels, and comes back
    six months later, has her RENEW held as CANCELED. Voiding the CANCEL would charge her for days
    that she had canceled, so she needs a new number.
+
+## 2027-01-09, of b988b3c
+**No bug found.** This one looked where the review above didn't. One line of NOTES.md misleads
+(see 7).
+
+### What was tried, on the built program
+- Ledgers that earlier versions really wrote. Five were built from the history, and took turns with
+  today's on 30 ledgers of 400 policies, with corrected rates. Every ledger opened, and every NET
+  matched its postings. After one more change, 11,700 policies cost just what a fresh run gives.
+- Nearly every Unicode character as a value, and each space, control and format character in seven
+  positions. Whatever was accepted came back from the ledger as a DUP. Also policies and values that
+  look like records, fields resent in another order, and about 40 more odd rate tables.
+- Ledgers that were padded, given CR LF, or corrected by hand as NOTES.md says.
+- Closed, full, slow and non-blocking streams, pipes in place of files, signals during the output,
+  and empty or misspelled options. No output that was cut short came with exit code 0 or 1.
+- Size: a 4.5 GB ledger opens in 36 s and 5.7 GB. A NEW with 300,000 fields takes 1 s, and 20,000
+  held changes to one fleet take 7 s. A fleet of 2,000 cars, each with a factor and a yearly rise,
+  takes 26 s over 20 terms and 999 changes.
+
+### For the owner to decide
+Each was seen, on the same policy as above. An SUV costs 730.00 a year.
+
+7. **A DEL that "has no effect" can later end a new car's cover, with exit code 0.** She has an SUV
+   as CAR2. Send `DEL CAR2` for 2026-09-01, correct that with another for 06-01, and then add her
+   new SUV as CAR2 from 07-01. It's covered only until 09-01, and she owes 124.00 in place of
+   368.00. NOTES.md says that the first DEL "stays and has no effect". But rule 6 and README.md's
+   "until the next change to that same field" both require this answer, so it isn't counted as a
+   bug. That line should warn the clerk to VOID the first DEL.
+8. **A held change can't be called off.** Add an SUV from 2026-07-01, and a mistaken CANCEL for
+   06-01 is held as ERASES. Its VOID is held as NO-CHANGE. Later the SUV's change is voided. If the
+   CANCEL's file is now sent again, it's no DUP: it ends her cover, with exit code 0.
+9. **A policy that has used all 999 numbers can't be canceled.** Its CANCEL is held as REUSED, and
+   the number 1000 refuses the whole file. A RENEW frees no numbers, so a fleet with a change each
+   day gets there in under three years.
+10. **A declined renewal stops an earlier CANCEL.** RENEW for 2027, CANCEL on 2027-01-01, and then
+    CANCEL on 2026-12-01. As in 2, that's held as ERASES, and she stays charged 31.00 too much.
+11. **`--run` doesn't notice another book's ledger** that has had as many runs, as two nightly books
+    would. A resent NEW is billed again, with exit code 0. Once that output is added to the right
+    ledger, the next run refuses it.
+12. **A `*` row hides a slip in a value.** With `CAR1,*` at 1000.00 beside the sedan's row, `Sedan`
+    is billed 1000.00, with exit code 0. So is `SEDAN` with a no-break space after it, in the change
+    or in the table, though that looks right in the output.
+13. **A fleet's share of the ledger grows with the square of its runs**, since each prints all its
+    periods again. With one change a night, 100 cars make 149 MB in a year. 1,000 cars make 480 MB
+    in 204 nights, and then a run for any policy takes 5 s and 0.8 GB.
