@@ -2,8 +2,8 @@
 import ./billing { Posting, TermTotal, net, total }
 import ./change { Change, Day, Number, Term }
 import ./history {
-  contradicts, has_number, has_term, is_canceled, is_cover_of, is_policy_of, is_unpriced, is_voided,
-  voids_later_renewal,
+  contradicts, has_number, has_term, is_canceled, is_cover_of, is_cut_short, is_policy_of,
+  is_unpriced, is_voided, voids_later_renewal,
 }
 import ./policy { Contradiction, Policy, has_same_cover, is_in_term, is_same_term, value_on }
 import ./pricing {
@@ -72,7 +72,7 @@ spec fn is_right(entry: Entry, accepted: [Change], rates: RateTable) -> Bool {
   match entry.outcome {
     :repeat => is_repeat
     :held(hold) => not is_repeat and is_true_reason(hold, entry.change, accepted, rates)
-    :posted(_) => is_acceptable(entry.change, accepted)
+    :posted(_) => is_acceptable(entry.change, accepted) and not is_cut_short(entry.change, accepted)
   }
 }
 
@@ -226,6 +226,7 @@ fn Account.accept(edit self, change: Change, rates: RateTable) -> Rebilled {
   }
 
   claim if succeeds { is_acceptable(change, changes_in(old @accepted)) }
+  claim if succeeds { not is_cut_short(change, changes_in(old @accepted)) }
   claim if fails hold {
     is_true_reason(hold, change, changes_in(old @accepted), rates)
   }

@@ -169,6 +169,24 @@ pub spec fn contradicts(change: Change, accepted: [Change]) -> Bool {
   }
 }
 
+// Whether a change removes the field on a date, and hasn't been voided.
+spec fn removes_on(change: Change, accepted: [Change], field: Text, date: Int) -> Bool {
+  edit_of(change, field) == Edit.remove
+    and date_of(change) == date
+    and not is_voided(accepted, change.number)
+}
+
+// Whether one of a new CHANGE's values would last until a DEL that has been removing nothing.
+pub spec fn is_cut_short(change: Change, accepted: [Change]) -> Bool {
+  opaque
+  change.action is :amend(_, _) and any field: Text, last_day: Int {
+    edit_of(change, field) is some(:set(_))
+      and decides(change, accepted, field, last_day)
+      and not has_field(accepted, field, last_day)
+      and any removal in accepted { removes_on(removal, accepted, field, last_day + 1) }
+  }
+}
+
 // Whether a change that hasn't been voided gives the field this value, before the term expires.
 spec fn is_in_use(accepted: [Change], term: Term, field: Text, value: Text) -> Bool {
   any change in accepted {

@@ -1772,6 +1772,35 @@ test "the model agrees on withdrawing renewals, and on bringing them back" with 
   })
 }
 
+type CarChoice = Choice where it.field != "AREA"
+type CarStep = amend(AnyDate, CarChoice, CarChoice) | void(Target) | end_run
+type CarSteps = List<CarStep> where it.size <= 12
+
+// Generated steps seldom leave a DEL with nothing to remove, so these begin with one for each car.
+test "the model agrees on adding and removing cars around leftover DELs, across a lapse too" (
+  term: Term,
+  first_removal: LaterDate,
+  second_removal: Date,
+  more: CarSteps,
+) with scenarios {
+  var steps: List<Step> = [
+    :amend(2, :moped, :moped),
+    :send(:renew(9, 14)),
+    :amend_later(first_removal, :no_car, :no_car),
+    :amend(second_removal, :no_moped, :no_moped),
+    :amend(3, :no_moped, :no_car),
+  ]
+  for step in more {
+    steps.push(match step {
+      :amend(date, first, second) => :send(:amend(date, first, second))
+      :void(target) => :send(:void(target))
+      :end_run => :end_run
+    })
+  }
+
+  with_tool(() => _ = compare_with_model([Plan { term, steps }], []))
+}
+
 // Sends a plan, and then a CANCEL on each date: by itself, and after a VOID of each later RENEW.
 fn compare_with_voiding_first(plan: Plan, sheet: Sheet) {
   model = Model { policy: "P0", term: plan.term }

@@ -288,6 +288,23 @@ fn contradiction(forms: [Form], new: Form) -> Text? {
   "NO-FIELD the policy has no {missing.field} to remove on that date"
 }
 
+// Returns the code and the explanation, if a CHANGE sets a field that the policy lacks on its date,
+// and the next change to that field removes it.
+fn stale_removal(forms: [Form], new: Form) -> Text? {
+  had = cover(forms, new.date()).map(choice => choice.field)
+  for choice in new.choices().filter(choice => choice.value != "" and not had.has(choice.field)) {
+    next = forms.first_where(form => {
+      form.date() > new.date() and form.choices().any(other => other.field == choice.field)
+    }) else continue
+
+    if next.choices().any(other => other.field == choice.field and other.value == "") {
+      return "STALE-DEL {next.name()} would then remove {choice.field}"
+    }
+  }
+
+  none
+}
+
 // Each change is charged for the cover as it left it, so each of those covers needs a price.
 fn Model.price_problem(self, forms: [Form], all_rows: [Row]) -> Text? {
   for at, form in forms {
@@ -470,6 +487,8 @@ pub fn Model.run(edit self, forms: [Form], sheet: Sheet) -> List<Text> {
         }
       )
     } else if contradiction(@in_force(), form) is some(reason) {
+      records.push("HLD {about} {reason}")
+    } else if stale_removal(@in_force(), form) is some(reason) {
       records.push("HLD {about} {reason}")
     } else if @price_problem(in_force(@accepted + [form]), rows) is some(reason) {
       records.push("HLD {about} {reason}")
