@@ -29,6 +29,7 @@
 11. While a CANCEL is in force, no day from its date onward is covered or charged, in any term.
 12. The total after an accepted CANCEL is just what voiding each later RENEW first, and then
     canceling, gives.
+13. A CHANGE is never accepted if a DEL that was removing nothing would then end one of its values.
 
 ## Other rules
 - A late change affects all that take effect after it. Each is reversed and reissued, even if its
@@ -56,7 +57,9 @@
   even after the CANCEL.
 - A RENEW that's accepted and then voided or withdrawn in one run gets no TRM record. The policy's
   other terms get theirs, then and in every later run that has its NET.
-- A DEL whose field is later voided away, or removed from an earlier date, stays and has no effect.
+- A DEL whose field is later voided away, or removed from an earlier date, stays in force. It starts
+  a period, holds an earlier CANCEL as ERASES, and would end any value that came to precede it. So
+  a CHANGE that would give it one is held as STALE-DEL, until a clerk voids the DEL.
 - Every change that has a date starts a period, even if it alters no value.
 - Half a cent rounds up. Running totals are what's rounded, so equal periods may differ by a cent.
 - No field is compulsory: a policy without one just lacks its charge and its factor.

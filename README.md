@@ -152,6 +152,22 @@ as NO-CHANGE, a change in its term is held as TERM, and a late change doesn't re
 customer's total mustn't depend on whether her RENEW arrived before that mistake or after it. To
 leave such a term out, void its RENEW once it's back.
 
+**A DEL stays in force when it's left with nothing to remove**, as when a DEL from an earlier date
+corrects it, or the change that added its field is voided. Those are accepted. But a CHANGE is held
+as STALE-DEL if it sets a field that the policy lacks on that date, and the next change in force to
+that field, in whichever term, removes it. Say that 002 removes CAR2 from September 1, and 003
+corrects that to June 1. Then 004 can't add a new CAR2 from July 1:
+
+    HLD PC-1         004 STALE-DEL change 002 would then remove CAR2
+
+Void 002, and send 004 again. If 002 also altered other fields, or the new car really does go on
+September 1, send that afterward under a new number.
+
+STALE-DEL only looks at a CHANGE as it arrives. **It doesn't catch a new car that's sent before the
+correction**, as 002, 004 and then 003, since 004 then only replaces a car that's due to go. Nor
+does it catch a VOID that leaves a value to an old DEL, or a change that's already in the ledger.
+Each of those is still ended by the DEL. So to correct a DEL's date, it's safest to void it first.
+
 ## Rates
 
 The table is CSV, with the columns `field,value,charge,factor`, as in example/rates.csv. A year of
@@ -222,6 +238,7 @@ again.
 | NO-POLICY, OPEN | the policy hasn't been opened, or it's a second NEW |
 | NO-FIELD, NO-CHANGE | the field that it removes, or the change that it voids, isn't there |
 | REUSED | a different change was accepted under its number |
+| STALE-DEL | it's a CHANGE that sets a missing field, which a later DEL would then remove |
 | NO-RATE, TOO-LARGE | a value on the policy has no rate, or a year would cost over 99,999,999.99, in any term |
 
 A RENEW is held for the first of NO-POLICY, TERM, CANCELED and OVERLAP, and only then for its price.

@@ -3,9 +3,11 @@ import ./billing { Posting, TermTotal, net, total }
 import ./change { Change, Day, Number, Term }
 import ./history {
   contradicts, has_number, has_term, is_canceled, is_cover_of, is_cut_short, is_policy_of,
-  is_unpriced, is_voided, voids_later_renewal,
+  is_unpriced, is_voided, meets_stale_removal, voids_later_renewal,
 }
-import ./policy { Contradiction, Policy, has_same_cover, is_in_term, is_same_term, value_on }
+import ./policy {
+  Contradiction, Policy, StaleRemoval, has_same_cover, is_in_term, is_same_term, value_on,
+}
 import ./pricing {
   Charge, Period, Quote, charged_in, has_each_day_once, is_priced, is_quote_for, is_rated,
   premium_in, shows_cover,
@@ -23,7 +25,11 @@ pub type Account {
   claim is_policy_of(@policy, changes_in(@accepted))
 
 // Why a change is left for a person to look at.
-pub type Hold = number_reused | contradicts(Contradiction) | unpriced(Unpriced)
+pub type Hold =
+  | number_reused
+  | contradicts(Contradiction)
+  | stale_removal(StaleRemoval)
+  | unpriced(Unpriced)
 
 pub type Outcome = posted(List<Posting>) | repeat | held(Hold)
 
@@ -60,6 +66,8 @@ spec fn is_true_reason(hold: Hold, change: Change, accepted: [Change], rates: Ra
   match hold {
     :number_reused => has_number(accepted, change.number)
     :contradicts(_) => not has_number(accepted, change.number) and contradicts(change, accepted)
+    :stale_removal(stale) => is_acceptable(change, accepted)
+      and meets_stale_removal(change, accepted, stale.field, stale.number)
     :unpriced(reason) =>
       is_acceptable(change, accepted) and is_unpriced(accepted + [change], rates, reason)
   }
@@ -211,6 +219,25 @@ fn Account.record(edit self, change: Change, take next: Policy) {
   @accepted[change.number] = change
 }
 
+fn Account.check_stale_removals(self, change: Change) {
+  proved require not policy.conflicts_with(@policy, change)
+  claim if fails hold {
+    hold is :stale_removal(stale)
+      and meets_stale_removal(change, changes_in(@accepted), stale.field, stale.number)
+  } else {
+    not is_cut_short(change, changes_in(@accepted))
+  }
+
+  :amend(day, edits) = change.action else return
+  current = @policy else panic("a CHANGE needs a policy")
+  if current.stale_removal(day, edits) is some(stale) {
+    proof history.is_stale_as_sent(current, changes_in(@accepted), change, stale)
+    fail Hold.stale_removal(stale)
+  }
+
+  proof history.is_not_cut_short(current, changes_in(@accepted), change)
+}
+
 fn Account.accept(edit self, change: Change, rates: RateTable) -> Rebilled {
   // A change that's held alters nothing.
   claim if fails { identical(self, old self) }
@@ -255,6 +282,7 @@ fn Account.accept(edit self, change: Change, rates: RateTable) -> Rebilled {
   spec earlier = changes_in(@accepted)
   proof history.conflicts_as_sent(@policy, earlier, change)
   next = policy.changed(@policy, change) catch reason { fail Hold.contradicts(reason) }
+  @check_stale_removals(change)
   quote = pricing.quote(next, rates) catch reason {
     proof history.stays_in_step(@policy, next, earlier, change)
     proof history.is_unpriced_as_sent(next, earlier + [change], rates, reason)

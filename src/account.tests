@@ -68,9 +68,36 @@ test "a change is a repeat whatever order its fields are sent in" {
   expect account.post(changes, RateTable.read(rate_table)).entries[1].outcome == :repeat
 }
 
-test "a removal stays, with no effect, when the change that added its field is voided" {
+test "a removal stays in force when the change that added its field is voided" {
   var account = with_second_car()
   changes = [amending(3, "06-01", "CAR2="), Change { policy: "P", number: 4, action: :void(2) }]
   expect account.post(changes, RateTable.read(rate_table)).balance is some(balance)
     and balance.periods.map(period => period.premium) == [151_00, 214_00]
+}
+
+test "STALE-DEL names the first such field on the form, and not the earliest DEL" {
+  var account = with_second_car()
+  removals = [
+    amending(3, "09-01", "CAR1="),
+    amending(4, "10-01", "CAR2="),
+    amending(5, "06-01", "CAR1= CAR2="),
+  ]
+  _ = account.post(removals, RateTable.read(rate_table))
+  (edits, number, field) =
+    each(("AREA=CITY CAR2=SUV CAR1=SUV", 4, "CAR2"), ("CAR1=SUV CAR2=SUV", 3, "CAR1"))
+  expect account.post([amending(6, "07-01", edits)], RateTable.read(rate_table)).entries[0].outcome
+    == :held(:stale_removal(StaleRemoval { number, field }))
+}
+
+// This is a limit that README.md gives.
+test "a new car that's sent before the DEL's correction is still ended by that DEL" {
+  var account = with_second_car()
+  changes = [
+    amending(3, "09-01", "CAR2="),
+    amending(4, "07-01", "CAR2=SEDAN"),
+    amending(5, "06-01", "CAR2="),
+  ]
+  expect account.post(changes, RateTable.read(rate_table)).balance is some(balance)
+    and balance.periods.map(period => period.fields.get("CAR2") else "")
+      == ["", "SUV", "", "SEDAN", ""]
 }

@@ -2,7 +2,10 @@
 // as they were sent, and never asks in which order they arrived.
 import ./change { Amendment, Cancellation, Change, Day, Edit, Edits, Fields, Term }
 import ./money
-import ./policy { Policy, conflicts_with, edited, has_same_cover, is_given, is_result_of, value_on }
+import ./policy {
+  Policy, StaleRemoval, conflicts_with, edited, has_same_cover, is_altered_between, is_given,
+  is_result_of, value_on,
+}
 import ./pricing { Period, cannot_price, has_each_day_once, has_unpriced_term, shows_cover }
 import ./rates { RateTable, Rates, Unpriced }
 
@@ -174,6 +177,31 @@ spec fn removes_on(change: Change, accepted: [Change], field: Text, date: Int) -
   edit_of(change, field) == Edit.remove
     and date_of(change) == date
     and not is_voided(accepted, change.number)
+}
+
+// Whether a new CHANGE sets a field that the policy lacks on its date, and the next change in force
+// to that field is the one with this number, which removes it.
+pub spec fn meets_stale_removal(
+  change: Change,
+  accepted: [Change],
+  field: Text,
+  number: Int,
+) -> Bool {
+  opaque
+  change.action is :amend(day, edits)
+    and edits.get(field) is some(:set(_))
+    and not has_field(accepted, field, day)
+    and any next in accepted {
+      next.number == number
+        and date_of(next) is some(date)
+        and day < date
+        and removes_on(next, accepted, field, date)
+        and not any other in accepted {
+          edit_of(other, field) is not none
+            and applies_on(other, accepted, date - 1)
+            and not applies_on(other, accepted, day)
+        }
+    }
 }
 
 // Whether one of a new CHANGE's values would last until a DEL that has been removing nothing.

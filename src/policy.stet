@@ -61,6 +61,9 @@ pub type Contradiction =
   | nothing_to_remove(field: Text)
   | nothing_to_void(Number)
 
+// A DEL that's in force but has nothing to remove, with the number of its change.
+pub data StaleRemoval { number: Number, field: Text }
+
 // The cover as one amendment left it. It has no days if the next takes effect on the same date.
 pub data Version { term: Term, from: Day, until: Day, fields: Fields }
 
@@ -149,7 +152,7 @@ pub spec fn value_on(amendments: [Amendment], field: Text, day: Int) -> Text? {
 }
 
 // Whether an amendment alters the field after one date, and on or before another.
-spec fn is_altered_between(amendments: [Amendment], field: Text, after: Int, day: Int) -> Bool {
+pub spec fn is_altered_between(amendments: [Amendment], field: Text, after: Int, day: Int) -> Bool {
   any later in amendments { after < later.effective <= day and later.edits.has(field) }
 }
 
@@ -340,6 +343,40 @@ pub fn Policy.amend(edit self, amendment: Amendment) {
   } by {
     lasts_until_next_edit(before, amendment, at, field, day)
   }
+}
+
+// Whether the policy lacks the field on the day, and the next amendment to it is this removal.
+pub spec fn Policy.is_stale_after(self, day: Int, field: Text, number: Int) -> Bool {
+  value_on(@amendments, field, day) is none and any next in @amendments {
+    next.number == number
+      and day < next.effective
+      and next.edits.get(field) == Edit.remove
+      and not is_altered_between(@amendments, field, day, next.effective - 1)
+  }
+}
+
+// Finds the first of these edits whose value would be ended by a DEL that now removes nothing.
+// This isn't a Contradiction, since a ledger may have such a change from an earlier version.
+pub fn Policy.stale_removal(self, day: Day, edits: Edits) -> StaleRemoval? {
+  proved require @start() <= day
+  claim if result is some(stale) {
+    edits.get(stale.field) is some(:set(_)) and @is_stale_after(day, stale.field, stale.number)
+  } else {
+    every field: Text, number: Int {
+      if edits.get(field) is some(:set(_)) { not @is_stale_after(day, field, number) }
+    }
+  }
+
+  later = @amendments[@amendments.partition_point(other => other.effective <= day)..]
+  for field, made in edits {
+    if made is :remove { continue }
+    next = later.first_where(amendment => amendment.edits.has(field)) else continue
+    if next.edits[field] is :remove and not has_field(@amendments, field, day) {
+      return StaleRemoval { number: next.number, field }
+    }
+  }
+
+  none
 }
 
 // Adds a term, which the fields are carried into.

@@ -102,6 +102,54 @@ pub proof fn conflicts_as_sent(current: Policy?, accepted: [Change], change: Cha
   }
 }
 
+pub proof fn is_stale_as_sent(
+  policy: Policy,
+  accepted: [Change],
+  change: Change,
+  stale: StaleRemoval,
+) {
+  require is_policy_of(policy, accepted)
+  require change.action is :amend(day, edits)
+    and edits.get(stale.field) is some(:set(_))
+    and policy.is_stale_after(day, stale.field, stale.number)
+  claim meets_stale_removal(change, accepted, stale.field, stale.number)
+
+  if change.action is :amend(day, _) { has_values_as_sent(policy, accepted, stale.field, day) }
+}
+
+// A value can only reach a DEL that removes nothing if that's the next change to a missing field.
+pub proof fn is_not_cut_short(policy: Policy, accepted: [Change], change: Change) {
+  require is_policy_of(policy, accepted)
+  require change.action is :amend(day, edits)
+    and policy.start() <= day
+    and every field: Text, number: Int {
+      if edits.get(field) is some(:set(_)) { not policy.is_stale_after(day, field, number) }
+    }
+
+  claim not is_cut_short(change, accepted)
+
+  if change.action is :amend(day, _) {
+    prove every field: Text, last_day: Int {
+      if decides(change, accepted, field, last_day) and not has_field(accepted, field, last_day) {
+        value_on(policy.amendments, field, day) is none
+          and not is_altered_between(policy.amendments, field, day, last_day)
+      }
+    } by {
+      has_values_as_sent(policy, accepted, field, day)
+    }
+
+    prove every removal in accepted {
+      every field: Text, last_day: Int {
+        if decides(change, accepted, field, last_day)
+            and not has_field(accepted, field, last_day)
+            and removes_on(removal, accepted, field, last_day + 1) {
+          policy.is_stale_after(day, field, removal.number)
+        }
+      }
+    }
+  }
+}
+
 pub proof fn is_unpriced_as_sent(
   policy: Policy,
   accepted: [Change],
