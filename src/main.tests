@@ -307,6 +307,23 @@ test "nothing is billed from a table with a bad date, or two rows from one date"
   })
 }
 
+test "a 2027 rate under the heading From isn't billed for 2026" with scenarios {
+  rates = """
+    field,value,charge,factor,From
+    CAR1,*,365.00,,
+    CAR1,SEDAN,730.00,,2027-01-01
+    ADDRESS,*,,,
+
+    """
+  input = "HDR PA-1         002 CHANGE 2026-12-15\nFLD ADDRESS      2 Low Rd\n"
+  with_tool(() => {
+    write_file("rates", rates)
+    write_file("ledger", sold_2026)
+    expect run_command("--rates rates --ledger ledger", input: input)
+      == refused("rates: the heading From has to be written as from")
+  })
+}
+
 test "each policy year is priced by its own length" with scenarios {
   input = """
     HDR PA-1         001 NEW    2027-01-01 2029-01-01
