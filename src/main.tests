@@ -324,6 +324,56 @@ test "a 2027 rate under the heading From isn't billed for 2026" with scenarios {
   })
 }
 
+// How a spreadsheet or a person might write a table's first line.
+data Layout { is_first: Bool, is_quoted: Bool, padding: Padding, has_mark: Bool }
+
+table Padding | text: Str {
+  nothing     | ""
+  spaces      | "  "
+  tab         | "\t"
+}
+
+// Returns a table whose sedan costs more from 2027, with that date under each of the headings.
+fn Layout.dated_table(self, headings: [Text]) -> Text {
+  quote = if @is_quoted { "\"" } else { "" }
+  rows: List<(Text, List<Text>)> = [
+    (
+      "field,value,charge,factor",
+      headings.map(heading => "{quote}{@padding.text}{heading}{@padding.text}{quote}"),
+    ),
+    ("CAR1,*,365.00,", headings.map(_ => "")),
+    ("CAR1,SEDAN,730.00,", headings.map(_ => "2027-01-01")),
+  ]
+  lines = rows.map(((usual, dates)) => {
+    if @is_first { "{dates.join(",")},{usual}\n" } else { "{usual},{dates.join(",")}\n" }
+  })
+
+  "{if @has_mark { "\u{FEFF}\n" } else { "" }}{lines.join("")}"
+}
+
+test "however from is capitalized and laid out, its dates are obeyed or the table is refused" (
+  layout: Layout,
+  capitals: [Bool; 4],
+  has_proper_heading: Bool,
+) with scenarios {
+  var heading = ""
+  for at, is_capital in capitals {
+    heading += (if is_capital { "FROM" } else { "from" })[at..at + 1]
+  }
+
+  other: Text = if has_proper_heading and heading != "from" { "from" } else { "From Agent" }
+  input = "HDR PA-1         001 NEW    2026-01-01 2027-01-01\nFLD CAR1         SEDAN\n"
+  with_tool(() => {
+    write_file("rates", layout.dated_table([other, heading]))
+    expect run_command("--rates rates", input: input)
+      == if heading == "from" {
+        CommandResult { stdout: sold_2026 }
+      } else {
+        refused("rates: the heading {heading} has to be written as from")
+      }
+  })
+}
+
 test "each policy year is priced by its own length" with scenarios {
   input = """
     HDR PA-1         001 NEW    2027-01-01 2029-01-01
