@@ -68,7 +68,7 @@
 - One malformed record refuses the whole input. That includes a NEW or a CHANGE with no fields, and
   a field that's given twice under one header.
 - A rate table is refused if it has a negative number. Its columns may be in any order, and others
-  are ignored. That includes a misspelled `from`, such as `From`, whose rows then count as undated.
+  are ignored.
 - A line that begins with TRL is taken for a trailer, and may have trailing spaces. In the rate
   table, one that has a comma, or is inside a quoted cell, is part of a row. Each line of such a
   cell counts.

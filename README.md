@@ -181,6 +181,10 @@ date of a change. Rows from after that start are ignored. Of a value's remaining
 latest applies, and if it has none, its field's latest remaining `*` row does. The order of rows
 doesn't matter. A bad date, or two rows with the same field, value and `from`, refuses the table.
 
+A table is also refused if it has `from` as a heading with any capital letter, such as `From`, even
+beside a proper one. Other unknown columns are ignored. **That doesn't catch any other slip in the
+heading**, such as `form`, `start` or a no-break space after it, whose rows then count as undated.
+
 To raise a rate, keep the old row and add a dated one. Here a sedan costs 730.00 in a term that
 starts on July 1, 2026 or later, and still 365.00 in one that started before:
 

@@ -72,9 +72,27 @@ RepeatedRow is Shown {
   }
 }
 
+type MiscasedHeading { heading: Text }
+
+MiscasedHeading is Shown {
+  fn text(self) -> Text { "the heading {@heading} has to be written as from" }
+}
+
 pub type Unpriced = no_rate(field: Text, value: Text) | too_large
 
+// Only `from` may be missing, so it would be ignored like an unknown column if it had a capital,
+// and its rows would apply to every term.
+fn check_headings(text: Str) {
+  for name in csv.named_reader(text, ',').names {
+    heading = name.trim()
+    if heading != "from" and heading.equals_no_case_ascii("from") {
+      fail MiscasedHeading { heading }
+    }
+  }
+}
+
 pub fn RateTable.read(text: Str) -> RateTable {
+  check_headings(text)
   options = csv.RecordOptions { trim_cells: true, allow_missing: ["from"] }
   var rows = csv.decode<Row>(text, ',', options), series = Map<Text, Map<Text, Series>>()
 
