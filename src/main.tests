@@ -1520,6 +1520,165 @@ test "a DEL in a later term holds a new car too, but only while it removes nothi
   })
 }
 
+// Any other CAR1 costs 1000.00, and the coupe's row has a no-break space after its name.
+const any_car_rates = """
+  field,value,charge,factor,from
+  CAR1,SEDAN,365.00,,
+  CAR1,*,1000.00,,
+  CAR1,PICK UP,500.00,,
+  CAR1,COUPE\u{A0},600.00,,
+  CAR1,VAN,730.00,,2026-07-01
+  CAR2,SUV,730.00,,
+  ADDRESS,*,,,
+
+  """
+
+test "a value that's spelled differently from its row is held, and not priced by *" with scenarios {
+  input = """
+    HDR PC-4         001 NEW    2026-01-01 2027-01-01
+    FLD CAR1         Sedan
+    HDR PC-4         001 NEW    2026-01-01 2027-01-01
+    FLD CAR1         SEDAN\u{A0}
+    HDR PC-4         001 NEW    2026-01-01 2027-01-01
+    FLD CAR1         COUPE
+    HDR PC-4         001 NEW    2026-01-01 2027-01-01
+    FLD CAR2         Suv
+    FLD CAR1         pick\u{200B}up
+    HDR PC-4         001 NEW    2026-01-01 2027-01-01
+    FLD CAR2         Suv
+    HDR PC-4         001 NEW    2026-01-01 2027-01-01
+    FLD CAR1         Van
+    HDR PC-4         002 RENEW  2027-01-01 2028-01-01
+    HDR PC-4         003 CHANGE 2027-03-01
+    FLD CAR1         van
+    HDR PC-4         003 CHANGE 2027-03-01
+    FLD CAR1         SEDANS
+
+    """
+  expected = """
+    HLD PC-4         001 SPELLING  the rate table spells this CAR1 differently
+    HLD PC-4         001 SPELLING  the rate table spells this CAR1 differently
+    HLD PC-4         001 SPELLING  the rate table spells this CAR1 differently
+    HLD PC-4         001 SPELLING  the rate table spells this CAR1 differently
+    HLD PC-4         001 NO-RATE   the rate table has no row for CAR2 Suv
+    HDR PC-4         001 NEW    2026-01-01 2027-01-01
+    FLD CAR1         Van
+    ISS PC-4         001 2026-01-01           1000.00
+    HDR PC-4         002 RENEW  2027-01-01 2028-01-01
+    ISS PC-4         002 2027-01-01           1000.00
+    HLD PC-4         003 SPELLING  the rate table spells this CAR1 differently
+    HDR PC-4         003 CHANGE 2027-03-01
+    FLD CAR1         SEDANS
+    ISS PC-4         003 2027-03-01              0.00
+    PER PC-4         2026-01-01 2027-01-01           1000.00           1000.00
+    VAL CAR1         Van
+    PER PC-4         2027-01-01 2027-03-01           1000.00            161.64
+    VAL CAR1         Van
+    PER PC-4         2027-03-01 2028-01-01           1000.00            838.36
+    VAL CAR1         SEDANS
+    TRM PC-4         001 2026-01-01 2027-01-01              0.00           1000.00           1000.00
+    TRM PC-4         002 2027-01-01 2028-01-01              0.00           1000.00           1000.00
+    NET PC-4                      0.00           2000.00           2000.00
+    END 0000000001 0000000023 2522774710
+
+    """
+  with_tool(() => {
+    write_file("rates", any_car_rates)
+    ran = run_command("--rates rates", input: input)
+    expect ran.exit_code == 1 and ran.stdout == expected
+  })
+}
+
+test "a ledger keeps the cover and charges of changes that would now be held" with scenarios {
+  ledger = """
+    HDR PC-5         001 NEW    2026-01-01 2027-01-01
+    FLD CAR1         SEDAN
+    FLD CAR2         SUV
+    ISS PC-5         001 2026-01-01           1095.00
+    HDR PC-5         002 CHANGE 2026-09-01
+    DEL CAR2
+    ISS PC-5         002 2026-09-01           -244.00
+    HDR PC-5         003 CHANGE 2026-06-01
+    DEL CAR2
+    REV PC-5         002 2026-09-01            244.00
+    ISS PC-5         003 2026-06-01           -428.00
+    REI PC-5         002 2026-09-01              0.00
+    HDR PC-5         004 CHANGE 2026-07-01
+    FLD CAR2         SUV
+    REV PC-5         002 2026-09-01              0.00
+    ISS PC-5         004 2026-07-01            368.00
+    REI PC-5         002 2026-09-01           -244.00
+    PER PC-5         2026-01-01 2026-06-01           1095.00            453.00
+    VAL CAR1         SEDAN
+    VAL CAR2         SUV
+    PER PC-5         2026-06-01 2026-07-01            365.00             30.00
+    VAL CAR1         SEDAN
+    PER PC-5         2026-07-01 2026-09-01           1095.00            186.00
+    VAL CAR1         SEDAN
+    VAL CAR2         SUV
+    PER PC-5         2026-09-01 2027-01-01            365.00            122.00
+    VAL CAR1         SEDAN
+    NET PC-5                      0.00            791.00            791.00
+    HDR PC-6         001 NEW    2026-01-01 2027-01-01
+    FLD CAR1         Sedan
+    ISS PC-6         001 2026-01-01           1000.00
+    PER PC-6         2026-01-01 2027-01-01           1000.00           1000.00
+    VAL CAR1         Sedan
+    NET PC-6                      0.00           1000.00           1000.00
+    END 0000000001 0000000034 2246524418
+
+    """
+  input = """
+    HDR PC-5         004 CHANGE 2026-07-01
+    FLD CAR2         SUV
+    HDR PC-5         005 CHANGE 2026-12-15
+    FLD ADDRESS      2 Low Rd
+    HDR PC-6         001 NEW    2026-01-01 2027-01-01
+    FLD CAR1         Sedan
+    HDR PC-6         002 CHANGE 2026-12-15
+    FLD ADDRESS      2 Low Rd
+
+    """
+  expected = """
+    DUP PC-5         004
+    HDR PC-5         005 CHANGE 2026-12-15
+    FLD ADDRESS      2 Low Rd
+    ISS PC-5         005 2026-12-15              0.00
+    PER PC-5         2026-01-01 2026-06-01           1095.00            453.00
+    VAL CAR1         SEDAN
+    VAL CAR2         SUV
+    PER PC-5         2026-06-01 2026-07-01            365.00             30.00
+    VAL CAR1         SEDAN
+    PER PC-5         2026-07-01 2026-09-01           1095.00            186.00
+    VAL CAR1         SEDAN
+    VAL CAR2         SUV
+    PER PC-5         2026-09-01 2026-12-15            365.00            105.00
+    VAL CAR1         SEDAN
+    PER PC-5         2026-12-15 2027-01-01            365.00             17.00
+    VAL ADDRESS      2 Low Rd
+    VAL CAR1         SEDAN
+    NET PC-5                    791.00              0.00            791.00
+    DUP PC-6         001
+    HDR PC-6         002 CHANGE 2026-12-15
+    FLD ADDRESS      2 Low Rd
+    ISS PC-6         002 2026-12-15              0.00
+    PER PC-6         2026-01-01 2026-12-15           1000.00            953.42
+    VAL CAR1         Sedan
+    PER PC-6         2026-12-15 2027-01-01           1000.00             46.58
+    VAL ADDRESS      2 Low Rd
+    VAL CAR1         Sedan
+    NET PC-6                   1000.00              0.00           1000.00
+    END 0000000002 0000000028 2315651688
+
+    """
+  with_tool(() => {
+    write_file("rates", any_car_rates)
+    write_file("ledger", ledger)
+    expect run_command("--rates rates --ledger ledger", input: input)
+      == CommandResult { stdout: expected }
+  })
+}
+
 // `reuse` sends a request under an earlier form's number, and `resend` sends that form again.
 // `end_run` leaves the later forms for the next run.
 type Step =
