@@ -1679,6 +1679,91 @@ test "a ledger keeps the cover and charges of changes that would now be held" wi
   })
 }
 
+// Parts of a value, each with what it counts as when spellings are compared.
+table Letter     | text: Str | plain: Str {
+  a              | "a"       | "a"
+  capital_a      | "A"       | "a"
+  z              | "z"       | "z"
+  capital_z      | "Z"       | "z"
+  umlaut         | "ü"       | "ü"
+  capital_umlaut | "Ü"       | "Ü"
+}
+
+table Gap    | text: Str         | plain: Str {
+  nothing    | ""                | ""
+  spaces     | "  "              | ""
+  no_break   | "\u{A0}"          | ""
+  zero_width | "\u{200B}"        | ""
+  mixed      | "\u{200B} \u{A0}" | ""
+  thin       | "\u{2009}"        | "thin"
+}
+
+data Spelling { before: Gap, letter: Letter, between: Gap, after: Gap }
+
+fn Spelling.text(self) -> Text {
+  "{@before.text}{@letter.text}{@between.text}n{@after.text}".trim()
+}
+
+fn Spelling.plain(self) -> Text {
+  "{@before.plain}{@letter.plain}{@between.plain}n{@after.plain}"
+}
+
+table RowStart   | date: Str {
+  undated        | ""
+  first_term     | "2026-01-01"
+  in_first_term  | "2026-01-02"
+  second_term    | "2027-01-01"
+  in_second_term | "2027-01-02"
+}
+
+type RowValue = given | anything | other(Spelling) | other_field(Spelling)
+
+test "* prices a value just if no row of its field and term has it or a lookalike" (
+  given: Spelling,
+  drawn: List<(RowValue, RowStart)>,
+) with scenarios {
+  var rows = Set<Text>()
+  for (value, start) in drawn {
+    cells: Text = match value {
+      :given => "CAR1,{given.text()}"
+      :anything => "CAR1,*"
+      :other(spelling) => "CAR1,{spelling.text()}"
+      :other_field(spelling) => "CAR2,{spelling.text()}"
+    }
+
+    rows.add("{cells},365,,{start.date}\n")
+  }
+
+  opening = "HDR P            001 NEW    2026-01-01 2027-01-01\nFLD ADDRESS      2 Low Rd\n"
+  renewed = "{opening}HDR P            002 RENEW  2027-01-01 2028-01-01\n"
+  sent: List<(Text, Text)> = [
+    (opening, "2026-01-01"),
+    ("{renewed}HDR P            003 CHANGE 2026-12-31\n", "2026-01-01"),
+    ("{renewed}HDR P            003 CHANGE 2027-06-01\n", "2027-01-01"),
+  ]
+  with_tool(() => {
+    write_file("rates", "field,value,charge,factor,from\nADDRESS,*,,,\n{rows.keys().join("")}")
+    for (above, term_start) in sent {
+      values = drawn.filter(((_, start)) => start.date <= term_start).map(((value, _)) => value)
+      others = values.filter_map(value => if value is :other(spelling) { spelling } else { none })
+      expected: List<Text> = if values.has(:given)
+          or others.any(other => other.text() == given.text()) {
+        []
+      } else if not values.has(:anything) {
+        ["NO-RATE   the rate table has no row for CAR1 {given.text()}"]
+      } else if others.any(other => other.plain() == given.plain()) {
+        ["SPELLING  the rate table spells this CAR1 differently"]
+      } else {
+        []
+      }
+
+      ran = run_command("--rates rates", input: "{above}FLD CAR1         {given.text()}\n")
+      expect tagged(ran.stdout, "HLD").map(line => "{line[21..]}") == expected
+      expect ran.exit_code == expected.size
+    }
+  })
+}
+
 // `reuse` sends a request under an earlier form's number, and `resend` sends that form again.
 // `end_run` leaves the later forms for the next run.
 type Step =
@@ -1998,6 +2083,46 @@ test "the model agrees on withdrawing renewals, and on bringing them back" with 
   })
 }
 
+// The third run accepts a Sedan, since SEDAN has no row then. In the fourth, it holds only another.
+test "the model agrees that STALE-DEL comes before SPELLING, and that before the price"
+    with scenarios {
+  term = Term { start: each(Start.all), stretch: each(Stretch.all) }
+  steps: Steps = [
+    :amend(7, :no_car, :no_car),
+    :amend(3, :no_car, :no_car),
+    :amend(5, :misspelled, :no_moped),
+    :amend(5, :misspelled, :town),
+    :send(:void(2)),
+    :amend(5, :town, :misspelled),
+    :end_run,
+    :amend(5, :town, :misspelled),
+    :end_run,
+    :amend(5, :town, :misspelled),
+    :end_run,
+    :amend(6, :city, :city),
+    :amend(6, :misspelled, :misspelled),
+  ]
+  any_car = Dated {
+    choice: :sedan,
+    is_for_any: true,
+    charge: 500_00,
+    start: term.start,
+    days_later: 0,
+  }
+
+  tables = [
+    Sheet { prices: :no_town, dated: [any_car] },
+    Sheet {},
+    Sheet { prices: :no_sedan, dated: [any_car] },
+    Sheet { prices: :any_car },
+  ]
+  with_tool(() => {
+    ledger = compare_with_model([Plan { term, steps }], tables)
+    expect tagged(ledger, "HLD").map(line => "{line[21..30].trim()}").join(" ")
+      == "NO-FIELD STALE-DEL SPELLING NO-RATE SPELLING"
+  })
+}
+
 type CarChoice = Choice where it.field != "AREA"
 type CarStep = amend(AnyDate, CarChoice, CarChoice) | void(Target) | end_run
 type CarSteps = List<CarStep> where it.size <= 12
@@ -2115,8 +2240,12 @@ fn compare_with_separate_policies(plan: Plan, sheet: Sheet) {
 
     // The separate policy isn't even shown the rows from after its start.
     rows = sheet.csv().lines().filter(row => (row.cut_last(',').1 else "") <= start)
-    write_file("rates", "field,value,charge,factor,from\n{rows.join("\n")}\n")
-    alone = run_command("--rates rates", input: as_separate_policy(own, expiry)).stdout
+    rates = "field,value,charge,factor,from\n{rows.join("\n")}\n"
+
+    // A value may be carried into a term where it would be held as SPELLING, so one is renamed.
+    write_file("rates", rates.replace("Sedan", "SALOON"))
+    input = as_separate_policy(own, expiry).replace("Sedan", "SALOON")
+    alone = run_command("--rates rates", input: input).stdout
     expect tagged(alone, "PER").map(record => "{record[17..]}")
       == own.map(period => "{period[0][17..]}")
     expect tagged(alone, "NET")[0][53..] == total[79..]

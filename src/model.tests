@@ -77,6 +77,7 @@ pub table Choice | field: Str | value: Str | charge: Int | factor: Int {
   town           | "AREA"     | "TOWN"     | 0           | 11_337
   city           | "AREA"     | "CITY"     | 0           | 15_000
   sedan          | "CAR1"     | "SEDAN"    | 365_00      | 10_000
+  misspelled     | "CAR1"     | "Sedan"    | 365_00      | 10_000
   suv            | "CAR1"     | "SUV"      | 730_00      | 10_000
   no_car         | "CAR1"     | ""         | 0           | 10_000
   moped          | "CAR2"     | "MOPED"    | 100_00      | 10_000
@@ -84,16 +85,17 @@ pub table Choice | field: Str | value: Str | charge: Int | factor: Int {
 }
 
 // The undated rows that a run may be given.
-pub type Prices = usual | dearer_sedan | dearer_suv | no_town | no_sedan | huge_moped
+pub type Prices = usual | dearer_sedan | dearer_suv | no_town | no_sedan | huge_moped | any_car
 
 // Returns a choice's charge, or none if the table has no row for it.
 table charge_for(prices: Prices, choice: Choice) -> Int? {
-  :dearer_sedan | :sedan => 400_01
-  :dearer_suv   | :suv   => 999_99
-  :no_town      | :town  => none
-  :no_sedan     | :sedan => none
-  :huge_moped   | :moped => 99_999_634_99  // With a sedan in the country, this is the most that fits.
-  _             | _      => choice.charge
+  :dearer_sedan | :sedan      => 400_01
+  :dearer_suv   | :suv        => 999_99
+  :no_town      | :town       => none
+  :no_sedan     | :sedan      => none
+  _             | :misspelled => none
+  :huge_moped   | :moped      => 99_999_634_99  // With a sedan in the country, this is the most that fits.
+  _             | _           => choice.charge
 }
 
 // A row for a choice, or for any value of its field, that's dated around the start of some term.
@@ -125,6 +127,10 @@ fn Sheet.rows(self) -> List<Row> {
       factor: choice.factor,
       from: "",
     })
+  }
+
+  if @prices is :any_car {
+    rows.push(Row { field: "CAR1", value: "*", charge: 1000_00, factor: 10_000, from: "" })
   }
 
   for Dated { choice, is_for_any, charge, start: near, days_later, renewal } in @dated {
@@ -299,6 +305,23 @@ fn stale_removal(forms: [Form], new: Form) -> Text? {
 
     if next.choices().any(other => other.field == choice.field and other.value == "") {
       return "STALE-DEL {next.name()} would then remove {choice.field}"
+    }
+  }
+
+  none
+}
+
+fn plain(value: Str) -> Text {
+  value.upper_ascii().replace(" ", "").replace("\u{A0}", "").replace("\u{200B}", "")
+}
+
+// Returns the code and the explanation, if `*` would price a value that looks like another row's.
+fn Model.misspelling(self, new: Form, all_rows: [Row]) -> Text? {
+  for choice in new.choices().filter(choice => choice.value != "") {
+    rows = @rows_for(term_of(in_force(@accepted + [new]), new), all_rows)
+    if row_for(rows, choice)?.value == "*"
+        and rows.any(row => row.field == choice.field and plain(row.value) == plain(choice.value)) {
+      return "SPELLING the rate table spells this {choice.field} differently"
     }
   }
 
@@ -489,6 +512,8 @@ pub fn Model.run(edit self, forms: [Form], sheet: Sheet) -> List<Text> {
     } else if contradiction(@in_force(), form) is some(reason) {
       records.push("HLD {about} {reason}")
     } else if stale_removal(@in_force(), form) is some(reason) {
+      records.push("HLD {about} {reason}")
+    } else if @misspelling(form, rows) is some(reason) {
       records.push("HLD {about} {reason}")
     } else if @price_problem(in_force(@accepted + [form]), rows) is some(reason) {
       records.push("HLD {about} {reason}")
