@@ -65,6 +65,8 @@
 - No field is compulsory: a policy without one just lacks its charge and its factor.
 - Policy numbers and field names are one word of ASCII. They and values are matched exactly, case
   included.
+- SPELLING judges every value on a new form, even one that the policy already has. A value that's
+  exactly `*` has the `*` row as its own, and isn't held.
 - One malformed record refuses the whole input. That includes a NEW or a CHANGE with no fields, and
   a field that's given twice under one header.
 - A rate table is refused if it has a negative number. Its columns may be in any order, and others

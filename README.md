@@ -192,6 +192,18 @@ starts on July 1, 2026 or later, and still 365.00 in one that started before:
     CAR1,SEDAN,365.00,,
     CAR1,SEDAN,730.00,,2026-07-01
 
+**A NEW or a CHANGE is held as SPELLING** if a value that it gives would be priced by `*`, but
+matches a row of its field once the case of A to Z is ignored, and every space, no-break space
+(U+00A0) and zero-width space (U+200B). Only the rows that apply to the term that it's dated in
+count. So beside `CAR1,*` and `CAR1,SEDAN`, both `Sedan` and `SE DAN` are held. The slip may be in
+the table, so mend whichever is wrong, or give that spelling its own row. With no `*` row, it's
+NO-RATE.
+
+**SPELLING doesn't catch other slips**, such as `SEDANS`, `ü` for `Ü`, or another kind of space,
+and `*` prices those. Nor does it look at values that are already accepted. They're priced as before
+and hold nothing, even in a later term that has a lookalike row, or if a slip in the table has taken
+their own row away.
+
 **Editing or dropping a row that applies to a term, or adding one that does, is a correction.**
 The policy's next accepted change reprices all its terms, past days included, and bills the
 difference by reversal and reissue. So date a rise after the start of every term that's already
@@ -243,10 +255,13 @@ again.
 | NO-FIELD, NO-CHANGE | the field that it removes, or the change that it voids, isn't there |
 | REUSED | a different change was accepted under its number |
 | STALE-DEL | it's a CHANGE that sets a missing field, which a later DEL would then remove |
+| SPELLING | `*` would price one of its values, which the rate table spells differently |
 | NO-RATE, TOO-LARGE | a value on the policy has no rate, or a year would cost over 99,999,999.99, in any term |
 
 A RENEW is held for the first of NO-POLICY, TERM, CANCELED and OVERLAP, and only then for its price.
 ERASES names the CANCEL if one would be erased, and otherwise the first CHANGE in effective order.
+STALE-DEL and then SPELLING come after the other reasons, but before NO-RATE and TOO-LARGE. Each
+names the first such field on the form.
 
 ## What's proved, and what's tested
 

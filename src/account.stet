@@ -3,7 +3,7 @@ import ./billing { Posting, TermTotal, net, total }
 import ./change { Change, Day, Number, Term }
 import ./history {
   contradicts, has_number, has_term, is_canceled, is_cover_of, is_cut_short, is_policy_of,
-  is_unpriced, is_voided, meets_stale_removal, voids_later_renewal,
+  is_unpriced, is_voided, meets_stale_removal, misspells, voids_later_renewal,
 }
 import ./policy {
   Contradiction, Policy, StaleRemoval, has_same_cover, is_in_term, is_same_term, value_on,
@@ -29,6 +29,7 @@ pub type Hold =
   | number_reused
   | contradicts(Contradiction)
   | stale_removal(StaleRemoval)
+  | misspelled(field: Text)
   | unpriced(Unpriced)
 
 pub type Outcome = posted(List<Posting>) | repeat | held(Hold)
@@ -62,12 +63,20 @@ spec fn is_acceptable(change: Change, accepted: [Change]) -> Bool {
   not has_number(accepted, change.number) and not contradicts(change, accepted)
 }
 
+// These stop a change from being billed, but not from being read back from an older ledger.
+spec fn has_slip(change: Change, accepted: [Change], rates: RateTable) -> Bool {
+  is_cut_short(change, accepted)
+    or any field: Text { misspells(change, accepted + [change], rates, field) }
+}
+
 spec fn is_true_reason(hold: Hold, change: Change, accepted: [Change], rates: RateTable) -> Bool {
   match hold {
     :number_reused => has_number(accepted, change.number)
     :contradicts(_) => not has_number(accepted, change.number) and contradicts(change, accepted)
     :stale_removal(stale) => is_acceptable(change, accepted)
       and meets_stale_removal(change, accepted, stale.field, stale.number)
+    :misspelled(field) =>
+      is_acceptable(change, accepted) and misspells(change, accepted + [change], rates, field)
     :unpriced(reason) =>
       is_acceptable(change, accepted) and is_unpriced(accepted + [change], rates, reason)
   }
@@ -80,7 +89,8 @@ spec fn is_right(entry: Entry, accepted: [Change], rates: RateTable) -> Bool {
   match entry.outcome {
     :repeat => is_repeat
     :held(hold) => not is_repeat and is_true_reason(hold, entry.change, accepted, rates)
-    :posted(_) => is_acceptable(entry.change, accepted) and not is_cut_short(entry.change, accepted)
+    :posted(_) =>
+      is_acceptable(entry.change, accepted) and not has_slip(entry.change, accepted, rates)
   }
 }
 
@@ -238,6 +248,32 @@ fn Account.check_stale_removals(self, change: Change) {
   proof history.is_not_cut_short(current, changes_in(@accepted), change)
 }
 
+// Takes the policy as the change would leave it.
+fn check_spelling(next: Policy, change: Change, rates: RateTable) {
+  claim every accepted: [Change] {
+    if is_policy_of(next, accepted) {
+      if fails hold {
+        hold is :misspelled(field) and misspells(change, accepted, rates, field)
+      } else {
+        every field: Text { not misspells(change, accepted, rates, field) }
+      }
+    }
+  }
+
+  :open(day, _, edits) | :amend(day, edits) = change.action else return
+  term = next.term_on(day) else panic("it would have been held as TERM")
+  proof policy.terms_share_no_day(next, term)
+  prove every accepted: [Change] {
+    if is_policy_of(next, accepted) {
+      every other: Term { next.has_term(other) == has_term(accepted, other) }
+    }
+  } by {
+    history.has_terms_as_sent(next, accepted)
+  }
+
+  if rates.as_of(term.start).misspelled_field(edits) is some(field) { fail Hold.misspelled(field) }
+}
+
 fn Account.accept(edit self, change: Change, rates: RateTable) -> Rebilled {
   // A change that's held alters nothing.
   claim if fails { identical(self, old self) }
@@ -253,7 +289,7 @@ fn Account.accept(edit self, change: Change, rates: RateTable) -> Rebilled {
   }
 
   claim if succeeds { is_acceptable(change, changes_in(old @accepted)) }
-  claim if succeeds { not is_cut_short(change, changes_in(old @accepted)) }
+  claim if succeeds { not has_slip(change, changes_in(old @accepted), rates) }
   claim if fails hold {
     is_true_reason(hold, change, changes_in(old @accepted), rates)
   }
@@ -282,9 +318,10 @@ fn Account.accept(edit self, change: Change, rates: RateTable) -> Rebilled {
   spec earlier = changes_in(@accepted)
   proof history.conflicts_as_sent(@policy, earlier, change)
   next = policy.changed(@policy, change) catch reason { fail Hold.contradicts(reason) }
+  proof history.stays_in_step(@policy, next, earlier, change)
   @check_stale_removals(change)
+  check_spelling(next, change, rates)
   quote = pricing.quote(next, rates) catch reason {
-    proof history.stays_in_step(@policy, next, earlier, change)
     proof history.is_unpriced_as_sent(next, earlier + [change], rates, reason)
     fail Hold.unpriced(reason)
   }

@@ -215,6 +215,16 @@ pub spec fn is_cut_short(change: Change, accepted: [Change]) -> Bool {
   }
 }
 
+// Whether a change gives the field a misspelled value, going by the rows for its own term.
+pub spec fn misspells(change: Change, accepted: [Change], rates: RateTable, field: Text) -> Bool {
+  opaque
+  edit_of(change, field) is some(:set(value)) and date_of(change) is some(day) and any term: Term {
+    has_term(accepted, term)
+      and term.has(day)
+      and rates.as_of(term.start).is_misspelled(field, value)
+  }
+}
+
 // Whether a change that hasn't been voided gives the field this value, before the term expires.
 spec fn is_in_use(accepted: [Change], term: Term, field: Text, value: Text) -> Bool {
   any change in accepted {

@@ -45,12 +45,34 @@ type Series { rows: List<Row> = [] }
   }
 
 // `rows` has them all again, earliest first, to show which fields a renewal has to price again.
-pub type RateTable { series: Map<Text, Map<Text, Series>>, rows: List<Row> }
+// `spellings` has the first day of any row for each field and folded value.
+pub type RateTable {
+  series: Map<Text, Map<Text, Series>>,
+  rows: List<Row>,
+  spellings: Map<Spelling, Int>,
+}
   claim every i in 0..@rows.size {
     every j in 0..i { @rows[j].first_day() <= @rows[i].first_day() }
   }
 
   claim are_listed(@series, @rows)
+  claim are_first_days(@spellings, @rows)
+
+// A field, and what's left of a value without its case and its spaces.
+data Spelling { field: Text, folded: Text }
+
+fn Spelling.new(field: Str, value: Str) -> Spelling {
+  folded = value.lower_ascii().replace(" ", "").replace("\u{A0}", "").replace("\u{200B}", "")
+  Spelling { field, folded }
+}
+
+spec fn are_first_days(spellings: Map<Spelling, Int>, rows: [Row]) -> Bool {
+  every spelling: Spelling, day: Int {
+    (spellings.get(spelling) is some(first) and first <= day) == any row in rows {
+      Spelling(row.field, row.value) == spelling and row.first_day() <= day
+    }
+  }
+}
 
 spec fn are_listed(series: Map<Text, Map<Text, Series>>, rows: [Row]) -> Bool {
   every field: Text, value: Text {
@@ -102,7 +124,21 @@ pub fn RateTable.read(text: Str) -> RateTable {
     series.get_or_insert(row.field, Map()).get_or_insert(row.value, Series {}).add(row)
   }
 
-  RateTable { series, rows }
+  RateTable { series, spellings: first_days(rows), rows }
+}
+
+fn first_days(rows: [Row]) -> Map<Spelling, Int> {
+  claim are_first_days(result, rows)
+
+  var spellings = Map<Spelling, Int>()
+  for at, row in rows {
+    invariant are_first_days(spellings, rows[..at])
+
+    edit first = spellings.get_or_insert(Spelling(row.field, row.value), row.first_day())
+    first = min(first, row.first_day())
+  }
+
+  spellings
 }
 
 fn Series.add(edit self, row: Row) {
@@ -163,6 +199,39 @@ spec fn Rates.row_for(self, field: Text, value: Text) -> Row? {
 
 pub spec fn Rates.has_rate(self, field: Text, value: Text) -> Bool {
   @row_for(field, value) is not none
+}
+
+// Whether `*` would price a value, though a row of its field that applies has a lookalike.
+pub spec fn Rates.is_misspelled(self, field: Text, value: Text) -> Bool {
+  @has_rate(field, value)
+    and @source.rows_by(field, value, @day).is_empty()
+    and any row in @source.rows {
+      Spelling(row.field, row.value) == Spelling(field, value) and row.first_day() <= @day
+    }
+}
+
+// Returns the first field that these edits give a misspelled value.
+pub fn Rates.misspelled_field(self, edits: Edits) -> Text? {
+  claim if result is some(field) {
+    edits.get(field) is some(:set(value)) and @is_misspelled(field, value)
+  } else {
+    every field, made in edits {
+      if made is :set(value) { not @is_misspelled(field, value) }
+    }
+  }
+
+  for field, made in edits {
+    :set(value) = made else continue
+    by_value = @source.series.get(field) else continue
+    if by_value.get(value)?.latest(@day) is none
+        and by_value.get(any_value)?.latest(@day) is not none
+        and @source.spellings.get(Spelling(field, value)) is some(first)
+        and first <= @day {
+      return field
+    }
+  }
+
+  none
 }
 
 type Entry = MapEntry<Text, Text>

@@ -74,6 +74,7 @@ fn explain(hold: Hold) -> (Text, Text) {
     :number_reused => ("REUSED", "a different change already has this number")
     :contradicts(reason) => explain_contradiction(reason)
     :stale_removal(stale) => ("STALE-DEL", "{named(stale.number)} would then remove {stale.field}")
+    :misspelled(field) => ("SPELLING", "the rate table spells this {field} differently")
     :unpriced(:no_rate(field, value)) =>
       ("NO-RATE", "the rate table has no row for {field} {value}")
     :unpriced(:too_large) =>
