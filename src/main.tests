@@ -524,6 +524,30 @@ test "a run's number has to be one positive whole number" with scenarios {
   })
 }
 
+test "a NEW isn't charged again from another book's ledger, under --after" with scenarios {
+  other_book = """
+    HDR QD-1         001 NEW    2026-01-01 2027-01-01
+    FLD CAR1         SEDAN
+    ISS QD-1         001 2026-01-01            365.00
+    PER QD-1         2026-01-01 2027-01-01            365.00            365.00
+    VAL CAR1         SEDAN
+    NET QD-1                      0.00            365.00            365.00
+    END 0000000001 0000000006 2911026592
+
+    """
+  input = "HDR PA-1         001 NEW    2026-01-01 2027-01-01\nFLD CAR1         SEDAN\n"
+  command = "--rates rates --ledger ledger --run 2 --after 1703049368"
+  with_tool(() => {
+    write_file("ledger", other_book)
+    expect run_command(command, input: input)
+      == refused("--after is 1703049368, but the ledger's last run has the checksum 2911026592")
+
+    write_file("ledger", sold_2026)
+    expect run_command(command, input: input)
+      == CommandResult { stdout: "DUP PA-1         001\nEND 0000000002 0000000001 3571606303\n" }
+  })
+}
+
 test "nothing is billed from a file that's cut inside a line" with scenarios {
   changes = "{until_may}FLD ADDRESS      7 Mill Road, Flat 2\n"
   with_tool(() => {
