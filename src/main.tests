@@ -1921,6 +1921,40 @@ test "whichever runs a ledger has lost, only the number that END would have is a
   })
 }
 
+test "of two books' ledgers, whole or not, --after accepts only one that ends with its checksum" (
+  ours: Plan,
+  theirs: Plan,
+) with scenarios {
+  input = Model { policy: "P0", term: ours.term }.records(Form { number: 1, request: :open })
+  with_tool(() => {
+    // Each ledger is given with the checksum on its last line, if there's one.
+    var ledgers: List<(Text, Text?)> = [("", none)]
+    var checksums: Set<Text> = Set.of(["0000000000", "9999999999"])
+    for plan in [ours, theirs] {
+      whole = compare_with_model([plan], [])
+      for end in tagged(whole, "END").last_items(2) {
+        above = whole.cut_text(end).0
+        checksums.add(end[26..])
+        ledgers += [("{above}{end}\n", end[26..]), ("{above}{end[..25]}\n", none)]
+        if end[15..25] != "0000000000" { ledgers.push((above, none)) }
+      }
+    }
+
+    for (ledger, last) in ledgers {
+      write_file("ledger", ledger)
+      usual = run_command("--rates rates --ledger ledger", input: input)
+      for checksum in checksums {
+        ran = run_command("--rates rates --ledger ledger --after {checksum}", input: input)
+        if last == checksum {
+          expect ran == usual and ran.exit_code <= 1
+        } else {
+          expect ran.exit_code == 2 and ran.stdout == "" and ran.stderr.contains("checksum")
+        }
+      }
+    }
+  })
+}
+
 test "under --trailers, a whole file is billed as usual, and one that has lost its end isn't" (
   plan: Plan,
   sheet: Sheet,
