@@ -30,6 +30,7 @@
 12. The total after an accepted CANCEL is just what voiding each later RENEW first, and then
     canceling, gives.
 13. A CHANGE is never accepted if a DEL that was removing nothing would then end one of its values.
+14. Under `--after`, nobody is billed from a ledger that ends with another checksum.
 
 ## Other rules
 - A late change affects all that take effect after it. Each is reversed and reissued, even if its
@@ -81,4 +82,4 @@
   extra or out of order refuses it too.
 - A ledger is also refused if a checksum is wrong. An END with no checksum, as earlier versions
   wrote, is accepted, and the next run's checksum covers that run. So to correct a ledger by hand,
-  delete the checksums from the edit onward.
+  delete the checksums from the edit onward, and leave `--after` out of the next run.

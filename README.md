@@ -5,7 +5,7 @@ and reissues the later ones, and prints the policy's periods of cover and the ne
 
 Build it with `stet release -o out/sequencer`.
 
-    sequencer [CHANGES] --rates FILE [--ledger FILE] [--run N] [--trailers]
+    sequencer [CHANGES] --rates FILE [--ledger FILE] [--run N] [--after CHECKSUM] [--trailers]
 
 It reads the changes in the order they arrived, from standard input if no file is named. It keeps
 nothing itself: add each run's output to a ledger, and give that to the next run, so that it knows
@@ -36,13 +36,21 @@ another. With no ledger, or an empty one, the run is 1. Count the runs yourself,
 from the ledger. **Without `--run`, a ledger that's forgotten, emptied or has lost its last runs
 goes unnoticed**, and their changes are charged again if they're sent again.
 
+`--after CHECKSUM` gives the ten digits that end the last run's END. The run is refused unless the
+ledger's last END has that checksum, so also if it has none, or there's no END or no ledger. It
+doesn't need `--run`. **Without `--after`, another book's ledger goes unnoticed** if it has had as
+many runs, and a resent change is charged again. Keep the checksum from the run's output, apart from
+the ledger. `--after` doesn't catch one that was copied from the wrong ledger, an old ledger that's
+given with its old checksum, or another book's changes or rates. It can't guard a book's first run,
+or the next after an END with no checksum.
+
 ## An example
 
 A customer adds a car in May. In June she reports that she moved to the city in March.
 
     out/sequencer example/may.txt --rates example/rates.csv --run 1 --trailers > ledger.txt
     out/sequencer example/june.txt --rates example/rates.csv --ledger ledger.txt \
-      --run 2 --trailers > run.txt
+      --run 2 --after 1093806664 --trailers > run.txt
     cat run.txt >> ledger.txt
 
 run.txt then says that she was charged 855.00 before, and owes 398.00 more:

@@ -8,7 +8,12 @@ import ./pricing { Charge, Period }
 import ./rates { RateTable }
 import ./records { BadRecord, Reader }
 
-pub type Ledger { accounts: Map<Text, Account>, runs: Size, pub readonly checksum: u32 }
+pub type Ledger {
+  accounts: Map<Text, Account>,
+  runs: Size,
+  pub readonly checksum: u32,              // This covers every record, the last END included.
+  pub readonly end_checksum: Int? = none,  // This is the one that's written in the last END.
+}
 
 pub fn Ledger.new() -> Ledger { Ledger { accounts: Map(), runs: 0, checksum: 0 } }
 
@@ -58,7 +63,8 @@ fn Ledger.read_run(edit self, edit reader: Reader) {
   }
 
   // Earlier versions wrote no checksum. Their runs are covered by the next one that has it.
-  if reader.has_more_cells() and reader.digits(:checksum) != reader.checksum {
+  @end_checksum = if reader.has_more_cells() { reader.digits(:checksum) } else { none }
+  if @end_checksum is some(checksum) and checksum != reader.checksum {
     fail reader.error("the records above this one don't match its checksum")
   }
 

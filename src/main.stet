@@ -7,10 +7,26 @@ import ./change { Change }
 import ./forms
 import ./ledger { Ledger }
 import ./rates { RateTable }
+import ./records { Column }
 import ./report
 import ./trailer
 
 type RunNumber = Int where it >= 1, "has to be a positive whole number"
+
+data Checksum { number: Int }
+
+Checksum is Shown {
+  fn text(self) -> Text { @number.zero_pad(Column.checksum.width) }
+}
+
+Checksum is FromText {
+  misfit = "has to be a checksum of ten digits"
+
+  fn read(text: Str) -> Checksum? {
+    if text.size != Column.checksum.width { return none }
+    Checksum { number: try text.parse_digits(10) }
+  }
+}
 
 // Replays policy changes in effective order, and prints the records that bill them.
 data Options {
@@ -18,11 +34,16 @@ data Options {
   rates: cli.File,     // the rate table, as CSV
   ledger: cli.File?,   // the output of all earlier runs, joined in order
   run: RunNumber?,     // the number that this run's END should have
+  after: Checksum?,    // the checksum that the ledger's last END should have
   trailers: Bool,      // require a trailer at the end of the changes and of the rate table
 }
 
 Options is cli.Cli {
-  changes as "CHANGES", rates as "--rates FILE", ledger as "--ledger FILE", run as "--run N"
+  changes as "CHANGES",
+  rates as "--rates FILE",
+  ledger as "--ledger FILE",
+  run as "--run N",
+  after as "--after CHECKSUM"
 }
 
 data Input { changes: List<Change>, rates: RateTable, ledger: Ledger }
@@ -47,14 +68,34 @@ fn load<T: Owned, E: Shown>(file: cli.File?, parse: fn(Str) -> T fails E) -> T {
   parsed
 }
 
+// Another book's ledger is a valid one too, so only the caller's checksum can tell them apart.
+fn read_ledger(file: cli.File?, after: Checksum?) -> Ledger {
+  ledger = if file is none {
+    Ledger.new()
+  } else {
+    load(file, text => Ledger.read(text)) catch e {
+      if after is none { fail e }
+      fail BadInput { message: "{e.message}, so --after can't check its checksum" }
+    }
+  }
+
+  if after is some(given) and ledger.end_checksum != given.number {
+    reason: Text = if ledger.end_checksum is some(number) {
+      "the ledger's last run has the checksum {Checksum { number }}"
+    } else {
+      "no ledger that ends with a checksum was given"
+    }
+
+    fail BadInput { message: "--after is {given}, but {reason}" }
+  }
+
+  ledger
+}
+
 fn read_input(options: Options) -> Input {
   input = Input {
     rates: load(options.rates, text => RateTable.read(trailer.strip(text, :csv, options.trailers))),
-    ledger: if options.ledger is some(file) {
-      load(file, text => Ledger.read(text))
-    } else {
-      Ledger.new()
-    },
+    ledger: read_ledger(options.ledger, options.after),
     changes: load(
       options.changes,
       text => forms.read_all(trailer.strip(text, :records, options.trailers)),
@@ -104,10 +145,12 @@ fn exit_with(exit_code: u8, message: Str) -> u8 {
 }
 
 fn main() -> u8 {
-  // Nobody is billed unless the ledger leads up to the run that was asked for.
+  // Nobody is billed unless the ledger leads up to the run that was asked for, and ends with the
+  // checksum that was given.
   claim before print_run(billed) {
     any cli.read<Options>(_, _, _, _, _) returned asked {
-      asked.run is none or asked.run == billed.ledger.next_run()
+      (asked.run is none or asked.run == billed.ledger.next_run())
+        and if asked.after is some(given) { billed.ledger.end_checksum == given.number }
     }
   }
 

@@ -548,6 +548,50 @@ test "a NEW isn't charged again from another book's ledger, under --after" with 
   })
 }
 
+test "--after needs a ledger whose last run has an END" with scenarios {
+  with_tool(() => {
+    expect run_command("--rates rates --after 0000000000", input: until_may)
+      == refused("--after is 0000000000, but no ledger that ends with a checksum was given")
+
+    write_file("ledger", sold_2026.cut_text("END").0)
+    problem = "ledger: line 6: the last run is cut short: it has no END record"
+    expect run_command("--rates rates --ledger ledger", input: until_may) == refused(problem)
+    expect run_command("--rates rates --ledger ledger --after 1703049368", input: until_may)
+      == refused("{problem}, so --after can't check its checksum")
+  })
+}
+
+test "--after and --run both have to be right" with scenarios {
+  (options, problem) = each(
+    ("--run 3 --after 1703049368", "--run is 3, but the ledger makes this run 2"),
+    (
+      "--run 3 --after 1703049369",
+      "--after is 1703049369, but the ledger's last run has the checksum 1703049368",
+    ),
+  )
+  with_tool(() => {
+    write_file("ledger", sold_2026)
+    expect run_command("--rates rates --ledger ledger {options}", input: until_may)
+      == refused(problem)
+  })
+}
+
+test "--after has to be one checksum of ten digits" with scenarios {
+  malformed = "--after has to be a checksum of ten digits"
+  (option, problem) = each(
+    ("--after 655761040", malformed),
+    ("--after 00655761040", malformed),
+    ("--after +655761040", malformed),
+    ("--after=", malformed),
+    ("--after 0000000000 --after 0655761040", "--after was given twice"),
+  )
+  with_tool(() => {
+    write_file("ledger", sold_run)
+    expect run_command("--rates rates --ledger ledger {option}", input: until_may)
+      == refused("{problem} (see --help)")
+  })
+}
+
 test "nothing is billed from a file that's cut inside a line" with scenarios {
   changes = "{until_may}FLD ADDRESS      7 Mill Road, Flat 2\n"
   with_tool(() => {

@@ -8,7 +8,7 @@ cat may.txt june.txt | grep -v '^TRL' | "$PROGRAM" --rates rates.csv > out
 grep -qx 'NET PA-1001  *0.00  *1253.00  *1253.00' out
 
 "$PROGRAM" may.txt --rates rates.csv --run 1 --trailers > ledger
-"$PROGRAM" june.txt --rates rates.csv --ledger ledger --run 2 --trailers > out
+"$PROGRAM" june.txt --rates rates.csv --ledger ledger --run 2 --after 1093806664 --trailers > out
 grep -qx 'NET PA-1001  *855.00  *398.00  *1253.00' out
 
 cat out >> ledger
