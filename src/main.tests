@@ -1832,6 +1832,62 @@ test "* prices a value just if no row of its field and term has it or a lookalik
   })
 }
 
+test "a CANCEL may have the number 000, and is then repeated, voided and reused like any other"
+    with scenarios {
+  sold = """
+    HDR PC-7         001 NEW    2026-01-01 2027-01-01
+    FLD CAR1         SEDAN
+    ISS PC-7         001 2026-01-01            365.00
+    PER PC-7         2026-01-01 2027-01-01            365.00            365.00
+    VAL CAR1         SEDAN
+    NET PC-7                      0.00            365.00            365.00
+    END 0000000001 0000000006 0380369135
+
+    """
+  cancel = """
+    HDR PC-7         001 NEW    2026-01-01 2027-01-01
+    FLD CAR1         SEDAN
+    HDR PC-7         000 CANCEL 2026-12-01
+
+    """
+  canceled = """
+    DUP PC-7         001
+    HDR PC-7         000 CANCEL 2026-12-01
+    ISS PC-7         000 2026-12-01            -31.00
+    PER PC-7         2026-01-01 2026-12-01            365.00            334.00
+    VAL CAR1         SEDAN
+    NET PC-7                    365.00            -31.00            334.00
+    END 0000000002 0000000006 3723300677
+
+    """
+  void = """
+    HDR PC-7         000 CANCEL 2026-12-01
+    HDR PC-7         002 VOID   000
+    HDR PC-7         000 CANCEL 2026-11-01
+
+    """
+  voided = """
+    DUP PC-7         000
+    HDR PC-7         002 VOID   000
+    REV PC-7         000 2026-12-01             31.00
+    HLD PC-7         000 REUSED    a different change already has this number
+    PER PC-7         2026-01-01 2027-01-01            365.00            365.00
+    VAL CAR1         SEDAN
+    NET PC-7                    334.00             31.00            365.00
+    END 0000000003 0000000007 0386169147
+
+    """
+  with_tool(() => {
+    write_file("ledger", sold)
+    expect run_command("--rates rates --ledger ledger --run 2 --after 0380369135", input: cancel)
+      == CommandResult { stdout: canceled }
+
+    write_file("ledger", sold + canceled)
+    ran = run_command("--rates rates --ledger ledger --after 3723300677", input: void)
+    expect ran.exit_code == 1 and ran.stdout == voided
+  })
+}
+
 // `reuse` sends a request under an earlier form's number, and `resend` sends that form again.
 // `end_run` leaves the later forms for the next run.
 type Step =

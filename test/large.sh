@@ -52,6 +52,18 @@ awk '{ cents = $NF; sub(/\./, "", cents) }
 "$PROGRAM" backward --rates rates.csv --ledger ledger > out
 [ "$(grep -c '^DUP' out)" = 999 ]
 
+# A policy that has used all 999 numbers is canceled, and its ledger still opens.
+awk 'BEGIN {
+  print "HDR FULL         001 NEW    2026-01-01 2027-01-01\nFLD CAR1         SEDAN"
+  for (n = 2; n <= 999; n++) printf "HDR FULL         %03d CHANGE 2026-02-01\nFLD AREA         RURAL\n", n
+}' | "$PROGRAM" --rates rates.csv > ledger
+echo 'HDR FULL         000 CANCEL 2026-12-01' > cancel
+"$PROGRAM" cancel --rates rates.csv --ledger ledger > out
+grep -q '^NET .* 365.00  *-31.00  *334.00$' out
+cat out >> ledger
+"$PROGRAM" cancel --rates rates.csv --ledger ledger > out
+grep -q '^DUP FULL  *000$' out
+
 # A sedan has a new rate on each of 336,000 dates, newest first. It's as many dollars as the year.
 awk 'BEGIN {
   print "field,value,charge,factor,from\nAREA,*,,,\nCAR2,*,,,"
