@@ -50,7 +50,6 @@ test "a bad header is refused with its columns" {
     ("HDX PA-1001      002 CANCEL 2026-05-01", "a record type in columns 1-3"),
     ("HDR PA-1001 002 CANCEL 2026-05-01", "a policy number in columns 5-16"),
     ("HDR  PA-1001     002 CANCEL 2026-05-01", "a policy number in columns 5-16"),
-    ("HDR PA-1001      000 CANCEL 2026-05-01", "a change number from 001 to 999 in columns 18-20"),
     ("HDR PA-1001      2   CANCEL 2026-05-01", "a change number from 001 to 999 in columns 18-20"),
     ("HDR PA-1001      +02 CANCEL 2026-05-01", "a change number from 001 to 999 in columns 18-20"),
     ("HDR PA 1001      002 CANCEL 2026-05-01", "a policy number in columns 5-16"),
@@ -66,6 +65,20 @@ test "a bad header is refused with its columns" {
     ("FLD CAR2         SUV", "a HDR record"),
   )
   expect refusal(line) == "line 1: expected {problem}"
+}
+
+test "only a CANCEL may have the number 000" {
+  expect refusal("HDR PA-1001      000 CANCEL 2026-05-01") == "accepted"
+  action = each(
+    "NEW    2026-01-01 2027-01-01\nFLD CAR1         SEDAN",
+    "RENEW  2027-01-01 2028-01-01",
+    "CHANGE 2026-05-01\nDEL CAR1",
+    "VOID   002",
+    "VOID   000",
+  )
+  expect refusal("HDR PA-1001      001 {action}") == "accepted"
+  expect refusal("HDR PA-1001      000 {action}")
+    == "line 1: expected a change number from 001 to 999 in columns 18-20"
 }
 
 test "a bad field is refused with its line" {

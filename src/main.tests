@@ -1889,12 +1889,13 @@ test "a CANCEL may have the number 000, and is then repeated, voided and reused 
 }
 
 // `reuse` sends a request under an earlier form's number, and `resend` sends that form again.
-// `end_run` leaves the later forms for the next run.
+// `cancel` sends a CANCEL under the number 000. `end_run` leaves the later forms for the next run.
 type Step =
   | send(Request)
   | amend(Date, Choice, Choice)
   | renew(LaterDate, Stretches)
   | amend_later(LaterDate, Choice, Choice)
+  | cancel(AnyDate)
   | reuse(Target, Request)
   | resend(Target)
   | end_run
@@ -1915,7 +1916,11 @@ fn Plan.runs(self) -> List<List<Form>> {
       :amend(date, first, second) => Form { number, request: :amend(date, first, second) }
       :renew(date, length) => Form { number, request: :renew(date, min(date + length, 14)) }
       :amend_later(date, first, second) => Form { number, request: :amend(date, first, second) }
-      :reuse(target, request) => Form { number: sent[target % sent.size].number, request }
+      :cancel(date) => Form { number: 0, request: :cancel(date) }
+      :reuse(target, request) => {
+        numbered = sent.filter(earlier => earlier.number > 0)
+        Form { number: numbered[target % numbered.size].number, request }
+      }
       :resend(target) => sent[target % sent.size]
       :end_run => {
         runs.push([])
@@ -2238,6 +2243,30 @@ test "the model agrees on withdrawing renewals, and on bringing them back" with 
     )
     expect tagged(ledger, "HLD").map(line => "{line[21..30].trim()}").join(" ")
       == "NO-CHANGE TERM CANCELED TOO-LARGE TERM"
+  })
+}
+
+test "the model agrees on a CANCEL that's numbered 000, its holds and its VOID" with scenarios {
+  term = Term { start: each(Start.all), stretch: each(Stretch.all) }
+  steps: Steps = [
+    :renew(8, 2),
+    :send(:void(0)),
+    :cancel(12),
+    :cancel(6),
+    :end_run,
+    :send(:cancel(4)),
+    :amend(7, :city, :city),
+    :amend(4, :city, :city),
+    :cancel(6),
+    :end_run,
+    :send(:void(0)),
+    :cancel(7),
+    :end_run,
+  ]
+  with_tool(() => {
+    ledger = compare_with_model([Plan { term, steps }], [])
+    expect tagged(ledger, "HLD").map(line => "{line[21..30].trim()}").join(" ")
+      == "NO-CHANGE TERM ERASES CANCELED REUSED"
   })
 }
 

@@ -170,7 +170,7 @@ pub type Request =
   | cancel(AnyDate)
   | void(Target)
 
-pub type Target = Int where 1 <= it <= 6
+pub type Target = Int where 0 <= it <= 6
 
 pub data Form { number: Int, request: Request }
 
