@@ -122,7 +122,7 @@ start of its date, and a term or a period stops at the start of its end date.
 
 | Type | Columns |
 |-|-|
-| HDR | 5-16 policy, 18-20 change number (001-999, unique in the policy), 22-27 action, and the action's own |
+| HDR | 5-16 policy, 18-20 change number (001-999, or 000 for a CANCEL, and unique in the policy), 22-27 action, and the action's own |
 | FLD | 5-16 field, 18-57 its new value |
 | DEL | 5-16 a field to remove |
 
@@ -159,6 +159,12 @@ as NO-CHANGE, a change in its term is held as TERM, and a late change doesn't re
 **voiding the CANCEL brings back the terms that it withdrew**, and reissues their RENEWs, since a
 customer's total mustn't depend on whether her RENEW arrived before that mistake or after it. To
 leave such a term out, void its RENEW once it's back.
+
+**A CANCEL may have the number 000**, on any policy, so one that has used all 999 numbers can still
+be canceled. It's then like any other CANCEL, and a VOID may name it. Any other action that's
+numbered 000 refuses the file. That's just one more number, and once it's accepted it's used for
+good. **A full policy still has none for a VOID**, so its CANCEL can't be undone or moved, and has
+to be dated after its last CHANGE. Nor does this help if it already has a CANCEL in force.
 
 **A DEL stays in force when it's left with nothing to remove**, as when a DEL from an earlier date
 corrects it, or the change that added its field is voided. Those are accepted. But a CHANGE is held

@@ -4,8 +4,9 @@ import time
 // A change takes effect at the start of its day, and cover ends at the start of its last date.
 pub type Day = time.DayNumber
 
-// Identifies a change within its policy. The records have three columns for it.
-pub type Number = Int where 1 <= it <= 999
+// Identifies a change within its policy. The records have three columns for it. Only a CANCEL may
+// have 0, so that a policy that has used all the others can still be canceled.
+pub type Number = Int where 0 <= it <= 999
 
 pub type Edit = set(Text) | remove
 

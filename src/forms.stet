@@ -13,7 +13,11 @@ pub fn read(edit reader: Reader) -> Change {
 
   policy = reader.name(:policy)
   number = reader.number()
-  action: Action = match reader.text(:action) {
+  zero_error = if number == 0 { reader.expected(:number) } else { none }
+  word = reader.text(:action)
+  if word != "CANCEL" and zero_error is some(error) { fail error }
+
+  action: Action = match word {
     "NEW" => :open(reader.day(), reader.day(), read_edits(edit reader))
     "RENEW" => {
       renewal = Action.renew(reader.day(), reader.day())
