@@ -73,3 +73,17 @@ awk 'BEGIN {
 }' > dated.csv
 timeout 30 "$PROGRAM" may --rates dated.csv --trailers > out
 [ "$(grep -c '^NET .* 2026.00$' out)" = 100000 ]
+
+# `*` prices each sedan beside 300,000 other rows, until one more spells it differently.
+awk 'BEGIN {
+  print "field,value,charge,factor\nAREA,*,,\nCAR2,*,,\nCAR1,*,1000,"
+  for (n = 0; n < 300000; n++) printf "CAR1,Model %d,365,\n", n
+}' > models.csv
+timeout 30 "$PROGRAM" may --rates models.csv > out
+[ "$(grep -c '^NET .* 1000.00$' out)" = 100000 ]
+
+echo 'CAR1,Sedan,365,' >> models.csv
+code=0
+timeout 30 "$PROGRAM" may --rates models.csv > out 2> err || code=$?
+[ "$code" = 1 ]
+[ "$(grep -c '^HLD .* 001 SPELLING ' out)" = 100000 ]
