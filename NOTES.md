@@ -1,10 +1,9 @@
 # Notes
 
 ## Open questions
-- Should the VOID of a CANCEL bring back the RENEWs that it withdrew? Here it does, though the
-  ticket says that a withdrawn RENEW is like a voided one "from then on". Rule 6 decides it: a
-  CANCEL, its VOID and then a RENEW leave the customer renewed, so the same three must cost the same
-  when the RENEW comes first. To keep such a RENEW withdrawn, rule 6 would need an exception.
+- Should a new form that repeats a misspelled value, which the policy already has, be held as
+  SPELLING? Here it is, since it gives that value. "Values that are already accepted hold nothing"
+  is taken to mean that they don't hold a form that leaves them alone.
 
 ## Rules that must always hold
 1. A backdated change never erases a later change to a different field, in whichever term.
@@ -31,6 +30,8 @@
     canceling, gives.
 13. A CHANGE is never accepted if a DEL that was removing nothing would then end one of its values.
 14. Under `--after`, nobody is billed from a ledger that ends with another checksum.
+15. A ledger that an earlier version wrote opens with the same cover and charges, even if it has
+    changes that would now be held.
 
 ## Other rules
 - A late change affects all that take effect after it. Each is reversed and reissued, even if its
@@ -66,8 +67,7 @@
 - No field is compulsory: a policy without one just lacks its charge and its factor.
 - Policy numbers and field names are one word of ASCII. They and values are matched exactly, case
   included.
-- SPELLING judges every value on a new form, even one that the policy already has. A value that's
-  exactly `*` has the `*` row as its own, and isn't held.
+- A value that's exactly `*` has the `*` row as its own, so it isn't held as SPELLING.
 - One malformed record refuses the whole input. That includes a NEW or a CHANGE with no fields, and
   a field that's given twice under one header.
 - A rate table is refused if it has a negative number. Its columns may be in any order, and others

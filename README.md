@@ -285,8 +285,13 @@ holds across runs only if the ledger is written and read back rightly. Most of t
 `Account.post`, and src/history.stet defines the words that they use.
 - **Every change gets the right outcome.** It's skipped just when the same change was already
   accepted. It's held if its number is taken or it contradicts the accepted changes. Otherwise it's
-  accepted, unless a term can't be priced. That takes a value with no rate, or values that together
-  cost too much, among those that the policy has had by that term's end.
+  accepted, unless the rule for STALE-DEL or SPELLING applies to the field that the hold names, or a
+  term can't be priced. That takes a value with no rate, or values that together cost too much,
+  among those that the policy has had by that term's end.
+- **A CHANGE is never accepted if a DEL that was removing nothing would then end one of its
+  values.**
+- **A NEW or a CHANGE is never accepted if `*` would price one of its values that looks like a row**
+  of its field, among those for its own term. Which spellings look alike is only tested.
 - **The policy is made of just the accepted changes** that haven't been voided or withdrawn. A held
   or repeated change alters no cover and has no postings, and no change number is accepted twice.
 - **Nothing is erased.** A CHANGE, however late, leaves every field that it doesn't name as it was,
@@ -320,28 +325,32 @@ holds across runs only if the ledger is written and read back rightly. Most of t
 - Billing one policy doesn't touch another's account.
 
 Two checks on the ledger are proved. A change in it passes just when its number is free and it
-contradicts none before it. A policy's periods pass only if they show the cover that its changes
-give, and add up to its charges, term by term. It's only tested that these checks are made on the
-whole ledger, that its TRM records are checked, and that a sound ledger always opens.
+contradicts none before it, even if it would now be held as STALE-DEL or SPELLING. A policy's
+periods pass only if they show the cover that its changes give, and add up to its charges, term by
+term. It's only tested that these checks are made on the whole ledger, that its TRM records are
+checked, and that a sound ledger always opens.
 
 Of the command, it's proved that billing doesn't begin if `--run` differs from the ledger's next
-run. Counting the ledger's runs, and printing that number in END, are only tested.
+run, or if `--after` differs from the checksum that was read from its last END. Counting the
+ledger's runs, reading that checksum and printing END are only tested.
 
 The rest is only tested:
 - reading and writing the records, the rate table and the ledger, and refusing a cut or damaged file
-- the trailers, and the ledger's checksum
+- the trailers, the ledger's checksum, the table's headings, and that only a CANCEL may be 000
 - sorting the changes by policy, handing them to the right account, and the exit codes
 - which changes are reversed and reissued, and how a term's cost is split among postings and periods
 - which reason and explanation a contradictory change gets, and that TOO-LARGE is only given for
   the cover as one of the changes left it
+- the order of STALE-DEL, SPELLING and the holds for a price, and that those two name the first such
+  field
 
 Whole runs are compared with a plain model, through the ledger, with leap days, renewals, lapses,
 withdrawn terms, dated and corrected rates, and every reason for a hold. Others are shuffled and
-split among runs, given a ledger that has lost its last runs, or cut at each line. The built program
-is run on 100,000 policies, and on a fleet of 1,000 cars with 999 changes, 999 terms or a CANCEL
-that withdraws 996. Each takes a second or two.
-It's also run on a table of 336,000 dated rows. If every car's rate also changes in every term, that
-fleet takes about 40 seconds over 400 renewals in one run, and several minutes over 998.
+split among runs, given another book's ledger or one that has lost its last runs, or cut at each
+line. The built program is run on 100,000 policies, and on a fleet of 1,000 cars with 999 changes,
+999 terms or a CANCEL that withdraws 996. Each takes a second or two. It's also run on tables of
+336,000 dated rows and of 300,000 values. If every car's rate also changes in every term, that fleet
+takes about 40 seconds over 400 renewals in one run, and several minutes over 998.
 
 It isn't proved that the program can't panic. Overflow, that each value fits its columns, and that
 each charge from the ledger is dated in a term are checked at run time, and a failure there exits

@@ -1,5 +1,9 @@
 # Reviews
 
+Since these were written, the owner has settled 1: the VOID does bring back the renewals. The
+heading in 3 is now refused. For 7, 9, 11 and 12, README.md gives STALE-DEL, the number 000,
+`--after` and SPELLING, and what each doesn't catch. The other findings stand.
+
 ## 2027-01-09, of b995594
 **No bug found.**
 
