@@ -262,7 +262,6 @@ fn check_spelling(next: Policy, change: Change, rates: RateTable) {
 
   :open(day, _, edits) | :amend(day, edits) = change.action else return
   term = next.term_on(day) else panic("it would have been held as TERM")
-  proof policy.terms_share_no_day(next, term)
   prove every accepted: [Change] {
     if is_policy_of(next, accepted) {
       every other: Term { next.has_term(other) == has_term(accepted, other) }

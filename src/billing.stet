@@ -44,6 +44,7 @@ pub fn rebill(standing: [Charge], due: [Charge], new: Number) -> List<Posting> {
 
   var kept = 0
   while kept < standing.size and kept < due.size and standing[kept] == due[kept] {
+    // The charges that are kept are the same in both lists, so they need no postings.
     invariant standing[..kept] == due[..kept]
 
     kept += 1

@@ -280,7 +280,6 @@ fn charges_of(policy: Policy, annuals: [Annual]) -> List<Charge> {
     passed = until
   }
 
-  proof terms_share_no_day(policy, term)
   if policy.cancellation is some(Cancellation { number, effective }) {
     charges.push(Charge { number, effective, amount: to_cents(exact) - charged })
   }
