@@ -2310,6 +2310,15 @@ test "the model agrees that STALE-DEL comes before SPELLING, and that before the
   })
 }
 
+test "the model agrees that NO-RATE names the first of a form's two unrated values" with scenarios {
+  steps: Steps = [:amend(2, :misspelled, :town), :amend(2, :town, :misspelled)]
+  with_tool(() => {
+    plan = Plan { term: Term { start: :plain, stretch: :day }, steps }
+    ledger = compare_with_model([plan], [Sheet { prices: :no_town }])
+    expect tagged(ledger, "HLD").map(line => "{line[61..]}") == ["CAR1 Sedan", "AREA TOWN"]
+  })
+}
+
 type CarChoice = Choice where it.field != "AREA"
 type CarStep = amend(AnyDate, CarChoice, CarChoice) | void(Target) | end_run
 type CarSteps = List<CarStep> where it.size <= 12

@@ -333,7 +333,8 @@ fn Model.price_problem(self, forms: [Form], all_rows: [Row]) -> Text? {
   for at, form in forms {
     rows = @rows_for(term_of(forms, form), all_rows)
     choices = cover(forms[..at + 1], form.date())
-    if choices.first_where(choice => row_for(rows, choice) is none) is some(unrated) {
+    in_form_order = form.choices().filter(choice => choices.has(choice)) + choices
+    if in_form_order.first_where(choice => row_for(rows, choice) is none) is some(unrated) {
       return "NO-RATE the rate table has no row for {unrated.field} {unrated.value}"
     }
 
