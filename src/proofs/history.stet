@@ -187,6 +187,10 @@ pub proof fn cover_ignores_order(
   prove every number: Int { is_voided(in_order, number) == is_voided(reordered, number) }
 
   // Each policy is what its changes say, and both have the same changes.
+  prove every day: Int { is_canceled(in_order, day) == is_canceled(reordered, day) }
+
+  has_terms_as_sent(first, in_order)
+  has_terms_as_sent(second, reordered)
   prove every day: Day { first.covers(day) == second.covers(day) } by {
     // A day is covered in either just if the changes cover it.
     covers_as_sent(first, in_order, day)
