@@ -13,6 +13,8 @@ pub fn read(edit reader: Reader) -> Change {
 
   policy = reader.name(:policy)
   number = reader.number()
+
+  // Only a CANCEL may be 000. The error is made here, so that it gives the number's columns.
   zero_error = if number == 0 { reader.expected(:number) } else { none }
   word = reader.text(:action)
   if word != "CANCEL" and zero_error is some(error) { fail error }
