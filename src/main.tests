@@ -6,167 +6,29 @@ import ./model {
   AnyDate, Choice, Date, Dated, Form, LaterDate, Model, Prices, Request, Sheet, Start, Stretch,
   Target, Term,
 }
+import ./runs/book { move, until_may }
+import ./runs/tool { refused, tagged }
 import ./samples { rate_table }
+
+// Runs the command once, on a new machine that has just these files.
+pub fn run_main(arguments: Str, files: [(Str, [u8])] = [], input: Str = "") -> CommandResult {
+  var ran = CommandResult {}
+  scenarios.run(main, autostart: false, () => {
+    for (path, contents) in files { write_file(path, contents) }
+    ran = run_command(arguments, input: input)
+  })
+
+  ran
+}
 
 fn with_tool(scene: fn()) {
   scenarios.run(main, autostart: false, files: [("rates", rate_table)], scene)
-}
-
-const until_may = """
-  HDR PA-1001      001 NEW    2026-01-01 2027-01-01
-  FLD CAR1         SEDAN
-  FLD AREA         RURAL
-  HDR PA-1001      002 CHANGE 2026-05-01
-  FLD CAR2         SUV
-
-  """
-
-const move = """
-  HDR PA-1001      003 CHANGE 2026-03-01
-  FLD AREA         CITY
-
-  """
-
-fn tagged(output: Str, tag: Str) -> List<Text> {
-  output.lines().filter(line => line.starts_with(tag)).map(line => "{line}")
-}
-
-test "she reports in June that she moved in March, after adding a car in May" with scenarios {
-  expected = """
-    HDR PA-1001      001 NEW    2026-01-01 2027-01-01
-    FLD CAR1         SEDAN
-    FLD AREA         RURAL
-    ISS PA-1001      001 2026-01-01            365.00
-    HDR PA-1001      002 CHANGE 2026-05-01
-    FLD CAR2         SUV
-    ISS PA-1001      002 2026-05-01            490.00
-    HDR PA-1001      003 CHANGE 2026-03-01
-    FLD AREA         CITY
-    REV PA-1001      002 2026-05-01           -490.00
-    ISS PA-1001      003 2026-03-01            153.00
-    REI PA-1001      002 2026-05-01            735.00
-    PER PA-1001      2026-01-01 2026-03-01            365.00             59.00
-    VAL AREA         RURAL
-    VAL CAR1         SEDAN
-    PER PA-1001      2026-03-01 2026-05-01            547.50             91.50
-    VAL AREA         CITY
-    VAL CAR1         SEDAN
-    PER PA-1001      2026-05-01 2027-01-01           1642.50           1102.50
-    VAL AREA         CITY
-    VAL CAR1         SEDAN
-    VAL CAR2         SUV
-    NET PA-1001                   0.00           1253.00           1253.00
-    END 0000000001 0000000023 0004638125
-
-    """
-  with_tool(() => {
-    write_file("changes", until_may + move)
-    expect run_command("changes --rates rates") == CommandResult { stdout: expected }
-  })
-}
-
-test "each held change gets its reason, and the others are still billed" with scenarios {
-  input = until_may + """
-    HDR PA-2002      002 CANCEL 2026-02-01
-    HDR PA-1001      002 CANCEL 2026-02-01
-    HDR PA-1001      003 CANCEL 2026-02-01
-    HDR PA-1001      004 CANCEL 2027-01-01
-    HDR PA-1001      005 CHANGE 2026-05-01
-    FLD CAR2         MOPED
-    HDR PA-1001      006 CHANGE 2026-04-01
-    DEL CAR2
-    HDR PA-1001      007 CHANGE 2026-04-01
-    FLD AREA         MOON
-    HDR PA-1001      008 NEW    2026-04-01 2026-10-01
-    FLD AREA         CITY
-    HDR PA-1001      009 CANCEL 2026-12-31
-    HDR PA-1001      010 CANCEL 2026-12-31
-    HDR PA-2002      001 NEW    2026-04-01 2026-03-01
-    FLD AREA         CITY
-
-    """
-  with_tool(() => {
-    run = run_command("--rates rates", input: input)
-    expect run.exit_code == 1 and run.stderr == "sequencer: held 10 changes; see the HLD records\n"
-    expect tagged(run.stdout, "HLD") == [
-      "HLD PA-1001      002 REUSED    a different change already has this number",
-      "HLD PA-1001      003 ERASES    it would erase change 002",
-      "HLD PA-1001      004 TERM      its date is outside the policy's term",
-      "HLD PA-1001      005 SAME-DAY  change 002 alters CAR2 differently on that date",
-      "HLD PA-1001      006 NO-FIELD  the policy has no CAR2 to remove on that date",
-      "HLD PA-1001      007 NO-RATE   the rate table has no row for AREA MOON",
-      "HLD PA-1001      008 OPEN      change 001 has already opened this policy",
-      "HLD PA-1001      010 CANCELED  change 009 has canceled the policy by that date",
-      "HLD PA-2002      002 NO-POLICY no NEW has opened this policy",
-      "HLD PA-2002      001 TERM      the policy has to expire after it starts",
-    ]
-    expect tagged(run.stdout, "NET")
-      == ["NET PA-1001                   0.00            852.00            852.00"]
-  })
-}
-
-test "the largest premium fits its columns, and a larger one is held" with scenarios {
-  input = """
-    HDR P            001 NEW    0001-01-01 9999-12-31
-    FLD A            x
-    HDR P            002 CHANGE 2026-01-01
-    FLD B            x
-    HDR P            003 CANCEL 0001-01-01
-
-    """
-  with_tool(() => {
-    write_file("rates", "field,value,charge,factor\nA,*,99999999.99,\nB,*,0.01,\n")
-    expect run_command("--rates rates", input: input).stdout.lines()[2..6] == [
-      "ISS P            001 0001-01-01   999899725927.41",
-      "HLD P            002 TOO-LARGE the annual premium would be over 99999999.99",
-      "HDR P            003 CANCEL 0001-01-01",
-      "ISS P            003 0001-01-01  -999899725927.41",
-    ]
-  })
-}
-
-test "names and values that fill their columns survive a hold and the ledger" with scenarios {
-  value = "ü".repeat(20)
-  input = """
-    HDR 123456789012 001 NEW    2026-01-01 2027-01-01
-    FLD ABCDEFGHIJKL {value}
-    HDR 123456789012 002 CHANGE 2026-02-01
-    FLD abcdefghijkl {value}
-
-    """
-  held = "HLD 123456789012 002 NO-RATE   the rate table has no row for abcdefghijkl {value}"
-  with_tool(() => {
-    write_file("rates", "field,value,charge,factor\nABCDEFGHIJKL,{value},365,\n")
-    write_file("ledger", run_command("--rates rates", input: input).stdout)
-    expect run_command("--rates rates --ledger ledger", input: input).stdout
-      == "DUP 123456789012 001\n{held}\nEND 0000000002 0000000002 3734449990\n"
-  })
 }
 
 test "nothing is billed without a rate table" with scenarios {
   with_tool(() => {
     ran = run_command("", input: until_may)
     expect ran.exit_code == 2 and ran.stdout == ""
-  })
-}
-
-test "a later run bills the difference from what the ledger says was charged" with scenarios {
-  with_tool(() => {
-    may = run_command("--rates rates", input: until_may).stdout
-    write_file("ledger", may)
-    june = run_command("--rates rates --ledger ledger", input: move).stdout
-    expect june.lines()[2..5] == [
-      "REV PA-1001      002 2026-05-01           -490.00",
-      "ISS PA-1001      003 2026-03-01            153.00",
-      "REI PA-1001      002 2026-05-01            735.00",
-    ]
-    expect tagged(june, "NET")
-      == ["NET PA-1001                 855.00            398.00           1253.00"]
-
-    write_file("ledger", may + june)
-    expect run_command("--rates rates --ledger ledger", input: until_may + move) == CommandResult {
-      stdout: "DUP PA-1001      001\nDUP PA-1001      002\nDUP PA-1001      003\nEND 0000000003 0000000003 0553288554\n",
-    }
   })
 }
 
@@ -440,32 +302,6 @@ test "two years that an earlier version billed at 731.00 are corrected by the ne
       == ["NET PA-1                    731.00             -1.00            730.00"]
     expect Ledger.read(ledger + ran.stdout).next_run() == 3
   })
-}
-
-test "a held cancellation goes through once the later change is voided" with scenarios {
-  cancel = "HDR PA-1001      003 CANCEL 2026-03-01\n"
-  void = "HDR PA-1001      004 VOID   002\n"
-  with_tool(() => {
-    write_file("ledger", run_command("--rates rates", input: until_may + cancel).stdout)
-    input = "{void}{cancel}HDR PA-1001      005 VOID   002\n"
-    expect run_command("--rates rates --ledger ledger", input: input).stdout == """
-      HDR PA-1001      004 VOID   002
-      REV PA-1001      002 2026-05-01           -490.00
-      HDR PA-1001      003 CANCEL 2026-03-01
-      ISS PA-1001      003 2026-03-01           -306.00
-      HLD PA-1001      005 NO-CHANGE change 002 isn't a CHANGE or a CANCEL that's in force
-      PER PA-1001      2026-01-01 2026-03-01            365.00             59.00
-      VAL AREA         RURAL
-      VAL CAR1         SEDAN
-      NET PA-1001                 855.00           -796.00             59.00
-      END 0000000002 0000000009 0818082690
-
-      """
-  })
-}
-
-fn refused(message: Str) -> CommandResult {
-  CommandResult { exit_code: 2, stderr: "sequencer: {message}\n" }
 }
 
 test "nothing is billed if an input can't be read in full" with scenarios {
