@@ -7,6 +7,7 @@ import ./model {
   Target, Term,
 }
 import ./runs/book { move, until_may }
+import ./runs/plans { Plan, Step, Steps }
 import ./runs/tool { refused, tagged }
 import ./samples { rate_table }
 
@@ -1724,53 +1725,6 @@ test "a CANCEL may have the number 000, and is then repeated, voided and reused 
   })
 }
 
-// `reuse` sends a request under an earlier form's number, and `resend` sends that form again.
-// `cancel` sends a CANCEL under the number 000. `end_run` leaves the later forms for the next run.
-type Step =
-  | send(Request)
-  | amend(Date, Choice, Choice)
-  | renew(LaterDate, Stretches)
-  | amend_later(LaterDate, Choice, Choice)
-  | cancel(AnyDate)
-  | reuse(Target, Request)
-  | resend(Target)
-  | end_run
-
-type Stretches = Int where 1 <= it <= 4
-type Steps = List<Step> where it.size <= 24
-
-// What's sent for one policy. `early` comes before its NEW.
-data Plan { term: Term, early: Request? = none, steps: Steps }
-
-fn Plan.runs(self) -> List<List<Form>> {
-  var sent: List<Form> = [Form { number: 1, request: :open }], runs: List<List<Form>> = [sent]
-  if @early is some(request) { runs[0].insert(0, Form { number: 999, request }) }
-  for step in @steps {
-    number = sent.size + 1
-    form = match step {
-      :send(request) => Form { number, request }
-      :amend(date, first, second) => Form { number, request: :amend(date, first, second) }
-      :renew(date, length) => Form { number, request: :renew(date, min(date + length, 14)) }
-      :amend_later(date, first, second) => Form { number, request: :amend(date, first, second) }
-      :cancel(date) => Form { number: 0, request: :cancel(date) }
-      :reuse(target, request) => {
-        numbered = sent.filter(earlier => earlier.number > 0)
-        Form { number: numbered[target % numbered.size].number, request }
-      }
-      :resend(target) => sent[target % sent.size]
-      :end_run => {
-        runs.push([])
-        continue
-      }
-    }
-
-    sent.push(form)
-    runs[runs.size - 1].push(form)
-  }
-
-  runs
-}
-
 // Sends the policies' forms by turns, with the next of `tables` in each run. It expects each run to
 // print just what the model does, and returns the ledger.
 fn compare_with_model(plans: [Plan], tables: [Sheet]) -> Text {
@@ -1800,14 +1754,6 @@ fn compare_with_model(plans: [Plan], tables: [Sheet]) -> Text {
   }
 
   ledger
-}
-
-test "run after run, two policies' records match a plain model" (
-  first: Plan,
-  second: Plan,
-  tables: List<Sheet>,
-) with scenarios {
-  with_tool(() => _ = compare_with_model([first, second], tables))
 }
 
 test "rows from after a policy's last start alter none of its records, whenever they're added" (
@@ -1966,38 +1912,6 @@ test "a ledger is refused if a character is wrong in any of its records" (
   })
 }
 
-// Generated steps can't be relied on to reach all of these.
-test "the model agrees on every kind of term, change of rates and hold" with scenarios {
-  term = Term { start: each(Start.all), stretch: each(Stretch.all) }
-  steps: Steps = [
-    :amend(6, :suv, :town),
-    :amend(6, :city, :city),
-    :amend(4, :no_moped, :no_moped),
-    :send(:cancel(5)),
-    :end_run,
-    :amend(4, :moped, :moped),
-    :send(:open),
-    :reuse(1, :cancel(7)),
-    :end_run,
-    :amend(3, :city, :city),
-    :end_run,
-    :send(:cancel(7)),
-    :send(:void(2)),
-    :send(:void(2)),
-    :end_run,
-    :send(:cancel(7)),
-    :amend(7, :suv, :suv),
-    :amend(1, :suv, :suv),
-  ]
-  with_tool(() => {
-    plan = Plan { term, early: :cancel(3), steps }
-    tables: List<Prices> = [:usual, :dearer_sedan, :no_town, :huge_moped, :dearer_suv]
-    ledger = compare_with_model([plan], tables.map(prices => Sheet { prices }))
-    expect tagged(ledger, "HLD").map(line => "{line[21..30].trim()}").join(" ")
-      == "NO-POLICY SAME-DAY NO-FIELD ERASES OPEN REUSED NO-RATE TOO-LARGE NO-CHANGE CANCELED TERM"
-  })
-}
-
 // The rates rise on the second term's first day, and on the day after the third's.
 fn risen_sheet(term: Term, prices: Prices) -> Sheet {
   rise = Dated {
@@ -2143,15 +2057,6 @@ test "the model agrees that STALE-DEL comes before SPELLING, and that before the
     ledger = compare_with_model([Plan { term, steps }], tables)
     expect tagged(ledger, "HLD").map(line => "{line[21..30].trim()}").join(" ")
       == "NO-FIELD STALE-DEL SPELLING NO-RATE SPELLING"
-  })
-}
-
-test "the model agrees that NO-RATE names the first of a form's two unrated values" with scenarios {
-  steps: Steps = [:amend(2, :misspelled, :town), :amend(2, :town, :misspelled)]
-  with_tool(() => {
-    plan = Plan { term: Term { start: :plain, stretch: :day }, steps }
-    ledger = compare_with_model([plan], [Sheet { prices: :no_town }])
-    expect tagged(ledger, "HLD").map(line => "{line[61..]}") == ["CAR1 Sedan", "AREA TOWN"]
   })
 }
 

@@ -1,4 +1,5 @@
 // Runs the command, and reads what it printed. The tests in this folder do that, by subject.
+import crc
 import server/scenarios { CommandResult }
 import ../main { run_main }
 import ../samples { rate_table }
@@ -40,4 +41,37 @@ pub fn is_refused(ran: CommandResult) -> Bool { ran.exit_code == 2 and ran.stdou
 
 pub fn tagged(output: Str, tag: Str) -> List<Text> {
   output.lines().filter(line => line.starts_with(tag)).map(line => "{line}")
+}
+
+// The cells that tests read, with the columns that README.md gives them.
+pub table Cell   | first: Size | last: Size {
+  tag            | 1           | 3
+  field          | 5           | 16
+  change_date    | 29          | 38
+  posting_amount | 33          | 49
+  hold_reason    | 22          | 30
+  hold_words     | 32          | 121
+  period_start   | 18          | 27
+  period_end     | 29          | 38
+  term_start     | 22          | 31
+  term_expiry    | 33          | 42
+  term_premium   | 80          | 96
+  net_premium    | 54          | 70
+  end_count      | 16          | 25
+  end_checksum   | 27          | 36
+}
+
+// Returns a cell without its padding.
+pub fn cell(record: Str, which: Cell) -> Text {
+  record.first_bytes(which.last)[which.first - 1..].trim()
+}
+
+// Returns the code of each HLD record, with spaces between them.
+pub fn hold_reasons(output: Str) -> Text {
+  tagged(output, "HLD").map(record => cell(record, :hold_reason)).join(" ")
+}
+
+// Returns a run's END. Takes how many records the run has, and all of the ledger that's above it.
+pub fn end_record(number: Int, records: Int, above: Str) -> Text {
+  "END {number.zero_pad(10)} {records.zero_pad(10)} {Int(crc.crc32(0, above)).zero_pad(10)}"
 }
