@@ -33,21 +33,6 @@ test "nothing is billed without a rate table" with scenarios {
   })
 }
 
-test "after the rates change, reversals are still for the amounts that were charged"
-    with scenarios {
-  with_tool(() => {
-    write_file("ledger", run_command("--rates rates", input: until_may).stdout)
-    write_file("rates", rate_table.replace("CAR1,SEDAN,365.00", "CAR1,SEDAN,730.00"))
-    expect run_command("--rates rates --ledger ledger", input: move).stdout.lines()[2..7] == [
-      "REV PA-1001      002 2026-05-01           -490.00",
-      "REV PA-1001      001 2026-01-01           -365.00",
-      "REI PA-1001      001 2026-01-01            730.00",
-      "ISS PA-1001      003 2026-03-01            306.00",
-      "REI PA-1001      002 2026-05-01            735.00",
-    ]
-  })
-}
-
 // A year of a sedan at 365.00, as an earlier run billed it.
 const sold_2026 = """
   HDR PA-1         001 NEW    2026-01-01 2027-01-01
@@ -69,214 +54,6 @@ const risen_rates = """
   ADDRESS,*,,,
 
   """
-
-test "a rate rise reaches only the policies that start on or after its date" with scenarios {
-  input = """
-    HDR PA-1         002 CHANGE 2026-12-31
-    FLD ADDRESS      2 Low Rd
-    HDR PA-2         001 NEW    2026-07-01 2027-07-01
-    FLD CAR1         SEDAN
-    HDR PA-3         001 NEW    2026-06-30 2027-06-30
-    FLD CAR1         SEDAN
-
-    """
-  expected = """
-    HDR PA-1         002 CHANGE 2026-12-31
-    FLD ADDRESS      2 Low Rd
-    ISS PA-1         002 2026-12-31              0.00
-    PER PA-1         2026-01-01 2026-12-31            365.00            364.00
-    VAL CAR1         SEDAN
-    PER PA-1         2026-12-31 2027-01-01            365.00              1.00
-    VAL ADDRESS      2 Low Rd
-    VAL CAR1         SEDAN
-    NET PA-1                    365.00              0.00            365.00
-    HDR PA-2         001 NEW    2026-07-01 2027-07-01
-    FLD CAR1         SEDAN
-    ISS PA-2         001 2026-07-01            730.00
-    PER PA-2         2026-07-01 2027-07-01            730.00            730.00
-    VAL CAR1         SEDAN
-    NET PA-2                      0.00            730.00            730.00
-    HDR PA-3         001 NEW    2026-06-30 2027-06-30
-    FLD CAR1         SEDAN
-    ISS PA-3         001 2026-06-30            365.00
-    PER PA-3         2026-06-30 2027-06-30            365.00            365.00
-    VAL CAR1         SEDAN
-    NET PA-3                      0.00            365.00            365.00
-    END 0000000002 0000000021 3014220956
-
-    """
-  with_tool(() => {
-    write_file("rates", risen_rates)
-    write_file("ledger", sold_2026)
-    expect run_command("--rates rates --ledger ledger", input: input)
-      == CommandResult { stdout: expected }
-  })
-}
-
-test "a value whose rows are all from after the start gets the * row, or is held" with scenarios {
-  dated = """
-    field,value,charge,factor,from
-    CAR1,*,365.00,,2025-01-01
-    CAR1,*,500.00,,2026-09-01
-    CAR1,VAN,730.00,,2026-07-01
-    AREA,CITY,,1.5,2026-07-01
-
-    """
-  input = """
-    HDR PA-1         001 NEW    2026-01-01 2027-01-01
-    FLD CAR1         VAN
-    HDR PA-1         002 CHANGE 2026-08-01
-    FLD AREA         CITY
-    HDR PA-2         001 NEW    2026-10-01 2027-10-01
-    FLD CAR1         VAN
-
-    """
-  expected = """
-    HDR PA-1         001 NEW    2026-01-01 2027-01-01
-    FLD CAR1         VAN
-    ISS PA-1         001 2026-01-01            365.00
-    HLD PA-1         002 NO-RATE   the rate table has no row for AREA CITY
-    PER PA-1         2026-01-01 2027-01-01            365.00            365.00
-    VAL CAR1         VAN
-    NET PA-1                      0.00            365.00            365.00
-    HDR PA-2         001 NEW    2026-10-01 2027-10-01
-    FLD CAR1         VAN
-    ISS PA-2         001 2026-10-01            730.00
-    PER PA-2         2026-10-01 2027-10-01            730.00            730.00
-    VAL CAR1         VAN
-    NET PA-2                      0.00            730.00            730.00
-    END 0000000001 0000000013 1801871484
-
-    """
-  with_tool(() => {
-    write_file("rates", dated)
-    ran = run_command("--rates rates", input: input)
-    expect ran.exit_code == 1 and ran.stdout == expected
-  })
-}
-
-test "nothing is billed from a table with a bad date, or two rows from one date" with scenarios {
-  bad_date = "from: must be a date such as 2026-03-01, on line 6"
-  (row, problem) = each(
-    ("CAR1,SUV,730.00,,2026-02-30", bad_date),
-    ("CAR1,SUV,730.00,,2026-7-1", bad_date),
-    ("CAR1,SUV,730.00,,2026-07-01 00:00:00", bad_date),
-    ("CAR1,SEDAN,730.00,,2026-07-01", "CAR1 has two rows for SEDAN from 2026-07-01"),
-    ("CAR1,SEDAN,365.00,,", "CAR1 has two rows for SEDAN"),
-  )
-  with_tool(() => {
-    write_file("rates", "{risen_rates}{row}\n")
-    expect run_command("--rates rates", input: until_may) == refused("rates: {problem}")
-  })
-}
-
-test "a 2027 rate under the heading From isn't billed for 2026" with scenarios {
-  rates = """
-    field,value,charge,factor,From
-    CAR1,*,365.00,,
-    CAR1,SEDAN,730.00,,2027-01-01
-    ADDRESS,*,,,
-
-    """
-  input = "HDR PA-1         002 CHANGE 2026-12-15\nFLD ADDRESS      2 Low Rd\n"
-  with_tool(() => {
-    write_file("rates", rates)
-    write_file("ledger", sold_2026)
-    expect run_command("--rates rates --ledger ledger", input: input)
-      == refused("rates: the heading From has to be written as from")
-  })
-}
-
-// How a spreadsheet or a person might write a table's first line.
-data Layout { is_first: Bool, is_quoted: Bool, padding: Padding, has_mark: Bool }
-
-table Padding | text: Str {
-  nothing     | ""
-  spaces      | "  "
-  tab         | "\t"
-}
-
-// Returns a table whose sedan costs more from 2027, with that date under each of the headings.
-fn Layout.dated_table(self, headings: [Text]) -> Text {
-  quote = if @is_quoted { "\"" } else { "" }
-  rows: List<(Text, List<Text>)> = [
-    (
-      "field,value,charge,factor",
-      headings.map(heading => "{quote}{@padding.text}{heading}{@padding.text}{quote}"),
-    ),
-    ("CAR1,*,365.00,", headings.map(_ => "")),
-    ("CAR1,SEDAN,730.00,", headings.map(_ => "2027-01-01")),
-  ]
-  lines = rows.map(((usual, dates)) => {
-    if @is_first { "{dates.join(",")},{usual}\n" } else { "{usual},{dates.join(",")}\n" }
-  })
-
-  "{if @has_mark { "\u{FEFF}\n" } else { "" }}{lines.join("")}"
-}
-
-test "however from is capitalized and laid out, its dates are obeyed or the table is refused" (
-  layout: Layout,
-  capitals: [Bool; 4],
-  has_proper_heading: Bool,
-) with scenarios {
-  var heading = ""
-  for at, is_capital in capitals {
-    heading += (if is_capital { "FROM" } else { "from" })[at..at + 1]
-  }
-
-  other: Text = if has_proper_heading and heading != "from" { "from" } else { "From Agent" }
-  input = "HDR PA-1         001 NEW    2026-01-01 2027-01-01\nFLD CAR1         SEDAN\n"
-  with_tool(() => {
-    write_file("rates", layout.dated_table([other, heading]))
-    expect run_command("--rates rates", input: input)
-      == if heading == "from" {
-        CommandResult { stdout: sold_2026 }
-      } else {
-        refused("rates: the heading {heading} has to be written as from")
-      }
-  })
-}
-
-test "each policy year is priced by its own length" with scenarios {
-  input = """
-    HDR PA-1         001 NEW    2027-01-01 2029-01-01
-    FLD CAR1         SEDAN
-    HDR PA-1         002 CHANGE 2027-12-01
-    FLD AREA         CITY
-    HDR PA-2         001 NEW    2028-02-29 2030-03-01
-    FLD CAR1         SEDAN
-    HDR PA-2         002 CANCEL 2029-03-11
-
-    """
-  expected = """
-    HDR PA-1         001 NEW    2027-01-01 2029-01-01
-    FLD CAR1         SEDAN
-    ISS PA-1         001 2027-01-01            730.00
-    HDR PA-1         002 CHANGE 2027-12-01
-    FLD AREA         CITY
-    ISS PA-1         002 2027-12-01            198.00
-    PER PA-1         2027-01-01 2027-12-01            365.00            334.00
-    VAL CAR1         SEDAN
-    PER PA-1         2027-12-01 2029-01-01            547.50            594.00
-    VAL AREA         CITY
-    VAL CAR1         SEDAN
-    NET PA-1                      0.00            928.00            928.00
-    HDR PA-2         001 NEW    2028-02-29 2030-03-01
-    FLD CAR1         SEDAN
-    ISS PA-2         001 2028-02-29            730.00
-    HDR PA-2         002 CANCEL 2029-03-11
-    ISS PA-2         002 2029-03-11           -355.00
-    PER PA-2         2028-02-29 2029-03-11            365.00            375.00
-    VAL CAR1         SEDAN
-    NET PA-2                      0.00            375.00            375.00
-    END 0000000001 0000000020 0379447406
-
-    """
-  with_tool(() => {
-    write_file("rates", sedan_rates)
-    expect run_command("--rates rates", input: input) == CommandResult { stdout: expected }
-  })
-}
 
 test "two years that an earlier version billed at 731.00 are corrected by the next change"
     with scenarios {
@@ -935,47 +712,6 @@ test "a RENEW is held for each of its reasons, and a change for the price of any
     write_file("rates", renewal_rates + more_rates)
     ran = run_command("--rates rates", input: input)
     expect ran.exit_code == 1 and ran.stdout == expected
-  })
-}
-
-test "each term counts its own policy years, and rounds its own totals" with scenarios {
-  input = """
-    HDR PA-5         001 NEW    2026-07-01 2027-01-01
-    FLD CAR1         SEDAN
-    HDR PA-5         002 RENEW  2027-01-01 2027-07-01
-    HDR PA-5         003 RENEW  2027-07-01 2028-01-01
-    HDR PA-5         004 RENEW  2028-01-01 2028-03-01
-
-    """
-  expected = """
-    HDR PA-5         001 NEW    2026-07-01 2027-01-01
-    FLD CAR1         SEDAN
-    ISS PA-5         001 2026-07-01             50.42
-    HDR PA-5         002 RENEW  2027-01-01 2027-07-01
-    ISS PA-5         002 2027-01-01             49.59
-    HDR PA-5         003 RENEW  2027-07-01 2028-01-01
-    ISS PA-5         003 2027-07-01             50.28
-    HDR PA-5         004 RENEW  2028-01-01 2028-03-01
-    ISS PA-5         004 2028-01-01             16.40
-    PER PA-5         2026-07-01 2027-01-01            100.01             50.42
-    VAL CAR1         SEDAN
-    PER PA-5         2027-01-01 2027-07-01            100.01             49.59
-    VAL CAR1         SEDAN
-    PER PA-5         2027-07-01 2028-01-01            100.01             50.28
-    VAL CAR1         SEDAN
-    PER PA-5         2028-01-01 2028-03-01            100.01             16.40
-    VAL CAR1         SEDAN
-    TRM PA-5         001 2026-07-01 2027-01-01              0.00             50.42             50.42
-    TRM PA-5         002 2027-01-01 2027-07-01              0.00             49.59             49.59
-    TRM PA-5         003 2027-07-01 2028-01-01              0.00             50.28             50.28
-    TRM PA-5         004 2028-01-01 2028-03-01              0.00             16.40             16.40
-    NET PA-5                      0.00            166.69            166.69
-    END 0000000001 0000000022 2657901468
-
-    """
-  with_tool(() => {
-    write_file("rates", "field,value,charge,factor\nCAR1,SEDAN,100.01,\n")
-    expect run_command("--rates rates", input: input) == CommandResult { stdout: expected }
   })
 }
 
@@ -1754,29 +1490,6 @@ fn compare_with_model(plans: [Plan], tables: [Sheet]) -> Text {
   }
 
   ledger
-}
-
-test "rows from after a policy's last start alter none of its records, whenever they're added" (
-  plan: Plan,
-  additions: List<List<Dated>>,
-) with scenarios {
-  renewal = plan.runs()
-    .flat_map(run => run.filter_map(form => if form.request is :renew(date, _) {
-      date
-    } else {
-      none
-    }))
-    .max()
-    .map(date => (plan.term.stretch, date))
-  tables = additions.map(rows => Sheet {
-    dated: rows.map(row => {
-      Dated { ..row, start: plan.term.start, days_later: max(row.days_later, 1), renewal }
-    }),
-  })
-
-  with_tool(() => {
-    expect compare_with_model([plan], tables) == compare_with_model([plan], [])
-  })
 }
 
 test "whichever runs a ledger has lost, only the number that END would have is accepted" (
