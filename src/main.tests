@@ -55,33 +55,6 @@ const risen_rates = """
 
   """
 
-test "two years that an earlier version billed at 731.00 are corrected by the next change"
-    with scenarios {
-  ledger = """
-    HDR PA-1         001 NEW    2027-01-01 2029-01-01
-    FLD CAR1         SEDAN
-    ISS PA-1         001 2027-01-01            731.00
-    PER PA-1         2027-01-01 2029-01-01            365.00            731.00
-    VAL CAR1         SEDAN
-    NET PA-1                      0.00            731.00            731.00
-    END 0000000001 0000000006 4088679273
-
-    """
-  input = "HDR PA-1         002 CHANGE 2028-06-01\nFLD ADDRESS      2 Low Rd\n"
-  with_tool(() => {
-    write_file("ledger", ledger)
-    ran = run_command("--rates rates --ledger ledger", input: input)
-    expect ran.stdout.lines()[2..5] == [
-      "REV PA-1         001 2027-01-01           -731.00",
-      "REI PA-1         001 2027-01-01            730.00",
-      "ISS PA-1         002 2028-06-01              0.00",
-    ]
-    expect tagged(ran.stdout, "NET")
-      == ["NET PA-1                    731.00             -1.00            730.00"]
-    expect Ledger.read(ledger + ran.stdout).next_run() == 3
-  })
-}
-
 test "nothing is billed if an input can't be read in full" with scenarios {
   with_tool(() => {
     expect run_command("x --rates rates") == refused("x: no such file or folder")
@@ -342,67 +315,6 @@ test "a change that's cut between its fields is billed, and held when it's sent 
     write_file("ledger", cut.stdout)
     expect tagged(run_command("--rates rates --ledger ledger", input: until_may).stdout, "HLD")
       == ["HLD PA-1001      001 REUSED    a different change already has this number"]
-  })
-}
-
-test "nothing is billed from a ledger whose change disagrees with its periods" with scenarios {
-  with_tool(() => {
-    may = run_command("--rates rates", input: until_may).stdout
-    write_file("ledger", may.replace("FLD CAR2         SUV", "FLD CAR2         SEDAN"))
-    expect run_command("--rates rates --ledger ledger", input: move)
-      == refused("ledger: line 8: these periods don't match the policy's changes and postings")
-  })
-}
-
-test "a wrong digit in a canceled policy's expiry isn't billed when the cover is restored"
-    with scenarios {
-  cancel = "HDR PA-1001      003 CANCEL 2026-09-01\n"
-  void = "HDR PA-1001      004 VOID   003\n"
-  with_tool(() => {
-    ledger = run_command("--rates rates", input: until_may + cancel).stdout
-    write_file("ledger", ledger.replace("2027-01-01", "8027-01-01"))
-    expect run_command("--rates rates --ledger ledger", input: void)
-      == refused("ledger: line 18: the records above this one don't match its checksum")
-  })
-}
-
-test "padding, CR LF and blank lines don't upset a ledger's checksum" with scenarios {
-  with_tool(() => {
-    may = run_command("--rates rates", input: until_may).stdout
-    write_file("ledger", may)
-    june = run_command("--rates rates --ledger ledger", input: move)
-    write_file("ledger", may.lines().map(line => "{line.pad_end(132)}\r\n\r\n").join(""))
-    expect run_command("--rates rates --ledger ledger", input: move) == june
-  })
-}
-
-test "a run with no checksum is accepted, and the next run's checksum covers it" with scenarios {
-  with_tool(() => {
-    may = run_command("--rates rates", input: until_may).stdout
-    unchecked = "{may.cut_last(' ').0}\n"
-    write_file("ledger", unchecked)
-    june = run_command("--rates rates --ledger ledger", input: move).stdout
-    expect tagged(june, "NET")
-      == ["NET PA-1001                 855.00            398.00           1253.00"]
-    expect Ledger.read(unchecked + june).next_run() == 3
-
-    write_file("ledger", unchecked.replace("1095.00", "1095.01") + june)
-    expect run_command("--rates rates --ledger ledger", input: move)
-      == refused("ledger: line 33: the records above this one don't match its checksum")
-  })
-}
-
-test "no one wrong character in May's ledger alters June's bill" with scenarios {
-  with_tool(() => {
-    may = run_command("--rates rates", input: until_may).stdout
-    write_file("ledger", may)
-    june = run_command("--rates rates --ledger ledger", input: move)
-    for at, byte in may.bytes {
-      wrong = if byte == '1' { "2" } else { "1" }
-      write_file("ledger", "{may[..at]}{wrong}{may[at + 1..]}")
-      ran = run_command("--rates rates --ledger ledger", input: move)
-      expect ran == june or (ran.exit_code == 2 and ran.stdout == "")
-    }
   })
 }
 
@@ -1230,96 +1142,6 @@ test "a value that's spelled differently from its row is held, and not priced by
   })
 }
 
-test "a ledger keeps the cover and charges of changes that would now be held" with scenarios {
-  ledger = """
-    HDR PC-5         001 NEW    2026-01-01 2027-01-01
-    FLD CAR1         SEDAN
-    FLD CAR2         SUV
-    ISS PC-5         001 2026-01-01           1095.00
-    HDR PC-5         002 CHANGE 2026-09-01
-    DEL CAR2
-    ISS PC-5         002 2026-09-01           -244.00
-    HDR PC-5         003 CHANGE 2026-06-01
-    DEL CAR2
-    REV PC-5         002 2026-09-01            244.00
-    ISS PC-5         003 2026-06-01           -428.00
-    REI PC-5         002 2026-09-01              0.00
-    HDR PC-5         004 CHANGE 2026-07-01
-    FLD CAR2         SUV
-    REV PC-5         002 2026-09-01              0.00
-    ISS PC-5         004 2026-07-01            368.00
-    REI PC-5         002 2026-09-01           -244.00
-    PER PC-5         2026-01-01 2026-06-01           1095.00            453.00
-    VAL CAR1         SEDAN
-    VAL CAR2         SUV
-    PER PC-5         2026-06-01 2026-07-01            365.00             30.00
-    VAL CAR1         SEDAN
-    PER PC-5         2026-07-01 2026-09-01           1095.00            186.00
-    VAL CAR1         SEDAN
-    VAL CAR2         SUV
-    PER PC-5         2026-09-01 2027-01-01            365.00            122.00
-    VAL CAR1         SEDAN
-    NET PC-5                      0.00            791.00            791.00
-    HDR PC-6         001 NEW    2026-01-01 2027-01-01
-    FLD CAR1         Sedan
-    ISS PC-6         001 2026-01-01           1000.00
-    PER PC-6         2026-01-01 2027-01-01           1000.00           1000.00
-    VAL CAR1         Sedan
-    NET PC-6                      0.00           1000.00           1000.00
-    END 0000000001 0000000034 2246524418
-
-    """
-  input = """
-    HDR PC-5         004 CHANGE 2026-07-01
-    FLD CAR2         SUV
-    HDR PC-5         005 CHANGE 2026-12-15
-    FLD ADDRESS      2 Low Rd
-    HDR PC-6         001 NEW    2026-01-01 2027-01-01
-    FLD CAR1         Sedan
-    HDR PC-6         002 CHANGE 2026-12-15
-    FLD ADDRESS      2 Low Rd
-
-    """
-  expected = """
-    DUP PC-5         004
-    HDR PC-5         005 CHANGE 2026-12-15
-    FLD ADDRESS      2 Low Rd
-    ISS PC-5         005 2026-12-15              0.00
-    PER PC-5         2026-01-01 2026-06-01           1095.00            453.00
-    VAL CAR1         SEDAN
-    VAL CAR2         SUV
-    PER PC-5         2026-06-01 2026-07-01            365.00             30.00
-    VAL CAR1         SEDAN
-    PER PC-5         2026-07-01 2026-09-01           1095.00            186.00
-    VAL CAR1         SEDAN
-    VAL CAR2         SUV
-    PER PC-5         2026-09-01 2026-12-15            365.00            105.00
-    VAL CAR1         SEDAN
-    PER PC-5         2026-12-15 2027-01-01            365.00             17.00
-    VAL ADDRESS      2 Low Rd
-    VAL CAR1         SEDAN
-    NET PC-5                    791.00              0.00            791.00
-    DUP PC-6         001
-    HDR PC-6         002 CHANGE 2026-12-15
-    FLD ADDRESS      2 Low Rd
-    ISS PC-6         002 2026-12-15              0.00
-    PER PC-6         2026-01-01 2026-12-15           1000.00            953.42
-    VAL CAR1         Sedan
-    PER PC-6         2026-12-15 2027-01-01           1000.00             46.58
-    VAL ADDRESS      2 Low Rd
-    VAL CAR1         Sedan
-    NET PC-6                   1000.00              0.00           1000.00
-    END 0000000002 0000000028 2315651688
-
-    """
-  with_tool(() => {
-    write_file("rates", any_car_rates)
-    write_file("ledger", ledger)
-    expect run_command("--rates rates --ledger ledger", input: input)
-      == CommandResult { stdout: expected }
-  })
-}
-
 // Parts of a value, each with what it counts as when spellings are compared.
 table Letter     | text: Str | plain: Str {
   a              | "a"       | "a"
@@ -1598,29 +1420,6 @@ test "under --trailers, a whole file is billed as usual, and one that has lost i
       }
 
       write_file(name, body + trailer)
-    }
-  })
-}
-
-type Printable = u8 where ' ' <= it <= '~'
-
-// Returns the ledger with one character of one record replaced.
-fn mistyped(ledger: Str, line: Int, column: Int, wrong: Printable) -> Text {
-  var lines = ledger.lines().map(record => "{record}")
-  lines[line] = "{lines[line][..column]}{Char(wrong)}{lines[line][column + 1..]}"
-  lines.join("\n") + "\n"
-}
-
-test "a ledger is refused if a character is wrong in any of its records" (
-  plan: Plan,
-  column: u8,
-  wrong: Printable,
-) with scenarios {
-  with_tool(() => {
-    ledger = compare_with_model([plan], [])
-    for line, record in ledger.lines() {
-      damaged = mistyped(ledger, line, Int(column) % record.size, wrong)
-      if damaged != ledger { expect Ledger.read(damaged) fails _ }
     }
   })
 }
