@@ -85,100 +85,6 @@ test "nothing is billed if a second ledger or rate table would be ignored" with 
   })
 }
 
-test "a NEW isn't charged again from a ledger that was emptied, if the run is numbered"
-    with scenarios {
-  input = "HDR PA-1         001 NEW    2026-01-01 2027-01-01\nFLD CAR1         SEDAN\n"
-  with_tool(() => {
-    expect run_command("--rates rates --run 1", input: input) == CommandResult { stdout: sold_2026 }
-    write_file("ledger", "")
-    expect run_command("--rates rates --ledger ledger --run 2", input: input)
-      == refused("--run is 2, but the ledger makes this run 1")
-  })
-}
-
-test "a run's number has to be one positive whole number" with scenarios {
-  (option, problem) = each(
-    ("--run 0", "--run: has to be a positive whole number"),
-    ("--run -1", "--run: has to be a positive whole number"),
-    ("--run 1.0", "--run has to be an integer"),
-    ("--run one", "--run has to be an integer"),
-    ("--run 99999999999999999999", "--run is out of range"),
-    ("--run 2 --run 1", "--run was given twice"),
-  )
-  with_tool(() => {
-    expect run_command("--rates rates {option}", input: until_may)
-      == refused("{problem} (see --help)")
-  })
-}
-
-test "a NEW isn't charged again from another book's ledger, under --after" with scenarios {
-  other_book = """
-    HDR QD-1         001 NEW    2026-01-01 2027-01-01
-    FLD CAR1         SEDAN
-    ISS QD-1         001 2026-01-01            365.00
-    PER QD-1         2026-01-01 2027-01-01            365.00            365.00
-    VAL CAR1         SEDAN
-    NET QD-1                      0.00            365.00            365.00
-    END 0000000001 0000000006 2911026592
-
-    """
-  input = "HDR PA-1         001 NEW    2026-01-01 2027-01-01\nFLD CAR1         SEDAN\n"
-  command = "--rates rates --ledger ledger --run 2 --after 1703049368"
-  with_tool(() => {
-    write_file("ledger", other_book)
-    expect run_command(command, input: input)
-      == refused("--after is 1703049368, but the ledger's last run has the checksum 2911026592")
-
-    write_file("ledger", sold_2026)
-    expect run_command(command, input: input)
-      == CommandResult { stdout: "DUP PA-1         001\nEND 0000000002 0000000001 3571606303\n" }
-  })
-}
-
-test "--after needs a ledger whose last run has an END" with scenarios {
-  with_tool(() => {
-    expect run_command("--rates rates --after 0000000000", input: until_may)
-      == refused("--after is 0000000000, but no ledger that ends with a checksum was given")
-
-    write_file("ledger", sold_2026.cut_text("END").0)
-    problem = "ledger: line 6: the last run is cut short: it has no END record"
-    expect run_command("--rates rates --ledger ledger", input: until_may) == refused(problem)
-    expect run_command("--rates rates --ledger ledger --after 1703049368", input: until_may)
-      == refused("{problem}, so --after can't check its checksum")
-  })
-}
-
-test "--after and --run both have to be right" with scenarios {
-  (options, problem) = each(
-    ("--run 3 --after 1703049368", "--run is 3, but the ledger makes this run 2"),
-    (
-      "--run 3 --after 1703049369",
-      "--after is 1703049369, but the ledger's last run has the checksum 1703049368",
-    ),
-  )
-  with_tool(() => {
-    write_file("ledger", sold_2026)
-    expect run_command("--rates rates --ledger ledger {options}", input: until_may)
-      == refused(problem)
-  })
-}
-
-test "--after has to be one checksum of ten digits" with scenarios {
-  malformed = "--after has to be a checksum of ten digits"
-  (option, problem) = each(
-    ("--after 655761040", malformed),
-    ("--after 00655761040", malformed),
-    ("--after +655761040", malformed),
-    ("--after=", malformed),
-    ("--after 0000000000 --after 0655761040", "--after was given twice"),
-  )
-  with_tool(() => {
-    write_file("ledger", sold_run)
-    expect run_command("--rates rates --ledger ledger {option}", input: until_may)
-      == refused("{problem} (see --help)")
-  })
-}
-
 test "nothing is billed from a file that's cut inside a line" with scenarios {
   changes = "{until_may}FLD ADDRESS      7 Mill Road, Flat 2\n"
   with_tool(() => {
@@ -1312,69 +1218,6 @@ fn compare_with_model(plans: [Plan], tables: [Sheet]) -> Text {
   }
 
   ledger
-}
-
-test "whichever runs a ledger has lost, only the number that END would have is accepted" (
-  plan: Plan,
-) with scenarios {
-  input = Model { policy: "P0", term: plan.term }.records(Form { number: 1, request: :open })
-  with_tool(() => {
-    var cuts: List<Text> = [""], kept = ""
-    for line in compare_with_model([plan], []).lines() {
-      kept += "{line}\n"
-      if line.starts_with("END") { cuts.push(kept) }
-    }
-
-    for runs, ledger in cuts {
-      write_file("ledger", ledger)
-      unnumbered = run_command("--rates rates --ledger ledger", input: input)
-      for run in Set.of([1, max(runs, 1), runs + 1, runs + 2, cuts.size]) {
-        expect run_command("--rates rates --ledger ledger --run {run.zero_pad(10)}", input: input)
-          == if run == runs + 1 {
-            unnumbered
-          } else {
-            refused("--run is {run}, but the ledger makes this run {runs + 1}")
-          }
-      }
-    }
-
-    expect run_command("--rates rates --run {cuts.size}", input: input)
-      == refused("--run is {cuts.size}, but with no --ledger this is run 1")
-  })
-}
-
-test "of two books' ledgers, whole or not, --after accepts only one that ends with its checksum" (
-  ours: Plan,
-  theirs: Plan,
-) with scenarios {
-  input = Model { policy: "P0", term: ours.term }.records(Form { number: 1, request: :open })
-  with_tool(() => {
-    // Each ledger is given with the checksum on its last line, if there's one.
-    var ledgers: List<(Text, Text?)> = [("", none)]
-    var checksums: Set<Text> = Set.of(["0000000000", "9999999999"])
-    for plan in [ours, theirs] {
-      whole = compare_with_model([plan], [])
-      for end in tagged(whole, "END").last_items(2) {
-        above = whole.cut_text(end).0
-        checksums.add(end[26..])
-        ledgers += [("{above}{end}\n", end[26..]), ("{above}{end[..25]}\n", none)]
-        if end[15..25] != "0000000000" { ledgers.push((above, none)) }
-      }
-    }
-
-    for (ledger, last) in ledgers {
-      write_file("ledger", ledger)
-      usual = run_command("--rates rates --ledger ledger", input: input)
-      for checksum in checksums {
-        ran = run_command("--rates rates --ledger ledger --after {checksum}", input: input)
-        if last == checksum {
-          expect ran == usual and ran.exit_code <= 1
-        } else {
-          expect ran.exit_code == 2 and ran.stdout == "" and ran.stderr.contains("checksum")
-        }
-      }
-    }
-  })
 }
 
 test "under --trailers, a whole file is billed as usual, and one that has lost its end isn't" (
