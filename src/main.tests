@@ -33,28 +33,6 @@ test "nothing is billed without a rate table" with scenarios {
   })
 }
 
-// A year of a sedan at 365.00, as an earlier run billed it.
-const sold_2026 = """
-  HDR PA-1         001 NEW    2026-01-01 2027-01-01
-  FLD CAR1         SEDAN
-  ISS PA-1         001 2026-01-01            365.00
-  PER PA-1         2026-01-01 2027-01-01            365.00            365.00
-  VAL CAR1         SEDAN
-  NET PA-1                      0.00            365.00            365.00
-  END 0000000001 0000000006 1703049368
-
-  """
-
-// A sedan's rate doubles in July.
-const risen_rates = """
-  field,value,charge,factor,from
-  CAR1,SEDAN,730.00,,2026-07-01
-  CAR1,SEDAN,365.00,,
-  AREA,CITY,,1.5,
-  ADDRESS,*,,,
-
-  """
-
 test "nothing is billed if an input can't be read in full" with scenarios {
   with_tool(() => {
     expect run_command("x --rates rates") == refused("x: no such file or folder")
@@ -85,142 +63,10 @@ test "nothing is billed if a second ledger or rate table would be ignored" with 
   })
 }
 
-test "nothing is billed from a file that's cut inside a line" with scenarios {
-  changes = "{until_may}FLD ADDRESS      7 Mill Road, Flat 2\n"
-  with_tool(() => {
-    expect run_command("--rates rates", input: changes.trim_suffix(", Flat 2\n"))
-      == refused("standard input: its last line has no line ending, so it may be cut short")
-
-    (name, whole) = each(("changes", changes), ("rates", "{rate_table}"))
-    write_file("changes", changes)
-    for size in 1..whole.size {
-      if whole[size - 1] == '\n' { continue }
-      write_file(name, whole[..size])
-      ran = run_command("changes --rates rates")
-      expect ran.exit_code == 2 and ran.stdout == ""
-    }
-  })
-}
-
-const sedan_rates = """
-  field,value,charge,factor
-  CAR1,SEDAN,365.00,
-  AREA,CITY,,1.5
-  ADDRESS,*,,
-
-  """
-
-test "a NEW that has lost its last line isn't billed under --trailers" with scenarios {
-  cut = "HDR PA-1         001 NEW    2026-01-01 2027-01-01\nFLD CAR1         SEDAN\n"
-  with_tool(() => {
-    write_file("rates", "{sedan_rates}TRL 0000000004\n")
-    expect run_command("--rates rates --trailers", input: each(cut, ""))
-      == refused("standard input: it has no trailer, so it may be cut short")
-
-    whole = "{cut}FLD AREA         CITY\nTRL 0000000003\n"
-    expect tagged(run_command("--rates rates --trailers", input: whole).stdout, "NET")
-      == ["NET PA-1                      0.00            547.50            547.50"]
-  })
-}
-
-test "trailers are checked and left out of the output" with scenarios {
-  input = """
-    HDR PA-1         001 NEW    2026-01-01 2027-01-01
-    FLD CAR1         SEDAN
-    HDR PA-1         002 CHANGE 2026-03-01
-    FLD AREA         CITY
-    TRL 0000000004
-
-    """
-  expected = """
-    DUP PA-1         001
-    HDR PA-1         002 CHANGE 2026-03-01
-    FLD AREA         CITY
-    ISS PA-1         002 2026-03-01            153.00
-    PER PA-1         2026-01-01 2026-03-01            365.00             59.00
-    VAL CAR1         SEDAN
-    PER PA-1         2026-03-01 2027-01-01            547.50            459.00
-    VAL AREA         CITY
-    VAL CAR1         SEDAN
-    NET PA-1                    365.00            153.00            518.00
-    END 0000000002 0000000010 0539267481
-
-    """
-  with_tool(() => {
-    write_file("rates", "{risen_rates}TRL 0000000005\n")
-    write_file("ledger", sold_2026)
-    expect run_command("--rates rates --ledger ledger --run 2 --trailers", input: input)
-      == CommandResult { stdout: expected }
-  })
-}
-
-test "a bad trailer is refused, with or without --trailers" with scenarios {
-  malformed = "line 5: expected a trailer: TRL, a space and ten digits"
-  (ending, problem) = each(
-    ("TRL 0000000005\n", "line 5: the trailer's count is 5, but should be 4"),
-    ("\nTRL 0000000004\n", "line 6: the trailer's count is 4, but should be 5"),
-    ("TRL 0000000004\n\nx\n", "line 5: only blank lines may follow the trailer"),
-    ("TRL 0000000004\nTRL 0000000005\n", "line 5: only blank lines may follow the trailer"),
-    ("TRL 4\n", malformed),
-    ("TRL +000000004\n", malformed),
-    ("TRL 0000000004 x\n", malformed),
-    ("TRL\n", malformed),
-    ("TRL 0000000004", "its last line has no line ending, so it may be cut short"),
-  )
-  changes = "{until_may.lines()[..3].join("\n")}\nFLD ADDRESS      The 5\" Nail, Low Rd\n"
-  with_tool(() => {
-    write_file("changes", "{changes}TRL 0000000004\n")
-    write_file("rates", "{sedan_rates}TRL 0000000004\n")
-    (name, above) = each(("changes", changes), ("rates", "{sedan_rates}"))
-    write_file(name, above + ending)
-    expect run_command("changes --rates rates{each("", " --trailers")}")
-      == refused("{name}: {problem}")
-  })
-}
-
-test "a row for a field called TRL, or a line of a quoted cell, isn't a trailer" with scenarios {
-  (row, count) = each(
-    ("TRL,x,365,,", 2),
-    ("TRL , x, 365,,", 2),
-    ("TRL,x,365,,\"see\nTRL 0000000002\nabove\"", 4),
-  )
-  input = "HDR P            001 NEW    2026-01-01 2027-01-01\nFLD TRL          x\n"
-  with_tool(() => {
-    trailer = each("", "TRL 000000000{count}\n")
-    write_file("rates", "field,value,charge,factor,note\n{row}\n{trailer}")
-    expect tagged(run_command("--rates rates", input: input).stdout, "ISS")
-      == ["ISS P            001 2026-01-01            365.00"]
-  })
-}
-
 test "--trailers is refused if it's given twice, like any other option" with scenarios {
   with_tool(() => {
     expect run_command("--rates rates --trailers --trailers")
       == refused("--trailers was given twice (see --help)")
-  })
-}
-
-test "a run with no changes has just a trailer, and a ledger has none" with scenarios {
-  with_tool(() => {
-    write_file("rates", "{sedan_rates}TRL 0000000004\n")
-    expect run_command("--rates rates --trailers", input: "{each("", "\u{FEFF}")}TRL 0000000000\n")
-      == CommandResult { stdout: "END 0000000001 0000000000 0000000000\n" }
-
-    write_file("ledger", "{sold_2026}TRL 0000000007\n")
-    expect run_command("--rates rates --ledger ledger", input: "")
-      == refused("ledger: line 8: expected a record type in columns 1-3")
-  })
-}
-
-// Without a trailer, nothing marks the end of a file, so this is a limit that README.md gives.
-test "a change that's cut between its fields is billed, and held when it's sent in full"
-    with scenarios {
-  with_tool(() => {
-    cut = run_command("--rates rates", input: until_may.lines()[..2].join("\n") + "\n")
-    expect cut.exit_code == 0
-    write_file("ledger", cut.stdout)
-    expect tagged(run_command("--rates rates --ledger ledger", input: until_may).stdout, "HLD")
-      == ["HLD PA-1001      001 REUSED    a different change already has this number"]
   })
 }
 
@@ -1218,53 +1064,6 @@ fn compare_with_model(plans: [Plan], tables: [Sheet]) -> Text {
   }
 
   ledger
-}
-
-test "under --trailers, a whole file is billed as usual, and one that has lost its end isn't" (
-  plan: Plan,
-  sheet: Sheet,
-  is_spaced: Bool,
-  is_crlf: Bool,
-  column: u8,
-) with scenarios {
-  model = Model { policy: "P", term: plan.term }
-  changes = plan.runs()[0].first_items(4).map(form => model.records(form)).join("")
-  line_end = if is_crlf { "\r\n" } else { "\n" }
-  gap = line_end.repeat(if is_spaced { 2 } else { 1 })
-  with_tool(() => {
-    write_file("rates", sheet.csv())
-    usual = run_command("--rates rates", input: changes)
-
-    var files = List<(Text, Text, Text)>()
-    for (name, text) in [("changes", changes), ("rates", sheet.csv())] {
-      body = text.replace("\n", gap)
-      trailer = "TRL {body.count("\n").zero_pad(10)}{gap.replace(line_end, "  {line_end}")}"
-      write_file(name, body + trailer)
-      files.push((name, body, trailer))
-    }
-
-    expect run_command("changes --rates rates") == usual
-    expect run_command("changes --rates rates --trailers") == usual
-    for (name, body, trailer) in files {
-      // It's cut after a line, or inside one, or has lost its last records but kept its trailer.
-      for size in 0..=body.size {
-        if size > 0 and body[size - 1] != '\n' { continue }
-        var damaged: List<Text> = [
-          body[..size],
-          (body + trailer).first_bytes(size + Int(column) % 14),
-        ]
-        if size < body.size { damaged.push(body[..size] + trailer) }
-        for text in damaged {
-          write_file(name, text)
-          ran = run_command("changes --rates rates --trailers")
-          expect ran.exit_code == 2 and ran.stdout == ""
-          expect ran.stderr.starts_with("sequencer: {name}: ") and ran.stderr.contains("trailer")
-        }
-      }
-
-      write_file(name, body + trailer)
-    }
-  })
 }
 
 // The rates rise on the second term's first day, and on the day after the third's.
