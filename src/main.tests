@@ -120,172 +120,6 @@ const renewed_run = """
 
   """
 
-const moved_run = """
-  HDR PA-1         004 CHANGE 2026-11-01
-  FLD AREA         CITY
-  REV PA-1         003 2027-02-01           -668.00
-  REV PA-1         002 2027-01-01           -730.00
-  ISS PA-1         004 2026-11-01             30.50
-  REI PA-1         002 2027-01-01           1095.00
-  REI PA-1         003 2027-02-01           1002.00
-  PER PA-1         2026-01-01 2026-11-01            365.00            304.00
-  VAL AREA         RURAL
-  VAL CAR1         SEDAN
-  PER PA-1         2026-11-01 2027-01-01            547.50             91.50
-  VAL AREA         CITY
-  VAL CAR1         SEDAN
-  PER PA-1         2027-01-01 2027-02-01           1095.00             93.00
-  VAL AREA         CITY
-  VAL CAR1         SEDAN
-  PER PA-1         2027-02-01 2028-01-01           2190.00           2004.00
-  VAL AREA         CITY
-  VAL CAR1         SEDAN
-  VAL CAR2         SUV
-  TRM PA-1         001 2026-01-01 2027-01-01            365.00             30.50            395.50
-  TRM PA-1         002 2027-01-01 2028-01-01           1398.00            699.00           2097.00
-  NET PA-1                   1763.00            729.50           2492.50
-  END 0000000003 0000000023 1480019919
-
-  """
-
-const voided_run = """
-  HLD PA-1         005 ERASES    it would erase change 003
-  HDR PA-1         006 VOID   003
-  REV PA-1         003 2027-02-01          -1002.00
-  HDR PA-1         007 VOID   002
-  REV PA-1         002 2027-01-01          -1095.00
-  DUP PA-1         002
-  HDR PA-1         008 RENEW  2027-01-01 2027-07-01
-  ISS PA-1         008 2027-01-01            543.00
-  PER PA-1         2026-01-01 2026-11-01            365.00            304.00
-  VAL AREA         RURAL
-  VAL CAR1         SEDAN
-  PER PA-1         2026-11-01 2027-01-01            547.50             91.50
-  VAL AREA         CITY
-  VAL CAR1         SEDAN
-  PER PA-1         2027-01-01 2027-07-01           1095.00            543.00
-  VAL AREA         CITY
-  VAL CAR1         SEDAN
-  TRM PA-1         001 2026-01-01 2027-01-01            395.50              0.00            395.50
-  TRM PA-1         002 2027-01-01 2028-01-01           2097.00          -2097.00              0.00
-  TRM PA-1         008 2027-01-01 2027-07-01              0.00            543.00            543.00
-  NET PA-1                   2492.50          -1554.00            938.50
-  END 0000000004 0000000021 3235219834
-
-  """
-
-test "a renewal is priced as of its own start, for the cover that's carried into it"
-    with scenarios {
-  input = """
-    HDR PA-1         002 RENEW  2027-01-01 2028-01-01
-    HDR PA-1         003 CHANGE 2027-02-01
-    FLD CAR2         SUV
-
-    """
-  with_tool(() => {
-    write_file("rates", renewal_rates)
-    write_file("ledger", sold_run)
-    expect run_command("--rates rates --ledger ledger --run 2", input: input)
-      == CommandResult { stdout: renewed_run }
-  })
-}
-
-test "a November move that's reported after the renewal reaches the new term too" with scenarios {
-  input = """
-    HDR PA-1         004 CHANGE 2026-11-01
-    FLD AREA         CITY
-
-    """
-  with_tool(() => {
-    write_file("rates", renewal_rates)
-    write_file("ledger", sold_run + renewed_run)
-    expect run_command("--rates rates --ledger ledger --run 3", input: input)
-      == CommandResult { stdout: moved_run }
-  })
-}
-
-test "a RENEW is voided once its term has no changes, and another takes its days" with scenarios {
-  input = """
-    HDR PA-1         005 VOID   002
-    HDR PA-1         006 VOID   003
-    HDR PA-1         007 VOID   002
-    HDR PA-1         002 RENEW  2027-01-01 2028-01-01
-    HDR PA-1         008 RENEW  2027-01-01 2027-07-01
-
-    """
-  with_tool(() => {
-    write_file("rates", renewal_rates)
-    write_file("ledger", sold_run + renewed_run + moved_run)
-    ran = run_command("--rates rates --ledger ledger --run 4", input: input)
-    expect ran.exit_code == 1 and ran.stdout == voided_run
-  })
-}
-
-test "a change in a lapse is held, until a late RENEW fills it" with scenarios {
-  input = """
-    HDR PA-2         001 NEW    2026-01-01 2027-01-01
-    FLD CAR1         SEDAN
-    FLD AREA         RURAL
-    HDR PA-2         002 RENEW  2028-01-01 2029-01-01
-    HDR PA-2         003 CHANGE 2028-01-01
-    FLD AREA         TOWN
-    HDR PA-2         004 CHANGE 2027-06-01
-    FLD AREA         CITY
-    HDR PA-2         005 RENEW  2027-01-11 2028-01-01
-    HDR PA-2         004 CHANGE 2027-06-01
-    FLD AREA         CITY
-
-    """
-  expected = """
-    HDR PA-2         001 NEW    2026-01-01 2027-01-01
-    FLD CAR1         SEDAN
-    FLD AREA         RURAL
-    ISS PA-2         001 2026-01-01            365.00
-    HDR PA-2         002 RENEW  2028-01-01 2029-01-01
-    ISS PA-2         002 2028-01-01            730.00
-    HDR PA-2         003 CHANGE 2028-01-01
-    FLD AREA         TOWN
-    ISS PA-2         003 2028-01-01            146.00
-    HLD PA-2         004 TERM      its date is outside the policy's term
-    HDR PA-2         005 RENEW  2027-01-11 2028-01-01
-    REV PA-2         003 2028-01-01           -146.00
-    REV PA-2         002 2028-01-01           -730.00
-    ISS PA-2         005 2027-01-11            710.00
-    REI PA-2         002 2028-01-01            730.00
-    REI PA-2         003 2028-01-01            146.00
-    HDR PA-2         004 CHANGE 2027-06-01
-    FLD AREA         CITY
-    REV PA-2         003 2028-01-01           -146.00
-    REV PA-2         002 2028-01-01           -730.00
-    ISS PA-2         004 2027-06-01            214.00
-    REI PA-2         002 2028-01-01           1095.00
-    REI PA-2         003 2028-01-01           -219.00
-    PER PA-2         2026-01-01 2027-01-01            365.00            365.00
-    VAL AREA         RURAL
-    VAL CAR1         SEDAN
-    PER PA-2         2027-01-11 2027-06-01            730.00            282.00
-    VAL AREA         RURAL
-    VAL CAR1         SEDAN
-    PER PA-2         2027-06-01 2028-01-01           1095.00            642.00
-    VAL AREA         CITY
-    VAL CAR1         SEDAN
-    PER PA-2         2028-01-01 2029-01-01            876.00            876.00
-    VAL AREA         TOWN
-    VAL CAR1         SEDAN
-    TRM PA-2         001 2026-01-01 2027-01-01              0.00            365.00            365.00
-    TRM PA-2         005 2027-01-11 2028-01-01              0.00            924.00            924.00
-    TRM PA-2         002 2028-01-01 2029-01-01              0.00            876.00            876.00
-    NET PA-2                      0.00           2165.00           2165.00
-    END 0000000001 0000000039 1996830044
-
-    """
-  with_tool(() => {
-    write_file("rates", renewal_rates)
-    ran = run_command("--rates rates", input: input)
-    expect ran.exit_code == 1 and ran.stdout == expected
-  })
-}
-
 test "a CANCEL withdraws a RENEW from the same run, which then has no TRM" with scenarios {
   input = """
     HDR PA-3         001 NEW    2026-01-01 2027-01-01
@@ -321,77 +155,6 @@ test "a CANCEL withdraws a RENEW from the same run, which then has no TRM" with 
     write_file("rates", renewal_rates)
     ran = run_command("--rates rates", input: input)
     expect ran.exit_code == 1 and ran.stdout == expected
-  })
-}
-
-test "a RENEW is held for each of its reasons, and a change for the price of any term"
-    with scenarios {
-  input = """
-    HDR PA-4         002 RENEW  2027-01-01 2028-01-01
-    HDR PA-4         001 NEW    2026-01-01 2027-01-01
-    FLD CAR1         SEDAN
-    FLD AREA         RURAL
-    HDR PA-4         002 RENEW  2027-01-01 2027-01-01
-    HDR PA-4         002 RENEW  2025-06-01 2026-06-01
-    HDR PA-4         002 RENEW  2027-01-01 2028-01-01
-    HDR PA-4         003 RENEW  2026-12-31 2029-01-01
-    HDR PA-4         003 CHANGE 2026-03-01
-    FLD CAR2         JET
-    HDR PA-4         003 CHANGE 2026-03-01
-    FLD CAR2         VAN
-
-    """
-  expected = """
-    HLD PA-4         002 NO-POLICY no NEW has opened this policy
-    HDR PA-4         001 NEW    2026-01-01 2027-01-01
-    FLD CAR1         SEDAN
-    FLD AREA         RURAL
-    ISS PA-4         001 2026-01-01            365.00
-    HLD PA-4         002 TERM      the policy has to expire after it starts
-    HLD PA-4         002 TERM      its date is outside the policy's term
-    HDR PA-4         002 RENEW  2027-01-01 2028-01-01
-    ISS PA-4         002 2027-01-01            730.00
-    HLD PA-4         003 OVERLAP   it overlaps the term of change 001
-    HLD PA-4         003 TOO-LARGE the annual premium would be over 99999999.99
-    HLD PA-4         003 NO-RATE   the rate table has no row for CAR2 VAN
-    PER PA-4         2026-01-01 2027-01-01            365.00            365.00
-    VAL AREA         RURAL
-    VAL CAR1         SEDAN
-    PER PA-4         2027-01-01 2028-01-01            730.00            730.00
-    VAL AREA         RURAL
-    VAL CAR1         SEDAN
-    TRM PA-4         001 2026-01-01 2027-01-01              0.00            365.00            365.00
-    TRM PA-4         002 2027-01-01 2028-01-01              0.00            730.00            730.00
-    NET PA-4                      0.00           1095.00           1095.00
-    END 0000000001 0000000021 3154793917
-
-    """
-  more_rates = """
-    CAR2,JET,1000.00,,
-    CAR2,JET,99999999.99,,2027-01-01
-    CAR2,VAN,500.00,,2027-01-01
-
-    """
-  with_tool(() => {
-    write_file("rates", renewal_rates + more_rates)
-    ran = run_command("--rates rates", input: input)
-    expect ran.exit_code == 1 and ran.stdout == expected
-  })
-}
-
-test "nothing is billed if a RENEW has a field" with scenarios {
-  input = """
-    HDR PA-6         001 NEW    2026-01-01 2027-01-01
-    FLD CAR1         SEDAN
-    FLD AREA         RURAL
-    HDR PA-6         002 RENEW  2027-01-01 2028-01-01
-    FLD AREA         CITY
-
-    """
-  with_tool(() => {
-    write_file("rates", renewal_rates)
-    expect run_command("--rates rates", input: input)
-      == refused("standard input: line 5: expected a HDR record")
   })
 }
 
@@ -1085,39 +848,6 @@ fn risen_sheet(term: Term, prices: Prices) -> Sheet {
   }
 }
 
-const renewal_steps: Steps = [
-  :renew(11, 3),
-  :amend_later(11, :moped, :town),
-  :amend_later(9, :city, :city),
-  :end_run,
-  :renew(9, 2),
-  :amend(5, :city, :city),
-  :renew(8, 4),
-  :send(:cancel(10)),
-  :send(:void(2)),
-  :end_run,
-  :amend_later(12, :suv, :no_moped),
-  :end_run,
-  :send(:void(5)),
-  :renew(8, 3),
-  :amend_later(12, :suv, :no_moped),
-  :send(:cancel(13)),
-  :send(:renew(13, 14)),
-]
-
-test "the model agrees on every kind of renewal, lapse and hold" with scenarios {
-  term = Term { start: each(Start.all), stretch: each(Stretch.all) }
-  with_tool(() => {
-    tables: List<Prices> = [:usual, :dearer_sedan, :huge_moped, :dearer_suv]
-    ledger = compare_with_model(
-      [Plan { term, early: :renew(8, 9), steps: renewal_steps }],
-      tables.map(prices => risen_sheet(term, prices)),
-    )
-    expect tagged(ledger, "HLD").map(line => "{line[21..30].trim()}").join(" ")
-      == "NO-POLICY TERM OVERLAP ERASES ERASES TOO-LARGE CANCELED"
-  })
-}
-
 // The moped is added while the renewals are withdrawn, and is carried into them when they return.
 const withdrawal_steps: Steps = [
   :renew(11, 3),
@@ -1287,73 +1017,6 @@ test "a CANCEL in any of three terms costs what voiding first does, at corrected
   term = Term { start: each(Start.all), stretch: each(Stretch.all) }
   plan = Plan { term, steps: withdrawal_steps }
   with_tool(() => compare_with_voiding_first(plan, risen_sheet(term, :dearer_sedan)))
-}
-
-// Takes the periods of one term, each a PER record and its VAL records. Returns the changes that
-// give a policy of its own the same cover.
-fn as_separate_policy(periods: [List<Str>], expiry: Str) -> Text {
-  var input = "", had = List<Str>()
-  for at, period in periods {
-    from = period[0][17..27]
-    action = if at == 0 { "NEW    {from} {expiry}" } else { "CHANGE {from}" }
-    input += "HDR ALONE        {(at + 1).zero_pad(3)} {action}\n"
-    fields = period[1..].map(record => record[4..16])
-    for record in period[1..] { input += "FLD{record[3..]}\n" }
-    for field in had.filter(field => not fields.has(field)) { input += "DEL {field}\n" }
-    had = fields
-  }
-
-  end = periods[periods.size - 1][0][28..38]
-  if end != expiry { input += "HDR ALONE        999 CANCEL {end}\n" }
-  input
-}
-
-// Sends a plan in one run, and then each of its terms as a policy of its own.
-fn compare_with_separate_policies(plan: Plan, sheet: Sheet) {
-  model = Model { policy: "P", term: plan.term }
-  write_file("rates", sheet.csv())
-  sent = plan.runs().flat_map(run => run.map(form => model.records(form)))
-  output = run_command("--rates rates", input: sent.join("")).stdout
-
-  var periods = List<List<Str>>()
-  for record in output.lines() {
-    if record.starts_with("PER") { periods.push([]) }
-    if record[..3] is "PER" | "VAL" { periods[periods.size - 1].push(record) }
-  }
-
-  for total in tagged(output, "TRM") {
-    (start, expiry) = (total[21..31], total[32..42])
-    own = periods.filter(period => start <= period[0][17..27] < expiry)
-    if own.is_empty() {
-      expect total[79..].trim() == "0.00"
-      continue
-    }
-
-    // The separate policy isn't even shown the rows from after its start.
-    rows = sheet.csv().lines().filter(row => (row.cut_last(',').1 else "") <= start)
-    rates = "field,value,charge,factor,from\n{rows.join("\n")}\n"
-
-    // A value may be carried into a term where it would be held as SPELLING, so one is renamed.
-    write_file("rates", rates.replace("Sedan", "SALOON"))
-    input = as_separate_policy(own, expiry).replace("Sedan", "SALOON")
-    alone = run_command("--rates rates", input: input).stdout
-    expect tagged(alone, "PER").map(record => "{record[17..]}")
-      == own.map(period => "{period[0][17..]}")
-    expect tagged(alone, "NET")[0][53..] == total[79..]
-  }
-}
-
-test "each term costs what a separate policy would, whatever rows come after its start" (
-  plan: Plan,
-  sheet: Sheet,
-) with scenarios {
-  with_tool(() => {
-    compare_with_separate_policies(plan, sheet)
-    compare_with_separate_policies(
-      Plan { ..plan, steps: renewal_steps },
-      risen_sheet(plan.term, sheet.prices),
-    )
-  })
 }
 
 test "the cover and the premium are the same in whatever order the changes arrive" with scenarios {

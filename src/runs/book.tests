@@ -17,7 +17,7 @@ pub const move = """
 
   """
 
-pub const sedan = "FLD CAR1         SEDAN\n"
+const sedan = "FLD CAR1         SEDAN\n"
 
 // Returns the NEW of a policy for 2026.
 pub fn opening(policy: Str = "PA-1", fields: Str = sedan) -> Text {
@@ -34,6 +34,9 @@ pub fn sold(policy: Str = "PA-1", fields: Str = sedan) -> Text {
     + "\nNET {name}              0.00            365.00            365.00\n"
   "{records}{end_record(1, records.count("\n"), records)}\n"
 }
+
+// The same, in the country. Its checksum is 0655761040.
+pub const sold_rural = sold(fields: "{sedan}FLD AREA         RURAL\n")
 
 // Returns the usual table with a column `from`, and with these rows above its own.
 pub fn rates_with(rows: [Str]) -> Text {

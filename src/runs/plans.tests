@@ -1,6 +1,7 @@
 // What's sent for one policy over several runs, in a form that tests can draw or write by hand.
 import ../model {
-  AnyDate, Choice, Date, Form, LaterDate, Model, Request, Start, Stretch, Target, Term,
+  AnyDate, Choice, Date, Dated, Form, LaterDate, Model, Prices, Request, Sheet, Start, Stretch,
+  Target, Term,
 }
 
 // `send` can make any form, but a drawn one is often held for its dates. So CHANGEs and RENEWs are
@@ -59,3 +60,22 @@ pub fn Plan.records(self) -> List<Text> {
 
 // The test is run once for each start and each length.
 pub fn each_term() -> Term { Term { start: each(Start.all), stretch: each(Stretch.all) } }
+
+// The rates rise on the second term's first day, and on the day after the third's.
+pub fn risen_sheet(term: Term, prices: Prices) -> Sheet {
+  rise = Dated {
+    choice: :sedan,
+    is_for_any: false,
+    charge: 500_01,
+    start: term.start,
+    days_later: 0,
+  }
+
+  Sheet {
+    prices,
+    dated: [
+      Dated { ..rise, renewal: (term.stretch, 9) },
+      Dated { ..rise, charge: 600_00, days_later: 1, renewal: (term.stretch, 11) },
+    ],
+  }
+}

@@ -1,7 +1,7 @@
 // `--run` and `--after` refuse a ledger that's sound, but isn't the one that the caller meant.
 import server/scenarios
 import ../model { Form, Model }
-import ./book { opening, sedan, sold, until_may }
+import ./book { opening, sold, sold_rural, until_may }
 import ./comparison { compare_with_model }
 import ./plans { Plan }
 import ./tool { cell, is_refused, printed, refused, run, tagged }
@@ -86,10 +86,7 @@ test "--after has to be one checksum of ten digits" {
     ("--after=", malformed),
     ("--after 0000000000 --after 0655761040", "--after was given twice"),
   )
-
-  // This ledger's checksum is 0655761040.
-  ledger = sold(fields: "{sedan}FLD AREA         RURAL\n")
-  expect run(until_may, ledger: ledger, options: option) == refused("{problem} (see --help)")
+  expect run(until_may, ledger: sold_rural, options: option) == refused("{problem} (see --help)")
 }
 
 test "of two books' ledgers, whole or not, --after accepts only one that ends with its checksum" (

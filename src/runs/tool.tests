@@ -45,7 +45,6 @@ pub fn tagged(output: Str, tag: Str) -> List<Text> {
 
 // The cells that tests read, with the columns that README.md gives them.
 pub table Cell   | first: Size | last: Size {
-  tag            | 1           | 3
   field          | 5           | 16
   change_date    | 29          | 38
   posting_amount | 33          | 49
