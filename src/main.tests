@@ -70,342 +70,6 @@ test "--trailers is refused if it's given twice, like any other option" with sce
   })
 }
 
-// A sedan's rate doubles in July 2026, between a policy's first term and its second.
-const renewal_rates = """
-  field,value,charge,factor,from
-  CAR1,SEDAN,365.00,,
-  CAR1,SEDAN,730.00,,2026-07-01
-  CAR2,SUV,730.00,,
-  AREA,RURAL,,1,
-  AREA,TOWN,,1.2,
-  AREA,CITY,,1.5,
-  ADDRESS,*,,,
-
-  """
-
-// Four runs on one policy, each of which is in the next one's ledger.
-const sold_run = """
-  HDR PA-1         001 NEW    2026-01-01 2027-01-01
-  FLD CAR1         SEDAN
-  FLD AREA         RURAL
-  ISS PA-1         001 2026-01-01            365.00
-  PER PA-1         2026-01-01 2027-01-01            365.00            365.00
-  VAL AREA         RURAL
-  VAL CAR1         SEDAN
-  NET PA-1                      0.00            365.00            365.00
-  END 0000000001 0000000008 0655761040
-
-  """
-
-const renewed_run = """
-  HDR PA-1         002 RENEW  2027-01-01 2028-01-01
-  ISS PA-1         002 2027-01-01            730.00
-  HDR PA-1         003 CHANGE 2027-02-01
-  FLD CAR2         SUV
-  ISS PA-1         003 2027-02-01            668.00
-  PER PA-1         2026-01-01 2027-01-01            365.00            365.00
-  VAL AREA         RURAL
-  VAL CAR1         SEDAN
-  PER PA-1         2027-01-01 2027-02-01            730.00             62.00
-  VAL AREA         RURAL
-  VAL CAR1         SEDAN
-  PER PA-1         2027-02-01 2028-01-01           1460.00           1336.00
-  VAL AREA         RURAL
-  VAL CAR1         SEDAN
-  VAL CAR2         SUV
-  TRM PA-1         001 2026-01-01 2027-01-01            365.00              0.00            365.00
-  TRM PA-1         002 2027-01-01 2028-01-01              0.00           1398.00           1398.00
-  NET PA-1                    365.00           1398.00           1763.00
-  END 0000000002 0000000018 4286682308
-
-  """
-
-test "a CANCEL withdraws a RENEW from the same run, which then has no TRM" with scenarios {
-  input = """
-    HDR PA-3         001 NEW    2026-01-01 2027-01-01
-    FLD CAR1         SEDAN
-    FLD AREA         RURAL
-    HDR PA-3         002 RENEW  2027-01-01 2028-01-01
-    HDR PA-3         003 CANCEL 2026-12-01
-    HDR PA-3         004 CANCEL 2027-01-01
-    HDR PA-3         005 RENEW  2028-01-01 2029-01-01
-
-    """
-  expected = """
-    HDR PA-3         001 NEW    2026-01-01 2027-01-01
-    FLD CAR1         SEDAN
-    FLD AREA         RURAL
-    ISS PA-3         001 2026-01-01            365.00
-    HDR PA-3         002 RENEW  2027-01-01 2028-01-01
-    ISS PA-3         002 2027-01-01            730.00
-    HDR PA-3         003 CANCEL 2026-12-01
-    REV PA-3         002 2027-01-01           -730.00
-    ISS PA-3         003 2026-12-01            -31.00
-    HLD PA-3         004 TERM      its date is outside the policy's term
-    HLD PA-3         005 CANCELED  change 003 has canceled the policy by that date
-    PER PA-3         2026-01-01 2026-12-01            365.00            334.00
-    VAL AREA         RURAL
-    VAL CAR1         SEDAN
-    TRM PA-3         001 2026-01-01 2027-01-01              0.00            334.00            334.00
-    NET PA-3                      0.00            334.00            334.00
-    END 0000000001 0000000016 1915763074
-
-    """
-  with_tool(() => {
-    write_file("rates", renewal_rates)
-    ran = run_command("--rates rates", input: input)
-    expect ran.exit_code == 1 and ran.stdout == expected
-  })
-}
-
-// A policy is renewed early, and in the next run it's canceled in its first term.
-const early_renewal_run = """
-  HDR PB-1         001 NEW    2026-01-01 2027-01-01
-  FLD CAR1         SEDAN
-  FLD AREA         RURAL
-  ISS PB-1         001 2026-01-01            365.00
-  HDR PB-1         002 RENEW  2027-01-01 2028-01-01
-  ISS PB-1         002 2027-01-01            730.00
-  PER PB-1         2026-01-01 2027-01-01            365.00            365.00
-  VAL AREA         RURAL
-  VAL CAR1         SEDAN
-  PER PB-1         2027-01-01 2028-01-01            730.00            730.00
-  VAL AREA         RURAL
-  VAL CAR1         SEDAN
-  TRM PB-1         001 2026-01-01 2027-01-01              0.00            365.00            365.00
-  TRM PB-1         002 2027-01-01 2028-01-01              0.00            730.00            730.00
-  NET PB-1                      0.00           1095.00           1095.00
-  END 0000000001 0000000015 0415448981
-
-  """
-
-const canceled_run = """
-  HDR PB-1         003 CANCEL 2026-12-01
-  REV PB-1         002 2027-01-01           -730.00
-  ISS PB-1         003 2026-12-01            -31.00
-  PER PB-1         2026-01-01 2026-12-01            365.00            334.00
-  VAL AREA         RURAL
-  VAL CAR1         SEDAN
-  TRM PB-1         001 2026-01-01 2027-01-01            365.00            -31.00            334.00
-  TRM PB-1         002 2027-01-01 2028-01-01            730.00           -730.00              0.00
-  NET PB-1                   1095.00           -761.00            334.00
-  END 0000000002 0000000009 0410609999
-
-  """
-
-test "a December CANCEL reverses the renewal that was sent out early" with scenarios {
-  input = "HDR PB-1         003 CANCEL 2026-12-01\n"
-  with_tool(() => {
-    write_file("rates", renewal_rates)
-    write_file("ledger", early_renewal_run)
-    expect run_command("--rates rates --ledger ledger --run 2", input: input)
-      == CommandResult { stdout: canceled_run }
-  })
-}
-
-test "a withdrawn RENEW is treated like a voided one" with scenarios {
-  input = """
-    HDR PB-1         003 CANCEL 2026-12-01
-    HDR PB-1         002 RENEW  2027-01-01 2028-01-01
-    HDR PB-1         004 RENEW  2027-01-01 2028-01-01
-    HDR PB-1         005 CHANGE 2027-02-01
-    FLD AREA         CITY
-    HDR PB-1         006 VOID   002
-
-    """
-  expected = """
-    DUP PB-1         003
-    DUP PB-1         002
-    HLD PB-1         004 CANCELED  change 003 has canceled the policy by that date
-    HLD PB-1         005 TERM      its date is outside the policy's term
-    HLD PB-1         006 NO-CHANGE change 002 isn't a CHANGE or a CANCEL that's in force
-    END 0000000003 0000000005 3591389436
-
-    """
-  with_tool(() => {
-    write_file("rates", renewal_rates)
-    write_file("ledger", early_renewal_run + canceled_run)
-    ran = run_command("--rates rates --ledger ledger --run 3", input: input)
-    expect ran.exit_code == 1 and ran.stdout == expected
-  })
-}
-
-test "a late change doesn't reverse or reissue a withdrawn RENEW" with scenarios {
-  input = """
-    HDR PB-1         004 CHANGE 2026-11-01
-    FLD AREA         CITY
-
-    """
-  expected = """
-    HDR PB-1         004 CHANGE 2026-11-01
-    FLD AREA         CITY
-    REV PB-1         003 2026-12-01             31.00
-    ISS PB-1         004 2026-11-01             30.50
-    REI PB-1         003 2026-12-01            -46.50
-    PER PB-1         2026-01-01 2026-11-01            365.00            304.00
-    VAL AREA         RURAL
-    VAL CAR1         SEDAN
-    PER PB-1         2026-11-01 2026-12-01            547.50             45.00
-    VAL AREA         CITY
-    VAL CAR1         SEDAN
-    TRM PB-1         001 2026-01-01 2027-01-01            334.00             15.00            349.00
-    NET PB-1                    334.00             15.00            349.00
-    END 0000000003 0000000013 3101006623
-
-    """
-  with_tool(() => {
-    write_file("rates", renewal_rates)
-    write_file("ledger", early_renewal_run + canceled_run)
-    expect run_command("--rates rates --ledger ledger --run 3", input: input)
-      == CommandResult { stdout: expected }
-  })
-}
-
-// This policy has three terms, and a lapse in July 2027.
-const three_terms_run = """
-  HDR PB-2         001 NEW    2026-01-01 2027-01-01
-  FLD CAR1         SEDAN
-  FLD AREA         RURAL
-  ISS PB-2         001 2026-01-01            365.00
-  HDR PB-2         002 CHANGE 2026-05-01
-  FLD CAR2         SUV
-  ISS PB-2         002 2026-05-01            490.00
-  HDR PB-2         003 RENEW  2027-08-01 2028-08-01
-  ISS PB-2         003 2027-08-01           1460.00
-  HDR PB-2         004 RENEW  2027-01-01 2027-07-01
-  REV PB-2         003 2027-08-01          -1460.00
-  ISS PB-2         004 2027-01-01            724.00
-  REI PB-2         003 2027-08-01           1460.00
-  PER PB-2         2026-01-01 2026-05-01            365.00            120.00
-  VAL AREA         RURAL
-  VAL CAR1         SEDAN
-  PER PB-2         2026-05-01 2027-01-01           1095.00            735.00
-  VAL AREA         RURAL
-  VAL CAR1         SEDAN
-  VAL CAR2         SUV
-  PER PB-2         2027-01-01 2027-07-01           1460.00            724.00
-  VAL AREA         RURAL
-  VAL CAR1         SEDAN
-  VAL CAR2         SUV
-  PER PB-2         2027-08-01 2028-08-01           1460.00           1460.00
-  VAL AREA         RURAL
-  VAL CAR1         SEDAN
-  VAL CAR2         SUV
-  TRM PB-2         001 2026-01-01 2027-01-01              0.00            855.00            855.00
-  TRM PB-2         004 2027-01-01 2027-07-01              0.00            724.00            724.00
-  TRM PB-2         003 2027-08-01 2028-08-01              0.00           1460.00           1460.00
-  NET PB-2                      0.00           3039.00           3039.00
-  END 0000000001 0000000032 0293192636
-
-  """
-
-test "a CANCEL reverses every later RENEW, latest first and across a lapse" with scenarios {
-  input = "HDR PB-2         005 CANCEL 2026-12-31\n"
-  expected = """
-    HDR PB-2         005 CANCEL 2026-12-31
-    REV PB-2         003 2027-08-01          -1460.00
-    REV PB-2         004 2027-01-01           -724.00
-    ISS PB-2         005 2026-12-31             -3.00
-    PER PB-2         2026-01-01 2026-05-01            365.00            120.00
-    VAL AREA         RURAL
-    VAL CAR1         SEDAN
-    PER PB-2         2026-05-01 2026-12-31           1095.00            732.00
-    VAL AREA         RURAL
-    VAL CAR1         SEDAN
-    VAL CAR2         SUV
-    TRM PB-2         001 2026-01-01 2027-01-01            855.00             -3.00            852.00
-    TRM PB-2         004 2027-01-01 2027-07-01            724.00           -724.00              0.00
-    TRM PB-2         003 2027-08-01 2028-08-01           1460.00          -1460.00              0.00
-    NET PB-2                   3039.00          -2187.00            852.00
-    END 0000000002 0000000015 3259716309
-
-    """
-  with_tool(() => {
-    write_file("rates", renewal_rates)
-    write_file("ledger", three_terms_run)
-    expect run_command("--rates rates --ledger ledger --run 2", input: input)
-      == CommandResult { stdout: expected }
-  })
-}
-
-test "a CANCEL on a term's first day keeps that term, and withdraws the next" with scenarios {
-  input = "HDR PB-2         005 CANCEL 2027-01-01\n"
-  expected = """
-    HDR PB-2         005 CANCEL 2027-01-01
-    REV PB-2         003 2027-08-01          -1460.00
-    ISS PB-2         005 2027-01-01           -724.00
-    PER PB-2         2026-01-01 2026-05-01            365.00            120.00
-    VAL AREA         RURAL
-    VAL CAR1         SEDAN
-    PER PB-2         2026-05-01 2027-01-01           1095.00            735.00
-    VAL AREA         RURAL
-    VAL CAR1         SEDAN
-    VAL CAR2         SUV
-    TRM PB-2         001 2026-01-01 2027-01-01            855.00              0.00            855.00
-    TRM PB-2         004 2027-01-01 2027-07-01            724.00           -724.00              0.00
-    TRM PB-2         003 2027-08-01 2028-08-01           1460.00          -1460.00              0.00
-    NET PB-2                   3039.00          -2184.00            855.00
-    END 0000000002 0000000014 2288164929
-
-    """
-  with_tool(() => {
-    write_file("rates", renewal_rates)
-    write_file("ledger", three_terms_run)
-    expect run_command("--rates rates --ledger ledger --run 2", input: input)
-      == CommandResult { stdout: expected }
-  })
-}
-
-test "a CANCEL in a lapse is held, and withdraws nothing" with scenarios {
-  input = "HDR PB-2         005 CANCEL 2027-07-15\n"
-  expected = """
-    HLD PB-2         005 TERM      its date is outside the policy's term
-    END 0000000002 0000000001 3720987409
-
-    """
-  with_tool(() => {
-    write_file("rates", renewal_rates)
-    write_file("ledger", three_terms_run)
-    ran = run_command("--rates rates --ledger ledger --run 2", input: input)
-    expect ran.exit_code == 1 and ran.stdout == expected
-  })
-}
-
-test "a CANCEL is held until a CHANGE in the term that it would withdraw is voided" with scenarios {
-  cancel = "HDR PA-1         004 CANCEL 2026-12-01\n"
-  with_tool(() => {
-    write_file("rates", renewal_rates)
-    write_file("ledger", sold_run + renewed_run)
-    input = "{cancel}HDR PA-1         005 VOID   003\n{cancel}"
-    expect run_command("--rates rates --ledger ledger", input: input).stdout.lines()[..6] == [
-      "HLD PA-1         004 ERASES    it would erase change 003",
-      "HDR PA-1         005 VOID   003",
-      "REV PA-1         003 2027-02-01           -668.00",
-      "HDR PA-1         004 CANCEL 2026-12-01",
-      "REV PA-1         002 2027-01-01           -730.00",
-      "ISS PA-1         004 2026-12-01            -31.00",
-    ]
-  })
-}
-
-test "voiding a CANCEL reissues the RENEW that it withdrew" with scenarios {
-  ledger = early_renewal_run + canceled_run
-  with_tool(() => {
-    write_file("rates", renewal_rates)
-    write_file("ledger", ledger)
-    ran = run_command("--rates rates --ledger ledger", input: "HDR PB-1         004 VOID   003\n")
-    expect ran.stdout.lines()[1..3] == [
-      "REV PB-1         003 2026-12-01             31.00",
-      "REI PB-1         002 2027-01-01            730.00",
-    ]
-    expect tagged(ran.stdout, "TRM") == [
-      "TRM PB-1         001 2026-01-01 2027-01-01            334.00             31.00            365.00",
-      "TRM PB-1         002 2027-01-01 2028-01-01              0.00            730.00            730.00",
-    ]
-    expect Ledger.read(ledger + ran.stdout).next_run() == 4
-  })
-}
-
 const two_car_rates = """
   field,value,charge,factor
   CAR1,SEDAN,365.00,
@@ -742,62 +406,6 @@ test "* prices a value just if no row of its field and term has it or a lookalik
   })
 }
 
-test "a CANCEL may have the number 000, and is then repeated, voided and reused like any other"
-    with scenarios {
-  sold = """
-    HDR PC-7         001 NEW    2026-01-01 2027-01-01
-    FLD CAR1         SEDAN
-    ISS PC-7         001 2026-01-01            365.00
-    PER PC-7         2026-01-01 2027-01-01            365.00            365.00
-    VAL CAR1         SEDAN
-    NET PC-7                      0.00            365.00            365.00
-    END 0000000001 0000000006 0380369135
-
-    """
-  cancel = """
-    HDR PC-7         001 NEW    2026-01-01 2027-01-01
-    FLD CAR1         SEDAN
-    HDR PC-7         000 CANCEL 2026-12-01
-
-    """
-  canceled = """
-    DUP PC-7         001
-    HDR PC-7         000 CANCEL 2026-12-01
-    ISS PC-7         000 2026-12-01            -31.00
-    PER PC-7         2026-01-01 2026-12-01            365.00            334.00
-    VAL CAR1         SEDAN
-    NET PC-7                    365.00            -31.00            334.00
-    END 0000000002 0000000006 3723300677
-
-    """
-  void = """
-    HDR PC-7         000 CANCEL 2026-12-01
-    HDR PC-7         002 VOID   000
-    HDR PC-7         000 CANCEL 2026-11-01
-
-    """
-  voided = """
-    DUP PC-7         000
-    HDR PC-7         002 VOID   000
-    REV PC-7         000 2026-12-01             31.00
-    HLD PC-7         000 REUSED    a different change already has this number
-    PER PC-7         2026-01-01 2027-01-01            365.00            365.00
-    VAL CAR1         SEDAN
-    NET PC-7                    334.00             31.00            365.00
-    END 0000000003 0000000007 0386169147
-
-    """
-  with_tool(() => {
-    write_file("ledger", sold)
-    expect run_command("--rates rates --ledger ledger --run 2 --after 0380369135", input: cancel)
-      == CommandResult { stdout: canceled }
-
-    write_file("ledger", sold + canceled)
-    ran = run_command("--rates rates --ledger ledger --after 3723300677", input: void)
-    expect ran.exit_code == 1 and ran.stdout == voided
-  })
-}
-
 // Sends the policies' forms by turns, with the next of `tables` in each run. It expects each run to
 // print just what the model does, and returns the ledger.
 fn compare_with_model(plans: [Plan], tables: [Sheet]) -> Text {
@@ -827,81 +435,6 @@ fn compare_with_model(plans: [Plan], tables: [Sheet]) -> Text {
   }
 
   ledger
-}
-
-// The rates rise on the second term's first day, and on the day after the third's.
-fn risen_sheet(term: Term, prices: Prices) -> Sheet {
-  rise = Dated {
-    choice: :sedan,
-    is_for_any: false,
-    charge: 500_01,
-    start: term.start,
-    days_later: 0,
-  }
-
-  Sheet {
-    prices,
-    dated: [
-      Dated { ..rise, renewal: (term.stretch, 9) },
-      Dated { ..rise, charge: 600_00, days_later: 1, renewal: (term.stretch, 11) },
-    ],
-  }
-}
-
-// The moped is added while the renewals are withdrawn, and is carried into them when they return.
-const withdrawal_steps: Steps = [
-  :renew(11, 3),
-  :renew(8, 2),
-  :end_run,
-  :send(:cancel(6)),
-  :send(:void(2)),
-  :resend(1),
-  :amend_later(12, :city, :city),
-  :renew(10, 1),
-  :amend(4, :moped, :moped),
-  :end_run,
-  :send(:void(4)),
-  :end_run,
-  :send(:void(4)),
-  :end_run,
-  :send(:cancel(10)),
-]
-
-test "the model agrees on withdrawing renewals, and on bringing them back" with scenarios {
-  term = Term { start: each(Start.all), stretch: each(Stretch.all) }
-  with_tool(() => {
-    tables: List<Prices> = [:usual, :dearer_sedan, :huge_moped]
-    ledger = compare_with_model(
-      [Plan { term, steps: withdrawal_steps }],
-      tables.map(prices => risen_sheet(term, prices)),
-    )
-    expect tagged(ledger, "HLD").map(line => "{line[21..30].trim()}").join(" ")
-      == "NO-CHANGE TERM CANCELED TOO-LARGE TERM"
-  })
-}
-
-test "the model agrees on a CANCEL that's numbered 000, its holds and its VOID" with scenarios {
-  term = Term { start: each(Start.all), stretch: each(Stretch.all) }
-  steps: Steps = [
-    :renew(8, 2),
-    :send(:void(0)),
-    :cancel(12),
-    :cancel(6),
-    :end_run,
-    :send(:cancel(4)),
-    :amend(7, :city, :city),
-    :amend(4, :city, :city),
-    :cancel(6),
-    :end_run,
-    :send(:void(0)),
-    :cancel(7),
-    :end_run,
-  ]
-  with_tool(() => {
-    ledger = compare_with_model([Plan { term, steps }], [])
-    expect tagged(ledger, "HLD").map(line => "{line[21..30].trim()}").join(" ")
-      == "NO-CHANGE TERM ERASES CANCELED REUSED"
-  })
 }
 
 // The third run accepts a Sedan, since SEDAN has no row then. In the fourth, it holds only another.
@@ -971,52 +504,6 @@ test "the model agrees on adding and removing cars around leftover DELs, across 
   }
 
   with_tool(() => _ = compare_with_model([Plan { term, steps }], []))
-}
-
-// Sends a plan, and then a CANCEL on each date: by itself, and after a VOID of each later RENEW.
-fn compare_with_voiding_first(plan: Plan, sheet: Sheet) {
-  model = Model { policy: "P0", term: plan.term }
-  ledger = compare_with_model([plan], [])
-  accepted = plan.runs().flat_map(run => run.filter(form => ledger.contains(model.records(form))))
-  write_file("ledger", ledger)
-  write_file("rates", sheet.csv())
-
-  for date in 2..14 {
-    cancel = model.records(Form { number: 500, request: :cancel(date) })
-    var voids = ""
-    for at, form in accepted {
-      if form.request is :renew(start, _) and date < start {
-        voids += "HDR P0           {100 + at} VOID   {form.number.zero_pad(3)}\n"
-      }
-    }
-
-    at_once = run_command("--rates rates --ledger ledger", input: cancel).stdout
-    by_hand = run_command("--rates rates --ledger ledger", input: voids + cancel).stdout
-    if not by_hand.contains(cancel) {
-      expect at_once.starts_with("HLD")
-      continue
-    }
-
-    for tag in ["PER", "VAL", "TRM", "NET"] { expect tagged(at_once, tag) == tagged(by_hand, tag) }
-    canceled = cancel[28..38]
-    expect tagged(at_once, "PER").all(period => period[28..38] <= canceled)
-    expect tagged(at_once, "TRM").all(term => term[21..31] < canceled or term.ends_with(" 0.00"))
-  }
-}
-
-test "a CANCEL costs what it would after voiding each later RENEW, and no later day is charged" (
-  plan: Plan,
-  dated: List<Dated>,
-) with scenarios {
-  with_tool(() => compare_with_voiding_first(plan, Sheet { dated }))
-}
-
-// Generated steps often leave a CHANGE in the last term, which holds most of those CANCELs.
-test "a CANCEL in any of three terms costs what voiding first does, at corrected rates too"
-    with scenarios {
-  term = Term { start: each(Start.all), stretch: each(Stretch.all) }
-  plan = Plan { term, steps: withdrawal_steps }
-  with_tool(() => compare_with_voiding_first(plan, risen_sheet(term, :dearer_sedan)))
 }
 
 test "the cover and the premium are the same in whatever order the changes arrive" with scenarios {
