@@ -81,6 +81,16 @@ test "only a CANCEL may have the number 000" {
     == "line 1: expected a change number from 001 to 999 in columns 18-20"
 }
 
+test "000 is reported before an unknown action, but after one that can't be read" {
+  (action, problem) = each(
+    ("EXTEND 2026-05-01", "a change number from 001 to 999 in columns 18-20"),
+    ("CHANGE 2026-02-29", "a change number from 001 to 999 in columns 18-20"),
+    ("", "NEW, RENEW, CHANGE, CANCEL or VOID in columns 22-27"),
+    ("CHANGED 2026-05-01", "NEW, RENEW, CHANGE, CANCEL or VOID in columns 22-27"),
+  )
+  expect refusal("HDR PA-1001      000 {action}") == "line 1: expected {problem}"
+}
+
 test "a bad field is refused with its line" {
   expect refusal("{header}\n\n{header}") == "line 1: no field follows this header"
   expect refusal("{header}\nFLD CAR2") == "line 2: expected a value in columns 18-57"

@@ -147,6 +147,52 @@ test "voiding a CANCEL reissues the RENEW that it withdrew" {
   expect Ledger.read(ledger + output).next_run() == 4
 }
 
+test "a RENEW that comes back is priced for the cover as a later change left it" {
+  ledger = """
+    HDR PD-1         001 NEW    2026-01-01 2027-01-01
+    FLD CAR1         SEDAN
+    ISS PD-1         001 2026-01-01            365.00
+    HDR PD-1         002 RENEW  2027-01-01 2028-01-01
+    ISS PD-1         002 2027-01-01            365.00
+    HDR PD-1         003 CANCEL 2026-12-01
+    REV PD-1         002 2027-01-01           -365.00
+    ISS PD-1         003 2026-12-01            -31.00
+    HDR PD-1         004 CHANGE 2026-11-01
+    FLD AREA         CITY
+    REV PD-1         003 2026-12-01             31.00
+    ISS PD-1         004 2026-11-01             30.50
+    REI PD-1         003 2026-12-01            -46.50
+    PER PD-1         2026-01-01 2026-11-01            365.00            304.00
+    VAL CAR1         SEDAN
+    PER PD-1         2026-11-01 2026-12-01            547.50             45.00
+    VAL AREA         CITY
+    VAL CAR1         SEDAN
+    TRM PD-1         001 2026-01-01 2027-01-01              0.00            349.00            349.00
+    NET PD-1                      0.00            349.00            349.00
+    END 0000000001 0000000020 3211371967
+
+    """
+  expected = """
+    HDR PD-1         005 VOID   003
+    REV PD-1         003 2026-12-01             46.50
+    REI PD-1         002 2027-01-01            547.50
+    PER PD-1         2026-01-01 2026-11-01            365.00            304.00
+    VAL CAR1         SEDAN
+    PER PD-1         2026-11-01 2027-01-01            547.50             91.50
+    VAL AREA         CITY
+    VAL CAR1         SEDAN
+    PER PD-1         2027-01-01 2028-01-01            547.50            547.50
+    VAL AREA         CITY
+    VAL CAR1         SEDAN
+    TRM PD-1         001 2026-01-01 2027-01-01            349.00             46.50            395.50
+    TRM PD-1         002 2027-01-01 2028-01-01              0.00            547.50            547.50
+    NET PD-1                    349.00            594.00            943.00
+    END 0000000002 0000000014 0612338535
+
+    """
+  expect run("HDR PD-1         005 VOID   003\n", ledger: ledger) == printed(expected)
+}
+
 // This policy has three terms, and a lapse in July 2027.
 const three_terms_run = """
   HDR PB-2         001 NEW    2026-01-01 2027-01-01
@@ -253,6 +299,57 @@ test "a CANCEL is held until a CHANGE in the term that it would withdraw is void
     "REV PA-1         002 2027-01-01           -730.00",
     "ISS PA-1         004 2026-12-01            -31.00",
   ]
+}
+
+test "even a free CHANGE on a renewal's first day holds an earlier CANCEL, until it's voided" {
+  ledger = """
+    HDR PD-2         001 NEW    2026-01-01 2027-01-01
+    FLD CAR1         SEDAN
+    ISS PD-2         001 2026-01-01            365.00
+    HDR PD-2         002 RENEW  2027-01-01 2028-01-01
+    ISS PD-2         002 2027-01-01            365.00
+    HDR PD-2         003 CHANGE 2027-01-01
+    FLD ADDRESS      2 Low Rd
+    ISS PD-2         003 2027-01-01              0.00
+    PER PD-2         2026-01-01 2027-01-01            365.00            365.00
+    VAL CAR1         SEDAN
+    PER PD-2         2027-01-01 2028-01-01            365.00            365.00
+    VAL ADDRESS      2 Low Rd
+    VAL CAR1         SEDAN
+    TRM PD-2         001 2026-01-01 2027-01-01              0.00            365.00            365.00
+    TRM PD-2         002 2027-01-01 2028-01-01              0.00            365.00            365.00
+    NET PD-2                      0.00            730.00            730.00
+    END 0000000001 0000000016 2529157771
+
+    """
+  input = """
+    HDR PD-2         004 NEW    2026-01-01 2027-01-01
+    FLD CAR1         SEDAN
+    HDR PD-2         004 CHANGE 2026-06-01
+    DEL CAR2
+    HDR PD-2         004 CANCEL 2026-12-01
+    HDR PD-2         005 VOID   003
+    HDR PD-2         004 CANCEL 2026-12-01
+
+    """
+  expected = """
+    HLD PD-2         004 OPEN      change 001 has already opened this policy
+    HLD PD-2         004 NO-FIELD  the policy has no CAR2 to remove on that date
+    HLD PD-2         004 ERASES    it would erase change 003
+    HDR PD-2         005 VOID   003
+    REV PD-2         003 2027-01-01              0.00
+    HDR PD-2         004 CANCEL 2026-12-01
+    REV PD-2         002 2027-01-01           -365.00
+    ISS PD-2         004 2026-12-01            -31.00
+    PER PD-2         2026-01-01 2026-12-01            365.00            334.00
+    VAL CAR1         SEDAN
+    TRM PD-2         001 2026-01-01 2027-01-01            365.00            -31.00            334.00
+    TRM PD-2         002 2027-01-01 2028-01-01            365.00           -365.00              0.00
+    NET PD-2                    730.00           -396.00            334.00
+    END 0000000002 0000000013 3785542800
+
+    """
+  expect run(input, ledger: ledger) == printed_with_holds(expected)
 }
 
 // The moped is added while the renewals are withdrawn, and is carried into them when they return.

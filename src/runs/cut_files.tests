@@ -44,6 +44,11 @@ test "nothing is billed from a file that's cut inside a line" {
   }
 }
 
+test "a NEW whose last value is cut short isn't billed" {
+  expect run("{opening("PD-7")}FLD ADDRESS      2 Low")
+    == refused("standard input: its last line has no line ending, so it may be cut short")
+}
+
 // Without a trailer, nothing marks the end of a file, so this is a limit that README.md gives.
 test "a change that's cut between its fields is billed, and held when it's sent in full" {
   cut = run(first_lines(until_may, 2))

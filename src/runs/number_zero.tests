@@ -1,10 +1,10 @@
-// A CANCEL may have the number 000. forms.tests shows that no other action may.
+// A CANCEL may have the number 000, and no other action may.
 import server/scenarios
 import ../samples { rate_table }
-import ./book { sold }
+import ./book { opening, sold }
 import ./comparison { compare_with_model }
 import ./plans { Plan, Steps, each_term }
-import ./tool { hold_reasons, printed, printed_with_holds, run }
+import ./tool { hold_reasons, printed, printed_with_holds, refused, run }
 
 with scenarios
 
@@ -46,6 +46,11 @@ test "a CANCEL may have the number 000, and is then repeated, voided and reused 
   expect run(cancel, rate_table, ledger, "--run 2 --after 0380369135") == printed(canceled)
   expect run(void, rate_table, ledger + canceled, "--after 3723300677")
     == printed_with_holds(voided)
+}
+
+test "nothing is billed if a CHANGE has the number 000" {
+  expect run("{opening("PD-8")}HDR PD-8         000 CHANGE 2026-03-01\nFLD AREA         CITY\n")
+    == refused("standard input: line 3: expected a change number from 001 to 999 in columns 18-20")
 }
 
 test "the model agrees on a CANCEL that's numbered 000, its holds and its VOID" {

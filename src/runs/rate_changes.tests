@@ -10,15 +10,59 @@ import ./tool { printed, printed_with_holds, refused, run }
 
 with scenarios
 
+const corrected_rates = rate_table.replace("CAR1,SEDAN,365.00", "CAR1,SEDAN,730.00")
+
 test "after the rates change, reversals are still for the amounts that were charged" {
-  corrected = rate_table.replace("CAR1,SEDAN,365.00", "CAR1,SEDAN,730.00")
-  expect run(move, corrected, ledger: run(until_may).stdout).stdout.lines()[2..7] == [
+  expect run(move, corrected_rates, ledger: run(until_may).stdout).stdout.lines()[2..7] == [
     "REV PA-1001      002 2026-05-01           -490.00",
     "REV PA-1001      001 2026-01-01           -365.00",
     "REI PA-1001      001 2026-01-01            730.00",
     "ISS PA-1001      003 2026-03-01            306.00",
     "REI PA-1001      002 2026-05-01            735.00",
   ]
+}
+
+test "a correction reaches a policy with its next accepted change, and not with a DUP" {
+  ledger = """
+    HDR PD-3         001 NEW    2026-01-01 2027-01-01
+    FLD CAR1         SEDAN
+    ISS PD-3         001 2026-01-01            365.00
+    PER PD-3         2026-01-01 2027-01-01            365.00            365.00
+    VAL CAR1         SEDAN
+    NET PD-3                      0.00            365.00            365.00
+    HDR PD-4         001 NEW    2026-01-01 2027-01-01
+    FLD CAR1         SEDAN
+    ISS PD-4         001 2026-01-01            365.00
+    PER PD-4         2026-01-01 2027-01-01            365.00            365.00
+    VAL CAR1         SEDAN
+    NET PD-4                      0.00            365.00            365.00
+    END 0000000001 0000000012 3723710451
+
+    """
+  input = """
+    HDR PD-4         001 NEW    2026-01-01 2027-01-01
+    FLD CAR1         SEDAN
+    HDR PD-3         002 CHANGE 2026-12-15
+    FLD ADDRESS      2 Low Rd
+
+    """
+  expected = """
+    DUP PD-4         001
+    HDR PD-3         002 CHANGE 2026-12-15
+    FLD ADDRESS      2 Low Rd
+    REV PD-3         001 2026-01-01           -365.00
+    REI PD-3         001 2026-01-01            730.00
+    ISS PD-3         002 2026-12-15              0.00
+    PER PD-3         2026-01-01 2026-12-15            730.00            696.00
+    VAL CAR1         SEDAN
+    PER PD-3         2026-12-15 2027-01-01            730.00             34.00
+    VAL ADDRESS      2 Low Rd
+    VAL CAR1         SEDAN
+    NET PD-3                    365.00            365.00            730.00
+    END 0000000002 0000000012 4173086409
+
+    """
+  expect run(input, corrected_rates, ledger) == printed(expected)
 }
 
 test "a rate rise reaches only the policies that start on or after its date" {

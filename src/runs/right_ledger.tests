@@ -77,6 +77,28 @@ test "--after needs a ledger whose last run has an END" {
     == refused("{problem}, so --after can't check its checksum")
 }
 
+test "a ledger that's altered or has lost its END is refused, though its policy adds up" {
+  records = """
+    HDR PD-6         001 NEW    2026-01-01 2027-01-01
+    FLD CAR1         SEDAN
+    ISS PD-6         001 2026-01-01            365.00
+    HDR PD-6         002 CANCEL 2026-09-01
+    ISS PD-6         002 2026-09-01           -122.00
+    PER PD-6         2026-01-01 2026-09-01            365.00            243.00
+    VAL CAR1         SEDAN
+    NET PD-6                      0.00            243.00            243.00
+
+    """
+  void = "HDR PD-6         003 VOID   002\n"
+  altered = records.replace("2027-01-01", "2028-01-01") + "END 0000000001 0000000008 3482182802\n"
+  expect run(void, ledger: altered)
+    == refused("ledger: line 9: the records above this one don't match its checksum")
+
+  cut = "ledger: line 8: the last run is cut short: it has no END record"
+  expect run(void, ledger: records, options: "--after 3482182802")
+    == refused("{cut}, so --after can't check its checksum")
+}
+
 test "--after has to be one checksum of ten digits" {
   malformed = "--after has to be a checksum of ten digits"
   (option, problem) = each(
@@ -130,4 +152,11 @@ test "--after and --run both have to be right" {
     ),
   )
   expect run(until_may, ledger: sold(), options: options) == refused(problem)
+}
+
+test "a wrong --after is reported before bad changes, and a wrong --run after them" {
+  expect run("x\n", ledger: sold(), options: "--after 1703049369")
+    == refused("--after is 1703049369, but the ledger's last run has the checksum 1703049368")
+  expect run("x\n", ledger: sold(), options: "--run 3")
+    == refused("standard input: line 1: expected a record type in columns 1-3")
 }

@@ -66,6 +66,42 @@ test "a value that's spelled differently from its row is held, and not priced by
   expect run(input, rates) == printed_with_holds(expected)
 }
 
+test "a form that repeats a misspelled value is held, though the policy already has that value" {
+  ledger = """
+    HDR PD-5         001 NEW    2026-01-01 2027-01-01
+    FLD CAR1         Sedan
+    ISS PD-5         001 2026-01-01           1095.00
+    PER PD-5         2026-01-01 2027-01-01           1095.00           1095.00
+    VAL CAR1         Sedan
+    NET PD-5                      0.00           1095.00           1095.00
+    END 0000000001 0000000006
+
+    """
+  input = """
+    HDR PD-5         002 CHANGE 2026-07-01
+    FLD CAR1         Sedan
+    FLD CAR2         SUV
+    HDR PD-5         002 CHANGE 2026-07-01
+    FLD CAR2         SUV
+
+    """
+  expected = """
+    HLD PD-5         002 SPELLING  the rate table spells this CAR1 differently
+    HDR PD-5         002 CHANGE 2026-07-01
+    FLD CAR2         SUV
+    ISS PD-5         002 2026-07-01            368.00
+    PER PD-5         2026-01-01 2026-07-01           1095.00            543.00
+    VAL CAR1         Sedan
+    PER PD-5         2026-07-01 2027-01-01           1825.00            920.00
+    VAL CAR1         Sedan
+    VAL CAR2         SUV
+    NET PD-5                   1095.00            368.00           1463.00
+    END 0000000002 0000000010 2639889960
+
+    """
+  expect run(input, rates_with(["CAR1,*,1095.00,,"]), ledger) == printed_with_holds(expected)
+}
+
 // Parts of a value, each with what it counts as when spellings are compared.
 table Letter     | text: Str | plain: Str {
   a              | "a"       | "a"
