@@ -9,45 +9,44 @@ pub fn read_all(text: Str) -> List<Change> {
 }
 
 pub fn read(edit reader: Reader) -> Change {
+  header_line = reader.line
+  var change = read_header(edit reader)
+  reader.advance()
+
+  if edit change.action is :open(_, _, edits) | :amend(_, edits) {
+    edits = read_edits(edit reader)
+    if edits.is_empty() {
+      fail BadRecord { line: header_line, problem: "no field follows this header" }
+    }
+  }
+
+  change
+}
+
+// Reads a header's cells. A NEW or a CHANGE comes back with no edits.
+fn read_header(edit reader: Reader) -> Change {
   if reader.tag is not :header { fail reader.error("expected a HDR record") }
 
   policy = reader.name(:policy)
   number = reader.number()
+  verb = reader.verb()
 
-  // Only a CANCEL may be 000. The error is made here, so that it gives the number's columns.
-  zero_error = if number == 0 { reader.expected(:number) } else { none }
-  word = reader.text(:action)
-  if word != "CANCEL" and zero_error is some(error) { fail error }
+  // Only a CANCEL may be 000.
+  if number == 0 and verb != :cancel { fail reader.expected_previous(:number) }
 
-  action: Action = match word {
-    "NEW" => :open(reader.day(), reader.day(), read_edits(edit reader))
-    "RENEW" => {
-      renewal = Action.renew(reader.day(), reader.day())
-      reader.advance()
-      renewal
-    }
-    "CHANGE" => :amend(reader.day(), read_edits(edit reader))
-    "CANCEL" => {
-      effective = reader.day()
-      reader.advance()
-      :cancel(effective)
-    }
-    "VOID" => {
-      voided = reader.number()
-      reader.advance()
-      :void(voided)
-    }
-    else => fail reader.expected(:action)
+  action: Action = match verb {
+    some(:open) => :open(reader.day(), reader.day(), Edits())
+    some(:renew) => :renew(reader.day(), reader.day())
+    some(:amend) => :amend(reader.day(), Edits())
+    some(:cancel) => :cancel(reader.day())
+    some(:void) => :void(reader.number())
+    none => fail reader.expected(:action)
   }
 
   Change { policy, number, action }
 }
 
-// Moves past a header, and reads the records below it.
 fn read_edits(edit reader: Reader) -> Edits {
-  header_line = reader.line
-  reader.advance()
-
   var edits = Edits()
   while reader.tag is :field | :removal {
     field = reader.name(:field)
@@ -56,28 +55,21 @@ fn read_edits(edit reader: Reader) -> Edits {
     reader.advance()
   }
 
-  if edits.is_empty() {
-    fail BadRecord { line: header_line, problem: "no field follows this header" }
-  }
-
   edits
 }
 
 pub fn write(edit out: Text, change: Change) {
-  header = Record(:header).text(:policy, change.policy).digits(:number, change.number)
-  match change.action {
-    :open(effective, expiry, edits) => {
-      header.text(:action, "NEW").day(effective).day(expiry).add_to(edit out)
-      write_edits(edit out, edits)
-    }
-    :renew(start, expiry) => header.text(:action, "RENEW").day(start).day(expiry).add_to(edit out)
-    :amend(effective, edits) => {
-      header.text(:action, "CHANGE").day(effective).add_to(edit out)
-      write_edits(edit out, edits)
-    }
-    :cancel(effective) => header.text(:action, "CANCEL").day(effective).add_to(edit out)
-    :void(voided) => header.text(:action, "VOID").digits(:number, voided).add_to(edit out)
+  start = Record(:header).text(:policy, change.policy).digits(:number, change.number)
+  header = match change.action {
+    :open(effective, expiry, _) => start.verb(:open).day(effective).day(expiry)
+    :renew(effective, expiry) => start.verb(:renew).day(effective).day(expiry)
+    :amend(effective, _) => start.verb(:amend).day(effective)
+    :cancel(effective) => start.verb(:cancel).day(effective)
+    :void(voided) => start.verb(:void).digits(:number, voided)
   }
+
+  header.add_to(edit out)
+  if change.action is :open(_, _, edits) | :amend(_, edits) { write_edits(edit out, edits) }
 }
 
 fn write_edits(edit out: Text, edits: Edits) {

@@ -21,6 +21,15 @@ pub table Tag | code: Str {
   end         | "END"
 }
 
+// What a header may have as its action.
+pub table Verb | code: Str {
+  open         | "NEW"
+  renew        | "RENEW"
+  amend        | "CHANGE"
+  cancel       | "CANCEL"
+  void         | "VOID"
+}
+
 pub table Column | width: Size | title: Str {
   tag            | 3           | "a record type"
   policy         | 12          | "a policy number"
@@ -63,8 +72,15 @@ pub fn Reader.new(text: Str) -> Reader {
 pub fn Reader.error(self, problem: Str) -> BadRecord { BadRecord { line: @line, problem } }
 
 // Returns the error for the cell that was just read.
-pub fn Reader.expected(self, column: Column) -> BadRecord {
-  @error("expected {column.title} in columns {@cell_start + 1}-{@cell_start + column.width}")
+pub fn Reader.expected(self, column: Column) -> BadRecord { @expected_at(@cell_start, column) }
+
+// Returns the error for the cell before the one that was just read.
+pub fn Reader.expected_previous(self, column: Column) -> BadRecord {
+  @expected_at(@cell_start - (column.width + 1), column)
+}
+
+fn Reader.expected_at(self, start: Int, column: Column) -> BadRecord {
+  @error("expected {column.title} in columns {start + 1}-{start + column.width}")
 }
 
 pub fn Reader.has_more_cells(self) -> Bool { not @rest.is_blank() }
@@ -137,6 +153,12 @@ pub fn Reader.number(edit self) -> Number {
   Number.of(@digits(:number)) else fail @expected(:number)
 }
 
+// Reads a header's action, and returns none for any other word.
+pub fn Reader.verb(edit self) -> Verb? {
+  code = @text(:action)
+  Verb.all.first_where(verb => verb.code == code)
+}
+
 pub fn Reader.day(edit self) -> Day {
   date = time.Date.parse(@text(:date)) else fail @expected(:date)
   date.day_number()
@@ -166,6 +188,8 @@ pub fn Record.text(take self, column: Column, text: Str) -> Record {
 pub fn Record.digits(take self, column: Column, number: Int) -> Record {
   @text(column, number.zero_pad(column.width))
 }
+
+pub fn Record.verb(take self, verb: Verb) -> Record { @text(:action, verb.code) }
 
 pub fn Record.day(take self, day: Day) -> Record {
   @text(:date, "{time.Date.from_day_number(day)}")
