@@ -2,6 +2,7 @@
 import ./account { Account, Statement }
 import ./billing { Kind, Posting, TermTotal }
 import ./change { Change, Fields, Term }
+import ./checksum { Checksum, Digest }
 import ./forms
 import ./money { Annual }
 import ./pricing { Charge, Period }
@@ -11,11 +12,11 @@ import ./records { BadRecord, Reader }
 pub type Ledger {
   accounts: Map<Text, Account>,
   runs: Size,
-  pub readonly checksum: u32,              // This covers every record, the last END included.
-  pub readonly end_checksum: Int? = none,  // This is the one that's written in the last END.
+  pub readonly digest: Digest,  // This has every record, so the next run carries it on.
+  pub readonly last_checksum: Checksum? = none,  // This is what the last END gives.
 }
 
-pub fn Ledger.new() -> Ledger { Ledger { accounts: Map(), runs: 0, checksum: 0 } }
+pub fn Ledger.new() -> Ledger { Ledger { accounts: Map(), runs: 0, digest: Digest.new() } }
 
 pub fn Ledger.next_run(self) -> Int { @runs + 1 }
 
@@ -63,14 +64,14 @@ fn Ledger.read_run(edit self, edit reader: Reader) {
   }
 
   // Earlier versions wrote no checksum. Their runs are covered by the next one that has it.
-  @end_checksum = if reader.has_more_cells() { reader.digits(:checksum) } else { none }
-  if @end_checksum is some(checksum) and checksum != reader.checksum {
+  @last_checksum = if reader.has_more_cells() { reader.checksum() } else { none }
+  if @last_checksum is some(checksum) and checksum != reader.digest.checksum() {
     fail reader.error("the records above this one don't match its checksum")
   }
 
   reader.advance()
   @runs += 1
-  @checksum = reader.checksum
+  @digest = reader.digest
 }
 
 // Reads from a policy's first accepted change to its NET record.

@@ -1,32 +1,16 @@
 // The command. It reads all of its input before it writes anything, so a damaged file bills nobody.
 import cli
-import crc
 import io
 import system
 import ./change { Change }
+import ./checksum { Checksum }
 import ./forms
 import ./ledger { Ledger }
 import ./rates { RateTable }
-import ./records { Column }
-import ./report
+import ./report { Report }
 import ./trailer
 
 type RunNumber = Int where it >= 1, "has to be a positive whole number"
-
-data Checksum { number: Int }
-
-Checksum is Shown {
-  fn text(self) -> Text { @number.zero_pad(Column.checksum.width) }
-}
-
-Checksum is FromText {
-  misfit = "has to be a checksum of ten digits"
-
-  fn read(text: Str) -> Checksum? {
-    if text.size != Column.checksum.width { return none }
-    Checksum { number: try text.parse_digits(10) }
-  }
-}
 
 // Replays policy changes in effective order, and prints the records that bill them.
 data Options {
@@ -79,9 +63,9 @@ fn read_ledger(file: cli.File?, after: Checksum?) -> Ledger {
     }
   }
 
-  if after is some(given) and ledger.end_checksum != given.number {
-    reason: Text = if ledger.end_checksum is some(number) {
-      "the ledger's last run has the checksum {Checksum { number }}"
+  if after is some(given) and ledger.last_checksum != given {
+    reason: Text = if ledger.last_checksum is some(last) {
+      "the ledger's last run has the checksum {last}"
     } else {
       "no ledger that ends with a checksum was given"
     }
@@ -117,26 +101,17 @@ fn read_input(options: Options) -> Input {
   input
 }
 
-// Prints a statement for each policy, and returns how many changes were held.
-fn print_run(take input: Input) -> Int {
-  var held = 0, records = 0, checksum = input.ledger.checksum
-  io.with_stdout(print => {
-    for policy, changes in input.changes.group_by(change => change.policy) {
-      statement = input.ledger.post(policy, changes, input.rates)
-      held += statement.entries.count(entry => entry.outcome is :held(_))
+// Bills each policy, and returns how many changes were held. It passes on each statement as soon as
+// that's made, so that a large book's output needn't fit in memory.
+fn bill(edit input: Input, emit: fn([u8]) fails io.Error) -> Int {
+  var report = Report.new(input.ledger.next_run(), input.ledger.digest), held = 0
+  for policy, changes in input.changes.group_by(change => change.policy) {
+    statement = input.ledger.post(policy, changes, input.rates)
+    held += statement.entries.count(entry => entry.outcome is :held(_))
+    emit(report.add(policy, statement))
+  }
 
-      var out = ""
-      report.write(edit out, policy, statement)
-      records += out.count("\n")
-      checksum = crc.crc32(checksum, out)
-      print(out)
-    }
-
-    var end = ""
-    report.write_end(edit end, input.ledger.next_run(), records, checksum)
-    print(end)
-  })
-
+  emit(report.end())
   held
 }
 
@@ -147,10 +122,10 @@ fn exit_with(exit_code: u8, message: Str) -> u8 {
 fn main() -> u8 {
   // Nobody is billed unless the ledger leads up to the run that was asked for, and ends with the
   // checksum that was given.
-  claim before print_run(billed) {
+  claim before bill(billed, _) {
     any cli.read<Options>(_, _, _, _, _) returned asked {
       (asked.run is none or asked.run == billed.ledger.next_run())
-        and if asked.after is some(given) { billed.ledger.end_checksum == given.number }
+        and if asked.after is some(given) { billed.ledger.last_checksum == given }
     }
   }
 
@@ -161,8 +136,12 @@ fn main() -> u8 {
     return cli.report(cli.invalid("sequencer", "--trailers was given twice"))
   }
 
-  input = read_input(options) catch e { return exit_with(2, e.message) }
-  held = print_run(input) catch e { return exit_with(101, "the output is incomplete: {e}") }
+  var input = read_input(options) catch e { return exit_with(2, e.message) }
+  var held = 0
+  io.with_stdout(print => { held = bill(edit input, print) }) catch e {
+    return exit_with(101, "the output is incomplete: {e}")
+  }
+
   if held > 0 {
     exit_with(1, "held {held.with_noun("change", "changes")}; see the HLD records")
   } else {

@@ -1,8 +1,8 @@
 // Fixed-width records. A record is a line of cells with one space between them, and its first cell
 // is a tag that says which others follow. Widths are in bytes.
-import crc
 import time
 import ./change { Day, Number }
+import ./checksum { Checksum, Digest, checksum_width }
 import ./money { Dollars }
 
 pub table Tag | code: Str {
@@ -30,19 +30,19 @@ pub table Verb | code: Str {
   void         | "VOID"
 }
 
-pub table Column | width: Size | title: Str {
-  tag            | 3           | "a record type"
-  policy         | 12          | "a policy number"
-  number         | 3           | "a change number from 001 to 999"
-  action         | 6           | "NEW, RENEW, CHANGE, CANCEL or VOID"
-  date           | 10          | "a date such as 2026-03-01"
-  field          | 12          | "a field name"
-  value          | 40          | "a value"
-  amount         | 17          | "an amount"  // The largest annual premium for 10,000 years fits, with a sign.
-  code           | 9           | "a reason"
-  words          | 90          | "an explanation"
-  count          | 10          | "a count"
-  checksum       | 10          | "a checksum"
+pub table Column | width: Size    | title: Str {
+  tag            | 3              | "a record type"
+  policy         | 12             | "a policy number"
+  number         | 3              | "a change number from 001 to 999"
+  action         | 6              | "NEW, RENEW, CHANGE, CANCEL or VOID"
+  date           | 10             | "a date such as 2026-03-01"
+  field          | 12             | "a field name"
+  value          | 40             | "a value"
+  amount         | 17             | "an amount"  // The largest annual premium for 10,000 years fits, with a sign.
+  code           | 9              | "a reason"
+  words          | 90             | "an explanation"
+  count          | 10             | "a count"
+  checksum       | checksum_width | "a checksum"
 }
 
 pub data BadRecord { line: Int, problem: Text }
@@ -57,7 +57,7 @@ pub type Reader {
   pub readonly line: Size = 0,
   pub readonly tag: Tag? = none,  // This is none at the end of the file.
   pub readonly records_passed: Size = 0,
-  pub readonly checksum: u32 = 0,  // This is the CRC-32 of those records, as Record writes them.
+  pub readonly digest: Digest = Digest.new(),  // This has those records, as Record writes them.
   rest: Str = "",
   cell_start: Size = 0,
   next_start: Size = 0,
@@ -93,7 +93,8 @@ pub fn Reader.advance(edit self) {
 
   if @tag is not none {
     @records_passed += 1
-    @checksum = crc.crc32(crc.crc32(@checksum, @lines[@line - 1].trim_end()), "\n")
+    @digest.add(@lines[@line - 1].trim_end())
+    @digest.add("\n")
   }
 
   @tag = none
@@ -163,6 +164,8 @@ pub fn Reader.day(edit self) -> Day {
   date = time.Date.parse(@text(:date)) else fail @expected(:date)
   date.day_number()
 }
+
+pub fn Reader.checksum(edit self) -> Checksum { Checksum { number: @digits(:checksum) } }
 
 // Reads an amount that could be written again with either sign, and returns it in cents.
 pub fn Reader.amount(edit self) -> Int {

@@ -2,6 +2,7 @@
 import ./account { Balance, Hold, Statement }
 import ./billing { Kind, Posting }
 import ./change { Change, Number }
+import ./checksum { Digest }
 import ./forms
 import ./money
 import ./policy { Contradiction }
@@ -13,7 +14,30 @@ table posting_tag(kind: Kind) -> Tag {
   :reissue  => :reissue
 }
 
-pub fn write(edit out: Text, policy: Str, statement: Statement) {
+// A run's output so far, as its END will sum it up.
+pub type Report { run: Int, records: Int, digest: Digest }
+
+// Takes the digest of the ledger that this run will be added to.
+pub fn Report.new(run: Int, digest: Digest) -> Report { Report { run, records: 0, digest } }
+
+// Returns the statement's records.
+pub fn Report.add(edit self, policy: Str, statement: Statement) -> Text {
+  var out = ""
+  write_statement(edit out, policy, statement)
+  @records += out.count("\n")
+  @digest.add(out)
+  out
+}
+
+// Closes a run, so that a ledger shows whether it has each run once, whole and unaltered.
+pub fn Report.end(self) -> Text {
+  var out = ""
+  counts = Record(:end).digits(:count, @run).digits(:count, @records)
+  counts.text(:checksum, "{@digest.checksum()}").add_to(edit out)
+  out
+}
+
+fn write_statement(edit out: Text, policy: Str, statement: Statement) {
   for entry in statement.entries {
     match entry.outcome {
       :posted(postings) => {
@@ -32,12 +56,6 @@ pub fn write(edit out: Text, policy: Str, statement: Statement) {
   }
 
   if statement.balance is some(balance) { write_balance(edit out, policy, balance) }
-}
-
-// Closes a run, so that a ledger shows whether it has each run once, whole and unaltered.
-pub fn write_end(edit out: Text, run: Int, records: Int, checksum: u32) {
-  counts = Record(:end).digits(:count, run).digits(:count, records)
-  counts.digits(:checksum, checksum).add_to(edit out)
 }
 
 fn about(tag: Tag, policy: Str, number: Number) -> Record {
