@@ -52,53 +52,49 @@ fn load<T: Owned, E: Shown>(file: cli.File?, parse: fn(Str) -> T fails E) -> T {
   parsed
 }
 
-// Another book's ledger is a valid one too, so only the caller's checksum can tell them apart.
-fn read_ledger(file: cli.File?, after: Checksum?) -> Ledger {
-  ledger = if file is none {
-    Ledger.new()
-  } else {
-    load(file, text => Ledger.read(text)) catch e {
-      if after is none { fail e }
-      fail BadInput { message: "{e.message}, so --after can't check its checksum" }
-    }
-  }
+fn read_input(options: Options) -> Input {
+  rates = load(options.rates, text => RateTable.read(trailer.strip(text, :csv, options.trailers)))
+  ledger = read_ledger(options.ledger) catch e { fail options.unread_ledger(e) }
 
-  if after is some(given) and ledger.last_checksum != given {
-    reason: Text = if ledger.last_checksum is some(last) {
-      "the ledger's last run has the checksum {last}"
-    } else {
-      "no ledger that ends with a checksum was given"
-    }
+  // A wrong --after is reported without waiting for the changes, and a wrong --run only if they can
+  // be read. So moving either check would alter which message a user gets.
+  options.check_after(ledger)
+  changes =
+    load(options.changes, text => forms.read_all(trailer.strip(text, :records, options.trailers)))
+  options.check_run(ledger)
 
-    fail BadInput { message: "--after is {given}, but {reason}" }
-  }
-
-  ledger
+  Input { changes, rates, ledger }
 }
 
-fn read_input(options: Options) -> Input {
-  input = Input {
-    rates: load(options.rates, text => RateTable.read(trailer.strip(text, :csv, options.trailers))),
-    ledger: read_ledger(options.ledger, options.after),
-    changes: load(
-      options.changes,
-      text => forms.read_all(trailer.strip(text, :records, options.trailers)),
-    ),
+fn read_ledger(file: cli.File?) -> Ledger {
+  if file is none { Ledger.new() } else { load(file, text => Ledger.read(text)) }
+}
+
+// Another book's ledger is a valid one, and so is one that has lost its last runs. Only the caller
+// can tell whether this is the right one, which is what --after and --run are for.
+fn Options.check_after(self, ledger: Ledger) {
+  given = @after else return
+  if ledger.last_checksum == given { return }
+  reason: Text = if ledger.last_checksum is some(last) {
+    "the ledger's last run has the checksum {last}"
+  } else {
+    "no ledger that ends with a checksum was given"
   }
 
-  // A ledger that has lost its last runs is still a valid one, so only the caller can tell.
-  run = input.ledger.next_run()
-  if options.run is some(given) and given != run {
-    reason = if options.ledger is none {
-      "with no --ledger this is"
-    } else {
-      "the ledger makes this"
-    }
+  fail BadInput { message: "--after is {given}, but {reason}" }
+}
 
-    fail BadInput { message: "--run is {given}, but {reason} run {run}" }
-  }
+fn Options.check_run(self, ledger: Ledger) {
+  given = @run else return
+  if ledger.next_run() == given { return }
+  reason = if @ledger is none { "with no --ledger this is" } else { "the ledger makes this" }
+  fail BadInput { message: "--run is {given}, but {reason} run {ledger.next_run()}" }
+}
 
-  input
+// Takes the reason that the ledger couldn't be read, and adds what that means for --after.
+fn Options.unread_ledger(self, problem: BadInput) -> BadInput {
+  if @after is none { return problem }
+  BadInput { message: "{problem.message}, so --after can't check its checksum" }
 }
 
 // Bills each policy, and returns how many changes were held. It passes on each statement as soon as
