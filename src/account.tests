@@ -1,13 +1,12 @@
-import ./samples { amendment, day, rate_table }
+import ./samples { day, edits_of, rate_table }
 
 fn opening(number: Number) -> Change {
-  edits = amendment(number, "01-01", "AREA=RURAL CAR1=SEDAN").edits
+  edits = edits_of("AREA=RURAL CAR1=SEDAN")
   Change { policy: "P", number, action: :open(day("01-01"), day("2027-01-01"), edits) }
 }
 
 fn amending(number: Number, effective: Str, edits: Str) -> Change {
-  made = amendment(number, effective, edits)
-  Change { policy: "P", number, action: :amend(made.effective, made.edits) }
+  Change { policy: "P", number, action: :amend(day(effective), edits_of(edits)) }
 }
 
 fn with_second_car() -> Account {

@@ -21,11 +21,14 @@ pub data Term { number: Number, start: Day, expiry: Day }
 
 pub fn Term.has(self, day: Int) -> Bool { @start <= day < @expiry }
 
-// An amendment that has an expiry begins a term.
-pub data Amendment { number: Number, effective: Day, edits: Edits, expiry: Day? = none }
+// A NEW or a RENEW begins a term on its date. A CHANGE falls within one.
+pub type AmendmentKind = begins_term(expiry: Day) | change
+
+pub data Amendment { number: Number, effective: Day, edits: Edits, kind: AmendmentKind }
 
 pub fn Amendment.term(self) -> Term? {
-  Term { number: @number, start: @effective, expiry: try @expiry }
+  :begins_term(expiry) = @kind else return none
+  Term { number: @number, start: @effective, expiry }
 }
 
 pub data Cancellation { number: Number, effective: Day }
@@ -35,6 +38,6 @@ pub type Action =
   | renew(start: Day, expiry: Day)
   | amend(effective: Day, edits: Edits)
   | cancel(effective: Day)
-  | void(Number)  // This withdraws any of the three above, as if it had never been made.
+  | void(Number)  // This undoes a RENEW, a CHANGE or a CANCEL, as if it had never been made.
 
 pub data Change { policy: Text, number: Number, action: Action }

@@ -1,4 +1,4 @@
-import ./samples { amendment, day }
+import ./samples { day, edits_of }
 
 const sample = """
   HDR PA-1001      001 NEW    2026-01-01 2027-01-01
@@ -25,7 +25,7 @@ test "a header takes the fields that follow it" {
     Change {
       policy: "PA-1001",
       number: 2,
-      action: :amend(day("05-01"), amendment(2, "05-01", "CAR2=SUV CAR1=").edits),
+      action: :amend(day("05-01"), edits_of("CAR2=SUV CAR1=")),
     },
     Change { policy: "123456789012", number: 999, action: :cancel(day("06-01")) },
     Change { policy: "PA-1001", number: 3, action: :void(2) },

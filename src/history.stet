@@ -257,16 +257,21 @@ spec fn opens(change: Change, policy: Policy) -> Bool {
     number: change.number,
     effective,
     edits,
-    expiry,
+    kind: :begins_term(expiry),
   })
 }
 
 spec fn amends(change: Change, amendment: Amendment) -> Bool {
   number = change.number
   match change.action {
-    :renew(effective, expiry) =>
-      identical(amendment, Amendment { number, effective, edits: Edits(), expiry })
-    :amend(effective, edits) => identical(amendment, Amendment { number, effective, edits })
+    :renew(effective, expiry) => identical(amendment, Amendment {
+      number,
+      effective,
+      edits: Edits(),
+      kind: :begins_term(expiry),
+    })
+    :amend(effective, edits) =>
+      identical(amendment, Amendment { number, effective, edits, kind: :change })
     :open(_, _, _) | :cancel(_) | :void(_) => false
   }
 }

@@ -12,15 +12,15 @@ pub type Policy {
   // The renewals that start after the cancellation. They come back if it's voided.
   pub readonly withdrawn: List<Amendment> = [],
 }
-  claim not @amendments.is_empty() and @amendments[0].expiry is not none
+  claim not @amendments.is_empty() and @amendments[0].kind is :begins_term(_)
   claim in_effective_order(@amendments)
   claim has_terms_apart(@amendments)
   claim every amendment in @amendments {
-    amendment.expiry is not none or is_in_term(@amendments, amendment.effective)
+    if amendment.kind is :change { is_in_term(@amendments, amendment.effective) }
   }
 
   claim every i in 1..@amendments.size {
-    @amendments[i].expiry is none or @amendments[i].edits.is_empty()
+    if @amendments[i].kind is :begins_term(_) { @amendments[i].edits.is_empty() }
   }
 
   // A cancellation is in the last term, and leaves every other change on a covered day.
@@ -34,12 +34,12 @@ pub type Policy {
   // The withdrawn terms still fit after those that are in force.
   claim has_terms_apart(@withdrawn)
   claim every later in @withdrawn {
-    later.expiry is not none
+    later.kind is :begins_term(_)
       and later.edits.is_empty()
       and @cancellation is some(cancellation)
       and cancellation.effective < later.effective
       and every amendment in @amendments {
-        if amendment.expiry is some(expiry) { expiry <= later.effective }
+        if amendment.kind is :begins_term(expiry) { expiry <= later.effective }
       }
   }
 
@@ -76,10 +76,10 @@ spec fn in_effective_order(amendments: [Amendment]) -> Bool {
 // Whether each term has a day, and begins after all the amendments and terms that are before it.
 spec fn has_terms_apart(amendments: [Amendment]) -> Bool {
   every i in 0..amendments.size {
-    if amendments[i].expiry is some(expiry) {
+    if amendments[i].kind is :begins_term(expiry) {
       amendments[i].effective < expiry and every j in 0..i {
         amendments[j].effective < amendments[i].effective
-          and if amendments[j].expiry is some(earlier) { earlier <= amendments[i].effective }
+          and if amendments[j].kind is :begins_term(earlier) { earlier <= amendments[i].effective }
       }
     }
   }
@@ -87,7 +87,7 @@ spec fn has_terms_apart(amendments: [Amendment]) -> Bool {
 
 pub spec fn is_in_term(amendments: [Amendment], day: Int) -> Bool {
   any amendment in amendments {
-    amendment.expiry is some(expiry) and amendment.effective <= day < expiry
+    amendment.kind is :begins_term(expiry) and amendment.effective <= day < expiry
   }
 }
 
@@ -107,15 +107,19 @@ pub spec fn Policy.covers(self, day: Int) -> Bool {
 
 // A term may be canceled on its first day, or withdrawn, but any other change needs a day of cover.
 fn is_erased_by(amendment: Amendment, canceled: Day) -> Bool {
-  amendment.expiry is none and canceled <= amendment.effective
+  amendment.kind is :change and canceled <= amendment.effective
 }
 
-fn renewal(term: Term) -> Amendment {
-  Amendment { number: term.number, effective: term.start, edits: Edits(), expiry: term.expiry }
+fn beginning(term: Term, take edits: Edits) -> Amendment {
+  Amendment { number: term.number, effective: term.start, edits, kind: :begins_term(term.expiry) }
 }
+
+fn renewal(term: Term) -> Amendment { beginning(term, Edits()) }
 
 fn overlaps(amendment: Amendment, term: Term) -> Bool {
-  amendment.expiry is some(expiry) and amendment.effective < term.expiry and term.start < expiry
+  amendment.kind is :begins_term(expiry)
+    and amendment.effective < term.expiry
+    and term.start < expiry
 }
 
 spec fn Policy.refuses(self, term: Term) -> Bool {
@@ -128,7 +132,7 @@ spec fn Policy.refuses(self, term: Term) -> Bool {
 // Whether a change other than the one that begins the term is in force in it.
 spec fn Policy.has_change_in(self, term: Term) -> Bool {
   (@cancellation is some(cancellation) and term.has(cancellation.effective))
-    or @amendments.any(other => other.expiry is none and term.has(other.effective))
+    or @amendments.any(other => other.kind is :change and term.has(other.effective))
 }
 
 spec fn Policy.can_void(self, number: Int) -> Bool {
@@ -186,10 +190,8 @@ spec fn disagree(first: Amendment, second: Amendment) -> Bool {
     and any field, made in first.edits { second.edits.get(field) is some(other) and other != made }
 }
 
-spec fn removes_missing_field(amendments: [Amendment], amendment: Amendment) -> Bool {
-  any field, made in amendment.edits {
-    made is :remove and value_on(amendments, field, amendment.effective) is none
-  }
+spec fn removes_missing_field(amendments: [Amendment], day: Day, edits: Edits) -> Bool {
+  any field, made in edits { made is :remove and value_on(amendments, field, day) is none }
 }
 
 fn has_field(amendments: [Amendment], field: Text, day: Day) -> Bool {
@@ -204,11 +206,11 @@ fn has_field(amendments: [Amendment], field: Text, day: Day) -> Bool {
   false
 }
 
-fn check_removals(amendments: [Amendment], amendment: Amendment) {
-  claim fails == removes_missing_field(amendments, amendment)
+fn check_removals(amendments: [Amendment], day: Day, edits: Edits) {
+  claim fails == removes_missing_field(amendments, day, edits)
 
-  for field, made in amendment.edits {
-    if made is :remove and not has_field(amendments, field, amendment.effective) {
+  for field, made in edits {
+    if made is :remove and not has_field(amendments, field, day) {
       fail Contradiction.nothing_to_remove(field)
     }
   }
@@ -225,12 +227,12 @@ fn check_agreement(amendment: Amendment, rival: Amendment) {
   }
 }
 
-pub fn Policy.open(take opening: Amendment, expiry: Day) -> Policy {
-  claim fails == (expiry <= opening.effective or removes_missing_field([], opening))
+pub fn Policy.open(term: Term, edits: Edits) -> Policy {
+  claim fails == (term.expiry <= term.start or removes_missing_field([], term.start, edits))
 
-  if expiry <= opening.effective { fail Contradiction.empty_term }
-  check_removals([], opening)
-  Policy { amendments: [Amendment { ..opening, expiry }] }
+  if term.expiry <= term.start { fail Contradiction.empty_term }
+  check_removals([], term.start, edits)
+  Policy { amendments: [beginning(term, edits)] }
 }
 
 pub fn Policy.start(self) -> Day { @amendments[0].effective }
@@ -269,13 +271,13 @@ fn Policy.check_not_canceled(self, day: Day) {
   }
 }
 
-// Puts an amendment in its place, which is after any others of the same date.
+// Puts a CHANGE in its place, which is after any others of the same date.
 pub fn Policy.amend(edit self, amendment: Amendment) {
-  require amendment.expiry is none
+  require amendment.kind is :change
   claim fails
     == (not (old self).covers(amendment.effective)
       or (old @amendments)[1..].any(rival => disagree(amendment, rival))
-      or removes_missing_field(old @amendments, amendment))
+      or removes_missing_field(old @amendments, amendment.effective, amendment.edits))
   claim every term: Term { @has_term(term) == (old self).has_term(term) }
   claim every day: Day { @covers(day) == (old self).covers(day) }
   claim if fails { identical(self, old self) }
@@ -310,7 +312,7 @@ pub fn Policy.amend(edit self, amendment: Amendment) {
 
   @check_date(amendment.effective)
   for rival in @amendments[1..] { check_agreement(amendment, rival) }
-  check_removals(@amendments, amendment)
+  check_removals(@amendments, amendment.effective, amendment.edits)
 
   at = @amendments.partition_point(other => other.effective <= amendment.effective)
   spec before = @amendments
@@ -452,7 +454,7 @@ fn Policy.check_unchanged(self, term: Term) {
     fail Contradiction.erases(cancellation.number)
   }
 
-  if @amendments.first_where(other => other.expiry is none and term.has(other.effective))
+  if @amendments.first_where(other => other.kind is :change and term.has(other.effective))
       is some(other) {
     fail Contradiction.erases(other.number)
   }
@@ -513,14 +515,17 @@ pub spec fn is_result_of(after: Policy, current: Policy?, change: Change) -> Boo
   number = change.number
   before = current
     else return change.action is :open(effective, expiry, edits)
-      and identical(after.amendments[..], [Amendment { number, effective, edits, expiry }])
+      and identical(after.amendments[..], [
+        Amendment { number, effective, edits, kind: :begins_term(expiry) },
+      ])
       and after.cancellation is none
 
   had = before.amendments[..]
   match change.action {
     :open(_, _, _) => false
     :renew(start, expiry) => is_added(renewal(Term { number, start, expiry }), before, after)
-    :amend(effective, edits) => is_added(Amendment { number, effective, edits }, before, after)
+    :amend(effective, edits) =>
+      is_added(Amendment { number, effective, edits, kind: :change }, before, after)
     :cancel(effective) => identical(after.amendments[..] + after.withdrawn[..], had)
       and before.cancellation is none
       and after.cancellation == Cancellation { number, effective }
@@ -539,7 +544,7 @@ pub spec fn conflicts_with(current: Policy?, change: Change) -> Bool {
   number = change.number
   policy = current else {
     :open(effective, expiry, edits) = change.action else return true
-    return expiry <= effective or removes_missing_field([], Amendment { number, effective, edits })
+    return expiry <= effective or removes_missing_field([], effective, edits)
   }
 
   others = policy.amendments[1..]
@@ -547,8 +552,8 @@ pub spec fn conflicts_with(current: Policy?, change: Change) -> Bool {
     :open(_, _, _) => true
     :renew(start, expiry) => policy.refuses(Term { number, start, expiry })
     :amend(effective, edits) => not policy.covers(effective)
-      or others.any(rival => disagree(Amendment { number, effective, edits }, rival))
-      or removes_missing_field(policy.amendments, Amendment { number, effective, edits })
+      or others.any(rival => disagree(Amendment { number, effective, edits, kind: :change }, rival))
+      or removes_missing_field(policy.amendments, effective, edits)
     :cancel(effective) => not policy.covers(effective)
       or policy.cancellation is not none
       or others.any(later => is_erased_by(later, effective))
@@ -562,32 +567,20 @@ pub fn changed(take current: Policy?, change: Change) -> Policy {
   claim if succeeds { is_result_of(result, old current, change) }
 
   number = change.number
-  match change.action {
-    :open(effective, expiry, edits) => {
-      if current is some(policy) { fail Contradiction.already_open(policy.amendments[0].number) }
-      Policy.open(Amendment { number, effective, edits }, expiry)
-    }
-    :renew(start, expiry) => {
-      var policy = current else fail Contradiction.no_policy
-      policy.renew(Term { number, start, expiry })
-      policy
-    }
-    :amend(effective, edits) => {
-      var policy = current else fail Contradiction.no_policy
-      policy.amend(Amendment { number, effective, edits })
-      policy
-    }
-    :cancel(effective) => {
-      var policy = current else fail Contradiction.no_policy
-      policy.cancel(Cancellation { number, effective })
-      policy
-    }
-    :void(voided) => {
-      var policy = current else fail Contradiction.no_policy
-      policy.void(voided)
-      policy
-    }
+  var policy = current else {
+    :open(start, expiry, edits) = change.action else fail Contradiction.no_policy
+    return Policy.open(Term { number, start, expiry }, edits)
   }
+
+  match change.action {
+    :open(_, _, _) => fail Contradiction.already_open(policy.amendments[0].number)
+    :renew(start, expiry) => policy.renew(Term { number, start, expiry })
+    :amend(effective, edits) => policy.amend(Amendment { number, effective, edits, kind: :change })
+    :cancel(effective) => policy.cancel(Cancellation { number, effective })
+    :void(voided) => policy.void(voided)
+  }
+
+  policy
 }
 
 fn apply(edit fields: Fields, edits: Edits) {

@@ -1,8 +1,8 @@
 import time
-import ./samples { amendment, day, term }
+import ./samples { amendment, day, edits_of, term }
 
 fn opened() -> Policy {
-  Policy.open(amendment(1, "01-01", "AREA=RURAL CAR1=SEDAN"), day("2027-01-01"))
+  Policy.open(term(1, "01-01", "2027-01-01"), edits_of("AREA=RURAL CAR1=SEDAN"))
 }
 
 fn Policy.described(self) -> List<Text> {
@@ -41,7 +41,7 @@ test "a change on the first day overrides the opening values" {
 }
 
 test "a term has at least one day, and a change has to be in it" {
-  expect Policy.open(amendment(1, "01-01", ""), day("01-01")) fails :empty_term
+  expect Policy.open(term(1, "01-01", "01-01"), edits_of("")) fails :empty_term
 
   var policy = opened()
   expect policy.amend(amendment(2, "2025-12-31", "CAR2=SUV")) fails :outside_term
@@ -60,7 +60,7 @@ test "two changes on one day may not give a field different values" {
 }
 
 test "a field can only be removed on a day when the policy has it" {
-  expect Policy.open(amendment(1, "01-01", "CAR1="), day("02-01")) fails :nothing_to_remove("CAR1")
+  expect Policy.open(term(1, "01-01", "02-01"), edits_of("CAR1=")) fails :nothing_to_remove("CAR1")
 
   var policy = opened()
   policy.amend(amendment(2, "05-01", "CAR2=SUV"))

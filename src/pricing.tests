@@ -1,5 +1,5 @@
 import time
-import ./samples { amendment, day, rate_table, term }
+import ./samples { amendment, day, edits_of, rate_table, term }
 
 // Returns the premium of each period, and the amount of each charge.
 fn amounts(policy: Policy, csv: Str = rate_table) -> (List<Int>, List<Int>) {
@@ -11,7 +11,7 @@ fn amounts(policy: Policy, csv: Str = rate_table) -> (List<Int>, List<Int>) {
 }
 
 fn opened(edits: Str, start: Str = "01-01", expiry: Str = "2027-01-01") -> Policy {
-  Policy.open(amendment(1, start, edits), day(expiry))
+  Policy.open(term(1, start, expiry), edits_of(edits))
 }
 
 test "a period is priced by its days, and a change by the days that are left" {
@@ -69,7 +69,8 @@ test "whole policy years cost just that many annual premiums, however a free cha
   last = time.Date.of(start.year + count, start.month, day_of_month) else return
   expiry = last.day_number() + extra
 
-  var policy = Policy.open(amendment(1, "{start}", "CAR2=MOPED"), expiry)
+  var policy =
+    Policy.open(Term { number: 1, start: start.day_number(), expiry }, edits_of("CAR2=MOPED"))
   moved = time.Date.from_day_number(policy.start() + Int(split) % (expiry - policy.start()))
   policy.amend(amendment(2, "{moved}", "ADDRESS=A"))
   (premiums, charges) = amounts(policy)

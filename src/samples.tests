@@ -1,6 +1,6 @@
 // Short ways to write the values that tests need.
 import time
-import ./change { Amendment, Day, Edit, Number, Term }
+import ./change { Amendment, Day, Edits, Number, Term }
 
 // Takes a date in 2026, such as "03-15", or a whole date.
 pub fn day(date: Str) -> Day {
@@ -9,14 +9,18 @@ pub fn day(date: Str) -> Day {
 }
 
 // Takes edits such as "AREA=CITY CAR2=", where an empty value removes the field.
-pub fn amendment(number: Number, effective: Str, edits: Str) -> Amendment {
-  var parsed = Map<Text, Edit>()
-  for word in edits.words() {
+pub fn edits_of(words: Str) -> Edits {
+  var parsed = Edits()
+  for word in words.words() {
     (field, some(value)) = word.cut('=') else panic("not an edit: {word}")
     parsed[field] = if value.is_empty() { :remove } else { :set(value) }
   }
 
-  Amendment { number, effective: day(effective), edits: parsed }
+  parsed
+}
+
+pub fn amendment(number: Number, effective: Str, edits: Str) -> Amendment {
+  Amendment { number, effective: day(effective), edits: edits_of(edits), kind: :change }
 }
 
 pub fn term(number: Number, start: Str, expiry: Str) -> Term {

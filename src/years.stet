@@ -1,4 +1,4 @@
-// Policy years, which run from one anniversary of a policy's start to the next.
+// Policy years, which run from one anniversary of a term's start to the next.
 import time
 import ./change { Day }
 
@@ -45,7 +45,7 @@ pub spec fn parts_before(start: Day, day: Int) -> Int {
   if day <= start { 0 } else { parts_before(start, day - 1) + parts_in_day(start, day - 1) }
 }
 
-// Returns the time from a policy's start until the beginning of a day, in parts of a year.
+// Returns the time from a term's start until the beginning of a day, in parts of a year.
 pub fn elapsed(start: Day, day: Day) -> Int {
   require start <= day
   claim result == parts_before(start, day)
