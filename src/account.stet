@@ -64,33 +64,38 @@ spec fn is_acceptable(change: Change, accepted: [Change]) -> Bool {
 }
 
 // These stop a change from being billed, but not from being read back from an older ledger.
-spec fn has_slip(change: Change, accepted: [Change], rates: RateTable) -> Bool {
+spec fn has_slip(change: Change, accepted: [Change], rate_table: RateTable) -> Bool {
   is_cut_short(change, accepted)
-    or any field: Text { misspells(change, accepted + [change], rates, field) }
+    or any field: Text { misspells(change, accepted + [change], rate_table, field) }
 }
 
-spec fn is_true_reason(hold: Hold, change: Change, accepted: [Change], rates: RateTable) -> Bool {
+spec fn is_true_reason(
+  hold: Hold,
+  change: Change,
+  accepted: [Change],
+  rate_table: RateTable,
+) -> Bool {
   match hold {
     :number_reused => has_number(accepted, change.number)
     :contradicts(_) => not has_number(accepted, change.number) and contradicts(change, accepted)
     :stale_removal(stale) => is_acceptable(change, accepted)
       and meets_stale_removal(change, accepted, stale.field, stale.number)
     :misspelled(field) =>
-      is_acceptable(change, accepted) and misspells(change, accepted + [change], rates, field)
+      is_acceptable(change, accepted) and misspells(change, accepted + [change], rate_table, field)
     :unpriced(reason) =>
-      is_acceptable(change, accepted) and is_unpriced(accepted + [change], rates, reason)
+      is_acceptable(change, accepted) and is_unpriced(accepted + [change], rate_table, reason)
   }
 }
 
 // Whether a change got the right outcome, given those that were accepted before it. One that isn't
 // a repeat, and gives no true reason for a hold, can only be posted.
-spec fn is_right(entry: Entry, accepted: [Change], rates: RateTable) -> Bool {
+spec fn is_right(entry: Entry, accepted: [Change], rate_table: RateTable) -> Bool {
   is_repeat = any earlier in accepted { earlier == entry.change }
   match entry.outcome {
     :repeat => is_repeat
-    :held(hold) => not is_repeat and is_true_reason(hold, entry.change, accepted, rates)
+    :held(hold) => not is_repeat and is_true_reason(hold, entry.change, accepted, rate_table)
     :posted(_) =>
-      is_acceptable(entry.change, accepted) and not has_slip(entry.change, accepted, rates)
+      is_acceptable(entry.change, accepted) and not has_slip(entry.change, accepted, rate_table)
   }
 }
 
@@ -123,7 +128,7 @@ spec fn has_each_term_once(shares: [TermTotal], before: [Change], after: [Change
 }
 
 // Whether the periods are the policy's cover, and the charges that stand are their premium.
-spec fn Account.is_settled(self, periods: [Period], rates: RateTable) -> Bool {
+spec fn Account.is_settled(self, periods: [Period], rate_table: RateTable) -> Bool {
   @policy is some(current)
     and has_each_day_once(periods, current)
     and periods.all(period => shows_cover(period, current))
@@ -132,7 +137,7 @@ spec fn Account.is_settled(self, periods: [Period], rates: RateTable) -> Bool {
     and @standing.all(charge => is_in_term(current.amendments, charge.effective))
     and every term: Term {
       if current.has_term(term) {
-        is_rated(term, periods, rates)
+        is_rated(term, periods, rate_table)
           and is_priced(term, periods)
           and charged_in(term, @standing) == premium_in(term, periods)
       }
@@ -140,8 +145,10 @@ spec fn Account.is_settled(self, periods: [Period], rates: RateTable) -> Bool {
 }
 
 // Whether the quote is for the policy as it is, and its charges are the ones that stand.
-spec fn Account.is_billed_by(self, quote: Quote, rates: RateTable) -> Bool {
-  @policy is some(current) and is_quote_for(quote, current, rates) and @standing == quote.charges
+spec fn Account.is_billed_by(self, quote: Quote, rate_table: RateTable) -> Bool {
+  @policy is some(current)
+    and is_quote_for(quote, current, rate_table)
+    and @standing == quote.charges
 }
 
 pub fn Account.new() -> Account { Account {} }
@@ -249,13 +256,13 @@ fn Account.check_stale_removals(self, change: Change) {
 }
 
 // Takes the policy as the change would leave it.
-fn check_spelling(next: Policy, change: Change, rates: RateTable) {
+fn check_spelling(next: Policy, change: Change, rate_table: RateTable) {
   claim every accepted: [Change] {
     if is_policy_of(next, accepted) {
       if fails hold {
-        hold is :misspelled(field) and misspells(change, accepted, rates, field)
+        hold is :misspelled(field) and misspells(change, accepted, rate_table, field)
       } else {
-        every field: Text { not misspells(change, accepted, rates, field) }
+        every field: Text { not misspells(change, accepted, rate_table, field) }
       }
     }
   }
@@ -270,10 +277,12 @@ fn check_spelling(next: Policy, change: Change, rates: RateTable) {
     history.has_terms_as_sent(next, accepted)
   }
 
-  if rates.as_of(term.start).misspelled_field(edits) is some(field) { fail Hold.misspelled(field) }
+  if rate_table.as_of(term.start).misspelled_field(edits) is some(field) {
+    fail Hold.misspelled(field)
+  }
 }
 
-fn Account.accept(edit self, change: Change, rates: RateTable) -> Rebilled {
+fn Account.accept(edit self, change: Change, rate_table: RateTable) -> Rebilled {
   // A change that's held alters nothing.
   claim if fails { identical(self, old self) }
 
@@ -288,9 +297,9 @@ fn Account.accept(edit self, change: Change, rates: RateTable) -> Rebilled {
   }
 
   claim if succeeds { is_acceptable(change, changes_in(old @accepted)) }
-  claim if succeeds { not has_slip(change, changes_in(old @accepted), rates) }
+  claim if succeeds { not has_slip(change, changes_in(old @accepted), rate_table) }
   claim if fails hold {
-    is_true_reason(hold, change, changes_in(old @accepted), rates)
+    is_true_reason(hold, change, changes_in(old @accepted), rate_table)
   }
 
   claim every field: Text, day: Int {
@@ -299,7 +308,7 @@ fn Account.accept(edit self, change: Change, rates: RateTable) -> Rebilled {
 
   claim if succeeds {
     total(old @standing) + net(result.postings) == total(@standing)
-      and @is_billed_by(result.quote, rates)
+      and @is_billed_by(result.quote, rate_table)
   }
 
   // An amendment leaves every other field as it was, on every day, and the same days covered.
@@ -319,9 +328,9 @@ fn Account.accept(edit self, change: Change, rates: RateTable) -> Rebilled {
   next = policy.changed(@policy, change) catch reason { fail Hold.contradicts(reason) }
   proof history.stays_in_step(@policy, next, earlier, change)
   @check_stale_removals(change)
-  check_spelling(next, change, rates)
-  quote = pricing.quote(next, rates) catch reason {
-    proof history.is_unpriced_as_sent(next, earlier + [change], rates, reason)
+  check_spelling(next, change, rate_table)
+  quote = pricing.quote(next, rate_table) catch reason {
+    proof history.is_unpriced_as_sent(next, earlier + [change], rate_table, reason)
     fail Hold.unpriced(reason)
   }
 
@@ -333,13 +342,13 @@ fn Account.accept(edit self, change: Change, rates: RateTable) -> Rebilled {
 }
 
 // Takes one policy's changes in the order that they arrived.
-pub fn Account.post(edit self, changes: [Change], rates: RateTable) -> Statement {
+pub fn Account.post(edit self, changes: [Change], rate_table: RateTable) -> Statement {
   spec before = changes_in(old @accepted)
 
   // Each change is reported once, in its turn, and with the right outcome.
   claim identical(result.entries.map(entry => entry.change), changes)
   claim every i, entry in result.entries {
-    is_right(entry, with_posted(before, result.entries[..i]), rates)
+    is_right(entry, with_posted(before, result.entries[..i]), rate_table)
   }
 
   // The account gains just the changes that are reported as posted, and none that's held or a
@@ -363,7 +372,7 @@ pub fn Account.post(edit self, changes: [Change], rates: RateTable) -> Statement
       and balance.owed == posted_total(result.entries)
       and balance.earlier + balance.owed == balance.premium
       and balance.premium == total(@standing)
-      and @is_settled(balance.periods, rates)
+      and @is_settled(balance.periods, rate_table)
   } else {
     identical(self, old self) and result.entries.all(entry => entry.outcome is not :posted(_))
   }
@@ -419,7 +428,7 @@ pub fn Account.post(edit self, changes: [Change], rates: RateTable) -> Statement
   for at, change in changes {
     invariant identical(entries.map(entry => entry.change), changes[..at])
     invariant every i, entry in entries {
-      is_right(entry, with_posted(before, entries[..i]), rates)
+      is_right(entry, with_posted(before, entries[..i]), rate_table)
     }
 
     invariant identical(changes_in(@accepted), with_posted(before, entries))
@@ -430,7 +439,7 @@ pub fn Account.post(edit self, changes: [Change], rates: RateTable) -> Statement
 
     invariant earlier + posted_total(entries) == total(@standing)
     invariant if latest is some(quote) {
-      @is_billed_by(quote, rates)
+      @is_billed_by(quote, rate_table)
     } else {
       identical(self, old self) and entries.all(entry => entry.outcome is not :posted(_))
     }
@@ -440,7 +449,7 @@ pub fn Account.post(edit self, changes: [Change], rates: RateTable) -> Statement
       continue
     }
 
-    rebilled = @accept(change, rates) catch hold {
+    rebilled = @accept(change, rate_table) catch hold {
       entries.push(Entry { change, outcome: :held(hold) })
       continue
     }
@@ -482,24 +491,24 @@ pub fn Account.post(edit self, changes: [Change], rates: RateTable) -> Statement
 pub proof fn each_term_stands_alone(
   first: Account,
   first_periods: [Period],
-  first_rates: RateTable,
+  first_table: RateTable,
   one: Term,
   second: Account,
   second_periods: [Period],
-  second_rates: RateTable,
+  second_table: RateTable,
   other: Term,
 ) {
-  require first.is_settled(first_periods, first_rates) and first.has_term(one)
-  require second.is_settled(second_periods, second_rates) and second.has_term(other)
+  require first.is_settled(first_periods, first_table) and first.has_term(one)
+  require second.is_settled(second_periods, second_table) and second.has_term(other)
   require first.policy is some(ours)
     and second.policy is some(theirs)
     and is_same_term(ours, one, theirs, other)
-  require first_rates.agrees_until(second_rates, one.start)
+  require first_table.agrees_until(second_table, one.start)
   claim charged_in(one, first.standing) == charged_in(other, second.standing)
 
   if first.policy is some(ours) and second.policy is some(theirs) {
     pricing.same_cover_costs_the_same(
-      ours, first_periods, first_rates, one, theirs, second_periods, second_rates, other,
+      ours, first_periods, first_table, one, theirs, second_periods, second_table, other,
     )
   }
 }
@@ -507,16 +516,16 @@ pub proof fn each_term_stands_alone(
 proof fn same_cover_same_total(
   first: Account,
   first_periods: [Period],
-  first_rates: RateTable,
+  first_table: RateTable,
   second: Account,
   second_periods: [Period],
-  second_rates: RateTable,
+  second_table: RateTable,
 ) {
-  require first.is_settled(first_periods, first_rates)
-  require second.is_settled(second_periods, second_rates)
+  require first.is_settled(first_periods, first_table)
+  require second.is_settled(second_periods, second_table)
   require first.policy is some(one) and second.policy is some(other) and has_same_cover(one, other)
   require every term: Term {
-    if first.has_term(term) { first_rates.agrees_until(second_rates, term.start) }
+    if first.has_term(term) { first_table.agrees_until(second_table, term.start) }
   }
 
   claim total(first.standing) == total(second.standing)
@@ -528,7 +537,7 @@ proof fn same_cover_same_total(
       }
     } by {
       each_term_stands_alone(
-        first, first_periods, first_rates, term, second, second_periods, second_rates, term,
+        first, first_periods, first_table, term, second, second_periods, second_table, term,
       )
     }
 
@@ -546,17 +555,17 @@ proof fn same_cover_same_total(
 pub proof fn order_and_later_rates_make_no_difference(
   first: Account,
   first_periods: [Period],
-  first_rates: RateTable,
+  first_table: RateTable,
   second: Account,
   second_periods: [Period],
-  second_rates: RateTable,
+  second_table: RateTable,
 ) {
-  require first.is_settled(first_periods, first_rates)
-  require second.is_settled(second_periods, second_rates)
+  require first.is_settled(first_periods, first_table)
+  require second.is_settled(second_periods, second_table)
   require is_permutation(changes_in(first.accepted), changes_in(second.accepted))
   require every term: Term {
     if has_term(changes_in(first.accepted), term) {
-      first_rates.agrees_until(second_rates, term.start)
+      first_table.agrees_until(second_table, term.start)
     }
   }
 
@@ -565,7 +574,7 @@ pub proof fn order_and_later_rates_make_no_difference(
   if first.policy is some(one) and second.policy is some(other) {
     history.cover_ignores_order(one, changes_in(first.accepted), other, changes_in(second.accepted))
     history.has_terms_as_sent(one, changes_in(first.accepted))
-    same_cover_same_total(first, first_periods, first_rates, second, second_periods, second_rates)
+    same_cover_same_total(first, first_periods, first_table, second, second_periods, second_table)
   }
 }
 
@@ -575,12 +584,13 @@ pub proof fn voiding_first_makes_no_difference(
   at_once_periods: [Period],
   by_hand: Account,
   by_hand_periods: [Period],
-  rates: RateTable,
+  rate_table: RateTable,
   earlier: [Change],
   voids: [Change],
   cancel: Change,
 ) {
-  require at_once.is_settled(at_once_periods, rates) and by_hand.is_settled(by_hand_periods, rates)
+  require at_once.is_settled(at_once_periods, rate_table)
+    and by_hand.is_settled(by_hand_periods, rate_table)
   require identical(changes_in(at_once.accepted), earlier + [cancel])
   require identical(changes_in(by_hand.accepted), earlier + voids + [cancel])
   require cancel.action is :cancel(date)
@@ -590,7 +600,9 @@ pub proof fn voiding_first_makes_no_difference(
 
   if at_once.policy is some(one) and by_hand.policy is some(other) {
     history.cover_ignores_withdrawn_voids(one, other, earlier, voids, cancel)
-    same_cover_same_total(at_once, at_once_periods, rates, by_hand, by_hand_periods, rates)
+    same_cover_same_total(
+      at_once, at_once_periods, rate_table, by_hand, by_hand_periods, rate_table,
+    )
   }
 }
 

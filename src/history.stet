@@ -216,12 +216,17 @@ pub spec fn is_cut_short(change: Change, accepted: [Change]) -> Bool {
 }
 
 // Whether a change gives the field a misspelled value, going by the rows for its own term.
-pub spec fn misspells(change: Change, accepted: [Change], rates: RateTable, field: Text) -> Bool {
+pub spec fn misspells(
+  change: Change,
+  accepted: [Change],
+  rate_table: RateTable,
+  field: Text,
+) -> Bool {
   opaque
   edit_of(change, field) is some(:set(value)) and date_of(change) is some(day) and any term: Term {
     has_term(accepted, term)
       and term.has(day)
-      and rates.as_of(term.start).is_misspelled(field, value)
+      and rate_table.as_of(term.start).is_misspelled(field, value)
   }
 }
 
@@ -234,10 +239,11 @@ spec fn is_in_use(accepted: [Change], term: Term, field: Text, value: Text) -> B
 
 // Whether the table, as of some term's start, really has no row for a value in use, or prices some
 // of them over the limit.
-pub spec fn is_unpriced(accepted: [Change], rates: RateTable, reason: Unpriced) -> Bool {
+pub spec fn is_unpriced(accepted: [Change], rate_table: RateTable, reason: Unpriced) -> Bool {
   opaque
   any term: Term {
-    has_term(accepted, term) and is_unpriced_by(accepted, term, rates.as_of(term.start), reason)
+    has_term(accepted, term)
+      and is_unpriced_by(accepted, term, rate_table.as_of(term.start), reason)
   }
 }
 

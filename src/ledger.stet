@@ -20,7 +20,7 @@ pub fn Ledger.new() -> Ledger { Ledger { accounts: Map(), runs: 0, digest: Diges
 
 pub fn Ledger.next_run(self) -> Int { @runs + 1 }
 
-pub fn Ledger.post(edit self, policy: Str, changes: [Change], rates: RateTable) -> Statement {
+pub fn Ledger.post(edit self, policy: Str, changes: [Change], rate_table: RateTable) -> Statement {
   // It bills from this policy's own account, and keeps the result there.
   claim if result.balance is some(balance) {
     balance.earlier == ((old @accounts).get(policy)?.charged() else 0)
@@ -32,7 +32,7 @@ pub fn Ledger.post(edit self, policy: Str, changes: [Change], rates: RateTable) 
     other == policy or identical(@accounts.get(other), (old @accounts).get(other))
   }
 
-  @accounts.get_or_insert(policy, Account.new()).post(changes, rates)
+  @accounts.get_or_insert(policy, Account.new()).post(changes, rate_table)
 }
 
 pub fn Ledger.read(text: Str) -> Ledger {

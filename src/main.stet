@@ -30,7 +30,7 @@ Options is cli.Cli {
   after as "--after CHECKSUM"
 }
 
-data Input { changes: List<Change>, rates: RateTable, ledger: Ledger }
+data Input { changes: List<Change>, rate_table: RateTable, ledger: Ledger }
 
 type BadInput { message: Text }
 
@@ -53,7 +53,8 @@ fn load<T: Owned, E: Shown>(file: cli.File?, parse: fn(Str) -> T fails E) -> T {
 }
 
 fn read_input(options: Options) -> Input {
-  rates = load(options.rates, text => RateTable.read(trailer.strip(text, :csv, options.trailers)))
+  rate_table =
+    load(options.rates, text => RateTable.read(trailer.strip(text, :csv, options.trailers)))
   ledger = read_ledger(options.ledger) catch e { fail options.unread_ledger(e) }
 
   // A wrong --after is reported without waiting for the changes, and a wrong --run only if they can
@@ -63,7 +64,7 @@ fn read_input(options: Options) -> Input {
     load(options.changes, text => forms.read_all(trailer.strip(text, :records, options.trailers)))
   options.check_run(ledger)
 
-  Input { changes, rates, ledger }
+  Input { changes, rate_table, ledger }
 }
 
 fn read_ledger(file: cli.File?) -> Ledger {
@@ -102,7 +103,7 @@ fn Options.unread_ledger(self, problem: BadInput) -> BadInput {
 fn bill(edit input: Input, emit: fn([u8]) fails io.Error) -> Int {
   var report = Report.new(input.ledger.next_run(), input.ledger.digest), held = 0
   for policy, changes in input.changes.group_by(change => change.policy) {
-    statement = input.ledger.post(policy, changes, input.rates)
+    statement = input.ledger.post(policy, changes, input.rate_table)
     held += statement.entries.count(entry => entry.outcome is :held(_))
     emit(report.add(policy, statement))
   }

@@ -12,7 +12,7 @@ part proofs/rates
 const any_value = "*"
 
 type Name = Text where not it.is_empty(), "can't be blank"
-type Charge = Dollars where it >= 0, "can't be negative"
+type Price = Dollars where it >= 0, "can't be negative"
 type Multiplier = Decimal(4)
 type Factor = Multiplier where it >= 0, "can't be negative"
 
@@ -32,7 +32,7 @@ RowDate is FromText {
   fn read(text: Str) -> RowDate? { RowDate { day: (try time.Date.parse(text)).day_number() } }
 }
 
-data Row { field: Name, value: Name, charge: Charge?, factor: Factor?, from: RowDate? }
+data Row { field: Name, value: Name, charge: Price?, factor: Factor?, from: RowDate? }
 Row is csv.Csv
 
 // A row with no date is earlier than every day.
@@ -234,22 +234,22 @@ pub fn Rates.misspelled_field(self, edits: Edits) -> Text? {
   none
 }
 
-type Entry = MapEntry<Text, Text>
+type FieldValue = MapEntry<Text, Text>
 
-spec fn Rates.cents(self, entry: Entry) -> Int {
+spec fn Rates.cents(self, entry: FieldValue) -> Int {
   claim result >= 0
 
   @row_for(entry.key, entry.value)?.charge?.units else 0
 }
 
 // Returns a field's factor in ten-thousandths.
-spec fn Rates.factor(self, entry: Entry) -> Int {
+spec fn Rates.factor(self, entry: FieldValue) -> Int {
   claim result >= 0
 
   @row_for(entry.key, entry.value)?.factor?.units else 10_000
 }
 
-spec fn Rates.factors(self, entries: [Entry]) -> Int {
+spec fn Rates.factors(self, entries: [FieldValue]) -> Int {
   claim result >= 0
 
   last = entries.last() else return 1
@@ -283,20 +283,20 @@ pub spec fn Tally.is_right(self, rates: Rates) -> Bool {
     and @totals.are_of(@fields.entry_list(), rates)
 }
 
-spec fn Totals.are_of(self, entries: [Entry], rates: Rates) -> Bool {
+spec fn Totals.are_of(self, entries: [FieldValue], rates: Rates) -> Bool {
   @charges.value() == entries.sum(entry => rates.cents(entry))
     and @product.value() == rates.weights(entries)
     and @scale.value() == 10_000.power(entries.count(entry => rates.is_weighted(entry)))
     and @zeros == entries.count(entry => rates.factor(entry) == 0)
 }
 
-spec fn Rates.is_weighted(self, entry: Entry) -> Bool { @factor(entry) is not 0 | 10_000 }
+spec fn Rates.is_weighted(self, entry: FieldValue) -> Bool { @factor(entry) is not 0 | 10_000 }
 
-spec fn Rates.weight(self, entry: Entry) -> Int {
+spec fn Rates.weight(self, entry: FieldValue) -> Int {
   if @is_weighted(entry) { @factor(entry) } else { 1 }
 }
 
-spec fn Rates.weights(self, entries: [Entry]) -> Int {
+spec fn Rates.weights(self, entries: [FieldValue]) -> Int {
   claim result >= 1
 
   last = entries.last() else return 1

@@ -153,11 +153,11 @@ pub proof fn is_not_cut_short(policy: Policy, accepted: [Change], change: Change
 pub proof fn is_unpriced_as_sent(
   policy: Policy,
   accepted: [Change],
-  rates: RateTable,
+  rate_table: RateTable,
   reason: Unpriced,
 ) {
-  require is_policy_of(policy, accepted) and has_unpriced_term(policy, rates, reason)
-  claim is_unpriced(accepted, rates, reason)
+  require is_policy_of(policy, accepted) and has_unpriced_term(policy, rate_table, reason)
+  claim is_unpriced(accepted, rate_table, reason)
 
   prove every term: Term, field: Text, value: Text {
     if is_given(policy.amendments, field, value, term.expiry) {

@@ -20,20 +20,20 @@ spec fn annual_on(periods: [Period], day: Int) -> Int {
 pub proof fn same_cover_costs_the_same(
   first: Policy,
   first_periods: [Period],
-  first_rates: RateTable,
+  first_table: RateTable,
   one: Term,
   second: Policy,
   second_periods: [Period],
-  second_rates: RateTable,
+  second_table: RateTable,
   other: Term,
 ) {
   require policy.is_same_term(first, one, second, other)
-  require first_rates.agrees_until(second_rates, one.start)
+  require first_table.agrees_until(second_table, one.start)
   require has_each_day_once(first_periods, first) and has_each_day_once(second_periods, second)
   require every period in first_periods { shows_cover(period, first) }
   require every period in second_periods { shows_cover(period, second) }
-  require is_priced(one, first_periods) and is_rated(one, first_periods, first_rates)
-  require is_priced(other, second_periods) and is_rated(other, second_periods, second_rates)
+  require is_priced(one, first_periods) and is_rated(one, first_periods, first_table)
+  require is_priced(other, second_periods) and is_rated(other, second_periods, second_table)
   claim premium_in(one, first_periods) == premium_in(other, second_periods)
 
   prove every day: Day {
@@ -47,8 +47,8 @@ pub proof fn same_cover_costs_the_same(
         and second_periods.first_where(period => period.from <= day < period.until)
           is some(theirs) {
       same_fields(first, ours, second, theirs, day)
-      cost_ignores_order(first_rates.as_of(one.start), ours.fields, theirs.fields)
-      rates.later_rows_alter_no_price(first_rates, second_rates, one.start, theirs.fields)
+      cost_ignores_order(first_table.as_of(one.start), ours.fields, theirs.fields)
+      rates.later_rows_alter_no_price(first_table, second_table, one.start, theirs.fields)
     }
   }
 

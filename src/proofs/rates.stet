@@ -33,7 +33,7 @@ proof fn totals_give_cost(totals: Totals, fields: Fields, rates: Rates, cents: I
   prove cents == rates.cost(fields)
 }
 
-proof fn weights_give_factors(rates: Rates, entries: [Entry]) {
+proof fn weights_give_factors(rates: Rates, entries: [FieldValue]) {
   spec unscaled = 10_000.power(entries.count(entry => not rates.is_weighted(entry)))
   claim 10_000.power(entries.count(entry => rates.is_weighted(entry))) * unscaled
     == 10_000.power(entries.size)
@@ -48,7 +48,7 @@ proof fn weights_give_factors(rates: Rates, entries: [Entry]) {
 }
 
 // Removing a field takes its rate out of each total, although the last field moves into its place.
-proof fn field_comes_out(rates: Rates, entries: [Entry], field: Text) {
+proof fn field_comes_out(rates: Rates, entries: [FieldValue], field: Text) {
   spec at = map_index(entries, field)
   spec rest = map_without_key(entries, field)
   claim if at >= 0 {
@@ -71,7 +71,7 @@ proof fn field_comes_out(rates: Rates, entries: [Entry], field: Text) {
   }
 }
 
-proof fn weight_comes_out(rates: Rates, entries: [Entry], at: Int) {
+proof fn weight_comes_out(rates: Rates, entries: [FieldValue], at: Int) {
   require 0 <= at < entries.size
   claim rates.weights(entries) == rates.weights(entries.without(at)) * rates.weight(entries[at])
 
@@ -87,7 +87,7 @@ pub proof fn cost_ignores_order(rates: Rates, first: Fields, second: Fields) {
   factors_ignore_order(rates, first.entry_list(), second.entry_list())
 }
 
-proof fn factors_ignore_order(rates: Rates, first: [Entry], second: [Entry]) {
+proof fn factors_ignore_order(rates: Rates, first: [FieldValue], second: [FieldValue]) {
   require is_permutation(first, second)
   claim rates.factors(first) == rates.factors(second)
 
@@ -99,7 +99,7 @@ proof fn factors_ignore_order(rates: Rates, first: [Entry], second: [Entry]) {
   }
 }
 
-proof fn factor_comes_out(rates: Rates, entries: [Entry], at: Int) {
+proof fn factor_comes_out(rates: Rates, entries: [FieldValue], at: Int) {
   require 0 <= at < entries.size
   claim rates.factors(entries) == rates.factors(entries.without(at)) * rates.factor(entries[at])
 
@@ -120,7 +120,7 @@ pub proof fn later_rows_alter_no_price(
   same_rows_give_same_totals(first.as_of(day), second.as_of(day), fields.entry_list())
 }
 
-proof fn same_rows_give_same_totals(first: Rates, second: Rates, entries: [Entry]) {
+proof fn same_rows_give_same_totals(first: Rates, second: Rates, entries: [FieldValue]) {
   require every entry in entries {
     first.row_for(entry.key, entry.value) == second.row_for(entry.key, entry.value)
   }
