@@ -1,42 +1,14 @@
 // The rate table, which prices a year of cover from a policy's fields.
 import big { Integer }
-import csv
-import time
 import ./change { Day, Edit, Edits, Fields }
-import ./money { Annual, Dollars }
+import ./money { Annual }
 import ./policy { edited }
+import ./rate_rows { Row, unit_factor }
 
-part proofs/rates
+part spellings, proofs/rates
 
 // A row with this value applies to any value of its field that has no row of its own yet.
 const any_value = "*"
-
-type Name = Text where not it.is_empty(), "can't be blank"
-type Price = Dollars where it >= 0, "can't be negative"
-type Multiplier = Decimal(4)
-type Factor = Multiplier where it >= 0, "can't be negative"
-
-// A factor of 1, in ten-thousandths.
-const unit = Multiplier(1).units
-
-// In CSV, a plain time.Date would also accept other forms than YYYY-MM-DD.
-data RowDate { day: Day }
-
-RowDate is Shown {
-  fn text(self) -> Text { "{time.Date.from_day_number(@day)}" }
-}
-
-RowDate is FromText {
-  misfit = "must be a date such as 2026-03-01"
-
-  fn read(text: Str) -> RowDate? { RowDate { day: (try time.Date.parse(text)).day_number() } }
-}
-
-data Row { field: Name, value: Name, charge: Price?, factor: Factor?, from: RowDate? }
-Row is csv.Csv
-
-// A row with no date is earlier than every day.
-fn Row.first_day(self) -> Int { @from?.day else Int.min_value() }
 
 // The rows for one value of one field, earliest first.
 type Series { rows: List<Row> = [] }
@@ -58,26 +30,10 @@ pub type RateTable {
   claim are_listed(@series, @rows)
   claim are_first_days(@spellings, @rows)
 
-// A field, and what's left of a value without its case and its spaces.
-data Spelling { field: Text, folded: Text }
-
-fn Spelling.new(field: Str, value: Str) -> Spelling {
-  folded = value.lower_ascii().replace(" ", "").replace("\u{A0}", "").replace("\u{200B}", "")
-  Spelling { field, folded }
-}
-
-spec fn are_first_days(spellings: Map<Spelling, Int>, rows: [Row]) -> Bool {
-  every spelling: Spelling, day: Int {
-    (spellings.get(spelling) is some(first) and first <= day) == any row in rows {
-      Spelling(row.field, row.value) == spelling and row.first_day() <= day
-    }
-  }
-}
-
 spec fn are_listed(series: Map<Text, Map<Text, Series>>, rows: [Row]) -> Bool {
   every field: Text, value: Text {
     if series.get(field)?.get(value) is some(own) {
-      every row in own.rows { row.field == field and rows.has(row) }
+      every row in own.rows { row.field == field and row.value == value and rows.has(row) }
     }
   }
 }
@@ -94,29 +50,10 @@ RepeatedRow is Shown {
   }
 }
 
-type MiscasedHeading { heading: Text }
-
-MiscasedHeading is Shown {
-  fn text(self) -> Text { "the heading {@heading} has to be written as from" }
-}
-
 pub type Unpriced = no_rate(field: Text, value: Text) | too_large
 
-// Only `from` may be missing, so it would be ignored like an unknown column if it had a capital,
-// and its rows would apply to every term.
-fn check_headings(text: Str) {
-  for name in csv.named_reader(text, ',').names {
-    heading = name.trim()
-    if heading != "from" and heading.equals_no_case_ascii("from") {
-      fail MiscasedHeading { heading }
-    }
-  }
-}
-
 pub fn RateTable.read(text: Str) -> RateTable {
-  check_headings(text)
-  options = csv.RecordOptions { trim_cells: true, allow_missing: ["from"] }
-  var rows = csv.decode<Row>(text, ',', options), series = Map<Text, Map<Text, Series>>()
+  var rows = rate_rows.read_all(text), series = Map<Text, Map<Text, Series>>()
 
   // This way each row goes at the end of its series, and moves no others.
   rows.sort_by_int(row => row.first_day())
@@ -125,20 +62,6 @@ pub fn RateTable.read(text: Str) -> RateTable {
   }
 
   RateTable { series, spellings: first_days(rows), rows }
-}
-
-fn first_days(rows: [Row]) -> Map<Spelling, Int> {
-  claim are_first_days(result, rows)
-
-  var spellings = Map<Spelling, Int>()
-  for at, row in rows {
-    invariant are_first_days(spellings, rows[..at])
-
-    edit first = spellings.get_or_insert(Spelling(row.field, row.value), row.first_day())
-    first = min(first, row.first_day())
-  }
-
-  spellings
 }
 
 fn Series.add(edit self, row: Row) {
@@ -188,6 +111,7 @@ fn RateTable.rows_between(self, after: Day, day: Day) -> [Row] {
   @rows[first..@rows.partition_point(row => row.first_day() <= day)]
 }
 
+// Returns a value's own latest row, or else its field's latest `*` row.
 fn Rates.row(self, field: Str, value: Str) -> read Row? {
   by_value = try @source.series.get(field)
   by_value.get(value)?.latest(@day) else by_value.get(any_value)?.latest(@day)
@@ -199,39 +123,6 @@ spec fn Rates.row_for(self, field: Text, value: Text) -> Row? {
 
 pub spec fn Rates.has_rate(self, field: Text, value: Text) -> Bool {
   @row_for(field, value) is not none
-}
-
-// Whether `*` would price a value, though a row of its field that applies has a lookalike.
-pub spec fn Rates.is_misspelled(self, field: Text, value: Text) -> Bool {
-  @has_rate(field, value)
-    and @source.rows_by(field, value, @day).is_empty()
-    and any row in @source.rows {
-      Spelling(row.field, row.value) == Spelling(field, value) and row.first_day() <= @day
-    }
-}
-
-// Returns the first field that these edits give a misspelled value.
-pub fn Rates.misspelled_field(self, edits: Edits) -> Text? {
-  claim if result is some(field) {
-    edits.get(field) is some(:set(value)) and @is_misspelled(field, value)
-  } else {
-    every field, made in edits {
-      if made is :set(value) { not @is_misspelled(field, value) }
-    }
-  }
-
-  for field, made in edits {
-    :set(value) = made else continue
-    by_value = @source.series.get(field) else continue
-    if by_value.get(value)?.latest(@day) is none
-        and by_value.get(any_value)?.latest(@day) is not none
-        and @source.spellings.get(Spelling(field, value)) is some(first)
-        and first <= @day {
-      return field
-    }
-  }
-
-  none
 }
 
 type FieldValue = MapEntry<Text, Text>
@@ -409,23 +300,23 @@ fn Tally.remove(edit self, field: Text, rates: Rates) {
 
 fn Totals.add(edit self, row: Row) {
   if row.charge is some(charge) { @charges = @charges.add_int(charge.units) }
-  factor = row.factor?.units else unit
+  factor = row.factor?.units else unit_factor
   if factor == 0 {
     @zeros += 1
-  } else if factor != unit {
+  } else if factor != unit_factor {
     @product = @product.mul_int(factor)
-    @scale = @scale.mul_int(unit)
+    @scale = @scale.mul_int(unit_factor)
   }
 }
 
 fn Totals.remove(edit self, row: Row) {
   if row.charge is some(charge) { @charges = @charges.sub_int(charge.units) }
-  factor = row.factor?.units else unit
+  factor = row.factor?.units else unit_factor
   if factor == 0 {
     @zeros -= 1
-  } else if factor != unit {
+  } else if factor != unit_factor {
     @product = divided(@product, factor)
-    @scale = divided(@scale, unit)
+    @scale = divided(@scale, unit_factor)
   }
 }
 
