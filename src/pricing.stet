@@ -4,7 +4,8 @@ import ./money { Annual }
 import ./policy {
   Policy, Version, is_given, is_in_term, leads_to_next, terms_share_no_day, value_on,
 }
-import ./rates { RateTable, Rates, Tally, Unpriced, cost_ignores_order }
+import ./rates { RateTable, Rates, Unpriced, cost_ignores_order }
+import ./tally { Tally }
 import ./years { anniversary, elapsed, parts_before, parts_per_year }
 
 part proofs/pricing

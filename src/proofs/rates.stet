@@ -1,83 +1,6 @@
 // Lemmas about what a year of cover costs.
 part of rates
 
-// The code leaves a factor of 1 out of both the product and the scale, which can't alter the cent.
-proof fn rounds_alike(cents: Int, charges: Int, product: Int, scale: Int, unscaled: Int) {
-  require scale > 0 and unscaled > 0 and charges >= 0 and product >= 0
-  require -scale < 2 * (cents * scale - charges * product) <= scale
-  claim cents >= 0
-  claim cents == (2 * charges * (product * unscaled) + scale * unscaled) / (2 * (scale * unscaled))
-}
-
-// The totals give the cost of the fields.
-proof fn totals_give_cost(totals: Totals, fields: Fields, rates: Rates, cents: Int) {
-  require totals.are_of(fields.entry_list(), rates)
-
-  spec scale = totals.scale.value()
-
-  require if totals.zeros > 0 {
-    cents == 0
-  } else {
-    -scale < 2 * (cents * scale - totals.charges.value() * totals.product.value()) <= scale
-  }
-
-  claim cents == rates.cost(fields) and cents >= 0
-
-  spec entries = fields.entry_list()
-  spec unscaled = 10_000.power(entries.count(entry => not rates.is_weighted(entry)))
-  weights_give_factors(rates, entries)
-  if totals.zeros == 0 {
-    rounds_alike(cents, totals.charges.value(), totals.product.value(), scale, unscaled)
-  }
-
-  prove cents == rates.cost(fields)
-}
-
-proof fn weights_give_factors(rates: Rates, entries: [FieldValue]) {
-  spec unscaled = 10_000.power(entries.count(entry => not rates.is_weighted(entry)))
-  claim 10_000.power(entries.count(entry => rates.is_weighted(entry))) * unscaled
-    == 10_000.power(entries.size)
-  claim rates.factors(entries)
-    == if entries.count(entry => rates.factor(entry) == 0) > 0 {
-      0
-    } else {
-      rates.weights(entries) * unscaled
-    }
-
-  if not entries.is_empty() { weights_give_factors(rates, entries[..entries.size - 1]) }
-}
-
-// Removing a field takes its rate out of each total, although the last field moves into its place.
-proof fn field_comes_out(rates: Rates, entries: [FieldValue], field: Text) {
-  spec at = map_index(entries, field)
-  spec rest = map_without_key(entries, field)
-  claim if at >= 0 {
-    rates.weights(entries).floor_div(rates.weight(entries[at])) == rates.weights(rest)
-  }
-
-  claim if at >= 0 {
-    scale = 10_000.power(entries.count(entry => rates.is_weighted(entry)))
-    10_000.power(rest.count(entry => rates.is_weighted(entry)))
-      == if rates.is_weighted(entries[at]) { scale.floor_div(10_000) } else { scale }
-  }
-
-  if at >= 0 {
-    weight_comes_out(rates, entries, at)
-    if at < rest.size { weight_comes_out(rates, rest, at) }
-    prove rates.weights(entries) == rates.weights(rest) * rates.weight(entries[at])
-    prove entries.count(entry => rates.is_weighted(entry))
-      == rest.count(entry => rates.is_weighted(entry))
-        + if rates.is_weighted(entries[at]) { 1 } else { 0 }
-  }
-}
-
-proof fn weight_comes_out(rates: Rates, entries: [FieldValue], at: Int) {
-  require 0 <= at < entries.size
-  claim rates.weights(entries) == rates.weights(entries.without(at)) * rates.weight(entries[at])
-
-  if at < entries.size - 1 { weight_comes_out(rates, entries[..entries.size - 1], at) }
-}
-
 // The order in which a policy gained its fields makes no difference.
 pub proof fn cost_ignores_order(rates: Rates, first: Fields, second: Fields) {
   require first == second
@@ -117,51 +40,23 @@ pub proof fn later_rows_alter_no_price(
     first.as_of(day).prices(fields, annual) == second.as_of(day).prices(fields, annual)
   }
 
-  same_rows_give_same_totals(first.as_of(day), second.as_of(day), fields.entry_list())
+  same_rows_give_same_cost(first.as_of(day), second.as_of(day), fields.entry_list())
 }
 
-proof fn same_rows_give_same_totals(first: Rates, second: Rates, entries: [FieldValue]) {
+proof fn same_rows_give_same_cost(first: Rates, second: Rates, entries: [FieldValue]) {
   require every entry in entries {
     first.row_for(entry.key, entry.value) == second.row_for(entry.key, entry.value)
   }
 
   claim entries.sum(entry => first.cents(entry)) == entries.sum(entry => second.cents(entry))
   claim first.factors(entries) == second.factors(entries)
-  claim first.weights(entries) == second.weights(entries)
-  claim entries.count(entry => first.is_weighted(entry))
-    == entries.count(entry => second.is_weighted(entry))
-  claim entries.count(entry => first.factor(entry) == 0)
-    == entries.count(entry => second.factor(entry) == 0)
 
   if not entries.is_empty() {
-    same_rows_give_same_totals(first, second, entries[..entries.size - 1])
+    same_rows_give_same_cost(first, second, entries[..entries.size - 1])
   }
 }
 
-// Fields that have gained no row between two days have the same totals on both.
-proof fn other_fields_keep_their_rates(tally: Tally, rate_table: RateTable, from: Day, to: Day) {
-  require from <= to and tally.is_right(rate_table.as_of(from))
-  require every row in rate_table.rows {
-    if from < row.first_day() <= to { not tally.fields.has(row.field) }
-  }
-
-  claim tally.is_right(rate_table.as_of(to))
-
-  prove every field, value in tally.fields {
-    rate_table.as_of(from).row_for(field, value) == rate_table.as_of(to).row_for(field, value)
-  } by {
-    gains_no_row(rate_table, field, value, from, to)
-    gains_no_row(rate_table, field, "*", from, to)
-  }
-
-  same_rows_give_same_totals(
-    rate_table.as_of(from),
-    rate_table.as_of(to),
-    tally.fields.entry_list(),
-  )
-}
-
-proof fn gains_no_row(rate_table: RateTable, field: Text, value: Text, from: Day, to: Day) {
+pub proof fn gains_no_row(rate_table: RateTable, field: Text, value: Text, from: Day, to: Day) {
   require from <= to
   require every row in rate_table.rows {
     if from < row.first_day() <= to { row.field != field }
