@@ -14,6 +14,8 @@ import ./pricing {
 }
 import ./rates { RateTable, Unpriced }
 
+part restore, proofs/account
+
 pub type Account {
   policy: Policy? = none,
   accepted: Map<Number, Change> = Map(),
@@ -484,197 +486,4 @@ pub fn Account.post(edit self, changes: [Change], rate_table: RateTable) -> Stat
     entries,
     balance: Balance { periods, terms, earlier, owed: premium - earlier, premium },
   }
-}
-
-// A term costs what any other would that has its dates and its cover, even as a separate policy.
-// The two tables may differ in the rows that are from after its start.
-pub proof fn each_term_stands_alone(
-  first: Account,
-  first_periods: [Period],
-  first_table: RateTable,
-  one: Term,
-  second: Account,
-  second_periods: [Period],
-  second_table: RateTable,
-  other: Term,
-) {
-  require first.is_settled(first_periods, first_table) and first.has_term(one)
-  require second.is_settled(second_periods, second_table) and second.has_term(other)
-  require first.policy is some(ours)
-    and second.policy is some(theirs)
-    and is_same_term(ours, one, theirs, other)
-  require first_table.agrees_until(second_table, one.start)
-  claim charged_in(one, first.standing) == charged_in(other, second.standing)
-
-  if first.policy is some(ours) and second.policy is some(theirs) {
-    pricing.same_cover_costs_the_same(
-      ours, first_periods, first_table, one, theirs, second_periods, second_table, other,
-    )
-  }
-}
-
-proof fn same_cover_same_total(
-  first: Account,
-  first_periods: [Period],
-  first_table: RateTable,
-  second: Account,
-  second_periods: [Period],
-  second_table: RateTable,
-) {
-  require first.is_settled(first_periods, first_table)
-  require second.is_settled(second_periods, second_table)
-  require first.policy is some(one) and second.policy is some(other) and has_same_cover(one, other)
-  require every term: Term {
-    if first.has_term(term) { first_table.agrees_until(second_table, term.start) }
-  }
-
-  claim total(first.standing) == total(second.standing)
-
-  if first.policy is some(one) and second.policy is some(other) {
-    prove every term: Term {
-      if one.has_term(term) {
-        charged_in(term, first.standing) == charged_in(term, second.standing)
-      }
-    } by {
-      each_term_stands_alone(
-        first, first_periods, first_table, term, second, second_periods, second_table, term,
-      )
-    }
-
-    prove every charge in second.standing { is_in_term(one.amendments, charge.effective) } by {
-      policy.has_same_days(one, other, charge.effective)
-    }
-
-    pricing.same_terms_cost_the_same(one, first.standing, second.standing)
-  }
-}
-
-// What a customer pays in all doesn't depend on the order in which her accepted changes arrived, on
-// how they were split among runs, or on rows of the table that are from after her terms' starts.
-// `post` leaves an account settled whenever it accepts a change.
-pub proof fn order_and_later_rates_make_no_difference(
-  first: Account,
-  first_periods: [Period],
-  first_table: RateTable,
-  second: Account,
-  second_periods: [Period],
-  second_table: RateTable,
-) {
-  require first.is_settled(first_periods, first_table)
-  require second.is_settled(second_periods, second_table)
-  require is_permutation(changes_in(first.accepted), changes_in(second.accepted))
-  require every term: Term {
-    if has_term(changes_in(first.accepted), term) {
-      first_table.agrees_until(second_table, term.start)
-    }
-  }
-
-  claim total(first.standing) == total(second.standing)
-
-  if first.policy is some(one) and second.policy is some(other) {
-    history.cover_ignores_order(one, changes_in(first.accepted), other, changes_in(second.accepted))
-    history.has_terms_as_sent(one, changes_in(first.accepted))
-    same_cover_same_total(first, first_periods, first_table, second, second_periods, second_table)
-  }
-}
-
-// A CANCEL leaves the same total whether or not the later RENEWs were voided before it.
-pub proof fn voiding_first_makes_no_difference(
-  at_once: Account,
-  at_once_periods: [Period],
-  by_hand: Account,
-  by_hand_periods: [Period],
-  rate_table: RateTable,
-  earlier: [Change],
-  voids: [Change],
-  cancel: Change,
-) {
-  require at_once.is_settled(at_once_periods, rate_table)
-    and by_hand.is_settled(by_hand_periods, rate_table)
-  require identical(changes_in(at_once.accepted), earlier + [cancel])
-  require identical(changes_in(by_hand.accepted), earlier + voids + [cancel])
-  require cancel.action is :cancel(date)
-    and not is_voided(earlier, cancel.number)
-    and every void in voids { voids_later_renewal(void, earlier, date) }
-  claim total(at_once.standing) == total(by_hand.standing)
-
-  if at_once.policy is some(one) and by_hand.policy is some(other) {
-    history.cover_ignores_withdrawn_voids(one, other, earlier, voids, cancel)
-    same_cover_same_total(
-      at_once, at_once_periods, rate_table, by_hand, by_hand_periods, rate_table,
-    )
-  }
-}
-
-// Enters a change that an earlier run accepted. Its charges come from that run's postings, and not
-// from today's rates. Returns false if no run could have accepted it.
-pub fn Account.restore_change(edit self, change: Change) -> Bool {
-  claim result == is_acceptable(change, changes_in(old @accepted))
-  claim if result { @accepted.get(change.number) == change }
-  claim identical(
-    changes_in(@accepted),
-    changes_in(old @accepted) + if result { [change] } else { [] },
-  )
-  claim identical(@standing, old @standing)
-
-  if @accepted.has(change.number) { return false }
-  proof history.conflicts_as_sent(@policy, changes_in(@accepted), change)
-  next = policy.changed(@policy, change) catch _ { return false }
-  @record(change, next)
-  true
-}
-
-// Enters a posting that an earlier run wrote. Returns false if no run could have written it.
-pub fn Account.restore_posting(edit self, posting: Posting) -> Bool {
-  claim if result { total(@standing) == total(old @standing) + net([posting]) }
-
-  if posting.kind is :reversal { return @standing.pop() == posting.charge }
-  if not @accepted.has(posting.charge.number) or @standing.size == @accepted.size { return false }
-  @standing.push(posting.charge)
-  true
-}
-
-// Whether just one charge stands for each change in force, with its number and its date.
-pub fn Account.has_charge_for_each_change(self) -> Bool {
-  current = @policy else return false
-  var due = current.amendments.map(amendment => (amendment.number, amendment.effective))
-  if current.cancellation is some(last) { due.push((last.number, last.effective)) }
-  @standing.map(charge => (charge.number, charge.effective)) == due
-}
-
-// Whether these periods, which an earlier run wrote, have the policy's dates and values, and add up
-// to what it has been charged, in each term and in all.
-pub fn Account.has_periods(self, periods: [Period]) -> Bool {
-  claim if result {
-    is_cover_of(periods, changes_in(@accepted))
-      and periods.sum(period => period.premium) == total(@standing)
-      and every term: Term {
-        if @has_term(term) { premium_in(term, periods) == charged_in(term, @standing) }
-      }
-  }
-
-  current = @policy else return false
-  versions = current.versions()
-  var found = 0
-  for at, version in versions {
-    invariant 0 <= found <= periods.size
-      and periods[..found].all(period => shows_cover(period, current))
-    invariant every day: Day {
-      periods[..found].count(period => period.from <= day < period.until)
-        == versions[..at].count(done => done.from <= day < done.until)
-    }
-
-    if version.from == version.until { continue }
-    period = periods.get(found) else return false
-    if period.from != version.from or period.until != version.until { return false }
-    if period.fields != version.fields { return false }
-    found += 1
-  }
-
-  if found != periods.size { return false }
-  proof history.periods_are_as_sent(periods, current, changes_in(@accepted))
-  periods.sum(period => i128(period.premium)) == @billed()
-    and @billed_by_term().all((term, billed) => {
-      periods.sum(period => i128(if term.has(period.from) { period.premium } else { 0 })) == billed
-    })
 }
