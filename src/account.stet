@@ -65,8 +65,13 @@ spec fn is_acceptable(change: Change, accepted: [Change]) -> Bool {
   not has_number(accepted, change.number) and not contradicts(change, accepted)
 }
 
-// These stop a change from being billed, but not from being read back from an older ledger.
-spec fn has_slip(change: Change, accepted: [Change], rate_table: RateTable) -> Bool {
+// STALE-DEL and SPELLING stop a change from being billed, but not from being read back from an
+// older ledger, so they're no part of `is_acceptable`.
+spec fn is_cut_short_or_misspelled(
+  change: Change,
+  accepted: [Change],
+  rate_table: RateTable,
+) -> Bool {
   is_cut_short(change, accepted)
     or any field: Text { misspells(change, accepted + [change], rate_table, field) }
 }
@@ -96,8 +101,8 @@ spec fn is_right(entry: Entry, accepted: [Change], rate_table: RateTable) -> Boo
   match entry.outcome {
     :repeat => is_repeat
     :held(hold) => not is_repeat and is_true_reason(hold, entry.change, accepted, rate_table)
-    :posted(_) =>
-      is_acceptable(entry.change, accepted) and not has_slip(entry.change, accepted, rate_table)
+    :posted(_) => is_acceptable(entry.change, accepted)
+      and not is_cut_short_or_misspelled(entry.change, accepted, rate_table)
   }
 }
 
@@ -238,50 +243,51 @@ fn Account.record(edit self, change: Change, take next: Policy) {
   @accepted[change.number] = change
 }
 
-fn Account.check_stale_removals(self, change: Change) {
-  proved require not policy.conflicts_with(@policy, change)
-  claim if fails hold {
-    hold is :stale_removal(stale)
-      and meets_stale_removal(change, changes_in(@accepted), stale.field, stale.number)
+// Finds the DEL, if there's one, that would hold the change as STALE-DEL.
+fn Account.stale_removal(self, change: Change) -> StaleRemoval? {
+  spec accepted = changes_in(@accepted)
+  proved require is_acceptable(change, accepted)
+  claim if result is some(stale) {
+    meets_stale_removal(change, accepted, stale.field, stale.number)
   } else {
-    not is_cut_short(change, changes_in(@accepted))
+    not is_cut_short(change, accepted)
   }
 
-  :amend(day, edits) = change.action else return
+  :amend(day, edits) = change.action else return none
+  proof history.conflicts_as_sent(@policy, accepted, change)
   current = @policy else panic("a CHANGE needs a policy")
   if current.stale_removal(day, edits) is some(stale) {
-    proof history.is_stale_as_sent(current, changes_in(@accepted), change, stale)
-    fail Hold.stale_removal(stale)
+    proof history.is_stale_as_sent(current, accepted, change, stale)
+    return stale
   }
 
-  proof history.is_not_cut_short(current, changes_in(@accepted), change)
+  proof history.is_not_cut_short(current, accepted, change)
+  none
 }
 
-// Takes the policy as the change would leave it.
-fn check_spelling(next: Policy, change: Change, rate_table: RateTable) {
-  claim every accepted: [Change] {
-    if is_policy_of(next, accepted) {
-      if fails hold {
-        hold is :misspelled(field) and misspells(change, accepted, rate_table, field)
-      } else {
-        every field: Text { not misspells(change, accepted, rate_table, field) }
-      }
+// Finds the field, if there's one, that would hold the change as SPELLING.
+fn Account.misspelled_field(self, change: Change, rate_table: RateTable) -> Text? {
+  spec accepted = changes_in(@accepted)
+  proved require is_acceptable(change, accepted)
+  claim if result is some(field) {
+    misspells(change, accepted + [change], rate_table, field)
+  } else {
+    every field: Text {
+      not misspells(change, accepted + [change], rate_table, field)
     }
   }
 
-  :open(day, _, edits) | :amend(day, edits) = change.action else return
-  term = next.term_on(day) else panic("it would have been held as TERM")
-  prove every accepted: [Change] {
-    if is_policy_of(next, accepted) {
-      every other: Term { next.has_term(other) == has_term(accepted, other) }
-    }
-  } by {
-    history.has_terms_as_sent(next, accepted)
+  :open(day, _, edits) | :amend(day, edits) = change.action else return none
+
+  // Only a NEW finds no policy, and it begins its own term.
+  term_start = if @policy is some(current) {
+    (current.term_on(day) else panic("it would have been held as TERM")).start
+  } else {
+    day
   }
 
-  if rate_table.as_of(term.start).misspelled_field(edits) is some(field) {
-    fail Hold.misspelled(field)
-  }
+  proof history.misspells_as_sent(@policy, accepted, change, rate_table, term_start)
+  rate_table.as_of(term_start).misspelled_field(edits)
 }
 
 fn Account.accept(edit self, change: Change, rate_table: RateTable) -> Rebilled {
@@ -299,7 +305,10 @@ fn Account.accept(edit self, change: Change, rate_table: RateTable) -> Rebilled 
   }
 
   claim if succeeds { is_acceptable(change, changes_in(old @accepted)) }
-  claim if succeeds { not has_slip(change, changes_in(old @accepted), rate_table) }
+  claim if succeeds {
+    not is_cut_short_or_misspelled(change, changes_in(old @accepted), rate_table)
+  }
+
   claim if fails hold {
     is_true_reason(hold, change, changes_in(old @accepted), rate_table)
   }
@@ -329,8 +338,8 @@ fn Account.accept(edit self, change: Change, rate_table: RateTable) -> Rebilled 
   proof history.conflicts_as_sent(@policy, earlier, change)
   next = policy.changed(@policy, change) catch reason { fail Hold.contradicts(reason) }
   proof history.stays_in_step(@policy, next, earlier, change)
-  @check_stale_removals(change)
-  check_spelling(next, change, rate_table)
+  if @stale_removal(change) is some(stale) { fail Hold.stale_removal(stale) }
+  if @misspelled_field(change, rate_table) is some(field) { fail Hold.misspelled(field) }
   quote = pricing.quote(next, rate_table) catch reason {
     proof history.is_unpriced_as_sent(next, earlier + [change], rate_table, reason)
     fail Hold.unpriced(reason)

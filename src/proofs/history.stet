@@ -150,6 +150,44 @@ pub proof fn is_not_cut_short(policy: Policy, accepted: [Change], change: Change
   }
 }
 
+// Takes the start of the term that a NEW begins, or that a CHANGE is dated in.
+pub proof fn misspells_as_sent(
+  current: Policy?,
+  accepted: [Change],
+  change: Change,
+  rate_table: RateTable,
+  start: Day,
+) {
+  require is_policy_of(current, accepted) and not contradicts(change, accepted)
+  require date_of(change) is some(day)
+    and if current is some(policy) {
+      any term: Term {
+        policy.has_term(term) and term.has(day) and term.start == start
+      }
+    } else {
+      day == start
+    }
+
+  claim every field: Text {
+    misspells(change, accepted + [change], rate_table, field)
+      == (edit_of(change, field) is some(:set(value))
+        and rate_table.as_of(start).is_misspelled(field, value))
+  }
+
+  has_terms_as_sent(current, accepted)
+  if change.action is :open(day, _, _) | :amend(day, _) {
+    // Neither puts a term out of force, so just one term has its date.
+    prove every term: Term {
+      has_term(accepted + [change], term) == (has_term(accepted, term) or term_of(change) == term)
+    }
+
+    prove any term: Term { has_term(accepted + [change], term) and term.has(day) }
+    prove every term: Term {
+      if has_term(accepted + [change], term) and term.has(day) { term.start == start }
+    }
+  }
+}
+
 pub proof fn is_unpriced_as_sent(
   policy: Policy,
   accepted: [Change],
