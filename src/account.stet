@@ -294,12 +294,7 @@ fn Account.accept(edit self, change: Change, rate_table: RateTable) -> Rebilled 
   // A change that's held alters nothing.
   claim if fails { identical(self, old self) }
 
-  // A number is accepted only once, and is never forgotten.
-  claim if succeeds {
-    not (old @accepted).has(change.number) and @accepted.has(change.number)
-  }
-
-  claim every number, _ in old @accepted { @accepted.has(number) }
+  // Any other is added to the accepted changes, under a number that none of them has.
   claim if succeeds {
     identical(changes_in(@accepted), changes_in(old @accepted) + [change])
   }

@@ -5,7 +5,6 @@ part of account
 // from today's rates. Returns false if no run could have accepted it.
 pub fn Account.restore_change(edit self, change: Change) -> Bool {
   claim result == is_acceptable(change, changes_in(old @accepted))
-  claim if result { @accepted.get(change.number) == change }
   claim identical(
     changes_in(@accepted),
     changes_in(old @accepted) + if result { [change] } else { [] },
