@@ -28,6 +28,10 @@ at the end of a line loses its trailer too, and is billed as if it were whole**,
 a NEW or a CHANGE with no fields. A change that lost some of its fields that way is held as REUSED
 when it's sent again in full.
 
+**A fleet's share of the ledger grows with the square of its runs**, since each run that accepts a
+change prints all of its periods again. With one change a night, 100 cars make about 150 MB in a
+year. Every run reads the whole ledger, so that slows the runs for other policies too.
+
 The ledger's changes, postings, periods and totals have to agree, and each run ends with a checksum.
 That catches a stray edit, but not a forgery.
 
@@ -256,7 +260,9 @@ The checksum is the CRC-32, in decimal, of all the ledger's records above it, ea
 Each record counts without trailing spaces, and with one LF.
 
 A held change isn't applied or kept. Correct it, or VOID the one that it contradicts, and send it
-again.
+again. **A held change can't be called off**, and a VOID of it is held as NO-CHANGE. If it's ever
+sent again it isn't a DUP, and it's accepted if the reason for the hold has gone. So take a mistaken
+one out of any file that might be resent.
 
 | Reason | The change is held because |
 |-|-|
