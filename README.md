@@ -1,63 +1,61 @@
 # Backdated Policy Change Sequencer
 
-Replays fixed-width insurance policy changes in effective order. When one arrives late, it reverses
-and reissues the later ones, and prints the policy's periods of cover and the net amount owed.
+This command bills changes to insurance policies, including those that are reported late. It reads
+the changes as fixed-width records, puts each policy's in the order that they take effect, and
+prices the cover from a rate table. When a late change comes before others that are already billed,
+it reverses and reissues those. It then prints the policy's periods of cover and the net amount
+owed. A change that contradicts the others is held for a clerk to look at.
 
-Build it with `stet release -o out/sequencer`.
-
-    sequencer [CHANGES] --rates FILE [--ledger FILE] [--run N] [--after CHECKSUM] [--trailers]
-
-It reads the changes in the order they arrived, from standard input if no file is named. It keeps
-nothing itself: add each run's output to a ledger, and give that to the next run, so that it knows
-what has been accepted and charged.
-
-| Exit code | Meaning |
-|-|-|
-| 0 | No change was held. |
-| 1 | Some changes were held. The output is complete, and belongs in the ledger. |
-| 2 | An option or an input is bad, and nothing was printed. |
-| any other | The output may be incomplete, so leave it out of the ledger. |
-
-Every line of every input has to have a line ending, or the file is refused as cut short.
-
-The changes and the rate table may each end with a trailer: `TRL`, a space, and ten digits that
-count all the lines above it, blank lines and the table's heading included. A wrong count, or
-anything but blank lines after it, refuses the file. With `--trailers` both must have one, even an
-empty file or standard input. The ledger has none. **Without `--trailers`, a file that's cut exactly
-at the end of a line loses its trailer too, and is billed as if it were whole**, unless that leaves
-a NEW or a CHANGE with no fields. A change that lost some of its fields that way is held as REUSED
-when it's sent again in full.
-
-**A fleet's share of the ledger grows with the square of its runs**, since each run that accepts a
-change prints all of its periods again. With one change a night, 100 cars make about 150 MB in a
-year. Every run reads the whole ledger, so that slows the runs for other policies too.
-
-The ledger's changes, postings, periods and totals have to agree, and each run ends with a checksum.
-That catches a stray edit, but not a forgery.
-
-`--run N` gives the number that this run's END should have, and the run is refused if it would have
-another. With no ledger, or an empty one, the run is 1. Count the runs yourself, and don't take N
-from the ledger. **Without `--run`, a ledger that's forgotten, emptied or has lost its last runs
-goes unnoticed**, and their changes are charged again if they're sent again.
-
-`--after CHECKSUM` gives the ten digits that end the last run's END. The run is refused unless the
-ledger's last END has that checksum, so also if it has none, or there's no END or no ledger. It
-doesn't need `--run`. **Without `--after`, another book's ledger goes unnoticed** if it has had as
-many runs, and a resent change is charged again. Keep the checksum from the run's output, apart from
-the ledger. `--after` doesn't catch one that was copied from the wrong ledger, an old ledger that's
-given with its old checksum, or another book's changes or rates. It can't guard a book's first run,
-or the next after an END with no checksum.
+Its main rules for billing one policy are proved, but reading and printing the records are only
+tested. [The last section](#whats-proved-and-whats-tested) says which is which.
 
 ## An example
 
-A customer adds a car in May. In June she reports that she moved to the city in March.
+A customer adds a car in May. In June she reports that she moved to the city in March. Run these
+commands from the project's folder, and begin by building the program:
 
-    out/sequencer example/may.txt --rates example/rates.csv --run 1 --trailers > ledger.txt
-    out/sequencer example/june.txt --rates example/rates.csv --ledger ledger.txt \
-      --run 2 --after 1093806664 --trailers > run.txt
+    stet release -o out/sequencer
+
+The rates are in example/rates.csv. A sedan costs 365.00 a year, and cover costs half as much again
+in the city. In each of these files, the last line counts the lines above it.
+
+    field,value,charge,factor
+    CAR1,SEDAN,365.00,
+    CAR1,SUV,730.00,
+    CAR2,SEDAN,365.00,
+    CAR2,SUV,730.00,
+    AREA,RURAL,,1
+    AREA,CITY,,1.5
+    ADDRESS,*,,
+    TRL 0000000008
+
+The changes in example/may.txt open her policy for 2026, and add an SUV from May 1:
+
+    HDR PA-1001      001 NEW    2026-01-01 2027-01-01
+    FLD CAR1         SEDAN
+    FLD AREA         RURAL
+    HDR PA-1001      002 CHANGE 2026-05-01
+    FLD CAR2         SUV
+    TRL 0000000005
+
+The program keeps nothing between runs, so save its output as a ledger:
+
+    out/sequencer example/may.txt --rates example/rates.csv > ledger.txt
+
+Her move arrives later, in example/june.txt:
+
+    HDR PA-1001      003 CHANGE 2026-03-01
+    FLD AREA         CITY
+    TRL 0000000002
+
+Bill it against the ledger, and then add this run's output to the ledger too:
+
+    out/sequencer example/june.txt --rates example/rates.csv --ledger ledger.txt > run.txt
     cat run.txt >> ledger.txt
 
-run.txt then says that she was charged 855.00 before, and owes 398.00 more:
+In run.txt, the SUV's charge is reversed (REV), the move is charged (ISS), and the SUV is charged
+again at the city's rate (REI). Her three periods of cover follow. The NET record says that she was
+charged 855.00 before, and owes 398.00 more:
 
     HDR PA-1001      003 CHANGE 2026-03-01
     FLD AREA         CITY
@@ -77,8 +75,100 @@ run.txt then says that she was charged 855.00 before, and owes 398.00 more:
     NET PA-1001                 855.00            398.00           1253.00
     END 0000000002 0000000016 0500992388
 
-In December she renews for 2027. In January she reports that she moved back to the country in
-November.
+## Running it
+
+    sequencer [CHANGES] --rates FILE [--ledger FILE] [--run N] [--after CHECKSUM] [--trailers]
+
+It reads the changes in the order they arrived, from standard input if no file is named. The ledger
+is the output of all earlier runs, joined in order, and tells it what has been accepted and charged.
+The last three options guard against a wrong ledger or a cut file, so use them for real billing.
+
+| Exit code | Meaning |
+|-|-|
+| 0 | No change was held. |
+| 1 | Some changes were held. The output is complete, and belongs in the ledger. |
+| 2 | An option or an input is bad, and nothing was printed. |
+| any other | The output may be incomplete, so leave it out of the ledger. |
+
+### The ledger
+
+The ledger's changes, postings, periods and totals have to agree, and each run ends with a checksum.
+That catches a stray edit, but not a forgery.
+
+`--run N` gives the number that this run's END should have, and the run is refused if it would have
+another. With no ledger, or an empty one, the run is 1. Count the runs yourself, and don't take N
+from the ledger. **Without `--run`, a ledger that's forgotten, emptied or has lost its last runs
+goes unnoticed**, and their changes are charged again if they're sent again.
+
+`--after CHECKSUM` gives the ten digits that end the last run's END. The run is refused unless the
+ledger's last END has that checksum, so also if it has none, or there's no END or no ledger. It
+doesn't need `--run`. **Without `--after`, another book's ledger goes unnoticed** if it has had as
+many runs, and a resent change is charged again. Keep the checksum from the run's output, apart from
+the ledger. `--after` doesn't catch one that was copied from the wrong ledger, an old ledger that's
+given with its old checksum, or another book's changes or rates. It can't guard a book's first run,
+or the next after an END with no checksum.
+
+For example, June's run above could have had `--run 2 --after 1093806664`.
+
+**A fleet's share of the ledger grows with the square of its runs**, since each run that accepts a
+change prints all of its periods again. With one change a night, 100 cars make about 150 MB in a
+year. Every run reads the whole ledger, so that slows the runs for other policies too.
+
+### Files that are cut short
+
+Every line of every input has to have a line ending, or the file is refused as cut short.
+
+The changes and the rate table may each end with a trailer: `TRL`, a space, and ten digits that
+count all the lines above it, blank lines and the table's heading included. A wrong count, or
+anything but blank lines after it, refuses the file. With `--trailers` both must have one, even an
+empty file or standard input. The ledger has none. **Without `--trailers`, a file that's cut exactly
+at the end of a line loses its trailer too, and is billed as if it were whole**, unless that leaves
+a NEW or a CHANGE with no fields. A change that lost some of its fields that way is held as REUSED
+when it's sent again in full.
+
+## Changes
+
+A record is a line of UTF-8 with its type in columns 1-3. Columns count bytes, cells have a space
+between them, and trailing spaces are optional. Dates are YYYY-MM-DD. A change takes effect at the
+start of its date, and a term or a period stops at the start of its end date.
+
+| Type | Columns |
+|-|-|
+| HDR | 5-16 policy, 18-20 change number (001-999 and unique in the policy, but see [Canceling](#canceling) for 000), 22-27 action, and the action's own |
+| FLD | 5-16 field, 18-57 its new value |
+| DEL | 5-16 a field to remove |
+
+| Action | Columns | What it does |
+|-|-|-|
+| NEW | 29-38 start, 40-49 expiry | Opens the policy, with the FLD records that follow. |
+| RENEW | 29-38 start, 40-49 expiry | Adds a term. No FLD or DEL record may follow it. |
+| CHANGE | 29-38 effective date | Alters just the fields in the FLD and DEL records that follow. |
+| CANCEL | 29-38 effective date | Ends the cover early. |
+| VOID | 29-31 change number | Undoes a RENEW, a CHANGE or a CANCEL, as if it had never been made. A NEW can't be voided. |
+
+### Renewing
+
+Renewals may arrive in any order, and may leave a lapse between terms. A lapse has no cover and no
+charge, and a late RENEW may fill it. Fields carry on across terms and lapses, so a value lasts
+until the next change to that same field, in whichever term. Each term starts a period. A CHANGE or
+a CANCEL may be dated on any day of any term.
+
+A RENEW comes before the other changes of its date, and is charged its whole term, for the cover
+that's carried into it. A CHANGE's or a CANCEL's own amount is for its own term only, so a late
+CHANGE reaches later terms by reversing and reissuing their RENEWs.
+
+To go on with the example, she renews for 2027 in example/december.txt:
+
+    HDR PA-1001      004 RENEW  2027-01-01 2028-01-01
+    TRL 0000000001
+
+Then she reports, in example/january.txt, that she moved back to the country in November:
+
+    HDR PA-1001      005 CHANGE 2026-11-01
+    FLD AREA         RURAL
+    TRL 0000000002
+
+These two runs also check their numbers and their files' trailers:
 
     out/sequencer example/december.txt --rates example/rates.csv --ledger ledger.txt \
       --run 3 --trailers > run.txt
@@ -118,34 +208,7 @@ for 2027:
     NET PA-1001                2895.50           -639.00           2256.50
     END 0000000004 0000000026 1172470025
 
-## Changes
-
-A record is a line of UTF-8 with its type in columns 1-3. Columns count bytes, cells have a space
-between them, and trailing spaces are optional. Dates are YYYY-MM-DD. A change takes effect at the
-start of its date, and a term or a period stops at the start of its end date.
-
-| Type | Columns |
-|-|-|
-| HDR | 5-16 policy, 18-20 change number (001-999, or 000 for a CANCEL, and unique in the policy), 22-27 action, and the action's own |
-| FLD | 5-16 field, 18-57 its new value |
-| DEL | 5-16 a field to remove |
-
-| Action | Columns | What it does |
-|-|-|-|
-| NEW | 29-38 start, 40-49 expiry | Opens the policy, with the FLD records that follow. |
-| RENEW | 29-38 start, 40-49 expiry | Adds a term. No FLD or DEL record may follow it. |
-| CHANGE | 29-38 effective date | Alters just the fields in the FLD and DEL records that follow. |
-| CANCEL | 29-38 effective date | Ends the cover early, and withdraws every term that starts after its date. |
-| VOID | 29-31 change number | Withdraws a RENEW, a CHANGE or a CANCEL, as if it had never been made. |
-
-Renewals may arrive in any order, and may leave a lapse between terms. A lapse has no cover and no
-charge, and a late RENEW may fill it. Fields carry on across terms and lapses, so a value lasts
-until the next change to that same field, in whichever term. Each term starts a period. A CHANGE or
-a CANCEL may be dated on any day of any term, and a CANCEL on a term's start refunds it in full.
-
-A RENEW comes before the other changes of its date, and is charged its whole term, for the cover
-that's carried into it. A CHANGE's or a CANCEL's own amount is for its own term only, so a late
-CHANGE reaches later terms by reversing and reissuing their RENEWs.
+### Canceling
 
 **A CANCEL withdraws every term that starts after its date**, across lapses too. Their RENEWs are
 reversed, latest first, and aren't reissued. Then comes the CANCEL's own ISS, and no VOID record is
@@ -155,8 +218,8 @@ written. Here a customer who has been renewed for 2027 sells her car on December
     REV PB-1         002 2027-01-01           -730.00
     ISS PB-1         003 2026-12-01            -31.00
 
-A CANCEL on a term's first day keeps that term, at 0.00, and withdraws those after it. One that's
-held withdraws nothing, as when it's dated in a lapse, or would erase a CHANGE in a later term.
+A CANCEL on a term's first day keeps that term, but refunds it in full. One that's held withdraws
+nothing, as when it's dated in a lapse, or would erase a CHANGE in a later term.
 
 A withdrawn RENEW is treated like a voided one. It's a DUP if it's sent again, a VOID of it is held
 as NO-CHANGE, a change in its term is held as TERM, and a late change doesn't reissue it. But
@@ -169,6 +232,8 @@ be canceled. It's then like any other CANCEL, and a VOID may name it. Any other 
 numbered 000 refuses the file. That's just one more number, and once it's accepted it's used for
 good. **A full policy still has none for a VOID**, so its CANCEL can't be undone or moved, and has
 to be dated after its last CHANGE. Nor does this help if it already has a CANCEL in force.
+
+### Removing a field
 
 **A DEL stays in force when it's left with nothing to remove**, as when a DEL from an earlier date
 corrects it, or the change that added its field is voided. Those are accepted. But a CHANGE is held
@@ -193,15 +258,19 @@ cover costs the sum of the charges for the policy's fields, times all of their f
 to the cent. A charge has up to 2 decimal places and a factor up to 4, and either may be empty. The
 value `*` stands for any that has no row of its own. Every field needs a row, even a free one.
 
+A day costs the annual premium divided by the length of its own policy year. A policy year runs from
+one anniversary of its term's start to the next, even if the term ends sooner. In a common year,
+February 29's anniversary is March 1. Each term rounds its own running totals. Earlier versions
+divided every day by the first year's length. A policy that they billed that way is corrected, by
+reversal and reissue, with its next accepted change.
+
+### Changing a rate
+
 The table may also have a column `from`, with a YYYY-MM-DD date. An empty cell, or no such column,
 means earlier than every date. **Each whole term is priced as of its own start date**, whatever the
 date of a change. Rows from after that start are ignored. Of a value's remaining rows, the
 latest applies, and if it has none, its field's latest remaining `*` row does. The order of rows
 doesn't matter. A bad date, or two rows with the same field, value and `from`, refuses the table.
-
-A table is also refused if it has `from` as a heading with any capital letter, such as `From`, even
-beside a proper one. Other unknown columns are ignored. **That doesn't catch any other slip in the
-heading**, such as `form`, `start` or a no-break space after it, whose rows then count as undated.
 
 To raise a rate, keep the old row and add a dated one. Here a sedan costs 730.00 in a term that
 starts on July 1, 2026 or later, and still 365.00 in one that started before:
@@ -209,6 +278,19 @@ starts on July 1, 2026 or later, and still 365.00 in one that started before:
     field,value,charge,factor,from
     CAR1,SEDAN,365.00,,
     CAR1,SEDAN,730.00,,2026-07-01
+
+**Editing or dropping a row that applies to a term, or adding one that does, is a correction.**
+The policy's next accepted change reprices all its terms, past days included, and bills the
+difference by reversal and reissue. So date a rise after the start of every term that's already
+sold, even one that hasn't begun yet. And **keep a row for every value that a policy has had**, even
+one that was replaced on the day it was set. Without it, that policy's changes are held as NO-RATE,
+and that includes a RENEW or a CANCEL.
+
+A table is also refused if it has `from` as a heading with any capital letter, such as `From`, even
+beside a proper one. Other unknown columns are ignored. **That doesn't catch any other slip in the
+heading**, such as `form`, `start` or a no-break space after it, whose rows then count as undated.
+
+### Misspelled values
 
 **A NEW or a CHANGE is held as SPELLING** if a value that it gives would be priced by `*`, but
 matches a row of its field once the case of A to Z is ignored, and every space, no-break space
@@ -221,19 +303,6 @@ NO-RATE.
 and `*` prices those. Nor does it look at values that are already accepted. They're priced as before
 and hold nothing, even in a later term that has a lookalike row, or if a slip in the table has taken
 their own row away.
-
-**Editing or dropping a row that applies to a term, or adding one that does, is a correction.**
-The policy's next accepted change reprices all its terms, past days included, and bills the
-difference by reversal and reissue. So date a rise after the start of every term that's already
-sold, even one that hasn't begun yet. And **keep a row for every value that a policy has had**, even
-one that was replaced on the day it was set. Without it, that policy's changes are held as NO-RATE,
-and that includes a RENEW or a CANCEL.
-
-A day costs the annual premium divided by the length of its own policy year. A policy year runs from
-one anniversary of its term's start to the next, even if the term ends sooner. In a common year,
-February 29's anniversary is March 1. Each term rounds its own running totals. Earlier versions
-divided every day by the first year's length. A policy that they billed that way is corrected, by
-reversal and reissue, with its next accepted change.
 
 ## Output
 
@@ -259,6 +328,8 @@ and then by number. A canceled term shows its expiry, and a voided or withdrawn 
 The checksum is the CRC-32, in decimal, of all the ledger's records above it, earlier runs included.
 Each record counts without trailing spaces, and with one LF.
 
+### Held changes
+
 A held change isn't applied or kept. Correct it, or VOID the one that it contradicts, and send it
 again. **A held change can't be called off**, and a VOID of it is held as NO-CHANGE. If it's ever
 sent again it isn't a DUP, and it's accepted if the reason for the hold has gone. So take a mistaken
@@ -274,8 +345,8 @@ one out of any file that might be resent.
 | NO-POLICY, OPEN | the policy hasn't been opened, or it's a second NEW |
 | NO-FIELD, NO-CHANGE | the field that it removes, or the change that it voids, isn't there |
 | REUSED | a different change was accepted under its number |
-| STALE-DEL | it's a CHANGE that sets a missing field, which a later DEL would then remove |
-| SPELLING | `*` would price one of its values, which the rate table spells differently |
+| STALE-DEL | a leftover DEL would end one of its values (see [Removing a field](#removing-a-field)) |
+| SPELLING | the rate table spells one of its values differently (see [Misspelled values](#misspelled-values)) |
 | NO-RATE, TOO-LARGE | a value on the policy has no rate, or a year would cost over 99,999,999.99, in any term |
 
 A RENEW is held for the first of NO-POLICY, TERM, CANCELED and OVERLAP, and only then for its price.
@@ -284,6 +355,11 @@ STALE-DEL and then SPELLING come after the other reasons, but before NO-RATE and
 names the first such field on the form.
 
 ## What's proved, and what's tested
+
+A rule that's proved holds for every input, and `stet prove` checks that. One that's only tested has
+been tried on written and generated cases, by `stet test --scripts`.
+
+### Proved
 
 These rules are proved of the billing of one policy, once its changes, its earlier charges and the
 rate table have been read. **Reading those and printing the records are only tested**, so a rule
@@ -339,6 +415,8 @@ checked, and that a sound ledger always opens.
 Of the command, it's proved that billing doesn't begin if `--run` differs from the ledger's next
 run, or if `--after` differs from the checksum that was read from its last END. Counting the
 ledger's runs, reading that checksum and printing END are only tested.
+
+### Only tested
 
 The rest is only tested:
 - reading and writing the records, the rate table and the ledger, and refusing a cut or damaged file

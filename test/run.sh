@@ -7,8 +7,11 @@ cp "$(dirname "$0")"/../example/* .
 cat may.txt june.txt | grep -v '^TRL' | "$PROGRAM" --rates rates.csv > out
 grep -qx 'NET PA-1001  *0.00  *1253.00  *1253.00' out
 
-"$PROGRAM" may.txt --rates rates.csv --run 1 --trailers > ledger
-"$PROGRAM" june.txt --rates rates.csv --ledger ledger --run 2 --after 1093806664 --trailers > out
+# These are README.md's runs. The guards alter nothing when they're right.
+"$PROGRAM" may.txt --rates rates.csv > ledger
+"$PROGRAM" june.txt --rates rates.csv --ledger ledger > out
+"$PROGRAM" may.txt --rates rates.csv --run 1 --trailers | cmp - ledger
+"$PROGRAM" june.txt --rates rates.csv --ledger ledger --run 2 --after 1093806664 --trailers | cmp - out
 grep -qx 'NET PA-1001  *855.00  *398.00  *1253.00' out
 
 cat out >> ledger
