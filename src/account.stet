@@ -254,7 +254,6 @@ fn Account.stale_removal(self, change: Change) -> StaleRemoval? {
   }
 
   :amend(day, edits) = change.action else return none
-  proof history.conflicts_as_sent(@policy, accepted, change)
   current = @policy else panic("a CHANGE needs a policy")
   if current.stale_removal(day, edits) is some(stale) {
     proof history.is_stale_as_sent(current, accepted, change, stale)
@@ -332,7 +331,10 @@ fn Account.accept(edit self, change: Change, rate_table: RateTable) -> Rebilled 
   spec earlier = changes_in(@accepted)
   proof history.conflicts_as_sent(@policy, earlier, change)
   next = policy.changed(@policy, change) catch reason { fail Hold.contradicts(reason) }
+
+  // So a reason that `next` can't be priced is also true of the changes as they were sent.
   proof history.stays_in_step(@policy, next, earlier, change)
+
   if @stale_removal(change) is some(stale) { fail Hold.stale_removal(stale) }
   if @misspelled_field(change, rate_table) is some(field) { fail Hold.misspelled(field) }
   quote = pricing.quote(next, rate_table) catch reason {
