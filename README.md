@@ -331,9 +331,9 @@ Each record counts without trailing spaces, and with one LF.
 ### Held changes
 
 A held change isn't applied or kept. Correct it, or VOID the one that it contradicts, and send it
-again. **A held change can't be called off**, and a VOID of it is held as NO-CHANGE. If it's ever
-sent again it isn't a DUP, and it's accepted if the reason for the hold has gone. So take a mistaken
-one out of any file that might be resent.
+again. **A held change can't be called off**, since a VOID only reaches one that was accepted. If
+it's ever sent again it isn't a DUP, and it's accepted if the reason for the hold has gone. So take
+a mistaken one out of any file that might be resent.
 
 | Reason | The change is held because |
 |-|-|
