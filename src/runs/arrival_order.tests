@@ -1,6 +1,7 @@
 // The same accepted changes cost the same, in whatever order and in however many runs they arrive.
 import random
 import server/scenarios
+import ../main { with_tool }
 import ./book { until_may }
 import ./plans { Plan }
 import ./tool { cell, run, tagged }
@@ -21,12 +22,14 @@ test "the cover and the premium are the same in whatever order the changes arriv
     "HDR PA-1001      005 CHANGE 2026-07-13\nDEL CAR1\n",
     "HDR PA-1001      006 CANCEL 2026-11-02\n",
   ]
-  reordered = run(until_may + each_order(late).join(""))
-  in_order = run(until_may + late.join(""))
-  expect reordered.exit_code == 0
-  for tag in ["PER", "VAL", "NET"] {
-    expect tagged(reordered.stdout, tag) == tagged(in_order.stdout, tag)
-  }
+  with_tool(() => {
+    reordered = run(until_may + each_order(late).join(""))
+    in_order = run(until_may + late.join(""))
+    expect reordered.exit_code == 0
+    for tag in ["PER", "VAL", "NET"] {
+      expect tagged(reordered.stdout, tag) == tagged(in_order.stdout, tag)
+    }
+  })
 }
 
 // Where a policy ends up: the changes that were accepted, the sum of all its postings, and its last
@@ -68,11 +71,13 @@ test "she pays the same in every order, with VOIDs, in one run or in many" {
     "HDR PA-1001      006 VOID   005\n",
     "HDR PA-1001      007 CHANGE 2026-05-01\nFLD CAR2         MOPED\n",
   ])
-  ending = deliver([until_may] + late, each(1, 6))
+  with_tool(() => {
+    ending = deliver([until_may] + late, each(1, 6))
 
-  // That's 59 days at 365.00 a year, 61 at 413.80 and 245 at 527.17.
-  expect ending.paid == 482_01
-  expect ending.cover.count(line => line.starts_with("PER")) == 3
+    // That's 59 days at 365.00 a year, 61 at 413.80 and 245 at 527.17.
+    expect ending.paid == 482_01
+    expect ending.cover.count(line => line.starts_with("PER")) == 3
+  })
 }
 
 test "she pays the same whether a RENEW arrives before a CANCEL and its VOID, or after" {
@@ -83,8 +88,10 @@ test "she pays the same whether a RENEW arrives before a CANCEL and its VOID, or
     "HDR PA-1001      006 CHANGE 2026-11-01\nFLD AREA         CITY\n",
   ])
 
-  // That's 946.50 for 2026, and 1642.50 for 2027.
-  expect deliver([until_may] + late, each(1, 5)).paid == 2589_00
+  with_tool(() => {
+    // That's 946.50 for 2026, and 1642.50 for 2027.
+    expect deliver([until_may] + late, each(1, 5)).paid == 2589_00
+  })
 }
 
 type BatchSize = Int where 1 <= it <= 8
@@ -95,11 +102,13 @@ test "the same accepted changes cost the same, however they're shuffled and spli
   per_run: BatchSize,
 ) {
   sent = plan.records()
-  first = deliver(Set.of(sent).keys(), sent.size)
-  var shuffled = copy first.accepted, rng = random.new(seed)
-  rng.shuffle(edit shuffled)
+  with_tool(() => {
+    first = deliver(Set.of(sent).keys(), sent.size)
+    var shuffled = copy first.accepted, rng = random.new(seed)
+    rng.shuffle(edit shuffled)
 
-  // In another order, a change may stay held. The rule is about those that were accepted.
-  second = deliver(shuffled, per_run)
-  if second.accepted == first.accepted { expect second == first }
+    // In another order, a change may stay held. The rule is about those that were accepted.
+    second = deliver(shuffled, per_run)
+    if second.accepted == first.accepted { expect second == first }
+  })
 }

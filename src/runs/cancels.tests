@@ -1,6 +1,7 @@
 // A CANCEL ends the cover and withdraws the later terms, and its VOID brings them back.
 import server/scenarios
 import ../ledger { Ledger }
+import ../main { with_tool }
 import ../model { Dated, Form, Model, Prices, Sheet }
 import ./book { risen_rates, sold_rural }
 import ./comparison { compare_with_model }
@@ -41,7 +42,9 @@ test "a CANCEL withdraws a RENEW from the same run, which then has no TRM" {
     END 0000000001 0000000016 1915763074
 
     """
-  expect run(input, risen_rates) == printed_with_holds(expected)
+  with_tool(() => {
+    expect run(input, risen_rates) == printed_with_holds(expected)
+  })
 }
 
 // A policy is renewed early, and in the next run it's canceled in its first term.
@@ -81,7 +84,9 @@ const canceled_run = """
 
 test "a December CANCEL reverses the renewal that was sent out early" {
   input = "HDR PB-1         003 CANCEL 2026-12-01\n"
-  expect run(input, risen_rates, early_renewal_run, "--run 2") == printed(canceled_run)
+  with_tool(() => {
+    expect run(input, risen_rates, early_renewal_run, "--run 2") == printed(canceled_run)
+  })
 }
 
 test "a withdrawn RENEW is treated like a voided one" {
@@ -103,8 +108,10 @@ test "a withdrawn RENEW is treated like a voided one" {
     END 0000000003 0000000005 3591389436
 
     """
-  expect run(input, risen_rates, early_renewal_run + canceled_run, "--run 3")
-    == printed_with_holds(expected)
+  with_tool(() => {
+    expect run(input, risen_rates, early_renewal_run + canceled_run, "--run 3")
+      == printed_with_holds(expected)
+  })
 }
 
 test "a late change doesn't reverse or reissue a withdrawn RENEW" {
@@ -130,21 +137,25 @@ test "a late change doesn't reverse or reissue a withdrawn RENEW" {
     END 0000000003 0000000013 3101006623
 
     """
-  expect run(input, risen_rates, early_renewal_run + canceled_run, "--run 3") == printed(expected)
+  with_tool(() => {
+    expect run(input, risen_rates, early_renewal_run + canceled_run, "--run 3") == printed(expected)
+  })
 }
 
 test "voiding a CANCEL reissues the RENEW that it withdrew" {
   ledger = early_renewal_run + canceled_run
-  output = run("HDR PB-1         004 VOID   003\n", risen_rates, ledger).stdout
-  expect output.lines()[1..3] == [
-    "REV PB-1         003 2026-12-01             31.00",
-    "REI PB-1         002 2027-01-01            730.00",
-  ]
-  expect tagged(output, "TRM") == [
-    "TRM PB-1         001 2026-01-01 2027-01-01            334.00             31.00            365.00",
-    "TRM PB-1         002 2027-01-01 2028-01-01              0.00            730.00            730.00",
-  ]
-  expect Ledger.read(ledger + output).next_run() == 4
+  with_tool(() => {
+    output = run("HDR PB-1         004 VOID   003\n", risen_rates, ledger).stdout
+    expect output.lines()[1..3] == [
+      "REV PB-1         003 2026-12-01             31.00",
+      "REI PB-1         002 2027-01-01            730.00",
+    ]
+    expect tagged(output, "TRM") == [
+      "TRM PB-1         001 2026-01-01 2027-01-01            334.00             31.00            365.00",
+      "TRM PB-1         002 2027-01-01 2028-01-01              0.00            730.00            730.00",
+    ]
+    expect Ledger.read(ledger + output).next_run() == 4
+  })
 }
 
 test "a RENEW that comes back is priced for the cover as a later change left it" {
@@ -190,7 +201,9 @@ test "a RENEW that comes back is priced for the cover as a later change left it"
     END 0000000002 0000000014 0612338535
 
     """
-  expect run("HDR PD-1         005 VOID   003\n", ledger: ledger) == printed(expected)
+  with_tool(() => {
+    expect run("HDR PD-1         005 VOID   003\n", ledger: ledger) == printed(expected)
+  })
 }
 
 // This policy has three terms, and a lapse in July 2027.
@@ -252,7 +265,9 @@ test "a CANCEL reverses every later RENEW, latest first and across a lapse" {
     END 0000000002 0000000015 3259716309
 
     """
-  expect run(input, risen_rates, three_terms_run, "--run 2") == printed(expected)
+  with_tool(() => {
+    expect run(input, risen_rates, three_terms_run, "--run 2") == printed(expected)
+  })
 }
 
 test "a CANCEL on a term's first day keeps that term, and withdraws the next" {
@@ -275,7 +290,9 @@ test "a CANCEL on a term's first day keeps that term, and withdraws the next" {
     END 0000000002 0000000014 2288164929
 
     """
-  expect run(input, risen_rates, three_terms_run, "--run 2") == printed(expected)
+  with_tool(() => {
+    expect run(input, risen_rates, three_terms_run, "--run 2") == printed(expected)
+  })
 }
 
 test "a CANCEL in a lapse is held, and withdraws nothing" {
@@ -285,20 +302,24 @@ test "a CANCEL in a lapse is held, and withdraws nothing" {
     END 0000000002 0000000001 3720987409
 
     """
-  expect run(input, risen_rates, three_terms_run, "--run 2") == printed_with_holds(expected)
+  with_tool(() => {
+    expect run(input, risen_rates, three_terms_run, "--run 2") == printed_with_holds(expected)
+  })
 }
 
 test "a CANCEL is held until a CHANGE in the term that it would withdraw is voided" {
   cancel = "HDR PA-1         004 CANCEL 2026-12-01\n"
   input = "{cancel}HDR PA-1         005 VOID   003\n{cancel}"
-  expect run(input, risen_rates, sold_rural + renewed_run).stdout.lines()[..6] == [
-    "HLD PA-1         004 ERASES    it would erase change 003",
-    "HDR PA-1         005 VOID   003",
-    "REV PA-1         003 2027-02-01           -668.00",
-    "HDR PA-1         004 CANCEL 2026-12-01",
-    "REV PA-1         002 2027-01-01           -730.00",
-    "ISS PA-1         004 2026-12-01            -31.00",
-  ]
+  with_tool(() => {
+    expect run(input, risen_rates, sold_rural + renewed_run).stdout.lines()[..6] == [
+      "HLD PA-1         004 ERASES    it would erase change 003",
+      "HDR PA-1         005 VOID   003",
+      "REV PA-1         003 2027-02-01           -668.00",
+      "HDR PA-1         004 CANCEL 2026-12-01",
+      "REV PA-1         002 2027-01-01           -730.00",
+      "ISS PA-1         004 2026-12-01            -31.00",
+    ]
+  })
 }
 
 test "even a free CHANGE on a renewal's first day holds an earlier CANCEL, until it's voided" {
@@ -349,7 +370,9 @@ test "even a free CHANGE on a renewal's first day holds an earlier CANCEL, until
     END 0000000002 0000000013 3785542800
 
     """
-  expect run(input, ledger: ledger) == printed_with_holds(expected)
+  with_tool(() => {
+    expect run(input, ledger: ledger) == printed_with_holds(expected)
+  })
 }
 
 // The moped is added while the renewals are withdrawn, and is carried into them when they return.
@@ -374,11 +397,13 @@ const withdrawal_steps: Steps = [
 test "the model agrees on withdrawing renewals, and on bringing them back" {
   term = each_term()
   tables: List<Prices> = [:usual, :dearer_sedan, :huge_moped]
-  ledger = compare_with_model(
-    [Plan { term, steps: withdrawal_steps }],
-    tables.map(prices => risen_sheet(term, prices)),
-  )
-  expect hold_reasons(ledger) == "NO-CHANGE TERM CANCELED TOO-LARGE TERM"
+  with_tool(() => {
+    ledger = compare_with_model(
+      [Plan { term, steps: withdrawal_steps }],
+      tables.map(prices => risen_sheet(term, prices)),
+    )
+    expect hold_reasons(ledger) == "NO-CHANGE TERM CANCELED TOO-LARGE TERM"
+  })
 }
 
 // Sends a plan, and then a CANCEL on each date: by itself, and after a VOID of each later RENEW.
@@ -416,11 +441,13 @@ test "a CANCEL costs what it would after voiding each later RENEW, and no later 
   plan: Plan,
   dated: List<Dated>,
 ) {
-  compare_with_voiding_first(plan, Sheet { dated })
+  with_tool(() => { compare_with_voiding_first(plan, Sheet { dated }) })
 }
 
 // Generated steps often leave a CHANGE in the last term, which holds most of those CANCELs.
 test "a CANCEL in any of three terms costs what voiding first does, at corrected rates too" {
   plan = Plan { term: each_term(), steps: withdrawal_steps }
-  compare_with_voiding_first(plan, risen_sheet(plan.term, :dearer_sedan))
+  with_tool(() => {
+    compare_with_voiding_first(plan, risen_sheet(plan.term, :dearer_sedan))
+  })
 }

@@ -1,5 +1,6 @@
 // Compares whole runs with the slow model. A plan that's about one subject is in that one's file.
 import server/scenarios
+import ../main { with_tool }
 import ../model { Model, Prices, Sheet, Term }
 import ./plans { Plan, Steps, each_term }
 import ./tool { cell, end_record, hold_reasons, run, tagged }
@@ -37,7 +38,7 @@ test "run after run, two policies' records match a plain model" (
   second: Plan,
   tables: List<Sheet>,
 ) {
-  _ = compare_with_model([first, second], tables)
+  with_tool(() => { _ = compare_with_model([first, second], tables) })
 }
 
 // Generated steps can't be relied on to reach all of these.
@@ -63,18 +64,22 @@ test "the model agrees on every kind of term, change of rates and hold" {
     :amend(1, :suv, :suv),
   ]
   tables: List<Prices> = [:usual, :dearer_sedan, :no_town, :huge_moped, :dearer_suv]
-  ledger = compare_with_model(
-    [Plan { term: each_term(), early: :cancel(3), steps }],
-    tables.map(prices => Sheet { prices }),
-  )
-  expect hold_reasons(ledger)
-    == "NO-POLICY SAME-DAY NO-FIELD ERASES OPEN REUSED NO-RATE TOO-LARGE NO-CHANGE CANCELED TERM"
+  with_tool(() => {
+    ledger = compare_with_model(
+      [Plan { term: each_term(), early: :cancel(3), steps }],
+      tables.map(prices => Sheet { prices }),
+    )
+    expect hold_reasons(ledger)
+      == "NO-POLICY SAME-DAY NO-FIELD ERASES OPEN REUSED NO-RATE TOO-LARGE NO-CHANGE CANCELED TERM"
+  })
 }
 
 test "the model agrees that NO-RATE names the first of a form's two unrated values" {
   steps: Steps = [:amend(2, :misspelled, :town), :amend(2, :town, :misspelled)]
   plan = Plan { term: Term { start: :plain, stretch: :day }, steps }
-  ledger = compare_with_model([plan], [Sheet { prices: :no_town }])
-  expect tagged(ledger, "HLD").map(record => cell(record, :hold_words))
-    == ["the rate table has no row for CAR1 Sedan", "the rate table has no row for AREA TOWN"]
+  with_tool(() => {
+    ledger = compare_with_model([plan], [Sheet { prices: :no_town }])
+    expect tagged(ledger, "HLD").map(record => cell(record, :hold_words))
+      == ["the rate table has no row for CAR1 Sedan", "the rate table has no row for AREA TOWN"]
+  })
 }

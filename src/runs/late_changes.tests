@@ -1,5 +1,6 @@
 // A late change reverses and reissues the later ones, in the same run or from the ledger.
 import server/scenarios
+import ../main { with_tool }
 import ./book { move, until_may }
 import ./tool { printed, run, run_file, tagged }
 
@@ -33,25 +34,27 @@ test "she reports in June that she moved in March, after adding a car in May" {
     END 0000000001 0000000023 0004638125
 
     """
-  expect run_file(until_may + move) == printed(expected)
+  with_tool(() => { expect run_file(until_may + move) == printed(expected) })
 }
 
 test "a later run bills the difference from what the ledger says was charged" {
-  may = run(until_may).stdout
-  june = run(move, ledger: may).stdout
-  expect june.lines()[2..5] == [
-    "REV PA-1001      002 2026-05-01           -490.00",
-    "ISS PA-1001      003 2026-03-01            153.00",
-    "REI PA-1001      002 2026-05-01            735.00",
-  ]
-  expect tagged(june, "NET")
-    == ["NET PA-1001                 855.00            398.00           1253.00"]
+  with_tool(() => {
+    may = run(until_may).stdout
+    june = run(move, ledger: may).stdout
+    expect june.lines()[2..5] == [
+      "REV PA-1001      002 2026-05-01           -490.00",
+      "ISS PA-1001      003 2026-03-01            153.00",
+      "REI PA-1001      002 2026-05-01            735.00",
+    ]
+    expect tagged(june, "NET")
+      == ["NET PA-1001                 855.00            398.00           1253.00"]
 
-  expect run(until_may + move, ledger: may + june) == printed("""
-    DUP PA-1001      001
-    DUP PA-1001      002
-    DUP PA-1001      003
-    END 0000000003 0000000003 0553288554
+    expect run(until_may + move, ledger: may + june) == printed("""
+      DUP PA-1001      001
+      DUP PA-1001      002
+      DUP PA-1001      003
+      END 0000000003 0000000003 0553288554
 
-    """)
+      """)
+  })
 }

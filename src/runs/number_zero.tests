@@ -1,5 +1,6 @@
 // A CANCEL may have the number 000, and no other action may.
 import server/scenarios
+import ../main { with_tool }
 import ../samples { rate_table }
 import ./book { opening, sold }
 import ./comparison { compare_with_model }
@@ -43,14 +44,20 @@ test "a CANCEL may have the number 000, and is then repeated, voided and reused 
 
     """
   ledger = sold("PC-7")
-  expect run(cancel, rate_table, ledger, "--run 2 --after 0380369135") == printed(canceled)
-  expect run(void, rate_table, ledger + canceled, "--after 3723300677")
-    == printed_with_holds(voided)
+  with_tool(() => {
+    expect run(cancel, rate_table, ledger, "--run 2 --after 0380369135") == printed(canceled)
+    expect run(void, rate_table, ledger + canceled, "--after 3723300677")
+      == printed_with_holds(voided)
+  })
 }
 
 test "nothing is billed if a CHANGE has the number 000" {
-  expect run("{opening("PD-8")}HDR PD-8         000 CHANGE 2026-03-01\nFLD AREA         CITY\n")
-    == refused("standard input: line 3: expected a change number from 001 to 999 in columns 18-20")
+  with_tool(() => {
+    expect run("{opening("PD-8")}HDR PD-8         000 CHANGE 2026-03-01\nFLD AREA         CITY\n")
+      == refused(
+        "standard input: line 3: expected a change number from 001 to 999 in columns 18-20"
+      )
+  })
 }
 
 test "the model agrees on a CANCEL that's numbered 000, its holds and its VOID" {
@@ -69,6 +76,8 @@ test "the model agrees on a CANCEL that's numbered 000, its holds and its VOID" 
     :cancel(7),
     :end_run,
   ]
-  ledger = compare_with_model([Plan { term: each_term(), steps }])
-  expect hold_reasons(ledger) == "NO-CHANGE TERM ERASES CANCELED REUSED"
+  with_tool(() => {
+    ledger = compare_with_model([Plan { term: each_term(), steps }])
+    expect hold_reasons(ledger) == "NO-CHANGE TERM ERASES CANCELED REUSED"
+  })
 }

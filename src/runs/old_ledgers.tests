@@ -1,6 +1,7 @@
 // A ledger that an earlier version wrote still opens, with the same cover and charges.
 import server/scenarios
 import ../ledger { Ledger }
+import ../main { with_tool }
 import ./book { move, rates_with, until_may }
 import ./tool { printed, refused, run, tagged }
 
@@ -18,26 +19,30 @@ test "two years that an earlier version billed at 731.00 are corrected by the ne
 
     """
   input = "HDR PA-1         002 CHANGE 2028-06-01\nFLD ADDRESS      2 Low Rd\n"
-  output = run(input, ledger: ledger).stdout
-  expect output.lines()[2..5] == [
-    "REV PA-1         001 2027-01-01           -731.00",
-    "REI PA-1         001 2027-01-01            730.00",
-    "ISS PA-1         002 2028-06-01              0.00",
-  ]
-  expect tagged(output, "NET")
-    == ["NET PA-1                    731.00             -1.00            730.00"]
-  expect Ledger.read(ledger + output).next_run() == 3
+  with_tool(() => {
+    output = run(input, ledger: ledger).stdout
+    expect output.lines()[2..5] == [
+      "REV PA-1         001 2027-01-01           -731.00",
+      "REI PA-1         001 2027-01-01            730.00",
+      "ISS PA-1         002 2028-06-01              0.00",
+    ]
+    expect tagged(output, "NET")
+      == ["NET PA-1                    731.00             -1.00            730.00"]
+    expect Ledger.read(ledger + output).next_run() == 3
+  })
 }
 
 test "a run with no checksum is accepted, and the next run's checksum covers it" {
-  unchecked = "{run(until_may).stdout.cut_last(' ').0}\n"
-  june = run(move, ledger: unchecked).stdout
-  expect tagged(june, "NET")
-    == ["NET PA-1001                 855.00            398.00           1253.00"]
-  expect Ledger.read(unchecked + june).next_run() == 3
+  with_tool(() => {
+    unchecked = "{run(until_may).stdout.cut_last(' ').0}\n"
+    june = run(move, ledger: unchecked).stdout
+    expect tagged(june, "NET")
+      == ["NET PA-1001                 855.00            398.00           1253.00"]
+    expect Ledger.read(unchecked + june).next_run() == 3
 
-  expect run(move, ledger: unchecked.replace("1095.00", "1095.01") + june)
-    == refused("ledger: line 33: the records above this one don't match its checksum")
+    expect run(move, ledger: unchecked.replace("1095.00", "1095.01") + june)
+      == refused("ledger: line 33: the records above this one don't match its checksum")
+  })
 }
 
 test "a ledger keeps the cover and charges of changes that would now be held" {
@@ -122,5 +127,7 @@ test "a ledger keeps the cover and charges of changes that would now be held" {
     END 0000000002 0000000028 2315651688
 
     """
-  expect run(input, rates_with(["CAR1,*,1000.00,,"]), ledger) == printed(expected)
+  with_tool(() => {
+    expect run(input, rates_with(["CAR1,*,1000.00,,"]), ledger) == printed(expected)
+  })
 }

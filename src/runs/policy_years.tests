@@ -1,5 +1,6 @@
 // A day is priced by the length of its own policy year, counted from its own term's start.
 import server/scenarios
+import ../main { with_tool }
 import ./tool { printed, run }
 
 with scenarios
@@ -39,7 +40,7 @@ test "each policy year is priced by its own length" {
     END 0000000001 0000000020 0379447406
 
     """
-  expect run(input) == printed(expected)
+  with_tool(() => { expect run(input) == printed(expected) })
 }
 
 test "each term counts its own policy years, and rounds its own totals" {
@@ -77,5 +78,7 @@ test "each term counts its own policy years, and rounds its own totals" {
     END 0000000001 0000000022 2657901468
 
     """
-  expect run(input, "field,value,charge,factor\nCAR1,SEDAN,100.01,\n") == printed(expected)
+  with_tool(() => {
+    expect run(input, "field,value,charge,factor\nCAR1,SEDAN,100.01,\n") == printed(expected)
+  })
 }

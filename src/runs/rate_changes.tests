@@ -1,6 +1,7 @@
 // A dated row prices only the terms that start on or after its date. Any other edit to the table is
 // a correction.
 import server/scenarios
+import ../main { with_tool }
 import ../model { Dated, Sheet }
 import ../samples { rate_table }
 import ./book { move, opening, risen_rates, sold, until_may }
@@ -13,13 +14,15 @@ with scenarios
 const corrected_rates = rate_table.replace("CAR1,SEDAN,365.00", "CAR1,SEDAN,730.00")
 
 test "after the rates change, reversals are still for the amounts that were charged" {
-  expect run(move, corrected_rates, ledger: run(until_may).stdout).stdout.lines()[2..7] == [
-    "REV PA-1001      002 2026-05-01           -490.00",
-    "REV PA-1001      001 2026-01-01           -365.00",
-    "REI PA-1001      001 2026-01-01            730.00",
-    "ISS PA-1001      003 2026-03-01            306.00",
-    "REI PA-1001      002 2026-05-01            735.00",
-  ]
+  with_tool(() => {
+    expect run(move, corrected_rates, ledger: run(until_may).stdout).stdout.lines()[2..7] == [
+      "REV PA-1001      002 2026-05-01           -490.00",
+      "REV PA-1001      001 2026-01-01           -365.00",
+      "REI PA-1001      001 2026-01-01            730.00",
+      "ISS PA-1001      003 2026-03-01            306.00",
+      "REI PA-1001      002 2026-05-01            735.00",
+    ]
+  })
 }
 
 test "a correction reaches a policy with its next accepted change, and not with a DUP" {
@@ -62,7 +65,9 @@ test "a correction reaches a policy with its next accepted change, and not with 
     END 0000000002 0000000012 4173086409
 
     """
-  expect run(input, corrected_rates, ledger) == printed(expected)
+  with_tool(() => {
+    expect run(input, corrected_rates, ledger) == printed(expected)
+  })
 }
 
 test "a rate rise reaches only the policies that start on or after its date" {
@@ -100,7 +105,7 @@ test "a rate rise reaches only the policies that start on or after its date" {
     END 0000000002 0000000021 3014220956
 
     """
-  expect run(input, risen_rates, sold()) == printed(expected)
+  with_tool(() => { expect run(input, risen_rates, sold()) == printed(expected) })
 }
 
 test "a value whose rows are all from after the start gets the * row, or is held" {
@@ -138,7 +143,7 @@ test "a value whose rows are all from after the start gets the * row, or is held
     END 0000000001 0000000013 1801871484
 
     """
-  expect run(input, dated) == printed_with_holds(expected)
+  with_tool(() => { expect run(input, dated) == printed_with_holds(expected) })
 }
 
 test "rows from after a policy's last start alter none of its records, whenever they're added" (
@@ -159,7 +164,9 @@ test "rows from after a policy's last start alter none of its records, whenever 
     }),
   })
 
-  expect compare_with_model([plan], tables) == compare_with_model([plan])
+  with_tool(() => {
+    expect compare_with_model([plan], tables) == compare_with_model([plan])
+  })
 }
 
 test "nothing is billed from a table with a bad date, or two rows from one date" {
@@ -171,7 +178,9 @@ test "nothing is billed from a table with a bad date, or two rows from one date"
     ("CAR1,SEDAN,730.00,,2026-07-01", "CAR1 has two rows for SEDAN from 2026-07-01"),
     ("CAR1,SEDAN,365.00,,", "CAR1 has two rows for SEDAN"),
   )
-  expect run(until_may, "{risen_rates}{row}\n") == refused("rates: {problem}")
+  with_tool(() => {
+    expect run(until_may, "{risen_rates}{row}\n") == refused("rates: {problem}")
+  })
 }
 
 test "a 2027 rate under the heading From isn't billed for 2026" {
@@ -183,7 +192,9 @@ test "a 2027 rate under the heading From isn't billed for 2026" {
 
     """
   input = "HDR PA-1         002 CHANGE 2026-12-15\nFLD ADDRESS      2 Low Rd\n"
-  expect run(input, rates, sold()) == refused("rates: the heading From has to be written as from")
+  with_tool(() => {
+    expect run(input, rates, sold()) == refused("rates: the heading From has to be written as from")
+  })
 }
 
 // How a spreadsheet or a person might write a table's first line.
@@ -224,10 +235,12 @@ test "however from is capitalized and laid out, its dates are obeyed or the tabl
   }
 
   other: Text = if has_proper_heading and heading != "from" { "from" } else { "From Agent" }
-  expect run(opening(), layout.dated_table([other, heading]))
-    == if heading == "from" {
-      printed(sold())
-    } else {
-      refused("rates: the heading {heading} has to be written as from")
-    }
+  with_tool(() => {
+    expect run(opening(), layout.dated_table([other, heading]))
+      == if heading == "from" {
+        printed(sold())
+      } else {
+        refused("rates: the heading {heading} has to be written as from")
+      }
+  })
 }

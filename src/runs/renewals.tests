@@ -1,5 +1,6 @@
 // A RENEW adds a term. With `risen_rates`, a sedan costs twice as much there as in the first.
 import server/scenarios
+import ../main { with_tool }
 import ../model { Prices }
 import ./book { risen_rates, sold_rural }
 import ./comparison { compare_with_model }
@@ -93,7 +94,9 @@ test "a renewal is priced as of its own start, for the cover that's carried into
     FLD CAR2         SUV
 
     """
-  expect run(input, risen_rates, sold_rural, "--run 2") == printed(renewed_run)
+  with_tool(() => {
+    expect run(input, risen_rates, sold_rural, "--run 2") == printed(renewed_run)
+  })
 }
 
 test "a November move that's reported after the renewal reaches the new term too" {
@@ -102,7 +105,9 @@ test "a November move that's reported after the renewal reaches the new term too
     FLD AREA         CITY
 
     """
-  expect run(input, risen_rates, sold_rural + renewed_run, "--run 3") == printed(moved_run)
+  with_tool(() => {
+    expect run(input, risen_rates, sold_rural + renewed_run, "--run 3") == printed(moved_run)
+  })
 }
 
 test "a RENEW is voided once its term has no changes, and another takes its days" {
@@ -114,8 +119,10 @@ test "a RENEW is voided once its term has no changes, and another takes its days
     HDR PA-1         008 RENEW  2027-01-01 2027-07-01
 
     """
-  expect run(input, risen_rates, sold_rural + renewed_run + moved_run, "--run 4")
-    == printed_with_holds(voided_run)
+  with_tool(() => {
+    expect run(input, risen_rates, sold_rural + renewed_run + moved_run, "--run 4")
+      == printed_with_holds(voided_run)
+  })
 }
 
 test "a change in a lapse is held, until a late RENEW fills it" {
@@ -176,8 +183,10 @@ test "a change in a lapse is held, until a late RENEW fills it" {
     END 0000000001 0000000039 1996830044
 
     """
-  expect run(input, risen_rates.replace("TOWN,,1.1337", "TOWN,,1.2"))
-    == printed_with_holds(expected)
+  with_tool(() => {
+    expect run(input, risen_rates.replace("TOWN,,1.1337", "TOWN,,1.2"))
+      == printed_with_holds(expected)
+  })
 }
 
 test "a RENEW is held for each of its reasons, and a change for the price of any term" {
@@ -227,7 +236,9 @@ test "a RENEW is held for each of its reasons, and a change for the price of any
     CAR2,VAN,500.00,,2027-01-01
 
     """
-  expect run(input, risen_rates + more_rates) == printed_with_holds(expected)
+  with_tool(() => {
+    expect run(input, risen_rates + more_rates) == printed_with_holds(expected)
+  })
 }
 
 test "nothing is billed if a RENEW has a field" {
@@ -239,7 +250,9 @@ test "nothing is billed if a RENEW has a field" {
     FLD AREA         CITY
 
     """
-  expect run(input) == refused("standard input: line 5: expected a HDR record")
+  with_tool(() => {
+    expect run(input) == refused("standard input: line 5: expected a HDR record")
+  })
 }
 
 pub const renewal_steps: Steps = [
@@ -265,9 +278,11 @@ pub const renewal_steps: Steps = [
 test "the model agrees on every kind of renewal, lapse and hold" {
   term = each_term()
   tables: List<Prices> = [:usual, :dearer_sedan, :huge_moped, :dearer_suv]
-  ledger = compare_with_model(
-    [Plan { term, early: :renew(8, 9), steps: renewal_steps }],
-    tables.map(prices => risen_sheet(term, prices)),
-  )
-  expect hold_reasons(ledger) == "NO-POLICY TERM OVERLAP ERASES ERASES TOO-LARGE CANCELED"
+  with_tool(() => {
+    ledger = compare_with_model(
+      [Plan { term, early: :renew(8, 9), steps: renewal_steps }],
+      tables.map(prices => risen_sheet(term, prices)),
+    )
+    expect hold_reasons(ledger) == "NO-POLICY TERM OVERLAP ERASES ERASES TOO-LARGE CANCELED"
+  })
 }

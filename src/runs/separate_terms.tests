@@ -1,5 +1,6 @@
 // Each term costs what a policy of its own would.
 import server/scenarios
+import ../main { with_tool }
 import ../model { Sheet }
 import ./plans { Plan, risen_sheet }
 import ./renewals { renewal_steps }
@@ -67,9 +68,11 @@ test "each term costs what a separate policy would, whatever rows come after its
   plan: Plan,
   sheet: Sheet,
 ) {
-  compare_with_separate_policies(plan, sheet)
-  compare_with_separate_policies(
-    Plan { ..plan, steps: renewal_steps },
-    risen_sheet(plan.term, sheet.prices),
-  )
+  with_tool(() => {
+    compare_with_separate_policies(plan, sheet)
+    compare_with_separate_policies(
+      Plan { ..plan, steps: renewal_steps },
+      risen_sheet(plan.term, sheet.prices),
+    )
+  })
 }

@@ -1,5 +1,6 @@
 // A form is held as SPELLING if `*` would price a value that looks like another row's.
 import server/scenarios
+import ../main { with_tool }
 import ../model { Dated, Sheet }
 import ./book { opening, rates_with }
 import ./comparison { compare_with_model }
@@ -63,7 +64,7 @@ test "a value that's spelled differently from its row is held, and not priced by
     "CAR1,COUPE\u{A0},600.00,,",
     "CAR1,VAN,730.00,,2026-07-01",
   ])
-  expect run(input, rates) == printed_with_holds(expected)
+  with_tool(() => { expect run(input, rates) == printed_with_holds(expected) })
 }
 
 test "a form that repeats a misspelled value is held, though the policy already has that value" {
@@ -99,7 +100,9 @@ test "a form that repeats a misspelled value is held, though the policy already 
     END 0000000002 0000000010 2639889960
 
     """
-  expect run(input, rates_with(["CAR1,*,1095.00,,"]), ledger) == printed_with_holds(expected)
+  with_tool(() => {
+    expect run(input, rates_with(["CAR1,*,1095.00,,"]), ledger) == printed_with_holds(expected)
+  })
 }
 
 // Parts of a value, each with what it counts as when spellings are compared.
@@ -165,25 +168,28 @@ test "* prices a value just if no row of its field and term has it or a lookalik
     ("{renewed}HDR P            003 CHANGE 2027-06-01\n", "2027-01-01"),
   ]
   rates = "field,value,charge,factor,from\nADDRESS,*,,,\n{rows.keys().join("")}"
-  for (above, term_start) in sent {
-    values = drawn.filter(((_, start)) => start.date <= term_start).map(((value, _)) => value)
-    others = values.filter_map(value => if value is :other(spelling) { spelling } else { none })
-    expected: List<(Text, Text)> = if values.has(:given)
-        or others.any(other => other.text() == given.text()) {
-      []
-    } else if not values.has(:anything) {
-      [("NO-RATE", "the rate table has no row for CAR1 {given.text()}")]
-    } else if others.any(other => other.plain() == given.plain()) {
-      [("SPELLING", "the rate table spells this CAR1 differently")]
-    } else {
-      []
-    }
+  with_tool(() => {
+    for (above, term_start) in sent {
+      values = drawn.filter(((_, start)) => start.date <= term_start).map(((value, _)) => value)
+      others = values.filter_map(value => if value is :other(spelling) { spelling } else { none })
+      expected: List<(Text, Text)> = if values.has(:given)
+          or others.any(other => other.text() == given.text()) {
+        []
+      } else if not values.has(:anything) {
+        [("NO-RATE", "the rate table has no row for CAR1 {given.text()}")]
+      } else if others.any(other => other.plain() == given.plain()) {
+        [("SPELLING", "the rate table spells this CAR1 differently")]
+      } else {
+        []
+      }
 
-    ran = run("{above}FLD CAR1         {given.text()}\n", rates)
-    holds = tagged(ran.stdout, "HLD")
-    expect holds.map(record => (cell(record, :hold_reason), cell(record, :hold_words))) == expected
-    expect ran.exit_code == expected.size
-  }
+      ran = run("{above}FLD CAR1         {given.text()}\n", rates)
+      holds = tagged(ran.stdout, "HLD")
+      expect holds.map(record => (cell(record, :hold_reason), cell(record, :hold_words)))
+        == expected
+      expect ran.exit_code == expected.size
+    }
+  })
 }
 
 // The third run accepts a Sedan, since SEDAN has no row then. In the fourth, it holds only another.
@@ -218,6 +224,8 @@ test "the model agrees that STALE-DEL comes before SPELLING, and that before the
     Sheet { prices: :no_sedan, dated: [any_car] },
     Sheet { prices: :any_car },
   ]
-  expect hold_reasons(compare_with_model([Plan { term, steps }], tables))
-    == "NO-FIELD STALE-DEL SPELLING NO-RATE SPELLING"
+  with_tool(() => {
+    expect hold_reasons(compare_with_model([Plan { term, steps }], tables))
+      == "NO-FIELD STALE-DEL SPELLING NO-RATE SPELLING"
+  })
 }

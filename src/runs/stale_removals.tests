@@ -1,5 +1,6 @@
 // A CHANGE is held as STALE-DEL if a DEL that removes nothing would then end one of its values.
 import server/scenarios
+import ../main { with_tool }
 import ../model { AnyDate, Choice, Date, LaterDate, Target, Term }
 import ./book { rates_with }
 import ./comparison { compare_with_model }
@@ -60,7 +61,9 @@ test "a new car is held until the DEL that would end its cover is voided" {
     END 0000000002 0000000015 1741820010
 
     """
-  expect run(input, ledger: ledger) == printed_with_holds(expected)
+  with_tool(() => {
+    expect run(input, ledger: ledger) == printed_with_holds(expected)
+  })
 }
 
 test "a DEL in a later term holds a new car too, but only while it removes nothing" {
@@ -168,7 +171,9 @@ test "a DEL in a later term holds a new car too, but only while it removes nothi
     END 0000000002 0000000053 2166921473
 
     """
-  expect run(input, rates_with(["CAR2,VAN,365.00,,"]), ledger) == printed_with_holds(expected)
+  with_tool(() => {
+    expect run(input, rates_with(["CAR2,VAN,365.00,,"]), ledger) == printed_with_holds(expected)
+  })
 }
 
 type CarChoice = Choice where it.field != "AREA"
@@ -197,5 +202,5 @@ test "the model agrees on adding and removing cars around leftover DELs, across 
     })
   }
 
-  _ = compare_with_model([Plan { term, steps }])
+  with_tool(() => { _ = compare_with_model([Plan { term, steps }]) })
 }

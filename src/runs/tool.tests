@@ -1,8 +1,13 @@
-// Runs the command, and reads what it printed. The tests in this folder do that, by subject.
+// Runs the command, and reads what it printed. Each run has to be inside `with_tool`.
 import crc
-import server/scenarios { CommandResult }
-import ../main { run_main }
+import server/scenarios { CommandResult, run_command, write_file }
 import ../samples { rate_table }
+
+// Writes the files, and then runs the command.
+pub fn run_main(arguments: Str, files: [(Str, [u8])], input: Str = "") -> CommandResult {
+  for (path, contents) in files { write_file(path, contents) }
+  run_command(arguments, input: input)
+}
 
 // Sends changes on standard input. With no ledger, it leaves out `--ledger`.
 pub fn run(
